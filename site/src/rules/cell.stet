@@ -1,0 +1,45 @@
+// One cell of ground: some grains, the pores between them, and the water in those pores.
+
+// Every cell is a centimeter wide, so one whole number serves as a volume and as a height. Weights
+// and pressures use it too, as the height of water that would press as hard.
+pub const centimeter = 1_000_000
+
+pub type Amount = Int where it >= 0
+
+// How much the pressure rises for each unit of water that the pores have no room for.
+pub const stiffness = 500
+
+pub type Soil = sand | clay | gravel
+
+// Loose sand and packed sand are the same soil, with more or less room between the grains.
+pub data Cell { soil: Soil = :sand, grains: Amount = 0, pores: Amount = 0, water: Amount = 0 }
+
+pub fn Cell.has(self, soil: Soil) -> Bool { @grains > 0 and @soil == soil }
+
+pub fn Cell.grains_of(self, soil: Soil) -> Amount {
+  if @soil == soil { @grains } else { 0 }
+}
+
+// Water can't be compressed, so ground only settles once its water has found a way out.
+pub fn Cell.height(self) -> Amount { @grains + max(@pores, @water) }
+
+// Grains are 2.65 times as heavy as water.
+pub fn Cell.weight(self) -> Amount { @grains * 53 / 20 + @water }
+
+// The room that's left for more water.
+pub fn Cell.air(self) -> Amount { max(@pores - @water, 0) }
+
+pub fn Cell.pressure(self) -> Amount {
+  claim (result > 0) == (@water > @pores)
+
+  max(@water - @pores, 0) * stiffness
+}
+
+// Some of the cell's grains, with their share of its pores and its water.
+pub fn Cell.portion(self, grains: Amount) -> Cell {
+  require 0 < grains <= @grains
+  claim result.soil == @soil and result.grains == grains
+  claim result.pores <= @pores and result.water <= @water
+
+  Cell { soil: @soil, grains, pores: @pores * grains / @grains, water: @water * grains / @grains }
+}
