@@ -1,0 +1,54 @@
+// Where the cells are. Places are in centimeters from the tank's bottom left corner, with y up.
+import shading { Vec2, fract, mix }
+import ../rules/cell { centimeter }
+import ../rules/tank { Tank, cell_count, columns, place, pond_row, rows }
+
+pub const tank_width: F32 = F32(columns)
+pub const tank_height: F32 = 42
+
+pub fn to_centimeters(amount: Int) -> F32 { F32(amount) / F32(centimeter) }
+
+pub fn from_centimeters(length: F32) -> Int { (length * F32(centimeter)).to_int_clamped() }
+
+// Beyond a wall, this is the column beside the wall.
+pub fn column_at(x: F32) -> Int { x.to_int_clamped(0, columns - 1) }
+
+// How many of a column's cells hold soil. They're always the lowest ones.
+pub fn count_soil_rows(tank: Tank, column: Int) -> Int {
+  var count = pond_row
+  while count > 0 and tank.cells[place(column, count - 1)].grains == 0 { count -= 1 }
+  count
+}
+
+// `floors` has the height of each cell's underside, and `soil_rows` has a count for each column.
+pub data Profile { floors: List<Int>, soil_rows: List<Int> }
+
+pub fn Profile.of(tank: Tank) -> Profile {
+  var floors = List.filled(cell_count, 0)
+  for column in 0..columns {
+    for at in place(column, 1)..place(column, rows) {
+      floors[at] = floors[at - 1] + tank.cells[at - 1].height()
+    }
+  }
+
+  Profile { floors, soil_rows: List.filled_by(columns, column => count_soil_rows(tank, column)) }
+}
+
+// The height of the ground, under any water that stands on it.
+pub fn Profile.surface(self, column: Int) -> F32 {
+  to_centimeters(@floors[place(column, pond_row)])
+}
+
+// The row of soil that's at this height, or the nearest one.
+pub fn Profile.row_at(self, column: Int, y: F32) -> Int {
+  floors = @floors[place(column, 0)..place(column, @soil_rows[column])]
+  height = from_centimeters(y)
+  max(floors.partition_point(floor => floor <= height) - 1, 0)
+}
+
+// The cell of soil at a point, unless that's in the open or outside the tank.
+pub fn Profile.cell_at(self, point: Vec2) -> Int? {
+  column = column_at(point.x)
+  if not (0 <= point.x < tank_width and 0 <= point.y < @surface(column)) { return none }
+  place(column, @row_at(column, point.y))
+}

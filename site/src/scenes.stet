@@ -1,0 +1,61 @@
+// The tanks that the teacher has prepared.
+import shading { sin, smoothstep }
+import ./ground/material { Material }
+import ./ground/profile { from_centimeters }
+import ./rules/cell { Cell, centimeter, stiffness }
+import ./rules/tank { Tank, columns, place, pond_row }
+
+// `water_level` is in centimeters.
+pub table Scene | title: Str     | water_level: F32 {
+  town          | "Town on clay" | 25.5
+  riverbed      | "Old riverbed" | 25.5
+  island        | "Sand island"  | 25
+  dry_town      | "Dry town"     | 0
+  empty         | "Empty tank"   | 0
+}
+
+pub fn Scene.tank(self) -> Tank {
+  var tank = Tank()
+  water_level = from_centimeters(@water_level)
+  for column in 0..columns {
+    x = F32(column) + 0.5
+    var floor = 0
+    for row in 0..pond_row {
+      thickness = min(@depth_in_rows(x) - F32(row), 1) * unevenness(x, F32(row))
+      if thickness < 0.01 { break }
+      cell = flooded(@material(x, F32(row)).cell(from_centimeters(thickness)), water_level - floor)
+      tank.replace(place(column, row), cell)
+      floor += cell.height()
+    }
+
+    tank.replace(place(column, pond_row), Cell { water: max(water_level - floor, 0) })
+  }
+
+  tank
+}
+
+fn Scene.depth_in_rows(self, x: F32) -> F32 {
+  match self {
+    :town | :riverbed | :dry_town => 27
+    :island => 14 + 13 * smoothstep(60, 24, (x - 60).abs())
+    :empty => 0
+  }
+}
+
+fn Scene.material(self, x: F32, row: F32) -> Material {
+  packed_rows = if self == :riverbed { 4 + 20 * smoothstep(78, 40, x) } else { 6 }
+  if row >= 24 and self != :island { return :clay }
+  if row < packed_rows { :packed_sand } else { :loose_sand }
+}
+
+// Layers that were poured by hand are a little thicker in some places than in others.
+fn unevenness(x: F32, row: F32) -> F32 {
+  1 + 0.07 * sin(x * 0.085 + row * 0.23) + 0.04 * sin(x * 0.19 - row * 0.21 + 2)
+}
+
+// The cell as it would be at rest, with the water level this far above its underside.
+fn flooded(cell: Cell, depth: Int) -> Cell {
+  filling = cell.pores * depth.clamp(0, cell.height()) / cell.height()
+  squeezed_in = max(depth - cell.height(), 0) / (stiffness + 1)
+  Cell { ..cell, water: filling + squeezed_in }
+}
