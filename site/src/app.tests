@@ -1,0 +1,69 @@
+import test_tabs { BrowserTab, TestColor, css, open_blank_tab, open_tab, wait }
+
+with test_tabs
+
+// A software GPU is slow, so the page has few frames, and only draws when a test looks at it.
+fn open_with_gpu() -> BrowserTab {
+  tab = open_blank_tab()
+  tab.add_gpu()
+  tab.resize(700, 1100)
+  tab.set_gpu_drawing(false)
+  tab.set_frame_rate(10)
+  tab.visit("/")
+  tab
+}
+
+fn draw(tab: BrowserTab) {
+  tab.set_gpu_drawing(true)
+  wait(200ms)
+  tab.set_gpu_drawing(false)
+}
+
+// The canvas shows from -6 to 126 cm across the tank, and from 57 cm above its floor downward.
+fn to_pixels(tab: BrowserTab, x: F64, y: F64) -> (F64, F64) {
+  scale = tab.bounding_box(css("#tank")).width / 132.0
+  ((x + 6.0) * scale, (57.0 - y) * scale)
+}
+
+// The color at a place in the tank, averaged over a few pixels so that no one grain decides it.
+fn color(tab: BrowserTab, x: F64, y: F64) -> TestColor {
+  (left, top) = to_pixels(tab, x, y)
+  seen = [(-1.0, -1.0), (1.0, -1.0), (-1.0, 1.0), (1.0, 1.0)].map(
+    ((dx, dy)) => tab.color_at(css("#tank"), left + dx, top + dy)
+  )
+  TestColor { r: seen.sum(c => c.r) / 4, g: seen.sum(c => c.g) / 4, b: seen.sum(c => c.b) / 4 }
+}
+
+fn is_air(c: TestColor) -> Bool { c.r < 70 and c.r < c.g < 100 and c.b < 100 }
+fn is_loose_sand(c: TestColor) -> Bool { c.r > c.g > 135 and c.r > c.b + 35 }
+fn is_packed_sand(c: TestColor) -> Bool { 85 < c.g < 130 and c.r > c.g + 20 and c.g > c.b + 20 }
+fn is_clay(c: TestColor) -> Bool { c.r > c.g + 55 and 50 < c.g < 100 }
+fn is_water(c: TestColor) -> Bool { c.b > 130 and c.b > c.r + 50 }
+
+test "the layers are drawn in their order, and come back after the GPU is lost" {
+  set_time_limit(120s)
+  tab = open_with_gpu()
+  for _ in 0..2 {
+    draw(tab)
+    expect is_packed_sand(color(tab, 8.0, 4.0))
+    expect is_loose_sand(color(tab, 8.0, 13.0))
+    expect is_clay(color(tab, 8.0, 25.3))
+    expect is_air(color(tab, 8.0, 39.0))
+    tab.lose_gpu(missing_for: 1s)
+    wait(3s)
+  }
+}
+
+test "the island has water round it" {
+  set_time_limit(120s)
+  tab = open_with_gpu()
+  tab.type("Tank", "Sand island")
+  draw(tab)
+  expect is_water(color(tab, 5.0, 20.0))
+  expect is_air(color(tab, 5.0, 27.0))
+  expect is_loose_sand(color(tab, 50.0, 20.0))
+}
+
+test "a browser that has no GPU is told so" {
+  expect open_tab("/").is_visible("This page needs WebGPU.")
+}
