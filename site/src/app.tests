@@ -39,6 +39,15 @@ fn is_loose_sand(c: TestColor) -> Bool { c.r > c.g > 135 and c.r > c.b + 35 }
 fn is_packed_sand(c: TestColor) -> Bool { 85 < c.g < 130 and c.r > c.g + 20 and c.g > c.b + 20 }
 fn is_clay(c: TestColor) -> Bool { c.r > c.g + 55 and 50 < c.g < 100 }
 fn is_water(c: TestColor) -> Bool { c.b > 130 and c.b > c.r + 50 }
+fn is_liquid(c: TestColor) -> Bool { c.g > 140 and c.b > 130 and c.g > c.r + 15 }
+
+fn press(tab: BrowserTab, x: F64, y: F64, time: Duration = 100ms) {
+  (left, top) = to_pixels(tab, x, y)
+  tab.point_at(css("#tank"), left, top)
+  tab.pointer_down()
+  wait(time)
+  tab.pointer_up()
+}
 
 test "the layers are drawn in their order, and come back after the GPU is lost" {
   set_time_limit(120s)
@@ -66,4 +75,13 @@ test "the island has water round it" {
 
 test "a browser that has no GPU is told so" {
   expect open_tab("/").is_visible("This page needs WebGPU.")
+}
+
+test "a thump turns the sand liquid under the pointer, and not across the tank" {
+  set_time_limit(120s)
+  tab = open_with_gpu()
+  press(tab, 110.0, 18.0, time: 400ms)
+  draw(tab)
+  expect is_liquid(color(tab, 114.0, 21.0))
+  expect is_loose_sand(color(tab, 6.0, 21.0))
 }

@@ -1,18 +1,39 @@
 // Everything that's in the tank, and how it moves on.
+import shading { Vec2 }
 import ./ground/ground { Ground }
 import ./ground/seepage { seep }
+import ./ground/settling { settle }
 import ./rules/tank { is_conserved }
 import ./scenes { Scene }
+import ./shaking { Quake, Shaking, Strength, Thump }
 
-pub type World { pub readonly ground: Ground, steps: Int = 0 }
+pub type World {
+  pub readonly ground: Ground,
+  pub readonly shaking: Shaking = Shaking {},
+  steps: Int = 0,
+}
 
 pub fn World.new(scene: Scene) -> World { World { ground: Ground(scene.tank()) } }
+
+pub fn World.shake(edit self, strength: Strength) {
+  claim is_conserved(old @ground.tank, @ground.tank)
+
+  @shaking.quake = Quake { strength }
+}
+
+pub fn World.thump(edit self, at: Vec2) {
+  claim is_conserved(old @ground.tank, @ground.tank)
+
+  @shaking.thumps.push(Thump { at })
+}
 
 pub fn World.step(edit self) {
   claim is_conserved(old @ground.tank, @ground.tank)
 
   @steps += 1
-  var tank = @ground.tank
-  seep(edit tank, @ground.profile, @steps % 2 == 0)
-  @ground = Ground(tank)
+  @shaking.step()
+  @ground.change((edit tank, readings, profile) => {
+    seep(edit tank, profile, @steps % 2 == 0)
+    settle(edit tank, readings, profile, @shaking)
+  })
 }

@@ -4,6 +4,7 @@ import gpu
 import graphics { Frame, RenderPass }
 import shading { Quad, black, vec2 }
 import ../ground/profile { tank_width }
+import ../shaking { Thump, thump_seconds }
 import ../world { World }
 import ./grains { Grain }
 import ./room
@@ -20,13 +21,18 @@ pub fn Painter.new() -> Painter { Painter { section: Section(), grains: grains.s
 pub fn Painter.draw(edit self, canvas: HTMLCanvasElement, world: World, seconds: F32) {
   @time += seconds
   @section.show(world.ground)
-  grains.follow(edit @grains, @section)
+  thump = world.shaking.thumps.last() else Thump { at: vec2(0, 0), age: thump_seconds }
+  grains.follow(edit @grains, @section, thump, @time, seconds)
 
   frame = Frame.new(canvas)
   look = Look { pixel: stage.size.x / F32(frame.width), time: @time }
+  sway = world.shaking.sway()
   frame.render_to_screen(black, (edit pass) => {
     pass.camera = stage
-    pass.fill(pixel => room.backdrop(pixel.position_2d(), 0, look))
+    pass.fill(pixel => room.backdrop(pixel.position_2d(), sway, look))
+
+    // All the rest rides on the table.
+    pass.camera.top_left.x -= sway
     @draw_ground(edit pass, look)
     pass.fill_with_alpha(:premultiplied, pixel => room.glass(pixel.position_2d(), look))
   })

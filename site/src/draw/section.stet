@@ -32,11 +32,15 @@ pub fn Section.show(edit self, ground: Ground) {
 
 fn patches_of(ground: Ground) -> List<Patch> {
   var patches = List<Patch>()
+  strains = ground.strains()
   for column in 0..columns {
     // The empty cells look like the top one, so that nothing else blends into a slope.
     var patch = Patch {}
     for row in 0..pond_row {
-      if row < ground.profile.soil_rows[column] { patch = patch_of(ground, place(column, row)) }
+      if row < ground.profile.soil_rows[column] {
+        patch = patch_of(ground, strains, place(column, row))
+      }
+
       patches.push(patch)
     }
 
@@ -47,7 +51,7 @@ fn patches_of(ground: Ground) -> List<Patch> {
   patches
 }
 
-fn patch_of(ground: Ground, at: Int) -> Patch {
+fn patch_of(ground: Ground, strains: [F32], at: Int) -> Patch {
   cell = ground.tank.cells[at]
   Patch {
     top: to_centimeters(ground.profile.floors[at + 1]),
@@ -55,6 +59,7 @@ fn patch_of(ground: Ground, at: Int) -> Patch {
     gravel: if cell.has(:gravel) { 1 } else { 0 },
     looseness: looseness(cell),
     wetness: wetness(cell),
+    strain: strains[at],
     liquid: if ground.readings[at].is_liquid { 1 } else { 0 },
   }
 }

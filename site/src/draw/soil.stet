@@ -11,6 +11,8 @@ const gravel = srgb(0xa9b0b8)
 const turf = srgb(0x6fae45)
 const shallow_water = srgb(0x58c4e6)
 const deep_water = srgb(0x1767a8)
+const squeezed_water = srgb(0x1763c0)
+const quick_water = srgb(0x17b3c4)
 const foam = srgb(0xe4fbff)
 
 // The color of the grains themselves. Every fourth row of sand is dyed, to show how it moves.
@@ -21,9 +23,24 @@ pub fn grain_color(patch: Patch, spot: Vec2) -> Rgb {
 }
 
 // What shows between the grains.
-fn pore_color(patch: Patch, spot: Vec2) -> Rgb {
+fn pore_color(patch: Patch, spot: Vec2, look: Look) -> Rgb {
   shadow = grain_color(patch, spot) * (0.35 + 0.4 * noise(spot * 4.3)) * (1 - patch.gravel * 0.7)
-  shadow.mix(deep_water * 0.45, patch.wetness * 0.4)
+
+  // The water glows as it takes the weight, with a brighter line at each quarter of the way.
+  contour = smoothstep(0.03, 0, abs(modulo(patch.strain + 0.125, 0.25) - 0.125))
+  shadow
+    .mix(deep_water * 0.45, patch.wetness * 0.4)
+    .mix(squeezed_water.mix(quick_water, contour * 0.35), smoothstep(0, 0.7, patch.strain))
+    .mix(marbled(eddies(spot, look.time)), patch.liquid)
+}
+
+fn marbled(eddy: F32) -> Rgb {
+  (quick_water * (0.55 + 0.7 * eddy)).mix(foam, smoothstep(0.55, 1, sin(eddy * 30)) * 0.17)
+}
+
+// Liquid sand swirls along the contours of this.
+pub fn eddies(spot: Vec2, time: F32) -> F32 {
+  noise(spot.rotate(vec2(0.13, 0.08)) + vec2(0.1, -0.15) * time)
 }
 
 fn clay_color(patch: Patch, spot: Vec2, depth: F32) -> Rgb {
@@ -41,7 +58,7 @@ pub fn color_at(section: Section, at: Vec2, look: Look) -> Rgba? {
   // The noise roughens the borders between soils, which would otherwise show the cells' corners.
   spot = section.spot_at(vec2(at.x, min(at.y, surface - 0.001)))
   patch = section.patch_at(spot + (vec2(noise(spot * 1.1), noise(spot * 0.9 + 31)) - 0.5) * 0.5)
-  color = pore_color(patch, spot)
+  color = pore_color(patch, spot, look)
     .mix(clay_color(patch, spot, surface - at.y), smoothstep(0.42, 0.58, patch.clay))
   pond.mix(color.opaque(), look.cover(at.y - surface))
 }

@@ -1,6 +1,8 @@
 // A tank together with what's been measured of it.
+import shading { saturate }
 import ../rules/survey { Reading, is_right, survey }
-import ../rules/tank { Tank, cell_count }
+import ../rules/tank { Tank, cell_count, pond_row, rows }
+import ./material { water_height }
 import ./profile { Profile }
 
 pub type Ground {
@@ -22,4 +24,37 @@ pub fn Ground.new(take tank: Tank) -> Ground {
 
   (readings, profile) = (survey(tank), Profile.of(tank))
   Ground { tank, readings, profile }
+}
+
+// Lets `alter` change the tank, going by how it was last measured, and then measures it again.
+pub fn Ground.change(edit self, alter: fn(edit Tank, [Reading], Profile)) {
+  alter(edit @tank, @readings, @profile)
+  (@readings, @profile) = (survey(@tank), Profile.of(@tank))
+}
+
+// How much of the sand is liquid, from 0 to 100.
+pub fn Ground.liquid_percent(self) -> Int {
+  var liquid = 0, all = 0
+  for at, cell in @tank.cells {
+    all += cell.grains_of(:sand)
+    if @readings[at].is_liquid { liquid += cell.grains }
+  }
+
+  liquid * 100 / max(all, 1)
+}
+
+// For each cell, the share of the grains above it that its water is holding up. That's 0.0 at rest,
+// when the water carries only its own weight, and 1.0 when it carries everything.
+pub fn Ground.strains(self) -> List<F32> {
+  var strains = List.filled(cell_count, F32(0)), at_rest = 0
+  for at, cell in reverse @tank.cells {
+    if at % rows == pond_row { at_rest = 0 }
+    if cell.grains > 0 {
+      strains[at] = saturate(F32(cell.pressure() - at_rest) / F32(@readings[at].weight - at_rest))
+    }
+
+    at_rest += water_height(cell)
+  }
+
+  strains
 }

@@ -29,6 +29,11 @@ pub fn looseness(cell: Cell) -> F32 {
 // The share of a cell's pores that water fills.
 pub fn wetness(cell: Cell) -> F32 { min(F32(cell.water) / F32(max(cell.pores, 1)), 1.0) }
 
+// How far up a cell its water reaches.
+pub fn water_height(cell: Cell) -> Int {
+  if cell.air() == 0 { cell.height() } else { cell.height() * cell.water / cell.pores }
+}
+
 expect Material.loose_sand.cell(1800) == Cell { grains: 1000, pores: 800 }
 expect looseness(Material.loose_sand.cell(1800)) == 1.0
 expect looseness(Material.packed_sand.cell(1580)) == 0.0

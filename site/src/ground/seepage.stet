@@ -1,7 +1,8 @@
 // Water seeps from cell to cell. Pressure drives it through full pores, and it runs much more
 // freely into pores that have air in them.
-import ../rules/cell { Cell, Soil, stiffness }
+import ../rules/cell { Soil, stiffness }
 import ../rules/tank { Tank, columns, is_conserved, place, pond_row }
+import ./material { water_height }
 import ./profile { Profile }
 
 // `driven` is the share of a difference in pressure that passes to a neighbor in one step, and
@@ -14,7 +15,7 @@ type Way = upright | sideways
 table ease(soil: Soil, way: Way) -> Ease {
   :sand   | :upright  => Ease { driven: 280, soaking: 40 }
   :sand   | :sideways => Ease { driven: 500, soaking: 250 }
-  :clay   | _         => Ease { driven: 3, soaking: 1 }
+  :clay   | _         => Ease { driven: 12, soaking: 1 }
   :gravel | _         => Ease { driven: 970, soaking: 250 }
 }
 
@@ -57,9 +58,4 @@ fn exchange(edit tank: Tank, profile: Profile, from: Int, to: Int, way: Way) {
   driven = (drop + here.pressure() - resistance) * slower.driven / (1000 * stiffness)
   soaking = (drop * slower.soaking / 1000).clamp(-here.air(), there.air())
   tank.move_water(from, to, driven + soaking)
-}
-
-// How far up a cell its water reaches.
-fn water_height(cell: Cell) -> Int {
-  if cell.air() == 0 { cell.height() } else { cell.height() * cell.water / cell.pores }
 }

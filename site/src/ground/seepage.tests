@@ -1,4 +1,4 @@
-import ../rules/cell { centimeter }
+import ../rules/cell { Cell, centimeter }
 import ../scenes { Scene }
 import ./material { Material, wetness }
 

@@ -1,0 +1,27 @@
+import ./rules/cell { Soil }
+import ./scenes { Scene }
+import ./shaking { Strength, steps_per_second }
+import ./world { World }
+
+pub fn run(edit world: World, seconds: Int) {
+  for _ in 0..seconds * steps_per_second { world.step() }
+}
+
+// A prepared tank, some time after a quake began.
+pub fn shaken(scene: Scene, seconds: Int, strength: Strength = :strong) -> World {
+  var world = World(scene)
+  world.shake(strength)
+  run(edit world, seconds)
+  world
+}
+
+// The water, and then each soil's grains.
+pub fn contents(world: World) -> List<Int> {
+  cells = world.ground.tank.cells
+  var totals: List<Int> = [cells.sum(cell => cell.water)]
+  for soil in Soil.all {
+    totals.push(cells.filter(cell => cell.soil == soil).sum(cell => cell.grains))
+  }
+
+  totals
+}
