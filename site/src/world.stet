@@ -1,8 +1,11 @@
 // Everything that's in the tank, and how it moves on.
 import shading { Vec2 }
+import ./ground/flow { flow }
 import ./ground/ground { Ground }
+import ./ground/ponds { Currents }
 import ./ground/seepage { seep }
 import ./ground/settling { settle }
+import ./ground/slopes { slide }
 import ./rules/tank { is_conserved }
 import ./scenes { Scene }
 import ./shaking { Quake, Shaking, Strength, Thump }
@@ -10,6 +13,7 @@ import ./shaking { Quake, Shaking, Strength, Thump }
 pub type World {
   pub readonly ground: Ground,
   pub readonly shaking: Shaking = Shaking {},
+  currents: Currents = Currents(),
   steps: Int = 0,
 }
 
@@ -35,5 +39,8 @@ pub fn World.step(edit self) {
   @ground.change((edit tank, readings, profile) => {
     seep(edit tank, profile, @steps % 2 == 0)
     settle(edit tank, readings, profile, @shaking)
+    flow(edit tank, readings, profile)
+    slide(edit tank, readings, profile)
+    @currents.run(edit tank, profile, @shaking.sway())
   })
 }

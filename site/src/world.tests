@@ -1,4 +1,5 @@
 import shading { vec2 }
+import ./ground/ponds { water_level }
 import ./helpers { contents, run, shaken }
 import ./rules/tank { place }
 
@@ -43,4 +44,26 @@ test "left alone, the water carries none of the sand's weight" {
   var world = World(each(Scene.all))
   run(edit world, 3)
   expect world.ground.strains().all(strain => strain < 0.03)
+}
+
+test "the island stands until it's shaken, and then slumps into the water" {
+  var calm = World(:island)
+  before = calm.ground.profile
+  run(edit calm, 12)
+  expect (calm.ground.profile.surface(36) - before.surface(36)).abs() < 0.05
+
+  after = shaken(:island, 12).ground.profile
+  expect after.surface(36) < before.surface(36) - 2
+  expect after.surface(6) > before.surface(6) + 1
+}
+
+test "the island's water sloshes in a quake, and is level again afterward" {
+  expect waviness(shaken(:island, 3)) > 0.3
+  expect waviness(shaken(:island, 30)) < 0.05
+}
+
+fn waviness(world: World) -> F32 {
+  levels =
+    List.filled_by(15, column => water_level(world.ground.tank, world.ground.profile, column))
+  (levels.max() else 0) - (levels.min() else 0)
 }

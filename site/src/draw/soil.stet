@@ -12,7 +12,7 @@ const turf = srgb(0x6fae45)
 const shallow_water = srgb(0x58c4e6)
 const deep_water = srgb(0x1767a8)
 const squeezed_water = srgb(0x1763c0)
-const quick_water = srgb(0x17b3c4)
+const quick_water = srgb(0x1cc2e4)
 const foam = srgb(0xe4fbff)
 
 // The color of the grains themselves. Every fourth row of sand is dyed, to show how it moves.
