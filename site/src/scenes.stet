@@ -1,7 +1,8 @@
 // The tanks that the teacher has prepared.
-import shading { sin, smoothstep }
+import shading { Vec2, sin, smoothstep, vec2 }
 import ./ground/material { Material }
 import ./ground/profile { from_centimeters }
+import ./models { Kind }
 import ./rules/cell { Cell, centimeter, stiffness }
 import ./rules/tank { Tank, columns, place, pond_row }
 
@@ -33,6 +34,27 @@ pub fn Scene.tank(self) -> Tank {
 
   tank
 }
+
+pub fn Scene.models(self) -> List<(Kind, Vec2)> {
+  match self {
+    :town | :dry_town => [
+      on_top(:tree, 6), on_top(:house, 20), pipe(40), on_top(:tower, 61), pipe(82),
+      on_top(:house, 101), on_top(:tree, 114),
+    ]
+    :riverbed => [
+      on_top(:tower, 13), pipe(27), on_top(:house, 40), on_top(:tree, 56), on_top(:house, 72),
+      pipe(88), on_top(:tower, 106),
+    ]
+    :island => [
+      on_top(:house, 36), pipe(50), on_top(:tower, 64), on_top(:tree, 75), on_top(:house, 85),
+    ]
+    :empty => []
+  }
+}
+
+fn on_top(kind: Kind, x: F32) -> (Kind, Vec2) { (kind, vec2(x, 0)) }
+
+fn pipe(x: F32) -> (Kind, Vec2) { (:pipe, vec2(x, 15)) }
 
 fn Scene.depth_in_rows(self, x: F32) -> F32 {
   match self {

@@ -6,18 +6,24 @@ import ./ground/ponds { Currents }
 import ./ground/seepage { seep }
 import ./ground/settling { settle }
 import ./ground/slopes { slide }
+import ./models { Model, lifts, loads }
 import ./rules/tank { is_conserved }
 import ./scenes { Scene }
-import ./shaking { Quake, Shaking, Strength, Thump }
+import ./shaking { Quake, Shaking, Strength, Thump, step_seconds }
 
 pub type World {
   pub readonly ground: Ground,
+  pub readonly models: List<Model>,
   pub readonly shaking: Shaking = Shaking {},
   currents: Currents = Currents(),
   steps: Int = 0,
 }
 
-pub fn World.new(scene: Scene) -> World { World { ground: Ground(scene.tank()) } }
+pub fn World.new(scene: Scene) -> World {
+  ground = Ground(scene.tank())
+  models = scene.models().map(((kind, point)) => Model(kind, point, ground.profile))
+  World { ground, models }
+}
 
 pub fn World.shake(edit self, strength: Strength) {
   claim is_conserved(old @ground.tank, @ground.tank)
@@ -36,11 +42,13 @@ pub fn World.step(edit self) {
 
   @steps += 1
   @shaking.step()
+  for edit model in @models { model.step(@ground, step_seconds) }
   @ground.change((edit tank, readings, profile) => {
     seep(edit tank, profile, @steps % 2 == 0)
     settle(edit tank, readings, profile, @shaking)
-    flow(edit tank, readings, profile)
+    flow(edit tank, readings, profile, lifts(@models))
     slide(edit tank, readings, profile)
     @currents.run(edit tank, profile, @shaking.sway())
+    for column, load in loads(@models) { tank.set_load(column, load) }
   })
 }

@@ -46,14 +46,14 @@ test "left alone, the water carries none of the sand's weight" {
   expect world.ground.strains().all(strain => strain < 0.03)
 }
 
-test "the island stands until it's shaken, and then slumps into the water" {
+test "the island stands until it's shaken, and then its shore slumps into the water" {
   var calm = World(:island)
   before = calm.ground.profile
   run(edit calm, 12)
-  expect (calm.ground.profile.surface(36) - before.surface(36)).abs() < 0.05
+  expect (calm.ground.profile.surface(26) - before.surface(26)).abs() < 0.05
 
   after = shaken(:island, 12).ground.profile
-  expect after.surface(36) < before.surface(36) - 2
+  expect after.surface(26) < before.surface(26) - 2
   expect after.surface(6) > before.surface(6) + 1
 }
 
@@ -66,4 +66,12 @@ fn waviness(world: World) -> F32 {
   levels =
     List.filled_by(15, column => water_level(world.ground.tank, world.ground.profile, column))
   (levels.max() else 0) - (levels.min() else 0)
+}
+
+test "liquid sand under water flows smoothly, even in a violent quake" {
+  profile = shaken(:island, each(4, 7), strength: :violent).ground.profile
+  for column in 1..20 {
+    beside = (profile.surface(column - 1) + profile.surface(column + 1)) / 2
+    expect (profile.surface(column) - beside).abs() < 0.2
+  }
 }

@@ -1,14 +1,16 @@
 // Liquid sand flows along its layer, away from wherever it's pressed hardest.
-import ../rules/cell { centimeter }
+import ../rules/cell { Amount, centimeter }
 import ../rules/survey { Reading }
 import ../rules/tank { Tank, cell_count, columns, is_conserved, place }
 import ./profile { Profile }
 
-// The larger this is, the more slowly sand flows. Below about 150, a deep layer would overshoot.
-const viscosity = 200
+// The larger this is, the more slowly sand flows. If it were much less, a deep layer would
+// overshoot at each step, and its surface would grow teeth.
+const viscosity = 500
 const thickest_cell = 2 * centimeter
 
-pub fn flow(edit tank: Tank, readings: [Reading], profile: Profile) {
+// `lifts` has how hard each column is pushed up from inside, which draws sand in under it.
+pub fn flow(edit tank: Tank, readings: [Reading], profile: Profile, lifts: [Amount]) {
   claim is_conserved(old tank, tank)
 
   // Firm ground never flows away.
@@ -19,7 +21,8 @@ pub fn flow(edit tank: Tank, readings: [Reading], profile: Profile) {
   for column in 1..columns {
     for row in 0..min(profile.soil_rows[column - 1], profile.soil_rows[column]) {
       (left, right) = (place(column - 1, row), place(column, row))
-      push = thrust(readings, profile, left) - thrust(readings, profile, right)
+      pull = lifts[column] - lifts[column - 1]
+      push = thrust(readings, profile, left) - thrust(readings, profile, right) + pull
       (from, to) = if push > 0 { (left, right) } else { (right, left) }
       if readings[from].is_liquid and tank.cells[to].height() < thickest_cell {
         // Only a share moves, so a layer can be squeezed thin but never breaks.

@@ -1,5 +1,5 @@
 // A tank together with what's been measured of it.
-import shading { saturate }
+import shading { Vec2, saturate }
 import ../rules/survey { Reading, is_right, survey }
 import ../rules/tank { Tank, cell_count, pond_row, rows }
 import ./material { water_height }
@@ -30,6 +30,10 @@ pub fn Ground.new(take tank: Tank) -> Ground {
 pub fn Ground.change(edit self, alter: fn(edit Tank, [Reading], Profile)) {
   alter(edit @tank, @readings, @profile)
   (@readings, @profile) = (survey(@tank), Profile.of(@tank))
+}
+
+pub fn Ground.is_liquid_at(self, point: Vec2) -> Bool {
+  @profile.cell_at(point) is some(at) and @readings[at].is_liquid
 }
 
 // How much of the sand is liquid, from 0 to 100.

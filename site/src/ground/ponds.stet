@@ -25,7 +25,7 @@ pub fn Currents.run(edit self, edit tank: Tank, profile: Profile, sway: F32) {
     @speeds[left] = (@speeds[left] + drop * gravity + sway * 0.012) * (1 - drag)
 
     // A little water moves by the drop alone, which smooths out the shortest ripples.
-    flows.push((@speeds[left] + drop * 0.03) * depth)
+    flows.push((@speeds[left] + drop * 0.012) * depth)
   }
 
   for left, amount in flows {

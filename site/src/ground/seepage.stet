@@ -13,7 +13,7 @@ type Way = upright | sideways
 
 // Soil that's laid in layers lets water along them more easily than through them.
 table ease(soil: Soil, way: Way) -> Ease {
-  :sand   | :upright  => Ease { driven: 280, soaking: 40 }
+  :sand   | :upright  => Ease { driven: 140, soaking: 40 }
   :sand   | :sideways => Ease { driven: 500, soaking: 250 }
   :clay   | _         => Ease { driven: 12, soaking: 1 }
   :gravel | _         => Ease { driven: 970, soaking: 250 }

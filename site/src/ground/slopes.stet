@@ -18,7 +18,10 @@ pub fn slide(edit tank: Tank, readings: [Reading], profile: Profile) {
     drop = profile.floors[place(column - 1, pond_row)] - profile.floors[place(column, pond_row)]
     (high, low) = if drop > 0 { (column - 1, column) } else { (column, column - 1) }
     top = top_of(tank, high) else continue
-    steepest = centimeter * steepest_percent(tank.cells[top].soil, readings[top].is_liquid) / 100
+
+    // A passing wave can make a thin top cell liquid, which isn't enough to bring a slope down.
+    is_liquid = readings[top].is_liquid and readings[max(top - 1, place(high, 0))].is_liquid
+    steepest = centimeter * steepest_percent(tank.cells[top].soil, is_liquid) / 100
     if drop.abs() > steepest {
       tank.move_soil(top, landing(tank, low, tank.cells[top].soil), (drop.abs() - steepest) / 8)
     }

@@ -1,0 +1,24 @@
+// A point that's fixed in the soil, and goes up and down with it.
+import shading { Vec2, vec2 }
+import ../rules/tank { place }
+import ./profile { Profile, column_at, to_centimeters }
+
+// `rise` is measured from the underside of the row.
+pub data Anchor { x: F32, row: Int, rise: F32 }
+
+// A point in the open is anchored to the ground below it.
+pub fn Anchor.new(point: Vec2, profile: Profile) -> Anchor {
+  column = column_at(point.x)
+  y = point.y.clamp(0, profile.surface(column))
+  row = profile.row_at(column, y)
+  Anchor { x: point.x, row, rise: y - to_centimeters(profile.floors[place(column, row)]) }
+}
+
+pub fn Anchor.point(self, profile: Profile) -> Vec2 {
+  at = place(column_at(@x), @row)
+  vec2(@x, min(to_centimeters(profile.floors[at]) + @rise, to_centimeters(profile.floors[at + 1])))
+}
+
+pub fn Anchor.raise(edit self, distance: F32, profile: Profile) {
+  if distance != 0 { self = Anchor(@point(profile) + vec2(0, distance), profile) }
+}

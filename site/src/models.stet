@@ -1,0 +1,105 @@
+// The model buildings, trees and pipes. They're narrower than the tank is from front to back, so
+// liquid ground passes round them, and they push none of it out of its cell.
+import shading { Vec2, sin, smoothstep, vec2 }
+import ./ground/anchor { Anchor }
+import ./ground/ground { Ground }
+import ./ground/profile { Profile, column_at, from_centimeters, tank_width }
+import ./rules/cell { Amount }
+import ./rules/tank { columns }
+
+// All of these are in centimeters. `load` is the depth of water that would press on the ground as
+// hard, and `draft` is how deep the model's feet ride in liquid ground. A pipe's feet are its
+// sides.
+pub table Kind | width: F32 | height: F32 | load: F32 | draft: F32 {
+  house        | 11         | 10          | 3         | 3.4
+  tower        | 10         | 19          | 4.5       | 5
+  tree         | 3          | 9           | 0.5       | 0.6
+  pipe         | 5.6        | 5.6         | 0         | 0
+}
+
+// How hard an empty pipe lifts the ground over it, in the units of a load.
+const pipe_lift: F32 = 2.5
+
+// Where a model is. `at` is midway between its feet, and `tilt` is in radians, counterclockwise.
+pub data Pose { at: Vec2, tilt: F32 }
+
+// `start` is the pose that damage is measured from.
+pub data Model { kind: Kind, left: Anchor, right: Anchor, start: Pose }
+
+// A pipe is buried at the point, and anything else is stood level on the ground below or above it.
+pub fn Model.new(kind: Kind, point: Vec2, profile: Profile) -> Model {
+  half = kind.width / 2
+  x = point.x.clamp(half + 2, tank_width - half - 2)
+  surface = min(profile.surface(column_at(x - half)), profile.surface(column_at(x + half)))
+  y = if kind == :pipe { min(max(point.y, half), surface) } else { surface }
+  Model {
+    kind,
+    left: Anchor(vec2(x - half, y), profile),
+    right: Anchor(vec2(x + half, y), profile),
+    start: Pose { at: vec2(x, y), tilt: 0 },
+  }
+}
+
+pub fn Model.pose(self, profile: Profile) -> Pose {
+  (left, right) = (@left.point(profile), @right.point(profile))
+  lowest: F32 = if @kind == :pipe { @kind.height / 2 } else { 0 }
+  Pose {
+    at: left.mix(right, 0.5).max(vec2(0, lowest)),
+    tilt: (right.y - left.y).atan2(@kind.width),
+  }
+}
+
+// Firm ground holds a model where it is. Liquid ground lets it find the depth that it floats at.
+pub fn Model.step(edit self, ground: Ground, seconds: F32) {
+  pose = @pose(ground.profile)
+  if @kind == :pipe {
+    rise = 2.6 * liquid_share(ground, pose.at - vec2(0, 0.5)) * seconds
+    @left.raise(rise, ground.profile)
+    @right.raise(rise, ground.profile)
+    return
+  }
+
+  // No model is quite balanced, and the further a tall one leans, the more its lower foot carries.
+  top_heaviness = min(@kind.height / @kind.width, 2) * 0.38
+  to_left = (sin(pose.at.x * 0.9) * 0.2 + pose.tilt * top_heaviness).clamp(-0.8, 0.8)
+  sink(edit @left, @kind.draft * (1 + to_left), ground, seconds)
+  sink(edit @right, @kind.draft * (1 - to_left), ground, seconds)
+}
+
+fn sink(edit foot: Anchor, draft: F32, ground: Ground, seconds: F32) {
+  point = foot.point(ground.profile)
+  to_go = max(draft - (ground.profile.surface(column_at(point.x)) - point.y), 0)
+  foot.raise(-0.6 * to_go * liquid_share(ground, point - vec2(0, 4)) * seconds, ground.profile)
+}
+
+// How much of the ground within three centimeters of a point is liquid, from 0.0 to 1.0.
+fn liquid_share(ground: Ground, point: Vec2) -> F32 {
+  var liquid = 0
+  for across in -3..=3 {
+    for up in -3..=3 {
+      if ground.is_liquid_at(point + vec2(F32(across), F32(up))) { liquid += 1 }
+    }
+  }
+
+  F32(liquid) / 49
+}
+
+// The weight that the models put on each column.
+pub fn loads(models: [Model]) -> List<Amount> { spread(models, kind => kind.load) }
+
+// How hard the pipes push up on each column.
+pub fn lifts(models: [Model]) -> List<Amount> {
+  spread(models, kind => if kind == :pipe { pipe_lift } else { 0 })
+}
+
+// The soil spreads a model's force a little beyond its sides.
+fn spread(models: [Model], force: fn(Kind) -> F32) -> List<Amount> {
+  List.filled_by(columns, column => {
+    total = models.sum(model => {
+      beyond = (F32(column) + 0.5 - model.start.at.x).abs() - model.kind.width / 2
+      force(model.kind) * smoothstep(5, -3, beyond)
+    })
+
+    max(from_centimeters(total), 0)
+  })
+}
