@@ -39,6 +39,11 @@ fn is_loose_sand(c: TestColor) -> Bool { c.r > c.g > 135 and c.r > c.b + 35 }
 fn is_packed_sand(c: TestColor) -> Bool { 85 < c.g < 130 and c.r > c.g + 20 and c.g > c.b + 20 }
 fn is_clay(c: TestColor) -> Bool { c.r > c.g + 55 and 50 < c.g < 100 }
 fn is_water(c: TestColor) -> Bool { c.b > 130 and c.b > c.r + 50 }
+fn is_roof(c: TestColor) -> Bool { c.r > 150 and c.g < 70 and c.b < 60 }
+fn is_lamp(c: TestColor) -> Bool { c.r > 240 and c.g > 200 and c.b < 160 }
+fn is_cream(c: TestColor) -> Bool { c.r > 210 and c.g > 195 and 160 < c.b < 215 }
+fn is_leaf(c: TestColor) -> Bool { c.g > c.r + 45 and c.g > c.b + 60 }
+fn is_pipe(c: TestColor) -> Bool { c.r > 200 and 70 < c.g < 130 and c.b < 60 }
 fn is_liquid(c: TestColor) -> Bool { c.g > 140 and c.b > 130 and c.g > c.r + 15 }
 
 fn press(tab: BrowserTab, x: F64, y: F64, time: Duration = 100ms) {
@@ -84,4 +89,15 @@ test "a thump turns the sand liquid under the pointer, and not across the tank" 
   draw(tab)
   expect is_liquid(color(tab, 114.0, 21.0))
   expect is_loose_sand(color(tab, 6.0, 21.0))
+}
+
+test "each kind of model is drawn where it stands" {
+  set_time_limit(120s)
+  tab = open_with_gpu()
+  draw(tab)
+  expect is_leaf(color(tab, 6.0, 33.5))
+  expect is_roof(color(tab, 20.0, 35.0))
+  expect is_lamp(color(tab, 23.8, 30.7))
+  expect is_pipe(color(tab, 40.0, 17.45))
+  expect is_cream(color(tab, 59.5, 42.0))
 }

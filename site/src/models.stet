@@ -53,7 +53,7 @@ pub fn Model.pose(self, profile: Profile) -> Pose {
 pub fn Model.step(edit self, ground: Ground, seconds: F32) {
   pose = @pose(ground.profile)
   if @kind == :pipe {
-    rise = 2.6 * liquid_share(ground, pose.at - vec2(0, 0.5)) * seconds
+    rise = 1.9 * liquid_share(ground, pose.at - vec2(0, 0.5)) * seconds
     @left.raise(rise, ground.profile)
     @right.raise(rise, ground.profile)
     return
@@ -69,7 +69,7 @@ pub fn Model.step(edit self, ground: Ground, seconds: F32) {
 fn sink(edit foot: Anchor, draft: F32, ground: Ground, seconds: F32) {
   point = foot.point(ground.profile)
   to_go = max(draft - (ground.profile.surface(column_at(point.x)) - point.y), 0)
-  foot.raise(-0.6 * to_go * liquid_share(ground, point - vec2(0, 4)) * seconds, ground.profile)
+  foot.raise(-0.35 * to_go * liquid_share(ground, point - vec2(0, 4)) * seconds, ground.profile)
 }
 
 // How much of the ground within three centimeters of a point is liquid, from 0.0 to 1.0.

@@ -6,6 +6,7 @@ import shading { Quad, black, vec2 }
 import ../ground/profile { tank_width }
 import ../shaking { Thump, thump_seconds }
 import ../world { World }
+import ./figures { Figure }
 import ./grains { Grain }
 import ./room
 import ./section { Section }
@@ -34,6 +35,12 @@ pub fn Painter.draw(edit self, canvas: HTMLCanvasElement, world: World, seconds:
     // All the rest rides on the table.
     pass.camera.top_left.x -= sway
     @draw_ground(edit pass, look)
+    pass.draw_quads(
+      gpu.Buffer.of(world.models.map(model => Figure.of(model, world.ground.profile, sway))),
+      :premultiplied,
+      figure => figure.quad(),
+      (pixel, figure) => figure.color_at(pixel.position_2d(), @section, look),
+    )
     pass.fill_with_alpha(:premultiplied, pixel => room.glass(pixel.position_2d(), look))
   })
 }
