@@ -101,3 +101,18 @@ test "each kind of model is drawn where it stands" {
   expect is_pipe(color(tab, 40.0, 17.45))
   expect is_cream(color(tab, 59.5, 42.0))
 }
+
+test "a quake sinks the tower, floats a pipe, and sets off a volcano" {
+  set_time_limit(180s)
+  tab = open_with_gpu()
+  tab.click("Shake")
+  wait(14s)
+  draw(tab)
+  expect is_air(color(tab, 57.0, 40.0)) and is_cream(color(tab, 61.5, 31.0))
+  expect not is_pipe(color(tab, 40.0, 17.45)) and is_pipe(color(tab, 42.45, 26.3))
+
+  // These are the crack, the cone and the spray.
+  expect is_water(color(tab, 32.5, 24.5))
+  expect is_loose_sand(color(tab, 30.8, 27.0))
+  expect not is_air(color(tab, 32.5, 30.5))
+}

@@ -4,7 +4,6 @@ import shading { Vec2, sin, smoothstep, vec2 }
 import ./ground/anchor { Anchor }
 import ./ground/ground { Ground }
 import ./ground/profile { Profile, column_at, from_centimeters, tank_width }
-import ./rules/cell { Amount }
 import ./rules/tank { columns }
 
 // All of these are in centimeters. `load` is the depth of water that would press on the ground as
@@ -49,11 +48,13 @@ pub fn Model.pose(self, profile: Profile) -> Pose {
   }
 }
 
-// Firm ground holds a model where it is. Liquid ground lets it find the depth that it floats at.
-pub fn Model.step(edit self, ground: Ground, seconds: F32) {
+// Firm ground holds a model where it is. Liquid ground lets it find the depth that it floats at,
+// and the `force` of a quake rocks it in deeper.
+pub fn Model.step(edit self, ground: Ground, force: F32, seconds: F32) {
   pose = @pose(ground.profile)
   if @kind == :pipe {
-    rise = 1.9 * liquid_share(ground, pose.at - vec2(0, 0.5)) * seconds
+    afloat = max(liquid_share(ground, pose.at), liquid_share(ground, pose.at - vec2(0, 3)))
+    rise = 1.5 * afloat * (1 + force * 0.3) * seconds
     @left.raise(rise, ground.profile)
     @right.raise(rise, ground.profile)
     return
@@ -62,8 +63,9 @@ pub fn Model.step(edit self, ground: Ground, seconds: F32) {
   // No model is quite balanced, and the further a tall one leans, the more its lower foot carries.
   top_heaviness = min(@kind.height / @kind.width, 2) * 0.38
   to_left = (sin(pose.at.x * 0.9) * 0.2 + pose.tilt * top_heaviness).clamp(-0.8, 0.8)
-  sink(edit @left, @kind.draft * (1 + to_left), ground, seconds)
-  sink(edit @right, @kind.draft * (1 - to_left), ground, seconds)
+  draft = @kind.draft * (0.75 + force * 0.3)
+  sink(edit @left, draft * (1 + to_left), ground, seconds)
+  sink(edit @right, draft * (1 - to_left), ground, seconds)
 }
 
 fn sink(edit foot: Anchor, draft: F32, ground: Ground, seconds: F32) {
@@ -84,22 +86,16 @@ fn liquid_share(ground: Ground, point: Vec2) -> F32 {
   F32(liquid) / 49
 }
 
-// The weight that the models put on each column.
-pub fn loads(models: [Model]) -> List<Amount> { spread(models, kind => kind.load) }
+// How far `x` is beyond the model's side, which is negative if it's under the model.
+pub fn Model.distance_beside(self, x: F32) -> F32 { (x - @start.at.x).abs() - @kind.width / 2 }
 
-// How hard the pipes push up on each column.
-pub fn lifts(models: [Model]) -> List<Amount> {
-  spread(models, kind => if kind == :pipe { pipe_lift } else { 0 })
+pub fn Model.load(self, column: Int) -> F32 { @kind.load * @bearing(column) }
+
+pub fn Model.lift(self, column: Int) -> F32 {
+  if @kind == :pipe { pipe_lift * @bearing(column) } else { 0 }
 }
 
 // The soil spreads a model's force a little beyond its sides.
-fn spread(models: [Model], force: fn(Kind) -> F32) -> List<Amount> {
-  List.filled_by(columns, column => {
-    total = models.sum(model => {
-      beyond = (F32(column) + 0.5 - model.start.at.x).abs() - model.kind.width / 2
-      force(model.kind) * smoothstep(5, -3, beyond)
-    })
-
-    max(from_centimeters(total), 0)
-  })
+fn Model.bearing(self, column: Int) -> F32 {
+  smoothstep(5, -3, @distance_beside(F32(column) + 0.5))
 }

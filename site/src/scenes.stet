@@ -42,8 +42,8 @@ pub fn Scene.models(self) -> List<(Kind, Vec2)> {
       on_top(:house, 101), on_top(:tree, 114),
     ]
     :riverbed => [
-      on_top(:tower, 13), pipe(27), on_top(:house, 40), on_top(:tree, 56), on_top(:house, 72),
-      pipe(88), on_top(:tower, 106),
+      on_top(:tower, 13), pipe(27), on_top(:house, 40), on_top(:tree, 53), on_top(:house, 67),
+      pipe(87), on_top(:tower, 106),
     ]
     :island => [
       on_top(:house, 36), pipe(50), on_top(:tower, 64), on_top(:tree, 75), on_top(:house, 85),

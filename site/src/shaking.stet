@@ -39,9 +39,11 @@ pub fn Shaking.step(edit self) {
   @thumps.retain(thump => thump.age < thump_seconds)
 }
 
+pub fn Shaking.quake_force(self) -> F32 { @quake?.force() else 0 }
+
 // How hard the grains at a point are being shaken. A strong quake reaches 1.0.
 pub fn Shaking.force_at(self, point: Vec2) -> F32 {
-  (@quake?.force() else 0) + @thumps.sum(thump => thump.force_at(point))
+  @quake_force() + @thumps.sum(thump => thump.force_at(point))
 }
 
 // How many centimeters the table has slid to the right.

@@ -3,17 +3,20 @@ import shading { Vec2 }
 import ./ground/flow { flow }
 import ./ground/ground { Ground }
 import ./ground/ponds { Currents }
+import ./ground/profile { from_centimeters }
 import ./ground/seepage { seep }
 import ./ground/settling { settle }
 import ./ground/slopes { slide }
-import ./models { Model, lifts, loads }
-import ./rules/tank { is_conserved }
+import ./models { Model }
+import ./rules/tank { columns, is_conserved }
 import ./scenes { Scene }
 import ./shaking { Quake, Shaking, Strength, Thump, step_seconds }
+import ./volcanoes { Volcano, next_crack }
 
 pub type World {
   pub readonly ground: Ground,
   pub readonly models: List<Model>,
+  pub readonly volcanoes: List<Volcano> = [],
   pub readonly shaking: Shaking = Shaking {},
   currents: Currents = Currents(),
   steps: Int = 0,
@@ -42,13 +45,22 @@ pub fn World.step(edit self) {
 
   @steps += 1
   @shaking.step()
-  for edit model in @models { model.step(@ground, step_seconds) }
+  for edit model in @models { model.step(@ground, @shaking.quake_force(), step_seconds) }
+  if next_crack(@ground, @volcanoes, @models) is some(volcano) { @volcanoes.push(volcano) }
+
+  (loads, lifts) = (@per_column(Model.load), @per_column(Model.lift))
   @ground.change((edit tank, readings, profile) => {
     seep(edit tank, profile, @steps % 2 == 0)
     settle(edit tank, readings, profile, @shaking)
-    flow(edit tank, readings, profile, lifts(@models))
+    flow(edit tank, readings, profile, lifts)
+    for edit volcano in @volcanoes { volcano.step(edit tank, profile) }
     slide(edit tank, readings, profile)
     @currents.run(edit tank, profile, @shaking.sway())
-    for column, load in loads(@models) { tank.set_load(column, load) }
+    for column, load in loads { tank.set_load(column, load) }
   })
+}
+
+// What the models' forces come to on each column.
+fn World.per_column(self, force: fn(Model, Int) -> F32) -> List<Int> {
+  List.filled_by(columns, column => from_centimeters(@models.sum(model => force(model, column))))
 }

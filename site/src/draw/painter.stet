@@ -12,6 +12,8 @@ import ./room
 import ./section { Section }
 import ./shapes { Look, stage }
 import ./soil
+import ./spray { Drop }
+import ./vents { Vent }
 
 // This holds all that's on the GPU, so a world outlives the loss of one.
 pub type Painter { section: Section, grains: gpu.Buffer<Grain>, time: F32 = 0 }
@@ -41,6 +43,7 @@ pub fn Painter.draw(edit self, canvas: HTMLCanvasElement, world: World, seconds:
       figure => figure.quad(),
       (pixel, figure) => figure.color_at(pixel.position_2d(), @section, look),
     )
+    draw_volcanoes(edit pass, world, look)
     pass.fill_with_alpha(:premultiplied, pixel => room.glass(pixel.position_2d(), look))
   })
 }
@@ -57,4 +60,18 @@ fn Painter.draw_ground(self, edit pass: RenderPass, look: Look) {
     (pixel, _) => soil.color_at(@section, pixel.position_2d(), look),
   )
   grains.draw(edit pass, @grains)
+}
+
+fn draw_volcanoes(edit pass: RenderPass, world: World, look: Look) {
+  vents = world.volcanoes.map(volcano => Vent.of(volcano, world.ground.profile))
+  pass.draw_quads(
+    gpu.Buffer.of(vents),
+    :alpha,
+    vent => vent.quad(),
+    (pixel, vent) => vent.color_at(pixel.position_2d(), look),
+  )
+
+  var drops = List<Drop>()
+  for vent in vents { vent.add_fountain(edit drops, look.time) }
+  spray.draw(edit pass, drops)
 }

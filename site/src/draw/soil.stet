@@ -3,7 +3,7 @@ import shading { Rgb, Rgba, Vec2, abs, exp, mix, modulo, noise, sin, smoothstep,
 import ./section { Patch, Section }
 import ./shapes { Look }
 
-const loose_sand = srgb(0xf0cf8a)
+pub const loose_sand = srgb(0xf0cf8a)
 const packed_sand = srgb(0xb9824a)
 const dyed_sand = srgb(0x6e3324)
 const clay = srgb(0xa5573f)
@@ -12,12 +12,12 @@ const turf = srgb(0x6fae45)
 const shallow_water = srgb(0x58c4e6)
 const deep_water = srgb(0x1767a8)
 const squeezed_water = srgb(0x1763c0)
-const quick_water = srgb(0x1cc2e4)
-const foam = srgb(0xe4fbff)
+pub const quick_water = srgb(0x1cc2e4)
+pub const foam = srgb(0xe4fbff)
 
 // The color of the grains themselves. Every fourth row of sand is dyed, to show how it moves.
 pub fn grain_color(patch: Patch, spot: Vec2) -> Rgb {
-  dye = smoothstep(0.3, 0.12, abs(modulo(spot.y, 4) - 2))
+  dye = smoothstep(0.3, 0.12, abs(modulo(min(spot.y, 24), 4) - 2))
   sand = packed_sand.mix(loose_sand, patch.looseness).mix(dyed_sand, dye * 0.7)
   sand.mix(gravel, smoothstep(0.4, 0.6, patch.gravel)) * mix(1.1, 0.72, patch.wetness)
 }
@@ -30,7 +30,7 @@ fn pore_color(patch: Patch, spot: Vec2, look: Look) -> Rgb {
   contour = smoothstep(0.03, 0, abs(modulo(patch.strain + 0.125, 0.25) - 0.125))
   shadow
     .mix(deep_water * 0.45, patch.wetness * 0.4)
-    .mix(squeezed_water.mix(quick_water, contour * 0.35), smoothstep(0, 0.7, patch.strain))
+    .mix(squeezed_water.mix(quick_water, contour * 0.35), smoothstep(0.06, 0.75, patch.strain))
     .mix(marbled(eddies(spot, look.time)), patch.liquid)
 }
 

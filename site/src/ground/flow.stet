@@ -10,7 +10,7 @@ const viscosity = 500
 const thickest_cell = 2 * centimeter
 
 // `lifts` has how hard each column is pushed up from inside, which draws sand in under it.
-pub fn flow(edit tank: Tank, readings: [Reading], profile: Profile, lifts: [Amount]) {
+pub fn flow(edit tank: Tank, readings: [Reading], profile: Profile, lifts: [Int]) {
   claim is_conserved(old tank, tank)
 
   // Firm ground never flows away.

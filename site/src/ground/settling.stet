@@ -10,7 +10,7 @@ import ./profile { Profile, to_centimeters }
 // These are the shares of its slack that loose sand loses in a second: in a strong quake, and as
 // its grains sink while it's liquid.
 const shaken_rate: F32 = 0.19
-const sinking_rate: F32 = 0.06
+const sinking_rate: F32 = 0.11
 
 // No sand is poured evenly, so some pockets give way sooner than others.
 const frailty: List<F32> = List.filled_by(cell_count, at => {
