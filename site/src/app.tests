@@ -112,7 +112,7 @@ test "a quake sinks the tower, floats a pipe, and sets off a volcano" {
   expect not is_pipe(color(tab, 40.0, 17.45)) and is_pipe(color(tab, 42.45, 26.3))
 
   // These are the crack, the cone and the spray.
-  expect is_water(color(tab, 32.5, 24.5))
-  expect is_loose_sand(color(tab, 30.8, 27.0))
-  expect not is_air(color(tab, 32.5, 30.5))
+  expect is_water(color(tab, 32.5, 24.2))
+  expect is_loose_sand(color(tab, 30.8, 28.2))
+  expect not is_air(color(tab, 32.5, 31.5))
 }

@@ -17,7 +17,7 @@ pub table Kind | width: F32 | height: F32 | load: F32 | draft: F32 {
 }
 
 // How hard an empty pipe lifts the ground over it, in the units of a load.
-const pipe_lift: F32 = 2.5
+const pipe_lift: F32 = 2
 
 // Where a model is. `at` is midway between its feet, and `tilt` is in radians, counterclockwise.
 pub data Pose { at: Vec2, tilt: F32 }

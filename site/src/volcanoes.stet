@@ -1,5 +1,5 @@
 // Liquid sand that's trapped under clay cracks it, and boils out as a little volcano.
-import shading { mix, random }
+import shading { exp, mix, random }
 import ./ground/ground { Ground }
 import ./ground/ponds { water_level }
 import ./ground/profile { Profile, from_centimeters, to_centimeters }
@@ -10,7 +10,10 @@ import ./rules/tank { Tank, columns, is_conserved, place, pond_row }
 import ./shaking { step_seconds }
 
 // A volcano draws on the cells within this many columns and rows of its root.
-const reach = 8
+const reach = 16
+const depth = 8
+
+const wall_margin = 8
 const least_spacing = 15
 
 // A crack is narrow, so pressure beyond this drives no more water through it.
@@ -27,7 +30,7 @@ pub fn Volcano.has_erupted(self) -> Bool { @crack >= 1 }
 pub fn next_crack(ground: Ground, volcanoes: [Volcano], models: [Model]) -> Volcano? {
   if not volcanoes.all(volcano => volcano.has_erupted()) { return none }
   var weakest: Volcano? = none, worst: F32 = 0
-  for column in reach..columns - reach {
+  for column in wall_margin..columns - wall_margin {
     is_crowded = volcanoes.any(other => (other.column - column).abs() < least_spacing)
       or models.any(model => model.distance_beside(F32(column) + 0.5) < 4.5)
     if is_crowded { continue }
@@ -66,7 +69,7 @@ fn Volcano.let_water_out(edit self, edit tank: Tank, profile: Profile) {
   mouth = from_centimeters(water_level(tank, profile, @column))
   var total = 0
   for column in @column - 1..=@column + 1 {
-    for at in place(column, max(@row - reach, 0))..=place(column, @row) {
+    for at in place(column, max(@row - depth, 0))..=place(column, @row) {
       head = tank.cells[at].pressure() - max(mouth - profile.floors[at + 1], 0)
       amount = min(head, choking_head) / (stiffness * 9)
       if amount <= 0 or not tank.cells[at].has(:sand) { continue }
@@ -82,12 +85,12 @@ fn Volcano.let_water_out(edit self, edit tank: Tank, profile: Profile) {
 fn Volcano.throw_sand(self, edit tank: Tank) {
   claim is_conserved(old tank, tank)
 
-  scouring = (@gush - 0.2) / 2000
+  scouring = (@gush - 0.2) / 4200
   if scouring <= 0 { return }
-  for offset in -reach..=reach {
-    share = scouring * (1 - F32(offset.abs()) / F32(reach + 1))
-    rim = @column + offset.clamp(-1, 1)
-    for at in place(@column + offset, max(@row - reach, 0))..=place(@column + offset, @row) {
+  for column in max(@column - reach, 0)..min(@column + reach, columns) {
+    share = scouring * (1 - (F32(column - @column) / F32(reach)).powi(2))
+    rim = column.clamp(@column - 1, @column + 1)
+    for at in place(column, max(@row - depth, 0))..=place(column, @row) {
       if not tank.cells[at].has(:sand) { continue }
       heap = landing(tank, rim, :sand)
       tank.move_soil(at, heap, (F32(tank.cells[at].grains) * share).to_int_clamped())
@@ -97,4 +100,9 @@ fn Volcano.throw_sand(self, edit tank: Tank) {
       tank.move_water(heap, place(rim, pond_row), runoff)
     }
   }
+}
+
+// The rising water bulges the clay and holds the cone up, or it would sink as fast as it grew.
+pub fn Volcano.lift(self, column: Int) -> F32 {
+  3.2 * min(@gush, 1) * exp(-(F32(column - @column) / 5).powi(2))
 }

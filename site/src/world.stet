@@ -48,7 +48,8 @@ pub fn World.step(edit self) {
   for edit model in @models { model.step(@ground, @shaking.quake_force(), step_seconds) }
   if next_crack(@ground, @volcanoes, @models) is some(volcano) { @volcanoes.push(volcano) }
 
-  (loads, lifts) = (@per_column(Model.load), @per_column(Model.lift))
+  loads = List.filled_by(columns, column => @load(column))
+  lifts = List.filled_by(columns, column => @lift(column))
   @ground.change((edit tank, readings, profile) => {
     seep(edit tank, profile, @steps % 2 == 0)
     settle(edit tank, readings, profile, @shaking)
@@ -60,7 +61,11 @@ pub fn World.step(edit self) {
   })
 }
 
-// What the models' forces come to on each column.
-fn World.per_column(self, force: fn(Model, Int) -> F32) -> List<Int> {
-  List.filled_by(columns, column => from_centimeters(@models.sum(model => force(model, column))))
+fn World.load(self, column: Int) -> Int {
+  from_centimeters(@models.sum(model => model.load(column)))
+}
+
+fn World.lift(self, column: Int) -> Int {
+  by_pipes = @models.sum(model => model.lift(column))
+  from_centimeters(by_pipes + @volcanoes.sum(volcano => volcano.lift(column)))
 }
