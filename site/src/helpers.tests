@@ -1,6 +1,8 @@
+import shading { Vec2, vec2 }
 import ./rules/cell { Soil }
 import ./scenes { Scene }
 import ./shaking { Strength, steps_per_second }
+import ./tools { Tool }
 import ./world { World }
 
 pub fn run(edit world: World, seconds: Int) {
@@ -24,4 +26,21 @@ pub fn contents(world: World) -> List<Int> {
   }
 
   totals
+}
+
+pub fn hold(edit world: World, tool: Tool, at: Vec2, steps: Int = 1) {
+  press = world.press(tool, at)
+  for _ in 0..steps {
+    world.hold(tool, at, press)
+    world.step()
+  }
+}
+
+// Drags a tool across the whole tank at one height, in ten seconds.
+pub fn sweep(edit world: World, tool: Tool, y: F32) {
+  press = world.press(tool, vec2(0, y))
+  for step in 0..600 {
+    world.hold(tool, vec2(F32(step) / 5, y), press)
+    world.step()
+  }
 }

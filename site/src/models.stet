@@ -1,6 +1,6 @@
 // The model buildings, trees and pipes. They're narrower than the tank is from front to back, so
 // liquid ground passes round them, and they push none of it out of its cell.
-import shading { Vec2, sin, smoothstep, vec2 }
+import shading { Vec2, direction, sin, smoothstep, vec2 }
 import ./ground/anchor { Anchor }
 import ./ground/ground { Ground }
 import ./ground/profile { Profile, column_at, from_centimeters, tank_width }
@@ -46,6 +46,23 @@ pub fn Model.pose(self, profile: Profile) -> Pose {
     at: left.mix(right, 0.5).max(vec2(0, lowest)),
     tilt: (right.y - left.y).atan2(@kind.width),
   }
+}
+
+// The middle of the model's body.
+fn Model.middle(self, profile: Profile) -> Vec2 {
+  pose = @pose(profile)
+  if @kind == :pipe { return pose.at }
+  pose.at + vec2(0, @kind.height / 2).rotate(direction(pose.tilt))
+}
+
+pub fn Model.covers(self, point: Vec2, profile: Profile) -> Bool {
+  offset = (point - @middle(profile)).rotate(direction(-@pose(profile).tilt)).abs()
+  offset.x < max(@kind.width / 2, 3) and offset.y < @kind.height / 2
+}
+
+pub fn Model.overlaps(self, other: Model, profile: Profile) -> Bool {
+  apart = (other.middle(profile) - @middle(profile)).abs() * 2
+  apart.x < @kind.width + other.kind.width and apart.y < @kind.height + other.kind.height
 }
 
 // Firm ground holds a model where it is. Liquid ground lets it find the depth that it floats at,

@@ -26,6 +26,11 @@ pub data Volcano { column: Int, row: Int, crack: F32 = 0, gush: F32 = 0 }
 
 pub fn Volcano.has_erupted(self) -> Bool { @crack >= 1 }
 
+// A volcano is gone once someone digs its clay away.
+pub fn Volcano.has_clay(self, tank: Tank) -> Bool {
+  tank.cells[place(@column, @row + 1)].has(:clay)
+}
+
 // Where the clay gives way next, if it's pushed hard enough anywhere. One crack opens at a time.
 pub fn next_crack(ground: Ground, volcanoes: [Volcano], models: [Model]) -> Volcano? {
   if not volcanoes.all(volcano => volcano.has_erupted()) { return none }

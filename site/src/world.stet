@@ -1,16 +1,18 @@
 // Everything that's in the tank, and how it moves on.
 import shading { Vec2 }
+import ./ground/earthworks
 import ./ground/flow { flow }
 import ./ground/ground { Ground }
 import ./ground/ponds { Currents }
-import ./ground/profile { from_centimeters }
+import ./ground/profile { column_at, from_centimeters }
 import ./ground/seepage { seep }
 import ./ground/settling { settle }
 import ./ground/slopes { slide }
-import ./models { Model }
+import ./models { Kind, Model }
 import ./rules/tank { columns, is_conserved }
 import ./scenes { Scene }
 import ./shaking { Quake, Shaking, Strength, Thump, step_seconds }
+import ./tools { Press, Tool }
 import ./volcanoes { Volcano, next_crack }
 
 pub type World {
@@ -32,6 +34,7 @@ pub fn World.shake(edit self, strength: Strength) {
   claim is_conserved(old @ground.tank, @ground.tank)
 
   @shaking.quake = Quake { strength }
+  for edit model in @models { model.start = model.pose(@ground.profile) }
 }
 
 pub fn World.thump(edit self, at: Vec2) {
@@ -46,6 +49,7 @@ pub fn World.step(edit self) {
   @steps += 1
   @shaking.step()
   for edit model in @models { model.step(@ground, @shaking.quake_force(), step_seconds) }
+  @volcanoes.retain(volcano => volcano.has_clay(@ground.tank))
   if next_crack(@ground, @volcanoes, @models) is some(volcano) { @volcanoes.push(volcano) }
 
   loads = List.filled_by(columns, column => @load(column))
@@ -68,4 +72,37 @@ fn World.load(self, column: Int) -> Int {
 fn World.lift(self, column: Int) -> Int {
   by_pipes = @models.sum(model => model.lift(column))
   from_centimeters(by_pipes + @volcanoes.sum(volcano => volcano.lift(column)))
+}
+
+// Does what a tool does once, as it's pressed.
+pub fn World.press(edit self, tool: Tool, at: Vec2) -> Press {
+  match tool {
+    :thump => @thump(at)
+    :drain =>
+      @ground.change((edit tank, _, profile) => earthworks.sink_drain(edit tank, profile, at.x))
+    :dig => @models.retain(model => not model.covers(at, @ground.profile))
+    :model(kind) => if @placed(kind, at) is some(model) { @models.push(model) }
+    :tamp | :soil(_) | :water => {}
+  }
+
+  if at.y < @ground.profile.surface(column_at(at.x)) { :in_ground } else { :in_air }
+}
+
+// The model that a press here would add, unless another is in the way.
+pub fn World.placed(self, kind: Kind, at: Vec2) -> Model? {
+  model = Model(kind, at, @ground.profile)
+  if @models.any(other => other.overlaps(model, @ground.profile)) { none } else { model }
+}
+
+// Does what a tool does at each step while it's held down.
+pub fn World.hold(edit self, tool: Tool, at: Vec2, press: Press) {
+  @ground.change((edit tank, _, profile) => match (tool, press) {
+    (:soil(material), :in_air) => earthworks.pour(edit tank, profile, material, at)
+    (:soil(material), :in_ground) => earthworks.paint(edit tank, profile, material, at)
+    (:water, :in_air) => earthworks.pour_water(edit tank, profile, at)
+    (:water, :in_ground) => earthworks.soak(edit tank, profile, at)
+    (:tamp, _) => earthworks.tamp(edit tank, profile, at.x)
+    (:dig, _) => earthworks.dig(edit tank, profile, at)
+    (:thump | :drain | :model(_), _) => {}
+  })
 }

@@ -1,5 +1,5 @@
 // Where the cells are. Places are in centimeters from the tank's bottom left corner, with y up.
-import shading { Vec2, fract, mix }
+import shading { Vec2, vec2 }
 import ../rules/cell { centimeter }
 import ../rules/tank { Tank, cell_count, columns, place, pond_row, rows }
 
@@ -51,4 +51,9 @@ pub fn Profile.cell_at(self, point: Vec2) -> Int? {
   column = column_at(point.x)
   if not (0 <= point.x < tank_width and 0 <= point.y < @surface(column)) { return none }
   place(column, @row_at(column, point.y))
+}
+
+// The middle of a cell of soil.
+pub fn Profile.middle_of(self, at: Int) -> Vec2 {
+  vec2(F32(at / rows) + 0.5, to_centimeters(@floors[at] + @floors[at + 1]) / 2)
 }

@@ -1,4 +1,3 @@
-import shading { vec2 }
 import ../rules/cell { Cell }
 import ./material { Material }
 

@@ -34,10 +34,15 @@ pub fn top_of(tank: Tank, column: Int) -> Int? {
   if count == 0 { none } else { place(column, count - 1) }
 }
 
-// The cell that soil joins when it lands on a column: the top one if that has room for more of the
-// same, or else a new one.
+// The cell that soil joins when it lands on a column. That's one of the top two if it has room for
+// more of the same, so that two soils that land by turns don't use up the rows.
 pub fn landing(tank: Tank, column: Int, soil: Soil) -> Int {
-  top = top_of(tank, column) else return place(column, 0)
-  has_room = tank.cells[top].has(soil) and tank.cells[top].height() < centimeter
-  if has_room or top + 1 == place(column, pond_row) { top } else { top + 1 }
+  count = count_soil_rows(tank, column)
+  for row in reverse max(count - 2, 0)..count {
+    cell = tank.cells[place(column, row)]
+    if cell.has(soil) and cell.height() < centimeter * 9 / 10 { return place(column, row) }
+    if cell.height() > centimeter / 2 { break }
+  }
+
+  place(column, min(count, pond_row - 1))
 }

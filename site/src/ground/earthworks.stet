@@ -1,0 +1,105 @@
+// What a person can do to the ground. Unlike a shake, these add things and take things away.
+import shading { Vec2, vec2 }
+import ../rules/cell { Cell, centimeter }
+import ../rules/tank { Tank, place, pond_row }
+import ./material { Material, slack }
+import ./ponds { water_level }
+import ./profile { Profile, column_at, from_centimeters, to_centimeters }
+import ./slopes { landing, top_of }
+
+// These are in centimeters, and the last three reach out to each side of the pointer.
+pub const fill_line: F32 = 36
+pub const brush_radius: F32 = 3
+pub const drain_radius: F32 = 1
+pub const tamper_radius: F32 = 5
+
+// Pours for one step. A heap stops growing when it reaches the pointer, so a level sweep leaves a
+// level layer.
+pub fn pour(edit tank: Tank, profile: Profile, material: Material, from: Vec2) {
+  for column in column_at(from.x - brush_radius)..=column_at(from.x + brush_radius) {
+    room = min(from.y, fill_line) - profile.surface(column)
+    at = landing(tank, column, material.soil)
+    heap = tank.cells[at]
+    if room < 0.01 or (heap.grains > 0 and heap.soil != material.soil) { continue }
+
+    added = material.cell(from_centimeters(min(room, 0.4)))
+    tank.replace(at, Cell {
+      soil: added.soil,
+      grains: heap.grains + added.grains,
+      pores: heap.pores + added.pores,
+      water: heap.water,
+    })
+  }
+}
+
+pub fn pour_water(edit tank: Tank, profile: Profile, from: Vec2) {
+  for column in column_at(from.x - brush_radius)..=column_at(from.x + brush_radius) {
+    if water_level(tank, profile, column) >= min(from.y, fill_line + 1) { continue }
+    pond = place(column, pond_row)
+    tank.replace(pond, Cell { water: tank.cells[pond].water + centimeter / 4 })
+  }
+}
+
+// Swaps the soil under the brush for another.
+pub fn paint(edit tank: Tank, profile: Profile, material: Material, center: Vec2) {
+  for at in under_brush(profile, center) { tank.replace(at, swapped(tank.cells[at], material)) }
+}
+
+// Fills the pores under the brush, even if there's clay over them.
+pub fn soak(edit tank: Tank, profile: Profile, center: Vec2) {
+  for at in under_brush(profile, center) {
+    cell = tank.cells[at]
+    tank.replace(at, Cell { ..cell, water: cell.water + cell.air() })
+  }
+}
+
+// A drain is a shaft of gravel, from the surface to the floor.
+pub fn sink_drain(edit tank: Tank, profile: Profile, x: F32) {
+  for at in shaft(profile, x, drain_radius) { tank.replace(at, swapped(tank.cells[at], :gravel)) }
+}
+
+// Tamps for one step, and mops up the water that this presses out.
+pub fn tamp(edit tank: Tank, profile: Profile, x: F32) {
+  for at in shaft(profile, x, tamper_radius) {
+    cell = tank.cells[at]
+    tank.replace(at, as_wet_as(cell, Cell { ..cell, pores: cell.pores - slack(cell) / 10 }))
+  }
+}
+
+// Digs down toward the pointer for one step, and bails out the water that's above it.
+pub fn dig(edit tank: Tank, profile: Profile, to: Vec2) {
+  for column in column_at(to.x - brush_radius)..=column_at(to.x + brush_radius) {
+    gap = from_centimeters(to.y - profile.surface(column))
+    pond = place(column, pond_row)
+    tank.replace(pond, Cell { water: gap.clamp(0, tank.cells[pond].water) })
+    if gap < 0 and top_of(tank, column) is some(top) { tank.replace(top, Cell {}) }
+  }
+}
+
+fn shaft(profile: Profile, x: F32, radius: F32) -> List<Int> {
+  var cells = List<Int>()
+  for column in column_at(x - radius)..=column_at(x + radius) {
+    for row in 0..profile.soil_rows[column] { cells.push(place(column, row)) }
+  }
+
+  cells
+}
+
+fn under_brush(profile: Profile, center: Vec2) -> List<Int> {
+  shaft(profile, center.x, brush_radius)
+    .filter(at => (profile.middle_of(at) - center).length() < brush_radius)
+}
+
+// A cell that's too thin to hold one grain is made thicker, so as to leave no gap in its column.
+fn swapped(cell: Cell, material: Material) -> Cell {
+  as_wet_as(cell, material.cell(max(cell.grains + cell.pores, 10)))
+}
+
+// Gives a new cell the same wetness and the same pressure as the one that it replaces.
+fn as_wet_as(former: Cell, fresh: Cell) -> Cell {
+  if former.air() == 0 {
+    return Cell { ..fresh, water: fresh.pores + former.water - former.pores }
+  }
+
+  Cell { ..fresh, water: fresh.pores * former.water / former.pores }
+}

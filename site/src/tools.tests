@@ -1,0 +1,77 @@
+import shading { vec2 }
+import ./ground/material { looseness, wetness }
+import ./helpers { contents, hold, run, sweep }
+import ./rules/tank { place }
+import ./world { World }
+
+// How far the town's tower sinks in a strong quake.
+fn tower_sinking(take world: World) -> F32 {
+  world.shake(:strong)
+  run(edit world, 15)
+  tower = world.models[3]
+  tower.start.at.y - tower.pose(world.ground.profile).at.y
+}
+
+test "drains beside the tower, or tamping under it, save it from the same quake" {
+  var drained = World(:town), tamped = World(:town)
+  hold(edit drained, :drain, vec2(54, 30))
+  hold(edit drained, :drain, vec2(68, 30))
+  sweep(edit tamped, :tamp, 30)
+  expect tower_sinking(World(:town)) > 4
+  expect tower_sinking(drained) < 2
+  expect tower_sinking(tamped) < 0.3
+}
+
+test "a tank that's layered and wetted by hand turns liquid, but not before it's wetted" {
+  var world = World(:empty)
+  sweep(edit world, :soil(:packed_sand), 4)
+  sweep(edit world, :soil(:loose_sand), 14)
+  sweep(edit world, :soil(:clay), 17)
+  cells = world.ground.tank.cells
+  expect (world.ground.profile.surface(60) - 17).abs() < 0.1
+  expect looseness(cells[place(60, 1)]) < 0.01 and looseness(cells[place(60, 9)]) > 0.99
+  expect cells[place(60, world.ground.profile.row_at(60, 16))].has(:clay)
+
+  var dry = copy world
+  for y in [1, 4, 7, 10, 13] { sweep(edit world, :water, F32(y)) }
+  world.shake(:strong)
+  dry.shake(:strong)
+  run(edit world, 6)
+  run(edit dry, 6)
+  expect world.ground.liquid_percent() > 10 and dry.ground.liquid_percent() == 0
+}
+
+test "water that's poured on sand soaks down to the floor" {
+  var world = World(:empty)
+  sweep(edit world, :soil(:loose_sand), 8)
+  hold(edit world, :water, vec2(60, 30), steps: 120)
+  run(edit world, 10)
+  expect wetness(world.ground.tank.cells[place(60, 0)]) == 1.0
+  expect wetness(world.ground.tank.cells[place(60, 5)]) < 0.05
+}
+
+test "a press in the ground swaps the soil there, and leaves it as wet" {
+  var world = World(:town)
+  hold(edit world, :soil(:clay), vec2(30, 12))
+  expect world.ground.tank.cells[place(30, 12)].has(:clay)
+  expect world.ground.tank.cells[place(30, 17)].has(:sand)
+  expect wetness(world.ground.tank.cells[place(30, 12)]) == 1.0
+}
+
+test "digging takes away a model that it starts on, and can empty the tank" {
+  var world = World(:island)
+  hold(edit world, :dig, vec2(64, 40))
+  expect world.models.map(model => model.kind.name).join(" ") == "house pipe tree house"
+  for _ in 0..2 { sweep(edit world, :dig, -1) }
+  expect contents(world)[1..] == [0, 0, 0]
+}
+
+test "a model can't be put where another is" {
+  var world = World(:town)
+  hold(edit world, :model(:house), vec2(66, 30))
+  hold(edit world, :model(:pipe), vec2(42, 16))
+  expect world.models.size == 7
+  hold(edit world, :model(:house), vec2(40, 30))
+  hold(edit world, :model(:pipe), vec2(61, 16))
+  expect world.models.size == 9
+}
