@@ -71,7 +71,7 @@ test "the layers are drawn in their order, and come back after the GPU is lost" 
 test "the island has water round it" {
   set_time_limit(120s)
   tab = open_with_gpu()
-  tab.type("Tank", "Sand island")
+  tab.type("Tank", "Island")
   draw(tab)
   expect is_water(color(tab, 5.0, 20.0))
   expect is_air(color(tab, 5.0, 27.0))

@@ -7,12 +7,12 @@ import ./rules/cell { Cell, centimeter, stiffness }
 import ./rules/tank { Tank, columns, place, pond_row }
 
 // `water_level` is in centimeters.
-pub table Scene | title: Str     | water_level: F32 {
-  town          | "Town on clay" | 25.5
-  riverbed      | "Old riverbed" | 25.5
-  island        | "Sand island"  | 25
-  dry_town      | "Dry town"     | 0
-  empty         | "Empty tank"   | 0
+pub table Scene | title: Str   | water_level: F32 {
+  town          | "Town"       | 25.5
+  riverbed      | "Riverbed"   | 25.5
+  island        | "Island"     | 25
+  dry_town      | "Dry town"   | 0
+  empty         | "Empty tank" | 0
 }
 
 pub fn Scene.tank(self) -> Tank {

@@ -9,4 +9,4 @@ pub type Tool = thump | drain | tamp | soil(Material) | water | dig | model(Kind
 pub type Press = in_air | in_ground
 
 // `press` is none while the hand is only hovering.
-pub data Hand { tool: Tool, at: Vec2, press: Press? = none }
+pub data Hand { at: Vec2, press: Press? = none }

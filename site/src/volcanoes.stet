@@ -18,6 +18,10 @@ const least_spacing = 15
 
 // A crack is narrow, so pressure beyond this drives no more water through it.
 const choking_head = 5 * centimeter / 2
+
+// A gush that's slower than this carries no sand.
+pub const trickle: F32 = 0.2
+
 const cracking_seconds: F32 = 0.9
 
 // `row` is that of the sand just under the clay. `crack` grows to 1.0, where it reaches the
@@ -25,6 +29,8 @@ const cracking_seconds: F32 = 0.9
 pub data Volcano { column: Int, row: Int, crack: F32 = 0, gush: F32 = 0 }
 
 pub fn Volcano.has_erupted(self) -> Bool { @crack >= 1 }
+
+pub fn Volcano.is_gushing(self) -> Bool { @gush > trickle }
 
 // A volcano is gone once someone digs its clay away.
 pub fn Volcano.has_clay(self, tank: Tank) -> Bool {
@@ -90,8 +96,8 @@ fn Volcano.let_water_out(edit self, edit tank: Tank, profile: Profile) {
 fn Volcano.throw_sand(self, edit tank: Tank) {
   claim is_conserved(old tank, tank)
 
-  scouring = (@gush - 0.2) / 4200
-  if scouring <= 0 { return }
+  if not @is_gushing() { return }
+  scouring = (@gush - trickle) / 4200
   for column in max(@column - reach, 0)..min(@column + reach, columns) {
     share = scouring * (1 - (F32(column - @column) / F32(reach)).powi(2))
     rim = column.clamp(@column - 1, @column + 1)

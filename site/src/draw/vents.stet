@@ -2,7 +2,7 @@
 import shading { Quad, Rgba, Vec2, abs, fract, mix, noise, random, saturate, sin, smoothstep, vec2 }
 import ../ground/profile { Profile, to_centimeters }
 import ../rules/tank { place }
-import ../volcanoes { Volcano }
+import ../volcanoes { Volcano, trickle }
 import ./shapes { Look }
 import ./soil { foam, loose_sand, quick_water }
 import ./spray { Drop }
@@ -16,7 +16,7 @@ pub fn Vent.of(volcano: Volcano, profile: Profile) -> Vent {
     x: F32(volcano.column) + 0.5,
     root,
     tip: mix(root, profile.surface(volcano.column), saturate(volcano.crack)),
-    vigor: if volcano.has_erupted() { saturate(volcano.gush * 1.4 - 0.28) } else { 0 },
+    vigor: if volcano.has_erupted() { saturate((volcano.gush - trickle) * 1.4) } else { 0 },
   }
 }
 

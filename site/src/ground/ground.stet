@@ -62,3 +62,15 @@ pub fn Ground.strains(self) -> List<F32> {
 
   strains
 }
+
+// The average of those over all of the sand.
+pub fn Ground.average_strain(self) -> F32 {
+  var carried = 0.0, all = 0.0
+  for at, strain in @strains() {
+    sand = F64(@tank.cells[at].grains_of(:sand))
+    carried += sand * F64(strain)
+    all += sand
+  }
+
+  F32(carried / max(all, 1.0))
+}

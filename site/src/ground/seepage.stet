@@ -16,7 +16,7 @@ table ease(soil: Soil, way: Way) -> Ease {
   :sand   | :upright  => Ease { driven: 140, soaking: 40 }
   :sand   | :sideways => Ease { driven: 500, soaking: 250 }
   :clay   | _         => Ease { driven: 12, soaking: 1 }
-  :gravel | _         => Ease { driven: 970, soaking: 250 }
+  :gravel | _         => Ease { driven: 800, soaking: 250 }
 }
 
 // Each exchange sees the result of the one before, which carries water a long way in one step, but
@@ -39,6 +39,22 @@ pub fn seep(edit tank: Tank, profile: Profile, is_backward: Bool) {
       above = if row == count - 1 { pond_row } else { row + 1 }
       exchange(edit tank, profile, place(column, row), place(column, above), :upright)
     }
+
+    drain(edit tank, profile, column)
+  }
+}
+
+// Gravel that's open to the sky holds water back so little that any surplus goes straight up, to
+// the nearest cell with air in it or else to the pond.
+fn drain(edit tank: Tank, profile: Profile, column: Int) {
+  claim is_conserved(old tank, tank)
+
+  var outlet = place(column, pond_row)
+  for at in reverse place(column, 0)..place(column, profile.soil_rows[column]) {
+    if not tank.cells[at].has(:gravel) { return }
+    if tank.cells[at].air() > 0 { outlet = at }
+    climb = profile.floors[outlet] + water_height(tank.cells[outlet]) - profile.floors[at + 1]
+    tank.move_water(at, outlet, max(tank.cells[at].pressure() - climb, 0) / stiffness)
   }
 }
 

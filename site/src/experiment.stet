@@ -1,0 +1,116 @@
+// A tank that can be shaken, put back as it was, changed and shaken again, with a record of each
+// try.
+import shading { Vec2 }
+import ./models { Kind, Pose }
+import ./rules/tank { is_conserved }
+import ./scenes { Scene }
+import ./shaking { Strength }
+import ./tools { Hand, Tool }
+import ./trial { Changes, Trial }
+import ./world { World }
+
+pub type Command =
+  | choose(Scene)
+  | set_strength(Strength)
+  | shake
+  | rebuild
+  | pick(Tool)
+  | move(Vec2)
+  | press(Vec2)
+  | release
+  | leave
+
+// A tank as it was built, before anything shook it.
+data Blueprint { world: World, changes: Changes }
+
+// `ghosts` are where the models had ended up when the tank was last rebuilt.
+pub type Experiment {
+  pub readonly scene: Scene,
+  pub readonly world: World,
+  pub readonly strength: Strength = :strong,
+  pub readonly tool: Tool = :thump,
+  pub readonly hand: Hand? = none,
+  pub readonly changes: Changes = Changes {},
+  pub readonly trials: List<Trial> = [],
+  pub readonly ghosts: List<(Kind, Pose)> = [],
+  blueprint: Blueprint? = none,
+  is_newly_built: Bool = true,
+}
+
+const most_trials = 30
+
+pub fn Experiment.new(scene: Scene) -> Experiment { Experiment { scene, world: World(scene) } }
+
+pub fn Experiment.obey(edit self, command: Command) {
+  spec is_building =
+    command is :choose(_) | :rebuild or (command is :press(_) and old @tool != :thump)
+  claim is_building or is_conserved(old @world.ground.tank, @world.ground.tank)
+
+  match command {
+    :choose(scene) => @choose(scene)
+    :set_strength(strength) => @strength = strength
+    :shake => @shake()
+    :rebuild => @rebuild()
+    :pick(tool) => (@tool, @hand) = (tool, @hand.map(hand => Hand { at: hand.at }))
+    :move(at) => @hand = Hand { at, press: @hand?.press }
+    :press(at) => @press(at)
+    :release => if edit @hand is some(hand) { hand.press = none }
+    :leave => @hand = none
+  }
+}
+
+pub fn Experiment.step(edit self) {
+  spec is_building = old @tool != :thump and old @hand is some(hand) and hand.press is not none
+  claim is_building or is_conserved(old @world.ground.tank, @world.ground.tank)
+
+  if @hand is some(hand) and hand.press is some(press) { @world.hold(@tool, hand.at, press) }
+  @world.step()
+  for edit trial in @trials {
+    if trial.progress == :running { trial.watch(@world) }
+  }
+}
+
+pub fn Experiment.can_shake(self) -> Bool { @world.shaking.quake is none }
+
+pub fn Experiment.can_rebuild(self) -> Bool { @changes.is_shaken }
+
+fn Experiment.choose(edit self, scene: Scene) {
+  @cut_trial_short()
+  self = Experiment { ..Experiment(scene), strength: @strength, tool: @tool, trials: @trials }
+}
+
+fn Experiment.shake(edit self) {
+  if not @can_shake() { return }
+  @cut_trial_short()
+  @keep_blueprint()
+  number = (@trials.last()?.number else 0) + 1
+  @trials.push(Trial { number, scene: @scene, strength: @strength, changes: @changes })
+  if @trials.size > most_trials { _ = @trials.remove(0) }
+  @changes.is_shaken = true
+  @world.shake(@strength)
+}
+
+fn Experiment.rebuild(edit self) {
+  if not @can_rebuild() { return }
+  @cut_trial_short()
+  @ghosts = @world.models.map(model => (model.kind, model.pose(@world.ground.profile)))
+  if @blueprint is some(blueprint) { (@world, @changes) = (blueprint.world, blueprint.changes) }
+}
+
+fn Experiment.press(edit self, at: Vec2) {
+  if @tool == :thump { @keep_blueprint() } else { @is_newly_built = true }
+  @changes.add(@tool)
+  @hand = Hand { at, press: @world.press(@tool, at) }
+}
+
+// An aftershock doesn't replace the blueprint, so one rebuilding undoes any number of shakes.
+fn Experiment.keep_blueprint(edit self) {
+  if @is_newly_built { @blueprint = Blueprint { world: @world, changes: @changes } }
+  @is_newly_built = false
+}
+
+fn Experiment.cut_trial_short(edit self) {
+  for edit trial in @trials {
+    if trial.progress == :running { trial.progress = :cut_short }
+  }
+}

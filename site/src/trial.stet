@@ -1,0 +1,86 @@
+// The record of one quake, for comparing with another.
+import math { tau }
+import ./scenes { Scene }
+import ./shaking { Strength, steps_per_second }
+import ./tools { Tool }
+import ./world { World }
+
+pub const longest_trial_seconds = 30
+pub const samples_per_second = 5
+
+// What's been done to a tank since it was prepared.
+pub data Changes {
+  drains: Int = 0,
+  is_tamped: Bool = false,
+  is_altered: Bool = false,
+  is_shaken: Bool = false,
+}
+
+pub fn Changes.add(edit self, tool: Tool) {
+  match tool {
+    :thump => @is_shaken = true
+    :drain => @drains += 1
+    :tamp => @is_tamped = true
+    :soil(_) | :water | :dig | :model(_) => @is_altered = true
+  }
+}
+
+// Each of these is the worst that the trial has seen. Lengths are in centimeters, and
+// `tilt` is in degrees.
+pub data Damage {
+  liquid_percent: Int = 0,
+  sinking: F32 = 0,
+  tilt: F32 = 0,
+  pipe_rise: F32 = 0,
+  volcanoes: Int = 0,
+}
+
+// `strains` has samples of the share of the sand's weight that the water carried.
+pub data Trial {
+  number: Int,
+  scene: Scene,
+  strength: Strength,
+  changes: Changes,
+  progress: Progress = :running,
+  steps: Int = 0,
+  damage: Damage = Damage {},
+  strains: List<F32> = [],
+}
+
+pub type Progress = running | finished | cut_short
+
+// Notes one more step. A trial is finished once the table is still and the ground is firm again.
+pub fn Trial.watch(edit self, world: World) {
+  if @steps % (steps_per_second / samples_per_second) == 0 {
+    @strains.push(world.ground.average_strain())
+    @damage.measure(world)
+    is_calm = world.shaking.quake is none and world.ground.liquid_percent() == 0
+    if is_calm or @steps >= longest_trial_seconds * steps_per_second { @progress = :finished }
+  }
+
+  @steps += 1
+}
+
+fn Damage.measure(edit self, world: World) {
+  @liquid_percent = max(@liquid_percent, world.ground.liquid_percent())
+  @volcanoes = max(@volcanoes, world.volcanoes.count(volcano => volcano.is_gushing()))
+  for model in world.models {
+    pose = model.pose(world.ground.profile)
+    if model.kind == :pipe { @pipe_rise = max(@pipe_rise, pose.at.y - model.start.at.y) }
+    if model.kind is :house | :tower {
+      @sinking = max(@sinking, model.start.at.y - pose.at.y)
+      @tilt = max(@tilt, (pose.tilt - model.start.tilt).abs() * 360 / tau)
+    }
+  }
+}
+
+// The tank as it was for this trial, as in "Town, 2 drains, tamped".
+pub fn Trial.description(self) -> Text {
+  var text: Text = @scene.title
+  if @changes.is_altered { text.add(", altered") }
+  if @changes.drains > 0 { text.add(", {@changes.drains.with_noun("drain", "drains")}") }
+  if @changes.is_tamped { text.add(", tamped") }
+  if @changes.is_shaken { text.add(", already shaken") }
+  if @progress == :cut_short { text.add(", cut short") }
+  text
+}
