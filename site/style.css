@@ -1,5 +1,73 @@
 @import "stet/look";
 
-@palette { color: #e9b850 }
+@palette { color: #f0c060; gray: neutral }
 
-#tank { display: block; width: 100%; aspect-ratio: 2; touch-action: none; }
+:root {
+  --wall: #101b1a;
+  --board: #1a2b29;
+  --rule: #33504b;
+  --chalk: #e9f2ec;
+  --faint-chalk: #a3bab2;
+  --sand: #f0c060;
+  --squeezed: #3f8cf0;
+  --quick: #3fd8f4;
+  --lettering: "Iowan Old Style", Palatino, Georgia, serif;
+}
+
+body { background: var(--wall); color: var(--chalk); }
+
+/* The width is limited by the window's height, so that the tank and its tools are seen together. */
+main {
+  display: grid;
+  grid-template: "header header" "stage lens" "tools quake" "notebook notebook" / minmax(0, 1fr) 15rem;
+  gap: 0.6rem 0.75rem;
+  max-width: max(62rem, 200dvh - 19rem);
+  margin: 0 auto;
+  padding: 0.6rem 1rem 1rem;
+}
+
+main > header { grid-area: header; display: flex; flex-wrap: wrap; align-items: center; gap: 0.5rem 0.75rem; }
+h1 { margin: 0 auto 0 0; font: 600 1.55rem/1.2 var(--lettering); color: var(--sand); }
+
+.segmented { background: var(--board); }
+.segmented > [aria-pressed="true"] { background: var(--rule); }
+
+.stage { grid-area: stage; position: relative; container-type: inline-size; }
+#tank { display: block; width: 100%; aspect-ratio: 2; border-radius: 0.6rem; cursor: crosshair; touch-action: none; }
+
+.caption {
+  position: absolute;
+  inset: 1.6cqw 7cqw auto;
+  margin: 0;
+  font: italic 2.15cqw/1.3 var(--lettering);
+  text-align: center;
+  text-wrap: balance;
+  pointer-events: none;
+}
+
+.tools { grid-area: tools; display: flex; gap: 2px; padding: 0.3rem; border-radius: 0.6rem; background: var(--board); }
+.tools button { flex: auto; flex-direction: column; gap: 0.35rem; height: auto; padding: 0.45rem 0.2rem; font-size: 0.8rem; line-height: 1.1; white-space: normal; }
+.tools button[aria-pressed="true"] { background: var(--rule); color: var(--sand); }
+.tools hr { height: auto; margin: 0.4rem 0.2rem; border: 0; border-left: 1px solid var(--rule); }
+.tools svg, .swatch { width: 1.4rem; height: 1.4rem; }
+
+.swatch { border-radius: 0.35rem; }
+.swatch.loose { background: radial-gradient(#f0cf8a 55%, #8a7448 60%) 0 0 / 33.4% 33.4%; }
+.swatch.packed { background: radial-gradient(#b9824a 70%, #6b4626 75%) 0 0 / 25% 25%; }
+.swatch.clay { background: linear-gradient(#6fae45 22%, #a5573f 0); }
+.swatch.water { background: linear-gradient(#58c4e6, #1767a8); }
+
+.quake { grid-area: quake; display: grid; grid-template-columns: 1fr 1fr; gap: 0.35rem; align-content: space-between; }
+.quake .segmented { grid-column: span 2; display: flex; width: 100%; }
+.quake .segmented button { flex: 1; }
+
+@media (max-width: 54rem) {
+  main { grid-template: "header" "stage" "quake" "tools" "lens" "notebook" / minmax(0, 1fr); padding-inline: 0.5rem; }
+}
+
+@media (max-width: 40rem) {
+  header .segmented button { padding-inline: 0.5rem; }
+  .caption { position: static; min-height: 4em; font-size: 1rem; align-content: center; }
+  .tools { display: grid; grid-template-columns: repeat(4, 1fr); }
+  .tools hr { display: none; }
+}

@@ -1,28 +1,47 @@
-// The page.
+// The page's layout, and the canvas that the tank is drawn on.
 import browser
-import shading { vec2 }
+import shading { Vec2, vec2 }
+import ./commentary { commentary }
 import ./draw/shapes { stage }
-import ./scenes { Scene }
-import ./session
+import ./page/controls { QuakeButtons, SceneButtons, ToolButtons }
+import ./page/session
 
 view Page() {
   <main class="dark">
+    <header>
+      <h1>"When the Ground Goes Soft"</h1>
+      <SceneButtons/>
+    </header>
+    <Stage/>
+    <ToolButtons/>
+    <QuakeButtons/>
+  </main>
+}
+
+view Stage() {
+  <div class="stage">
+    <p class="caption" role="status">
+      if session.has_gpu == false {
+        "This page needs WebGPU."
+      } else {
+        {commentary(session.experiment)}
+      }
+    </p>
     <canvas
       id="tank"
       role="img"
-      aria-label="A glass tank of layered sand and clay, on a shaking table."
-      on.mount={session.draw_on(element)}
-      on.pointerdown={session.send(
-        :thump(
-          stage.top_left
-            + vec2(F32(event.x / event.width), F32(event.y / event.height)) * stage.size
-        )
-      )}
+      aria-label="A glass tank of layered sand and clay, with model buildings, on a shaking table."
+      on.mount={session.draw_tank_on(element)}
+      on.pointerdown={if event.button == 0 { session.send(:press(in_tank(event))) }}
+      on.pointermove={session.send(:move(in_tank(event)))}
+      on.pointerup={session.send(:release)}
+      on.pointerleave={session.send(:leave)}
+      on.pointercancel={session.send(:leave)}
     ></canvas>
-    <select aria-label="Tank" value={session.scene} on.change={session.send(:choose(value))}>
-      for choice in Scene.all { <option value={choice.name}>{choice.title}</option> }
-    </select>
-    <button on.click={session.send(:shake)}>"Shake"</button>
-    if session.has_gpu == false { <p>"This page needs WebGPU."</p> }
-  </main>
+  </div>
+}
+
+fn in_tank(event: PointerEvent) -> Vec2 {
+  across = vec2(F32(event.x / max(event.width, 1.0)), F32(event.y / max(event.height, 1.0)))
+  stage.top_left + across * stage.size
 }

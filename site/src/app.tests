@@ -46,6 +46,8 @@ fn is_leaf(c: TestColor) -> Bool { c.g > c.r + 45 and c.g > c.b + 60 }
 fn is_pipe(c: TestColor) -> Bool { c.r > 200 and 70 < c.g < 130 and c.b < 60 }
 fn is_liquid(c: TestColor) -> Bool { c.g > 140 and c.b > 130 and c.g > c.r + 15 }
 
+fn caption(tab: BrowserTab) -> Text { tab.texts(css(".caption")).join("") }
+
 fn press(tab: BrowserTab, x: F64, y: F64, time: Duration = 100ms) {
   (left, top) = to_pixels(tab, x, y)
   tab.point_at(css("#tank"), left, top)
@@ -71,7 +73,7 @@ test "the layers are drawn in their order, and come back after the GPU is lost" 
 test "the island has water round it" {
   set_time_limit(120s)
   tab = open_with_gpu()
-  tab.type("Tank", "Island")
+  tab.click("Island")
   draw(tab)
   expect is_water(color(tab, 5.0, 20.0))
   expect is_air(color(tab, 5.0, 27.0))
@@ -89,6 +91,7 @@ test "a thump turns the sand liquid under the pointer, and not across the tank" 
   draw(tab)
   expect is_liquid(color(tab, 114.0, 21.0))
   expect is_loose_sand(color(tab, 6.0, 21.0))
+  expect caption(tab).ends_with("That sand is liquid.")
 }
 
 test "each kind of model is drawn where it stands" {
@@ -115,4 +118,27 @@ test "a quake sinks the tower, floats a pipe, and sets off a volcano" {
   expect is_water(color(tab, 32.5, 24.2))
   expect is_loose_sand(color(tab, 30.8, 28.2))
   expect not is_air(color(tab, 32.5, 31.5))
+}
+
+test "a person can layer a tank, pour water on it and build on it" {
+  set_time_limit(120s)
+  tab = open_with_gpu()
+  tab.click("Empty tank")
+  for (tool, y) in [("Packed sand", 5.0), ("Loose sand", 9.5), ("Clay", 14.0)] {
+    tab.click(tool)
+    press(tab, 30.0, y, time: 1s)
+  }
+
+  tab.click("Water")
+  expect caption(tab) == "Hold above the ground to pour water, or inside it to soak the soil there."
+  press(tab, 100.0, 20.0, time: 3s)
+  tab.click("House")
+  press(tab, 70.0, 30.0)
+  wait(1s)
+  draw(tab)
+  expect is_packed_sand(color(tab, 30.0, 3.6))
+  expect is_loose_sand(color(tab, 30.0, 8.0))
+  expect is_clay(color(tab, 30.0, 11.5))
+  expect is_water(color(tab, 110.0, 1.0))
+  expect is_roof(color(tab, 70.0, 7.5))
 }

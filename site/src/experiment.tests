@@ -1,6 +1,5 @@
 import shading { vec2 }
 import ./helpers { contents }
-import ./ground/material { Material }
 import ./rules/tank { columns, place, pond_row }
 
 fn Experiment.wait(edit self, steps: Int) {

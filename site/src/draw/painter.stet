@@ -3,6 +3,7 @@ import browser
 import gpu
 import graphics { Frame, RenderPass }
 import shading { Quad, black, vec2 }
+import ../experiment { Experiment }
 import ../ground/profile { tank_width }
 import ../shaking { Thump, thump_seconds }
 import ../world { World }
@@ -21,7 +22,8 @@ pub type Painter { section: Section, grains: gpu.Buffer<Grain>, time: F32 = 0 }
 pub fn Painter.new() -> Painter { Painter { section: Section(), grains: grains.scatter() } }
 
 // `seconds` is how much of the world's time has passed since the last picture.
-pub fn Painter.draw(edit self, canvas: HTMLCanvasElement, world: World, seconds: F32) {
+pub fn Painter.draw(edit self, canvas: HTMLCanvasElement, experiment: Experiment, seconds: F32) {
+  world = experiment.world
   @time += seconds
   @section.show(world.ground)
   thump = world.shaking.thumps.last() else Thump { at: vec2(0, 0), age: thump_seconds }

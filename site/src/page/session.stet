@@ -1,26 +1,21 @@
-// Runs the world 60 times a second, passes it what the person does, and has it drawn.
+// Runs the experiment 60 times a second, passes it what the person does, and has it drawn.
 import browser
 import gpu
 import graphics
-import shading { Vec2 }
-import ./draw/painter { Painter }
-import ./scenes { Scene }
-import ./shaking { step_seconds }
-import ./world { World }
-
-pub type Command = choose(Scene) | shake | thump(Vec2)
+import ../draw/painter { Painter }
+import ../experiment { Command, Experiment }
+import ../shaking { step_seconds }
 
 // A hidden tab gets no frames, and a slow machine gets few, so there's a limit to catching up.
 const longest_frame_seconds: F32 = 0.11
 
 pub var has_gpu: Bool? = none
-pub var scene = Scene.town
+pub var experiment = Experiment(:town)
 var tank_canvas: HTMLCanvasElement? = none
-var commands: List<Command> = []
 
-pub fn draw_on(canvas: HTMLCanvasElement) { @tank_canvas = canvas }
+pub fn draw_tank_on(canvas: HTMLCanvasElement) { @tank_canvas = canvas }
 
-pub fn send(command: Command) { @commands.push(command) }
+pub fn send(command: Command) { @experiment.obey(command) }
 
 // A browser may take its GPU away, as after a long sleep, and then have none for a while.
 task find_gpu {
@@ -35,8 +30,6 @@ task find_gpu {
   }
 }
 
-var world = World(:town)
-
 task play {
   run while @has_gpu == true and @tank_canvas is some(canvas)
 
@@ -46,21 +39,13 @@ task play {
     now = await Window.next_frame()
     seconds = min(F32((now - last_frame) / 1000.0), longest_frame_seconds)
     last_frame = now
-    for command in replace(edit @commands, []) {
-      match command {
-        :choose(chosen) => (@scene, @world) = (chosen, World(chosen))
-        :shake => @world.shake(:strong)
-        :thump(at) => @world.thump(at)
-      }
-    }
-
     unspent += seconds
     while unspent >= step_seconds {
-      @world.step()
+      @experiment.step()
       unspent -= step_seconds
     }
 
     graphics.resize_to_display(canvas)
-    painter.draw(canvas, @world, seconds)
+    painter.draw(canvas, @experiment, seconds)
   }
 }
