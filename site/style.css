@@ -14,7 +14,7 @@
   --lettering: "Iowan Old Style", Palatino, Georgia, serif;
 }
 
-body { background: var(--wall); color: var(--chalk); }
+html, body, main { background: var(--wall); color: var(--chalk); }
 
 /* The width is limited by the window's height, so that the tank and its tools are seen together. */
 main {

@@ -44,13 +44,18 @@ fn is_lamp(c: TestColor) -> Bool { c.r > 240 and c.g > 200 and c.b < 160 }
 fn is_cream(c: TestColor) -> Bool { c.r > 210 and c.g > 195 and 160 < c.b < 215 }
 fn is_leaf(c: TestColor) -> Bool { c.g > c.r + 45 and c.g > c.b + 60 }
 fn is_pipe(c: TestColor) -> Bool { c.r > 200 and 70 < c.g < 130 and c.b < 60 }
+fn is_gray(c: TestColor) -> Bool { c.g > 85 and c.r <= c.g <= c.b < c.r + 50 }
 fn is_liquid(c: TestColor) -> Bool { c.g > 140 and c.b > 130 and c.g > c.r + 15 }
 
 fn caption(tab: BrowserTab) -> Text { tab.texts(css(".caption")).join("") }
 
-fn press(tab: BrowserTab, x: F64, y: F64, time: Duration = 100ms) {
+fn point_at(tab: BrowserTab, x: F64, y: F64) {
   (left, top) = to_pixels(tab, x, y)
   tab.point_at(css("#tank"), left, top)
+}
+
+fn press(tab: BrowserTab, x: F64, y: F64, time: Duration = 100ms) {
+  point_at(tab, x, y)
   tab.pointer_down()
   wait(time)
   tab.pointer_up()
@@ -141,4 +146,28 @@ test "a person can layer a tank, pour water on it and build on it" {
   expect is_clay(color(tab, 30.0, 11.5))
   expect is_water(color(tab, 110.0, 1.0))
   expect is_roof(color(tab, 70.0, 7.5))
+}
+
+test "a drain, the tamper, a stream of sand and a model's preview show at the pointer" {
+  set_time_limit(180s)
+  tab = open_with_gpu()
+  tab.click("Gravel drain")
+  press(tab, 30.5, 35.0)
+  tab.click("Tamp")
+  point_at(tab, 82.0, 35.0)
+  draw(tab)
+  expect is_gray(color(tab, 30.5, 12.0))
+  expect is_gray(color(tab, 86.0, 30.9))
+
+  tab.click("House")
+  point_at(tab, 40.0, 50.0)
+  draw(tab)
+  expect color(tab, 40.0, 35.0).r > 110
+  expect is_air(color(tab, 86.0, 30.9))
+
+  tab.click("Loose sand")
+  point_at(tab, 40.5, 50.0)
+  tab.pointer_down()
+  draw(tab)
+  expect is_loose_sand(color(tab, 40.5, 49.0))
 }

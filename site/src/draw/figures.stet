@@ -1,11 +1,13 @@
 // The models, each of which is cut out of a quad. A shape's points are in centimeters from midway
 // between its feet, and its colors are premultiplied.
+import gpu
+import graphics { RenderPass }
 import shading {
-  Quad, Rgb, Rgba, Vec2, abs, direction, floor, fract, modulo, noise, random, smoothstep, srgb,
+  Quad, Rgb, Rgba, Vec2, abs, direction, floor, fract, modulo, noise, random, sin, smoothstep, srgb,
   transparent, vec2,
 }
-import ../ground/profile { Profile }
-import ../models { Kind, Model, Pose }
+import ../experiment { Experiment }
+import ../models { Kind, Pose }
 import ./section { Section }
 import ./shapes { Look, box }
 
@@ -20,45 +22,87 @@ const plastic = srgb(0xff6f1f)
 const mud = srgb(0x4a2f22)
 const flood = srgb(0x2a8fc7)
 
-pub data Figure { kind: Kind, pose: Pose, size: Vec2, paint: Rgb, is_lit: Bool }
+// A building's lights go out once it has sunk. A preview shows what a press would add, and a ghost
+// is a chalk outline of where a model ended up last time.
+type Style = lit | dark | preview | ghost
 
-// Trees and towers whip a little as the table sways. A building's lights go out once it's damaged.
-pub fn Figure.of(model: Model, profile: Profile, sway: F32) -> Figure {
-  pose = model.pose(profile)
-  whip = sway * 0.007 * (model.kind.height / model.kind.width).powi(2)
-  Figure {
-    kind: model.kind,
-    pose: Pose { ..pose, tilt: pose.tilt - whip },
-    size: vec2(model.kind.width, model.kind.height),
-    paint: paints[(pose.at.x / 8).to_int_clamped(0, 99) % paints.size],
-    is_lit: model.start.at.y - pose.at.y < 2,
-  }
+data Figure { kind: Kind, pose: Pose, style: Style, size: Vec2, paint: Rgb }
+
+fn Figure.new(kind: Kind, pose: Pose, style: Style) -> Figure {
+  paint = paints[(pose.at.x / 8).to_int_clamped(0, 99) % paints.size]
+  Figure { kind, pose, style, size: vec2(kind.width, kind.height), paint }
 }
 
-pub fn Figure.quad(self) -> Quad {
+pub fn draw(edit pass: RenderPass, experiment: Experiment, section: Section, look: Look) {
+  pass.draw_quads(
+    gpu.Buffer.of(figures_in(experiment)),
+    :premultiplied,
+    figure => figure.quad(),
+    (pixel, figure) => figure.color_at(pixel.position_2d(), section, look),
+  )
+}
+
+fn figures_in(experiment: Experiment) -> List<Figure> {
+  (world, profile) = (experiment.world, experiment.world.ground.profile)
+  var figures = world.models.map(model => {
+    // Trees and towers whip a little as the table sways.
+    pose = model.pose(profile)
+    whip = world.shaking.sway() * 0.007 * (model.kind.height / model.kind.width).powi(2)
+    has_sunk = model.start.at.y - pose.at.y > 2.5
+    Figure(model.kind, Pose { ..pose, tilt: pose.tilt - whip }, if has_sunk { :dark } else { :lit })
+  })
+
+  for (kind, pose) in experiment.ghosts { figures.push(Figure(kind, pose, :ghost)) }
+  if experiment.tool is :model(kind)
+      and experiment.hand is some(hand)
+      and world.placed(kind, hand.at) is some(model) {
+    figures.push(Figure(kind, model.pose(profile), :preview))
+  }
+
+  figures
+}
+
+fn Figure.quad(self) -> Quad {
   middle = vec2(0, if @kind == :pipe { 0 } else { @size.y / 2 })
   Quad.rectangle(@pose.at + middle.rotate(direction(@pose.tilt)), @size + 5, @pose.tilt)
 }
 
 // What's under the ground or under water still shows, but dimly.
-pub fn Figure.color_at(self, point: Vec2, section: Section, look: Look) -> Rgba {
+fn Figure.color_at(self, point: Vec2, section: Section, look: Look) -> Rgba {
   at = (point - @pose.at).rotate(direction(-@pose.tilt))
+  if @style == :ghost { return trim.opaque() * @outline(at, look) }
   color = match @kind {
     :house => @house(at, look)
     :tower => @tower(at, look)
     :tree => tree(at, look)
-    :pipe => return pipe(at, look)
+    :pipe => pipe(at, look)
   }
 
+  if @style == :preview { return color * 0.5 }
+  if @kind == :pipe { return color }
   drowned =
     color.mix(flood.opaque() * color.a, look.cover(point.y - section.water_level(point.x)) * 0.75)
   buried = color.mix(mud.opaque() * color.a, 0.68)
   drowned.mix(buried, look.cover(point.y - section.surface(point.x)))
 }
 
+fn Figure.outline(self, at: Vec2, look: Look) -> F32 {
+  outside = match @kind {
+    :house => max(box(at - vec2(0, 5), 5.5, 5), gable(at))
+    :tower => box(at - vec2(0, 8.6), 5, 9)
+    :pipe => at.length() - 2.8
+    :tree => return 0
+  }
+
+  dashes = smoothstep(-0.6, -0.2, sin((abs(at.x) - at.y) * 4))
+  look.cover(abs(outside) - 0.1) * dashes * 0.6
+}
+
+fn gable(at: Vec2) -> F32 { (abs(at.x) * 0.64 + at.y - 10) * 0.84 }
+
 fn Figure.house(self, at: Vec2, look: Look) -> Rgba {
   boards = 0.92 + 0.08 * fract(at.y * 1.4) - smoothstep(4.8, 6, at.y) * 0.35
-  roof = max((abs(at.x) * 0.64 + at.y - 10) * 0.84, 5.8 - at.y)
+  roof = max(gable(at), 5.8 - at.y)
   courses = 0.7 + 0.3 * fract(-at.y * 1.3) - at.x * 0.025
   window = vec2(abs(at.x) - 3.3, at.y - 3.2)
   bars = min(abs(window.x), abs(window.y)) - 0.07
@@ -88,7 +132,7 @@ fn Figure.tower(self, at: Vec2, look: Look) -> Rgba {
 
 // `room` is a random number from 0.0 to 1.0, since not everyone is at home.
 fn Figure.window_color(self, room: F32) -> Rgb {
-  if @is_lit and room < 0.75 { lamplight } else { unlit }
+  if @style != :dark and room < 0.75 { lamplight } else { unlit }
 }
 
 fn tree(at: Vec2, look: Look) -> Rgba {

@@ -6,15 +6,14 @@ import shading { Quad, black, vec2 }
 import ../experiment { Experiment }
 import ../ground/profile { tank_width }
 import ../shaking { Thump, thump_seconds }
-import ../world { World }
-import ./figures { Figure }
+import ./figures
 import ./grains { Grain }
+import ./marks
 import ./room
 import ./section { Section }
 import ./shapes { Look, stage }
 import ./soil
-import ./spray { Drop }
-import ./vents { Vent }
+import ./vents
 
 // This holds all that's on the GPU, so a world outlives the loss of one.
 pub type Painter { section: Section, grains: gpu.Buffer<Grain>, time: F32 = 0 }
@@ -39,13 +38,9 @@ pub fn Painter.draw(edit self, canvas: HTMLCanvasElement, experiment: Experiment
     // All the rest rides on the table.
     pass.camera.top_left.x -= sway
     @draw_ground(edit pass, look)
-    pass.draw_quads(
-      gpu.Buffer.of(world.models.map(model => Figure.of(model, world.ground.profile, sway))),
-      :premultiplied,
-      figure => figure.quad(),
-      (pixel, figure) => figure.color_at(pixel.position_2d(), @section, look),
-    )
-    draw_volcanoes(edit pass, world, look)
+    vents.draw(edit pass, world, look)
+    figures.draw(edit pass, experiment, @section, look)
+    marks.draw(edit pass, experiment, look)
     pass.fill_with_alpha(:premultiplied, pixel => room.glass(pixel.position_2d(), look))
   })
 }
@@ -62,18 +57,4 @@ fn Painter.draw_ground(self, edit pass: RenderPass, look: Look) {
     (pixel, _) => soil.color_at(@section, pixel.position_2d(), look),
   )
   grains.draw(edit pass, @grains)
-}
-
-fn draw_volcanoes(edit pass: RenderPass, world: World, look: Look) {
-  vents = world.volcanoes.map(volcano => Vent.of(volcano, world.ground.profile))
-  pass.draw_quads(
-    gpu.Buffer.of(vents),
-    :alpha,
-    vent => vent.quad(),
-    (pixel, vent) => vent.color_at(pixel.position_2d(), look),
-  )
-
-  var drops = List<Drop>()
-  for vent in vents { vent.add_fountain(edit drops, look.time) }
-  spray.draw(edit pass, drops)
 }

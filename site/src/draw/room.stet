@@ -4,9 +4,9 @@ import ../ground/profile { tank_height, tank_width }
 import ./shapes { Look, box }
 
 const slate = srgb(0x1d3330)
-const chalk = srgb(0xdfeee6)
-const oak = srgb(0x9a6538)
-const steel = srgb(0x8d9aa3)
+pub const chalk = srgb(0xdfeee6)
+pub const oak = srgb(0x9a6538)
+pub const steel = srgb(0x8d9aa3)
 const table_paint = srgb(0xc9452f)
 
 const bench_top: F32 = -6

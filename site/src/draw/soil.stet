@@ -4,12 +4,12 @@ import ./section { Patch, Section }
 import ./shapes { Look }
 
 pub const loose_sand = srgb(0xf0cf8a)
-const packed_sand = srgb(0xb9824a)
+pub const packed_sand = srgb(0xb9824a)
 const dyed_sand = srgb(0x6e3324)
-const clay = srgb(0xa5573f)
+pub const clay = srgb(0xa5573f)
 const gravel = srgb(0xa9b0b8)
 const turf = srgb(0x6fae45)
-const shallow_water = srgb(0x58c4e6)
+pub const shallow_water = srgb(0x58c4e6)
 const deep_water = srgb(0x1767a8)
 const squeezed_water = srgb(0x1763c0)
 pub const quick_water = srgb(0x1cc2e4)
@@ -58,9 +58,19 @@ pub fn color_at(section: Section, at: Vec2, look: Look) -> Rgba? {
   // The noise roughens the borders between soils, which would otherwise show the cells' corners.
   spot = section.spot_at(vec2(at.x, min(at.y, surface - 0.001)))
   patch = section.patch_at(spot + (vec2(noise(spot * 1.1), noise(spot * 0.9 + 31)) - 0.5) * 0.5)
+  rush = if patch.gravel > 0.5 { upwelling(section, spot, look.time) } else { 0 }
   color = pore_color(patch, spot, look)
+    .mix(shallow_water.mix(foam, rush * rush), rush)
     .mix(clay_color(patch, spot, surface - at.y), smoothstep(0.42, 0.58, patch.clay))
   pond.mix(color.opaque(), look.cover(at.y - surface))
+}
+
+// Water races up a drain while there's pressure in the sand on either side of it.
+fn upwelling(section: Section, spot: Vec2, time: F32) -> F32 {
+  left = section.patch_at(vec2(spot.x - 6, spot.y * 0.7))
+  right = section.patch_at(vec2(spot.x + 6, spot.y * 0.7))
+  streaks = noise(vec2(spot.x * 2, spot.y * 0.5 - time * 7))
+  smoothstep(0.03, 0.3, left.strain + right.strain) * smoothstep(0.1, 0.9, streaks)
 }
 
 fn pond_color(at: Vec2, bed: F32, level: F32, look: Look) -> Rgba {

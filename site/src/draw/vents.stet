@@ -1,16 +1,33 @@
 // A volcano's crack and its fountain. Its cone is real sand, which is drawn with the rest.
+import gpu
+import graphics { RenderPass }
 import shading { Quad, Rgba, Vec2, abs, fract, mix, noise, random, saturate, sin, smoothstep, vec2 }
 import ../ground/profile { Profile, to_centimeters }
 import ../rules/tank { place }
 import ../volcanoes { Volcano, trickle }
+import ../world { World }
 import ./shapes { Look }
 import ./soil { foam, loose_sand, quick_water }
 import ./spray { Drop }
 
-// The crack runs up from `root` to `tip`, and `vigor` runs from 0.0 to 1.0.
-pub data Vent { x: F32, root: F32, tip: F32, vigor: F32 }
+pub fn draw(edit pass: RenderPass, world: World, look: Look) {
+  vents = world.volcanoes.map(volcano => Vent.of(volcano, world.ground.profile))
+  pass.draw_quads(
+    gpu.Buffer.of(vents),
+    :alpha,
+    vent => vent.quad(),
+    (pixel, vent) => vent.color_at(pixel.position_2d(), look),
+  )
 
-pub fn Vent.of(volcano: Volcano, profile: Profile) -> Vent {
+  var drops = List<Drop>()
+  for vent in vents { vent.add_fountain(edit drops, look.time) }
+  spray.draw(edit pass, drops)
+}
+
+// The crack runs up from `root` to `tip`, and `vigor` runs from 0.0 to 1.0.
+data Vent { x: F32, root: F32, tip: F32, vigor: F32 }
+
+fn Vent.of(volcano: Volcano, profile: Profile) -> Vent {
   root = to_centimeters(profile.floors[place(volcano.column, volcano.row + 1)]) - 0.4
   Vent {
     x: F32(volcano.column) + 0.5,
@@ -20,12 +37,12 @@ pub fn Vent.of(volcano: Volcano, profile: Profile) -> Vent {
   }
 }
 
-pub fn Vent.quad(self) -> Quad {
+fn Vent.quad(self) -> Quad {
   Quad.rectangle(vec2(@x, (@root + @tip) / 2), vec2(5, @tip - @root), 0)
 }
 
 // Water races up a live crack, and a spent one is left full of sand.
-pub fn Vent.color_at(self, at: Vec2, look: Look) -> Rgba {
+fn Vent.color_at(self, at: Vec2, look: Look) -> Rgba {
   wander = (noise(vec2(@x, at.y * 0.9)) - 0.5) * 1.3 * saturate((@tip - at.y) / 2)
   half_width = 0.2 + @vigor * 0.22 + smoothstep(1.8, 0, at.y - @root) * 0.7
   outside = abs(at.x - @x - wander) - half_width
@@ -36,7 +53,7 @@ pub fn Vent.color_at(self, at: Vec2, look: Look) -> Rgba {
   )
 }
 
-pub fn Vent.add_fountain(self, edit drops: List<Drop>, time: F32) {
+fn Vent.add_fountain(self, edit drops: List<Drop>, time: F32) {
   if @vigor == 0 { return }
   for k in 0..150 {
     age = fract(time * 1.15 + random(3 * k))
