@@ -61,6 +61,22 @@ h1 { margin: 0 auto 0 0; font: 600 1.55rem/1.2 var(--lettering); color: var(--sa
 .quake .segmented { grid-column: span 2; display: flex; width: 100%; }
 .quake .segmented button { flex: 1; }
 
+.magnifier { grid-area: lens; display: flex; flex-direction: column; justify-content: space-between; gap: 0.5rem; padding: 0.85rem; border-radius: 0.6rem; background: var(--board); }
+#lens { align-self: center; width: clamp(8rem, 14.5vw, 13rem); aspect-ratio: 1; margin: 0.3rem; border-radius: 50%; box-shadow: 0 0 0 3px var(--chalk), 0 0 0 6px #0009; }
+.magnifier h2 { margin: 0; font: 600 1.2rem var(--lettering); text-align: center; }
+.magnifier.liquid h2 { color: var(--quick); }
+.magnifier p { margin: 0; font-size: 0.78rem; line-height: 1.35; color: var(--faint-chalk); }
+.magnifier dl { display: block; margin: 0; font-variant-numeric: tabular-nums; }
+.magnifier dl > div { display: flex; justify-content: space-between; }
+.magnifier dt { color: var(--faint-chalk); }
+.magnifier dd { margin: 0; }
+
+/* A gauge's bar is its first background, whose width the page sets. */
+.gauges > div { --bar: var(--sand); margin-top: 0.3rem; padding-bottom: 0.55rem; background: linear-gradient(var(--bar) 0 0) bottom left no-repeat, linear-gradient(var(--wall) 0 0) bottom left no-repeat; }
+.gauges > :first-child { --bar: var(--squeezed); }
+.liquid .gauges > :first-child { --bar: var(--quick); }
+.totals { padding-top: 0.5rem; border-top: 1px solid var(--rule); }
+
 @media (max-width: 54rem) {
   main { grid-template: "header" "stage" "quake" "tools" "lens" "notebook" / minmax(0, 1fr); padding-inline: 0.5rem; }
 }

@@ -4,6 +4,7 @@ import shading { Vec2, vec2 }
 import ./commentary { commentary }
 import ./draw/shapes { stage }
 import ./page/controls { QuakeButtons, SceneButtons, ToolButtons }
+import ./page/magnifier { Magnifier }
 import ./page/session
 
 view Page() {
@@ -15,6 +16,7 @@ view Page() {
     <Stage/>
     <ToolButtons/>
     <QuakeButtons/>
+    <Magnifier/>
   </main>
 }
 

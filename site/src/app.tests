@@ -49,6 +49,12 @@ fn is_liquid(c: TestColor) -> Bool { c.g > 140 and c.b > 130 and c.g > c.r + 15 
 
 fn caption(tab: BrowserTab) -> Text { tab.texts(css(".caption")).join("") }
 
+// The number in a line such as "Weight above 1,200 Pa".
+fn figure(tab: BrowserTab, selector: Str, label: Str, unit: Str) -> Int {
+  line = tab.texts(css(selector, showing: label)).join("")
+  line.replace(label, "").replace(unit, "").replace(",", "").trim().to_int() else panic("no number")
+}
+
 fn point_at(tab: BrowserTab, x: F64, y: F64) {
   (left, top) = to_pixels(tab, x, y)
   tab.point_at(css("#tank"), left, top)
@@ -170,4 +176,38 @@ test "a drain, the tamper, a stream of sand and a model's preview show at the po
   tab.pointer_down()
   draw(tab)
   expect is_loose_sand(color(tab, 40.5, 49.0))
+}
+
+// How many of a row of points across the magnifier pass a test.
+fn count_in_lens(tab: BrowserTab, passes: fn(TestColor) -> Bool) -> Int {
+  List
+    .filled_by(20, k => tab.color_at(css("#lens"), 25.0 + F64(k) * 4.0, 25.0 + F64(k) * 3.5))
+    .count(passes)
+}
+
+test "the magnifier shows the cell that's pointed at, and the totals stay as they are in a thump" {
+  set_time_limit(180s)
+  tab = open_with_gpu()
+  totals = tab.texts(css(".totals div"))
+  point_at(tab, 70.0, 25.5)
+  wait(500ms)
+  draw(tab)
+  expect tab.texts(css("h2")) == ["Clay: firm"]
+  expect count_in_lens(tab, is_clay) > 8 and count_in_lens(tab, is_liquid) == 0
+
+  point_at(tab, 70.0, 21.0)
+  expect tab.texts(css("h2")) == ["Loose sand: firm"]
+
+  // That's under about 4 cm of water, and about 6 cm of soil that's nearly twice as heavy.
+  expect 340 < figure(tab, ".gauges div", "Water pressure", "Pa") < 440
+  expect 1000 < figure(tab, ".gauges div", "Weight above", "Pa") < 1300
+
+  press(tab, 70.0, 21.0, time: 600ms)
+  draw(tab)
+  expect tab.texts(css("h2")) == ["Loose sand: liquid"]
+  expect count_in_lens(tab, is_loose_sand) > 3 and count_in_lens(tab, is_liquid) > 3
+  expect tab.texts(css(".totals div")) == totals
+
+  tab.click("Dry town")
+  expect tab.texts(css(".totals div")) == [totals[0], "All the water 0 mL"]
 }

@@ -1,6 +1,6 @@
 // A tank that can be shaken, put back as it was, changed and shaken again, with a record of each
 // try.
-import shading { Vec2 }
+import shading { Vec2, vec2 }
 import ./models { Kind, Pose }
 import ./rules/tank { is_conserved }
 import ./scenes { Scene }
@@ -23,13 +23,14 @@ pub type Command =
 // A tank as it was built, before anything shook it.
 data Blueprint { world: World, changes: Changes }
 
-// `ghosts` are where the models had ended up when the tank was last rebuilt.
+// `probe` is where the magnifier looks, which is the last soil that the hand was over. `ghosts` are where the models had ended up when the tank was last rebuilt.
 pub type Experiment {
   pub readonly scene: Scene,
   pub readonly world: World,
   pub readonly strength: Strength = :strong,
   pub readonly tool: Tool = :thump,
   pub readonly hand: Hand? = none,
+  pub readonly probe: Vec2 = vec2(20, 19),
   pub readonly changes: Changes = Changes {},
   pub readonly trials: List<Trial> = [],
   pub readonly ghosts: List<(Kind, Pose)> = [],
@@ -57,6 +58,8 @@ pub fn Experiment.obey(edit self, command: Command) {
     :release => if edit @hand is some(hand) { hand.press = none }
     :leave => @hand = none
   }
+
+  if @hand is some(hand) and @world.ground.profile.cell_at(hand.at) is not none { @probe = hand.at }
 }
 
 pub fn Experiment.step(edit self) {

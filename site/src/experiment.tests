@@ -1,4 +1,3 @@
-import shading { vec2 }
 import ./helpers { contents }
 import ./rules/tank { columns, place, pond_row }
 

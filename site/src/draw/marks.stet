@@ -1,7 +1,7 @@
 // The tool in hand, and the rings that thumps send out. They're all made of rounded boxes.
 import gpu
 import graphics { RenderPass }
-import shading { Quad, Rgb, Rgba, Vec2, abs, fract, mix, random, sin, vec2 }
+import shading { Quad, Rgb, Rgba, Vec2, abs, black, fract, mix, random, sin, vec2 }
 import ../experiment { Experiment }
 import ../ground/earthworks { brush_radius, drain_radius, fill_line, tamper_radius }
 import ../ground/profile { column_at }
@@ -19,6 +19,7 @@ pub fn draw(edit pass: RenderPass, experiment: Experiment, look: Look) {
   var marks = experiment.world.shaking.thumps.map(
     thump => ring(thump.at, thump.radius(), (1 - thump.age / thump_seconds).powi(3))
   )
+  marks.append(reticle(experiment.probe))
   if experiment.hand is some(hand) {
     column = column_at(hand.at.x)
     ground = vec2(F32(column) + 0.5, experiment.world.ground.profile.surface(column))
@@ -65,6 +66,16 @@ fn ring(center: Vec2, radius: F32, alpha: F32) -> Mark {
     rounding: radius,
     is_outline: true,
   }
+}
+
+// This shows where the magnifier is looking. Its dark edges make it stand out from any soil.
+fn reticle(at: Vec2) -> List<Mark> {
+  [
+    Mark { ..ring(at, 1.75, 1), color: black.with_alpha(0.7) },
+    Mark { ..ring(at, 1.05, 1), color: black.with_alpha(0.7) },
+    ring(at, 1.5, 1),
+    ring(at, 1.3, 1),
+  ]
 }
 
 fn shaft(top: Vec2, radius: F32) -> Mark {

@@ -2,32 +2,47 @@
 import browser
 import gpu
 import graphics { Frame, RenderPass }
-import shading { Quad, black, vec2 }
+import shading { Quad, black, exp, modulo, vec2 }
 import ../experiment { Experiment }
 import ../ground/profile { tank_width }
 import ../shaking { Thump, thump_seconds }
 import ./figures
 import ./grains { Grain }
+import ./lens
 import ./marks
 import ./room
-import ./section { Section }
+import ./section { Patch, Section, patch_of }
 import ./shapes { Look, stage }
 import ./soil
 import ./vents
 
-// This holds all that's on the GPU, so a world outlives the loss of one.
-pub type Painter { section: Section, grains: gpu.Buffer<Grain>, time: F32 = 0 }
+// This holds all that's on the GPU, so a world outlives the loss of one. `magnified` eases toward
+// the cell under the magnifier, so that its grains don't jump.
+pub type Painter { section: Section, grains: gpu.Buffer<Grain>, magnified: Patch? = none, time: F32 = 0 }
 
 pub fn Painter.new() -> Painter { Painter { section: Section(), grains: grains.scatter() } }
 
-// `seconds` is how much of the world's time has passed since the last picture.
-pub fn Painter.draw(edit self, canvas: HTMLCanvasElement, experiment: Experiment, seconds: F32) {
-  world = experiment.world
-  @time += seconds
-  @section.show(world.ground)
-  thump = world.shaking.thumps.last() else Thump { at: vec2(0, 0), age: thump_seconds }
+// `seconds` is how long it's been since the last picture.
+pub fn Painter.catch_up(edit self, experiment: Experiment, seconds: F32) {
+  // The clock starts again each hour, before an F32 gets too coarse for it.
+  @time = modulo(@time + seconds, 3600)
+
+  ground = experiment.world.ground
+  strains = ground.strains()
+  @section.show(ground, strains)
+  thump = experiment.world.shaking.thumps.last() else Thump { at: vec2(0, 0), age: thump_seconds }
   grains.follow(edit @grains, @section, thump, @time, seconds)
 
+  probed = ground.profile.cell_at(experiment.probe).map(at => patch_of(ground, strains, at))
+  @magnified = probed.map(goal => goal + ((@magnified else goal) - goal) * exp(-seconds * 12))
+}
+
+pub fn Painter.draw_lens(self, canvas: HTMLCanvasElement, experiment: Experiment) {
+  lens.draw(canvas, @magnified, experiment.world.shaking.force_at(experiment.probe), @time)
+}
+
+pub fn Painter.draw_tank(self, canvas: HTMLCanvasElement, experiment: Experiment) {
+  world = experiment.world
   frame = Frame.new(canvas)
   look = Look { pixel: stage.size.x / F32(frame.width), time: @time }
   sway = world.shaking.sway()

@@ -26,13 +26,12 @@ pub type Section { patches: Grid<Patch> }
 
 pub fn Section.new() -> Section { Section { patches: Grid.filled(rows, columns, Patch {}) } }
 
-pub fn Section.show(edit self, ground: Ground) {
-  @patches.cells = gpu.Buffer.of(patches_of(ground))
+pub fn Section.show(edit self, ground: Ground, strains: [F32]) {
+  @patches.cells = gpu.Buffer.of(patches_of(ground, strains))
 }
 
-fn patches_of(ground: Ground) -> List<Patch> {
+fn patches_of(ground: Ground, strains: [F32]) -> List<Patch> {
   var patches = List<Patch>()
-  strains = ground.strains()
   for column in 0..columns {
     // The empty cells look like the top one, so that nothing else blends into a slope.
     var patch = Patch {}
@@ -51,7 +50,7 @@ fn patches_of(ground: Ground) -> List<Patch> {
   patches
 }
 
-fn patch_of(ground: Ground, strains: [F32], at: Int) -> Patch {
+pub fn patch_of(ground: Ground, strains: [F32], at: Int) -> Patch {
   cell = ground.tank.cells[at]
   Patch {
     top: to_centimeters(ground.profile.floors[at + 1]),

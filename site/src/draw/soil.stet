@@ -10,8 +10,8 @@ pub const clay = srgb(0xa5573f)
 const gravel = srgb(0xa9b0b8)
 const turf = srgb(0x6fae45)
 pub const shallow_water = srgb(0x58c4e6)
-const deep_water = srgb(0x1767a8)
-const squeezed_water = srgb(0x1763c0)
+pub const deep_water = srgb(0x1767a8)
+pub const squeezed_water = srgb(0x1763c0)
 pub const quick_water = srgb(0x1cc2e4)
 pub const foam = srgb(0xe4fbff)
 

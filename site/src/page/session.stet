@@ -12,8 +12,11 @@ const longest_frame_seconds: F32 = 0.11
 pub var has_gpu: Bool? = none
 pub var experiment = Experiment(:town)
 var tank_canvas: HTMLCanvasElement? = none
+var lens_canvas: HTMLCanvasElement? = none
 
 pub fn draw_tank_on(canvas: HTMLCanvasElement) { @tank_canvas = canvas }
+
+pub fn draw_lens_on(canvas: HTMLCanvasElement) { @lens_canvas = canvas }
 
 pub fn send(command: Command) { @experiment.obey(command) }
 
@@ -31,7 +34,7 @@ task find_gpu {
 }
 
 task play {
-  run while @has_gpu == true and @tank_canvas is some(canvas)
+  run while @has_gpu == true and @tank_canvas is some(tank) and @lens_canvas is some(lens)
 
   var painter = Painter()
   var last_frame = await Window.next_frame(), unspent = step_seconds / 4
@@ -45,7 +48,10 @@ task play {
       unspent -= step_seconds
     }
 
-    graphics.resize_to_display(canvas)
-    painter.draw(canvas, @experiment, seconds)
+    graphics.resize_to_display(tank)
+    graphics.resize_to_display(lens)
+    painter.catch_up(@experiment, seconds)
+    painter.draw_tank(tank, @experiment)
+    painter.draw_lens(lens, @experiment)
   }
 }
