@@ -19,7 +19,7 @@ html, body, main { background: var(--wall); color: var(--chalk); }
 /* The width is limited by the window's height, so that the tank and its tools are seen together. */
 main {
   display: grid;
-  grid-template: "header header" "stage lens" "tools quake" "notebook notebook" / minmax(0, 1fr) 15rem;
+  grid-template: "header header" "stage lens" "tools quake" "notebook chart" / minmax(0, 1fr) 15rem;
   gap: 0.6rem 0.75rem;
   max-width: max(62rem, 200dvh - 19rem);
   margin: 0 auto;
@@ -77,8 +77,21 @@ h1 { margin: 0 auto 0 0; font: 600 1.55rem/1.2 var(--lettering); color: var(--sa
 .liquid .gauges > :first-child { --bar: var(--quick); }
 .totals { padding-top: 0.5rem; border-top: 1px solid var(--rule); }
 
+.notebook { grid-area: notebook; --border: var(--rule); padding-inline: 0.85rem; border-radius: 0.6rem; background: var(--board); }
+.notebook > * { max-height: max(9.2rem, 100dvh - 50vw - 1rem); border: 0; }
+.notebook :is(th, td) { height: auto; padding-block: 0.3rem; background: var(--board); }
+.notebook tr { --row-background: var(--board); }
+
+.chart { grid-area: chart; margin: 0; padding: 0.6rem 0.85rem; border-radius: 0.6rem; background: var(--board); }
+.chart figcaption { margin: 0 0 0.5rem; font-size: 0.85rem; color: var(--faint-chalk); }
+.chart svg { display: block; width: 100%; max-width: 20rem; font-size: 10px; fill: var(--faint-chalk); }
+.chart rect { fill: var(--wall); }
+.trace { color: var(--quick); fill: currentColor; }
+.trace.earlier { color: var(--sand); stroke-dasharray: 4 3; }
+.trace polyline { fill: none; stroke: currentColor; stroke-width: 1.8; stroke-linejoin: round; }
+
 @media (max-width: 54rem) {
-  main { grid-template: "header" "stage" "quake" "tools" "lens" "notebook" / minmax(0, 1fr); padding-inline: 0.5rem; }
+  main { grid-template: "header" "stage" "quake" "tools" "lens" "chart" "notebook" / minmax(0, 1fr); padding-inline: 0.5rem; }
 }
 
 @media (max-width: 40rem) {

@@ -5,6 +5,7 @@ import ./commentary { commentary }
 import ./draw/shapes { stage }
 import ./page/controls { QuakeButtons, SceneButtons, ToolButtons }
 import ./page/magnifier { Magnifier }
+import ./page/notebook { Chart, Notebook }
 import ./page/session
 
 view Page() {
@@ -17,6 +18,8 @@ view Page() {
     <ToolButtons/>
     <QuakeButtons/>
     <Magnifier/>
+    <Notebook/>
+    <Chart/>
   </main>
 }
 

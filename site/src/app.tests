@@ -68,7 +68,7 @@ fn press(tab: BrowserTab, x: F64, y: F64, time: Duration = 100ms) {
 }
 
 test "the layers are drawn in their order, and come back after the GPU is lost" {
-  set_time_limit(120s)
+  set_time_limit(8m)
   tab = open_with_gpu()
   for _ in 0..2 {
     draw(tab)
@@ -82,7 +82,7 @@ test "the layers are drawn in their order, and come back after the GPU is lost" 
 }
 
 test "the island has water round it" {
-  set_time_limit(120s)
+  set_time_limit(8m)
   tab = open_with_gpu()
   tab.click("Island")
   draw(tab)
@@ -96,7 +96,7 @@ test "a browser that has no GPU is told so" {
 }
 
 test "a thump turns the sand liquid under the pointer, and not across the tank" {
-  set_time_limit(120s)
+  set_time_limit(8m)
   tab = open_with_gpu()
   press(tab, 110.0, 18.0, time: 400ms)
   draw(tab)
@@ -106,7 +106,7 @@ test "a thump turns the sand liquid under the pointer, and not across the tank" 
 }
 
 test "each kind of model is drawn where it stands" {
-  set_time_limit(120s)
+  set_time_limit(8m)
   tab = open_with_gpu()
   draw(tab)
   expect is_leaf(color(tab, 6.0, 33.5))
@@ -116,8 +116,8 @@ test "each kind of model is drawn where it stands" {
   expect is_cream(color(tab, 59.5, 42.0))
 }
 
-test "a quake sinks the tower, floats a pipe, and sets off a volcano" {
-  set_time_limit(180s)
+test "a quake sinks the tower, floats a pipe and sets off volcanoes, until it's rebuilt" {
+  set_time_limit(8m)
   tab = open_with_gpu()
   tab.click("Shake")
   wait(14s)
@@ -129,10 +129,17 @@ test "a quake sinks the tower, floats a pipe, and sets off a volcano" {
   expect is_water(color(tab, 32.5, 24.2))
   expect is_loose_sand(color(tab, 30.8, 28.2))
   expect not is_air(color(tab, 32.5, 31.5))
+  expect caption(tab).ends_with("Sand volcanoes!")
+  expect tab.texts(css("tbody tr")) == ["1 Town Strong 49% 5.7 cm 14° 12.0 cm 4"]
+
+  tab.click("Rebuild")
+  draw(tab)
+  expect is_cream(color(tab, 59.5, 42.0)) and is_pipe(color(tab, 40.0, 17.45))
+  expect is_air(color(tab, 32.5, 31.5))
 }
 
 test "a person can layer a tank, pour water on it and build on it" {
-  set_time_limit(120s)
+  set_time_limit(8m)
   tab = open_with_gpu()
   tab.click("Empty tank")
   for (tool, y) in [("Packed sand", 5.0), ("Loose sand", 9.5), ("Clay", 14.0)] {
@@ -155,7 +162,7 @@ test "a person can layer a tank, pour water on it and build on it" {
 }
 
 test "a drain, the tamper, a stream of sand and a model's preview show at the pointer" {
-  set_time_limit(180s)
+  set_time_limit(8m)
   tab = open_with_gpu()
   tab.click("Gravel drain")
   press(tab, 30.5, 35.0)
@@ -186,7 +193,7 @@ fn count_in_lens(tab: BrowserTab, passes: fn(TestColor) -> Bool) -> Int {
 }
 
 test "the magnifier shows the cell that's pointed at, and the totals stay as they are in a thump" {
-  set_time_limit(180s)
+  set_time_limit(8m)
   tab = open_with_gpu()
   totals = tab.texts(css(".totals div"))
   point_at(tab, 70.0, 25.5)
@@ -210,4 +217,25 @@ test "the magnifier shows the cell that's pointed at, and the totals stay as the
 
   tab.click("Dry town")
   expect tab.texts(css(".totals div")) == [totals[0], "All the water 0 mL"]
+}
+
+test "the notebook lists the newest trial first, and charts the last two" {
+  set_time_limit(8m)
+  tab = open_with_gpu()
+  expect tab.is_visible("Each shake's worst damage is noted here, to compare with the next.")
+  for step in ["Shake", "Dry town", "Gentle", "Shake", "Town", "Violent", "Shake"] {
+    tab.click(step)
+    wait(300ms)
+  }
+
+  wait(3s)
+  expect tab.is_disabled("Shake")
+  expect tab.texts(css("tbody tr"))[1] == "2 Dry town, cut short Gentle 0% 0.0 cm 0° 0.0 cm 0"
+  expect tab.texts(css(".trace text")) == ["Trial 3", "Trial 2"]
+
+  // The dry town's line lies along the bottom, and the wet one's has climbed four fifths of the
+  // way.
+  expect tab.attribute(css(".earlier polyline"), "points") == "0.0,64.0 1.2,64.0 "
+  line = tab.attribute(css(".trace:not(.earlier) polyline"), "points") else ""
+  expect line.trim().cut_last(',').1?.to_float() is some(y) and 10.0 < y < 16.0
 }

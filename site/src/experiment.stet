@@ -23,7 +23,8 @@ pub type Command =
 // A tank as it was built, before anything shook it.
 data Blueprint { world: World, changes: Changes }
 
-// `probe` is where the magnifier looks, which is the last soil that the hand was over. `ghosts` are where the models had ended up when the tank was last rebuilt.
+// `probe` is where the magnifier looks, which is the last soil that the hand was over. `ghosts` are
+// where the models had ended up when the tank was last rebuilt.
 pub type Experiment {
   pub readonly scene: Scene,
   pub readonly world: World,
@@ -78,13 +79,13 @@ pub fn Experiment.can_shake(self) -> Bool { @world.shaking.quake is none }
 pub fn Experiment.can_rebuild(self) -> Bool { @changes.is_shaken }
 
 fn Experiment.choose(edit self, scene: Scene) {
-  @cut_trial_short()
+  @stop_trial()
   self = Experiment { ..Experiment(scene), strength: @strength, tool: @tool, trials: @trials }
 }
 
 fn Experiment.shake(edit self) {
   if not @can_shake() { return }
-  @cut_trial_short()
+  @stop_trial()
   @keep_blueprint()
   number = (@trials.last()?.number else 0) + 1
   @trials.push(Trial { number, scene: @scene, strength: @strength, changes: @changes })
@@ -95,7 +96,7 @@ fn Experiment.shake(edit self) {
 
 fn Experiment.rebuild(edit self) {
   if not @can_rebuild() { return }
-  @cut_trial_short()
+  @stop_trial()
   @ghosts = @world.models.map(model => (model.kind, model.pose(@world.ground.profile)))
   if @blueprint is some(blueprint) { (@world, @changes) = (blueprint.world, blueprint.changes) }
 }
@@ -112,8 +113,8 @@ fn Experiment.keep_blueprint(edit self) {
   @is_newly_built = false
 }
 
-fn Experiment.cut_trial_short(edit self) {
+fn Experiment.stop_trial(edit self) {
   for edit trial in @trials {
-    if trial.progress == :running { trial.progress = :cut_short }
+    if trial.progress == :running { trial.stop() }
   }
 }

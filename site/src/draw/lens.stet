@@ -1,17 +1,21 @@
-// The view through the magnifier, which is a diagram of one cell. Loose grains are stacked almost on
-// top of each other, and packed ones nest. Lines show where they press on one another, and fade as
-// the water takes over.
+// The view through the magnifier, which is a diagram of one cell. Loose grains are stacked almost
+// on top of each other, and packed ones nest. Lines show where they press on one another, and fade
+// as the water takes over.
 import browser
 import gpu
 import graphics { Fragment, Frame }
-import shading { Quad, Rgb, Rgba, Vec2, black, direction, mix, noise, random, sin, smoothstep, srgb, vec2, Camera2d }
+import shading {
+  Quad, Rgb, Rgba, Vec2, black, direction, mix, noise, random, sin, smoothstep, srgb, vec2,
+  Camera2d,
+}
 import ./section { Patch }
 import ./soil
 
 const air = srgb(0x2b2118)
 const contact_color = srgb(0xff4d2e)
 
-// The grains are a unit wide, and there are this many rows and columns of them each way from the middle.
+// The grains are a unit wide, and there are this many rows and columns of them each way from the
+// middle.
 const extent = 5
 
 data Pebble { at: Vec2, size: Vec2, angle: F32, luck: F32, color: Rgb }
@@ -42,7 +46,9 @@ pub fn draw(canvas: HTMLCanvasElement, patch: Patch?, force: F32, time: F32) {
 
 fn water_color(patch: Patch, uv: Vec2, time: F32) -> Rgb {
   ripples = noise(uv * 6 + vec2(0, time * 0.5))
-  water = (soil.deep_water * 0.3).mix(soil.squeezed_water, patch.strain).mix(soil.quick_water, patch.liquid)
+  water = (soil.deep_water * 0.3)
+    .mix(soil.squeezed_water, patch.strain)
+    .mix(soil.quick_water, patch.liquid)
   air.mix(water * (0.75 + ripples * 0.5), smoothstep(0, 0.01, uv.y + patch.wetness * 1.02 - 1))
 }
 
@@ -72,10 +78,19 @@ fn contacts(patch: Patch, force: F32, time: F32) -> List<Contact> {
   for row in -extent..=extent {
     for column in -extent..=extent {
       (from, luck) = (center(column, row, patch, force, time), luck_of(row, column))
-      all.push(Contact { from, to: center(column, row - 1, patch, force, time), force: carried * (0.3 + luck_of(column, 0) * 0.7) })
+      all.push(Contact {
+        from,
+        to: center(column, row - 1, patch, force, time),
+        force: carried * (0.3 + luck_of(column, 0) * 0.7),
+      })
+
       if luck > patch.looseness * 0.75 {
         beside = column + row.floor_mod(2) * 2 - 1
-        all.push(Contact { from, to: center(beside, row - 1, patch, force, time), force: carried * (1 - patch.looseness) * luck })
+        all.push(Contact {
+          from,
+          to: center(beside, row - 1, patch, force, time),
+          force: carried * (1 - patch.looseness) * luck,
+        })
       }
     }
   }
@@ -88,9 +103,12 @@ fn center(column: Int, row: Int, patch: Patch, force: F32, time: F32) -> Vec2 {
   stagger = mix(0.5, 0.14, patch.looseness)
   row_height = (1 - stagger * stagger).sqrt() * (1 - patch.clay * 0.65)
   rattle = direction(time * 37 + luck * 90) * min(force, 2) * 0.025
-  wander = vec2(sin(time * 1.7 + luck * 40), sin(time * 1.3 + luck * 70)) * 0.09 + vec2(sin(time * 1.1 + F32(row) * 0.7) * 0.3, 0)
+  wander = vec2(sin(time * 1.7 + luck * 40), sin(time * 1.3 + luck * 70)) * 0.09
+    + vec2(sin(time * 1.1 + F32(row) * 0.7) * 0.3, 0)
   vec2(F32(column) + stagger * F32(row.floor_mod(2)), F32(row) * row_height)
-    + direction(luck * 99) * 0.04 + rattle + wander * patch.liquid
+    + direction(luck * 99) * 0.04
+    + rattle
+    + wander * patch.liquid
 }
 
 fn luck_of(column: Int, row: Int) -> F32 { random(column * 101 + row) }

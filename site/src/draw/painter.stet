@@ -18,7 +18,12 @@ import ./vents
 
 // This holds all that's on the GPU, so a world outlives the loss of one. `magnified` eases toward
 // the cell under the magnifier, so that its grains don't jump.
-pub type Painter { section: Section, grains: gpu.Buffer<Grain>, magnified: Patch? = none, time: F32 = 0 }
+pub type Painter {
+  section: Section,
+  grains: gpu.Buffer<Grain>,
+  magnified: Patch? = none,
+  time: F32 = 0,
+}
 
 pub fn Painter.new() -> Painter { Painter { section: Section(), grains: grains.scatter() } }
 

@@ -10,13 +10,20 @@ pub view Magnifier() {
   live water = water_milliliters(session.experiment.world.ground)
 
   <aside class="magnifier" class.liquid={@readout.is_liquid}>
-    <canvas id="lens" role="img" aria-label="The grains under the magnifier." on.mount={session.draw_lens_on(element)}></canvas>
+    <canvas
+      id="lens"
+      role="img"
+      aria-label="The grains under the magnifier."
+      on.mount={session.draw_lens_on(element)}
+    ></canvas>
     <h2>{@readout.title}</h2>
     <dl class="gauges">
       <Gauge label="Water pressure" pascals={@readout.pressure} scale={@scale}/>
       <Gauge label="Weight above" pascals={@readout.weight} scale={@scale}/>
     </dl>
-    <p>"Red lines show grains pressing on grains. When the water pressure matches the weight above, they let go."</p>
+    <p>
+      "Red lines show grains pressing on grains. When the water pressure matches the weight above, they let go."
+    </p>
     <dl class="totals">
       <div><dt>"All the sand"</dt><dd>"{@sand.with_commas()} mL"</dd></div>
       <div><dt>"All the water"</dt><dd>"{@water.with_commas()} mL"</dd></div>

@@ -1,0 +1,106 @@
+// The record of the trials: a table of the damage, and a chart of the last two.
+import fields
+import extra/data_table { column }
+import ../trial { Trial, longest_trial_seconds, samples_per_second }
+import ./session
+
+data Row {
+  number: Int,
+  tank: Text,
+  quake: Text,
+  liquid: Int,
+  sinking: F64,
+  tilt: F64,
+  pipe_rise: F64,
+  volcanoes: Int,
+}
+
+Row is fields.Fields
+
+fn Row.of(trial: Trial) -> Row {
+  Row {
+    number: trial.number,
+    tank: trial.description(),
+    quake: trial.strength.title,
+    liquid: trial.damage.liquid_percent,
+    sinking: F64(trial.damage.sinking),
+    tilt: F64(trial.damage.tilt),
+    pipe_rise: F64(trial.damage.pipe_rise),
+    volcanoes: trial.damage.volcanoes,
+  }
+}
+
+pub view Notebook() {
+  live rows = session.experiment.trials.map(Row.of).reversed()
+  live columns = [
+    column("number", "Trial", width: 64),
+    column("tank", "Tank", width: 260),
+    column("quake", "Quake", width: 80),
+    column("liquid", "Liquid sand", width: 108, numeric: true),
+    column("sinking", "Sinking", width: 108, numeric: true),
+    column("tilt", "Tilt", width: 108, numeric: true),
+    column("pipe_rise", "Pipe rise", width: 108, numeric: true),
+    column("volcanoes", "Volcanoes", width: 108, numeric: true),
+  ]
+  live table = data_table.table(@rows, row => "{row.number}", @columns, is_paged: false)
+
+  <div class="notebook">
+    <data_table.Table
+      table={@table}
+      label="The worst damage in each trial"
+      empty="Each shake's worst damage is noted here, to compare with the next."
+    >
+      view cell(row, field) {
+        match field {
+          "liquid" => "{row.liquid}%"
+          "sinking" => "{row.sinking.to_fixed(1)} cm"
+          "tilt" => "{row.tilt.to_fixed(0)}°"
+          "pipe_rise" => "{row.pipe_rise.to_fixed(1)} cm"
+          else => "{@table.cell_text(row, field)}"
+        }
+      }
+    </data_table.Table>
+  </div>
+}
+
+// The plot's size, in the units of its viewBox.
+const plot_width = 180
+const plot_height = 64
+
+pub view Chart() {
+  live traces = last_two(session.experiment.trials)
+
+  <figure class="chart">
+    <figcaption>"Sand's weight carried by water"</figcaption>
+    <svg
+      viewBox="-32 -6 216 86"
+      role="img"
+      aria-label="That share over time, in the last two trials."
+    >
+      <rect width={plot_width} height={plot_height}/>
+      <text x="-4" y="4" text-anchor="end">"100%"</text>
+      <text x="-4" y={plot_height} text-anchor="end">"0"</text>
+      <text x={plot_width} y="77" text-anchor="end">"{longest_trial_seconds} s"</text>
+      for i, (number, strains) in @traces key number {
+        <g class="trace" class.earlier={i > 0}>
+          <polyline points={points(strains)}/>
+          <text x={i * 50} y="77">"Trial {number}"</text>
+        </g>
+      }
+    </svg>
+  </figure>
+}
+
+fn last_two(trials: [Trial]) -> List<(Int, List<F32>)> {
+  trials[max(trials.size - 2, 0)..].reversed().map(trial => (trial.number, trial.strains))
+}
+
+fn points(strains: [F32]) -> Text {
+  var text = ""
+  for sample, strain in strains {
+    x = F32(sample * plot_width) / F32(longest_trial_seconds * samples_per_second)
+    text.add("{x.to_fixed(1)},{((1 - strain) * F32(plot_height)).to_fixed(1)} ")
+  }
+
+  text
+}
