@@ -28,7 +28,9 @@ main {
 
 main > header { grid-area: header; display: flex; flex-wrap: wrap; align-items: center; gap: 0.5rem 0.75rem; }
 h1 { margin: 0 auto 0 0; font: 600 1.55rem/1.2 var(--lettering); color: var(--sand); }
+.lesson { width: 15rem; }
 
+.lesson, .quake > button:not(.primary) { background: var(--rule); }
 .segmented { background: var(--board); }
 .segmented > [aria-pressed="true"] { background: var(--rule); }
 
@@ -95,6 +97,7 @@ h1 { margin: 0 auto 0 0; font: 600 1.55rem/1.2 var(--lettering); color: var(--sa
 }
 
 @media (max-width: 40rem) {
+  header .segmented, .lesson { width: 100%; }
   header .segmented button { padding-inline: 0.5rem; }
   .caption { position: static; min-height: 4em; font-size: 1rem; align-content: center; }
   .tools { display: grid; grid-template-columns: repeat(4, 1fr); }

@@ -3,7 +3,7 @@ import browser
 import shading { Vec2, vec2 }
 import ./commentary { commentary }
 import ./draw/shapes { stage }
-import ./page/controls { QuakeButtons, SceneButtons, ToolButtons }
+import ./page/controls { LessonButton, QuakeButtons, SceneButtons, ToolButtons }
 import ./page/magnifier { Magnifier }
 import ./page/notebook { Chart, Notebook }
 import ./page/session
@@ -13,6 +13,7 @@ view Page() {
     <header>
       <h1>"When the Ground Goes Soft"</h1>
       <SceneButtons/>
+      <LessonButton/>
     </header>
     <Stage/>
     <ToolButtons/>
@@ -28,6 +29,8 @@ view Stage() {
     <p class="caption" role="status">
       if session.has_gpu == false {
         "This page needs WebGPU."
+      } else if session.lesson is some(lesson) {
+        {lesson.caption}
       } else {
         {commentary(session.experiment)}
       }

@@ -3,13 +3,19 @@ import test_tabs { BrowserTab, TestColor, css, open_blank_tab, open_tab, wait }
 with test_tabs
 
 // A software GPU is slow, so the page has few frames, and only draws when a test looks at it.
-fn open_with_gpu() -> BrowserTab {
+fn open_lesson() -> BrowserTab {
   tab = open_blank_tab()
   tab.add_gpu()
   tab.resize(700, 1100)
   tab.set_gpu_drawing(false)
   tab.set_frame_rate(10)
   tab.visit("/")
+  tab
+}
+
+fn open_with_gpu() -> BrowserTab {
+  tab = open_lesson()
+  tab.click("Let me try")
   tab
 }
 
@@ -238,4 +244,36 @@ test "the notebook lists the newest trial first, and charts the last two" {
   expect tab.attribute(css(".earlier polyline"), "points") == "0.0,64.0 1.2,64.0 "
   line = tab.attribute(css(".trace:not(.earlier) polyline"), "points") else ""
   expect line.trim().cut_last(',').1?.to_float() is some(y) and 10.0 < y < 16.0
+}
+
+test "the lesson runs by itself, until a person presses something" {
+  set_time_limit(8m)
+  tab = open_lesson()
+  wait(3s)
+  point_at(tab, 100.0, 3.0)
+  draw(tab)
+  expect caption(tab).starts_with("This town stands on clay")
+  expect tab.texts(css("h2")) == ["Packed sand: firm"]
+  expect is_liquid(color(tab, 33.0, 20.0))
+
+  tab.click("Island")
+  wait(4s)
+  expect caption(tab).starts_with("Thump the sand")
+  tab.click("Watch the lesson")
+  wait(200ms)
+  expect caption(tab).starts_with("This town stands on clay")
+}
+
+test "the lesson waits to be asked for if a person prefers less motion" {
+  tab = open_blank_tab()
+  tab.set_reduced_motion(true)
+  tab.visit("/")
+  expect tab.is_visible("Watch the lesson")
+}
+
+test "the page fits a phone" {
+  tab = open_tab("/")
+  tab.resize(360, 740)
+  tab.click("Shake")
+  expect not tab.overflows_horizontally(css("html"))
 }

@@ -60,7 +60,11 @@ pub fn Experiment.obey(edit self, command: Command) {
     :leave => @hand = none
   }
 
-  if @hand is some(hand) and @world.ground.profile.cell_at(hand.at) is not none { @probe = hand.at }
+  if command is :move(at) | :press(at) { @look_at(at) }
+}
+
+pub fn Experiment.look_at(edit self, point: Vec2) {
+  if @world.ground.profile.cell_at(point) is not none { @probe = point }
 }
 
 pub fn Experiment.step(edit self) {

@@ -18,6 +18,21 @@ pub view SceneButtons() {
   </div>
 }
 
+pub view LessonButton() {
+  live is_on = session.lesson is not none
+
+  <button
+    class="lesson"
+    on.click={if @is_on { session.stop_lesson() } else { session.start_lesson() }}
+  >
+    if @is_on {
+      <Icon name={icons.hand}/>"Let me try"
+    } else {
+      <Icon name={icons.graduation_cap}/>"Watch the lesson"
+    }
+  </button>
+}
+
 pub view QuakeButtons() {
   <div class="quake">
     <div class="segmented" role="group" aria-label="Strength of the quake">

@@ -4,6 +4,7 @@ import gpu
 import graphics
 import ../draw/painter { Painter }
 import ../experiment { Command, Experiment }
+import ../lesson { Lesson }
 import ../shaking { step_seconds }
 
 // A hidden tab gets no frames, and a slow machine gets few, so there's a limit to catching up.
@@ -11,6 +12,13 @@ const longest_frame_seconds: F32 = 0.11
 
 pub var has_gpu: Bool? = none
 pub var experiment = Experiment(:town)
+
+pub var lesson: Lesson? = if Window.matches_media("(prefers-reduced-motion: reduce)") {
+  none
+} else {
+  Lesson()
+}
+
 var tank_canvas: HTMLCanvasElement? = none
 var lens_canvas: HTMLCanvasElement? = none
 
@@ -18,7 +26,25 @@ pub fn draw_tank_on(canvas: HTMLCanvasElement) { @tank_canvas = canvas }
 
 pub fn draw_lens_on(canvas: HTMLCanvasElement) { @lens_canvas = canvas }
 
-pub fn send(command: Command) { @experiment.obey(command) }
+// Whatever a person does takes over from the lesson, except for looking around with the magnifier.
+pub fn send(command: Command) {
+  if @lesson is not none and command is :move(_) | :leave | :release {
+    if command is :move(at) { @experiment.look_at(at) }
+    return
+  }
+
+  stop_lesson()
+  @experiment.obey(command)
+}
+
+pub fn start_lesson() { @lesson = Lesson() }
+
+// The teacher puts down whatever tool was in use.
+pub fn stop_lesson() {
+  if @lesson.take() is none { return }
+  @experiment.obey(:leave)
+  @experiment.obey(:pick(:thump))
+}
 
 // A browser may take its GPU away, as after a long sleep, and then have none for a while.
 task find_gpu {
@@ -44,6 +70,7 @@ task play {
     last_frame = now
     unspent += seconds
     while unspent >= step_seconds {
+      if edit @lesson is some(lesson) { lesson.step(edit @experiment) }
       @experiment.step()
       unspent -= step_seconds
     }
