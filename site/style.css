@@ -80,8 +80,9 @@ h1 { margin: 0 auto 0 0; font: 600 1.55rem/1.2 var(--lettering); color: var(--sa
 .totals { padding-top: 0.5rem; border-top: 1px solid var(--rule); }
 
 .notebook { grid-area: notebook; --border: var(--rule); padding-inline: 0.85rem; border-radius: 0.6rem; background: var(--board); }
-.notebook > * { max-height: max(9.2rem, 100dvh - 50vw - 1rem); border: 0; }
+.notebook > * { max-height: max(8.2rem, 100dvh - 50vw - 2rem); border: 0; }
 .notebook :is(th, td) { height: auto; padding-block: 0.3rem; background: var(--board); }
+.notebook > p { height: 100%; margin: 0; padding: 1rem; align-content: center; font: italic 1.1rem var(--lettering); text-align: center; color: var(--faint-chalk); }
 .notebook tr { --row-background: var(--board); }
 
 .chart { grid-area: chart; margin: 0; padding: 0.6rem 0.85rem; border-radius: 0.6rem; background: var(--board); }
@@ -91,6 +92,12 @@ h1 { margin: 0 auto 0 0; font: 600 1.55rem/1.2 var(--lettering); color: var(--sa
 .trace { color: var(--quick); fill: currentColor; }
 .trace.earlier { color: var(--sand); stroke-dasharray: 4 3; }
 .trace polyline { fill: none; stroke: currentColor; stroke-width: 1.8; stroke-linejoin: round; }
+
+/* The magnifier's card mustn't be taller than the tank beside it. */
+@media (54rem < width < 70rem), (width > 54rem) and (height < 45rem) {
+  .magnifier p { display: none; }
+  #lens { width: 8rem; }
+}
 
 @media (max-width: 54rem) {
   main { grid-template: "header" "stage" "quake" "tools" "lens" "chart" "notebook" / minmax(0, 1fr); padding-inline: 0.5rem; }

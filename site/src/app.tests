@@ -131,6 +131,9 @@ test "a quake sinks the tower, floats a pipe and sets off volcanoes, until it's 
   expect is_air(color(tab, 57.0, 40.0)) and is_cream(color(tab, 61.5, 31.0))
   expect not is_pipe(color(tab, 40.0, 17.45)) and is_pipe(color(tab, 42.45, 26.3))
 
+  // The tower's lights have gone out.
+  expect not List.filled_by(12, k => color(tab, 59.0 + F64(k) * 0.8, 34.0)).any(is_lamp)
+
   // These are the crack, the cone and the spray.
   expect is_water(color(tab, 32.5, 24.2))
   expect is_loose_sand(color(tab, 30.8, 28.2))

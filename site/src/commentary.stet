@@ -3,6 +3,8 @@ import ./experiment { Experiment }
 import ./tools { Tool }
 
 pub fn commentary(experiment: Experiment) -> Str {
+  if experiment.tool is not :thump | :drain | :tamp { return hint(experiment.tool) }
+
   world = experiment.world
   if world.volcanoes.any(volcano => volcano.is_gushing()) {
     return "The water has cracked the clay, and is carrying sand out with it. Sand volcanoes!"
@@ -16,7 +18,7 @@ pub fn commentary(experiment: Experiment) -> Str {
     return "Shaking settles loose grains closer together, and squeezes any water between them."
   }
 
-  if experiment.can_rebuild() and experiment.tool is :thump | :drain | :tamp {
+  if experiment.can_rebuild() {
     return "Press Rebuild to put everything back. Then add drains or tamp, and try the same shake."
   }
 

@@ -39,7 +39,7 @@ pub type Experiment {
   is_newly_built: Bool = true,
 }
 
-const most_trials = 30
+const most_trials = 20
 
 pub fn Experiment.new(scene: Scene) -> Experiment { Experiment { scene, world: World(scene) } }
 

@@ -76,6 +76,7 @@ fn tamping() -> List<Cue> {
 
 fn dry_ground() -> List<Cue> {
   cues: List<Cue> = [
+    :give(:pick(:thump)),
     :give(:choose(:dry_town)),
     :say("What if the loose sand had no water in it?"),
     :wait(3),

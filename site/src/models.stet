@@ -23,7 +23,7 @@ const pipe_lift: F32 = 2
 pub data Pose { at: Vec2, tilt: F32 }
 
 // `start` is the pose that damage is measured from.
-pub data Model { kind: Kind, left: Anchor, right: Anchor, start: Pose }
+pub data Model { kind: Kind, left: Anchor, right: Anchor, start: Pose, is_wrecked: Bool = false }
 
 // A pipe is buried at the point, and anything else is stood level on the ground below or above it.
 pub fn Model.new(kind: Kind, point: Vec2, profile: Profile) -> Model {
@@ -83,6 +83,7 @@ pub fn Model.step(edit self, ground: Ground, force: F32, seconds: F32) {
   draft = @kind.draft * (0.75 + force * 0.3)
   sink(edit @left, draft * (1 + to_left), ground, seconds)
   sink(edit @right, draft * (1 - to_left), ground, seconds)
+  if @start.at.y - pose.at.y > 2.5 or (pose.tilt - @start.tilt).abs() > 0.25 { @is_wrecked = true }
 }
 
 fn sink(edit foot: Anchor, draft: F32, ground: Ground, seconds: F32) {

@@ -3,7 +3,7 @@
 import gpu
 import graphics { RenderPass }
 import shading {
-  Quad, Rgb, Rgba, Vec2, abs, direction, floor, fract, modulo, noise, random, sin, smoothstep, srgb,
+  Quad, Rgb, Rgba, Vec2, abs, direction, floor, fract, modulo, noise, random, rgba, sin, smoothstep, srgb,
   transparent, vec2,
 }
 import ../experiment { Experiment }
@@ -22,7 +22,7 @@ const plastic = srgb(0xff6f1f)
 const mud = srgb(0x4a2f22)
 const flood = srgb(0x2a8fc7)
 
-// A building's lights go out once it has sunk. A preview shows what a press would add, and a ghost
+// A building's lights go out once it's wrecked. A preview shows what a press would add, and a ghost
 // is a chalk outline of where a model ended up last time.
 type Style = lit | dark | preview | ghost
 
@@ -48,8 +48,7 @@ fn figures_in(experiment: Experiment) -> List<Figure> {
     // Trees and towers whip a little as the table sways.
     pose = model.pose(profile)
     whip = world.shaking.sway() * 0.007 * (model.kind.height / model.kind.width).powi(2)
-    has_sunk = model.start.at.y - pose.at.y > 2.5
-    Figure(model.kind, Pose { ..pose, tilt: pose.tilt - whip }, if has_sunk { :dark } else { :lit })
+    Figure(model.kind, Pose { ..pose, tilt: pose.tilt - whip }, if model.is_wrecked { :dark } else { :lit })
   })
 
   for (kind, pose) in experiment.ghosts { figures.push(Figure(kind, pose, :ghost)) }
@@ -80,8 +79,8 @@ fn Figure.color_at(self, point: Vec2, section: Section, look: Look) -> Rgba {
 
   if @style == :preview { return color * 0.5 }
   if @kind == :pipe { return color }
-  drowned =
-    color.mix(flood.opaque() * color.a, look.cover(point.y - section.water_level(point.x)) * 0.75)
+  tinted = color * rgba(0.2, 0.45, 0.6, 0.6) + flood.opaque() * (color.a * 0.4)
+  drowned = color.mix(tinted, look.cover(point.y - section.water_level(point.x)))
   buried = color.mix(mud.opaque() * color.a, 0.68)
   drowned.mix(buried, look.cover(point.y - section.surface(point.x)))
 }

@@ -33,33 +33,36 @@ fn Row.of(trial: Trial) -> Row {
 pub view Notebook() {
   live rows = session.experiment.trials.map(Row.of).reversed()
   live columns = [
-    column("number", "Trial", width: 64),
-    column("tank", "Tank", width: 260),
-    column("quake", "Quake", width: 80),
-    column("liquid", "Liquid sand", width: 108, numeric: true),
-    column("sinking", "Sinking", width: 108, numeric: true),
-    column("tilt", "Tilt", width: 108, numeric: true),
-    column("pipe_rise", "Pipe rise", width: 108, numeric: true),
-    column("volcanoes", "Volcanoes", width: 108, numeric: true),
+    column("number", "Trial"),
+    column("tank", "Tank"),
+    column("quake", "Quake"),
+    column("liquid", "Liquid sand", numeric: true),
+    column("sinking", "Sinking", numeric: true),
+    column("tilt", "Tilt", numeric: true),
+    column("pipe_rise", "Pipe rise", numeric: true),
+    column("volcanoes", "Volcanoes", numeric: true),
   ]
-  live table = data_table.table(@rows, row => "{row.number}", @columns, is_paged: false)
+  live table = data_table.table(@rows, row => "{row.number}", @columns)
 
   <div class="notebook">
-    <data_table.Table
-      table={@table}
-      label="The worst damage in each trial"
-      empty="Each shake's worst damage is noted here, to compare with the next."
-    >
-      view cell(row, field) {
-        match field {
-          "liquid" => "{row.liquid}%"
-          "sinking" => "{row.sinking.to_fixed(1)} cm"
-          "tilt" => "{row.tilt.to_fixed(0)}°"
-          "pipe_rise" => "{row.pipe_rise.to_fixed(1)} cm"
-          else => "{@table.cell_text(row, field)}"
+    if @rows.is_empty() {
+      <p>"Each shake's worst damage is noted here, to compare with the next."</p>
+    } else {
+      <data_table.Table
+        table={@table}
+        label="The worst damage in each trial"
+      >
+        view cell(row, field) {
+          match field {
+            "liquid" => "{row.liquid}%"
+            "sinking" => "{row.sinking.to_fixed(1)} cm"
+            "tilt" => "{row.tilt.to_fixed(0)}°"
+            "pipe_rise" => "{row.pipe_rise.to_fixed(1)} cm"
+            else => "{@table.cell_text(row, field)}"
+          }
         }
-      }
-    </data_table.Table>
+      </data_table.Table>
+    }
   </div>
 }
 
