@@ -1,5 +1,6 @@
 import shading { vec2 }
 import ./ground/material { looseness, wetness }
+import ./ground/ponds { water_level }
 import ./helpers { contents, hold, run, sweep }
 import ./rules/tank { place }
 import ./world { World }
@@ -74,4 +75,24 @@ test "a model can't be put where another is" {
   hold(edit world, :model(:house), vec2(40, 30))
   hold(edit world, :model(:pipe), vec2(61, 16))
   expect world.models.size == 9
+}
+
+test "soil that's poured into a full tank doesn't lift its water over the rim" {
+  var world = World(:island)
+  for _ in 0..2 { sweep(edit world, :water, 50) }
+  sweep(edit world, :soil(:clay), 50)
+  run(edit world, 5)
+  for column in 0..120 {
+    expect water_level(world.ground.tank, world.ground.profile, column) < 38
+  }
+}
+
+test "digging leaves a level floor at the pointer's height" {
+  var world = World(:dry_town)
+  sweep(edit world, :dig, 20.3)
+  for column in 0..120 {
+    expect (world.ground.profile.surface(column) - 20.3).abs() < 0.6
+  }
+
+  expect (world.ground.profile.surface(119) - 20.3).abs() < 0.01
 }

@@ -1,14 +1,16 @@
 // What a person can do to the ground. Unlike a shake, these add things and take things away.
 import shading { Vec2, vec2 }
 import ../rules/cell { Cell, centimeter }
-import ../rules/tank { Tank, place, pond_row }
+import ../rules/tank { Tank, columns, place, pond_row }
 import ./material { Material, slack }
 import ./ponds { water_level }
 import ./profile { Profile, column_at, from_centimeters, to_centimeters }
 import ./slopes { landing, top_of }
 
-// These are in centimeters, and the last three reach out to each side of the pointer.
+// Soil and water can be poured up to these heights, which leave room under the rim for sloshing.
 pub const fill_line: F32 = 36
+const overflow: F32 = 37
+
 pub const brush_radius: F32 = 3
 pub const drain_radius: F32 = 1
 pub const tamper_radius: F32 = 5
@@ -30,11 +32,22 @@ pub fn pour(edit tank: Tank, profile: Profile, material: Material, from: Vec2) {
       water: heap.water,
     })
   }
+
+  bail_out(edit tank, profile, 0, columns - 1, overflow)
+}
+
+// Takes away any pond that's above `level`, in the columns from `first` to `last`.
+fn bail_out(edit tank: Tank, profile: Profile, first: Int, last: Int, level: F32) {
+  for column in first..=last {
+    pond = place(column, pond_row)
+    depth = from_centimeters(level - profile.surface(column))
+    tank.replace(pond, Cell { water: depth.clamp(0, tank.cells[pond].water) })
+  }
 }
 
 pub fn pour_water(edit tank: Tank, profile: Profile, from: Vec2) {
   for column in column_at(from.x - brush_radius)..=column_at(from.x + brush_radius) {
-    if water_level(tank, profile, column) >= min(from.y, fill_line + 1) { continue }
+    if water_level(tank, profile, column) >= min(from.y, overflow) { continue }
     pond = place(column, pond_row)
     tank.replace(pond, Cell { water: tank.cells[pond].water + centimeter / 4 })
   }
@@ -68,11 +81,13 @@ pub fn tamp(edit tank: Tank, profile: Profile, x: F32) {
 
 // Digs down toward the pointer for one step, and bails out the water that's above it.
 pub fn dig(edit tank: Tank, profile: Profile, to: Vec2) {
-  for column in column_at(to.x - brush_radius)..=column_at(to.x + brush_radius) {
-    gap = from_centimeters(to.y - profile.surface(column))
-    pond = place(column, pond_row)
-    tank.replace(pond, Cell { water: gap.clamp(0, tank.cells[pond].water) })
-    if gap < 0 and top_of(tank, column) is some(top) { tank.replace(top, Cell {}) }
+  (first, last) = (column_at(to.x - brush_radius), column_at(to.x + brush_radius))
+  bail_out(edit tank, profile, first, last, to.y)
+  for column in first..=last {
+    top = top_of(tank, column) else continue
+    cell = tank.cells[top]
+    kept = cell.grains * min(from_centimeters(to.y) - profile.floors[top], cell.height()) / cell.height()
+    tank.replace(top, if kept > 0 { cell.portion(kept) } else { Cell {} })
   }
 }
 
