@@ -157,7 +157,7 @@ test "a person can layer a tank, pour water on it and build on it" {
   }
 
   tab.click("Water")
-  expect caption(tab) == "Hold above the ground to pour water, or inside it to soak the soil there."
+  expect caption(tab) == "Hold above the ground to pour water, or inside it to soak the soil below."
   press(tab, 100.0, 20.0, time: 3s)
   tab.click("House")
   press(tab, 70.0, 30.0)

@@ -3,9 +3,10 @@ import ./experiment { Experiment }
 import ./tools { Tool }
 
 pub fn commentary(experiment: Experiment) -> Str {
-  if experiment.tool is not :thump | :drain | :tamp { return hint(experiment.tool) }
-
   world = experiment.world
+  is_building = experiment.tool is not :thump | :drain | :tamp
+  if is_building and world.shaking.quake is none { return hint(experiment.tool) }
+
   if world.volcanoes.any(volcano => volcano.is_gushing()) {
     return "The water has cracked the clay, and is carrying sand out with it. Sand volcanoes!"
   }
@@ -30,7 +31,7 @@ table hint(tool: Tool) -> Str {
   :drain        => "Press to sink a shaft of gravel, which lets the squeezed water out. How few will do?"
   :tamp         => "Hold and drag to pack the sand tight, so that it has no room left to settle."
   :soil(_)      => "Drag above the ground to pour a layer up to your pointer, or inside it to swap the soil."
-  :water        => "Hold above the ground to pour water, or inside it to soak the soil there."
+  :water        => "Hold above the ground to pour water, or inside it to soak the soil below."
   :dig          => "Drag to dig down to your pointer, or press a model to take it away."
   :model(:pipe) => "Press in the ground to bury a pipe. It's empty, so it's lighter than wet sand."
   :model(_)     => "Press to stand it on the ground, wherever there's room."

@@ -34,7 +34,7 @@ test "a tank that's layered and wetted by hand turns liquid, but not before it's
   expect cells[place(60, world.ground.profile.row_at(60, 16))].has(:clay)
 
   var dry = copy world
-  for y in [1, 4, 7, 10, 13] { sweep(edit world, :water, F32(y)) }
+  sweep(edit world, :water, 15)
   world.shake(:strong)
   dry.shake(:strong)
   run(edit world, 6)

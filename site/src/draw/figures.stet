@@ -3,8 +3,8 @@
 import gpu
 import graphics { RenderPass }
 import shading {
-  Quad, Rgb, Rgba, Vec2, abs, direction, floor, fract, modulo, noise, random, rgba, sin, smoothstep, srgb,
-  transparent, vec2,
+  Quad, Rgb, Rgba, Vec2, abs, direction, floor, fract, modulo, noise, random, rgba, sin, smoothstep,
+  srgb, transparent, vec2,
 }
 import ../experiment { Experiment }
 import ../models { Kind, Pose }
@@ -48,7 +48,11 @@ fn figures_in(experiment: Experiment) -> List<Figure> {
     // Trees and towers whip a little as the table sways.
     pose = model.pose(profile)
     whip = world.shaking.sway() * 0.007 * (model.kind.height / model.kind.width).powi(2)
-    Figure(model.kind, Pose { ..pose, tilt: pose.tilt - whip }, if model.is_wrecked { :dark } else { :lit })
+    Figure(
+      model.kind,
+      Pose { ..pose, tilt: pose.tilt - whip },
+      if model.is_wrecked { :dark } else { :lit },
+    )
   })
 
   for (kind, pose) in experiment.ghosts { figures.push(Figure(kind, pose, :ghost)) }

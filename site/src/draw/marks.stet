@@ -1,16 +1,16 @@
 // The tool in hand, and the rings that thumps send out. They're all made of rounded boxes.
 import gpu
 import graphics { RenderPass }
-import shading { Quad, Rgb, Rgba, Vec2, abs, black, fract, mix, random, sin, vec2 }
+import shading { Quad, Rgba, Vec2, abs, black, sin, vec2 }
 import ../experiment { Experiment }
-import ../ground/earthworks { brush_radius, drain_radius, fill_line, tamper_radius }
+import ../ground/earthworks { brush_radius, drain_radius, tamper_radius }
 import ../ground/profile { column_at }
 import ../shaking { thump_seconds }
 import ../tools { Hand, Tool }
 import ./room { chalk, oak, steel }
 import ./shapes { Look, box }
-import ./soil
-import ./spray { Drop }
+import ./spray
+import ./stream { stream }
 
 // `reach` goes from the center to a corner.
 data Mark { center: Vec2, reach: Vec2, color: Rgba, rounding: F32 = 0.4, is_outline: Bool = false }
@@ -24,11 +24,7 @@ pub fn draw(edit pass: RenderPass, experiment: Experiment, look: Look) {
     column = column_at(hand.at.x)
     ground = vec2(F32(column) + 0.5, experiment.world.ground.profile.surface(column))
     marks.append(tool_marks(experiment.tool, hand, ground, look.time))
-    if hand.press == :in_air
-        and ground.y < min(hand.at.y, fill_line) - 0.5
-        and poured_color(experiment.tool) is some(color) {
-      spray.draw(edit pass, stream(ground, hand.at.y, color, look.time))
-    }
+    spray.draw(edit pass, stream(experiment.tool, hand, experiment.world.ground, look.time))
   }
 
   pass.draw_quads(
@@ -91,27 +87,4 @@ fn Mark.color_at(self, at: Vec2, look: Look) -> Rgba {
   outside = box(at - @center, @reach.x, @reach.y, rounding: @rounding)
   coverage = look.cover(if @is_outline { abs(outside) - 0.14 } else { outside })
   @color.rgb().with_alpha(@color.a * coverage)
-}
-
-fn poured_color(tool: Tool) -> Rgb? {
-  match tool {
-    :soil(:loose_sand) => soil.loose_sand
-    :soil(:packed_sand) => soil.packed_sand
-    :soil(:clay) => soil.clay
-    :water => soil.shallow_water
-    else => none
-  }
-}
-
-fn stream(ground: Vec2, height: F32, color: Rgb, time: F32) -> List<Drop> {
-  List.filled_by(220, k => {
-    age = fract(time * 2.2 + random(2 * k))
-    aside = (random(2 * k + 1) * 2 - 1) * brush_radius * (0.35 + 0.65 * age)
-    Drop {
-      at: vec2(ground.x + aside, mix(height, ground.y, age * (0.4 + 0.6 * age))),
-      velocity: vec2(0, -10 - 30 * age),
-      radius: 0.3,
-      color: (color * (0.7 + 0.5 * random(k))).opaque(),
-    }
-  })
 }

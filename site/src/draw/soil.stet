@@ -19,7 +19,7 @@ pub const foam = srgb(0xe4fbff)
 pub fn grain_color(patch: Patch, spot: Vec2) -> Rgb {
   dye = smoothstep(0.3, 0.12, abs(modulo(min(spot.y, 24), 4) - 2))
   sand = packed_sand.mix(loose_sand, patch.looseness).mix(dyed_sand, dye * 0.7)
-  sand.mix(gravel, smoothstep(0.4, 0.6, patch.gravel)) * mix(1.1, 0.72, patch.wetness)
+  sand.mix(gravel, smoothstep(0.4, 0.6, patch.gravel)) * mix(1, 0.72, patch.wetness)
 }
 
 // What shows between the grains.

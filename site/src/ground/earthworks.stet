@@ -58,9 +58,10 @@ pub fn paint(edit tank: Tank, profile: Profile, material: Material, center: Vec2
   for at in under_brush(profile, center) { tank.replace(at, swapped(tank.cells[at], material)) }
 }
 
-// Fills the pores under the brush, even if there's clay over them.
-pub fn soak(edit tank: Tank, profile: Profile, center: Vec2) {
-  for at in under_brush(profile, center) {
+// Fills the pores from the pointer down to the floor, even if there's clay over them.
+pub fn soak(edit tank: Tank, profile: Profile, from: Vec2) {
+  for at in shaft(profile, from.x, brush_radius) {
+    if profile.floors[at] > from_centimeters(from.y) { continue }
     cell = tank.cells[at]
     tank.replace(at, Cell { ..cell, water: cell.water + cell.air() })
   }
@@ -86,7 +87,8 @@ pub fn dig(edit tank: Tank, profile: Profile, to: Vec2) {
   for column in first..=last {
     top = top_of(tank, column) else continue
     cell = tank.cells[top]
-    kept = cell.grains * min(from_centimeters(to.y) - profile.floors[top], cell.height()) / cell.height()
+    kept =
+      cell.grains * min(from_centimeters(to.y) - profile.floors[top], cell.height()) / cell.height()
     tank.replace(top, if kept > 0 { cell.portion(kept) } else { Cell {} })
   }
 }

@@ -48,10 +48,7 @@ pub view Notebook() {
     if @rows.is_empty() {
       <p>"Each shake's worst damage is noted here, to compare with the next."</p>
     } else {
-      <data_table.Table
-        table={@table}
-        label="The worst damage in each trial"
-      >
+      <data_table.Table table={@table} label="The worst damage in each trial">
         view cell(row, field) {
           match field {
             "liquid" => "{row.liquid}%"
