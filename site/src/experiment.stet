@@ -20,7 +20,7 @@ pub type Command =
   | release
   | leave
 
-// A tank as it was built, before anything shook it.
+// A tank as it was when it was last built on, just before something shook it.
 data Blueprint { world: World, changes: Changes }
 
 // `probe` is where the magnifier looks, which is the last soil that the hand was over. `ghosts` are
@@ -80,7 +80,7 @@ pub fn Experiment.step(edit self) {
 
 pub fn Experiment.can_shake(self) -> Bool { @world.shaking.quake is none }
 
-pub fn Experiment.can_rebuild(self) -> Bool { @changes.is_shaken }
+pub fn Experiment.can_rebuild(self) -> Bool { @blueprint is not none }
 
 fn Experiment.choose(edit self, scene: Scene) {
   @stop_trial()
@@ -99,10 +99,11 @@ fn Experiment.shake(edit self) {
 }
 
 fn Experiment.rebuild(edit self) {
-  if not @can_rebuild() { return }
+  blueprint = @blueprint.take() else return
   @stop_trial()
   @ghosts = @world.models.map(model => (model.kind, model.pose(@world.ground.profile)))
-  if @blueprint is some(blueprint) { (@world, @changes) = (blueprint.world, blueprint.changes) }
+  (@world, @changes, @is_newly_built) = (blueprint.world, blueprint.changes, true)
+  @world.stop_shaking()
 }
 
 fn Experiment.press(edit self, at: Vec2) {

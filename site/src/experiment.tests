@@ -45,6 +45,27 @@ test "one rebuilding undoes a thump and a quake, and keeps what was built before
   expect experiment.can_shake() and not experiment.can_rebuild()
 }
 
+test "a tank that was built on in the middle of a quake is rebuilt without the quake" {
+  var experiment = Experiment(:town)
+  experiment.obey(:shake)
+  for tool in [Tool.drain, :thump] {
+    experiment.obey(:pick(tool))
+    experiment.obey(:press(vec2(30, 20)))
+  }
+
+  experiment.obey(:rebuild)
+  expect experiment.world.ground.tank.cells[place(30, 5)].has(:gravel)
+  expect experiment.can_shake() and not experiment.can_rebuild()
+}
+
+test "the damage hardly depends on how long the tank stood before the quake" {
+  var prompt = Experiment(:town), late = Experiment(:town)
+  late.wait(601)
+  (first, second) = (prompt.run_trial().damage, late.run_trial().damage)
+  expect (first.sinking - second.sinking).abs() < 0.1 and (first.tilt - second.tilt).abs() < 0.5
+  expect (first.pipe_rise - second.pipe_rise).abs() < 0.1 and first.volcanoes == second.volcanoes
+}
+
 test "an empty tank can be shaken" {
   var experiment = Experiment(:empty)
   expect experiment.run_trial().strains.all(strain => strain == 0)
