@@ -1,5 +1,5 @@
 import ./helpers { contents }
-import ./rules/tank { columns, place, pond_row }
+import ./rules/tank { place }
 
 fn Experiment.wait(edit self, steps: Int) {
   for _ in 0..steps { @step() }

@@ -1,6 +1,6 @@
 // The teacher's demonstration. It gives the same commands that a person can, and starts again when
 // it gets to the end.
-import shading { Vec2, smoothstep, vec2 }
+import shading { Vec2, vec2 }
 import ./experiment { Experiment }
 import ./lesson_plan { plan }
 import ./shaking { step_seconds }
@@ -22,15 +22,23 @@ pub fn Lesson.step(edit self, edit experiment: Experiment) {
     match plan[@cue] {
       :say(words) => @caption = words
       :give(command) => experiment.obey(command)
-      :press => experiment.obey(:press(@hand))
       :wait(seconds) => if @elapsed < seconds { return }
-      :glide(to, seconds) => {
-        experiment.obey(:move(@hand.mix(to, min(@elapsed / seconds, 1))))
-        if @elapsed < seconds { return }
-        @hand = to
+      :glide(to, seconds) => if not @glide(edit experiment, to, seconds) { return }
+      :tap(at) => {
+        if not @glide(edit experiment, at, 0.8) { return }
+        experiment.obey(:press(at))
+        experiment.obey(:release)
       }
     }
 
     (@cue, @elapsed) = ((@cue + 1) % plan.size, 0)
   }
+}
+
+// Moves the hand on its way, and returns true once it has arrived.
+fn Lesson.glide(edit self, edit experiment: Experiment, to: Vec2, seconds: F32) -> Bool {
+  experiment.obey(:move(@hand.mix(to, min(@elapsed / seconds, 1))))
+  if @elapsed < seconds { return false }
+  @hand = to
+  true
 }

@@ -3,8 +3,7 @@
 import shading { Vec2, direction, sin, smoothstep, vec2 }
 import ./ground/anchor { Anchor }
 import ./ground/ground { Ground }
-import ./ground/profile { Profile, column_at, from_centimeters, tank_width }
-import ./rules/tank { columns }
+import ./ground/profile { Profile, column_at, tank_width }
 
 // All of these are in centimeters. `load` is the depth of water that would press on the ground as
 // hard, and `draft` is how deep the model's feet ride in liquid ground. A pipe's feet are its

@@ -3,7 +3,7 @@ import shading { Vec2, sin, smoothstep, vec2 }
 import ./ground/material { Material }
 import ./ground/profile { from_centimeters }
 import ./models { Kind }
-import ./rules/cell { Cell, centimeter, stiffness }
+import ./rules/cell { Cell, stiffness }
 import ./rules/tank { Tank, columns, place, pond_row }
 
 // `water_level` is in centimeters.

@@ -5,8 +5,8 @@ import browser
 import gpu
 import graphics { Fragment, Frame }
 import shading {
-  Quad, Rgb, Rgba, Vec2, black, direction, mix, noise, random, sin, smoothstep, srgb, vec2,
-  Camera2d,
+  Camera2d, Quad, Rgb, Rgba, Vec2, black, direction, mix, noise, random, sin, smoothstep, srgb,
+  vec2,
 }
 import ./section { Patch }
 import ./soil

@@ -1,10 +1,10 @@
 // What a person can do to the ground. Unlike a shake, these add things and take things away.
-import shading { Vec2, vec2 }
+import shading { Vec2 }
 import ../rules/cell { Cell, centimeter }
 import ../rules/tank { Tank, columns, place, pond_row }
 import ./material { Material, slack }
 import ./ponds { water_level }
-import ./profile { Profile, column_at, from_centimeters, to_centimeters }
+import ./profile { Profile, column_at, from_centimeters }
 import ./slopes { landing, top_of }
 
 // Soil and water can be poured up to these heights, which leave room under the rim for sloshing.

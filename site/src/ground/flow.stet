@@ -1,5 +1,5 @@
 // Liquid sand flows along its layer, away from wherever it's pressed hardest.
-import ../rules/cell { Amount, centimeter }
+import ../rules/cell { centimeter }
 import ../rules/survey { Reading }
 import ../rules/tank { Tank, cell_count, columns, is_conserved, place }
 import ./profile { Profile }
