@@ -280,3 +280,33 @@ test "the page fits a phone" {
   tab.click("Shake")
   expect not tab.overflows_horizontally(css("html"))
 }
+
+// The bluest of the pixels along a short upright line, for finding something thin, such as the
+// water between two grains.
+fn bluest(tab: BrowserTab, x: F64, y: F64) -> TestColor {
+  (left, top) = to_pixels(tab, x, y)
+  List.filled_by(9, k => tab.color_at(css("#tank"), left, top + F64(k - 4))).max_by(c => c.b)
+    else panic("there are nine")
+}
+
+test "a quake slides the table and turns the deep sand blue, and rebuilding leaves outlines" {
+  set_time_limit(8m)
+  tab = open_with_gpu()
+  draw(tab)
+  expect is_gray(color(tab, -0.4, 38.0))
+  expect not is_water(bluest(tab, 8.0, 4.0))
+  expect bluest(tab, 20.0, 20.4).b > 200                       // This is the magnifier's ring.
+  expect count_in_lens(tab, c => c.r > 230 and c.g < 150) > 0  // This is a line of contact.
+
+  tab.click("Violent")
+  tab.click("Shake")
+  wait(4800ms)
+  draw(tab)
+  expect is_air(color(tab, -0.4, 38.0))
+  expect is_water(bluest(tab, 8.0, 4.0))
+
+  wait(6s)
+  tab.click("Rebuild")
+  draw(tab)
+  expect [39.2, 39.6, 40.0, 40.4].any(x => bluest(tab, x, 29.7).b > 150)
+}
