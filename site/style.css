@@ -26,7 +26,13 @@ main {
   padding: 0.6rem 1rem 1rem;
 }
 
-main > header { grid-area: header; display: flex; flex-wrap: wrap; align-items: center; gap: 0.5rem 0.75rem; }
+main > header {
+  grid-area: header;
+  display: flex;
+  flex-wrap: wrap;
+  align-items: center;
+  gap: 0.5rem 0.75rem;
+}
 h1 { margin: 0 auto 0 0; font: 600 1.55rem/1.2 var(--lettering); color: var(--sand); }
 .lesson { width: 15rem; }
 
@@ -35,7 +41,14 @@ h1 { margin: 0 auto 0 0; font: 600 1.55rem/1.2 var(--lettering); color: var(--sa
 .segmented > [aria-pressed="true"] { background: var(--rule); }
 
 .stage { grid-area: stage; position: relative; container-type: inline-size; }
-#tank { display: block; width: 100%; aspect-ratio: 2; border-radius: 0.6rem; cursor: crosshair; touch-action: none; }
+#tank {
+  display: block;
+  width: 100%;
+  aspect-ratio: 2;
+  border-radius: 0.6rem;
+  cursor: crosshair;
+  touch-action: none;
+}
 
 .caption {
   position: absolute;
@@ -47,8 +60,24 @@ h1 { margin: 0 auto 0 0; font: 600 1.55rem/1.2 var(--lettering); color: var(--sa
   pointer-events: none;
 }
 
-.tools { grid-area: tools; display: flex; gap: 2px; padding: 0.3rem; border-radius: 0.6rem; background: var(--board); }
-.tools button { flex: auto; flex-direction: column; gap: 0.35rem; height: auto; padding: 0.45rem 0.2rem; font-size: 0.8rem; line-height: 1.1; white-space: normal; }
+.tools {
+  grid-area: tools;
+  display: flex;
+  gap: 2px;
+  padding: 0.3rem;
+  border-radius: 0.6rem;
+  background: var(--board);
+}
+.tools button {
+  flex: auto;
+  flex-direction: column;
+  gap: 0.35rem;
+  height: auto;
+  padding: 0.45rem 0.2rem;
+  font-size: 0.8rem;
+  line-height: 1.1;
+  white-space: normal;
+}
 .tools button[aria-pressed="true"] { background: var(--rule); color: var(--sand); }
 .tools hr { height: auto; margin: 0.4rem 0.2rem; border: 0; border-left: 1px solid var(--rule); }
 .tools svg, .swatch { width: 1.4rem; height: 1.4rem; }
@@ -59,12 +88,34 @@ h1 { margin: 0 auto 0 0; font: 600 1.55rem/1.2 var(--lettering); color: var(--sa
 .swatch.clay { background: linear-gradient(#6fae45 22%, #a5573f 0); }
 .swatch.water { background: linear-gradient(#58c4e6, #1767a8); }
 
-.quake { grid-area: quake; display: grid; grid-template-columns: 1fr 1fr; gap: 0.35rem; align-content: space-between; }
+.quake {
+  grid-area: quake;
+  display: grid;
+  grid-template-columns: 1fr 1fr;
+  gap: 0.35rem;
+  align-content: space-between;
+}
 .quake .segmented { grid-column: span 2; display: flex; width: 100%; }
 .quake .segmented button { flex: 1; }
 
-.magnifier { grid-area: lens; display: flex; flex-direction: column; justify-content: space-between; gap: 0.5rem; padding: 0.85rem; border-radius: 0.6rem; background: var(--board); }
-#lens { align-self: center; width: clamp(8rem, 14.5vw, 13rem); aspect-ratio: 1; margin: 0.3rem; border-radius: 50%; box-shadow: 0 0 0 3px var(--chalk), 0 0 0 6px #0009; }
+.magnifier {
+  grid-area: lens;
+  display: flex;
+  flex-direction: column;
+  justify-content: space-between;
+  gap: 0.5rem;
+  padding: 0.85rem;
+  border-radius: 0.6rem;
+  background: var(--board);
+}
+#lens {
+  align-self: center;
+  width: clamp(8rem, 14.5vw, 13rem);
+  aspect-ratio: 1;
+  margin: 0.3rem;
+  border-radius: 50%;
+  box-shadow: 0 0 0 3px var(--chalk), 0 0 0 6px #0009;
+}
 .magnifier h2 { margin: 0; font: 600 1.2rem var(--lettering); text-align: center; }
 .magnifier.liquid h2 { color: var(--quick); }
 .magnifier p { margin: 0; font-size: 0.78rem; line-height: 1.35; color: var(--faint-chalk); }
@@ -74,33 +125,68 @@ h1 { margin: 0 auto 0 0; font: 600 1.55rem/1.2 var(--lettering); color: var(--sa
 .magnifier dd { margin: 0; }
 
 /* A gauge's bar is its first background, whose width the page sets. */
-.gauges > div { --bar: var(--sand); margin-top: 0.3rem; padding-bottom: 0.55rem; background: linear-gradient(var(--bar) 0 0) bottom left no-repeat, linear-gradient(var(--wall) 0 0) bottom left no-repeat; }
+.gauges > div {
+  --bar: var(--sand);
+  margin-top: 0.3rem;
+  padding-bottom: 0.55rem;
+  background: linear-gradient(var(--bar) 0 0) bottom left no-repeat, linear-gradient(var(--wall) 0 0) bottom left no-repeat;
+}
 .gauges > :first-child { --bar: var(--squeezed); }
 .liquid .gauges > :first-child { --bar: var(--quick); }
 .totals { padding-top: 0.5rem; border-top: 1px solid var(--rule); }
 
-.notebook { grid-area: notebook; --border: var(--rule); padding-inline: 0.85rem; border-radius: 0.6rem; background: var(--board); }
+.notebook {
+  grid-area: notebook;
+  --border: var(--rule);
+  padding-inline: 0.85rem;
+  border-radius: 0.6rem;
+  background: var(--board);
+}
 .notebook > * { max-height: max(8.2rem, 100dvh - 50vw - 2rem); border: 0; }
 .notebook :is(th, td) { height: auto; padding-block: 0.3rem; background: var(--board); }
-.notebook > p { height: 100%; margin: 0; padding: 1rem; align-content: center; font: italic 1.1rem var(--lettering); text-align: center; color: var(--faint-chalk); }
+.notebook > p {
+  height: 100%;
+  margin: 0;
+  padding: 1rem;
+  align-content: center;
+  font: italic 1.1rem var(--lettering);
+  text-align: center;
+  color: var(--faint-chalk);
+}
 .notebook tr { --row-background: var(--board); }
 
-.chart { grid-area: chart; margin: 0; padding: 0.6rem 0.85rem; border-radius: 0.6rem; background: var(--board); }
+.chart {
+  grid-area: chart;
+  margin: 0;
+  padding: 0.6rem 0.85rem;
+  border-radius: 0.6rem;
+  background: var(--board);
+}
 .chart figcaption { margin: 0 0 0.5rem; font-size: 0.85rem; color: var(--faint-chalk); }
-.chart svg { display: block; width: 100%; max-width: 20rem; font-size: 10px; fill: var(--faint-chalk); }
+.chart svg {
+  display: block;
+  width: 100%;
+  max-width: 20rem;
+  font-size: 10px;
+  fill: var(--faint-chalk);
+}
 .chart rect { fill: var(--wall); }
 .trace { color: var(--quick); fill: currentColor; }
 .trace.earlier { color: var(--sand); stroke-dasharray: 4 3; }
 .trace polyline { fill: none; stroke: currentColor; stroke-width: 1.8; stroke-linejoin: round; }
 
-/* The magnifier's card mustn't be taller than the tank beside it. */
+/* In a small window, the magnifier's card has to fit beside the tank, and the notebook under it. */
 @media (54rem < width < 70rem), (width > 54rem) and (height < 45rem) {
   .magnifier p { display: none; }
   #lens { width: 8rem; }
+  .notebook :is(th, td) { padding-inline: 0.35rem; }
 }
 
 @media (max-width: 54rem) {
-  main { grid-template: "header" "stage" "quake" "tools" "lens" "chart" "notebook" / minmax(0, 1fr); padding-inline: 0.5rem; }
+  main {
+    grid-template: "header" "stage" "quake" "tools" "lens" "chart" "notebook" / minmax(0, 1fr);
+    padding-inline: 0.5rem;
+  }
 }
 
 @media (max-width: 40rem) {
