@@ -1,8 +1,39 @@
+import ./commentary { commentary }
 import ./helpers { contents }
+import ./readout { sand_milliliters, water_milliliters }
 import ./rules/tank { place }
+import ./shaking { steps_per_second }
+
+// What a strong quake does to the town if nobody touches it.
+const plain_figures = "49% 6.0 cm 14° 12.0 cm 4"
 
 fn Experiment.wait(edit self, steps: Int) {
   for _ in 0..steps { @step() }
+}
+
+fn Experiment.wait_seconds(edit self, seconds: Int) { @wait(seconds * steps_per_second) }
+
+fn Experiment.give(edit self, commands: [Command]) {
+  for command in commands { @obey(command) }
+}
+
+fn Experiment.tap(edit self, x: F32, y: F32) { @give([:press(vec2(x, y)), :release]) }
+
+// The milliliters of sand and of water.
+fn Experiment.totals(self) -> (Int, Int) {
+  (sand_milliliters(@world.ground), water_milliliters(@world.ground))
+}
+
+fn Experiment.names(self) -> List<Text> { @trials.map(trial => trial.description()) }
+
+fn Experiment.says_to_wait(self) -> Bool {
+  commentary(self).starts_with("Wait until the table stops")
+}
+
+fn figures(trial: Trial) -> Text {
+  damage = trial.damage
+  "{damage.liquid_percent}% {damage.sinking.to_fixed(1)} cm {damage.tilt.to_fixed(0)}° "
+    + "{damage.pipe_rise.to_fixed(1)} cm {damage.volcanoes}"
 }
 
 fn Experiment.run_trial(edit self) -> Trial {
@@ -99,4 +130,65 @@ test "whatever is built, a quake conserves it and leaves no gap in any column" (
       cell => cell.grains > 0
     )
   }
+}
+
+test "a drain that's pressed in a quake only moves the magnifier" {
+  var experiment = Experiment(:town)
+  experiment.give([:pick(:drain), :shake])
+  experiment.wait_seconds(1)
+  experiment.tap(54, 20)
+  experiment.tap(68, 20)
+  expect experiment.totals() == (16_544, 13_357)
+  expect not experiment.world.ground.tank.cells.any(cell => cell.has(:gravel))
+  expect experiment.says_to_wait() and experiment.probe == vec2(68, 20)
+
+  experiment.wait_seconds(30)
+  expect experiment.totals() == (16_544, 13_357) and not experiment.says_to_wait()
+  expect experiment.names() == ["Town"] and figures(experiment.trials[0]) == plain_figures
+}
+
+test "a tamper that's pressed in a quake does nothing until it's pressed again" {
+  var experiment = Experiment(:town)
+  experiment.give([:pick(:tamp), :shake])
+  experiment.wait_seconds(5)
+  experiment.obey(:press(vec2(61, 30)))
+  for _ in 5..31 {
+    experiment.obey(:move(vec2(61, 30)))
+    experiment.wait_seconds(1)
+    expect experiment.totals() == (16_544, 13_357)
+  }
+
+  expect experiment.names() == ["Town"] and figures(experiment.trials[0]) == plain_figures
+  experiment.give([:release, :press(vec2(61, 30))])
+  experiment.wait_seconds(1)
+  expect experiment.totals().1 < 13_357
+}
+
+test "water that's being poured stops when a quake starts, and doesn't start again" {
+  var experiment = Experiment(:town)
+  experiment.give([:pick(:water), :press(vec2(40, 45))])
+  experiment.wait_seconds(1)
+  poured = experiment.totals()
+  expect poured.1 > 13_357
+
+  experiment.obey(:shake)
+  experiment.wait_seconds(15)
+  expect experiment.totals() == poured
+}
+
+test "the board says to wait once this quake has stopped a tool, unless Thump is in hand" {
+  var experiment = Experiment(:town)
+  experiment.give([:pick(:dig), :shake])
+  expect commentary(experiment).starts_with("Shaking settles")
+  experiment.tap(30, 20)
+  expect experiment.says_to_wait()
+  experiment.obey(:pick(:thump))
+  expect not experiment.says_to_wait()
+
+  experiment.give([:pick(:dig), :rebuild])
+  expect not experiment.says_to_wait()
+  experiment.obey(:shake)
+  expect not experiment.says_to_wait()
+  experiment.give([:choose(:island), :press(vec2(30, 20)), :shake])
+  expect experiment.says_to_wait()
 }
