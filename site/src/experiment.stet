@@ -48,6 +48,11 @@ pub fn Experiment.obey(edit self, command: Command) {
     command is :choose(_) | :rebuild or (command is :press(_) and old @tool != :thump)
   claim is_building or is_conserved(old @world.ground.tank, @world.ground.tank)
 
+  // During a quake, the only way to other totals is to swap the whole tank.
+  claim if old @world.is_quaking() and command is not :choose(_) | :rebuild {
+    is_conserved(old @world.ground.tank, @world.ground.tank)
+  }
+
   match command {
     :choose(scene) => @choose(scene)
     :set_strength(strength) => @strength = strength
@@ -70,6 +75,7 @@ pub fn Experiment.look_at(edit self, point: Vec2) {
 pub fn Experiment.step(edit self) {
   spec is_building = old @tool != :thump and old @hand is some(hand) and hand.press is not none
   claim is_building or is_conserved(old @world.ground.tank, @world.ground.tank)
+  claim if old @world.is_quaking() { is_conserved(old @world.ground.tank, @world.ground.tank) }
 
   if @hand is some(hand) and hand.press is some(press) { @world.hold(@tool, hand.at, press) }
   @world.step()
@@ -78,7 +84,7 @@ pub fn Experiment.step(edit self) {
   }
 }
 
-pub fn Experiment.can_shake(self) -> Bool { @world.shaking.quake is none }
+pub fn Experiment.can_shake(self) -> Bool { not @world.is_quaking() }
 
 pub fn Experiment.can_rebuild(self) -> Bool { @blueprint is not none }
 

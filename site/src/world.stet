@@ -43,6 +43,8 @@ pub fn World.thump(edit self, at: Vec2) {
   @shaking.thumps.push(Thump { at })
 }
 
+pub fn World.is_quaking(self) -> Bool { @shaking.quake is not none }
+
 pub fn World.stop_shaking(edit self) { @shaking = Shaking {} }
 
 pub fn World.step(edit self) {
