@@ -15,11 +15,16 @@ stet test     # runs the tests, some of them in Chromium
 stet prove    # proves the claims
 ```
 
+## The hand and the notebook
+
+- **While a quake shakes the table, every tool but Thump is refused.** A press only moves the magnifier, and a tool that's held when the quake starts lets go. After either, the board says to wait until the table stops, and the tool does nothing until it's pressed again after that. Picking a tool, Rebuild and choosing a tank still work.
+
 ## Its rules
 
 These are proved, for any tank and for every call that returns:
 
 - **Sand and water are each conserved through every shake,** exactly, and so are clay and gravel. The totals can only change when someone presses or holds a building tool, rebuilds the tank, or chooses another.
+- **From the start of a quake until the table stops, nothing that's pressed or held on the tank changes those totals.**
 - **A cell is liquid just while it's sand whose water pressure matches or exceeds the weight above it.** That's the soil and the water over it, its own upper half, and the load on its column. This holds after every change to the ground, so no cell is left liquid by an old reading.
 - **Dry ground is never liquid.** Nor is a cell that has any air left in its pores.
 - **The flow along a layer takes sand only from cells that it's told are liquid.** Firm soil can still slide off a steep slope, or be washed out by a volcano.

@@ -4,8 +4,12 @@ import ./tools { Tool }
 
 pub fn commentary(experiment: Experiment) -> Str {
   world = experiment.world
+  if world.is_quaking() and experiment.was_made_to_wait and experiment.tool != :thump {
+    return "Wait until the table stops. Only Thump works during a quake."
+  }
+
   is_building = experiment.tool is not :thump | :drain | :tamp
-  if is_building and world.shaking.quake is none { return hint(experiment.tool) }
+  if is_building and not world.is_quaking() { return hint(experiment.tool) }
 
   if world.volcanoes.any(volcano => volcano.is_gushing()) {
     return "The water has cracked the clay, and is carrying sand out with it. Sand volcanoes!"
@@ -15,7 +19,7 @@ pub fn commentary(experiment: Experiment) -> Str {
     return "In the pale blue swirls, the water carries all the weight. That sand is liquid."
   }
 
-  if world.shaking.quake is not none {
+  if world.is_quaking() {
     return "Shaking settles loose grains closer together, and squeezes any water between them."
   }
 

@@ -24,7 +24,8 @@ pub type Command =
 data Blueprint { world: World, changes: Changes }
 
 // `probe` is where the magnifier looks, which is the last soil that the hand was over. `ghosts` are
-// where the models had ended up when the tank was last rebuilt.
+// where the models had ended up when the tank was last rebuilt. `was_made_to_wait` says that the
+// latest quake has refused a press, or made the hand let go of a building tool.
 pub type Experiment {
   pub readonly scene: Scene,
   pub readonly world: World,
@@ -35,9 +36,15 @@ pub type Experiment {
   pub readonly changes: Changes = Changes {},
   pub readonly trials: List<Trial> = [],
   pub readonly ghosts: List<(Kind, Pose)> = [],
+  pub readonly was_made_to_wait: Bool = false,
   blueprint: Blueprint? = none,
   is_newly_built: Bool = true,
 }
+  // No tool is at work during a quake.
+  claim if is_at_work(@tool, @hand) { not @world.is_quaking() }
+
+// Thump does all that it does as it's pressed.
+fn is_at_work(tool: Tool, hand: Hand?) -> Bool { tool != :thump and hand?.press is not none }
 
 const most_trials = 20
 
@@ -61,7 +68,7 @@ pub fn Experiment.obey(edit self, command: Command) {
     :pick(tool) => (@tool, @hand) = (tool, @hand.map(hand => Hand { at: hand.at }))
     :move(at) => @hand = Hand { at, press: @hand?.press }
     :press(at) => @press(at)
-    :release => if edit @hand is some(hand) { hand.press = none }
+    :release => @let_go()
     :leave => @hand = none
   }
 
@@ -95,6 +102,8 @@ fn Experiment.choose(edit self, scene: Scene) {
 
 fn Experiment.shake(edit self) {
   if not @can_shake() { return }
+  @was_made_to_wait = is_at_work(@tool, @hand)
+  @let_go()
   @stop_trial()
   @keep_blueprint()
   number = (@trials.last()?.number else 0) + 1
@@ -113,9 +122,19 @@ fn Experiment.rebuild(edit self) {
 }
 
 fn Experiment.press(edit self, at: Vec2) {
+  @hand = Hand { at }
+  if @world.is_quaking() and @tool != :thump {
+    @was_made_to_wait = true
+    return
+  }
+
   if @tool == :thump { @keep_blueprint() } else { @is_newly_built = true }
   @changes.add(@tool)
   @hand = Hand { at, press: @world.press(@tool, at) }
+}
+
+fn Experiment.let_go(edit self) {
+  if edit @hand is some(hand) { hand.press = none }
 }
 
 // An aftershock doesn't replace the blueprint, so one rebuilding undoes any number of shakes.

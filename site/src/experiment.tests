@@ -76,16 +76,16 @@ test "one rebuilding undoes a thump and a quake, and keeps what was built before
   expect experiment.can_shake() and not experiment.can_rebuild()
 }
 
-test "a tank that was built on in the middle of a quake is rebuilt without the quake" {
+test "a tank that was built on in the middle of a thump is rebuilt without any shaking" {
   var experiment = Experiment(:town)
-  experiment.obey(:shake)
-  for tool in [Tool.drain, :thump] {
+  for tool in [Tool.thump, :drain] {
     experiment.obey(:pick(tool))
     experiment.obey(:press(vec2(30, 20)))
   }
 
-  experiment.obey(:rebuild)
+  experiment.give([:shake, :rebuild])
   expect experiment.world.ground.tank.cells[place(30, 5)].has(:gravel)
+  expect experiment.world.shaking.thumps.is_empty()
   expect experiment.can_shake() and not experiment.can_rebuild()
 }
 

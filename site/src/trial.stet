@@ -54,7 +54,7 @@ pub fn Trial.watch(edit self, world: World) {
   if @steps % (steps_per_second / samples_per_second) == 0 {
     @strains.push(world.ground.average_strain())
     @damage.measure(world)
-    is_calm = world.shaking.quake is none and world.ground.liquid_percent() == 0
+    is_calm = not world.is_quaking() and world.ground.liquid_percent() == 0
     if is_calm or @steps >= longest_trial_seconds * steps_per_second { @progress = :finished }
   }
 

@@ -49,6 +49,7 @@ pub fn World.stop_shaking(edit self) { @shaking = Shaking {} }
 
 pub fn World.step(edit self) {
   claim is_conserved(old @ground.tank, @ground.tank)
+  claim if @is_quaking() { old @is_quaking() }
 
   @steps += 1
   @shaking.step()
@@ -100,6 +101,8 @@ pub fn World.placed(self, kind: Kind, at: Vec2) -> Model? {
 
 // Does what a tool does at each step while it's held down.
 pub fn World.hold(edit self, tool: Tool, at: Vec2, press: Press) {
+  claim @is_quaking() == old @is_quaking()
+
   @ground.change((edit tank, _, profile) => match (tool, press) {
     (:soil(material), :in_air) => earthworks.pour(edit tank, profile, material, at)
     (:soil(material), :in_ground) => earthworks.paint(edit tank, profile, material, at)
