@@ -192,3 +192,32 @@ test "the board says to wait once this quake has stopped a tool, unless Thump is
   experiment.give([:choose(:island), :press(vec2(30, 20)), :shake])
   expect experiment.says_to_wait()
 }
+
+test "the first press after the table stops closes the row as it stood, and then takes effect" {
+  (tool, at) = each((Tool.dig, vec2(26, 8)), (Tool.thump, vec2(26, 8)), (Tool.tamp, vec2(66, 30)))
+  var experiment = Experiment(:town)
+  experiment.obey(:shake)
+  experiment.wait_seconds(12)
+  noted = experiment.trials[0]
+  expect noted.progress == :running and figures(noted) == "49% 5.6 cm 14° 12.0 cm 4"
+
+  var untouched = copy experiment
+  experiment.give([:pick(tool), :press(at)])
+  experiment.wait_seconds(1)
+  untouched.wait_seconds(1)
+  expect experiment.world.ground.tank != untouched.world.ground.tank
+  expect (experiment.world.ground.profile.surface(26) < 15) == (tool == :dig)
+
+  experiment.obey(:release)
+  experiment.wait_seconds(18)
+  expect experiment.trials[0].damage == noted.damage
+  expect experiment.trials[0].strains == noted.strains and experiment.names() == ["Town"]
+}
+
+test "a row that's closed at the very moment that the table stops isn't cut short" {
+  var experiment = Experiment(:town)
+  experiment.give([:pick(:dig), :shake])
+  while not experiment.can_shake() { experiment.step() }
+  experiment.tap(26, 8)
+  expect experiment.trials[0].progress == :finished
+}
