@@ -40,11 +40,15 @@ pub type Experiment {
   blueprint: Blueprint? = none,
   is_newly_built: Bool = true,
 }
-  // No tool is at work during a quake.
-  claim if is_at_work(@tool, @hand) { not @world.is_quaking() }
+  // No tool is at work during a quake, or while a trial is still being watched.
+  claim if is_at_work(@tool, @hand) { not @world.is_quaking() and are_closed(@trials) }
 
 // Thump does all that it does as it's pressed.
 fn is_at_work(tool: Tool, hand: Hand?) -> Bool { tool != :thump and hand?.press is not none }
+
+spec fn are_closed(trials: [Trial]) -> Bool {
+  every trial in trials { trial.progress != :running }
+}
 
 const most_trials = 20
 
@@ -58,6 +62,18 @@ pub fn Experiment.obey(edit self, command: Command) {
   // During a quake, the only way to other totals is to swap the whole tank.
   claim if old @world.is_quaking() and command is not :choose(_) | :rebuild {
     is_conserved(old @world.ground.tank, @world.ground.tank)
+  }
+
+  // Once the table is still, no command changes the world and leaves a trial watching it.
+  claim @world.is_quaking() or identical(@world, old @world) or are_closed(@trials)
+
+  // A press leaves each trial's figures and its line as they stood, and cuts none short.
+  claim if command is :press(_) {
+    @trials.size == old @trials.size and every i, was in old @trials {
+      identical(@trials[i].damage, was.damage)
+        and identical(@trials[i].strains, was.strains)
+        and (@trials[i].progress == :cut_short) == (was.progress == :cut_short)
+    }
   }
 
   match command {
@@ -83,6 +99,10 @@ pub fn Experiment.step(edit self) {
   spec is_building = old @tool != :thump and old @hand is some(hand) and hand.press is not none
   claim is_building or is_conserved(old @world.ground.tank, @world.ground.tank)
   claim if old @world.is_quaking() { is_conserved(old @world.ground.tank, @world.ground.tank) }
+
+  // A trial that's closed stays as it is.
+  claim @trials.size == old @trials.size
+  claim every i, was in old @trials { was.progress == :running or identical(@trials[i], was) }
 
   if @hand is some(hand) and hand.press is some(press) { @world.hold(@tool, hand.at, press) }
   @world.step()
