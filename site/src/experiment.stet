@@ -148,6 +148,7 @@ fn Experiment.press(edit self, at: Vec2) {
     return
   }
 
+  if not @world.is_quaking() { @stop_trial() }
   if @tool == :thump { @keep_blueprint() } else { @is_newly_built = true }
   @changes.add(@tool)
   @hand = Hand { at, press: @world.press(@tool, at) }
@@ -165,6 +166,6 @@ fn Experiment.keep_blueprint(edit self) {
 
 fn Experiment.stop_trial(edit self) {
   for edit trial in @trials {
-    if trial.progress == :running { trial.stop() }
+    if trial.progress == :running { trial.stop(@world) }
   }
 }

@@ -3,7 +3,7 @@ import shading { Vec2, exp, sin, smoothstep }
 
 pub const steps_per_second = 60
 pub const step_seconds: F32 = 1.0 / 60.0
-pub const quake_seconds: F32 = 10
+const quake_seconds: F32 = 10
 pub const thump_seconds: F32 = 1
 
 pub table Strength | title: Str | force: F32 {

@@ -1,7 +1,7 @@
 // The record of one quake, for comparing with another.
 import math { tau }
 import ./scenes { Scene }
-import ./shaking { Strength, quake_seconds, step_seconds, steps_per_second }
+import ./shaking { Strength, steps_per_second }
 import ./tools { Tool }
 import ./world { World }
 
@@ -62,8 +62,8 @@ pub fn Trial.watch(edit self, world: World) {
 }
 
 // Nearly all the damage is done by the time that the table stops.
-pub fn Trial.stop(edit self) {
-  @progress = if F32(@steps) * step_seconds < quake_seconds { :cut_short } else { :finished }
+pub fn Trial.stop(edit self, world: World) {
+  @progress = if world.is_quaking() { :cut_short } else { :finished }
 }
 
 fn Damage.measure(edit self, world: World) {
