@@ -221,3 +221,28 @@ test "a row that's closed at the very moment that the table stops isn't cut shor
   experiment.tap(26, 8)
   expect experiment.trials[0].progress == :finished
 }
+
+test "a row says once that it was thumped during its quake, and the next row doesn't" {
+  var experiment = Experiment(:town)
+  experiment.give([:set_strength(:gentle), :shake])
+  for seconds in [2, 1] {
+    experiment.wait_seconds(seconds)
+    experiment.tap(61, 18)
+  }
+
+  experiment.wait_seconds(2)
+  expect experiment.names() == ["Town, thumped"] and experiment.trials[0].damage.liquid_percent > 0
+  experiment.obey(:rebuild)
+  expect figures(experiment.run_trial()).starts_with("0% 0.0 cm")
+  expect experiment.names() == ["Town, thumped, cut short", "Town"]
+}
+
+test "a row says thumped after already shaken, and an aftershock's row doesn't inherit it" {
+  var experiment = Experiment(:town)
+  experiment.tap(61, 18)
+  experiment.obey(:shake)
+  experiment.tap(61, 18)
+  experiment.wait_seconds(10)
+  experiment.obey(:shake)
+  expect experiment.names() == ["Town, already shaken, thumped", "Town, already shaken"]
+}
