@@ -64,6 +64,11 @@ pub fn Experiment.obey(edit self, command: Command) {
     is_conserved(old @world.ground.tank, @world.ground.tank)
   }
 
+  // During a quake, a trial that goes on watching a world that a command changed is marked thumped.
+  claim if old @world.is_quaking() and not identical(@world, old @world) {
+    every trial in @trials { trial.progress != :running or trial.is_thumped }
+  }
+
   // Once the table is still, no command changes the world and leaves a trial watching it.
   claim @world.is_quaking() or identical(@world, old @world) or are_closed(@trials)
 

@@ -35,12 +35,14 @@ pub data Damage {
   volcanoes: Int = 0,
 }
 
+// `changes` were made before the quake, and `is_thumped` says that the glass was thumped during it.
 // `strains` has samples of the share of the sand's weight that the water carried.
 pub data Trial {
   number: Int,
   scene: Scene,
   strength: Strength,
   changes: Changes,
+  is_thumped: Bool = false,
   progress: Progress = :running,
   steps: Int = 0,
   damage: Damage = Damage {},
