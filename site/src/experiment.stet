@@ -153,7 +153,7 @@ fn Experiment.press(edit self, at: Vec2) {
     return
   }
 
-  if not @world.is_quaking() { @stop_trial() }
+  if @world.is_quaking() { @mark_trial_thumped() } else { @stop_trial() }
   if @tool == :thump { @keep_blueprint() } else { @is_newly_built = true }
   @changes.add(@tool)
   @hand = Hand { at, press: @world.press(@tool, at) }
@@ -172,5 +172,11 @@ fn Experiment.keep_blueprint(edit self) {
 fn Experiment.stop_trial(edit self) {
   for edit trial in @trials {
     if trial.progress == :running { trial.stop(@world) }
+  }
+}
+
+fn Experiment.mark_trial_thumped(edit self) {
+  for edit trial in @trials {
+    if trial.progress == :running { trial.is_thumped = true }
   }
 }

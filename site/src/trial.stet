@@ -88,6 +88,7 @@ pub fn Trial.description(self) -> Text {
   if @changes.drains > 0 { text.add(", {@changes.drains.with_noun("drain", "drains")}") }
   if @changes.is_tamped { text.add(", tamped") }
   if @changes.is_shaken { text.add(", already shaken") }
+  if @is_thumped { text.add(", thumped") }
   if @progress == :cut_short { text.add(", cut short") }
   text
 }
