@@ -246,3 +246,51 @@ test "a row says thumped after already shaken, and an aftershock's row doesn't i
   experiment.obey(:shake)
   expect experiment.names() == ["Town, already shaken, thumped", "Town, already shaken"]
 }
+
+test "a drain is refused where one already stands" {
+  var experiment = Experiment(:town)
+  experiment.obey(:pick(:drain))
+  experiment.tap(54.5, 30)
+  with_one = experiment.world
+  experiment.tap(54.5, 30)
+  experiment.tap(55.2, 12)
+  expect experiment.world == with_one
+
+  experiment.tap(68.5, 30)
+  experiment.obey(:shake)
+  expect experiment.totals().0 == 15_712 and experiment.names() == ["Town, 2 drains"]
+}
+
+test "a drain is refused where there's no soil above or below the pointer" {
+  var experiment = Experiment(:empty)
+  experiment.obey(:pick(:drain))
+  experiment.tap(30, 30)
+  experiment.tap(60, 30)
+  experiment.obey(:shake)
+  expect experiment.names() == ["Empty tank"]
+
+  // The first two are beyond the walls, and the last is under the floor.
+  experiment.obey(:choose(:town))
+  experiment.tap(-3, 20)
+  experiment.tap(123, 20)
+  experiment.tap(30, -3)
+  experiment.obey(:shake)
+  expect experiment.names()[1] == "Town, 1 drain"
+}
+
+test "a house that has no room isn't building, so Rebuild still gives back the town" {
+  var experiment = Experiment(:town)
+  experiment.give([:pick(:model(:house)), :shake])
+
+  // The row is still open at the first of these presses.
+  for seconds in [12, 19] {
+    experiment.wait_seconds(seconds)
+    experiment.tap(61, 30)
+  }
+
+  experiment.obey(:shake)
+  expect experiment.names() == ["Town", "Town, already shaken"]
+  expect figures(experiment.trials[0]) == plain_figures
+  experiment.obey(:rebuild)
+  expect experiment.world == World(:town)
+}
