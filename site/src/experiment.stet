@@ -50,6 +50,10 @@ spec fn are_closed(trials: [Trial]) -> Bool {
   every trial in trials { trial.progress != :running }
 }
 
+spec fn Experiment.refuses(self, at: Vec2) -> Bool {
+  (@world.is_quaking() and @tool != :thump) or not @world.has_room_for(@tool, at)
+}
+
 const most_trials = 20
 
 pub fn Experiment.new(scene: Scene) -> Experiment { Experiment { scene, world: World(scene) } }
@@ -79,6 +83,16 @@ pub fn Experiment.obey(edit self, command: Command) {
         and identical(@trials[i].strains, was.strains)
         and (@trials[i].progress == :cut_short) == (was.progress == :cut_short)
     }
+  }
+
+  // A refused press leaves the tank, the notebook and Rebuild as they were, and takes no hold.
+  claim if command is :press(at) and (old self).refuses(at) {
+    identical(self, Experiment {
+      ..old self,
+      hand: Hand { at },
+      probe: @probe,
+      was_made_to_wait: @was_made_to_wait,
+    })
   }
 
   match command {

@@ -105,6 +105,8 @@ test "an empty tank can be shaken" {
 // The places run from well outside the tank on one side to well outside it on the other.
 data Stroke { tool: Tool, x: u8, y: u8 }
 
+fn Stroke.at(self) -> Vec2 { vec2(F32(@x) * 0.6 - 15, F32(@y) * 0.25 - 10) }
+
 test "whatever is built, a quake conserves it and leaves no gap in any column" (
   scene: Scene,
   strokes: [Stroke; 5],
@@ -113,7 +115,7 @@ test "whatever is built, a quake conserves it and leaves no gap in any column" (
   var experiment = Experiment(scene)
   for stroke in strokes {
     experiment.obey(:pick(stroke.tool))
-    experiment.obey(:press(vec2(F32(stroke.x) * 0.6 - 15, F32(stroke.y) * 0.25 - 10)))
+    experiment.obey(:press(stroke.at()))
     experiment.wait(6)
   }
 
@@ -293,4 +295,31 @@ test "a house that has no room isn't building, so Rebuild still gives back the t
   expect figures(experiment.trials[0]) == plain_figures
   experiment.obey(:rebuild)
   expect experiment.world == World(:town)
+}
+
+test "a drain or a model counts as building just when it appears, and only once in a place" (
+  scene: Scene,
+  strokes: [Stroke; 5],
+) {
+  set_time_limit(120s)
+  var experiment = Experiment(scene)
+  for stroke in strokes {
+    experiment.obey(:pick(stroke.tool))
+    for click in 0..2 {
+      before = copy experiment
+      experiment.obey(:press(stroke.at()))
+      if stroke.tool is not :drain | :model(_) { continue }
+
+      if experiment.world == before.world {
+        expect experiment.changes == before.changes
+        expect experiment.is_newly_built == before.is_newly_built
+      } else if stroke.tool == :drain {
+        expect click == 0 and experiment.changes.drains == before.changes.drains + 1
+      } else {
+        expect click == 0 and experiment.changes.is_altered
+      }
+    }
+
+    experiment.wait(3)
+  }
 }

@@ -79,6 +79,14 @@ fn World.lift(self, column: Int) -> Int {
   from_centimeters(by_pipes + @volcanoes.sum(volcano => volcano.lift(column)))
 }
 
+pub fn World.has_room_for(self, tool: Tool, at: Vec2) -> Bool {
+  match tool {
+    :drain => earthworks.has_room_for_drain(@ground.tank, at.x)
+    :model(kind) => @placed(kind, at) is not none
+    :thump | :tamp | :soil(_) | :water | :dig => true
+  }
+}
+
 // Does what a tool does once, as it's pressed.
 pub fn World.press(edit self, tool: Tool, at: Vec2) -> Press {
   match tool {

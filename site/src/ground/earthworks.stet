@@ -4,7 +4,7 @@ import ../rules/cell { Cell, centimeter }
 import ../rules/tank { Tank, columns, place, pond_row }
 import ./material { Material, slack }
 import ./ponds { water_level }
-import ./profile { Profile, column_at, from_centimeters }
+import ./profile { Profile, column_at, from_centimeters, tank_width }
 import ./slopes { landing, top_of }
 
 // Soil and water can be poured up to these heights, which leave room under the rim for sloshing.
@@ -70,6 +70,15 @@ pub fn soak(edit tank: Tank, profile: Profile, from: Vec2) {
 // A drain is a shaft of gravel, from the surface to the floor.
 pub fn sink_drain(edit tank: Tank, profile: Profile, x: F32) {
   for at in shaft(profile, x, drain_radius) { tank.replace(at, swapped(tank.cells[at], :gravel)) }
+}
+
+// A drain needs soil that isn't a drain already. One stands wherever at least half of the soil is
+// gravel, so a little sand on top doesn't hide it, and gravel that's spilled beside it isn't one.
+pub fn has_room_for_drain(tank: Tank, x: F32) -> Bool {
+  if not (0 <= x < tank_width) { return false }
+  cells = tank.cells[place(column_at(x), 0)..place(column_at(x), pond_row)]
+  soil = cells.sum(cell => cell.grains)
+  soil > 0 and cells.sum(cell => cell.grains_of(:gravel)) * 2 < soil
 }
 
 // Tamps for one step, and mops up the water that this presses out.
