@@ -20,6 +20,8 @@ stet prove    # proves the claims
 - **While a quake shakes the table, every tool but Thump is refused.** A press only moves the magnifier, and a tool that's held when the quake starts lets go. After either, the board says to wait until the table stops, and the tool does nothing until it's pressed again after that. Picking a tool, Rebuild and choosing a tank still work.
 - **A thump during a quake works, and that row says ", thumped",** once, after any ", already shaken" and before any ", cut short". Later rows don't inherit the word.
 - **Once the table has stopped, the first press that isn't refused closes the quake's row** before it takes effect, even if it's a thump. The row and its line on the chart stay as they stood. A row is only "cut short" by rebuilding or choosing a tank while the table shakes.
+- **A drain is refused** where there's no soil above or below the pointer, as beyond the walls, or where a drain already stands at that distance across. **A model is refused** where another is in the way.
+- **A refused press isn't building.** It changes nothing in the tank, in the notebook, or in what Rebuild brings back.
 
 ## Its rules
 
@@ -44,6 +46,7 @@ These are only tested:
 - It's a toy, and its rates are chosen to be good to watch. Its pascals and centimeters are no guide to real ground.
 - Only sand turns liquid. Clay and gravel never do, whatever their pressure.
 - Rebuild goes back to just before the first thump or quake since the tank was last built on. So someone who builds on a wreck and shakes it gets that wreck back, and the notebook calls it "already shaken". A prepared tank's button always gives a fresh one.
+- A drain stands wherever at least half of the soil from the floor up is gravel. So it still stands under a thin cover, gravel that has slid off it isn't one, and a new one can go where it was dug out. A row counts the drains that were sunk, and says "altered" too if one was dug out again.
 - Tamping mops up the water that it presses out, and poured soil spills any water that it lifts too high.
 - Models weigh on the ground, but take up none of its room. The single grains, the spray and the magnifier's view are drawn from the cells, and aren't counted themselves.
 - The lesson doesn't start by itself for someone who prefers reduced motion.

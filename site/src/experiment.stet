@@ -167,6 +167,8 @@ fn Experiment.press(edit self, at: Vec2) {
     return
   }
 
+  if not @world.has_room_for(@tool, at) { return }
+
   if @world.is_quaking() { @mark_trial_thumped() } else { @stop_trial() }
   if @tool == :thump { @keep_blueprint() } else { @is_newly_built = true }
   @changes.add(@tool)

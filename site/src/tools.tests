@@ -96,3 +96,27 @@ test "digging leaves a level floor at the pointer's height" {
 
   expect (world.ground.profile.surface(119) - 20.3).abs() < 0.01
 }
+
+test "a drain still stands under a thin cover, but not once it's been dug out and filled in" {
+  var world = World(:dry_town)
+  hold(edit world, :drain, vec2(30.5, 30))
+  expect [28.5, 29.5, 31.5, 32.5].map(x => world.has_room_for(:drain, vec2(F32(x), 30)))
+    == [true, false, false, true]
+
+  hold(edit world, :soil(:clay), vec2(30.5, 30), steps: 30)
+  expect world.ground.profile.surface(30) > 29 and not world.has_room_for(:drain, vec2(30.5, 30))
+
+  hold(edit world, :dig, vec2(30.5, 3), steps: 60)
+  hold(edit world, :soil(:loose_sand), vec2(30.5, 30), steps: 90)
+  expect world.ground.tank.cells[place(30, 0)].has(:gravel)
+  expect world.has_room_for(:drain, vec2(30.5, 30))
+}
+
+test "gravel that has slid off a drain isn't another drain" {
+  var world = World(:dry_town)
+  hold(edit world, :drain, vec2(30.5, 30))
+  hold(edit world, :dig, vec2(35.5, 22), steps: 10)
+  run(edit world, 1)
+  expect world.ground.tank.cells[place(32, 0)..place(33, 0)].any(cell => cell.has(:gravel))
+  expect world.has_room_for(:drain, vec2(32.5, 30))
+}
