@@ -323,3 +323,13 @@ test "a drain or a model counts as building just when it appears, and only once 
     experiment.wait(3)
   }
 }
+
+test "a tool that's held through Rebuild doesn't go on to work on the rebuilt tank" {
+  var experiment = Experiment(:town)
+  experiment.tap(61, 18)
+  experiment.give([:pick(each(Tool.dig, Tool.tamp)), :press(vec2(26, 8)), :rebuild])
+  experiment.wait_seconds(1)
+  experiment.give([:release, :shake])
+  expect experiment.names() == ["Town"]
+  expect experiment.totals() == (16_544, 13_357)
+}
