@@ -43,6 +43,9 @@ pub type Experiment {
   // No tool is at work during a quake, or while a trial is still being watched.
   claim if is_at_work(@tool, @hand) { not @world.is_quaking() and are_closed(@trials) }
 
+  // A tool that's at work has been noted, both for the next trial's name and for Rebuild.
+  claim if is_at_work(@tool, @hand) { @changes.has(@tool) and @is_newly_built }
+
 // Thump does all that it does as it's pressed.
 fn is_at_work(tool: Tool, hand: Hand?) -> Bool { tool != :thump and hand?.press is not none }
 
@@ -181,6 +184,8 @@ fn Experiment.let_go(edit self) {
 
 // An aftershock doesn't replace the blueprint, so one rebuilding undoes any number of shakes.
 fn Experiment.keep_blueprint(edit self) {
+  proved require not is_at_work(@tool, @hand)
+
   if @is_newly_built { @blueprint = Blueprint { world: @world, changes: @changes } }
   @is_newly_built = false
 }

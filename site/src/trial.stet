@@ -10,7 +10,7 @@ pub const samples_per_second = 5
 
 // What's been done to a tank since it was prepared.
 pub data Changes {
-  drains: Int = 0,
+  drains: Size = 0,
   is_tamped: Bool = false,
   is_altered: Bool = false,
   is_shaken: Bool = false,
@@ -22,6 +22,15 @@ pub fn Changes.add(edit self, tool: Tool) {
     :drain => @drains += 1
     :tamp => @is_tamped = true
     :soil(_) | :water | :dig | :model(_) => @is_altered = true
+  }
+}
+
+pub spec fn Changes.has(self, tool: Tool) -> Bool {
+  match tool {
+    :thump => @is_shaken
+    :drain => @drains > 0
+    :tamp => @is_tamped
+    else => @is_altered
   }
 }
 
