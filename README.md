@@ -46,6 +46,7 @@ These are only tested:
 - It's a toy, and its rates are chosen to be good to watch. Its pascals and centimeters are no guide to real ground.
 - Only sand turns liquid. Clay and gravel never do, whatever their pressure.
 - Rebuild goes back to just before the first thump or quake since the tank was last built on. So someone who builds on a wreck and shakes it gets that wreck back, and the notebook calls it "already shaken". A prepared tank's button always gives a fresh one.
+- A tool that's held lets go at Rebuild too, so that it can't work unnoted on the rebuilt tank.
 - A drain stands wherever at least half of the soil from the floor up is gravel. So it still stands under a thin cover, gravel that has slid off it isn't one, and a new one can go where it was dug out. A row counts the drains that were sunk, and says "altered" too if one was dug out again.
 - Tamping mops up the water that it presses out, and poured soil spills any water that it lifts too high.
 - Models weigh on the ground, but take up none of its room. The single grains, the spray and the magnifier's view are drawn from the cells, and aren't counted themselves.

@@ -157,6 +157,7 @@ fn Experiment.shake(edit self) {
 
 fn Experiment.rebuild(edit self) {
   blueprint = @blueprint.take() else return
+  @let_go()
   @stop_trial()
   @ghosts = @world.models.map(model => (model.kind, model.pose(@world.ground.profile)))
   (@world, @changes, @is_newly_built) = (blueprint.world, blueprint.changes, true)
