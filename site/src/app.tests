@@ -310,3 +310,35 @@ test "a quake slides the table and turns the deep sand blue, and rebuilding leav
   draw(tab)
   expect [39.2, 39.6, 40.0, 40.4].any(x => bluest(tab, x, 29.7).b > 150)
 }
+
+test "in a quake the board says to wait, no gravel appears, and a thump is written down" {
+  set_time_limit(8m)
+  tab = open_with_gpu()
+  tab.click("Gravel drain")
+  tab.click("Shake")
+  press(tab, 30.5, 4.0)
+  draw(tab)
+  expect caption(tab) == "Wait until the table stops. Only Thump works during a quake."
+  expect is_clay(color(tab, 30.5, 25.8)) and tab.texts(css("h2")) == ["Packed sand: firm"]
+  expect tab.texts(css(".totals div")) == ["All the sand 16,544 mL", "All the water 13,357 mL"]
+
+  tab.click("Thump")
+  press(tab, 61.0, 18.0)
+  tab.click("Rebuild")
+  expect tab.texts(css("tbody tr"))[0].starts_with("1 Town, thumped, cut short Strong")
+}
+
+test "digging after a quake leaves its row and its line on the chart as they stood" {
+  set_time_limit(8m)
+  tab = open_with_gpu()
+  tab.click("Dig")
+  tab.click("Shake")
+  wait(12s)
+  point_at(tab, 26.0, 8.0)
+  (rows, line) = (tab.texts(css("tbody tr")), tab.attribute(css("polyline"), "points"))
+  expect rows == ["1 Town Strong 49% 5.6 cm 14° 12.0 cm 4"] and line is not none
+
+  press(tab, 26.0, 8.0, time: 1s)
+  expect figure(tab, ".totals div", "All the sand", "mL") < 16_000
+  expect tab.texts(css("tbody tr")) == rows and tab.attribute(css("polyline"), "points") == line
+}
