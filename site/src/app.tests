@@ -342,3 +342,14 @@ test "digging after a quake leaves its row and its line on the chart as they sto
   expect figure(tab, ".totals div", "All the sand", "mL") < 16_000
   expect tab.texts(css("tbody tr")) == rows and tab.attribute(css("polyline"), "points") == line
 }
+
+test "a drain is outlined only where it has room" {
+  set_time_limit(8m)
+  tab = open_with_gpu()
+  tab.click("Gravel drain")
+  for (x, is_outlined) in [(0.5, true), (-3.0, false)] {
+    point_at(tab, x, 40.0)
+    draw(tab)
+    expect [1.8, 2.0, 2.2].any(edge => color(tab, edge, 25.3).b > 100) == is_outlined
+  }
+}

@@ -20,7 +20,7 @@ pub fn draw(edit pass: RenderPass, experiment: Experiment, look: Look) {
     thump => ring(thump.at, thump.radius(), (1 - thump.age / thump_seconds).powi(3))
   )
   marks.append(reticle(experiment.probe))
-  if experiment.hand is some(hand) {
+  if experiment.hand is some(hand) and experiment.world.has_room_for(experiment.tool, hand.at) {
     column = column_at(hand.at.x)
     ground = vec2(F32(column) + 0.5, experiment.world.ground.profile.surface(column))
     marks.append(tool_marks(experiment.tool, hand, ground, look.time))
