@@ -32,10 +32,15 @@ These are proved, for any tank and for every call that returns:
 - **A cell is liquid just while it's sand whose water pressure matches or exceeds the weight above it.** That's the soil and the water over it, its own upper half, and the load on its column. This holds after every change to the ground, so no cell is left liquid by an old reading.
 - **Dry ground is never liquid.** Nor is a cell that has any air left in its pores.
 - **The flow along a layer takes sand only from cells that it's told are liquid.** Firm soil can still slide off a steep slope, or be washed out by a volcano.
+- **No row goes on measuring a tank that a hand has changed,** unless that was during its quake, and then it's marked as thumped. A press leaves every row's figures and its line as they stood, and a closed row doesn't change as time passes.
+- **A tool that's at work on the tank has always been noted** among the changes that name the next row.
+- **A refused press leaves the tank, the notebook and Rebuild just as they were,** and the tool takes no hold.
 
 These are only tested:
 
 - The formulas for a cell's weight and its pressure, which the claims share with the code, and the load that a model puts on its columns.
+- Where a drain or a model has room, which the claim on refused presses shares with the code, and that the other presses do work.
+- The words of a row's name, its count of drains, that only a thumped row says so, and when the board says to wait.
 - That anything happens at all: water seeps, loose sand turns liquid, buildings sink, pipes float, volcanoes erupt and die down, and drains and tamping help.
 - That the same quake does the same thing to the same tank, and that the lesson's trials show what the teacher says.
 - The picture and the page's figures. Tests look on the canvas for the soils, the water, the pressure, the models, the volcanoes and the tools, and read back the captions, the gauges and the notebook.
