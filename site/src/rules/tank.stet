@@ -20,7 +20,11 @@ pub fn Tank.new() -> Tank {
 }
 
 // Where a cell is in `cells`. Row 0 is on the floor.
-pub fn place(column: Int, row: Int) -> Int { column * rows + row }
+pub fn place(column: Int, row: Int) -> Int {
+  claim if column >= 0 and 0 <= row < rows { result / rows == column and result % rows == row }
+
+  column * rows + row
+}
 
 pub spec fn Tank.total_water(self) -> Int { @cells.sum(cell => cell.water) }
 
