@@ -3,7 +3,8 @@
 import shading { Vec2, direction, sin, smoothstep, vec2 }
 import ./ground/anchor { Anchor }
 import ./ground/ground { Ground }
-import ./ground/profile { Profile, column_at, tank_width }
+import ./ground/profile { Profile, column_at, from_centimeters, tank_width }
+import ./rules/cell { Amount }
 
 // All of these are in centimeters. `load` is the depth of water that would press on the ground as
 // hard, and `draft` is how deep the model's feet ride in liquid ground. A pipe's feet are its
@@ -106,7 +107,25 @@ fn liquid_share(ground: Ground, point: Vec2) -> F32 {
 // How far `x` is beyond the model's side, which is negative if it's under the model.
 pub fn Model.distance_beside(self, x: F32) -> F32 { (x - @start.at.x).abs() - @kind.width / 2 }
 
-pub fn Model.load(self, column: Int) -> F32 { @kind.load * @bearing(column) }
+pub fn Model.load(self, column: Int) -> Amount {
+  spec full_load = match @kind {
+    :house => 3_000_000
+    :tower => 4_500_000
+    :tree => 500_000
+    :pipe => 0
+  }
+
+  spec beside = (F32(column) + 0.5 - @start.at.x).abs() - @kind.width / 2
+
+  // It presses with all its load, give or take a rounding, from three centimeters inside its sides.
+  // It presses with at least half as far as its sides, and not at all from five beyond them.
+  claim result <= full_load + 100
+  claim if beside <= -3 { result >= full_load - 100 }
+  claim if beside <= 0 { result * 2 >= full_load }
+  claim if beside >= 5 { result == 0 }
+
+  from_centimeters(@kind.load * @bearing(column))
+}
 
 pub fn Model.lift(self, column: Int) -> F32 {
   if @kind == :pipe { pipe_lift * @bearing(column) } else { 0 }
@@ -114,5 +133,11 @@ pub fn Model.lift(self, column: Int) -> F32 {
 
 // The soil spreads a model's force a little beyond its sides.
 fn Model.bearing(self, column: Int) -> F32 {
+  spec beside = @distance_beside(F32(column) + 0.5)
+  claim 0 <= result <= 1.00001
+  claim if beside <= -3 { result >= 0.99999 }
+  claim if beside <= 0 { result >= 0.6 }
+  claim if beside >= 5 { result == 0 }
+
   smoothstep(5, -3, @distance_beside(F32(column) + 0.5))
 }

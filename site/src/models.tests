@@ -26,7 +26,7 @@ test "buildings sink and a pipe floats over the loose riverbed, and not on its p
 
 test "a building adds to the weight above the cells under it, and no others" {
   var world = World(:town)
-  before = world.ground.readings
+  before = Ground(Scene.town.tank()).readings
   world.step()
   for (column, load) in [(60, 4_500_000), (40, 0)] {
     added = world.ground.readings[place(column, 3)].weight - before[place(column, 3)].weight
@@ -37,4 +37,43 @@ test "a building adds to the weight above the cells under it, and no others" {
 test "a model that's put down beyond a wall of an empty tank stands on the floor inside it" {
   profile = World(:empty).ground.profile
   expect Model(:house, vec2(-9, 50), profile).pose(profile) == Pose { at: vec2(7.5, 0), tilt: 0 }
+}
+
+test "a model weighs on the ground from the moment that it stands there, until it's taken away" {
+  var world = World(:town)
+  expect world.ground.tank.loads[60] == 4_500_000
+
+  _ = world.press(:dig, vec2(61, 35))
+  expect world.ground.tank.loads[60] == 0
+
+  _ = world.press(:model(:house), vec2(61, 35))
+  expect world.ground.tank.loads[60] == 3_000_000
+}
+
+test "a model's load is centered where it's drawn, and stays there through a quake" (
+  kind: Kind,
+  x: u8,
+) {
+  var world = World(:empty)
+  _ = world.press(:model(kind), vec2(F32(x) * 0.6 - 15, 10))
+  before = world.ground.tank.loads
+  world.shake(:violent)
+  for _ in 0..3 { world.step() }
+
+  middle = world.models[0].pose(world.ground.profile).at.x
+  for column, load in world.ground.tank.loads {
+    beside = (F32(column) + 0.5 - middle).abs() - kind.width / 2
+    expect (load - before[column]).abs() < 100
+    if beside < 4.9 { expect (load > 0) == (kind != :pipe) }
+    if beside > 5.1 { expect load == 0 }
+  }
+}
+
+test "two models that stand close together both weigh on the column between them" {
+  var world = World(:empty)
+  _ = world.press(:model(:house), vec2(24, 10))
+  _ = world.press(:model(:tower), vec2(36.5, 10))
+
+  // The column's middle is 1 cm from each of them, where half of a load is felt.
+  expect world.ground.tank.loads[30] == 1_500_000 + 2_250_000
 }

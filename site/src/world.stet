@@ -9,7 +9,7 @@ import ./ground/seepage { seep }
 import ./ground/settling { settle }
 import ./ground/slopes { slide }
 import ./models { Kind, Model }
-import ./rules/tank { columns, is_conserved }
+import ./rules/tank { Tank, columns, is_conserved }
 import ./scenes { Scene }
 import ./shaking { Quake, Shaking, Strength, Thump, step_seconds }
 import ./tools { Press, Tool }
@@ -23,10 +23,19 @@ pub type World {
   currents: Currents = Currents(),
   steps: Int = 0,
 }
+  // Each column always carries just the models that are in the tank now.
+  claim carries(@ground.tank, @models)
+
+spec fn carries(tank: Tank, models: [Model]) -> Bool {
+  every column in 0..columns {
+    tank.loads[column] == models.sum(model => model.load(column))
+  }
+}
 
 pub fn World.new(scene: Scene) -> World {
-  ground = Ground(scene.tank())
+  var ground = Ground(scene.tank())
   models = scene.models().map(((kind, point)) => Model(kind, point, ground.profile))
+  reload(edit ground, models)
   World { ground, models }
 }
 
@@ -35,6 +44,7 @@ pub fn World.shake(edit self, strength: Strength) {
 
   @shaking.quake = Quake { strength }
   for edit model in @models { model.start = model.pose(@ground.profile) }
+  reload(edit @ground, @models)
 }
 
 pub fn World.thump(edit self, at: Vec2) {
@@ -57,8 +67,7 @@ pub fn World.step(edit self) {
   @volcanoes.retain(volcano => volcano.has_clay(@ground.tank))
   if next_crack(@ground, @volcanoes, @models) is some(volcano) { @volcanoes.push(volcano) }
 
-  loads = List.filled_by(columns, column => @load(column))
-  lifts = List.filled_by(columns, column => @lift(column))
+  lifts = List.filled_by(columns, column => lift(@models, @volcanoes, column))
   @ground.change((edit tank, readings, profile) => {
     seep(edit tank, profile, @steps % 2 == 0)
     settle(edit tank, readings, profile, @shaking)
@@ -66,17 +75,26 @@ pub fn World.step(edit self) {
     for edit volcano in @volcanoes { volcano.step(edit tank, profile) }
     slide(edit tank, readings, profile)
     @currents.run(edit tank, profile, @shaking.sway())
-    for column, load in loads { tank.set_load(column, load) }
+    set_loads(edit tank, @models)
   })
 }
 
-fn World.load(self, column: Int) -> Int {
-  from_centimeters(@models.sum(model => model.load(column)))
+fn reload(edit ground: Ground, models: [Model]) {
+  ground.change((edit tank, _, _) => set_loads(edit tank, models))
 }
 
-fn World.lift(self, column: Int) -> Int {
-  by_pipes = @models.sum(model => model.lift(column))
-  from_centimeters(by_pipes + @volcanoes.sum(volcano => volcano.lift(column)))
+fn set_loads(edit tank: Tank, models: [Model]) {
+  claim carries(tank, models)
+  claim tank.cells == old tank.cells
+
+  for column in 0..columns {
+    tank.set_load(column, models.sum(model => model.load(column)))
+  }
+}
+
+fn lift(models: [Model], volcanoes: [Volcano], column: Int) -> Int {
+  by_pipes = models.sum(model => model.lift(column))
+  from_centimeters(by_pipes + volcanoes.sum(volcano => volcano.lift(column)))
 }
 
 pub fn World.has_room_for(self, tool: Tool, at: Vec2) -> Bool {
@@ -93,8 +111,14 @@ pub fn World.press(edit self, tool: Tool, at: Vec2) -> Press {
     :thump => @thump(at)
     :drain =>
       @ground.change((edit tank, _, profile) => earthworks.sink_drain(edit tank, profile, at.x))
-    :dig => @models.retain(model => not model.covers(at, @ground.profile))
-    :model(kind) => if @placed(kind, at) is some(model) { @models.push(model) }
+    :dig => {
+      @models.retain(model => not model.covers(at, @ground.profile))
+      reload(edit @ground, @models)
+    }
+    :model(kind) => if @placed(kind, at) is some(model) {
+      @models.push(model)
+      reload(edit @ground, @models)
+    }
     :tamp | :soil(_) | :water => {}
   }
 
