@@ -57,9 +57,30 @@ spec fn Experiment.refuses(self, at: Vec2) -> Bool {
   (@world.is_quaking() and @tool != :thump) or not @world.has_room_for(@tool, at)
 }
 
+// These say what a command would do to the tank, if it were given now.
+spec fn Experiment.starts_quake(self, command: Command) -> Bool {
+  command is :shake and not @world.is_quaking()
+}
+
+spec fn Experiment.tool_used(self, command: Command) -> Tool? {
+  if command is :press(at) and not @refuses(at) { @tool } else { none }
+}
+
 const most_trials = 20
 
-pub fn Experiment.new(scene: Scene) -> Experiment { Experiment { scene, world: World(scene) } }
+pub fn Experiment.new(scene: Scene) -> Experiment {
+  claim result.is_prepared_as(scene)
+
+  Experiment { scene, world: World(scene) }
+}
+
+spec fn Experiment.is_prepared_as(self, scene: Scene) -> Bool {
+  @scene == scene
+    and identical(@world, World(scene))
+    and @changes == Changes {}
+    and @blueprint is none
+    and @is_newly_built
+}
 
 pub fn Experiment.obey(edit self, command: Command) {
   spec is_building =
@@ -98,6 +119,38 @@ pub fn Experiment.obey(edit self, command: Command) {
     })
   }
 
+  spec starts_quake = (old self).starts_quake(command)
+  spec used = (old self).tool_used(command)
+  spec shakes = starts_quake or used == :thump
+  spec builds = used is some(tool) and tool != :thump
+  spec swaps_tank = command is :choose(_) | :rebuild
+
+  // The first thump or quake since the tank was built on keeps it, just as it was, for Rebuild.
+  claim if shakes and old @is_newly_built {
+    identical(@blueprint, some(Blueprint { world: old @world, changes: old @changes }))
+  } else {
+    swaps_tank or identical(@blueprint, old @blueprint)
+  }
+
+  claim swaps_tank or @is_newly_built == (builds or (old @is_newly_built and not shakes))
+
+  // Rebuild gives back that very tank, under the name that it had, and with its table still.
+  claim if command is :rebuild {
+    if old @blueprint is some(kept) {
+      identical(@world, kept.world.stilled())
+        and @changes == kept.changes
+        and @blueprint is none
+        and @is_newly_built
+    } else {
+      identical(self, old self)
+    }
+  }
+
+  claim if command is :choose(scene) { @is_prepared_as(scene) } else { @scene == old @scene }
+
+  // Nothing else touches the tank but a quake or a press that's accepted.
+  claim swaps_tank or shakes or builds or identical(@world, old @world)
+
   match command {
     :choose(scene) => @choose(scene)
     :set_strength(strength) => @strength = strength
@@ -121,6 +174,9 @@ pub fn Experiment.step(edit self) {
   spec is_building = old @tool != :thump and old @hand is some(hand) and hand.press is not none
   claim is_building or is_conserved(old @world.ground.tank, @world.ground.tank)
   claim if old @world.is_quaking() { is_conserved(old @world.ground.tank, @world.ground.tank) }
+
+  // Time doesn't change what Rebuild brings back, or what the tank is called.
+  claim identical(self, Experiment { ..old self, world: @world, trials: @trials })
 
   // A trial that's closed stays as it is.
   claim @trials.size == old @trials.size

@@ -333,3 +333,47 @@ test "a tool that's held through Rebuild doesn't go on to work on the rebuilt ta
   expect experiment.names() == ["Town"]
   expect experiment.totals() == (16_544, 13_357)
 }
+
+test "Rebuild gives back whatever was built, however it was thumped and shaken afterward" (
+  scene: Scene,
+  strokes: [Stroke; 3],
+  thumps: [(u8, u8); 2],
+  is_thumped_first: Bool,
+) {
+  set_time_limit(120s)
+  var experiment = Experiment(scene)
+  for stroke in strokes.filter(stroke => stroke.tool != :thump) {
+    experiment.give([:pick(stroke.tool), :press(stroke.at())])
+    experiment.wait(2)
+  }
+
+  experiment.obey(:pick(:thump))
+  (built, changes) = (experiment.world, experiment.changes)
+  for (x, y) in thumps {
+    if not is_thumped_first { experiment.obey(:shake) }
+    experiment.obey(:press(Stroke { tool: :thump, x, y }.at()))
+    experiment.wait(3)
+    experiment.obey(:shake)
+  }
+
+  experiment.obey(:rebuild)
+  expect experiment.world == built and experiment.changes == changes
+}
+
+test "Rebuild undoes building on a wreck, unless the wreck has been shaken again since" {
+  is_shaken_again = each(false, true)
+  var experiment = Experiment(:town)
+  experiment.obey(:shake)
+  experiment.wait_seconds(11)
+  experiment.obey(:pick(:drain))
+  experiment.tap(30, 30)
+  wreck = experiment.world
+  if is_shaken_again { experiment.obey(:shake) }
+  experiment.wait(5)
+  experiment.obey(:rebuild)
+  expect experiment.world == if is_shaken_again { wreck } else { World(:town) }
+
+  experiment.obey(:shake)
+  expect experiment.names().last()
+    == if is_shaken_again { "Town, 1 drain, already shaken" } else { "Town" }
+}

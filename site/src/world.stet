@@ -55,6 +55,9 @@ pub fn World.thump(edit self, at: Vec2) {
 
 pub fn World.is_quaking(self) -> Bool { @shaking.quake is not none }
 
+// The same world in every way, except that nothing is shaking it.
+pub spec fn World.stilled(self) -> World { World { ..self, shaking: Shaking {} } }
+
 pub fn World.stop_shaking(edit self) { @shaking = Shaking {} }
 
 pub fn World.step(edit self) {
