@@ -353,3 +353,14 @@ test "a drain is outlined only where it has room" {
     expect [1.8, 2.0, 2.2].any(edge => color(tab, edge, 25.3).b > 100) == is_outlined
   }
 }
+
+test "the notebook shows the last 20 trials" {
+  tab = open_tab("/")
+  for _ in 0..22 {
+    tab.click("Shake")
+    tab.click("Rebuild")
+  }
+
+  expect tab.texts(css("tbody tr"))
+    == List.filled_by(20, i => "{22 - i} Town, cut short Strong 0% 0.0 cm 0° 0.0 cm 0")
+}

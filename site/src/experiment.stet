@@ -46,6 +46,23 @@ pub type Experiment {
   // A tool that's at work has been noted, both for the next trial's name and for Rebuild.
   claim if is_at_work(@tool, @hand) { @changes.has(@tool) and @is_newly_built }
 
+  // The notebook has the last 20 trials, numbered in order, and only the newest can still be open.
+  claim @trials.size <= 20
+  claim every i in 1..@trials.size {
+    @trials[i].number == @trials[i - 1].number + 1 and @trials[i - 1].progress != :running
+  }
+
+  claim every pub method { keeps_closed_rows(old @trials, @trials) }
+
+// A closed row is never changed. Only the oldest can be lost, when a full notebook gets a new one.
+spec fn keeps_closed_rows(before: [Trial], after: [Trial]) -> Bool {
+  is_oldest_lost = before.size == 20 and after.size == 20 and after[19].number > before[19].number
+  lost = if is_oldest_lost { 1 } else { 0 }
+  after.size >= before.size and every i in lost..before.size {
+    before[i].progress == :running or identical(after[i - lost], before[i])
+  }
+}
+
 // Thump does all that it does as it's pressed.
 fn is_at_work(tool: Tool, hand: Hand?) -> Bool { tool != :thump and hand?.press is not none }
 
@@ -64,6 +81,21 @@ spec fn Experiment.starts_quake(self, command: Command) -> Bool {
 
 spec fn Experiment.tool_used(self, command: Command) -> Tool? {
   if command is :press(at) and not @refuses(at) { @tool } else { none }
+}
+
+spec fn Experiment.row_after(self, row: Trial, command: Command) -> Trial {
+  swaps_tank = command is :choose(_) or (command is :rebuild and @blueprint is not none)
+  is_pressed = @tool_used(command) is not none
+  if @world.is_quaking() {
+    Trial {
+      ..row,
+      is_thumped: row.is_thumped or is_pressed,
+      progress: if swaps_tank { :cut_short } else { :running },
+    }
+  } else {
+    is_closed = swaps_tank or is_pressed or command is :shake
+    Trial { ..row, progress: if is_closed { :finished } else { :running } }
+  }
 }
 
 const most_trials = 20
@@ -151,6 +183,37 @@ pub fn Experiment.obey(edit self, command: Command) {
   // Nothing else touches the tank but a quake or a press that's accepted.
   claim swaps_tank or shakes or builds or identical(@world, old @world)
 
+  // The tank's name tells of all that's been done to it, and of nothing else.
+  claim swaps_tank
+    or @changes == Changes {
+      drains: old @changes.drains + if used == :drain { 1 } else { 0 },
+      is_tamped: old @changes.is_tamped or used == :tamp,
+      is_altered: old @changes.is_altered or used is some(:soil(_) | :water | :dig | :model(_)),
+      is_shaken: old @changes.is_shaken or shakes,
+    }
+
+  // Each quake gets a blank row, which is named for the tank as it stood just before.
+  claim @trials.size == min(old @trials.size + if starts_quake { 1 } else { 0 }, 20)
+  claim if starts_quake {
+    @world.shaking.quake?.strength == old @strength
+      and identical(
+        @trials.last(),
+        some(Trial {
+          number: (old @trials.last()?.number else 0) + 1,
+          scene: old @scene,
+          strength: old @strength,
+          changes: old @changes,
+        }),
+      )
+  }
+
+  // All that a command can do to an open row is to mark it as thumped, or to close it.
+  spec lost = if starts_quake and old @trials.size == 20 { 1 } else { 0 }
+  claim every i in lost..old @trials.size {
+    was = (old @trials)[i]
+    was.progress != :running or identical(@trials[i - lost], (old self).row_after(was, command))
+  }
+
   match command {
     :choose(scene) => @choose(scene)
     :set_strength(strength) => @strength = strength
@@ -181,6 +244,9 @@ pub fn Experiment.step(edit self) {
   // A trial that's closed stays as it is.
   claim @trials.size == old @trials.size
   claim every i, was in old @trials { was.progress == :running or identical(@trials[i], was) }
+
+  // One that's open keeps its name.
+  claim every i, was in old @trials { @trials[i].is_named_like(was) }
 
   if @hand is some(hand) and hand.press is some(press) { @world.hold(@tool, hand.at, press) }
   @world.step()

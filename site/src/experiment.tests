@@ -377,3 +377,16 @@ test "Rebuild undoes building on a wreck, unless the wreck has been shaken again
   expect experiment.names().last()
     == if is_shaken_again { "Town, 1 drain, already shaken" } else { "Town" }
 }
+
+test "the notebook keeps its last 20 rows, as they stood, and goes on counting" {
+  var experiment = Experiment(:town), all = List<Trial>()
+  for number in 1..=23 {
+    experiment.give([:choose(Scene.all[number % 3]), :shake])
+    experiment.wait(2)
+    experiment.obey(:rebuild)
+    all.push(experiment.trials.last() else panic("it was just shaken"))
+    expect experiment.trials == all[max(number - 20, 0)..]
+  }
+
+  expect experiment.trials.map(trial => trial.number) == List.filled_by(20, i => i + 4)
+}

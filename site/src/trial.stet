@@ -60,6 +60,13 @@ pub data Trial {
 
 pub type Progress = running | finished | cut_short
 
+// Both rows have the same number, and the same words for their tank and their quake.
+pub spec fn Trial.is_named_like(self, other: Trial) -> Bool {
+  (@number, @scene, @strength, @changes, @is_thumped)
+      == (other.number, other.scene, other.strength, other.changes, other.is_thumped)
+    and (@progress == :cut_short) == (other.progress == :cut_short)
+}
+
 // Notes one more step. A trial is finished once the table is still and the ground is firm again.
 pub fn Trial.watch(edit self, world: World) {
   if @steps % (steps_per_second / samples_per_second) == 0 {
