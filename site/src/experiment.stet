@@ -46,6 +46,15 @@ pub type Experiment {
   // A tool that's at work has been noted, both for the next trial's name and for Rebuild.
   claim if is_at_work(@tool, @hand) { @changes.has(@tool) and @is_newly_built }
 
+  // From a thump or a quake until it's next built on, the tank holds just what it held before.
+  claim if @world.is_quaking() { not @is_newly_built }
+  claim @is_newly_built
+    or (@blueprint is some(kept) and is_conserved(kept.world.ground.tank, @world.ground.tank))
+
+  // A tank whose name tells of no building holds just what the teacher put in it.
+  claim fits_name(@world, @scene, @changes)
+  claim if @blueprint is some(kept) { fits_name(kept.world, @scene, kept.changes) }
+
   // The notebook has the last 20 trials, numbered in order, and only the newest can still be open.
   claim @trials.size <= 20
   claim every i in 1..@trials.size {
@@ -53,6 +62,13 @@ pub type Experiment {
   }
 
   claim every pub method { keeps_closed_rows(old @trials, @trials) }
+
+spec fn fits_name(world: World, scene: Scene, changes: Changes) -> Bool {
+  changes.drains > 0
+    or changes.is_tamped
+    or changes.is_altered
+    or is_conserved(scene.tank(), world.ground.tank)
+}
 
 // A closed row is never changed. Only the oldest can be lost, when a full notebook gets a new one.
 spec fn keeps_closed_rows(before: [Trial], after: [Trial]) -> Bool {
@@ -278,11 +294,12 @@ fn Experiment.shake(edit self) {
 }
 
 fn Experiment.rebuild(edit self) {
-  blueprint = @blueprint.take() else return
+  blueprint = @blueprint else return
   @let_go()
   @stop_trial()
   @ghosts = @world.models.map(model => (model.kind, model.pose(@world.ground.profile)))
   (@world, @changes, @is_newly_built) = (blueprint.world, blueprint.changes, true)
+  @blueprint = none
   @world.stop_shaking()
 }
 
