@@ -3,10 +3,18 @@ import browser
 import shading { Vec2, vec2 }
 import ./commentary { commentary }
 import ./draw/shapes { stage }
+import ./experiment { Experiment }
 import ./page/controls { LessonButton, QuakeButtons, SceneButtons, ToolButtons }
 import ./page/magnifier { Magnifier }
 import ./page/notebook { Chart, Notebook }
 import ./page/session
+
+// Every handler and task reaches the experiment through these, which say when its totals can
+// change.
+claim never uses Experiment.obey except [session.send, session.stop_lesson, session.advance]
+claim never uses Experiment.step except [session.advance]
+claim never uses Experiment.new except [Experiment.obey, session.first_experiment]
+claim never uses session.send except [Stage, SceneButtons, QuakeButtons, ToolButtons]
 
 view Page() {
   <main class="dark">
@@ -25,6 +33,9 @@ view Page() {
 }
 
 view Stage() {
+  // The pointer can't swap the tank, so nothing that it does in a quake changes the totals.
+  claim before session.send(command) { command is :press(_) | :move(_) | :release | :leave }
+
   <div class="stage">
     <p class="caption" role="status">
       if session.has_gpu == false {

@@ -364,3 +364,23 @@ test "the notebook shows the last 20 trials" {
   expect tab.texts(css("tbody tr"))
     == List.filled_by(20, i => "{22 - i} Town, cut short Strong 0% 0.0 cm 0° 0.0 cm 0")
 }
+
+test "no tool that's dragged through the tank in a quake changes the totals on the page" {
+  set_time_limit(8m)
+  tab = open_with_gpu()
+  totals = tab.texts(css(".totals div"))
+  tab.click("Shake")
+  tools = tab.texts(css(".tools button"))
+  for tool in tools {
+    tab.click(tool)
+    point_at(tab, 45.0, 32.0)
+    tab.pointer_down()
+    wait(100ms)
+    point_at(tab, 48.0, 12.0)
+    wait(100ms)
+    tab.pointer_up()
+    expect tab.texts(css(".totals div")) == totals
+  }
+
+  expect tools.size == 12 and tab.is_disabled("Shake")
+}

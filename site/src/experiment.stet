@@ -82,6 +82,22 @@ spec fn keeps_closed_rows(before: [Trial], after: [Trial]) -> Bool {
 // Thump does all that it does as it's pressed.
 fn is_at_work(tool: Tool, hand: Hand?) -> Bool { tool != :thump and hand?.press is not none }
 
+pub spec fn Experiment.is_building(self) -> Bool { is_at_work(@tool, @hand) }
+
+// Both tanks have just as much water, sand, clay and gravel.
+pub spec fn Experiment.conserves(self, before: Experiment) -> Bool {
+  is_conserved(before.world.ground.tank, @world.ground.tank)
+}
+
+// These ask about the commands that a function has given so far.
+pub spec fn has_swapped_tank() -> Bool {
+  any Experiment.obey(_, command) returned _ { command is :choose(_) | :rebuild }
+}
+
+pub spec fn has_pressed() -> Bool {
+  any Experiment.obey(_, command) returned _ { command is :press(_) }
+}
+
 spec fn are_closed(trials: [Trial]) -> Bool {
   every trial in trials { trial.progress != :running }
 }
@@ -195,6 +211,11 @@ pub fn Experiment.obey(edit self, command: Command) {
   }
 
   claim if command is :choose(scene) { @is_prepared_as(scene) } else { @scene == old @scene }
+
+  // Only swapping the tank stops a quake, and only a press sets a tool to work.
+  claim @world.is_quaking() == (starts_quake or (old @world.is_quaking() and not swaps_tank))
+  claim if @is_building() { builds or old @is_building() }
+  claim if builds { @is_building() }
 
   // Nothing else touches the tank but a quake or a press that's accepted.
   claim swaps_tank or shakes or builds or identical(@world, old @world)

@@ -1,7 +1,7 @@
 // The teacher's demonstration. It gives the same commands that a person can, and starts again when
 // it gets to the end.
 import shading { Vec2, vec2 }
-import ./experiment { Experiment }
+import ./experiment { Experiment, has_pressed, has_swapped_tank }
 import ./lesson_plan { plan }
 import ./shaking { step_seconds }
 
@@ -17,8 +17,12 @@ pub fn Lesson.new() -> Lesson { Lesson {} }
 
 // Follows the plan for one step, in which it may get through several cues that take no time.
 pub fn Lesson.step(edit self, edit experiment: Experiment) {
+  claim keeps_totals(old experiment, experiment)
+
   @elapsed += step_seconds
   loop {
+    invariant keeps_totals(old experiment, experiment)
+
     match plan[@cue] {
       :say(words) => @caption = words
       :give(command) => experiment.obey(command)
@@ -33,6 +37,18 @@ pub fn Lesson.step(edit self, edit experiment: Experiment) {
 
     (@cue, @elapsed) = ((@cue + 1) % plan.size, 0)
   }
+}
+
+// Unless the teacher swaps the tank, a quake goes on with the same totals, whatever is pressed.
+// At any other time, it takes a press to change them or to set a tool to work.
+spec fn keeps_totals(before: Experiment, after: Experiment) -> Bool {
+  has_swapped_tank()
+    or if before.world.is_quaking() {
+      after.world.is_quaking() and after.conserves(before)
+    } else {
+      has_pressed()
+        or (after.conserves(before) and (before.is_building() or not after.is_building()))
+    }
 }
 
 // Moves the hand on its way, and returns true once it has arrived.

@@ -59,6 +59,8 @@ pub view QuakeButtons() {
 }
 
 pub view ToolButtons() {
+  claim before session.send(command) { command is :pick(_) }
+
   <div class="tools" role="group" aria-label="Tools">
     <ToolButton tool={:thump}><Icon name={icons.hand_fist}/>"Thump"</ToolButton>
     <ToolButton tool={:drain}><Icon name={icons.arrow_up_from_line}/>"Gravel drain"</ToolButton>

@@ -3,7 +3,7 @@ import browser
 import gpu
 import graphics
 import ../draw/painter { Painter }
-import ../experiment { Command, Experiment }
+import ../experiment { Command, Experiment, has_pressed, has_swapped_tank }
 import ../lesson { Lesson }
 import ../shaking { step_seconds }
 
@@ -11,7 +11,7 @@ import ../shaking { step_seconds }
 const longest_frame_seconds: F32 = 0.11
 
 pub var has_gpu: Bool? = none
-pub var experiment = Experiment(:town)
+pub var experiment = first_experiment()
 
 pub var lesson: Lesson? = if Window.matches_media("(prefers-reduced-motion: reduce)") {
   none
@@ -22,12 +22,24 @@ pub var lesson: Lesson? = if Window.matches_media("(prefers-reduced-motion: redu
 var tank_canvas: HTMLCanvasElement? = none
 var lens_canvas: HTMLCanvasElement? = none
 
+fn first_experiment() -> Experiment { Experiment(:town) }
+
+// This shows the prover that there is an experiment that keeps all of its type's claims.
+pub spec fn any_experiment() -> Experiment { Experiment(:empty) }
+
 pub fn draw_tank_on(canvas: HTMLCanvasElement) { @tank_canvas = canvas }
 
 pub fn draw_lens_on(canvas: HTMLCanvasElement) { @lens_canvas = canvas }
 
 // Whatever a person does takes over from the lesson, except for looking around with the magnifier.
 pub fn send(command: Command) {
+  // Only swapping the tank changes its totals, or pressing a building tool while it's still.
+  claim @experiment.conserves(old @experiment)
+    or command is :choose(_) | :rebuild
+    or (command is :press(_)
+      and old @experiment.tool != :thump
+      and not old @experiment.world.is_quaking())
+
   if @lesson is not none and command is :move(_) | :leave | :release {
     if command is :move(at) { @experiment.look_at(at) }
     return
@@ -41,9 +53,26 @@ pub fn start_lesson() { @lesson = Lesson() }
 
 // The teacher puts down whatever tool was in use.
 pub fn stop_lesson() {
+  claim @lesson is none and identical(@experiment.world, old @experiment.world)
+  claim old @lesson is none or (@experiment.tool == :thump and @experiment.hand is none)
+
   if @lesson.take() is none { return }
   @experiment.obey(:leave)
   @experiment.obey(:pick(:thump))
+}
+
+// One step of time.
+fn advance() {
+  // Unless the teacher swaps the tank, its totals only change between quakes, under a tool.
+  claim @experiment.conserves(old @experiment)
+    or has_swapped_tank()
+    or (not old @experiment.world.is_quaking() and (old @experiment.is_building() or has_pressed()))
+
+  // Once a person has taken over, the teacher gives no commands.
+  claim if old @lesson is none { Experiment.obey never called }
+
+  if edit @lesson is some(lesson) { lesson.step(edit @experiment) }
+  @experiment.step()
 }
 
 // A browser may take its GPU away, as after a long sleep, and then have none for a while.
@@ -70,8 +99,7 @@ task play {
     last_frame = now
     unspent += seconds
     while unspent >= step_seconds {
-      if edit @lesson is some(lesson) { lesson.step(edit @experiment) }
-      @experiment.step()
+      advance()
       unspent -= step_seconds
     }
 
