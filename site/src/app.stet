@@ -4,10 +4,12 @@ import shading { Vec2, vec2 }
 import ./commentary { commentary }
 import ./draw/shapes { stage }
 import ./experiment { Experiment }
+import ./ground/anchor { Anchor }
 import ./page/controls { LessonButton, QuakeButtons, SceneButtons, ToolButtons }
 import ./page/magnifier { Magnifier }
 import ./page/notebook { Chart, Notebook }
 import ./page/session
+import ./world { World }
 
 // Every handler and task reaches the experiment through these, which say when its totals can
 // change.
@@ -15,6 +17,9 @@ claim never uses Experiment.obey except [session.send, session.stop_lesson, sess
 claim never uses Experiment.step except [session.advance]
 claim never uses Experiment.new except [Experiment.obey, session.first_experiment]
 claim never uses session.send except [Stage, SceneButtons, QuakeButtons, ToolButtons]
+
+// Nothing but a step of the world, with its claims, moves a model through the soil.
+claim never uses Anchor.raise except [World.step]
 
 view Page() {
   <main class="dark">

@@ -68,9 +68,13 @@ pub fn Model.overlaps(self, other: Model, profile: Profile) -> Bool {
 // Firm ground holds a model where it is. Liquid ground lets it find the depth that it floats at,
 // and the `force` of a quake rocks it in deeper.
 pub fn Model.step(edit self, ground: Ground, force: F32, seconds: F32) {
+  claim @moved_only_in_liquid(old self, ground)
+  claim ground.has_liquid() or @stands_like(old self)
+
   pose = @pose(ground.profile)
   if @kind == :pipe {
     afloat = max(liquid_share(ground, pose.at), liquid_share(ground, pose.at - vec2(0, 3)))
+    if afloat == 0 { return }
     rise = 1.5 * afloat * (1 + force * 0.3) * seconds
     @left.raise(rise, ground.profile)
     @right.raise(rise, ground.profile)
@@ -86,14 +90,45 @@ pub fn Model.step(edit self, ground: Ground, force: F32, seconds: F32) {
   if @start.at.y - pose.at.y > 2.5 or (pose.tilt - @start.tilt).abs() > 0.25 { @is_wrecked = true }
 }
 
+// A pipe has left its place in the soil only if there's liquid round it or just under it, and a
+// foot of anything else only if there's liquid under that foot.
+pub spec fn Model.moved_only_in_liquid(self, was: Model, ground: Ground) -> Bool {
+  profile = ground.profile
+  if was.kind == :pipe {
+    middle = was.pose(profile).at
+    @stands_like(was)
+      or is_liquid_near(ground, middle)
+      or is_liquid_near(ground, middle - vec2(0, 3))
+  } else {
+    (identical(@left, was.left) or is_liquid_near(ground, was.left.point(profile) - vec2(0, 4)))
+      and (identical(@right, was.right)
+        or is_liquid_near(ground, was.right.point(profile) - vec2(0, 4)))
+  }
+}
+
+// Both have their feet at the same places in the soil.
+pub spec fn Model.stands_like(self, other: Model) -> Bool {
+  @kind == other.kind and identical(@left, other.left) and identical(@right, other.right)
+}
+
+spec fn is_liquid_near(ground: Ground, point: Vec2) -> Bool {
+  any across in -3..=3 {
+    any up in -3..=3 { ground.is_liquid_at(point + vec2(F32(across), F32(up))) }
+  }
+}
+
 fn sink(edit foot: Anchor, draft: F32, ground: Ground, seconds: F32) {
   point = foot.point(ground.profile)
+  softness = liquid_share(ground, point - vec2(0, 4))
+  if softness == 0 { return }
   to_go = max(draft - (ground.profile.surface(column_at(point.x)) - point.y), 0)
-  foot.raise(-0.35 * to_go * liquid_share(ground, point - vec2(0, 4)) * seconds, ground.profile)
+  foot.raise(-0.35 * to_go * softness * seconds, ground.profile)
 }
 
 // How much of the ground within three centimeters of a point is liquid, from 0.0 to 1.0.
 fn liquid_share(ground: Ground, point: Vec2) -> F32 {
+  claim result == 0 or is_liquid_near(ground, point)
+
   var liquid = 0
   for across in -3..=3 {
     for up in -3..=3 {

@@ -77,3 +77,18 @@ test "two models that stand close together both weigh on the column between them
   // The column's middle is 1 cm from each of them, where half of a load is felt.
   expect world.ground.tank.loads[30] == 1_500_000 + 2_250_000
 }
+
+test "in a violent quake, models on dry sand go down with it, and not into it" {
+  (before, after) = (World(:dry_town), shaken(:dry_town, 10, strength: :violent))
+  expect after.models.map(model => (model.left, model.right))
+    == before.models.map(model => (model.left, model.right))
+  expect rises(after, :tower)[0] < -0.5
+}
+
+test "models on the riverbed's firm bank keep their places, while the channel's don't" {
+  (before, after) = (World(:riverbed), shaken(:riverbed, 5))
+  for (i, is_held) in [(0, true), (1, true), (5, false), (6, false)] {
+    (was, now) = (before.models[i], after.models[i])
+    expect (now.left == was.left, now.right == was.right) == (is_held, is_held)
+  }
+}

@@ -33,6 +33,8 @@ pub fn Thump.force_at(self, point: Vec2) -> F32 {
 pub data Shaking { quake: Quake? = none, thumps: List<Thump> = [] }
 
 pub fn Shaking.step(edit self) {
+  claim if old @quake is none { @quake is none }
+
   if edit @quake is some(quake) { quake.age += step_seconds }
   if @quake is some(quake) and quake.age >= quake_seconds { @quake = none }
   for edit thump in @thumps { thump.age += step_seconds }

@@ -32,6 +32,10 @@ spec fn carries(tank: Tank, models: [Model]) -> Bool {
   }
 }
 
+spec fn stand_alike(before: [Model], after: [Model]) -> Bool {
+  after.size == before.size and every i, was in before { after[i].stands_like(was) }
+}
+
 pub fn World.new(scene: Scene) -> World {
   var ground = Ground(scene.tank())
   models = scene.models().map(((kind, point)) => Model(kind, point, ground.profile))
@@ -41,6 +45,7 @@ pub fn World.new(scene: Scene) -> World {
 
 pub fn World.shake(edit self, strength: Strength) {
   claim is_conserved(old @ground.tank, @ground.tank)
+  claim stand_alike(old @models, @models)
 
   @shaking.quake = Quake { strength }
   for edit model in @models { model.start = model.pose(@ground.profile) }
@@ -49,6 +54,7 @@ pub fn World.shake(edit self, strength: Strength) {
 
 pub fn World.thump(edit self, at: Vec2) {
   claim is_conserved(old @ground.tank, @ground.tank)
+  claim identical(@models, old @models)
 
   @shaking.thumps.push(Thump { at })
 }
@@ -63,6 +69,13 @@ pub fn World.stop_shaking(edit self) { @shaking = Shaking {} }
 pub fn World.step(edit self) {
   claim is_conserved(old @ground.tank, @ground.tank)
   claim if @is_quaking() { old @is_quaking() }
+
+  // A model only sinks or floats through the soil where that's liquid.
+  claim @models.size == old @models.size
+  claim every i, was in old @models { @models[i].moved_only_in_liquid(was, old @ground) }
+
+  // However hard it's shaken, a tank with no liquid in it holds every model fast.
+  claim old @ground.has_liquid() or stand_alike(old @models, @models)
 
   @steps += 1
   @shaking.step()
@@ -137,6 +150,7 @@ pub fn World.placed(self, kind: Kind, at: Vec2) -> Model? {
 // Does what a tool does at each step while it's held down.
 pub fn World.hold(edit self, tool: Tool, at: Vec2, press: Press) {
   claim @is_quaking() == old @is_quaking()
+  claim identical(@models, old @models)
 
   @ground.change((edit tank, _, profile) => match (tool, press) {
     (:soil(material), :in_air) => earthworks.pour(edit tank, profile, material, at)

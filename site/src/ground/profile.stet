@@ -15,13 +15,17 @@ pub fn column_at(x: F32) -> Int { x.to_int_clamped(0, columns - 1) }
 
 // How many of a column's cells hold soil. They're always the lowest ones.
 pub fn count_soil_rows(tank: Tank, column: Int) -> Int {
+  claim 0 <= result <= pond_row
+
   var count = pond_row
   while count > 0 and tank.cells[place(column, count - 1)].grains == 0 { count -= 1 }
   count
 }
 
 // `floors` has the height of each cell's underside, and `soil_rows` has a count for each column.
-pub data Profile { floors: List<Int>, soil_rows: List<Int> }
+pub type Profile { pub readonly floors: List<Int>, pub readonly soil_rows: List<Int> }
+  claim @floors.size == cell_count and @soil_rows.size == columns
+  claim every count in @soil_rows { 0 <= count <= pond_row }
 
 pub fn Profile.of(tank: Tank) -> Profile {
   var floors = List.filled(cell_count, 0)
@@ -48,6 +52,11 @@ pub fn Profile.row_at(self, column: Int, y: F32) -> Int {
 
 // The cell of soil at a point, unless that's in the open or outside the tank.
 pub fn Profile.cell_at(self, point: Vec2) -> Int? {
+  claim never panics
+  claim if result is some(at) {
+    0 <= at and at / rows == column_at(point.x) and at % rows < pond_row
+  }
+
   column = column_at(point.x)
   if not (0 <= point.x < tank_width and 0 <= point.y < @surface(column)) { return none }
   place(column, @row_at(column, point.y))
