@@ -69,6 +69,14 @@ pub spec fn Trial.is_named_like(self, other: Trial) -> Bool {
 
 // Notes one more step. A trial is finished once the table is still and the ground is firm again.
 pub fn Trial.watch(edit self, world: World) {
+  // Each sample for the chart also notes the most sand that's been liquid.
+  claim @damage.liquid_percent
+    == if @strains.size > old @strains.size {
+      max(old @damage.liquid_percent, world.ground.liquid_percent())
+    } else {
+      old @damage.liquid_percent
+    }
+
   if @steps % (steps_per_second / samples_per_second) == 0 {
     @strains.push(world.ground.average_strain())
     @damage.measure(world)

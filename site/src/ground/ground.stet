@@ -13,6 +13,7 @@ pub type Ground {
   // The readings are never out of date, so no cell stays liquid after its pressure has fallen.
   claim @readings.size == cell_count
   claim every at in 0..cell_count { is_right(@readings[at], @tank, at) }
+  claim @profile == Profile.of(@tank)
 
   // Dry ground is never liquid.
   claim every at in 0..cell_count {
@@ -42,10 +43,22 @@ pub fn Ground.is_liquid_at(self, point: Vec2) -> Bool {
   @profile.cell_at(point) is some(at) and @readings[at].is_liquid
 }
 
-// How much of the sand is liquid, from 0 to 100.
+// The grains in the liquid cells, among the first `count`.
+spec fn Ground.liquid_grains(self, count: Int) -> Int {
+  range_list(0, count).sum(at => if @readings[at].is_liquid { @tank.cells[at].grains } else { 0 })
+}
+
+// How much of the sand is liquid, from 0 to 100, rounded down.
 pub fn Ground.liquid_percent(self) -> Int {
+  spec sand = @tank.total_grains(:sand)
+  claim if sand > 0 { result == 100 * @liquid_grains(cell_count) / sand }
+  claim 0 <= result <= 100
+  claim result == 0 or @has_liquid()
+
   var liquid = 0, all = 0
   for at, cell in @tank.cells {
+    invariant liquid == @liquid_grains(at) and 0 <= liquid <= all
+
     all += cell.grains_of(:sand)
     if @readings[at].is_liquid { liquid += cell.grains }
   }

@@ -16,6 +16,8 @@ pub fn column_at(x: F32) -> Int { x.to_int_clamped(0, columns - 1) }
 // How many of a column's cells hold soil. They're always the lowest ones.
 pub fn count_soil_rows(tank: Tank, column: Int) -> Int {
   claim 0 <= result <= pond_row
+  claim result == 0 or tank.cells[place(column, result - 1)].grains > 0
+  claim every row in result..pond_row { tank.cells[place(column, row)].grains == 0 }
 
   var count = pond_row
   while count > 0 and tank.cells[place(column, count - 1)].grains == 0 { count -= 1 }
@@ -28,6 +30,14 @@ pub type Profile { pub readonly floors: List<Int>, pub readonly soil_rows: List<
   claim every count in @soil_rows { 0 <= count <= pond_row }
 
 pub fn Profile.of(tank: Tank) -> Profile {
+  // Each cell rests on the floor, or on the cell below it.
+  claim every at in 0..cell_count {
+    result.floors[at]
+      == if at % rows == 0 { 0 } else { result.floors[at - 1] + tank.cells[at - 1].height() }
+  }
+
+  claim every column in 0..columns { result.soil_rows[column] == count_soil_rows(tank, column) }
+
   var floors = List.filled(cell_count, 0)
   for column in 0..columns {
     for at in place(column, 1)..place(column, rows) {
@@ -55,6 +65,15 @@ pub fn Profile.cell_at(self, point: Vec2) -> Int? {
   claim never panics
   claim if result is some(at) {
     0 <= at and at / rows == column_at(point.x) and at % rows < pond_row
+  }
+
+  claim (result is not none) == (0 <= point.x < 120 and 0 <= point.y < @surface(column_at(point.x)))
+
+  // The point is neither under that cell nor in a cell above it.
+  spec height = from_centimeters(point.y)
+  claim if result is some(at) {
+    (at % rows == 0 or @floors[at] <= height)
+      and (at % rows + 1 >= @soil_rows[at / rows] or height < @floors[at + 1])
   }
 
   column = column_at(point.x)
