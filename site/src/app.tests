@@ -384,3 +384,39 @@ test "no tool that's dragged through the tank in a quake changes the totals on t
 
   expect tools.size == 12 and tab.is_disabled("Shake")
 }
+
+// What the magnifier says at a place, if it says the same for two centimeters to each side.
+fn is_read_as_liquid(tab: BrowserTab, x: F64, y: F64) -> Bool? {
+  count = [(-2.0, -2.0), (2.0, -2.0), (-2.0, 2.0), (2.0, 2.0)].count(((dx, dy)) => {
+    point_at(tab, x + dx, y + dy)
+    tab.texts(css("h2"))[0].ends_with("liquid")
+  })
+
+  if count == 0 or count == 4 { count == 4 } else { none }
+}
+
+test "across the tank, the picture is liquid just where the magnifier says so" {
+  set_time_limit(8m)
+  tab = open_with_gpu()
+  tab.click("Riverbed")
+  tab.click("Shake")
+  wait(4s)
+  draw(tab)
+
+  // These are clear of the models. The clock stands still while they're looked at.
+  var answers = List<Bool>()
+  for x in [8.0, 46.0, 60.0, 77.0, 96.0, 115.0] {
+    for y in [2.5, 8.0, 17.0, 19.5] {
+      answer = is_read_as_liquid(tab, x, y) else continue
+      (left, top) = to_pixels(tab, x, y)
+
+      // The liquid shows between the grains, which hide some of these pixels.
+      pixels =
+        List.filled_by(9, k => tab.color_at(css("#tank"), left + F64(k - 4), top + F64(k % 3)))
+      expect if answer { pixels.count(is_liquid) >= 3 } else { not pixels.any(is_liquid) }
+      answers.push(answer)
+    }
+  }
+
+  expect answers.count(answer => answer) >= 5 and answers.count(answer => not answer) >= 12
+}

@@ -5,7 +5,8 @@ import shading { Vec2, fract, mix, saturate, vec2 }
 import ../ground/ground { Ground }
 import ../ground/material { looseness, wetness }
 import ../ground/profile { to_centimeters }
-import ../rules/tank { columns, place, pond_row, rows }
+import ../rules/survey { Reading }
+import ../rules/tank { cell_count, columns, place, pond_row, rows }
 
 // What a cell looks like. `top` is a height, and the other fields run from 0.0 to 1.0, so that
 // neighbors can be blended. `strain` is the share of the grains' weight that the water carries.
@@ -30,7 +31,17 @@ pub fn Section.show(edit self, ground: Ground, strains: [F32]) {
   @patches.cells = gpu.Buffer.of(patches_of(ground, strains))
 }
 
+spec fn shows(patch: Patch, reading: Reading) -> Bool {
+  if reading.is_liquid { patch.liquid == 1 } else { patch.liquid == 0 }
+}
+
 fn patches_of(ground: Ground, strains: [F32]) -> List<Patch> {
+  // The shaders are told that a cell of soil is liquid just when the survey says so.
+  claim result.size == cell_count
+  claim every at in 0..cell_count {
+    at % rows >= ground.profile.soil_rows[at / rows] or shows(result[at], ground.readings[at])
+  }
+
   var patches = List<Patch>()
   for column in 0..columns {
     // The empty cells look like the top one, so that nothing else blends into a slope.
@@ -51,6 +62,8 @@ fn patches_of(ground: Ground, strains: [F32]) -> List<Patch> {
 }
 
 pub fn patch_of(ground: Ground, strains: [F32], at: Int) -> Patch {
+  claim shows(result, ground.readings[at])
+
   cell = ground.tank.cells[at]
   Patch {
     top: to_centimeters(ground.profile.floors[at + 1]),
