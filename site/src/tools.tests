@@ -1,8 +1,11 @@
 import shading { vec2 }
+import ./ground/earthworks { has_room_for_drain }
 import ./ground/material { looseness, wetness }
 import ./ground/ponds { water_level }
 import ./helpers { contents, hold, run, sweep }
-import ./rules/tank { place }
+import ./rules/cell { Cell }
+import ./rules/tank { Tank, place }
+import ./scenes { Scene }
 import ./world { World }
 
 // How far the town's tower sinks in a strong quake.
@@ -119,4 +122,37 @@ test "gravel that has slid off a drain isn't another drain" {
   run(edit world, 1)
   expect world.ground.tank.cells[place(32, 0)..place(33, 0)].any(cell => cell.has(:gravel))
   expect world.has_room_for(:drain, vec2(32.5, 30))
+}
+
+test "a drain stands where just half of the soil is gravel, and not with one grain less" {
+  var tank = Tank()
+  tank.replace(place(9, 0), Cell { soil: :gravel, grains: 1000 })
+  tank.replace(place(9, 1), Cell { soil: :clay, grains: 1000 })
+  expect not has_room_for_drain(tank, 9.5)
+
+  tank.replace(place(9, 2), Cell { grains: 1 })
+  expect has_room_for_drain(tank, 9.5)
+}
+
+// A row names its tank by the tools that were used, so each has to keep to its own job.
+test "tamping, watering and putting down a model neither add soil nor take any away" (
+  scene: Scene,
+  kind: Kind,
+  x: u8,
+  y: u8,
+) {
+  set_time_limit(120s)
+  var world = World(scene)
+  at = vec2(F32(x) * 0.6 - 15, F32(y) * 0.25 - 10)
+  for tool in [Tool.tamp, :water, :model(kind)] {
+    before = contents(world)
+    hold(edit world, tool, at, steps: 2)
+    after = contents(world)
+    expect after[1..] == before[1..]
+    expect match tool {
+      :tamp => after[0] <= before[0]
+      :water => after[0] >= before[0]
+      else => after[0] == before[0]
+    }
+  }
 }

@@ -1,3 +1,5 @@
+import ./helpers { shaken }
+
 fn row(changes: Changes) -> Trial {
   Trial { number: 1, scene: :island, strength: :strong, changes }
 }
@@ -23,4 +25,35 @@ test "a row's name has each word just when it applies, and in one order" {
   ]
 
   expect trial.description() == words.filter(word => word.1).map(word => word.0).join(", ")
+}
+
+test "a row keeps the worst of each kind of damage, however well the tank looks later" {
+  var trial = row(Changes {}), fresh = World(:town)
+  trial.watch(shaken(:town, 8))
+  worst = trial.damage
+  expect worst.liquid_percent > 0 and worst.volcanoes > 0
+  expect worst.sinking > 0 and worst.tilt > 0 and worst.pipe_rise > 0
+
+  while trial.progress == :running { trial.watch(fresh) }
+  expect trial.damage == worst and trial.strains.size == 2
+}
+
+test "a row is open for all ten seconds of a quake, even if nothing turns liquid" {
+  var trial = row(Changes {}), world = World(:dry_town), steps = 0
+  world.shake(each(Strength.all))
+  while world.is_quaking() {
+    expect trial.progress == :running
+    world.step()
+    trial.watch(world)
+    steps += 1
+  }
+
+  expect 600 <= steps <= 601
+}
+
+test "a row closes after 30 seconds, even if the sand is still liquid" {
+  var trial = row(Changes {})
+  wreck = shaken(:town, 11)
+  while trial.progress == :running { trial.watch(wreck) }
+  expect trial.progress == :finished and trial.strains.size == 30 * 5 + 1
 }
