@@ -220,6 +220,9 @@ pub fn Experiment.obey(edit self, command: Command) {
   // Nothing else touches the tank but a quake or a press that's accepted.
   claim swaps_tank or shakes or builds or identical(@world, old @world)
 
+  // A quake or a thump starts on the ground as it stood.
+  claim if shakes { @world.ground.tank.cells == old @world.ground.tank.cells }
+
   // The tank's name tells of all that's been done to it, and of nothing else.
   claim swaps_tank
     or @changes == Changes {

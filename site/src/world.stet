@@ -123,6 +123,12 @@ pub fn World.has_room_for(self, tool: Tool, at: Vec2) -> Bool {
 
 // Does what a tool does once, as it's pressed.
 pub fn World.press(edit self, tool: Tool, at: Vec2) -> Press {
+  // It may add a model or take some away, but it moves none.
+  claim every i, model in @models {
+    (tool is :model(_) and i == old @models.size)
+      or any was in old @models { identical(model, was) }
+  }
+
   match tool {
     :thump => @thump(at)
     :drain =>
