@@ -355,6 +355,8 @@ fn Experiment.keep_blueprint(edit self) {
 }
 
 fn Experiment.stop_trial(edit self) {
+  claim are_closed(@trials)
+
   for edit trial in @trials {
     if trial.progress == :running { trial.stop(@world) }
   }

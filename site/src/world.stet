@@ -46,6 +46,7 @@ pub fn World.new(scene: Scene) -> World {
 pub fn World.shake(edit self, strength: Strength) {
   claim is_conserved(old @ground.tank, @ground.tank)
   claim stand_alike(old @models, @models)
+  claim @is_quaking()
 
   @shaking.quake = Quake { strength }
   for edit model in @models { model.start = model.pose(@ground.profile) }
@@ -123,6 +124,8 @@ pub fn World.has_room_for(self, tool: Tool, at: Vec2) -> Bool {
 
 // Does what a tool does once, as it's pressed.
 pub fn World.press(edit self, tool: Tool, at: Vec2) -> Press {
+  claim @is_quaking() == old @is_quaking()
+
   // It may add a model or take some away, but it moves none.
   claim every i, model in @models {
     (tool is :model(_) and i == old @models.size)
