@@ -20,41 +20,75 @@ stet prove    # proves the claims
 - **While a quake shakes the table, every tool but Thump is refused.** A press only moves the magnifier, and a tool that's held when the quake starts lets go. After either, the board says to wait until the table stops, and the tool does nothing until it's pressed again after that. Picking a tool, Rebuild and choosing a tank still work.
 - **A thump during a quake works, and that row says ", thumped",** once, after any ", already shaken" and before any ", cut short". Later rows don't inherit the word.
 - **Once the table has stopped, the first press that isn't refused closes the quake's row** before it takes effect, even if it's a thump. The row and its line on the chart stay as they stood. A row is only "cut short" by rebuilding or choosing a tank while the table shakes.
+- **Left alone, a row closes** once the table is still and less than 1% of the sand is liquid, or 30 seconds after its quake began.
+- **The notebook keeps its last 20 rows.** A 21st quake drops the oldest, and the trials' numbers go on counting.
 - **A drain is refused** where there's no soil above or below the pointer, as beyond the walls, or where a drain already stands at that distance across. **A model is refused** where another is in the way. Neither is previewed where it has no room.
 - **A refused press isn't building.** It changes nothing in the tank, in the notebook, or in what Rebuild brings back.
 
 ## Its rules
 
-These are proved, for any tank and for every call that returns:
+### Proved
+
+These hold for any tank, and for every call that returns.
+
+**Sand and water**
 
 - **Sand and water are each conserved through every shake,** exactly, and so are clay and gravel. The totals can only change when someone presses or holds a building tool, rebuilds the tank, or chooses another.
-- **From the start of a quake until the table stops, nothing that's pressed or held on the tank changes those totals.**
+- **From the start of a quake until the table stops, nothing that's pressed or held on the tank changes those totals.** From a thump or a quake until it's next built on, the tank holds just as much as the one that's kept for Rebuild.
+- **That goes for the lesson and the page too.** Every button, pointer event and step of time reaches the tank through functions that claim it, and the compiler refuses another way in. The pointer and the tool buttons can't rebuild the tank or choose one. These proofs rest on Stet's model of a page, which is experimental.
+
+**Liquid ground**
+
 - **A cell is liquid just while it's sand whose water pressure matches or exceeds the weight above it.** That's the soil and the water over it, its own upper half, and the load on its column. This holds after every change to the ground, so no cell is left liquid by an old reading.
+- **Grains weigh 2.65 times as much as water,** rounded down, and the pressure is 500 times the water that the pores have no room for.
+- **A column's load is always the sum of what the models in the tank put on it,** even before the first step. A model presses with its whole load, give or take a rounding, from 3 cm inside its sides, with at least half as far as its sides, and not at all from 5 cm beyond them. That it presses where it's drawn is only tested.
 - **Dry ground is never liquid.** Nor is a cell that has any air left in its pores.
 - **The flow along a layer takes sand only from cells that it's told are liquid.** Firm soil can still slide off a steep slope, or be washed out by a volcano.
-- **No row goes on measuring a tank that a hand has changed,** unless that was during its quake, and then it's marked as thumped. A press leaves every row's figures and its line as they stood, and a closed row doesn't change as time passes.
+- **A model sinks or floats through the soil only where there's liquid.** For a foot, that's within 3 cm to either side and from 1 to 7 cm below it. For a pipe, it's within 3 cm to either side of its middle, and from 3 cm above that to 6 cm below. So a tank with no liquid holds every model fast, though they ride up and down with the soil, as when dry sand settles. Which way a model moves, and how far, is only tested.
+
+**What's shown**
+
+- **The magnifier's readout gives the pressure and the weight above for the cell at its point,** in whole pascals, and says "liquid" just when that cell is. It never says so while its pressure reads less than its weight.
+- **The share of liquid sand is that of the sand's grains that are in liquid cells,** rounded down, and a row notes the highest that it has sampled. "All the sand" and "All the water" are the totals that are conserved, rounded down.
+- **The list of cells that's made for the shaders marks a cell of soil as liquid just when it is.**
+- These proofs stop at the figures and the list. What the page and the shaders do with them is only tested.
+
+**Rebuild and the notebook**
+
+- **Rebuild gives back the very tank that was kept,** with its models and its name, and with the table still. A tank is kept just before the first thump or quake since it was last built on, and nothing else replaces it. Only Rebuild and choosing a tank discard it.
+- **Each quake gets one row, which is named for the tank as it stood just before.** The name records which prepared tank it was, how many drains were sunk, and whether it was tamped, otherwise altered or already shaken. A tank whose name tells of no building holds just as much of everything as the prepared one. Putting that record into words is only tested.
+- **A closed row never changes,** in its name, its figures or its line, whatever is done and however much time passes. The notebook has at most 20 rows, numbered in order, and only loses its oldest when it's full and a quake starts.
+- **All that a command can do to an open row is to mark it as thumped, or to close it.** It's marked just by a thump during its quake, and cut short just by Rebuild or choosing a tank during its quake.
+- **No row goes on measuring a tank that a hand has changed,** unless that was during its quake, and then it's marked as thumped. A press leaves every row's figures and its line as they stood.
 - **A tool that's at work on the tank has always been noted** among the changes that name the next row.
-- **A refused press leaves the tank, the notebook and Rebuild just as they were,** and the tool takes no hold.
+- **A refused press leaves the tank, the notebook and Rebuild just as they were,** and the tool takes no hold. Any other press of a building tool does take hold.
 
-These are only tested:
+### Only tested
 
-- The formulas for a cell's weight and its pressure, which the claims share with the code, and the load that a model puts on its columns.
-- Where a drain or a model has room, which the claim on refused presses shares with the code, and that the other presses do work.
-- The words of a row's name, its count of drains, that only a thumped row says so, and when the board says to wait.
+- Where a drain or a model has room, which the claims on presses share with the code, and what each tool does to the soil.
+- What's in each prepared tank, and where a model is drawn, given the places of its feet.
 - That anything happens at all: water seeps, loose sand turns liquid, buildings sink, pipes float, volcanoes erupt and die down, and drains and tamping help.
+- That a quake lasts ten seconds, that its row stays open for all of them, and when a row closes by itself.
+- A row's sinking, tilt, pipe rise and volcanoes, its line on the chart, the words of its name, and what the board says.
 - That the same quake does the same thing to the same tank, and that the lesson's trials show what the teacher says.
-- The picture and the page's figures. Tests look on the canvas for the soils, the water, the pressure, the models, the volcanoes and the tools, and read back the captions, the gauges and the notebook.
+- That each button gives the command on its label, and that the pointer lands where it points.
+- The picture and the page's figures. Tests look on the canvas for the soils, the water, the pressure, the models, the volcanoes and the tools, compare its liquid with the magnifier's readout across a shaken tank, and read back the captions, the gauges and the notebook.
 - That nothing panics.
+
+### Checked at run time
+
+Wherever it isn't proved, the page checks that an index is in range, that a whole number doesn't overflow, and that no amount of soil or water is negative. It panics if one fails.
 
 ## What was decided
 
 - It's a toy, and its rates are chosen to be good to watch. Its pascals and centimeters are no guide to real ground.
 - Only sand turns liquid. Clay and gravel never do, whatever their pressure.
-- Rebuild goes back to just before the first thump or quake since the tank was last built on. So someone who builds on a wreck and shakes it gets that wreck back, and the notebook calls it "already shaken". A prepared tank's button always gives a fresh one.
+- Rebuild goes back to just before the first thump or quake since the tank was last built on. So someone who builds on a wreck and shakes it gets that wreck back, and the notebook calls it "already shaken". If they rebuild without shaking it, their building is undone along with the damage. A prepared tank's button always gives a fresh one.
 - A tool that's held lets go at Rebuild too, so that it can't work unnoted on the rebuilt tank.
 - A drain stands wherever at least half of the soil from the floor up is gravel. So it still stands under a thin cover, gravel that has slid off it isn't one, and a new one can go where it was dug out. A row counts the drains that were sunk, and says "altered" too if one was dug out again.
 - Tamping mops up the water that it presses out, and poured soil spills any water that it lifts too high.
 - Models weigh on the ground, but take up none of its room. The single grains, the spray and the magnifier's view are drawn from the cells, and aren't counted themselves.
+- The picture blends neighboring cells, and the magnifier's grains ease from one look to the next, so either can show liquid a little beyond where it is, or a moment after. The readout does neither.
 - The lesson doesn't start by itself for someone who prefers reduced motion.
 
 ## The code
