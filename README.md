@@ -35,7 +35,7 @@ These hold for any tank, and for every call that returns.
 
 - **Sand and water are each conserved through every shake,** exactly, and so are clay and gravel. The totals can only change when someone presses or holds a building tool, rebuilds the tank, or chooses another.
 - **From the start of a quake until the table stops, nothing that's pressed or held on the tank changes those totals.** From a thump or a quake until it's next built on, the tank holds just as much as the one that's kept for Rebuild.
-- **That goes for the lesson and the page too.** Every button, pointer event and step of time reaches the tank through functions that claim it, and the compiler refuses another way in. The pointer and the tool buttons can't rebuild the tank or choose one. These proofs rest on Stet's model of a page, which is experimental.
+- **That goes for the lesson and the page too.** Every command and every step of time goes through a function that claims it, and the compiler refuses a handler or a task that gives a command, takes a step or starts an experiment in another way. The pointer and the tool buttons never send the command to rebuild the tank or choose one. These proofs rest on Stet's model of a page, which is experimental.
 
 **Liquid ground**
 
