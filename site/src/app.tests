@@ -420,3 +420,12 @@ test "across the tank, the picture is liquid just where the magnifier says so" {
 
   expect answers.count(answer => answer) >= 5 and answers.count(answer => not answer) >= 12
 }
+
+test "a tap on a trackpad, which is over before the next frame, still works the tool" {
+  set_time_limit(8m)
+  tab = open_with_gpu()
+  tab.click("Clay")
+  press(tab, 30.0, 12.0, time: 0ms)
+  wait(200ms)
+  expect tab.texts(css("h2")) == ["Clay: firm"]
+}
