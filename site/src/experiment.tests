@@ -390,3 +390,22 @@ test "the notebook keeps its last 20 rows, as they stood, and goes on counting" 
 
   expect experiment.trials.map(trial => trial.number) == List.filled_by(20, i => i + 4)
 }
+
+test "wherever holding a tool would change the ground, so does the shortest tap" (
+  scene: Scene,
+  strokes: [Stroke; 8],
+) {
+  set_time_limit(120s)
+  var idle = Experiment(scene)
+  prepared = copy idle
+  idle.step()
+  for stroke in strokes {
+    var held = copy prepared, tapped = copy prepared
+    held.give([:pick(stroke.tool), :press(stroke.at())])
+    tapped.give([:pick(stroke.tool), :press(stroke.at()), :release])
+    held.step()
+    tapped.step()
+    expect (tapped.world.ground.tank == idle.world.ground.tank)
+      == (held.world.ground.tank == idle.world.ground.tank)
+  }
+}
