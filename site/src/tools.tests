@@ -120,8 +120,8 @@ test "gravel that has slid off a drain isn't another drain" {
   hold(edit world, :drain, vec2(30.5, 30))
   hold(edit world, :dig, vec2(35.5, 22), steps: 10)
   run(edit world, 1)
-  expect world.ground.tank.cells[place(32, 0)..place(33, 0)].any(cell => cell.has(:gravel))
-  expect world.has_room_for(:drain, vec2(32.5, 30))
+  expect world.ground.tank.cells[place(33, 0)..place(34, 0)].any(cell => cell.has(:gravel))
+  expect [32.5, 33.5].all(x => world.has_room_for(:drain, vec2(F32(x), 30)))
 }
 
 test "a drain stands where just half of the soil is gravel, and not with one grain less" {

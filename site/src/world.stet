@@ -122,9 +122,11 @@ pub fn World.has_room_for(self, tool: Tool, at: Vec2) -> Bool {
   }
 }
 
-// Does what a tool does once, as it's pressed.
+// Does what a tool does as it's pressed. One that's meant to be held starts work at once, since a
+// tap can be over before the next step.
 pub fn World.press(edit self, tool: Tool, at: Vec2) -> Press {
   claim @is_quaking() == old @is_quaking()
+  claim if tool == :thump { identical(@ground, old @ground) }
 
   // It may add a model or take some away, but it moves none.
   claim every i, model in @models {
@@ -132,6 +134,7 @@ pub fn World.press(edit self, tool: Tool, at: Vec2) -> Press {
       or any was in old @models { identical(model, was) }
   }
 
+  press: Press = if at.y < @ground.profile.surface(column_at(at.x)) { :in_ground } else { :in_air }
   match tool {
     :thump => @thump(at)
     :drain =>
@@ -139,15 +142,16 @@ pub fn World.press(edit self, tool: Tool, at: Vec2) -> Press {
     :dig => {
       @models.retain(model => not model.covers(at, @ground.profile))
       reload(edit @ground, @models)
+      @hold(tool, at, press)
     }
     :model(kind) => if @placed(kind, at) is some(model) {
       @models.push(model)
       reload(edit @ground, @models)
     }
-    :tamp | :soil(_) | :water => {}
+    :tamp | :soil(_) | :water => @hold(tool, at, press)
   }
 
-  if at.y < @ground.profile.surface(column_at(at.x)) { :in_ground } else { :in_air }
+  press
 }
 
 // The model that a press here would add, unless another is in the way.
