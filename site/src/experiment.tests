@@ -409,3 +409,25 @@ test "wherever holding a tool would change the ground, so does the shortest tap"
       == (held.world.ground.tank == idle.world.ground.tank)
   }
 }
+
+test "a press of Dig that misses isn't building, so Rebuild still gives back the town" {
+  var experiment = Experiment(:town)
+  experiment.give([:pick(:dig), :shake])
+  experiment.wait_seconds(11)
+  experiment.obey(:press(vec2(40, 50)))
+  experiment.wait(6)
+  experiment.give([:release, :shake, :rebuild])
+  expect experiment.names() == ["Town", "Town, already shaken, cut short"]
+  expect experiment.world == World(:town)
+}
+
+test "a tool that's dragged from the air into the ground is building once it gets there" {
+  var experiment = Experiment(:town)
+  experiment.tap(61, 18)
+  experiment.give([:pick(:dig), :press(vec2(40, 50)), :move(vec2(40, 25))])
+  experiment.wait(6)
+  dug = experiment.world.ground.tank
+  experiment.give([:release, :shake, :rebuild])
+  expect experiment.names() == ["Town, altered, already shaken, cut short"]
+  expect experiment.world.ground.tank == dug
+}
