@@ -43,9 +43,6 @@ pub type Experiment {
   // No tool is at work during a quake, or while a trial is still being watched.
   claim if is_at_work(@tool, @hand) { not @world.is_quaking() and are_closed(@trials) }
 
-  // A tool that's at work has been noted, both for the next trial's name and for Rebuild.
-  claim if is_at_work(@tool, @hand) { @changes.has(@tool) and @is_newly_built }
-
   // From a thump or a quake until it's next built on, the tank holds just what it held before.
   claim if @world.is_quaking() { not @is_newly_built }
   claim @is_newly_built
@@ -104,6 +101,12 @@ spec fn are_closed(trials: [Trial]) -> Bool {
 
 spec fn Experiment.refuses(self, at: Vec2) -> Bool {
   (@world.is_quaking() and @tool != :thump) or not @world.has_room_for(@tool, at)
+}
+
+spec fn Experiment.would_build(self) -> Bool {
+  @hand is some(hand)
+    and hand.press is some(press)
+    and not @world.held(@tool, hand.at, press).is_built_like(@world)
 }
 
 // These say what a command would do to the tank, if it were given now.
@@ -186,7 +189,7 @@ pub fn Experiment.obey(edit self, command: Command) {
   spec starts_quake = (old self).starts_quake(command)
   spec used = (old self).tool_used(command)
   spec shakes = starts_quake or used == :thump
-  spec builds = used is some(tool) and tool != :thump
+  spec takes_hold = used is some(tool) and tool != :thump
   spec swaps_tank = command is :choose(_) | :rebuild
 
   // The first thump or quake since the tank was built on keeps it, just as it was, for Rebuild.
@@ -196,7 +199,11 @@ pub fn Experiment.obey(edit self, command: Command) {
     swaps_tank or identical(@blueprint, old @blueprint)
   }
 
-  claim swaps_tank or @is_newly_built == (builds or (old @is_newly_built and not shakes))
+  // A press only counts as building if it changes something.
+  claim swaps_tank
+    or @is_newly_built
+      == ((takes_hold and not @world.is_built_like(old @world))
+        or (old @is_newly_built and not shakes))
 
   // Rebuild gives back that very tank, under the name that it had, and with its table still.
   claim if command is :rebuild {
@@ -214,23 +221,23 @@ pub fn Experiment.obey(edit self, command: Command) {
 
   // Only swapping the tank stops a quake, and only a press sets a tool to work.
   claim @world.is_quaking() == (starts_quake or (old @world.is_quaking() and not swaps_tank))
-  claim if @is_building() { builds or old @is_building() }
-  claim if builds { @is_building() }
+  claim if @is_building() { takes_hold or old @is_building() }
+  claim if takes_hold { @is_building() }
 
   // Nothing else touches the tank but a quake or a press that's accepted.
-  claim swaps_tank or shakes or builds or identical(@world, old @world)
+  claim swaps_tank or shakes or takes_hold or identical(@world, old @world)
 
   // A quake or a thump starts on the ground as it stood.
   claim if shakes { @world.ground.tank.cells == old @world.ground.tank.cells }
 
   // The tank's name tells of all that's been done to it, and of nothing else.
   claim swaps_tank
-    or @changes == Changes {
-      drains: old @changes.drains + if used == :drain { 1 } else { 0 },
-      is_tamped: old @changes.is_tamped or used == :tamp,
-      is_altered: old @changes.is_altered or used is some(:soil(_) | :water | :dig | :model(_)),
-      is_shaken: old @changes.is_shaken or shakes,
-    }
+    or @changes
+      == if takes_hold and not @world.is_built_like(old @world) {
+        (old @changes).after_building_with(old @tool)
+      } else {
+        Changes { ..old @changes, is_shaken: old @changes.is_shaken or shakes }
+      }
 
   // Each quake gets a blank row, which is named for the tank as it stood just before.
   claim @trials.size == min(old @trials.size + if starts_quake { 1 } else { 0 }, 20)
@@ -278,8 +285,19 @@ pub fn Experiment.step(edit self) {
   claim is_building or is_conserved(old @world.ground.tank, @world.ground.tank)
   claim if old @world.is_quaking() { is_conserved(old @world.ground.tank, @world.ground.tank) }
 
-  // Time doesn't change what Rebuild brings back, or what the tank is called.
-  claim identical(self, Experiment { ..old self, world: @world, trials: @trials })
+  // Time doesn't change what Rebuild brings back. A tool that's held is noted, both for the next
+  // row's name and for Rebuild, just when it changes the tank.
+  spec builds = (old self).would_build()
+  claim identical(self, Experiment {
+    ..old self,
+    world: @world,
+    trials: @trials,
+    changes: if builds { (old @changes).after_building_with(@tool) } else { old @changes },
+    is_newly_built: builds or old @is_newly_built,
+  })
+
+  // However long it's held, one press sinks one drain.
+  claim @changes.drains == old @changes.drains
 
   // A trial that's closed stays as it is.
   claim @trials.size == old @trials.size

@@ -25,12 +25,12 @@ pub fn Changes.add(edit self, tool: Tool) {
   }
 }
 
-pub spec fn Changes.has(self, tool: Tool) -> Bool {
-  match tool {
-    :thump => @is_shaken
-    :drain => @drains > 0
-    :tamp => @is_tamped
-    else => @is_altered
+pub spec fn Changes.after_building_with(self, tool: Tool) -> Changes {
+  Changes {
+    ..self,
+    drains: @drains + if tool == :drain { 1 } else { 0 },
+    is_tamped: @is_tamped or tool == :tamp,
+    is_altered: @is_altered or tool is :soil(_) | :water | :dig | :model(_),
   }
 }
 

@@ -65,6 +65,11 @@ pub fn World.is_quaking(self) -> Bool { @shaking.quake is not none }
 // The same world in every way, except that nothing is shaking it.
 pub spec fn World.stilled(self) -> World { World { ..self, shaking: Shaking {} } }
 
+// No soil or water has been touched, and no model has been added or taken away.
+pub fn World.is_built_like(self, other: World) -> Bool {
+  @ground.tank.cells == other.ground.tank.cells and @models.size == other.models.size
+}
+
 pub fn World.stop_shaking(edit self) { @shaking = Shaking {} }
 
 pub fn World.step(edit self) {
@@ -174,4 +179,10 @@ pub fn World.hold(edit self, tool: Tool, at: Vec2, press: Press) {
     (:dig, _) => earthworks.dig(edit tank, profile, at)
     (:thump | :drain | :model(_), _) => {}
   })
+}
+
+pub spec fn World.held(self, tool: Tool, at: Vec2, press: Press) -> World {
+  var world = self
+  world.hold(tool, at, press)
+  world
 }
