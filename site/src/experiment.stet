@@ -306,7 +306,15 @@ pub fn Experiment.step(edit self) {
   // One that's open keeps its name.
   claim every i, was in old @trials { @trials[i].is_named_like(was) }
 
-  if @hand is some(hand) and hand.press is some(press) { @world.hold(@tool, hand.at, press) }
+  if @hand is some(hand) and hand.press is some(press) {
+    before = @world
+    @world.hold(@tool, hand.at, press)
+    if not @world.is_built_like(before) {
+      @changes.add(@tool)
+      @is_newly_built = true
+    }
+  }
+
   @world.step()
   for edit trial in @trials {
     if trial.progress == :running { trial.watch(@world) }
@@ -355,9 +363,17 @@ fn Experiment.press(edit self, at: Vec2) {
   if not @world.has_room_for(@tool, at) { return }
 
   if @world.is_quaking() { @mark_trial_thumped() } else { @stop_trial() }
-  if @tool == :thump { @keep_blueprint() } else { @is_newly_built = true }
-  @changes.add(@tool)
+  if @tool == :thump {
+    @keep_blueprint()
+    @changes.add(:thump)
+  }
+
+  before = @world
   @hand = Hand { at, press: @world.press(@tool, at) }
+  if not @world.is_built_like(before) {
+    @changes.add(@tool)
+    @is_newly_built = true
+  }
 }
 
 fn Experiment.let_go(edit self) {

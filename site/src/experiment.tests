@@ -431,3 +431,18 @@ test "a tool that's dragged from the air into the ground is building once it get
   expect experiment.names() == ["Town, altered, already shaken, cut short"]
   expect experiment.world.ground.tank == dug
 }
+
+test "a press of any tool gets into the tank's name just when it changes the tank" (
+  scene: Scene,
+  strokes: [Stroke; 8],
+) {
+  set_time_limit(120s)
+  prepared = Experiment(scene)
+
+  // The last of these takes away the town's tower, and touches no soil.
+  for stroke in strokes[..] + [Stroke { tool: :dig, x: 127, y: 200 }] {
+    var experiment = copy prepared
+    experiment.give([:pick(stroke.tool), :press(stroke.at())])
+    expect (experiment.changes == Changes {}) == (experiment.world == prepared.world)
+  }
+}

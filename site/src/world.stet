@@ -131,7 +131,9 @@ pub fn World.has_room_for(self, tool: Tool, at: Vec2) -> Bool {
 // tap can be over before the next step.
 pub fn World.press(edit self, tool: Tool, at: Vec2) -> Press {
   claim @is_quaking() == old @is_quaking()
-  claim if tool == :thump { identical(@ground, old @ground) }
+  claim if tool == :thump {
+    identical(@ground, old @ground) and identical(@models, old @models)
+  }
 
   // It may add a model or take some away, but it moves none.
   claim every i, model in @models {
@@ -169,6 +171,7 @@ pub fn World.placed(self, kind: Kind, at: Vec2) -> Model? {
 pub fn World.hold(edit self, tool: Tool, at: Vec2, press: Press) {
   claim @is_quaking() == old @is_quaking()
   claim identical(@models, old @models)
+  claim if tool is :thump | :drain | :model(_) { @is_built_like(old self) }
 
   @ground.change((edit tank, _, profile) => match (tool, press) {
     (:soil(material), :in_air) => earthworks.pour(edit tank, profile, material, at)
