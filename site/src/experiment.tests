@@ -446,3 +446,10 @@ test "a press of any tool gets into the tank's name just when it changes the tan
     expect (experiment.changes == Changes {}) == (experiment.world == prepared.world)
   }
 }
+
+test "no pipe rises in a dry tank, even as a trench caves in on it" {
+  var experiment = Experiment(:dry_town)
+  experiment.give([:pick(:dig), :press(vec2(40, 3))])
+  experiment.wait(90)
+  expect figures(experiment.run_trial()) == "0% 1.2 cm 1° 0.0 cm 0"
+}

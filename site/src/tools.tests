@@ -156,3 +156,11 @@ test "tamping, watering and putting down a model neither add soil nor take any a
     }
   }
 }
+
+test "a pipe that's dug down to, and covered again, stays at the bottom of its trench" {
+  var world = World(:dry_town)
+  for _ in 0..2 { sweep(edit world, :dig, 6) }
+  sweep(edit world, :soil(:loose_sand), 25)
+  pipe = world.models[2].pose(world.ground.profile)
+  expect world.ground.profile.surface(40) > 15 and (pipe.at.y - 6).abs() < 0.1
+}
