@@ -26,6 +26,15 @@ pub type World {
   // Each column always carries just the models that are in the tank now.
   claim carries(@ground.tank, @models)
 
+  // No model is anchored to soil that has gone.
+  claim supports(@ground.tank, @models)
+
+spec fn supports(tank: Tank, models: [Model]) -> Bool {
+  every model in models {
+    not model.left.is_in_air(tank) and not model.right.is_in_air(tank)
+  }
+}
+
 spec fn carries(tank: Tank, models: [Model]) -> Bool {
   every column in 0..columns {
     tank.loads[column] == models.sum(model => model.load(column))

@@ -1,7 +1,7 @@
 // A point that's fixed in the soil, and goes up and down with it.
 import shading { Vec2, vec2 }
-import ../rules/tank { place }
-import ./profile { Profile, column_at, to_centimeters }
+import ../rules/tank { Tank, place }
+import ./profile { Profile, column_at, count_soil_rows, to_centimeters }
 
 // `rise` is measured from the underside of the row.
 pub data Anchor { x: F32, row: Int, rise: F32 }
@@ -17,6 +17,13 @@ pub fn Anchor.new(point: Vec2, profile: Profile) -> Anchor {
 pub fn Anchor.point(self, profile: Profile) -> Vec2 {
   at = place(column_at(@x), @row)
   vec2(@x, min(to_centimeters(profile.floors[at]) + @rise, to_centimeters(profile.floors[at + 1])))
+}
+
+// An anchor that was left above the ground would ride up on any soil that came to fill the gap.
+pub spec fn Anchor.is_in_air(self, tank: Tank) -> Bool {
+  column = column_at(@x)
+  top = max(count_soil_rows(tank, column) - 1, 0)
+  @row > top or (@row == top and @rise > to_centimeters(tank.cells[place(column, top)].height()))
 }
 
 pub fn Anchor.raise(edit self, distance: F32, profile: Profile) {
