@@ -5,6 +5,7 @@ import ./ground/anchor { Anchor }
 import ./ground/ground { Ground }
 import ./ground/profile { Profile, column_at, from_centimeters, tank_width }
 import ./rules/cell { Amount }
+import ./rules/tank { Tank }
 
 // All of these are in centimeters. `load` is the depth of water that would press on the ground as
 // hard, and `draft` is how deep the model's feet ride in liquid ground. A pipe's feet are its
@@ -65,10 +66,17 @@ pub fn Model.overlaps(self, other: Model, profile: Profile) -> Bool {
   apart.x < @kind.width + other.kind.width and apart.y < @kind.height + other.kind.height
 }
 
+// A foot whose soil has been dug away, or has slid off, drops onto what's left.
+pub fn Model.dropped(self, tank: Tank) -> Model {
+  Model { ..self, left: @left.dropped(tank), right: @right.dropped(tank) }
+}
+
 // Firm ground holds a model where it is. Liquid ground lets it find the depth that it floats at,
 // and the `force` of a quake rocks it in deeper.
 pub fn Model.step(edit self, ground: Ground, force: F32, seconds: F32) {
-  claim @moved_only_in_liquid(old self, ground)
+  claim @kind == old @kind
+  claim identical(@left, old @left) or (old self).is_loose(old @left, ground)
+  claim identical(@right, old @right) or (old self).is_loose(old @right, ground)
   claim ground.has_liquid() or @stands_like(old self)
 
   pose = @pose(ground.profile)
@@ -90,19 +98,14 @@ pub fn Model.step(edit self, ground: Ground, force: F32, seconds: F32) {
   if @start.at.y - pose.at.y > 2.5 or (pose.tilt - @start.tilt).abs() > 0.25 { @is_wrecked = true }
 }
 
-// A pipe has left its place in the soil only if there's liquid round it or just under it, and a
+// A pipe can only leave its place in the soil if there's liquid round it or just under it, and a
 // foot of anything else only if there's liquid under that foot.
-pub spec fn Model.moved_only_in_liquid(self, was: Model, ground: Ground) -> Bool {
-  profile = ground.profile
-  if was.kind == :pipe {
-    middle = was.pose(profile).at
-    @stands_like(was)
-      or is_liquid_near(ground, middle)
-      or is_liquid_near(ground, middle - vec2(0, 3))
+pub spec fn Model.is_loose(self, foot: Anchor, ground: Ground) -> Bool {
+  if @kind == :pipe {
+    middle = @pose(ground.profile).at
+    is_liquid_near(ground, middle) or is_liquid_near(ground, middle - vec2(0, 3))
   } else {
-    (identical(@left, was.left) or is_liquid_near(ground, was.left.point(profile) - vec2(0, 4)))
-      and (identical(@right, was.right)
-        or is_liquid_near(ground, was.right.point(profile) - vec2(0, 4)))
+    is_liquid_near(ground, foot.point(ground.profile) - vec2(0, 4))
   }
 }
 

@@ -45,9 +45,19 @@ spec fn stand_alike(before: [Model], after: [Model]) -> Bool {
   after.size == before.size and every i, was in before { after[i].stands_like(was) }
 }
 
+// Each has kept its place in the soil, or has dropped onto the ground because that soil has gone.
+spec fn are_held(before: [Model], after: [Model], tank: Tank) -> Bool {
+  after.size == before.size and every i, was in before {
+    after[i].kind == was.kind
+      and identical(after[i].left, was.left.dropped(tank))
+      and identical(after[i].right, was.right.dropped(tank))
+  }
+}
+
 pub fn World.new(scene: Scene) -> World {
   var ground = Ground(scene.tank())
-  models = scene.models().map(((kind, point)) => Model(kind, point, ground.profile))
+  models =
+    scene.models().map(((kind, point)) => Model(kind, point, ground.profile).dropped(ground.tank))
   reload(edit ground, models)
   World { ground, models }
 }
@@ -87,14 +97,25 @@ pub fn World.step(edit self) {
 
   // A model only sinks or floats through the soil where that's liquid.
   claim @models.size == old @models.size
-  claim every i, was in old @models { @models[i].moved_only_in_liquid(was, old @ground) }
+  claim every i, was in old @models {
+    (identical(@models[i].left, was.left.dropped(@ground.tank))
+        or was.is_loose(was.left, old @ground))
+      and (identical(@models[i].right, was.right.dropped(@ground.tank))
+        or was.is_loose(was.right, old @ground))
+  }
 
   // However hard it's shaken, a tank with no liquid in it holds every model fast.
-  claim old @ground.has_liquid() or stand_alike(old @models, @models)
+  claim old @ground.has_liquid() or are_held(old @models, @models, @ground.tank)
 
   @steps += 1
   @shaking.step()
   for edit model in @models { model.step(@ground, @shaking.quake_force(), step_seconds) }
+  spec stepped = @models
+  prove every i, was in old @models {
+    (identical(stepped[i].left, was.left) or was.is_loose(was.left, old @ground))
+      and (identical(stepped[i].right, was.right) or was.is_loose(was.right, old @ground))
+  }
+
   @volcanoes.retain(volcano => volcano.has_clay(@ground.tank))
   if next_crack(@ground, @volcanoes, @models) is some(volcano) { @volcanoes.push(volcano) }
 
@@ -106,12 +127,25 @@ pub fn World.step(edit self) {
     for edit volcano in @volcanoes { volcano.step(edit tank, profile) }
     slide(edit tank, readings, profile)
     @currents.run(edit tank, profile, @shaking.sway())
-    set_loads(edit tank, @models)
+    stand_models(edit tank, edit @models)
   })
+
+  prove are_held(stepped, @models, @ground.tank)
 }
 
 fn reload(edit ground: Ground, models: [Model]) {
   ground.change((edit tank, _, _) => set_loads(edit tank, models))
+}
+
+fn stand_models(edit tank: Tank, edit models: List<Model>) {
+  claim carries(tank, models) and supports(tank, models)
+  claim tank.cells == old tank.cells
+  claim models.size == old models.size
+  claim every i, was in old models { identical(models[i], was.dropped(tank)) }
+  claim are_held(old models, models, tank)
+
+  for edit model in models { model = model.dropped(tank) }
+  set_loads(edit tank, models)
 }
 
 fn set_loads(edit tank: Tank, models: [Model]) {
@@ -144,24 +178,27 @@ pub fn World.press(edit self, tool: Tool, at: Vec2) -> Press {
     identical(@ground, old @ground) and identical(@models, old @models)
   }
 
-  // It may add a model or take some away, but it moves none.
+  // It may add a model or take some away, but it only moves one by taking away its soil.
   claim every i, model in @models {
-    (tool is :model(_) and i == old @models.size)
-      or any was in old @models { identical(model, was) }
+    (tool is :model(_) and i == old @models.size) or any was in old @models {
+      identical(model, was) or identical(model, was.dropped(@ground.tank))
+    }
   }
 
   press: Press = if at.y < @ground.profile.surface(column_at(at.x)) { :in_ground } else { :in_air }
   match tool {
     :thump => @thump(at)
-    :drain =>
-      @ground.change((edit tank, _, profile) => earthworks.sink_drain(edit tank, profile, at.x))
+    :drain => @ground.change((edit tank, _, profile) => {
+      earthworks.sink_drain(edit tank, profile, at.x)
+      stand_models(edit tank, edit @models)
+    })
     :dig => {
       @models.retain(model => not model.covers(at, @ground.profile))
       reload(edit @ground, @models)
       @hold(tool, at, press)
     }
     :model(kind) => if @placed(kind, at) is some(model) {
-      @models.push(model)
+      @models.push(model.dropped(@ground.tank))
       reload(edit @ground, @models)
     }
     :tamp | :soil(_) | :water => @hold(tool, at, press)
@@ -179,17 +216,22 @@ pub fn World.placed(self, kind: Kind, at: Vec2) -> Model? {
 // Does what a tool does at each step while it's held down.
 pub fn World.hold(edit self, tool: Tool, at: Vec2, press: Press) {
   claim @is_quaking() == old @is_quaking()
-  claim identical(@models, old @models)
+  claim @models.size == old @models.size
+  claim every i, was in old @models { identical(@models[i], was.dropped(@ground.tank)) }
   claim if tool is :thump | :drain | :model(_) { @is_built_like(old self) }
 
-  @ground.change((edit tank, _, profile) => match (tool, press) {
-    (:soil(material), :in_air) => earthworks.pour(edit tank, profile, material, at)
-    (:soil(material), :in_ground) => earthworks.paint(edit tank, profile, material, at)
-    (:water, :in_air) => earthworks.pour_water(edit tank, profile, at)
-    (:water, :in_ground) => earthworks.soak(edit tank, profile, at)
-    (:tamp, _) => earthworks.tamp(edit tank, profile, at.x)
-    (:dig, _) => earthworks.dig(edit tank, profile, at)
-    (:thump | :drain | :model(_), _) => {}
+  @ground.change((edit tank, _, profile) => {
+    match (tool, press) {
+      (:soil(material), :in_air) => earthworks.pour(edit tank, profile, material, at)
+      (:soil(material), :in_ground) => earthworks.paint(edit tank, profile, material, at)
+      (:water, :in_air) => earthworks.pour_water(edit tank, profile, at)
+      (:water, :in_ground) => earthworks.soak(edit tank, profile, at)
+      (:tamp, _) => earthworks.tamp(edit tank, profile, at.x)
+      (:dig, _) => earthworks.dig(edit tank, profile, at)
+      (:thump | :drain | :model(_), _) => {}
+    }
+
+    stand_models(edit tank, edit @models)
   })
 }
 

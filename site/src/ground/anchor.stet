@@ -20,10 +20,20 @@ pub fn Anchor.point(self, profile: Profile) -> Vec2 {
 }
 
 // An anchor that was left above the ground would ride up on any soil that came to fill the gap.
-pub spec fn Anchor.is_in_air(self, tank: Tank) -> Bool {
-  column = column_at(@x)
-  top = max(count_soil_rows(tank, column) - 1, 0)
-  @row > top or (@row == top and @rise > to_centimeters(tank.cells[place(column, top)].height()))
+pub fn Anchor.is_in_air(self, tank: Tank) -> Bool {
+  surface = on_surface(@x, tank)
+  @row > surface.row or (@row == surface.row and @rise > surface.rise)
+}
+
+pub fn Anchor.dropped(self, tank: Tank) -> Anchor {
+  claim not result.is_in_air(tank)
+
+  if @is_in_air(tank) { on_surface(@x, tank) } else { self }
+}
+
+fn on_surface(x: F32, tank: Tank) -> Anchor {
+  row = max(count_soil_rows(tank, column_at(x)) - 1, 0)
+  Anchor { x, row, rise: to_centimeters(tank.cells[place(column_at(x), row)].height()) }
 }
 
 pub fn Anchor.raise(edit self, distance: F32, profile: Profile) {
