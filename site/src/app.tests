@@ -429,3 +429,11 @@ test "a tap on a trackpad, which is over before the next frame, still works the 
   wait(200ms)
   expect tab.texts(css("h2")) == ["Clay: firm"]
 }
+
+test "a row doesn't say 0% if a little of the sand was liquid" {
+  set_time_limit(8m)
+  tab = open_with_gpu()
+  for step in ["Island", "Gentle", "Shake"] { tab.click(step) }
+  wait(10s)
+  expect tab.texts(css("tbody tr")) == ["1 Island Gentle <1% 0.1 cm 0° 0.0 cm 0"]
+}

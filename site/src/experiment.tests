@@ -453,3 +453,8 @@ test "no pipe rises in a dry tank, even as a trench caves in on it" {
   experiment.wait(90)
   expect figures(experiment.run_trial()) == "0% 1.2 cm 1° 0.0 cm 0"
 }
+
+test "the riverbed's row has all of its sinking, though little of its sand stays liquid for long" {
+  var experiment = Experiment(:riverbed)
+  expect figures(experiment.run_trial()) == "23% 5.5 cm 16° 11.6 cm 2"
+}
