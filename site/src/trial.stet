@@ -35,9 +35,10 @@ pub spec fn Changes.after_building_with(self, tool: Tool) -> Changes {
 }
 
 // Each of these is the worst that the trial has seen. Lengths are in centimeters, and
-// `tilt` is in degrees.
+// `tilt` is in degrees. `liquid_percent` is rounded down, so it can be 0 though `had_liquid`.
 pub data Damage {
   liquid_percent: Int = 0,
+  had_liquid: Bool = false,
   sinking: F32 = 0,
   tilt: F32 = 0,
   pipe_rise: F32 = 0,
@@ -76,6 +77,15 @@ pub fn Trial.watch(edit self, world: World) {
     } else {
       old @damage.liquid_percent
     }
+
+  // It also notes whether there was any, however little.
+  claim @damage.had_liquid
+    == (old @damage.had_liquid or (@strains.size > old @strains.size and world.ground.has_liquid()))
+
+  // For 30 seconds, a row stays open while the table shakes or any sand is liquid.
+  claim if old @steps < 1800 and (world.is_quaking() or world.ground.has_liquid()) {
+    @progress == old @progress
+  }
 
   if @steps % (steps_per_second / samples_per_second) == 0 {
     @strains.push(world.ground.average_strain())
