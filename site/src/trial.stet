@@ -90,7 +90,7 @@ pub fn Trial.watch(edit self, world: World) {
   if @steps % (steps_per_second / samples_per_second) == 0 {
     @strains.push(world.ground.average_strain())
     @damage.measure(world)
-    is_calm = not world.is_quaking() and world.ground.liquid_percent() == 0
+    is_calm = not world.is_quaking() and not world.ground.has_liquid()
     if is_calm or @steps >= longest_trial_seconds * steps_per_second { @progress = :finished }
   }
 
@@ -104,6 +104,7 @@ pub fn Trial.stop(edit self, world: World) {
 
 fn Damage.measure(edit self, world: World) {
   @liquid_percent = max(@liquid_percent, world.ground.liquid_percent())
+  if world.ground.has_liquid() { @had_liquid = true }
   @volcanoes = max(@volcanoes, world.volcanoes.count(volcano => volcano.is_gushing()))
   for model in world.models {
     pose = model.pose(world.ground.profile)

@@ -49,6 +49,10 @@ test "a row is open for all ten seconds of a quake, even if nothing turns liquid
   }
 
   expect 600 <= steps <= 601
+
+  // It then closes at its next sample.
+  for _ in 0..12 { trial.watch(world) }
+  expect trial.progress == :finished and not trial.damage.had_liquid
 }
 
 test "a row closes after 30 seconds, even if the sand is still liquid" {

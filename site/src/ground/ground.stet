@@ -33,9 +33,7 @@ pub fn Ground.change(edit self, alter: fn(edit Tank, [Reading], Profile)) {
   (@readings, @profile) = (survey(@tank), Profile.of(@tank))
 }
 
-pub spec fn Ground.has_liquid(self) -> Bool {
-  any reading in @readings { reading.is_liquid }
-}
+pub fn Ground.has_liquid(self) -> Bool { @readings.any(reading => reading.is_liquid) }
 
 pub fn Ground.is_liquid_at(self, point: Vec2) -> Bool {
   claim if result { @has_liquid() }

@@ -9,6 +9,7 @@ data Row {
   tank: Text,
   quake: Text,
   liquid: Int,
+  had_liquid: Bool,
   sinking: F64,
   tilt: F64,
   pipe_rise: F64,
@@ -23,6 +24,7 @@ fn Row.of(trial: Trial) -> Row {
     tank: trial.description(),
     quake: trial.strength.title,
     liquid: trial.damage.liquid_percent,
+    had_liquid: trial.damage.had_liquid,
     sinking: F64(trial.damage.sinking),
     tilt: F64(trial.damage.tilt),
     pipe_rise: F64(trial.damage.pipe_rise),
@@ -51,7 +53,7 @@ pub view Notebook() {
       <data_table.Table table={@table} label="The worst damage in each trial">
         view cell(row, field) {
           match field {
-            "liquid" => "{row.liquid}%"
+            "liquid" => if row.liquid == 0 and row.had_liquid { "<1%" } else { "{row.liquid}%" }
             "sinking" => "{row.sinking.to_fixed(1)} cm"
             "tilt" => "{row.tilt.to_fixed(0)}°"
             "pipe_rise" => "{row.pipe_rise.to_fixed(1)} cm"
