@@ -437,3 +437,23 @@ test "a row doesn't say 0% if a little of the sand was liquid" {
   wait(10s)
   expect tab.texts(css("tbody tr")) == ["1 Island Gentle <1% 0.1 cm 0° 0.0 cm 0"]
 }
+
+// The magnifier starts at (20, 19), and each press of an arrow key moves it a centimeter.
+fn nudge(tab: BrowserTab, key: Str, times: Int) {
+  for _ in 0..times { tab.press(key) }
+}
+
+test "someone with only a keyboard can reach the tank, read the magnifier and thump" {
+  set_time_limit(8m)
+  tab = open_with_gpu()
+  tab.press("tab")
+  expect tab.is_focused(css("#tank"))
+  nudge(tab, "up", 7)
+  expect tab.texts(css("h2")) == ["Clay: dry"]
+
+  nudge(tab, "down", 5)
+  nudge(tab, "right", 12)
+  tab.press("space")
+  wait(600ms)
+  expect tab.texts(css("h2")) == ["Loose sand: liquid"]
+}
