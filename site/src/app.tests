@@ -457,3 +457,32 @@ test "someone with only a keyboard can reach the tank, read the magnifier and th
   wait(600ms)
   expect tab.texts(css("h2")) == ["Loose sand: liquid"]
 }
+
+// The magnifier's title, whether each total differs from `before`, and the next row's name.
+fn outcome(tab: BrowserTab, before: [Text]) -> (List<Text>, List<Bool>, Text) {
+  (title, totals) = (tab.texts(css("h2")), tab.texts(css(".totals div")))
+  tab.click("Shake")
+  name = tab.texts(css("tbody tr:first-child td:nth-child(2)")).join("")
+  tab.click("Town")
+  (title, [totals[0] != before[0], totals[1] != before[1]], name)
+}
+
+test "every tool does from the keyboard what it does under the mouse" {
+  set_time_limit(8m)
+  tab = open_with_gpu()
+  before = tab.texts(css(".totals div"))
+  for tool in tab.texts(css(".tools button")) {
+    tab.click(tool)
+    press(tab, 33.0, 26.0, time: 200ms)
+    by_mouse = outcome(tab, before)
+    expect by_mouse.2.starts_with("Town, ")
+
+    tab.focus(css("#tank"))
+    nudge(tab, "right", 13)
+    nudge(tab, "up", 7)
+    tab.key_down("space")
+    wait(200ms)
+    tab.key_up("space")
+    expect outcome(tab, before) == by_mouse
+  }
+}
