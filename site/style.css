@@ -50,6 +50,20 @@ h1 { margin: 0 auto 0 0; font: 600 1.55rem/1.2 var(--lettering); color: var(--sa
   touch-action: none;
 }
 
+#keys {
+  position: absolute;
+  inset: auto 0 0.4rem;
+  width: fit-content;
+  margin: 0 auto;
+  padding: 0.1rem 0.6rem;
+  border-radius: 0.35rem;
+  background: var(--wall);
+  font-size: 0.8rem;
+  pointer-events: none;
+  visibility: hidden;
+}
+#tank:focus-visible + #keys { visibility: visible; }
+
 .caption {
   position: absolute;
   inset: 1.6cqw 7cqw auto;

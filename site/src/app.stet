@@ -5,6 +5,7 @@ import ./commentary { commentary }
 import ./draw/shapes { stage }
 import ./experiment { Experiment }
 import ./ground/anchor { Anchor }
+import ./ground/profile { tank_width }
 import ./page/controls { LessonButton, QuakeButtons, SceneButtons, ToolButtons }
 import ./page/magnifier { Magnifier }
 import ./page/notebook { Chart, Notebook }
@@ -37,8 +38,11 @@ view Page() {
   </main>
 }
 
+// A key that comes up after the focus has left is never reported, so losing the focus lets go too.
+var is_space_down = false
+
 view Stage() {
-  // The pointer can't swap the tank, so nothing that it does in a quake changes the totals.
+  // The pointer and the keys can't swap the tank, so nothing they do in a quake changes the totals.
   claim before session.send(command) { command is :press(_) | :move(_) | :release | :leave }
 
   <div class="stage">
@@ -53,19 +57,51 @@ view Stage() {
     </p>
     <canvas
       id="tank"
-      role="img"
+      role="application"
+      tabindex="0"
       aria-label="A glass tank of layered sand and clay, with model buildings, on a shaking table."
+      aria-describedby="keys"
       on.mount={session.draw_tank_on(element)}
       on.pointerdown={if event.button == 0 { session.send(:press(in_tank(event))) }}
       on.pointermove={session.send(:move(in_tank(event)))}
       on.pointerup={session.send(:release)}
       on.pointerleave={session.send(:leave)}
       on.pointercancel={session.send(:leave)}
+      on.keydown={
+        if event.ctrl or event.alt or event.meta { return }
+        if arrow(event.key) is some(way) {
+          event.prevent_default()
+          session.send(:move(within_reach(session.aim() + way)))
+        } else if event.key == " " {
+          event.prevent_default()
+          if event.repeat { return }
+          @is_space_down = true
+          session.send(:press(session.aim()))
+        }
+      }
+      on.keyup={
+        if event.key == " " and replace(edit @is_space_down, false) { session.send(:release) }
+      }
+      on.blur={if replace(edit @is_space_down, false) { session.send(:release) }}
     ></canvas>
+    <p id="keys">"The arrow keys move your hand. Press or hold Space to use the tool."</p>
   </div>
 }
 
 fn in_tank(event: PointerEvent) -> Vec2 {
   across = vec2(F32(event.x / max(event.width, 1.0)), F32(event.y / max(event.height, 1.0)))
   stage.top_left + across * stage.size
+}
+
+table arrow(key: Str) -> Vec2? {
+  "ArrowLeft"  => vec2(-1, 0)
+  "ArrowRight" => vec2(1, 0)
+  "ArrowUp"    => vec2(0, 1)
+  "ArrowDown"  => vec2(0, -1)
+  else         => none
+}
+
+// The keys keep the hand between the walls, and in the picture.
+fn within_reach(at: Vec2) -> Vec2 {
+  at.max(vec2(0, 0)).min(vec2(tank_width - 1, stage.top_left.y))
 }

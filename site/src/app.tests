@@ -449,7 +449,7 @@ test "someone with only a keyboard can reach the tank, read the magnifier and th
   tab.press("tab")
   expect tab.is_focused(css("#tank"))
   nudge(tab, "up", 7)
-  expect tab.texts(css("h2")) == ["Clay: dry"]
+  expect tab.texts(css("h2")) == ["Clay: firm"]
 
   nudge(tab, "down", 5)
   nudge(tab, "right", 12)
@@ -484,5 +484,37 @@ test "every tool does from the keyboard what it does under the mouse" {
     wait(200ms)
     tab.key_up("space")
     expect outcome(tab, before) == by_mouse
+  }
+}
+
+test "Space pours until it comes up or the focus leaves, and doesn't start again after a quake" {
+  set_time_limit(8m)
+  tab = open_with_gpu()
+  tab.click("Water")
+  for ending in ["key", "focus", "quake"] {
+    tab.click("Town")
+    tab.focus(css("#tank"))
+    if ending == "quake" {
+      tab.click("Shake")
+      tab.focus(css("#tank"))
+    }
+
+    nudge(tab, "up", 20)
+    tab.key_down("space")
+    wait(200ms)
+    poured = figure(tab, ".totals div", "All the water", "mL")
+    expect (poured > 13_357) == (ending != "quake")
+    match ending {
+      "key" => tab.key_up("space")
+      "focus" => tab.press("tab")
+      else => {
+        wait(10s)
+        tab.key_repeat("space")
+      }
+    }
+
+    wait(300ms)
+    expect figure(tab, ".totals div", "All the water", "mL") == poured
+    if ending != "key" { tab.key_up("space") }
   }
 }

@@ -2,6 +2,7 @@
 import browser
 import gpu
 import graphics
+import shading { Vec2 }
 import ../draw/painter { Painter }
 import ../experiment { Command, Experiment, has_pressed, has_swapped_tank }
 import ../lesson { Lesson }
@@ -47,6 +48,11 @@ pub fn send(command: Command) {
 
   stop_lesson()
   @experiment.obey(command)
+}
+
+// Where the keys act: at the person's hand, or else at the magnifier.
+pub fn aim() -> Vec2 {
+  if @lesson is none and @experiment.hand is some(hand) { hand.at } else { @experiment.probe }
 }
 
 pub fn start_lesson() { @lesson = Lesson() }
