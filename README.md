@@ -9,21 +9,33 @@ Left alone, the page plays the teacher's lesson. Press the tank or any of its bu
 - **Point** at any soil to see its grains magnified, with its water pressure and the weight above it.
 - **Build** your own ground from loose sand, packed sand, clay and water, and add houses, towers, trees and pipes.
 
+From the keyboard, Tab to the tank, move your hand with the arrow keys, and press or hold Space.
+
 ```
 stet run      # serves it at http://127.0.0.1:8080
 stet test     # runs the tests, some of them in Chromium
 stet prove    # proves the claims
 ```
 
+## Questions for the owner
+
+The spec doesn't settle these. Each says what happens today.
+
+- **Should Rebuild undo building that hasn't been shaken yet?** It does. Thump the empty tank, pour a bed of sand, add a house and press Rebuild, as the board may suggest, and the tank is empty again. Rebuild could be disabled from that building until the next shake, but then one stray drain in a wreck would cost the pupil the town.
+- **Should the page ask before it discards a tank that someone built?** A prepared tank's button and "Watch the lesson" both discard it at once, and a reload loses the notebook too. The lesson also writes its own rows, so about eight minutes of it pushes out all of a pupil's.
+- **Should fresh clay seal a spent volcano?** It doesn't, so a wreck that's capped with clay and shaken again can show four volcanoes with 0% liquid.
+- **Are 47 layers enough?** A column that has that many only takes more of its top soil, and says nothing.
+
 ## The hand and the notebook
 
 - **While a quake shakes the table, every tool but Thump is refused.** A press only moves the magnifier, and a tool that's held when the quake starts lets go. After either, the board says to wait until the table stops, and the tool does nothing until it's pressed again after that. Picking a tool, Rebuild and choosing a tank still work.
 - **A thump during a quake works, and that row says ", thumped",** once, after any ", already shaken" and before any ", cut short". Later rows don't inherit the word.
 - **Once the table has stopped, the first press that isn't refused closes the quake's row** before it takes effect, even if it's a thump. The row and its line on the chart stay as they stood. A row is only "cut short" by rebuilding or choosing a tank while the table shakes.
-- **Left alone, a row closes** once the table is still and less than 1% of the sand is liquid, or 30 seconds after its quake began.
+- **Left alone, a row closes** once the table is still and none of the sand is liquid, or 30 seconds after its quake began. It says "<1%" if only a little was ever liquid.
 - **The notebook keeps its last 20 rows.** A 21st quake drops the oldest, and the trials' numbers go on counting.
 - **A drain is refused** where there's no soil above or below the pointer, as beyond the walls, or where a drain already stands at that distance across. **A model is refused** where another is in the way. Neither is previewed where it has no room.
 - **A refused press isn't building.** It changes nothing in the tank, in the notebook, or in what Rebuild brings back.
+- **Nor is a press that changes nothing,** such as Dig in the air, though it does close a row. A tool that's held counts as building from the moment that it changes the tank. Even the shortest tap does one step of its work.
 
 ## Its rules
 
@@ -35,7 +47,7 @@ These hold for any tank, and for every call that returns.
 
 - **Sand and water are each conserved through every shake,** exactly, and so are clay and gravel. The totals can only change when someone presses or holds a building tool, rebuilds the tank, or chooses another.
 - **From the start of a quake until the table stops, nothing that's pressed or held on the tank changes those totals.** From a thump or a quake until it's next built on, the tank holds just as much as the one that's kept for Rebuild.
-- **That goes for the lesson and the page too.** Every command and every step of time goes through a function that claims it, and the compiler refuses a handler or a task that gives a command, takes a step or starts an experiment in another way. The pointer and the tool buttons never send the command to rebuild the tank or choose one. These proofs rest on Stet's model of a page, which is experimental.
+- **That goes for the lesson and the page too.** Every command and every step of time goes through a function that claims it, and the compiler refuses a handler or a task that gives a command or takes a step in another way. It wouldn't refuse one in page/session.stet that put the page's first experiment back. The pointer, the keys on the tank and the tool buttons never send the command to rebuild the tank or choose one. These proofs rest on Stet's model of a page, which is experimental.
 
 **Liquid ground**
 
@@ -44,12 +56,13 @@ These hold for any tank, and for every call that returns.
 - **A column's load is always the sum of what the models in the tank put on it,** even before the first step. A model presses with its whole load, give or take a rounding, from 3 cm inside its sides, with at least half as far as its sides, and not at all from 5 cm beyond them. That it presses where it's drawn is only tested.
 - **Dry ground is never liquid.** Nor is a cell that has any air left in its pores.
 - **The flow along a layer takes sand only from cells that it's told are liquid.** Firm soil can still slide off a steep slope, or be washed out by a volcano.
-- **A model sinks or floats through the soil only where there's liquid.** For a foot, that's within 3 cm to either side and from 1 to 7 cm below it. For a pipe, it's within 3 cm to either side of its middle, and from 3 cm above that to 6 cm below. So a tank with no liquid holds every model fast, though they ride up and down with the soil, as when dry sand settles. Which way a model moves, and how far, is only tested.
+- **A model sinks or floats through the soil only where there's liquid.** For a foot, that's within 3 cm to either side and from 1 to 7 cm below it. For a pipe, it's within 3 cm to either side of its middle, and from 3 cm above that to 6 cm below. So a tank with no liquid holds every model fast, though they ride up and down with the soil under them, as when dry sand settles. Which way a model moves, and how far, is only tested.
+- **No model is left anchored above the ground,** where new soil would lift it. A foot whose soil has gone drops to the surface. Finding that surface is only tested.
 
 **What's shown**
 
 - **The magnifier's readout gives the pressure and the weight above for the cell at its point,** in whole pascals, and says "liquid" just when that cell is. It never says so while its pressure reads less than its weight.
-- **The share of liquid sand is that of the sand's grains that are in liquid cells,** rounded down, and a row notes the highest that it has sampled. "All the sand" and "All the water" are the totals that are conserved, rounded down.
+- **The share of liquid sand is that of the sand's grains that are in liquid cells,** rounded down, and a row notes the highest that it has sampled, and whether any sample had liquid at all. "All the sand" and "All the water" are the totals that are conserved, rounded down.
 - **The list of cells that's made for the shaders marks a cell of soil as liquid just when it is.**
 - These proofs stop at the figures and the list. What the page and the shaders do with them is only tested.
 
@@ -60,7 +73,8 @@ These hold for any tank, and for every call that returns.
 - **A closed row never changes,** in its name, its figures or its line, whatever is done and however much time passes. The notebook has at most 20 rows, numbered in order, and only loses its oldest when it's full and a quake starts.
 - **All that a command can do to an open row is to mark it as thumped, or to close it.** It's marked just by a thump during its quake, and cut short just by Rebuild or choosing a tank during its quake.
 - **No row goes on measuring a tank that a hand has changed,** unless that was during its quake, and then it's marked as thumped. A press leaves every row's figures and its line as they stood.
-- **A tool that's at work on the tank has always been noted** among the changes that name the next row.
+- **Time doesn't close a row in its first 30 seconds while the table shakes or any sand is liquid.**
+- **A tool is noted as building, for the next row's name and for Rebuild, just when it changes a cell or the number of models.**
 - **A refused press leaves the tank, the notebook and Rebuild just as they were,** and the tool takes no hold. Any other press of a building tool does take hold.
 
 ### Only tested
@@ -68,10 +82,10 @@ These hold for any tank, and for every call that returns.
 - Where a drain or a model has room, which the claims on presses share with the code, and what each tool does to the soil.
 - What's in each prepared tank, and where a model is drawn, given the places of its feet.
 - That anything happens at all: water seeps, loose sand turns liquid, buildings sink, pipes float, volcanoes erupt and die down, and drains and tamping help.
-- That a quake lasts ten seconds, that its row stays open for all of them, and when a row closes by itself.
+- That a quake lasts ten seconds, that its row stays open for all of them, and that it does then close by itself.
 - A row's sinking, tilt, pipe rise and volcanoes, its line on the chart, the words of its name, and what the board says.
 - That the same quake does the same thing to the same tank, and that the lesson's trials show what the teacher says.
-- That each button gives the command on its label, and that the pointer lands where it points.
+- That each button gives the command on its label, that the pointer lands where it points, that the keyboard can work every tool, and that a tap works one.
 - The picture and the page's figures. Tests look on the canvas for the soils, the water, the pressure, the models, the volcanoes and the tools, compare its liquid with the magnifier's readout across a shaken tank, and read back the captions, the gauges and the notebook.
 - That nothing panics.
 
@@ -83,8 +97,8 @@ Wherever it isn't proved, the page checks that an index is in range, that a whol
 
 - It's a toy, and its rates are chosen to be good to watch. Its pascals and centimeters are no guide to real ground.
 - Only sand turns liquid. Clay and gravel never do, whatever their pressure.
-- Rebuild goes back to just before the first thump or quake since the tank was last built on. So someone who builds on a wreck and shakes it gets that wreck back, and the notebook calls it "already shaken". If they rebuild without shaking it, their building is undone along with the damage. A prepared tank's button always gives a fresh one.
-- A tool that's held lets go at Rebuild too, so that it can't work unnoted on the rebuilt tank.
+- Rebuild goes back to just before the first thump or quake since the tank was last built on. So someone who builds on a wreck and shakes it gets that wreck back, and the notebook calls it "already shaken". A prepared tank's button always gives a fresh one.
+- A tool that's held lets go at Rebuild too, so that it doesn't go on to work on the rebuilt tank.
 - A drain stands wherever at least half of the soil from the floor up is gravel. So it still stands under a thin cover, gravel that has slid off it isn't one, and a new one can go where it was dug out. A row counts the drains that were sunk, and says "altered" too if one was dug out again.
 - Tamping mops up the water that it presses out, and poured soil spills any water that it lifts too high.
 - Models weigh on the ground, but take up none of its room. The single grains, the spray and the magnifier's view are drawn from the cells, and aren't counted themselves.
@@ -104,4 +118,4 @@ It's all in site/src. The tank is 120 columns of cells, which hold whole numbers
 | draw/ | The shaders, beginning with painter.stet |
 | app.stet, page/ | The page |
 
-The page uses Stet's look, its icons and extra/data_table. It leaves three parts that might have fitted. The prepared tanks aren't tabs, because choosing one discards the tank, which an arrow key shouldn't do. There are no tooltips, because each tool is labeled and the board explains the one in hand. There are no shortcuts, because each command that needs no pointer is a button in plain view.
+The page uses Stet's look, its icons and extra/data_table. It leaves three parts that might have fitted. The prepared tanks aren't tabs, because choosing one discards the tank, which an arrow key shouldn't do. There are no tooltips, because each tool is labeled and the board explains the one in hand. It doesn't use widgets/shortcuts, because each command is a button in plain view, and the tank's own keys have to be held, which that doesn't report.

@@ -12,8 +12,7 @@ import ./page/notebook { Chart, Notebook }
 import ./page/session
 import ./world { World }
 
-// Every handler and task reaches the experiment through these, which say when its totals can
-// change.
+// Every command and every step of time goes through these, which say when the totals can change.
 claim never uses Experiment.obey except [session.send, session.stop_lesson, session.advance]
 claim never uses Experiment.step except [session.advance]
 claim never uses Experiment.new except [Experiment.obey, session.first_experiment]
