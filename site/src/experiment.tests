@@ -458,3 +458,38 @@ test "the riverbed's row has all of its sinking, though little of its sand stays
   var experiment = Experiment(:riverbed)
   expect figures(experiment.run_trial()) == "23% 5.5 cm 16° 11.6 cm 2"
 }
+
+// Drags the tool from the left wall at a steady 12 cm a second.
+fn Experiment.drag_across(edit self, y: F32, seconds: Int) {
+  @obey(:press(vec2(0, y)))
+  for step in 1..=seconds * steps_per_second {
+    @obey(:move(vec2(F32(step) / 5, y)))
+    @step()
+  }
+
+  @obey(:release)
+}
+
+fn Experiment.volcano_columns(self) -> List<Int> {
+  @world.volcanoes.map(volcano => volcano.column).sorted()
+}
+
+test "clay that's poured over a wreck seals the volcanoes under it, and the rest gush again" {
+  set_time_limit(4m)
+  var wreck = Experiment(:town)
+  wreck.give([:shake, :pick(:soil(:clay))])
+  wreck.wait_seconds(60)
+  expect wreck.volcano_columns() == [32, 49, 72, 89]
+
+  var capped = copy wreck, half_capped = copy wreck
+  capped.drag_across(34, 10)
+  damage = capped.run_trial().damage
+  expect damage.liquid_percent == 0 and not damage.had_liquid and damage.volcanoes == 0
+
+  half_capped.drag_across(34, 5)
+  expect half_capped.volcano_columns() == [72, 89]
+  expect half_capped.run_trial().damage.volcanoes == 2
+  expect half_capped.volcano_columns() == [72, 89]
+
+  expect wreck.run_trial().damage.volcanoes == 4
+}
