@@ -6,7 +6,7 @@ import ./ground/profile { Profile, from_centimeters, to_centimeters }
 import ./ground/slopes { landing }
 import ./models { Model }
 import ./rules/cell { centimeter, stiffness }
-import ./rules/tank { Tank, columns, is_conserved, place, pond_row }
+import ./rules/tank { Tank, cell_count, columns, is_conserved, place, pond_row, rows }
 import ./shaking { step_seconds }
 
 // A volcano draws on the cells within this many columns and rows of its root.
@@ -28,6 +28,15 @@ const cracking_seconds: F32 = 0.9
 // surface. `gush` is the water that comes out, in square centimeters a second.
 pub data Volcano { column: Int, row: Int, crack: F32 = 0, gush: F32 = 0 }
 
+pub spec fn Volcano.root(self) -> Int { @column * rows + @row }
+
+// The cell is liquid sand, with clay right over it.
+pub spec fn is_trapped(ground: Ground, at: Int) -> Bool {
+  0 <= at < cell_count - 1
+    and ground.readings[at].is_liquid
+    and ground.tank.cells[at + 1].has(:clay)
+}
+
 pub fn Volcano.has_erupted(self) -> Bool { @crack >= 1 }
 
 pub fn Volcano.is_gushing(self) -> Bool { @gush > trickle }
@@ -39,6 +48,8 @@ pub fn Volcano.has_clay(self, tank: Tank) -> Bool {
 
 // Where the clay gives way next, if it's pushed hard enough anywhere. One crack opens at a time.
 pub fn next_crack(ground: Ground, volcanoes: [Volcano], models: [Model]) -> Volcano? {
+  claim if result is some(volcano) { is_trapped(ground, volcano.root()) }
+
   if not volcanoes.all(volcano => volcano.has_erupted()) { return none }
   var weakest: Volcano? = none, worst: F32 = 0
   for column in wall_margin..columns - wall_margin {
@@ -63,6 +74,7 @@ fn overload(ground: Ground, at: Int) -> F32 {
 
 pub fn Volcano.step(edit self, edit tank: Tank, profile: Profile) {
   claim is_conserved(old tank, tank)
+  claim @root() == old @root()
 
   if not @has_erupted() {
     @crack += step_seconds / cracking_seconds

@@ -1,3 +1,4 @@
+import shading { vec2 }
 import ./ground/slopes { top_of }
 import ./helpers { run, shaken }
 import ./scenes { Scene }
@@ -20,4 +21,27 @@ test "volcanoes break through the town's clay, heap sand on it, and die down" {
 
 test "there are no volcanoes without water, or without clay to trap it" {
   expect shaken(each(Scene.dry_town, Scene.island), 10).volcanoes.is_empty()
+}
+
+// The presses are in the air, the cone, the clay and the sand, over one volcano and to each side.
+test "a press of Clay seals a volcano just when it lays clay in its column, above its root" {
+  set_time_limit(2m)
+  wreck = shaken(:town, each(10, 45))
+  profile = wreck.ground.profile
+  volcano = wreck.volcanoes.first() else panic("the town has four")
+  root = place(volcano.column, volcano.row)
+  layers = profile.soil_rows[volcano.column] - volcano.row - 1
+  above_root = List.filled_by(layers, k => profile.middle_of(root + 1 + k))
+  for across in -6..=6 {
+    for y in 15..34 {
+      at = vec2(F32(volcano.column + across) + 0.5, F32(y))
+      var world = copy wreck
+      is_covered = match world.press(:soil(:clay), at) {
+        :in_air => world.ground.profile.surface(volcano.column) > profile.surface(volcano.column)
+        :in_ground => above_root.any(middle => (middle - at).length() < 3)
+      }
+
+      expect world.volcanoes == wreck.volcanoes.filter(other => other != volcano or not is_covered)
+    }
+  }
 }

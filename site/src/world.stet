@@ -9,11 +9,11 @@ import ./ground/seepage { seep }
 import ./ground/settling { settle }
 import ./ground/slopes { slide }
 import ./models { Kind, Model }
-import ./rules/tank { Tank, columns, is_conserved }
+import ./rules/tank { Tank, cell_count, columns, is_conserved, rows }
 import ./scenes { Scene }
 import ./shaking { Quake, Shaking, Strength, Thump, step_seconds }
 import ./tools { Press, Tool }
-import ./volcanoes { Volcano, next_crack }
+import ./volcanoes { Volcano, is_trapped, next_crack }
 
 pub type World {
   pub readonly ground: Ground,
@@ -51,6 +51,26 @@ spec fn are_held(before: [Model], after: [Model], tank: Tank) -> Bool {
     after[i].kind == was.kind
       and identical(after[i].left, was.left.dropped(tank))
       and identical(after[i].right, was.right.dropped(tank))
+  }
+}
+
+// No volcano is left under clay that the tool laid, and no other tool seals one. None is added.
+spec fn seals_only_with_clay(tool: Tool, before: World, after: World) -> Bool {
+  are_uncovered(after.volcanoes, before.ground.tank, after.ground.tank)
+    and (tool == :soil(:clay) or identical(after.volcanoes, before.volcanoes))
+    and every volcano in after.volcanoes {
+      any was in before.volcanoes { identical(volcano, was) }
+    }
+}
+
+// No cell that's above the root of any of these volcanoes has gained clay.
+spec fn are_uncovered(volcanoes: [Volcano], before: Tank, after: Tank) -> Bool {
+  every volcano in volcanoes {
+    every at in 0..cell_count {
+      if at / rows == volcano.column and at % rows > volcano.row {
+        not earthworks.gains_clay(before, after, at)
+      }
+    }
   }
 }
 
@@ -106,6 +126,12 @@ pub fn World.step(edit self) {
 
   // However hard it's shaken, a tank with no liquid in it holds every model fast.
   claim old @ground.has_liquid() or are_held(old @models, @models, @ground.tank)
+
+  // A volcano stays where it began, and only begins in liquid sand that's under clay.
+  claim every volcano in @volcanoes {
+    is_trapped(old @ground, volcano.root())
+      or any was in old @volcanoes { was.root() == volcano.root() }
+  }
 
   @steps += 1
   @shaking.step()
@@ -185,6 +211,8 @@ pub fn World.press(edit self, tool: Tool, at: Vec2) -> Press {
     }
   }
 
+  claim seals_only_with_clay(tool, old self, self)
+
   press: Press = if at.y < @ground.profile.surface(column_at(at.x)) { :in_ground } else { :in_air }
   match tool {
     :thump => @thump(at)
@@ -219,6 +247,7 @@ pub fn World.hold(edit self, tool: Tool, at: Vec2, press: Press) {
   claim @models.size == old @models.size
   claim every i, was in old @models { identical(@models[i], was.dropped(@ground.tank)) }
   claim if tool is :thump | :drain | :model(_) { @is_built_like(old self) }
+  claim seals_only_with_clay(tool, old self, self)
 
   @ground.change((edit tank, _, profile) => {
     match (tool, press) {

@@ -1,7 +1,7 @@
 // What a person can do to the ground. Unlike a shake, these add things and take things away.
 import shading { Vec2 }
 import ../rules/cell { Cell, centimeter }
-import ../rules/tank { Tank, columns, place, pond_row }
+import ../rules/tank { Tank, cell_count, columns, place, pond_row }
 import ./material { Material, slack }
 import ./ponds { water_level }
 import ./profile { Profile, column_at, from_centimeters, tank_width }
@@ -14,6 +14,14 @@ const overflow: F32 = 37
 pub const brush_radius: F32 = 3
 pub const drain_radius: F32 = 1
 pub const tamper_radius: F32 = 5
+
+pub spec fn gains_clay(before: Tank, after: Tank, at: Int) -> Bool {
+  after.cells[at].grains_of(:clay) > before.cells[at].grains_of(:clay)
+}
+
+spec fn lays_no_clay(before: Tank, after: Tank) -> Bool {
+  every at in 0..cell_count { not gains_clay(before, after, at) }
+}
 
 // Pours for one step. A heap stops growing when it reaches the pointer, so a level sweep leaves a
 // level layer.
@@ -38,6 +46,8 @@ pub fn pour(edit tank: Tank, profile: Profile, material: Material, from: Vec2) {
 
 // Takes away any pond that's above `level`, in the columns from `first` to `last`.
 fn bail_out(edit tank: Tank, profile: Profile, first: Int, last: Int, level: F32) {
+  claim lays_no_clay(old tank, tank)
+
   for column in first..=last {
     pond = place(column, pond_row)
     depth = from_centimeters(level - profile.surface(column))
@@ -46,6 +56,8 @@ fn bail_out(edit tank: Tank, profile: Profile, first: Int, last: Int, level: F32
 }
 
 pub fn pour_water(edit tank: Tank, profile: Profile, from: Vec2) {
+  claim lays_no_clay(old tank, tank)
+
   for column in column_at(from.x - brush_radius)..=column_at(from.x + brush_radius) {
     if water_level(tank, profile, column) >= min(from.y, overflow) { continue }
     pond = place(column, pond_row)
@@ -60,6 +72,8 @@ pub fn paint(edit tank: Tank, profile: Profile, material: Material, center: Vec2
 
 // Fills the pores from the pointer down to the floor, even if there's clay over them.
 pub fn soak(edit tank: Tank, profile: Profile, from: Vec2) {
+  claim lays_no_clay(old tank, tank)
+
   for at in shaft(profile, from.x, brush_radius) {
     if profile.floors[at] > from_centimeters(from.y) { continue }
     cell = tank.cells[at]
@@ -69,6 +83,8 @@ pub fn soak(edit tank: Tank, profile: Profile, from: Vec2) {
 
 // A drain is a shaft of gravel, from the surface to the floor.
 pub fn sink_drain(edit tank: Tank, profile: Profile, x: F32) {
+  claim lays_no_clay(old tank, tank)
+
   for at in shaft(profile, x, drain_radius) { tank.replace(at, swapped(tank.cells[at], :gravel)) }
 }
 
@@ -83,6 +99,8 @@ pub fn has_room_for_drain(tank: Tank, x: F32) -> Bool {
 
 // Tamps for one step, and mops up the water that this presses out.
 pub fn tamp(edit tank: Tank, profile: Profile, x: F32) {
+  claim lays_no_clay(old tank, tank)
+
   for at in shaft(profile, x, tamper_radius) {
     cell = tank.cells[at]
     tank.replace(at, as_wet_as(cell, Cell { ..cell, pores: cell.pores - slack(cell) / 10 }))
@@ -91,6 +109,8 @@ pub fn tamp(edit tank: Tank, profile: Profile, x: F32) {
 
 // Digs down toward the pointer for one step, and bails out the water that's above it.
 pub fn dig(edit tank: Tank, profile: Profile, to: Vec2) {
+  claim lays_no_clay(old tank, tank)
+
   (first, last) = (column_at(to.x - brush_radius), column_at(to.x + brush_radius))
   bail_out(edit tank, profile, first, last, to.y)
   for column in first..=last {
