@@ -23,7 +23,6 @@ The spec doesn't settle these. Each says what happens today.
 
 - **Should Rebuild undo building that hasn't been shaken yet?** It does. Thump the empty tank, pour a bed of sand, add a house and press Rebuild, as the board may suggest, and the tank is empty again. Rebuild could be disabled from that building until the next shake, but then one stray drain in a wreck would cost the pupil the town.
 - **Should the page ask before it discards a tank that someone built?** A prepared tank's button and "Watch the lesson" both discard it at once, and a reload loses the notebook too. The lesson also writes its own rows, so about eight minutes of it pushes out all of a pupil's.
-- **Should fresh clay seal a spent volcano?** It doesn't, so a wreck that's capped with clay and shaken again can show four volcanoes with 0% liquid.
 - **Are 47 layers enough?** A column that has that many only takes more of its top soil, and says nothing.
 
 ## The hand and the notebook
@@ -34,6 +33,7 @@ The spec doesn't settle these. Each says what happens today.
 - **Left alone, a row closes** once the table is still and none of the sand is liquid, or 30 seconds after its quake began. It says "<1%" if only a little was ever liquid.
 - **The notebook keeps its last 20 rows.** A 21st quake drops the oldest, and the trials' numbers go on counting.
 - **A drain is refused** where there's no soil above or below the pointer, as beyond the walls, or where a drain already stands at that distance across. **A model is refused** where another is in the way. Neither is previewed where it has no room.
+- **Clay that's poured or swapped in at a volcano's distance across, above its root, seals it,** whether it's spent or still gushing. That volcano is gone, and the clay there only cracks again as any clay does, over liquid sand. One that isn't sealed can still gush in a later quake. Sealing is building, even where clay was only swapped for clay.
 - **A refused press isn't building.** It changes nothing in the tank, in the notebook, or in what Rebuild brings back.
 - **Nor is a press that changes nothing,** such as Dig in the air, though it does close a row. A tool that's held counts as building from the moment that it changes the tank. Even the shortest tap does one step of its work.
 
@@ -59,6 +59,11 @@ These hold for any tank, and for every call that returns.
 - **A model sinks or floats through the soil only where there's liquid.** For a foot, that's within 3 cm to either side and from 1 to 7 cm below it. For a pipe, it's within 3 cm to either side of its middle, and from 3 cm above that to 6 cm below. So a tank with no liquid holds every model fast, though they ride up and down with the soil under them, as when dry sand settles. Which way a model moves, and how far, is only tested.
 - **No model is left anchored above the ground,** where new soil would lift it. A foot whose soil has gone drops to the surface. Finding that surface is only tested.
 
+**Volcanoes**
+
+- **No volcano is left under clay that a tool adds to its column, above its root.** No tool but Clay seals one, and none makes one. That Clay leaves the other volcanoes alone, and seals one where it only swaps clay for clay, is only tested.
+- **A volcano only begins at a cell of liquid sand that has clay right over it,** and its root never moves. So a sealed one can't come back in any other way. That a new one has to crack its way up before it gushes is only tested.
+
 **What's shown**
 
 - **The magnifier's readout gives the pressure and the weight above for the cell at its point,** in whole pascals, and says "liquid" just when that cell is. It never says so while its pressure reads less than its weight.
@@ -74,7 +79,7 @@ These hold for any tank, and for every call that returns.
 - **All that a command can do to an open row is to mark it as thumped, or to close it.** It's marked just by a thump during its quake, and cut short just by Rebuild or choosing a tank during its quake.
 - **No row goes on measuring a tank that a hand has changed,** unless that was during its quake, and then it's marked as thumped. A press leaves every row's figures and its line as they stood.
 - **Time doesn't close a row in its first 30 seconds while the table shakes or any sand is liquid.**
-- **A tool is noted as building, for the next row's name and for Rebuild, just when it changes a cell or the number of models.**
+- **A tool is noted as building, for the next row's name and for Rebuild, just when it changes a cell or the number of models, or seals a volcano.**
 - **A refused press leaves the tank, the notebook and Rebuild just as they were,** and the tool takes no hold. Any other press of a building tool does take hold.
 
 ### Only tested

@@ -493,3 +493,19 @@ test "clay that's poured over a wreck seals the volcanoes under it, and the rest
 
   expect wreck.run_trial().damage.volcanoes == 4
 }
+
+test "clay that's swapped for clay seals a volcano, which is building though no cell changes" {
+  set_time_limit(2m)
+  var experiment = Experiment(:town)
+  experiment.give([:pick(:soil(:clay)), :set_strength(:violent)])
+  for y in [F32(32), 28] { experiment.drag_across(y, 10) }
+  experiment.obey(:shake)
+  experiment.wait_seconds(11)
+  wreck = experiment.world
+  experiment.tap(89.5, 27)  // The clay is thicker than the brush here.
+  expect experiment.world.ground.tank.cells == wreck.ground.tank.cells
+  expect experiment.volcano_columns() == [32, 49, 72] and wreck.volcanoes.size == 4
+
+  experiment.give([:shake, :rebuild])
+  expect experiment.volcano_columns() == [32, 49, 72]
+}

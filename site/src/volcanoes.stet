@@ -46,6 +46,11 @@ pub fn Volcano.has_clay(self, tank: Tank) -> Bool {
   tank.cells[place(@column, @row + 1)].has(:clay)
 }
 
+// Fresh clay in any of these cells would seal it.
+pub fn Volcano.is_under_any(self, cells: [Int]) -> Bool {
+  cells.any(at => at / rows == @column and at % rows > @row)
+}
+
 // Where the clay gives way next, if it's pushed hard enough anywhere. One crack opens at a time.
 pub fn next_crack(ground: Ground, volcanoes: [Volcano], models: [Model]) -> Volcano? {
   claim if result is some(volcano) { is_trapped(ground, volcano.root()) }

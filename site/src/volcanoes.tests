@@ -1,6 +1,7 @@
 import shading { vec2 }
+import ./ground/material { Material }
 import ./ground/slopes { top_of }
-import ./helpers { run, shaken }
+import ./helpers { hold, run, shaken }
 import ./scenes { Scene }
 
 test "volcanoes break through the town's clay, heap sand on it, and die down" {
@@ -43,5 +44,26 @@ test "a press of Clay seals a volcano just when it lays clay in its column, abov
 
       expect world.volcanoes == wreck.volcanoes.filter(other => other != volcano or not is_covered)
     }
+  }
+}
+
+test "where a volcano is sealed, liquid sand can crack the clay again, from the root up" {
+  var world = shaken(:town, 6)
+  _ = world.press(:soil(:clay), vec2(49.5, 34))
+  expect world.volcanoes.map(volcano => volcano.column) == [72, 89, 32]
+
+  for _ in 0..180 {
+    if world.volcanoes.size == 3 { world.step() }
+  }
+
+  expect world.volcanoes.last() is some(fresh) and fresh.column == 49 and not fresh.has_erupted()
+}
+
+test "no other soil seals a volcano that it's poured on" {
+  wreck = shaken(:town, 10)
+  for material in [Material.loose_sand, :packed_sand] {
+    var world = copy wreck
+    hold(edit world, :soil(material), vec2(49.5, 34), steps: 30)
+    expect world.ground.profile.surface(49) > 31 and world.volcanoes.size == 4
   }
 }

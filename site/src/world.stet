@@ -104,9 +104,10 @@ pub fn World.is_quaking(self) -> Bool { @shaking.quake is not none }
 // The same world in every way, except that nothing is shaking it.
 pub spec fn World.stilled(self) -> World { World { ..self, shaking: Shaking {} } }
 
-// No soil or water has been touched, and no model has been added or taken away.
+// No soil or water has been touched, no model has been added or taken away, and no volcano has been
+// sealed. Clay that's swapped for clay can seal one, and leave every cell as it was.
 pub fn World.is_built_like(self, other: World) -> Bool {
-  @ground.tank.cells == other.ground.tank.cells and @models.size == other.models.size
+  @ground.tank.cells == other.ground.tank.cells and @models.size == other.models.size and @volcanoes.size == other.volcanoes.size
 }
 
 pub fn World.stop_shaking(edit self) { @shaking = Shaking {} }
@@ -251,8 +252,14 @@ pub fn World.hold(edit self, tool: Tool, at: Vec2, press: Press) {
 
   @ground.change((edit tank, _, profile) => {
     match (tool, press) {
-      (:soil(material), :in_air) => earthworks.pour(edit tank, profile, material, at)
-      (:soil(material), :in_ground) => earthworks.paint(edit tank, profile, material, at)
+      (:soil(material), _) => {
+        laid = match press {
+          :in_air => earthworks.pour(edit tank, profile, material, at)
+          :in_ground => earthworks.paint(edit tank, profile, material, at)
+        }
+
+        if material == :clay { @volcanoes.retain(volcano => not volcano.is_under_any(laid)) }
+      }
       (:water, :in_air) => earthworks.pour_water(edit tank, profile, at)
       (:water, :in_ground) => earthworks.soak(edit tank, profile, at)
       (:tamp, _) => earthworks.tamp(edit tank, profile, at.x)

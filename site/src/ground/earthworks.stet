@@ -23,9 +23,18 @@ spec fn lays_no_clay(before: Tank, after: Tank) -> Bool {
   every at in 0..cell_count { not gains_clay(before, after, at) }
 }
 
-// Pours for one step. A heap stops growing when it reaches the pointer, so a level sweep leaves a
-// level layer.
-pub fn pour(edit tank: Tank, profile: Profile, material: Material, from: Vec2) {
+spec fn lays_only(material: Material, laid: [Int], before: Tank, after: Tank) -> Bool {
+  every at in 0..cell_count {
+    if gains_clay(before, after, at) { material == :clay and laid.has(at) }
+  }
+}
+
+// Pours for one step, and returns the cells that it landed in. A heap stops growing when it reaches
+// the pointer, so a level sweep leaves a level layer.
+pub fn pour(edit tank: Tank, profile: Profile, material: Material, from: Vec2) -> List<Int> {
+  claim lays_only(material, result, old tank, tank)
+
+  var laid = List<Int>()
   for column in column_at(from.x - brush_radius)..=column_at(from.x + brush_radius) {
     room = min(from.y, fill_line) - profile.surface(column)
     at = landing(tank, column, material.soil)
@@ -39,9 +48,11 @@ pub fn pour(edit tank: Tank, profile: Profile, material: Material, from: Vec2) {
       pores: heap.pores + added.pores,
       water: heap.water,
     })
+    laid.push(at)
   }
 
   bail_out(edit tank, profile, 0, columns - 1, overflow)
+  laid
 }
 
 // Takes away any pond that's above `level`, in the columns from `first` to `last`.
@@ -65,9 +76,13 @@ pub fn pour_water(edit tank: Tank, profile: Profile, from: Vec2) {
   }
 }
 
-// Swaps the soil under the brush for another.
-pub fn paint(edit tank: Tank, profile: Profile, material: Material, center: Vec2) {
-  for at in under_brush(profile, center) { tank.replace(at, swapped(tank.cells[at], material)) }
+// Swaps the soil under the brush for another, and returns those cells.
+pub fn paint(edit tank: Tank, profile: Profile, material: Material, center: Vec2) -> List<Int> {
+  claim lays_only(material, result, old tank, tank)
+
+  laid = under_brush(profile, center)
+  for at in laid { tank.replace(at, swapped(tank.cells[at], material)) }
+  laid
 }
 
 // Fills the pores from the pointer down to the floor, even if there's clay over them.
