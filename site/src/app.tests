@@ -518,3 +518,33 @@ test "Space pours until it comes up or the focus leaves, and doesn't start again
     if ending != "key" { tab.key_up("space") }
   }
 }
+
+fn rows(tab: BrowserTab) -> List<Text> { tab.texts(css("tbody tr")) }
+
+fn chosen(tab: BrowserTab) -> List<Text> { tab.texts(css("button[aria-pressed=true]")) }
+
+test "a lesson that's asked for plays once, and leaves the pupil's row in the notebook" {
+  set_time_limit(20m)
+  tab = open_with_gpu()
+  tab.click("Shake")
+  wait(31s)
+  tab.click("Watch the lesson")
+  wait(139s)
+  expect tab.is_visible("Let me try")
+
+  wait(4s)
+  expect tab.is_visible("Watch the lesson") and chosen(tab) == ["Island", "Thump", "Violent"]
+
+  // A second lesson would have shaken the town by now.
+  wait(15s)
+  expect rows(tab).size == 7 and chosen(tab) == ["Island", "Thump", "Violent"]
+  expect rows(tab)[6] == "1 Town Strong 49% 6.0 cm 14° 12.0 cm 4"
+}
+
+test "the lesson that starts by itself goes round again" {
+  set_time_limit(20m)
+  tab = open_lesson()
+  wait(150s)
+  expect tab.is_visible("Let me try") and chosen(tab) == ["Town", "Thump", "Strong"]
+  expect rows(tab).size == 6
+}
