@@ -107,7 +107,9 @@ pub spec fn World.stilled(self) -> World { World { ..self, shaking: Shaking {} }
 // No soil or water has been touched, no model has been added or taken away, and no volcano has been
 // sealed. Clay that's swapped for clay can seal one, and leave every cell as it was.
 pub fn World.is_built_like(self, other: World) -> Bool {
-  @ground.tank.cells == other.ground.tank.cells and @models.size == other.models.size and @volcanoes.size == other.volcanoes.size
+  @ground.tank.cells == other.ground.tank.cells
+    and @models.size == other.models.size
+    and @volcanoes.size == other.volcanoes.size
 }
 
 pub fn World.stop_shaking(edit self) { @shaking = Shaking {} }

@@ -48,6 +48,7 @@ pub fn pour(edit tank: Tank, profile: Profile, material: Material, from: Vec2) -
       pores: heap.pores + added.pores,
       water: heap.water,
     })
+
     laid.push(at)
   }
 
