@@ -7,13 +7,16 @@ import ./shaking { step_seconds }
 
 // `elapsed` is the time that's been spent on the current cue, and `hand` is where that found it.
 pub type Lesson {
+  pub readonly repeats: Bool,
   pub readonly caption: Text = "",
   cue: Int = 0,
   elapsed: F32 = 0,
   hand: Vec2 = vec2(60, 40),
 }
+  // Unless it repeats, a lesson never goes back to a cue, so it only gives each of its quakes once.
+  claim every pub method { @repeats == old @repeats and (@repeats or @cue >= old @cue) }
 
-pub fn Lesson.new() -> Lesson { Lesson {} }
+pub fn Lesson.new(repeats: Bool) -> Lesson { Lesson { repeats } }
 
 // Follows the plan for one step, in which it may get through several cues that take no time.
 pub fn Lesson.step(edit self, edit experiment: Experiment) {

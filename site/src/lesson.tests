@@ -2,7 +2,7 @@ import ./helpers { contents }
 
 test "each of the lesson's trials shows what the teacher says that it does" {
   set_time_limit(8m)
-  var lesson = Lesson(), experiment = Experiment(:empty), before = List<Int>()
+  var lesson = Lesson(repeats: true), experiment = Experiment(:empty), before = List<Int>()
   while experiment.trials.size < 7 {
     was_quaking = experiment.world.is_quaking()
     lesson.step(edit experiment)

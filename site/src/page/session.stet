@@ -17,7 +17,7 @@ pub var experiment = first_experiment()
 pub var lesson: Lesson? = if Window.matches_media("(prefers-reduced-motion: reduce)") {
   none
 } else {
-  Lesson()
+  Lesson(repeats: true)
 }
 
 var tank_canvas: HTMLCanvasElement? = none
@@ -55,7 +55,11 @@ pub fn aim() -> Vec2 {
   if @lesson is none and @experiment.hand is some(hand) { hand.at } else { @experiment.probe }
 }
 
-pub fn start_lesson() { @lesson = Lesson() }
+pub fn start_lesson() {
+  claim @lesson is some(lesson) and not lesson.repeats
+
+  @lesson = Lesson(repeats: false)
+}
 
 // The teacher puts down whatever tool was in use.
 pub fn stop_lesson() {
