@@ -2,7 +2,7 @@
 
 A classroom tank of wet sand on a shaking table, drawn in the browser by WebGPU. Shaking settles loose grains closer, and the water between them glows blue as it takes their weight. Where it takes all of it, the sand swirls like a liquid: buildings sink and lean, pipes float up, and sand volcanoes break through the clay.
 
-Left alone, the page plays the teacher's lesson. Press the tank or any of its buttons to take over.
+Left alone, the page plays the teacher's lesson, over and over. Press the tank or any of its buttons to take over. "Watch the lesson" plays it once, and then stops as if "Let me try" had been pressed.
 
 - **Thump** the glass, or **Shake** the table with a gentle, strong or violent quake.
 - **Rebuild** the tank, sink **gravel drains** or **tamp** it, and repeat the same quake. Dashed outlines, a table and a chart compare the damage.
@@ -22,7 +22,7 @@ stet prove    # proves the claims
 The spec doesn't settle these. Each says what happens today.
 
 - **Should Rebuild undo building that hasn't been shaken yet?** It does. Thump the empty tank, pour a bed of sand, add a house and press Rebuild, as the board may suggest, and the tank is empty again. Rebuild could be disabled from that building until the next shake, but then one stray drain in a wreck would cost the pupil the town.
-- **Should the page ask before it discards a tank that someone built?** A prepared tank's button and "Watch the lesson" both discard it at once, and a reload loses the notebook too. The lesson also writes its own rows, so about eight minutes of it pushes out all of a pupil's.
+- **Should the page ask before it discards a tank that someone built?** A prepared tank's button and "Watch the lesson" both discard it at once, and a reload loses the notebook too.
 - **Are 47 layers enough?** A column that has that many only takes more of its top soil, and says nothing.
 
 ## The hand and the notebook
@@ -31,7 +31,7 @@ The spec doesn't settle these. Each says what happens today.
 - **A thump during a quake works, and that row says ", thumped",** once, after any ", already shaken" and before any ", cut short". Later rows don't inherit the word.
 - **Once the table has stopped, the first press that isn't refused closes the quake's row** before it takes effect, even if it's a thump. The row and its line on the chart stay as they stood. A row is only "cut short" by rebuilding or choosing a tank while the table shakes.
 - **Left alone, a row closes** once the table is still and none of the sand is liquid, or 30 seconds after its quake began. It says "<1%" if only a little was ever liquid.
-- **The notebook keeps its last 20 rows.** A 21st quake drops the oldest, and the trials' numbers go on counting.
+- **The notebook keeps its last 20 rows,** whoever made them, and a lesson makes six. A 21st quake drops the oldest, and the trials' numbers go on counting.
 - **A drain is refused** where there's no soil above or below the pointer, as beyond the walls, or where a drain already stands at that distance across. **A model is refused** where another is in the way. Neither is previewed where it has no room.
 - **Clay that's poured or swapped in at a volcano's distance across, above its root, seals it,** whether it's spent or still gushing. That volcano is gone, and the clay there only cracks again as any clay does, over liquid sand. One that isn't sealed can still gush in a later quake. Sealing is building, even where clay was only swapped for clay.
 - **A refused press isn't building.** It changes nothing in the tank, in the notebook, or in what Rebuild brings back.

@@ -1,5 +1,5 @@
-// The teacher's demonstration. It gives the same commands that a person can, and starts again when
-// it gets to the end.
+// The teacher's demonstration. It gives the same commands that a person can. When it gets to the
+// end it's over, unless it's one that repeats.
 import shading { Vec2, vec2 }
 import ./experiment { Experiment, has_pressed, has_swapped_tank }
 import ./lesson_plan { plan }
@@ -18,13 +18,16 @@ pub type Lesson {
 
 pub fn Lesson.new(repeats: Bool) -> Lesson { Lesson { repeats } }
 
+pub fn Lesson.is_over(self) -> Bool { @cue == plan.size }
+
 // Follows the plan for one step, in which it may get through several cues that take no time.
 pub fn Lesson.step(edit self, edit experiment: Experiment) {
   claim keeps_totals(old experiment, experiment)
 
   @elapsed += step_seconds
-  loop {
+  while not @is_over() {
     invariant keeps_totals(old experiment, experiment)
+    invariant @repeats == old @repeats and (@repeats or @cue >= old @cue)
 
     match plan[@cue] {
       :say(words) => @caption = words
@@ -38,7 +41,8 @@ pub fn Lesson.step(edit self, edit experiment: Experiment) {
       }
     }
 
-    (@cue, @elapsed) = ((@cue + 1) % plan.size, 0)
+    (@cue, @elapsed) = (@cue + 1, 0)
+    if @repeats and @is_over() { @cue = 0 }
   }
 }
 

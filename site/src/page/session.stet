@@ -82,6 +82,7 @@ fn advance() {
   claim if old @lesson is none { Experiment.obey never called }
 
   if edit @lesson is some(lesson) { lesson.step(edit @experiment) }
+  if @lesson is some(lesson) and lesson.is_over() { stop_lesson() }
   @experiment.step()
 }
 
