@@ -548,3 +548,30 @@ test "the lesson that starts by itself goes round again" {
   expect tab.is_visible("Let me try") and chosen(tab) == ["Town", "Thump", "Strong"]
   expect rows(tab).size == 6
 }
+
+fn all_totals(tab: BrowserTab) -> List<Text> { tab.texts(css(".totals div")) }
+
+fn sink_two_drains(tab: BrowserTab) {
+  tab.click("Gravel drain")
+  for x in [54.0, 68.0] { press(tab, x, 30.0) }
+}
+
+test "the tank, the notebook and Rebuild all outlive the loss of the GPU" {
+  set_time_limit(8m)
+  tab = open_with_gpu()
+  sink_two_drains(tab)
+  tab.click("Shake")
+  wait(31s)
+  (noted, counted) = (rows(tab), all_totals(tab))
+  expect noted.size == 1 and noted[0].starts_with("1 Town, 2 drains Strong")
+
+  tab.lose_gpu(missing_for: 1s)
+  wait(5s)
+  draw(tab)
+  expect is_gray(color(tab, 54.0, 12.0))
+  expect rows(tab) == noted and all_totals(tab) == counted
+
+  tab.click("Rebuild")
+  tab.click("Shake")
+  expect rows(tab)[0].starts_with("2 Town, 2 drains Strong") and all_totals(tab) == counted
+}
