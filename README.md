@@ -47,7 +47,7 @@ These hold for any tank, and for every call that returns.
 
 - **Sand and water are each conserved through every shake,** exactly, and so are clay and gravel. The totals can only change when someone presses or holds a building tool, rebuilds the tank, or chooses another.
 - **From the start of a quake until the table stops, nothing that's pressed or held on the tank changes those totals.** From a thump or a quake until it's next built on, the tank holds just as much as the one that's kept for Rebuild.
-- **That goes for the lesson and the page too.** Every command and every step of time goes through a function that claims it, and the compiler refuses a handler or a task that gives a command or takes a step in another way. It wouldn't refuse one in page/session.stet that put the page's first experiment back. The pointer, the keys on the tank and the tool buttons never send the command to rebuild the tank or choose one. These proofs rest on Stet's model of a page, which is experimental.
+- **That goes for the lesson and the page too.** Every command and every step of time goes through a function that claims it, and the compiler refuses a handler or a task that gives a command or takes a step in another way. The pointer, the keys on the tank and the tool buttons never send the command to rebuild the tank or choose one. These proofs rest on Stet's model of a page, which is experimental.
 
 **Liquid ground**
 
@@ -74,6 +74,7 @@ These hold for any tank, and for every call that returns.
 **Rebuild and the notebook**
 
 - **Rebuild gives back the very tank that was kept,** with its models and its name, and with the table still. A tank is kept just before the first thump or quake since it was last built on, and nothing else replaces it. Only Rebuild and choosing a tank discard it.
+- **On the page, only Rebuild, a prepared tank's button and a lesson that's playing replace the tank, and nothing empties the notebook.** Anything else leaves it the same prepared tank, with all that its name recorded. Only page/session.stet can change the experiment or start a lesson, and each of its four commands claims this. The compiler refuses a task or a handler elsewhere that tries. A function that's added to that file needs the same claims.
 - **Each quake gets one row, which is named for the tank as it stood just before.** The name records which prepared tank it was, how many drains were sunk, and whether it was tamped, otherwise altered or already shaken. A tank whose name tells of no building holds just as much of everything as the prepared one. Putting that record into words is only tested.
 - **A closed row never changes,** in its name, its figures or its line, whatever is done and however much time passes. The notebook has at most 20 rows, numbered in order, and only loses its oldest when it's full and a quake starts.
 - **All that a command can do to an open row is to mark it as thumped, or to close it.** It's marked just by a thump during its quake, and cut short just by Rebuild or choosing a tank during its quake.

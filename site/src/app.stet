@@ -9,6 +9,7 @@ import ./ground/profile { tank_width }
 import ./page/controls { LessonButton, QuakeButtons, SceneButtons, ToolButtons }
 import ./page/magnifier { Magnifier }
 import ./page/notebook { Chart, Notebook }
+import ./page/screen
 import ./page/session
 import ./world { World }
 
@@ -17,6 +18,8 @@ claim never uses Experiment.obey except [session.send, session.stop_lesson, sess
 claim never uses Experiment.step except [session.advance]
 claim never uses Experiment.new except [Experiment.obey, session.first_experiment]
 claim never uses session.send except [Stage, SceneButtons, QuakeButtons, ToolButtons]
+claim never uses session.start_lesson except [LessonButton]
+claim never uses session.advance except [screen.play]
 
 // Nothing but a step of the world, with its claims, moves a model through the soil.
 claim never uses Anchor.raise except [World.step]
@@ -46,7 +49,7 @@ view Stage() {
 
   <div class="stage">
     <p class="caption" role="status">
-      if session.has_gpu == false {
+      if screen.has_gpu == false {
         "This page needs WebGPU."
       } else if session.lesson is some(lesson) {
         {lesson.caption}
@@ -60,7 +63,7 @@ view Stage() {
       tabindex="0"
       aria-label="A glass tank of layered sand and clay, with model buildings, on a shaking table."
       aria-describedby="keys"
-      on.mount={session.draw_tank_on(element)}
+      on.mount={screen.draw_tank_on(element)}
       on.pointerdown={if event.button == 0 { session.send(:press(in_tank(event))) }}
       on.pointermove={session.send(:move(in_tank(event)))}
       on.pointerup={session.send(:release)}
@@ -70,12 +73,12 @@ view Stage() {
         if event.ctrl or event.alt or event.meta { return }
         if arrow(event.key) is some(way) {
           event.prevent_default()
-          session.send(:move(within_reach(session.aim() + way)))
+          session.send(:move(within_reach(session.aim + way)))
         } else if event.key == " " {
           event.prevent_default()
           if event.repeat { return }
           @is_space_down = true
-          session.send(:press(session.aim()))
+          session.send(:press(session.aim))
         }
       }
       on.keyup={

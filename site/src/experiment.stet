@@ -86,6 +86,17 @@ pub spec fn Experiment.conserves(self, before: Experiment) -> Bool {
   is_conserved(before.world.ground.tank, @world.ground.tank)
 }
 
+// The notebook has no fewer rows, and its numbers haven't started again.
+pub spec fn Experiment.keeps_notebook(self, before: Experiment) -> Bool {
+  @trials.size >= before.trials.size
+    and (before.trials.is_empty() or @trials[0].number >= before.trials[0].number)
+}
+
+// It's the same prepared tank, and its name still tells of all that had been done to it.
+pub spec fn Experiment.keeps_tank(self, before: Experiment) -> Bool {
+  @scene == before.scene and @changes.includes(before.changes)
+}
+
 // These ask about the commands that a function has given so far.
 pub spec fn has_swapped_tank() -> Bool {
   any Experiment.obey(_, command) returned _ { command is :choose(_) | :rebuild }

@@ -23,10 +23,12 @@ pub fn Lesson.is_over(self) -> Bool { @cue == plan.size }
 // Follows the plan for one step, in which it may get through several cues that take no time.
 pub fn Lesson.step(edit self, edit experiment: Experiment) {
   claim keeps_totals(old experiment, experiment)
+  claim experiment.keeps_notebook(old experiment)
 
   @elapsed += step_seconds
   while not @is_over() {
     invariant keeps_totals(old experiment, experiment)
+    invariant experiment.keeps_notebook(old experiment)
     invariant @repeats == old @repeats and (@repeats or @cue >= old @cue)
 
     match plan[@cue] {

@@ -34,6 +34,13 @@ pub spec fn Changes.after_building_with(self, tool: Tool) -> Changes {
   }
 }
 
+pub spec fn Changes.includes(self, earlier: Changes) -> Bool {
+  @drains >= earlier.drains
+    and (@is_tamped or not earlier.is_tamped)
+    and (@is_altered or not earlier.is_altered)
+    and (@is_shaken or not earlier.is_shaken)
+}
+
 // Each of these is the worst that the trial has seen. Lengths are in centimeters, and
 // `tilt` is in degrees. `liquid_percent` is rounded down, so it can be 0 though `had_liquid`.
 pub data Damage {

@@ -1,6 +1,7 @@
 // The magnifier, its gauges, and a count of what's in the tank.
 import browser
 import ../readout { Readout, sand_milliliters, water_milliliters }
+import ./screen
 import ./session
 
 pub view Magnifier() {
@@ -14,7 +15,7 @@ pub view Magnifier() {
       id="lens"
       role="img"
       aria-label="The grains under the magnifier."
-      on.mount={session.draw_lens_on(element)}
+      on.mount={screen.draw_lens_on(element)}
     ></canvas>
     <h2>{@readout.title}</h2>
     <dl class="gauges">
