@@ -575,3 +575,128 @@ test "the tank, the notebook and Rebuild all outlive the loss of the GPU" {
   tab.click("Shake")
   expect rows(tab)[0].starts_with("2 Town, 2 drains Strong") and all_totals(tab) == counted
 }
+
+fn is_asking(tab: BrowserTab) -> Bool { tab.is_visible("Keep my tank") }
+
+test "Rebuild asks before it empties a tank that was built after a thump" {
+  set_time_limit(8m)
+  tab = open_with_gpu()
+  tab.click("Empty tank")
+  press(tab, 60.0, 10.0)
+  expect caption(tab).starts_with("Press Rebuild")
+  tab.click("Loose sand")
+  press(tab, 40.0, 15.0, time: 3s)
+  tab.click("House")
+  press(tab, 40.0, 30.0)
+  tab.click("Thump")
+  sand = figure(tab, ".totals div", "All the sand", "mL")
+  expect 1350 < sand < 1390
+  expect caption(tab).starts_with("Thump the sand")
+
+  tab.click("Rebuild")
+  tab.click("Keep my tank")
+  draw(tab)
+  expect figure(tab, ".totals div", "All the sand", "mL") == sand
+  expect [19.0, 20.0, 21.0, 22.0].any(y => is_roof(color(tab, 40.0, y)))
+
+  tab.click("Rebuild")
+  tab.click("Throw it away")
+  draw(tab)
+  expect all_totals(tab) == ["All the sand 0 mL", "All the water 0 mL"]
+  expect is_air(color(tab, 40.0, 7.5)) and not is_asking(tab)
+}
+
+test "Rebuild asks about drains in a wreck, but not once they've been shaken" {
+  set_time_limit(12m)
+  tab = open_with_gpu()
+  tab.click("Shake")
+  wait(31s)
+  sink_two_drains(tab)
+  tab.click("Rebuild")
+  expect is_asking(tab)
+  tab.press("escape")
+  expect not is_asking(tab) and all_totals(tab)[0] == "All the sand 15,700 mL"
+
+  tab.click("Rebuild")
+  tab.click("Throw it away")
+  expect all_totals(tab)[0] == "All the sand 16,544 mL"
+
+  sink_two_drains(tab)
+  drained = all_totals(tab)
+  tab.click("Shake")
+  wait(31s)
+  tab.click("Rebuild")
+  expect not is_asking(tab) and tab.is_disabled("Rebuild") and all_totals(tab) == drained
+  tab.click("Shake")
+  expect rows(tab)[0].starts_with("3 Town, 2 drains Strong")
+
+  tab.click("Island")
+  expect not is_asking(tab) and chosen(tab)[0] == "Island"
+}
+
+fn open_watered_and_shaking() -> BrowserTab {
+  tab = open_with_gpu()
+  tab.click("Water")
+  press(tab, 40.0, 45.0, time: 1s)
+  tab.click("Shake")
+  tab
+}
+
+test "a prepared tank's button and the lesson's ask before they replace an altered tank" {
+  set_time_limit(8m)
+  tab = open_watered_and_shaking()
+  watered = all_totals(tab)
+  expect watered[1] != "All the water 13,357 mL"
+  wait(31s)
+  tab.click("Rebuild")
+  expect not is_asking(tab) and tab.is_disabled("Rebuild")
+
+  for button in ["Town", "Island", "Watch the lesson"] {
+    tab.click(button)
+    wait(200ms)
+    tab.click("Keep my tank")
+    wait(200ms)
+    expect all_totals(tab) == watered and tab.is_visible("Watch the lesson")
+  }
+
+  tab.click("Watch the lesson")
+  tab.click("Throw it away")
+  wait(200ms)
+  expect caption(tab).starts_with("This town stands on clay") and not is_asking(tab)
+  expect all_totals(tab)[1] == "All the water 13,357 mL"
+}
+
+// The notebook, the chart's line and the totals, 31 seconds into a quake.
+fn after_watered_quake(presses_island: Bool) -> (List<Text>, Text?, List<Text>) {
+  tab = open_watered_and_shaking()
+  wait(2s)
+  if presses_island { tab.click("Island") }
+  wait(2s)
+  if presses_island { tab.click("Keep my tank") }
+  wait(27s)
+  outcome = (rows(tab), tab.attribute(css("polyline"), "points"), all_totals(tab))
+  tab.close()
+  outcome
+}
+
+test "a quake goes on behind the question, and its row is what it would have been" {
+  set_time_limit(12m)
+  kept = after_watered_quake(presses_island: true)
+  expect kept.0.size == 1 and kept.0[0].starts_with("1 Town, altered Strong")
+  expect kept == after_watered_quake(presses_island: false)
+}
+
+test "a tank that's thrown away in a quake is cut short at the moment of the answer" {
+  set_time_limit(8m)
+  tab = open_watered_and_shaking()
+  wait(2s)
+  tab.click("Island")
+  wait(2s)
+  tab.click("Throw it away")
+  expect chosen(tab)[0] == "Island"
+    and rows(tab)[0].starts_with("1 Town, altered, cut short Strong")
+
+  // The line has five points a second.
+  line = tab.attribute(css("polyline"), "points") else ""
+  expect line.words().list().size == 20
+}
