@@ -48,6 +48,10 @@ pub type Experiment {
   claim @is_newly_built
     or (@blueprint is some(kept) and is_conserved(kept.world.ground.tank, @world.ground.tank))
 
+  // Until then, its name only differs from the kept tank's in whether it's been shaken.
+  claim @is_newly_built
+    or (@blueprint is some(kept) and @changes.tells_of_same_building(kept.changes))
+
   // A tank whose name tells of no building holds just what the teacher put in it.
   claim fits_name(@world, @scene, @changes)
   claim if @blueprint is some(kept) { fits_name(kept.world, @scene, kept.changes) }
@@ -228,6 +232,13 @@ pub fn Experiment.obey(edit self, command: Command) {
     }
   }
 
+  // Unless it's one to ask about, no command loses an altered tank, and Rebuild undoes only
+  // shaking.
+  claim (old self).would_lose_work(command) or @changes.is_altered or not old @changes.is_altered
+  claim if command is :rebuild and not (old self).would_lose_work(command) {
+    @conserves(old self) and @changes.tells_of_same_building(old @changes)
+  }
+
   claim if command is :choose(scene) { @is_prepared_as(scene) } else { @scene == old @scene }
 
   // Only swapping the tank stops a quake, and only a press sets a tool to work.
@@ -335,6 +346,15 @@ pub fn Experiment.step(edit self) {
 pub fn Experiment.can_shake(self) -> Bool { not @world.is_quaking() }
 
 pub fn Experiment.can_rebuild(self) -> Bool { @blueprint is not none }
+
+// Drains and tamping are quickly done again, so a tank that has only those isn't worth a question.
+pub fn Experiment.would_lose_work(self, command: Command) -> Bool {
+  match command {
+    :rebuild => @can_rebuild() and @is_newly_built
+    :choose(_) => @changes.is_altered
+    else => false
+  }
+}
 
 fn Experiment.choose(edit self, scene: Scene) {
   @stop_trial()

@@ -509,3 +509,27 @@ test "clay that's swapped for clay seals a volcano, which is building though no 
   experiment.give([:shake, :rebuild])
   expect experiment.volcano_columns() == [32, 49, 72]
 }
+
+// What's been done is noted here from the tank itself, as an onlooker would.
+test "a command is one to ask about just when it would lose work, which the board never suggests" (
+  scene: Scene,
+  strokes: [Stroke; 6],
+) {
+  set_time_limit(120s)
+  var experiment = Experiment(scene)
+  var is_altered = false, is_shaken = false, is_built_since = false
+  for stroke in strokes {
+    before = experiment.world
+    experiment.give([:pick(stroke.tool), :press(stroke.at()), :release, :pick(:thump)])
+    if stroke.tool == :thump {
+      (is_shaken, is_built_since) = (true, false)
+    } else if experiment.world != before {
+      is_built_since = true
+      is_altered = is_altered or stroke.tool is not :drain | :tamp
+    }
+
+    expect experiment.would_lose_work(:choose(:town)) == is_altered
+    expect experiment.would_lose_work(:rebuild) == (is_shaken and is_built_since)
+    expect commentary(experiment).contains("Rebuild") == (is_shaken and not is_built_since)
+  }
+}

@@ -41,6 +41,10 @@ pub spec fn Changes.includes(self, earlier: Changes) -> Bool {
     and (@is_shaken or not earlier.is_shaken)
 }
 
+pub spec fn Changes.tells_of_same_building(self, other: Changes) -> Bool {
+  self == Changes { ..other, is_shaken: @is_shaken }
+}
+
 // Each of these is the worst that the trial has seen. Lengths are in centimeters, and
 // `tilt` is in degrees. `liquid_percent` is rounded down, so it can be 0 though `had_liquid`.
 pub data Damage {

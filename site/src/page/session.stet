@@ -12,6 +12,9 @@ pub var lesson: Lesson? = if Window.matches_media("(prefers-reduced-motion: redu
   Lesson(repeats: true)
 }
 
+// So the teacher never has a person's own tank to throw away.
+tested claim @lesson is none or not @experiment.changes.is_altered
+
 fn first_experiment() -> Experiment { Experiment(:town) }
 
 // This shows the prover that there is an experiment that keeps all of its type's claims.
@@ -21,6 +24,11 @@ pub spec fn any_experiment() -> Experiment { Experiment(:empty) }
 pub fn send(command: Command) {
   claim @experiment.keeps_notebook(old @experiment)
   claim @experiment.keeps_tank(old @experiment) or command is :choose(_) | :rebuild
+
+  // No command loses a person's work. If it would, nothing is done.
+  claim if old @experiment.would_lose_work(command) {
+    identical(@experiment, old @experiment) and identical(@lesson, old @lesson)
+  }
 
   // Only swapping the tank changes its totals, or pressing a building tool while it's still.
   claim @experiment.conserves(old @experiment)
@@ -48,6 +56,7 @@ pub live aim = if @lesson is none and @experiment.hand is some(hand) {
 pub fn start_lesson() {
   claim @lesson is some(lesson) and not lesson.repeats
   claim identical(@experiment, old @experiment)
+  claim if @experiment.changes.is_altered { identical(@lesson, old @lesson) }
 
   @lesson = Lesson(repeats: false)
 }
