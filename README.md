@@ -17,13 +17,17 @@ stet test     # runs the tests, some of them in Chromium
 stet prove    # proves the claims
 ```
 
-## Questions for the owner
+## Limits
 
-The spec doesn't settle these. Each says what happens today.
+- **A column has at most 47 layers.** After that it only takes more of its top soil, and says nothing.
+- **A reload starts afresh,** with a new town and an empty notebook.
 
-- **Should Rebuild undo building that hasn't been shaken yet?** It does. Thump the empty tank, pour a bed of sand, add a house and press Rebuild, as the board may suggest, and the tank is empty again. Rebuild could be disabled from that building until the next shake, but then one stray drain in a wreck would cost the pupil the town.
-- **Should the page ask before it discards a tank that someone built?** A prepared tank's button and "Watch the lesson" both discard it at once, and a reload loses the notebook too.
-- **Are 47 layers enough?** A column that has that many only takes more of its top soil, and says nothing.
+## Before work is thrown away
+
+- **Rebuild asks first if the tank has been built on since it was last thumped or shaken,** and the board doesn't suggest it then. Otherwise it works at once.
+- **A prepared tank's button and "Watch the lesson" ask first if the tank is altered,** which is when a soil, Water, Dig or a model has changed it, whether or not it's been shaken since. They don't ask for drains and tamping alone.
+- **The question says what would be lost.** "Keep my tank", which has the focus, and Escape both leave everything as if the button hadn't been pressed. "Throw it away" does the button's work at the moment of the answer.
+- **Until the answer, the tank and the other buttons can't be pressed,** but time and any quake go on. The teacher's own commands never raise the question.
 
 ## The hand and the notebook
 
@@ -74,7 +78,10 @@ These hold for any tank, and for every call that returns.
 **Rebuild and the notebook**
 
 - **Rebuild gives back the very tank that was kept,** with its models and its name, and with the table still. A tank is kept just before the first thump or quake since it was last built on, and nothing else replaces it. Only Rebuild and choosing a tank discard it.
-- **On the page, only Rebuild, a prepared tank's button and a lesson that's playing replace the tank, and nothing empties the notebook.** Anything else leaves it the same prepared tank, with all that its name recorded. Only page/session.stet can change the experiment or start a lesson, and each of its four commands claims this. The compiler refuses a task or a handler elsewhere that tries. A function that's added to that file needs the same claims.
+- **On the page, only Rebuild, a prepared tank's button and the lesson replace the tank, and nothing empties the notebook.** Anything else leaves it the same prepared tank, with all that its name recorded. Only page/session.stet can change the experiment or start a lesson, and each function that it offers claims this. The compiler refuses a task or a handler elsewhere that tries. A function that's added to that file needs the same claims.
+- **No button throws away an altered tank, and Rebuild undoes no unshaken building, until the person has said so.** Such a press changes nothing but to raise the question, and only the "Throw it away" button carries it out. A Rebuild that doesn't ask leaves as much of everything in the tank, and the same building in its name. No lesson starts on an altered tank. That none is altered while a lesson plays is only tested.
+- **"Keep my tank" changes nothing in the tank, the notebook, Rebuild or the lesson,** and neither time nor the teacher raises or answers the question.
+- **A lesson that was asked for never goes back to an earlier part.** That it gets to its end and stops, and that the opening one repeats, is only tested.
 - **Each quake gets one row, which is named for the tank as it stood just before.** The name records which prepared tank it was, how many drains were sunk, and whether it was tamped, otherwise altered or already shaken. A tank whose name tells of no building holds just as much of everything as the prepared one. Putting that record into words is only tested.
 - **A closed row never changes,** in its name, its figures or its line, whatever is done and however much time passes. The notebook has at most 20 rows, numbered in order, and only loses its oldest when it's full and a quake starts.
 - **All that a command can do to an open row is to mark it as thumped, or to close it.** It's marked just by a thump during its quake, and cut short just by Rebuild or choosing a tank during its quake.
@@ -91,6 +98,7 @@ These hold for any tank, and for every call that returns.
 - That a quake lasts ten seconds, that its row stays open for all of them, and that it does then close by itself.
 - A row's sinking, tilt, pipe rise and volcanoes, its line on the chart, the words of its name, and what the board says.
 - That the same quake does the same thing to the same tank, and that the lesson's trials show what the teacher says.
+- The question's words, its focus, Escape, that it shuts out the rest of the page, and that it fits a phone.
 - That each button gives the command on its label, that the pointer lands where it points, that the keyboard can work every tool, and that a tap works one.
 - The picture and the page's figures. Tests look on the canvas for the soils, the water, the pressure, the models, the volcanoes and the tools, compare its liquid with the magnifier's readout across a shaken tank, and read back the captions, the gauges and the notebook.
 - That nothing panics.
@@ -106,6 +114,8 @@ Wherever it isn't proved, the page checks that an index is in range, that a whol
 - Rebuild goes back to just before the first thump or quake since the tank was last built on. So someone who builds on a wreck and shakes it gets that wreck back, and the notebook calls it "already shaken". A prepared tank's button always gives a fresh one.
 - A tool that's held lets go at Rebuild too, so that it doesn't go on to work on the rebuilt tank.
 - A drain stands wherever at least half of the soil from the floor up is gravel. So it still stands under a thin cover, gravel that has slid off it isn't one, and a new one can go where it was dug out. A row counts the drains that were sunk, and says "altered" too if one was dug out again.
+- Clay only seals a volcano where it's poured or swapped in. Clay that slides there from a heap beside it doesn't.
+- On a phone, "Keep my tank" is on the right, over Rebuild, so that a double tap can't throw the tank away.
 - Tamping mops up the water that it presses out, and poured soil spills any water that it lifts too high.
 - Models weigh on the ground, but take up none of its room. The single grains, the spray and the magnifier's view are drawn from the cells, and aren't counted themselves.
 - The picture blends neighboring cells, and the magnifier's grains ease from one look to the next, so either can show liquid a little beyond where it is, or a moment after. The readout does neither.
@@ -122,6 +132,6 @@ It's all in site/src. The tank is 120 columns of cells, which hold whole numbers
 | world.stet | One step of the ground, its models and its volcanoes |
 | experiment.stet | Commands, trials and rebuilding. The lesson gives the same commands that a person does. |
 | draw/ | The shaders, beginning with painter.stet |
-| app.stet, page/ | The page |
+| app.stet, page/ | The page. session.stet holds its experiment, and screen.stet runs and draws that. |
 
-The page uses Stet's look, its icons and extra/data_table. It leaves three parts that might have fitted. The prepared tanks aren't tabs, because choosing one discards the tank, which an arrow key shouldn't do. There are no tooltips, because each tool is labeled and the board explains the one in hand. It doesn't use widgets/shortcuts, because each command is a button in plain view, and the tank's own keys have to be held, which that doesn't report.
+The page uses Stet's look, its icons, widgets/dialog and extra/data_table. It leaves three parts that might have fitted. The prepared tanks aren't tabs, because choosing one discards the tank, which an arrow key shouldn't do. There are no tooltips, because each tool is labeled and the board explains the one in hand. It doesn't use widgets/shortcuts, because each command is a button in plain view, and the tank's own keys have to be held, which that doesn't report.

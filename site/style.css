@@ -189,6 +189,11 @@ h1 { margin: 0 auto 0 0; font: 600 1.55rem/1.2 var(--lettering); color: var(--sa
 .trace.earlier { color: var(--sand); stroke-dasharray: 4 3; }
 .trace polyline { fill: none; stroke: currentColor; stroke-width: 1.8; stroke-linejoin: round; }
 
+dialog { border-color: var(--rule); background: var(--board); color: var(--chalk); }
+dialog h2 { font: 600 1.2rem var(--lettering); }
+dialog p { color: var(--faint-chalk); }
+dialog button:not(.danger) { background: var(--rule); }
+
 /* In a small window, the magnifier's card has to fit beside the tank, and the notebook under it. */
 @media (54rem < width < 70rem), (width > 54rem) and (height < 45rem) {
   .magnifier p { display: none; }
@@ -201,6 +206,10 @@ h1 { margin: 0 auto 0 0; font: 600 1.55rem/1.2 var(--lettering); color: var(--sa
     grid-template: "header" "stage" "quake" "tools" "lens" "chart" "notebook" / minmax(0, 1fr);
     padding-inline: 0.5rem;
   }
+
+  /* Rebuild is under the question's right half, so a second tap there has to keep the tank. */
+  .confirm-buttons { flex-direction: row-reverse; }
+  .confirm-buttons button { flex: 1; }
 }
 
 @media (max-width: 40rem) {

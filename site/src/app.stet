@@ -9,17 +9,27 @@ import ./ground/profile { tank_width }
 import ./page/controls { LessonButton, QuakeButtons, SceneButtons, ToolButtons }
 import ./page/magnifier { Magnifier }
 import ./page/notebook { Chart, Notebook }
+import ./page/question { Question, ThrowAwayButton }
 import ./page/screen
 import ./page/session
 import ./world { World }
 
 // Every command and every step of time goes through these, which say when the totals can change.
-claim never uses Experiment.obey except [session.send, session.stop_lesson, session.advance]
+claim never uses Experiment.obey except [
+  session.send,
+  session.throw_tank_away,
+  session.stop_lesson,
+  session.advance,
+]
+
 claim never uses Experiment.step except [session.advance]
 claim never uses Experiment.new except [Experiment.obey, session.first_experiment]
 claim never uses session.send except [Stage, SceneButtons, QuakeButtons, ToolButtons]
-claim never uses session.start_lesson except [LessonButton]
+claim never uses session.start_lesson except [LessonButton, session.throw_tank_away]
 claim never uses session.advance except [screen.play]
+
+// Only the person can say that their work may go.
+claim never uses session.throw_tank_away except [ThrowAwayButton]
 
 // Nothing but a step of the world, with its claims, moves a model through the soil.
 claim never uses Anchor.raise except [World.step]
@@ -37,6 +47,7 @@ view Page() {
     <Magnifier/>
     <Notebook/>
     <Chart/>
+    <Question/>
   </main>
 }
 

@@ -1,4 +1,4 @@
-import test_tabs { BrowserTab, TestColor, css, open_blank_tab, open_tab, wait }
+import test_tabs { BoundingBox, BrowserTab, TestColor, css, open_blank_tab, open_tab, wait }
 
 with test_tabs
 
@@ -551,9 +551,10 @@ test "the lesson that starts by itself goes round again" {
 
 fn all_totals(tab: BrowserTab) -> List<Text> { tab.texts(css(".totals div")) }
 
+// These are the middles of two columns, since a pixel at a column's edge may be in its neighbor.
 fn sink_two_drains(tab: BrowserTab) {
   tab.click("Gravel drain")
-  for x in [54.0, 68.0] { press(tab, x, 30.0) }
+  for x in [54.5, 68.5] { press(tab, x, 30.0) }
 }
 
 test "the tank, the notebook and Rebuild all outlive the loss of the GPU" {
@@ -568,7 +569,7 @@ test "the tank, the notebook and Rebuild all outlive the loss of the GPU" {
   tab.lose_gpu(missing_for: 1s)
   wait(5s)
   draw(tab)
-  expect is_gray(color(tab, 54.0, 12.0))
+  expect is_gray(color(tab, 54.5, 12.0))
   expect rows(tab) == noted and all_totals(tab) == counted
 
   tab.click("Rebuild")
@@ -699,4 +700,97 @@ test "a tank that's thrown away in a quake is cut short at the moment of the ans
   // The line has five points a second.
   line = tab.attribute(css("polyline"), "points") else ""
   expect line.words().list().size == 20
+}
+
+// The pointer is put where the target is, whatever may be in front of it.
+fn press_over(tab: BrowserTab, box: BoundingBox) {
+  page = tab.bounding_box(css("dialog"))
+  tab.point_at(css("dialog"), box.x + box.width / 2.0 - page.x, box.y + box.height / 2.0 - page.y)
+  tab.pointer_down()
+  tab.pointer_up()
+}
+
+test "the question says what would be lost, starts on Keep, and shuts out the rest of the page" {
+  set_time_limit(8m)
+  tab = open_with_gpu()
+  press(tab, 40.0, 15.0)
+  tab.click("Dig")
+  press(tab, 40.0, 15.0)
+  before = all_totals(tab)
+  for (button, loss) in [
+    ("Rebuild", "since the last thump or shake"),
+    ("Island", "Your own tank"),
+  ] {
+    tab.click(button)
+    expect tab.is_focused("Keep my tank") and tab.has_text(css("dialog"), loss)
+    for behind in ["#tank", ".quake .primary", ".lesson"] {
+      press_over(tab, tab.bounding_box(css(behind)))
+    }
+
+    expect is_asking(tab)
+    tab.focus("Keep my tank")
+    tab.press("enter")
+    expect not is_asking(tab) and tab.is_focused(button)
+    expect all_totals(tab) == before and rows(tab).is_empty() and tab.is_visible("Watch the lesson")
+  }
+}
+
+test "the question fits a phone" {
+  tab = open_tab("/")
+  tab.resize(320, 568)
+  tab.click("Water")
+  press(tab, 40.0, 45.0)
+  tab.click("Island")
+  for target in [css("dialog"), css("dialog p"), css("dialog [autofocus]"), css("dialog .danger")] {
+    box = tab.bounding_box(target)
+    expect box.x >= 0.0
+      and box.x + box.width <= 320.0
+      and box.y >= 0.0
+      and box.y + box.height <= 568.0
+  }
+
+  expect not tab.overflows_horizontally(css("dialog"))
+}
+
+test "on a phone, a double tap on Rebuild doesn't answer the question with Throw it away" {
+  tab = open_tab("/")
+  tab.resize(each(320, 360, 800), 740)
+  press(tab, 40.0, 15.0)
+  tab.click("Water")
+  press(tab, 40.0, 45.0)
+  rebuild = tab.bounding_box("Rebuild")
+  tab.click("Rebuild")
+  throw_away = tab.bounding_box("Throw it away")
+  expect throw_away.x + throw_away.width <= rebuild.x
+}
+
+test "a tool that's held as the question comes up stops when it's let go" {
+  set_time_limit(8m)
+  is_by_finger = each(false, true)
+  tab = open_blank_tab()
+  if is_by_finger { tab.add_touch_screen() }
+  tab.add_gpu()
+  tab.resize(700, 1100)
+  tab.set_gpu_drawing(false)
+  tab.set_frame_rate(10)
+  tab.visit("/")
+  tab.click("Water")
+  (left, top) = to_pixels(tab, 40.0, 45.0)
+  if is_by_finger {
+    tab.finger_down(css("#tank"), left, top)
+  } else {
+    tab.point_at(css("#tank"), left, top)
+    tab.pointer_down()
+  }
+
+  wait(200ms)
+  tab.press_in("Island", "enter")
+  expect is_asking(tab)
+  wait(200ms)
+  if is_by_finger { tab.finger_up() } else { tab.pointer_up() }
+  wait(200ms)
+  poured = all_totals(tab)
+  tab.press("escape")
+  wait(500ms)
+  expect all_totals(tab) == poured and not is_asking(tab)
 }

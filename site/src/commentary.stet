@@ -23,7 +23,7 @@ pub fn commentary(experiment: Experiment) -> Str {
     return "Shaking settles loose grains closer together, and squeezes any water between them."
   }
 
-  if experiment.can_rebuild() {
+  if experiment.can_rebuild() and not experiment.would_lose_work(:rebuild) {
     return "Press Rebuild to put everything back. Then add drains or tamp, and try the same shake."
   }
 

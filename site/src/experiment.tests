@@ -530,6 +530,10 @@ test "a command is one to ask about just when it would lose work, which the boar
 
     expect experiment.would_lose_work(:choose(:town)) == is_altered
     expect experiment.would_lose_work(:rebuild) == (is_shaken and is_built_since)
-    expect commentary(experiment).contains("Rebuild") == (is_shaken and not is_built_since)
+
+    // The board speaks of liquid sand before anything else, and digging can leave some.
+    is_firm = experiment.world.ground.liquid_percent() == 0
+    expect commentary(experiment).contains("Rebuild")
+      == (is_firm and is_shaken and not is_built_since)
   }
 }

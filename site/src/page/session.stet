@@ -4,6 +4,11 @@ import browser
 import ../experiment { Command, Experiment, has_pressed, has_swapped_tank }
 import ../lesson { Lesson }
 
+// A button's press that's waiting for the person's answer.
+pub data Pending { command: Command, starts_lesson: Bool = false }
+  where command is :choose(_) or (command is :rebuild and not starts_lesson)
+
+pub var pending: Pending? = none
 pub var experiment = first_experiment()
 
 pub var lesson: Lesson? = if Window.matches_media("(prefers-reduced-motion: reduce)") {
@@ -25,9 +30,13 @@ pub fn send(command: Command) {
   claim @experiment.keeps_notebook(old @experiment)
   claim @experiment.keeps_tank(old @experiment) or command is :choose(_) | :rebuild
 
-  // No command loses a person's work. If it would, nothing is done.
+  // No command loses a person's work. If it would, all that happens is that they're asked.
   claim if old @experiment.would_lose_work(command) {
-    identical(@experiment, old @experiment) and identical(@lesson, old @lesson)
+    identical(@experiment, old @experiment)
+      and identical(@lesson, old @lesson)
+      and identical(@pending, some(Pending { command }))
+  } else {
+    identical(@pending, old @pending)
   }
 
   // Only swapping the tank changes its totals, or pressing a building tool while it's still.
@@ -42,8 +51,39 @@ pub fn send(command: Command) {
     return
   }
 
+  if @experiment.would_lose_work(command) {
+    @pending = Pending { command }
+  } else {
+    take_over(command)
+  }
+}
+
+fn take_over(command: Command) {
   stop_lesson()
   @experiment.obey(command)
+}
+
+pub fn keep_tank() {
+  claim @pending is none
+    and identical(@experiment, old @experiment)
+    and identical(@lesson, old @lesson)
+
+  @pending = none
+}
+
+// Does what the button that raised the question would have done.
+pub fn throw_tank_away() {
+  claim @pending is none and @experiment.keeps_notebook(old @experiment)
+  claim if old @pending is some(pressed) {
+    any Experiment.obey(_, command) returned _ { identical(command, pressed.command) }
+      and (@lesson is not none) == pressed.starts_lesson
+  } else {
+    identical(@experiment, old @experiment)
+  }
+
+  pressed = @pending.take() else return
+  take_over(pressed.command)
+  if pressed.starts_lesson { start_lesson() }
 }
 
 // Where the keys act: at the person's hand, or else at the magnifier.
@@ -53,18 +93,27 @@ pub live aim = if @lesson is none and @experiment.hand is some(hand) {
   @experiment.probe
 }
 
+// The lesson begins with a fresh town, so it asks whenever the town's button would.
 pub fn start_lesson() {
-  claim @lesson is some(lesson) and not lesson.repeats
   claim identical(@experiment, old @experiment)
-  claim if @experiment.changes.is_altered { identical(@lesson, old @lesson) }
+  claim if @experiment.changes.is_altered {
+    identical(@lesson, old @lesson) and @pending is some(pressed) and pressed.starts_lesson
+  } else {
+    identical(@pending, old @pending) and @lesson is some(lesson) and not lesson.repeats
+  }
 
-  @lesson = Lesson(repeats: false)
+  if @experiment.would_lose_work(:choose(:town)) {
+    @pending = Pending { command: :choose(:town), starts_lesson: true }
+  } else {
+    @lesson = Lesson(repeats: false)
+  }
 }
 
 // The teacher puts down whatever tool was in use.
 pub fn stop_lesson() {
   claim @lesson is none and identical(@experiment.world, old @experiment.world)
   claim @experiment.keeps_notebook(old @experiment) and @experiment.keeps_tank(old @experiment)
+  claim identical(@pending, old @pending)
   claim old @lesson is none or (@experiment.tool == :thump and @experiment.hand is none)
 
   if @lesson.take() is none { return }
@@ -81,6 +130,9 @@ pub fn advance() {
   claim @experiment.conserves(old @experiment)
     or has_swapped_tank()
     or (not old @experiment.world.is_quaking() and (old @experiment.is_building() or has_pressed()))
+
+  // The teacher's commands raise no question, and time answers none.
+  claim identical(@pending, old @pending)
 
   // Once a person has taken over, the teacher gives no commands.
   claim if old @lesson is none { Experiment.obey never called and @lesson is none }
