@@ -81,7 +81,7 @@ These hold for any tank, and for every call that returns.
 - **On the page, only Rebuild, a prepared tank's button and the lesson replace the tank, and nothing empties the notebook.** Anything else leaves it the same prepared tank, with all that its name recorded. Only page/session.stet can change the experiment or start a lesson, and each function that it offers claims this. The compiler refuses a task or a handler elsewhere that tries. A function that's added to that file needs the same claims.
 - **No button throws away an altered tank, and Rebuild undoes no unshaken building, until the person has said so.** Such a press changes nothing but to raise the question, and only the "Throw it away" button carries it out. A Rebuild that doesn't ask leaves as much of everything in the tank, and the same building in its name. No lesson starts on an altered tank. That none is altered while a lesson plays is only tested.
 - **"Keep my tank" changes nothing in the tank, the notebook, Rebuild or the lesson,** and neither time nor the teacher raises or answers the question.
-- **A lesson that was asked for never goes back to an earlier part.** That it gets to its end and stops, and that the opening one repeats, is only tested.
+- **A lesson that was asked for never goes back to an earlier part.** It stops once it's over. That it gets that far, and that the opening one repeats, is only tested.
 - **Each quake gets one row, which is named for the tank as it stood just before.** The name records which prepared tank it was, how many drains were sunk, and whether it was tamped, otherwise altered or already shaken. A tank whose name tells of no building holds just as much of everything as the prepared one. Putting that record into words is only tested.
 - **A closed row never changes,** in its name, its figures or its line, whatever is done and however much time passes. The notebook has at most 20 rows, numbered in order, and only loses its oldest when it's full and a quake starts.
 - **All that a command can do to an open row is to mark it as thumped, or to close it.** It's marked just by a thump during its quake, and cut short just by Rebuild or choosing a tank during its quake.

@@ -39,6 +39,10 @@ pub fn send(command: Command) {
     identical(@pending, old @pending)
   }
 
+  // None starts a lesson, and none but looking around is carried out while one goes on playing.
+  claim @lesson is none
+    or (identical(@lesson, old @lesson) and identical(@experiment.world, old @experiment.world))
+
   // Only swapping the tank changes its totals, or pressing a building tool while it's still.
   claim @experiment.conserves(old @experiment)
     or command is :choose(_) | :rebuild
@@ -77,8 +81,9 @@ pub fn throw_tank_away() {
   claim if old @pending is some(pressed) {
     any Experiment.obey(_, command) returned _ { identical(command, pressed.command) }
       and (@lesson is not none) == pressed.starts_lesson
+      and (if @lesson is some(lesson) { not lesson.repeats and not @experiment.changes.is_altered })
   } else {
-    identical(@experiment, old @experiment)
+    identical(@experiment, old @experiment) and identical(@lesson, old @lesson)
   }
 
   pressed = @pending.take() else return
@@ -133,6 +138,9 @@ pub fn advance() {
 
   // The teacher's commands raise no question, and time answers none.
   claim identical(@pending, old @pending)
+
+  // Time never starts a lesson afresh, or leaves one in place that's over.
+  claim Lesson.new never called and (if @lesson is some(lesson) { not lesson.is_over() })
 
   // Once a person has taken over, the teacher gives no commands.
   claim if old @lesson is none { Experiment.obey never called and @lesson is none }
