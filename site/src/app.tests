@@ -464,6 +464,7 @@ fn outcome(tab: BrowserTab, before: [Text]) -> (List<Text>, List<Bool>, Text) {
   tab.click("Shake")
   name = tab.texts(css("tbody tr:first-child td:nth-child(2)")).join("")
   tab.click("Town")
+  if name.contains("altered") { tab.click("Throw it away") }
   (title, [totals[0] != before[0], totals[1] != before[1]], name)
 }
 
@@ -493,6 +494,7 @@ test "Space pours until it comes up or the focus leaves, and doesn't start again
   tab.click("Water")
   for ending in ["key", "focus", "quake"] {
     tab.click("Town")
+    if ending != "key" { tab.click("Throw it away") }  // The last round watered the town.
     tab.focus(css("#tank"))
     if ending == "quake" {
       tab.click("Shake")
