@@ -6,6 +6,7 @@ Left alone, the page plays the teacher's lesson, over and over. Press the tank o
 
 - **Thump** the glass, or **Shake** the table with a gentle, strong or violent quake.
 - **Rebuild** the tank, sink **gravel drains** or **tamp** it, and repeat the same quake. Dashed outlines, a table and a chart compare the damage.
+- **Compare** any two of the notebook's trials model by model, or **bring back** the tank that one began with.
 - **Point** at any soil to see its grains magnified, with its water pressure and the weight above it.
 - **Build** your own ground from loose sand, packed sand, clay and water, and add houses, towers, trees and pipes.
 
@@ -21,25 +22,44 @@ stet prove    # proves the claims
 
 - **A column has at most 47 layers.** After that it only takes more of its top soil, and says nothing.
 - **A reload starts afresh,** with a new town and an empty notebook.
+- **A row's tank is lost with the row,** at a 21st quake or a reload.
 
 ## Before work is thrown away
 
 - **Rebuild asks first if the tank has been built on since it was last thumped or shaken,** and the board doesn't suggest it then. Otherwise it works at once.
 - **A prepared tank's button and "Watch the lesson" ask first if the tank is altered,** which is when a soil, Water, Dig or a model has changed it, whether or not it's been shaken since. They don't ask for drains and tamping alone.
+- **Bring back asks only if the tank is altered, and has been built on since it was last in a quake or brought back.** Otherwise the notebook still holds that work. A thump doesn't put it there, and building that Rebuild has undone doesn't count.
 - **The question says what would be lost.** "Keep my tank", which has the focus, and Escape both leave everything as if the button hadn't been pressed. "Throw it away" does the button's work at the moment of the answer.
 - **Until the answer, the tank and the other buttons can't be pressed,** but time and any quake go on. The teacher's own commands never raise the question.
 
 ## The hand and the notebook
 
-- **While a quake shakes the table, every tool but Thump is refused.** A press only moves the magnifier, and a tool that's held when the quake starts lets go. After either, the board says to wait until the table stops, and the tool does nothing until it's pressed again after that. Picking a tool, Rebuild and choosing a tank still work.
+- **While a quake shakes the table, every tool but Thump is refused.** A press only moves the magnifier, and a tool that's held when the quake starts lets go. After either, the board says to wait until the table stops, and the tool does nothing until it's pressed again after that. Picking a tool, Rebuild, choosing a tank and the notebook's buttons still work.
 - **A thump during a quake works, and that row says ", thumped",** once, after any ", already shaken" and before any ", cut short". Later rows don't inherit the word.
-- **Once the table has stopped, the first press that isn't refused closes the quake's row** before it takes effect, even if it's a thump. The row and its line on the chart stay as they stood. A row is only "cut short" by rebuilding or choosing a tank while the table shakes.
-- **Left alone, a row closes** once the table is still and none of the sand is liquid, or 30 seconds after its quake began. It says "<1%" if only a little was ever liquid.
+- **Once the table has stopped, the first press that isn't refused closes the quake's row** before it takes effect, even if it's a thump. The row and its line on the chart stay as they stood. A row is only "cut short" by rebuilding, choosing a tank or bringing one back while the table shakes.
+- **Left alone, a row closes** once the table is still and none of the sand is liquid, or 30 seconds after its quake began. Until then it's marked "still measuring". It says "<1%" if only a little was ever liquid.
 - **The notebook keeps its last 20 rows,** whoever made them, and a lesson makes six. A 21st quake drops the oldest, and the trials' numbers go on counting.
 - **A drain is refused** where there's no soil above or below the pointer, as beyond the walls, or where a drain already stands at that distance across. **A model is refused** where another is in the way. Neither is previewed where it has no room.
 - **Clay that's poured or swapped in at a volcano's distance across, above its root, seals it,** whether it's spent or still gushing. That volcano is gone, and the clay there only cracks again as any clay does, over liquid sand. One that isn't sealed can still gush in a later quake. Sealing is building, even where clay was only swapped for clay.
 - **A refused press isn't building.** It changes nothing in the tank, in the notebook, or in what Rebuild brings back.
 - **Nor is a press that changes nothing,** such as Dig in the air, though it does close a row. A tool that's held counts as building from the moment that it changes the tank. Even the shortest tap does one step of its work.
+
+## Comparing two trials
+
+- **Compare shows a trial beside another, which can be changed to any other row.** That starts as the latest earlier row with the same quake whose whole name is this one's prepared tank, plus ", altered" if this one has it. Failing that it's the row before, and the oldest row starts alone.
+- **It lists every house, tower and pipe in either trial,** left to right, named by kind and nearest centimeter across, as in "Tower at 61". Buildings have their worst sinking and tilt, and pipes their rise. A row's Sinking, Tilt and Pipe rise are the greatest of these.
+- **Models pair up by name.** Any that share one pair in the order they were put in, and one with no partner gets a dash.
+- **Each pair, and liquid sand and volcanoes, say how much less or more this trial had, or "same",** going by the figures as shown. "<1%" gets no difference.
+- **It says which of these differ:** quake, prepared tank, altered, number of drains, tamped, already shaken, thumped and cut short. If more than one does, it warns "Not a fair test: change one thing at a time."
+- **That goes by names alone.** Two tanks that were altered in different ways, or have their two drains in different places, count as alike. So no warning doesn't make a test fair.
+- **Each trial gives the whole seconds that it was measured for,** or says "still measuring" while its figures keep up. Their two lines share a chart.
+- **Comparing changes nothing in the tank, the notebook or Rebuild,** and time and any lesson go on. Close or Escape shuts it, and so does either row's dropping out of the notebook.
+
+## Bringing a tank back
+
+- **Bring back gives the tank just as it stood when that row's quake began,** with its models and its name, and chooses that quake's strength. Dashed outlines show where that trial left its models. An open row's own tank can be brought back.
+- **The tank is then held, with nothing moving, until it's next thumped, built on or shaken,** and the board says so. So shaking it repeats its row exactly, however long the wait, for as long as both are measured and neither is thumped.
+- **Like a prepared tank's button,** it stops the lesson, lets go of a held tool, closes an open row or cuts it short, and leaves Rebuild nothing to undo.
 
 ## Its rules
 
