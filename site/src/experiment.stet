@@ -6,7 +6,7 @@ import ./rules/tank { is_conserved }
 import ./scenes { Scene }
 import ./shaking { Strength }
 import ./tools { Hand, Tool }
-import ./trial { Changes, Trial }
+import ./trial { Changes, Damage, Trial }
 import ./world { World }
 
 pub type Command =
@@ -272,6 +272,7 @@ pub fn Experiment.obey(edit self, command: Command) {
           scene: old @scene,
           strength: old @strength,
           changes: old @changes,
+          damage: Damage(old @world),
         }),
       )
   }
@@ -368,7 +369,14 @@ fn Experiment.shake(edit self) {
   @stop_trial()
   @keep_blueprint()
   number = (@trials.last()?.number else 0) + 1
-  @trials.push(Trial { number, scene: @scene, strength: @strength, changes: @changes })
+  @trials.push(Trial {
+    number,
+    scene: @scene,
+    strength: @strength,
+    changes: @changes,
+    damage: Damage(@world),
+  })
+
   if @trials.size > most_trials { _ = @trials.remove(0) }
   @changes.is_shaken = true
   @world.shake(@strength)

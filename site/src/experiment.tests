@@ -32,8 +32,8 @@ fn Experiment.says_to_wait(self) -> Bool {
 
 fn figures(trial: Trial) -> Text {
   damage = trial.damage
-  "{damage.liquid_percent}% {damage.sinking.to_fixed(1)} cm {damage.tilt.to_fixed(0)}° "
-    + "{damage.pipe_rise.to_fixed(1)} cm {damage.volcanoes}"
+  "{damage.liquid_percent}% {damage.sinking().to_fixed(1)} cm {damage.tilt().to_fixed(0)}° "
+    + "{damage.pipe_rise().to_fixed(1)} cm {damage.volcanoes}"
 }
 
 fn Experiment.run_trial(edit self) -> Trial {
@@ -45,7 +45,7 @@ fn Experiment.run_trial(edit self) -> Trial {
 test "a rebuilt tank suffers the same damage from the same quake, and less once it has drains" {
   var experiment = Experiment(:town)
   first = experiment.run_trial()
-  expect first.damage.sinking > 4 and first.damage.pipe_rise > 8 and first.damage.volcanoes == 4
+  expect first.damage.sinking() > 4 and first.damage.pipe_rise() > 8 and first.damage.volcanoes == 4
 
   experiment.obey(:rebuild)
   expect experiment.ghosts[3].1.at.y < 23
@@ -56,7 +56,7 @@ test "a rebuilt tank suffers the same damage from the same quake, and less once 
   for x in [12, 30, 50, 72, 91, 109] { experiment.obey(:press(vec2(F32(x), 30))) }
   third = experiment.run_trial()
   expect (third.number, third.description()) == (3, "Town, 6 drains")
-  expect third.damage.sinking < 2 and third.damage.pipe_rise < 2 and third.damage.volcanoes == 0
+  expect third.damage.sinking() < 2 and third.damage.pipe_rise() < 2 and third.damage.volcanoes == 0
 }
 
 test "one rebuilding undoes a thump and a quake, and keeps what was built before them" {
@@ -93,8 +93,10 @@ test "the damage hardly depends on how long the tank stood before the quake" {
   var prompt = Experiment(:town), late = Experiment(:town)
   late.wait(601)
   (first, second) = (prompt.run_trial().damage, late.run_trial().damage)
-  expect (first.sinking - second.sinking).abs() < 0.1 and (first.tilt - second.tilt).abs() < 0.5
-  expect (first.pipe_rise - second.pipe_rise).abs() < 0.1 and first.volcanoes == second.volcanoes
+  expect (first.sinking() - second.sinking()).abs() < 0.1
+    and (first.tilt() - second.tilt()).abs() < 0.5
+  expect (first.pipe_rise() - second.pipe_rise()).abs() < 0.1
+    and first.volcanoes == second.volcanoes
 }
 
 test "an empty tank can be shaken" {

@@ -17,10 +17,10 @@ test "each of the lesson's trials shows what the teacher says that it does" {
     == "Town; Town, 6 drains; Town, tamped; Dry town; Riverbed; Island; Town"
   [plain, drained, tamped, dry, riverbed, island, _] =
     experiment.trials.map(trial => trial.damage) else panic("there are seven")
-  expect plain.sinking > 4 and plain.pipe_rise > 8 and plain.volcanoes > 2
-  expect drained.sinking < plain.sinking / 3 and drained.volcanoes == 0
+  expect plain.sinking() > 4 and plain.pipe_rise() > 8 and plain.volcanoes > 2
+  expect drained.sinking() < plain.sinking() / 3 and drained.volcanoes == 0
   expect tamped.liquid_percent < plain.liquid_percent / 2
-  expect dry.liquid_percent == 0 and dry.sinking > 0.5
-  expect riverbed.tilt > 15
+  expect dry.liquid_percent == 0 and dry.sinking() > 0.5
+  expect riverbed.tilt() > 15
   expect island.liquid_percent > 30 and island.volcanoes == 0
 }

@@ -1,5 +1,6 @@
 // The record of one quake, for comparing with another.
 import math { tau }
+import ./models { Kind, Pose }
 import ./scenes { Scene }
 import ./shaking { Strength, steps_per_second }
 import ./tools { Tool }
@@ -45,15 +46,41 @@ pub spec fn Changes.tells_of_same_building(self, other: Changes) -> Bool {
   self == Changes { ..other, is_shaken: @is_shaken }
 }
 
-// Each of these is the worst that the trial has seen. Lengths are in centimeters, and
-// `tilt` is in degrees. `liquid_percent` is rounded down, so it can be 0 though `had_liquid`.
+// The worst that's happened to one model. Only a building sinks or tilts, and only a pipe rises.
+// Lengths are in centimeters, and `tilt` is in degrees. `across` is to the nearest centimeter.
+pub data ModelDamage { kind: Kind, across: Int, sinking: F32 = 0, tilt: F32 = 0, rise: F32 = 0 }
+
+// Each of these is the worst that the trial has seen. `liquid_percent` is rounded down, so it can
+// be 0 though `had_liquid`. `models` are in the order that they were put in the tank.
 pub data Damage {
   liquid_percent: Int = 0,
   had_liquid: Bool = false,
-  sinking: F32 = 0,
-  tilt: F32 = 0,
-  pipe_rise: F32 = 0,
   volcanoes: Int = 0,
+  models: List<ModelDamage>,
+}
+
+pub fn Damage.new(world: World) -> Damage {
+  Damage {
+    models: world.models.map(model => ModelDamage {
+      kind: model.kind,
+      across: model.start.at.x.round().to_int_clamped(),
+    }),
+  }
+}
+
+pub fn Damage.sinking(self) -> F32 { greatest(@models.map(model => model.sinking)) }
+
+pub fn Damage.tilt(self) -> F32 { greatest(@models.map(model => model.tilt)) }
+
+pub fn Damage.pipe_rise(self) -> F32 { greatest(@models.map(model => model.rise)) }
+
+fn greatest(figures: [F32]) -> F32 {
+  var most: F32 = 0
+  for figure in figures {
+    if figure > most { most = figure }
+  }
+
+  most
 }
 
 // `changes` were made before the quake, and `is_thumped` says that the glass was thumped during it.
@@ -66,7 +93,7 @@ pub data Trial {
   is_thumped: Bool = false,
   progress: Progress = :running,
   steps: Int = 0,
-  damage: Damage = Damage {},
+  damage: Damage,
   strains: List<F32> = [],
 }
 
@@ -117,13 +144,18 @@ fn Damage.measure(edit self, world: World) {
   @liquid_percent = max(@liquid_percent, world.ground.liquid_percent())
   if world.ground.has_liquid() { @had_liquid = true }
   @volcanoes = max(@volcanoes, world.volcanoes.count(volcano => volcano.is_gushing()))
-  for model in world.models {
-    pose = model.pose(world.ground.profile)
-    if model.kind == :pipe { @pipe_rise = max(@pipe_rise, pose.at.y - model.start.at.y) }
-    if model.kind is :house | :tower {
-      @sinking = max(@sinking, model.start.at.y - pose.at.y)
-      @tilt = max(@tilt, (pose.tilt - model.start.tilt).abs() * 360 / tau)
-    }
+
+  // No model comes or goes while a row is open.
+  for i, model in world.models {
+    @models[i].measure(model.start, model.pose(world.ground.profile))
+  }
+}
+
+fn ModelDamage.measure(edit self, start: Pose, pose: Pose) {
+  if @kind == :pipe { @rise = max(@rise, pose.at.y - start.at.y) }
+  if @kind is :house | :tower {
+    @sinking = max(@sinking, start.at.y - pose.at.y)
+    @tilt = max(@tilt, (pose.tilt - start.tilt).abs() * 360 / tau)
   }
 }
 

@@ -25,9 +25,9 @@ fn Row.of(trial: Trial) -> Row {
     quake: trial.strength.title,
     liquid: trial.damage.liquid_percent,
     had_liquid: trial.damage.had_liquid,
-    sinking: F64(trial.damage.sinking),
-    tilt: F64(trial.damage.tilt),
-    pipe_rise: F64(trial.damage.pipe_rise),
+    sinking: F64(trial.damage.sinking()),
+    tilt: F64(trial.damage.tilt()),
+    pipe_rise: F64(trial.damage.pipe_rise()),
     volcanoes: trial.damage.volcanoes,
   }
 }
