@@ -3,6 +3,10 @@ import ./experiment { Experiment }
 import ./tools { Tool }
 
 pub fn commentary(experiment: Experiment) -> Str {
+  if experiment.is_held {
+    return "This tank is held just as its quake found it, until you thump it, build on it or shake it."
+  }
+
   world = experiment.world
   if world.is_quaking() and experiment.was_made_to_wait and experiment.tool != :thump {
     return "Wait until the table stops. Only Thump works during a quake."

@@ -6,11 +6,13 @@ import ./rules/tank { is_conserved }
 import ./scenes { Scene }
 import ./shaking { Strength }
 import ./tools { Hand, Tool }
-import ./trial { Changes, Damage, Trial }
+import ./trial { Changes, Trial }
 import ./world { World }
 
+// `bring_back` has a trial's number.
 pub type Command =
   | choose(Scene)
+  | bring_back(Int)
   | set_strength(Strength)
   | shake
   | rebuild
@@ -24,8 +26,9 @@ pub type Command =
 data Blueprint { world: World, changes: Changes }
 
 // `probe` is where the magnifier looks, which is the last soil that the hand was over. `ghosts` are
-// where the models had ended up when the tank was last rebuilt. `was_made_to_wait` says that the
-// latest quake has refused a press, or made the hand let go of a building tool.
+// where the models had ended up when the tank was last rebuilt, or in the trial that it was brought
+// back from. `was_made_to_wait` says that the latest quake has refused a press, or made the hand
+// let go of a building tool. Time stands still for a tank that `is_held`.
 pub type Experiment {
   pub readonly scene: Scene,
   pub readonly world: World,
@@ -37,6 +40,7 @@ pub type Experiment {
   pub readonly trials: List<Trial> = [],
   pub readonly ghosts: List<(Kind, Pose)> = [],
   pub readonly was_made_to_wait: Bool = false,
+  pub readonly is_held: Bool = false,
   blueprint: Blueprint? = none,
   is_newly_built: Bool = true,
 }
@@ -267,13 +271,15 @@ pub fn Experiment.obey(edit self, command: Command) {
     @world.shaking.quake?.strength == old @strength
       and identical(
         @trials.last(),
-        some(Trial {
-          number: (old @trials.last()?.number else 0) + 1,
-          scene: old @scene,
-          strength: old @strength,
-          changes: old @changes,
-          damage: Damage(old @world),
-        }),
+        some(
+          Trial(
+            (old @trials.last()?.number else 0) + 1,
+            old @scene,
+            old @strength,
+            old @changes,
+            old @world,
+          )
+        ),
       )
   }
 
@@ -286,6 +292,7 @@ pub fn Experiment.obey(edit self, command: Command) {
 
   match command {
     :choose(scene) => @choose(scene)
+    :bring_back(number) => @bring_back(number)
     :set_strength(strength) => @strength = strength
     :shake => @shake()
     :rebuild => @rebuild()
@@ -332,12 +339,10 @@ pub fn Experiment.step(edit self) {
   if @hand is some(hand) and hand.press is some(press) {
     before = @world
     @world.hold(@tool, hand.at, press)
-    if not @world.is_built_like(before) {
-      @changes.add(@tool)
-      @is_newly_built = true
-    }
+    if not @world.is_built_like(before) { @note_building() }
   }
 
+  if @is_held { return }
   @world.step()
   for edit trial in @trials {
     if trial.progress == :running { trial.watch(@world) }
@@ -347,6 +352,10 @@ pub fn Experiment.step(edit self) {
 pub fn Experiment.can_shake(self) -> Bool { not @world.is_quaking() }
 
 pub fn Experiment.can_rebuild(self) -> Bool { @blueprint is not none }
+
+pub fn Experiment.trial(self, number: Int) -> Trial? {
+  @trials.first_where(trial => trial.number == number)
+}
 
 // Drains and tamping are quickly done again, so a tank that has only those isn't worth a question.
 pub fn Experiment.would_lose_work(self, command: Command) -> Bool {
@@ -362,6 +371,22 @@ fn Experiment.choose(edit self, scene: Scene) {
   self = Experiment { ..Experiment(scene), strength: @strength, tool: @tool, trials: @trials }
 }
 
+// Fresh ground goes on seeping, so the tank is held, or a wait would change what its quake does.
+fn Experiment.bring_back(edit self, number: Int) {
+  trial = @trial(number) else return
+  @stop_trial()
+  self = Experiment {
+    scene: trial.scene,
+    world: trial.start.value,
+    strength: trial.strength,
+    tool: @tool,
+    changes: trial.changes,
+    trials: @trials,
+    ghosts: trial.poses,
+    is_held: true,
+  }
+}
+
 fn Experiment.shake(edit self) {
   if not @can_shake() { return }
   @was_made_to_wait = is_at_work(@tool, @hand)
@@ -369,14 +394,7 @@ fn Experiment.shake(edit self) {
   @stop_trial()
   @keep_blueprint()
   number = (@trials.last()?.number else 0) + 1
-  @trials.push(Trial {
-    number,
-    scene: @scene,
-    strength: @strength,
-    changes: @changes,
-    damage: Damage(@world),
-  })
-
+  @trials.push(Trial(number, @scene, @strength, @changes, @world))
   if @trials.size > most_trials { _ = @trials.remove(0) }
   @changes.is_shaken = true
   @world.shake(@strength)
@@ -386,7 +404,7 @@ fn Experiment.rebuild(edit self) {
   blueprint = @blueprint else return
   @let_go()
   @stop_trial()
-  @ghosts = @world.models.map(model => (model.kind, model.pose(@world.ground.profile)))
+  @ghosts = @world.poses()
   (@world, @changes, @is_newly_built) = (blueprint.world, blueprint.changes, true)
   @blueprint = none
   @world.stop_shaking()
@@ -409,10 +427,12 @@ fn Experiment.press(edit self, at: Vec2) {
 
   before = @world
   @hand = Hand { at, press: @world.press(@tool, at) }
-  if not @world.is_built_like(before) {
-    @changes.add(@tool)
-    @is_newly_built = true
-  }
+  if not @world.is_built_like(before) { @note_building() }
+}
+
+fn Experiment.note_building(edit self) {
+  @changes.add(@tool)
+  (@is_newly_built, @is_held) = (true, false)
 }
 
 fn Experiment.let_go(edit self) {
@@ -424,7 +444,7 @@ fn Experiment.keep_blueprint(edit self) {
   proved require not is_at_work(@tool, @hand)
 
   if @is_newly_built { @blueprint = Blueprint { world: @world, changes: @changes } }
-  @is_newly_built = false
+  (@is_newly_built, @is_held) = (false, false)
 }
 
 fn Experiment.stop_trial(edit self) {

@@ -539,3 +539,142 @@ test "a command is one to ask about just when it would lose work, which the boar
       == (is_firm and is_shaken and not is_built_since)
   }
 }
+
+// Both rows measured the same, in every figure and at every point of their lines.
+fn repeats(trial: Trial, first: Trial) -> Bool { trial == Trial { ..first, number: trial.number } }
+
+// Each press takes a tenth of a second, in which water starts to fill the gravel.
+fn Experiment.sink_two_drains(edit self) {
+  @obey(:pick(:drain))
+  for x in [F32(54.5), 68.5] {
+    @tap(x, 30)
+    @wait(6)
+  }
+}
+
+test "Bring back gives a row's tank, its name, its quake and its outlines, and nothing to rebuild" {
+  set_time_limit(2m)
+  var experiment = Experiment(:town)
+  experiment.sink_two_drains()
+  built = experiment.world
+  first = experiment.run_trial()
+  left = experiment.world.poses()
+  experiment.wait_seconds(1)
+
+  experiment.give([:choose(:island), :set_strength(:violent), :shake, :bring_back(1)])
+  expect experiment.world == built and experiment.ghosts == left and left != built.poses()
+  expect (experiment.scene, experiment.strength) == (:town, :strong)
+  expect experiment.can_shake() and not experiment.can_rebuild()
+  expect repeats(experiment.run_trial(), first)
+  expect experiment.names() == ["Town, 2 drains", "Island, cut short", "Town, 2 drains"]
+}
+
+test "a wreck that's brought back repeats its row after a wait, and Rebuild then gives that wreck" {
+  set_time_limit(2m)
+  var experiment = Experiment(:town)
+  experiment.obey(:shake)
+  experiment.wait_seconds(31)
+  experiment.sink_two_drains()
+  wreck = experiment.world
+  second = experiment.run_trial()
+  expect second.damage.models[3].sinking.to_fixed(1) == "0.5"
+
+  experiment.give([:choose(:dry_town), :bring_back(2)])
+  expect experiment.totals().0 == 15_700
+  experiment.wait_seconds(20)
+  expect repeats(experiment.run_trial(), second)
+  expect experiment.names()[2] == "Town, 2 drains, already shaken"
+
+  experiment.obey(:rebuild)
+  expect experiment.world == wreck
+}
+
+test "a tank that's brought back is held until it's thumped, built on or shaken" {
+  var experiment = Experiment(:town)
+  experiment.give([:pick(:water), :press(vec2(40, 45))])
+  experiment.wait_seconds(1)
+  watered = experiment.world
+  experiment.give([:shake, :bring_back(1), :set_strength(:gentle), :rebuild])
+
+  // The house has no room, and Dig is held in the air.
+  experiment.give([:pick(:model(:house)), :press(vec2(61, 30)), :pick(:dig), :press(vec2(90, 54))])
+  experiment.wait_seconds(1)
+  expect experiment.world == watered and commentary(experiment).starts_with("This tank is held")
+
+  ending: List<Command> = each(
+    [Command.move(vec2(90, 25))],
+    [Command.pick(:drain), :press(vec2(30, 30))],
+    [Command.pick(:thump), :press(vec2(30, 20))],
+    [Command.shake],
+    [Command.choose(:town)],
+  )
+
+  experiment.give(ending)
+  experiment.step()
+  experiment.obey(:release)
+  before = experiment.world
+  experiment.step()
+  expect experiment.world != before and not commentary(experiment).contains("held")
+}
+
+test "an open row's own tank can be brought back, which closes the row or cuts it short" {
+  (seconds, name) = each((4, "Town, 2 drains, cut short"), (12, "Town, 2 drains"))
+  var experiment = Experiment(:town)
+  experiment.sink_two_drains()
+  built = experiment.world
+  experiment.obey(:shake)
+  experiment.wait_seconds(seconds)
+  (open, left) = (experiment.trials[0], experiment.world.poses())
+  experiment.obey(:bring_back(1))
+  expect open.progress == :running and experiment.names() == [name]
+  expect experiment.world == built and experiment.ghosts == left
+
+  closed = experiment.trials[0]
+  expect closed.progress != :running and closed.damage == open.damage
+  again = experiment.run_trial()
+  expect again.strains[..closed.strains.size] == closed.strains[..]
+  expect experiment.trials[0] == closed
+}
+
+test "a tool that's held through Bring back doesn't go on to work on that tank" {
+  var experiment = Experiment(:town)
+  experiment.give([:shake, :rebuild, :pick(:dig), :press(vec2(90, 54)), :bring_back(1)])
+  experiment.obey(:move(vec2(26, 8)))
+  experiment.wait(5)
+  expect experiment.world == World(:town) and experiment.is_held
+}
+
+test "a row that has dropped out of the notebook can't be brought back" {
+  var experiment = Experiment(:town)
+  for _ in 0..20 { experiment.give([:shake, :rebuild]) }
+  experiment.obey(:shake)
+  before = copy experiment
+  experiment.obey(:bring_back(each(1, 22)))
+  expect experiment == before
+}
+
+// The quake may begin while a thump is still spreading, or while a tool is held.
+test "whatever was done to a tank, it repeats its row when it's brought back, after any wait" (
+  scene: Scene,
+  strength: Strength,
+  strokes: [Stroke; 3],
+  waits: u8,
+) {
+  set_time_limit(120s)
+  var experiment = Experiment(scene)
+  for stroke in strokes {
+    experiment.give([:pick(stroke.tool), :press(stroke.at())])
+    experiment.step()
+  }
+
+  experiment.give([:set_strength(strength), :shake])
+  experiment.wait(13)
+  shaken = experiment.world
+  experiment.give([:choose(:island), :set_strength(:gentle), :bring_back(1)])
+  experiment.wait(waits)
+  experiment.obey(:shake)
+  experiment.wait(13)
+  expect experiment.world == shaken
+  experiment.obey(:rebuild)
+  expect repeats(experiment.trials[1], experiment.trials[0])
+}

@@ -59,7 +59,7 @@ pub data Damage {
   models: List<ModelDamage>,
 }
 
-pub fn Damage.new(world: World) -> Damage {
+fn Damage.new(world: World) -> Damage {
   Damage {
     models: world.models.map(model => ModelDamage {
       kind: model.kind,
@@ -84,12 +84,15 @@ fn greatest(figures: [F32]) -> F32 {
 }
 
 // `changes` were made before the quake, and `is_thumped` says that the glass was thumped during it.
-// `strains` has samples of the share of the sand's weight that the water carried.
+// `start` is the tank as it stood when the quake began, and `poses` are where the trial has left
+// its models. `strains` has samples of the share of the sand's weight that the water carried.
 pub data Trial {
   number: Int,
   scene: Scene,
   strength: Strength,
   changes: Changes,
+  start: Frozen<World>,
+  poses: List<(Kind, Pose)>,
   is_thumped: Bool = false,
   progress: Progress = :running,
   steps: Int = 0,
@@ -98,6 +101,25 @@ pub data Trial {
 }
 
 pub type Progress = running | finished | cut_short
+
+// A blank row, for a quake that's about to begin.
+pub fn Trial.new(
+  number: Int,
+  scene: Scene,
+  strength: Strength,
+  changes: Changes,
+  world: World,
+) -> Trial {
+  Trial {
+    number,
+    scene,
+    strength,
+    changes,
+    start: Frozen.of(world),
+    poses: world.poses(),
+    damage: Damage(world),
+  }
+}
 
 // Both rows have the same number, and the same words for their tank and their quake.
 pub spec fn Trial.is_named_like(self, other: Trial) -> Bool {
@@ -132,6 +154,7 @@ pub fn Trial.watch(edit self, world: World) {
     if is_calm or @steps >= longest_trial_seconds * steps_per_second { @progress = :finished }
   }
 
+  @poses = world.poses()
   @steps += 1
 }
 

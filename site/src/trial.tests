@@ -2,7 +2,7 @@ import shading { vec2 }
 import ./helpers { shaken }
 
 fn row(scene: Scene, changes: Changes = Changes {}) -> Trial {
-  Trial { number: 1, scene, strength: :strong, changes, damage: Damage(World(scene)) }
+  Trial(1, scene, :strong, changes, World(scene))
 }
 
 test "a row's name has each word just when it applies, and in one order" {

@@ -8,7 +8,7 @@ import ./ground/profile { column_at, from_centimeters }
 import ./ground/seepage { seep }
 import ./ground/settling { settle }
 import ./ground/slopes { slide }
-import ./models { Kind, Model }
+import ./models { Kind, Model, Pose }
 import ./rules/tank { Tank, cell_count, columns, is_conserved, rows }
 import ./scenes { Scene }
 import ./shaking { Quake, Shaking, Strength, Thump, step_seconds }
@@ -100,6 +100,10 @@ pub fn World.thump(edit self, at: Vec2) {
 }
 
 pub fn World.is_quaking(self) -> Bool { @shaking.quake is not none }
+
+pub fn World.poses(self) -> List<(Kind, Pose)> {
+  @models.map(model => (model.kind, model.pose(@ground.profile)))
+}
 
 // The same world in every way, except that nothing is shaking it.
 pub spec fn World.stilled(self) -> World { World { ..self, shaking: Shaking {} } }
