@@ -23,12 +23,13 @@ pub type Command =
   | leave
 
 // A tank as it was when it was last built on, just before something shook it.
-data Blueprint { world: World, changes: Changes }
+data Blueprint { world: World, changes: Changes, is_in_notebook: Bool }
 
 // `probe` is where the magnifier looks, which is the last soil that the hand was over. `ghosts` are
 // where the models had ended up when the tank was last rebuilt, or in the trial that it was brought
 // back from. `was_made_to_wait` says that the latest quake has refused a press, or made the hand
-// let go of a building tool. Time stands still for a tank that `is_held`.
+// let go of a building tool. Time stands still for a tank that `is_held`. One that
+// `is_in_notebook` hasn't been built on since it was last in a quake or brought back.
 pub type Experiment {
   pub readonly scene: Scene,
   pub readonly world: World,
@@ -43,6 +44,7 @@ pub type Experiment {
   pub readonly is_held: Bool = false,
   blueprint: Blueprint? = none,
   is_newly_built: Bool = true,
+  is_in_notebook: Bool = false,
 }
   // No tool is at work during a quake, or while a trial is still being watched.
   claim if is_at_work(@tool, @hand) { not @world.is_quaking() and are_closed(@trials) }
@@ -213,7 +215,11 @@ pub fn Experiment.obey(edit self, command: Command) {
 
   // The first thump or quake since the tank was built on keeps it, just as it was, for Rebuild.
   claim if shakes and old @is_newly_built {
-    identical(@blueprint, some(Blueprint { world: old @world, changes: old @changes }))
+    identical(@blueprint, some(Blueprint {
+      world: old @world,
+      changes: old @changes,
+      is_in_notebook: old @is_in_notebook or starts_quake,
+    }))
   } else {
     swaps_tank or identical(@blueprint, old @blueprint)
   }
@@ -362,6 +368,7 @@ pub fn Experiment.would_lose_work(self, command: Command) -> Bool {
   match command {
     :rebuild => @can_rebuild() and @is_newly_built
     :choose(_) => @changes.is_altered
+    :bring_back(_) => @changes.is_altered and not @is_in_notebook
     else => false
   }
 }
@@ -384,6 +391,7 @@ fn Experiment.bring_back(edit self, number: Int) {
     trials: @trials,
     ghosts: trial.poses,
     is_held: true,
+    is_in_notebook: true,
   }
 }
 
@@ -396,6 +404,8 @@ fn Experiment.shake(edit self) {
   number = (@trials.last()?.number else 0) + 1
   @trials.push(Trial(number, @scene, @strength, @changes, @world))
   if @trials.size > most_trials { _ = @trials.remove(0) }
+  @is_in_notebook = true
+  if edit @blueprint is some(kept) { kept.is_in_notebook = true }
   @changes.is_shaken = true
   @world.shake(@strength)
 }
@@ -406,6 +416,7 @@ fn Experiment.rebuild(edit self) {
   @stop_trial()
   @ghosts = @world.poses()
   (@world, @changes, @is_newly_built) = (blueprint.world, blueprint.changes, true)
+  @is_in_notebook = blueprint.is_in_notebook
   @blueprint = none
   @world.stop_shaking()
 }
@@ -432,7 +443,7 @@ fn Experiment.press(edit self, at: Vec2) {
 
 fn Experiment.note_building(edit self) {
   @changes.add(@tool)
-  (@is_newly_built, @is_held) = (true, false)
+  (@is_newly_built, @is_held, @is_in_notebook) = (true, false, false)
 }
 
 fn Experiment.let_go(edit self) {
@@ -443,7 +454,10 @@ fn Experiment.let_go(edit self) {
 fn Experiment.keep_blueprint(edit self) {
   proved require not is_at_work(@tool, @hand)
 
-  if @is_newly_built { @blueprint = Blueprint { world: @world, changes: @changes } }
+  if @is_newly_built {
+    @blueprint = Blueprint { world: @world, changes: @changes, is_in_notebook: @is_in_notebook }
+  }
+
   (@is_newly_built, @is_held) = (false, false)
 }
 

@@ -678,3 +678,41 @@ test "whatever was done to a tank, it repeats its row when it's brought back, af
   experiment.obey(:rebuild)
   expect repeats(experiment.trials[1], experiment.trials[0])
 }
+
+// Each letter is something that a pupil does, beginning with a town that has a row of its own.
+fn after(deeds: Str) -> Experiment {
+  var experiment = Experiment(:town), x: F32 = 10
+  experiment.give([:shake, :rebuild])
+  for deed in deeds.chars {
+    x += 10
+    match deed {
+      'W' => experiment.give([:pick(:water), :press(vec2(x, 45)), :release])
+      'D' => experiment.give([:pick(:drain), :press(vec2(x, 30)), :release])
+      'A' => experiment.give([:pick(:dig), :press(vec2(90, 54)), :release])
+      'T' => experiment.give([:pick(:thump), :press(vec2(x, 20)), :release])
+      'R' => experiment.obey(:rebuild)
+      'B' => experiment.obey(:bring_back(experiment.trials.size))
+      'S' => {
+        experiment.obey(:shake)
+        while not experiment.can_shake() { experiment.step() }
+      }
+      else => panic("there's no such deed")
+    }
+  }
+
+  experiment
+}
+
+// That's Water, a Drain, Dig in the Air, a Thump, Rebuild, Bring back and Shake.
+test "Bring back is one to ask about just when no row has what was built in an altered tank" {
+  set_time_limit(2m)
+  for deeds in ["W", "WT", "WTR", "WSD", "WSDT", "WSDTR", "WSRD", "WSBD", "WTDR", "SW"] {
+    expect (deeds, after(deeds).would_lose_work(:bring_back(1))) == (deeds, true)
+  }
+
+  for deeds in ["", "D", "WS", "WSA", "WST", "WSR", "WTSR", "WSDR", "WSB", "WSBTR", "WSDS", "TWR"] {
+    expect (deeds, after(deeds).would_lose_work(:bring_back(1))) == (deeds, false)
+  }
+
+  expect after("WSB").would_lose_work(:choose(:island))
+}

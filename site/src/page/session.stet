@@ -6,7 +6,7 @@ import ../lesson { Lesson }
 
 // A button's press that's waiting for the person's answer.
 pub data Pending { command: Command, starts_lesson: Bool = false }
-  where command is :choose(_) or (command is :rebuild and not starts_lesson)
+  where command is :choose(_) or (command is :rebuild | :bring_back(_) and not starts_lesson)
 
 pub var pending: Pending? = none
 pub var experiment = first_experiment()
