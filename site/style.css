@@ -151,6 +151,7 @@ h1 { margin: 0 auto 0 0; font: 600 1.55rem/1.2 var(--lettering); color: var(--sa
 
 .notebook {
   grid-area: notebook;
+  container-type: inline-size;
   --border: var(--rule);
   padding-inline: 0.85rem;
   border-radius: 0.6rem;
@@ -168,6 +169,24 @@ h1 { margin: 0 auto 0 0; font: 600 1.55rem/1.2 var(--lettering); color: var(--sa
   color: var(--faint-chalk);
 }
 .notebook tr { --row-background: var(--board); }
+.notebook .name { white-space: normal; }
+.measuring { color: var(--quick); white-space: nowrap; }
+.row-buttons { display: flex; justify-content: end; gap: 0.3rem; }
+.row-buttons button { margin: 0; background: var(--rule); }
+
+/* Except on a phone, where rows are cards, a name wraps in whatever room the figures leave it. */
+@media (width > 40rem) {
+  .notebook :is(th, td) { padding-inline: 0.35rem; }
+  .notebook .name { width: 100%; }
+
+  @container (width < 50rem) {
+    .notebook :is(th, td), .notebook th button { font-size: 0.8rem; }
+    .notebook :is(th, td) { padding-inline: 0.2rem; }
+    .notebook th, .notebook th *, .measuring { white-space: normal; }
+    .row-buttons { flex-direction: column; }
+    .row-buttons button { padding-inline: 0.35rem; }
+  }
+}
 
 .chart {
   grid-area: chart;
@@ -198,7 +217,6 @@ dialog button:not(.danger) { background: var(--rule); }
 @media (54rem < width < 70rem), (width > 54rem) and (height < 45rem) {
   .magnifier p { display: none; }
   #lens { width: 8rem; }
-  .notebook :is(th, td) { padding-inline: 0.35rem; }
 }
 
 @media (max-width: 54rem) {

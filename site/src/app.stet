@@ -8,7 +8,7 @@ import ./ground/anchor { Anchor }
 import ./ground/profile { tank_width }
 import ./page/controls { LessonButton, QuakeButtons, SceneButtons, ToolButtons }
 import ./page/magnifier { Magnifier }
-import ./page/notebook { Chart, Notebook }
+import ./page/notebook { BringBackButton, Chart, Notebook }
 import ./page/question { Question, ThrowAwayButton }
 import ./page/screen
 import ./page/session
@@ -24,7 +24,15 @@ claim never uses Experiment.obey except [
 
 claim never uses Experiment.step except [session.advance]
 claim never uses Experiment.new except [Experiment.obey, session.first_experiment]
-claim never uses session.send except [Stage, SceneButtons, QuakeButtons, ToolButtons]
+
+claim never uses session.send except [
+  Stage,
+  SceneButtons,
+  QuakeButtons,
+  ToolButtons,
+  BringBackButton,
+]
+
 claim never uses session.start_lesson except [LessonButton, session.throw_tank_away]
 claim never uses session.advance except [screen.play]
 

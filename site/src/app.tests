@@ -139,7 +139,7 @@ test "a quake sinks the tower, floats a pipe and sets off volcanoes, until it's 
   expect is_loose_sand(color(tab, 30.8, 28.2))
   expect not is_air(color(tab, 32.5, 31.5))
   expect caption(tab).ends_with("Sand volcanoes!")
-  expect tab.texts(css("tbody tr")) == ["1 Town Strong 49% 5.7 cm 14° 12.0 cm 4"]
+  expect rows(tab) == ["1 Town still measuring Strong 49% 5.7 cm 14° 12.0 cm 4"]
 
   tab.click("Rebuild")
   draw(tab)
@@ -239,7 +239,7 @@ test "the notebook lists the newest trial first, and charts the last two" {
 
   wait(3s)
   expect tab.is_disabled("Shake")
-  expect tab.texts(css("tbody tr"))[1] == "2 Dry town, cut short Gentle 0% 0.0 cm 0° 0.0 cm 0"
+  expect rows(tab)[1] == "2 Dry town, cut short Gentle 0% 0.0 cm 0° 0.0 cm 0"
   expect tab.texts(css(".trace text")) == ["Trial 3", "Trial 2"]
 
   // The dry town's line lies along the bottom, and the wet one's has climbed four fifths of the
@@ -325,7 +325,7 @@ test "in a quake the board says to wait, no gravel appears, and a thump is writt
   tab.click("Thump")
   press(tab, 61.0, 18.0)
   tab.click("Rebuild")
-  expect tab.texts(css("tbody tr"))[0].starts_with("1 Town, thumped, cut short Strong")
+  expect rows(tab)[0].starts_with("1 Town, thumped, cut short Strong")
 }
 
 test "digging after a quake leaves its row and its line on the chart as they stood" {
@@ -335,12 +335,13 @@ test "digging after a quake leaves its row and its line on the chart as they sto
   tab.click("Shake")
   wait(12s)
   point_at(tab, 26.0, 8.0)
-  (rows, line) = (tab.texts(css("tbody tr")), tab.attribute(css("polyline"), "points"))
-  expect rows == ["1 Town Strong 49% 5.6 cm 14° 12.0 cm 4"] and line is not none
+  (noted, line) = (rows(tab), tab.attribute(css("polyline"), "points"))
+  expect noted == ["1 Town still measuring Strong 49% 5.6 cm 14° 12.0 cm 4"] and line is not none
 
   press(tab, 26.0, 8.0, time: 1s)
   expect figure(tab, ".totals div", "All the sand", "mL") < 16_000
-  expect tab.texts(css("tbody tr")) == rows and tab.attribute(css("polyline"), "points") == line
+  expect rows(tab) == ["1 Town Strong 49% 5.6 cm 14° 12.0 cm 4"]
+    and tab.attribute(css("polyline"), "points") == line
 }
 
 test "a drain is outlined only where it has room" {
@@ -361,7 +362,7 @@ test "the notebook shows the last 20 trials" {
     tab.click("Rebuild")
   }
 
-  expect tab.texts(css("tbody tr"))
+  expect rows(tab)
     == List.filled_by(20, i => "{22 - i} Town, cut short Strong 0% 0.0 cm 0° 0.0 cm 0")
 }
 
@@ -435,7 +436,7 @@ test "a row doesn't say 0% if a little of the sand was liquid" {
   tab = open_with_gpu()
   for step in ["Island", "Gentle", "Shake"] { tab.click(step) }
   wait(10s)
-  expect tab.texts(css("tbody tr")) == ["1 Island Gentle <1% 0.1 cm 0° 0.0 cm 0"]
+  expect rows(tab) == ["1 Island still measuring Gentle <1% 0.1 cm 0° 0.0 cm 0"]
 }
 
 // The magnifier starts at (20, 19), and each press of an arrow key moves it a centimeter.
@@ -521,7 +522,10 @@ test "Space pours until it comes up or the focus leaves, and doesn't start again
   }
 }
 
-fn rows(tab: BrowserTab) -> List<Text> { tab.texts(css("tbody tr")) }
+// The notebook's rows, without their buttons.
+fn rows(tab: BrowserTab) -> List<Text> {
+  tab.texts(css(".notebook tbody td:not(:last-child)")).chunks(8).map(cells => cells.join(" "))
+}
 
 fn chosen(tab: BrowserTab) -> List<Text> { tab.texts(css("button[aria-pressed=true]")) }
 
@@ -576,7 +580,8 @@ test "the tank, the notebook and Rebuild all outlive the loss of the GPU" {
 
   tab.click("Rebuild")
   tab.click("Shake")
-  expect rows(tab)[0].starts_with("2 Town, 2 drains Strong") and all_totals(tab) == counted
+  expect rows(tab)[0].starts_with("2 Town, 2 drains still measuring Strong")
+    and all_totals(tab) == counted
 }
 
 fn is_asking(tab: BrowserTab) -> Bool { tab.is_visible("Keep my tank") }
@@ -631,7 +636,7 @@ test "Rebuild asks about drains in a wreck, but not once they've been shaken" {
   tab.click("Rebuild")
   expect not is_asking(tab) and tab.is_disabled("Rebuild") and all_totals(tab) == drained
   tab.click("Shake")
-  expect rows(tab)[0].starts_with("3 Town, 2 drains Strong")
+  expect rows(tab)[0].starts_with("3 Town, 2 drains still measuring Strong")
 
   tab.click("Island")
   expect not is_asking(tab) and chosen(tab)[0] == "Island"
@@ -795,4 +800,114 @@ test "a tool that's held as the question comes up stops when it's let go" {
   tab.press("escape")
   wait(500ms)
   expect all_totals(tab) == poured and not is_asking(tab)
+}
+
+fn open_with_longest_name() -> BrowserTab {
+  tab = open_with_gpu()
+  tab.click("Water")
+  press(tab, 40.0, 45.0)
+  sink_two_drains(tab)
+  tab.click("Tamp")
+  press(tab, 20.0, 30.0)
+  tab.click("Thump")
+  press(tab, 100.0, 15.0)
+  tab.click("Shake")
+  press(tab, 100.0, 15.0, time: 2s)
+  tab.click("Rebuild")
+  tab
+}
+
+test "the longest name wraps, and leaves its figures and its buttons in sight" {
+  set_time_limit(8m)
+  tab = open_with_longest_name()
+  name = "Town, altered, 2 drains, tamped, already shaken, thumped, cut short"
+  expect rows(tab)[0].starts_with("1 {name} Strong")
+  for (width, height) in [
+    (1366, 768), (1366, 650), (1024, 768), (870, 768), (650, 900), (360, 740),
+  ] {
+    tab.resize(width, height)
+    for target in ["html", ".notebook > *", ".notebook tbody td:last-child"] {
+      expect not tab.overflows_horizontally(css(target))
+    }
+
+    page = tab.bounding_box(css(".notebook"))
+    for box in tab.bounding_boxes(css(".notebook tbody td, .notebook tbody button")) {
+      expect box.x >= page.x and box.x + box.width <= page.x + page.width
+      expect box.y + box.height <= page.y + page.height
+      expect width < 1366 or box.y + box.height <= F64(height)
+    }
+  }
+}
+
+fn run_trial(tab: BrowserTab) {
+  tab.click("Shake")
+  wait(31s)
+}
+
+fn is_held(tab: BrowserTab) -> Bool { caption(tab).starts_with("This tank is held") }
+
+test "a tank that's brought back is held, repeats its row, and is asked about once it's built on" {
+  set_time_limit(12m)
+  tab = open_watered_and_shaking()
+  watered = all_totals(tab)
+  wait(31s)
+  tab.click("Bring back trial 1")
+  expect not is_asking(tab) and is_held(tab)
+  point_at(tab, 40.0, 15.0)
+  gauges = tab.texts(css(".gauges div"))
+  wait(10s)
+  tab.click("Dig")
+  press(tab, 90.0, 54.0)
+  wait(10s)
+  point_at(tab, 40.0, 15.0)
+  expect is_held(tab) and tab.texts(css(".gauges div")) == gauges
+
+  run_trial(tab)
+  expect not is_held(tab) and rows(tab)[0][1..] == rows(tab)[1][1..]
+
+  tab.click("Bring back trial 1")
+  sink_two_drains(tab)
+  drained = all_totals(tab)
+  tab.click("Bring back trial 1")
+  tab.click("Keep my tank")
+  expect all_totals(tab) == drained and drained != watered and not is_held(tab)
+  tab.click("Bring back trial 1")
+  tab.click("Throw it away")
+  expect all_totals(tab) == watered and is_held(tab)
+  tab.click("Island")
+  expect is_asking(tab)
+}
+
+// These lie across the liquid sand, a volcano's spray and the magnifier.
+fn moving_pixels(tab: BrowserTab) -> List<TestColor> {
+  draw(tab)
+  List.filled_by(6, k => color(tab, 27.0 + F64(k), 19.0 + F64(k) * 2.5))
+    + List.filled_by(6, k => tab.color_at(css("#lens"), 30.0 + F64(k) * 12.0, 60.0))
+}
+
+test "nothing moves in the picture of a tank that's held, though it's liquid and gushing" {
+  set_time_limit(8m)
+  tab = open_with_gpu()
+  tab.click("Shake")
+  wait(11s)
+  tab.click("Shake")
+  tab.click("Bring back trial 2")
+  wait(2s)
+  expect tab.texts(css("h2"))[0].ends_with("liquid")
+  held = moving_pixels(tab)
+  expect moving_pixels(tab) == held
+
+  tab.click("Shake")
+  expect moving_pixels(tab) != held
+}
+
+test "on a phone, a double tap on Bring back doesn't answer the question with Throw it away" {
+  tab = open_tab("/")
+  tab.resize(each(320, 360, 800), 740)
+  for step in ["Shake", "Rebuild", "Water"] { tab.click(step) }
+  press(tab, 40.0, 45.0)
+  bring_back = tab.bounding_box("Bring back trial 1")
+  tab.click("Bring back trial 1")
+  throw_away = tab.bounding_box("Throw it away")
+  expect throw_away.x + throw_away.width <= bring_back.x
 }

@@ -41,8 +41,10 @@ pub fn follow(
   thump: Thump,
   time: F32,
   seconds: F32,
+  is_held: Bool,
 ) {
   grains.each((_, edit grain) => {
+    if is_held { grain.drift = Vec2.zero() }
     spot =
       (grain.home + grain.drift).max(vec2(0.1, 0.1)).min(vec2(F32(columns), F32(pond_row)) - 0.1)
     patch = section.patch_at(spot)

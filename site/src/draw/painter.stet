@@ -29,14 +29,15 @@ pub fn Painter.new() -> Painter { Painter { section: Section(), grains: grains.s
 
 // `seconds` is how long it's been since the last picture.
 pub fn Painter.catch_up(edit self, experiment: Experiment, seconds: F32) {
-  // The clock starts again each hour, before an F32 gets too coarse for it.
-  @time = modulo(@time + seconds, 3600)
+  // The clock starts again each hour, before an F32 gets too coarse for it. It stops for a tank
+  // that's held, so that no liquid swirls and no volcano sprays.
+  if not experiment.is_held { @time = modulo(@time + seconds, 3600) }
 
   ground = experiment.world.ground
   strains = ground.strains()
   @section.show(ground, strains)
   thump = experiment.world.shaking.thumps.last() else Thump { at: vec2(0, 0), age: thump_seconds }
-  grains.follow(edit @grains, @section, thump, @time, seconds)
+  grains.follow(edit @grains, @section, thump, @time, seconds, experiment.is_held)
 
   probed = ground.profile.cell_at(experiment.probe).map(at => patch_of(ground, strains, at))
   @magnified = probed.map(goal => goal + ((@magnified else goal) - goal) * exp(-seconds * 12))

@@ -7,6 +7,7 @@ import ./session
 data Row {
   number: Int,
   tank: Text,
+  is_measuring: Bool,
   quake: Text,
   liquid: Int,
   had_liquid: Bool,
@@ -22,6 +23,7 @@ fn Row.of(trial: Trial) -> Row {
   Row {
     number: trial.number,
     tank: trial.description(),
+    is_measuring: trial.progress == :running,
     quake: trial.strength.title,
     liquid: trial.damage.liquid_percent,
     had_liquid: trial.damage.had_liquid,
@@ -36,13 +38,14 @@ pub view Notebook() {
   live rows = session.experiment.trials.map(Row.of).reversed()
   live columns = [
     column("number", "Trial"),
-    column("tank", "Tank"),
+    column("tank", "Tank", cell_class: "name"),
     column("quake", "Quake"),
     column("liquid", "Liquid sand", numeric: true),
     column("sinking", "Sinking", numeric: true),
     column("tilt", "Tilt", numeric: true),
     column("pipe_rise", "Pipe rise", numeric: true),
     column("volcanoes", "Volcanoes", numeric: true),
+    data_table.Column { ..data_table.actions_column("Buttons"), width: none },
   ]
   live table = data_table.table(@rows, row => "{row.number}", @columns)
 
@@ -53,6 +56,12 @@ pub view Notebook() {
       <data_table.Table table={@table} label="The worst damage in each trial">
         view cell(row, field) {
           match field {
+            "tank" => {
+              {row.tank}
+              if row.is_measuring { " " <em class="measuring">"still measuring"</em> }
+            }
+            "actions" => <div class="row-buttons"><BringBackButton number={row.number}/>
+            </div>
             "liquid" => if row.liquid == 0 and row.had_liquid { "<1%" } else { "{row.liquid}%" }
             "sinking" => "{row.sinking.to_fixed(1)} cm"
             "tilt" => "{row.tilt.to_fixed(0)}°"
@@ -63,6 +72,19 @@ pub view Notebook() {
       </data_table.Table>
     }
   </div>
+}
+
+// This is a view of its own so that app.stet can claim that the notebook gives no other command.
+pub view BringBackButton(number: Int) {
+  claim before session.send(command) { command is :bring_back(_) }
+
+  <button
+    class="small"
+    aria-label="Bring back trial {number}"
+    on.click={session.send(:bring_back(number))}
+  >
+    "Bring back"
+  </button>
 }
 
 // The plot's size, in the units of its viewBox.
