@@ -7,14 +7,14 @@ import ./ground/profile { Profile, column_at, from_centimeters, tank_width }
 import ./rules/cell { Amount }
 import ./rules/tank { Tank }
 
-// All of these are in centimeters. `load` is the depth of water that would press on the ground as
+// The numbers are in centimeters. `load` is the depth of water that would press on the ground as
 // hard, and `draft` is how deep the model's feet ride in liquid ground. A pipe's feet are its
 // sides.
-pub table Kind | width: F32 | height: F32 | load: F32 | draft: F32 {
-  house        | 11         | 10          | 3         | 3.4
-  tower        | 10         | 19          | 4.5       | 5
-  tree         | 3          | 9           | 0.5       | 0.6
-  pipe         | 5.6        | 5.6         | 0         | 0
+pub table Kind | title: Str | width: F32 | height: F32 | load: F32 | draft: F32 {
+  house        | "House"    | 11         | 10          | 3         | 3.4
+  tower        | "Tower"    | 10         | 19          | 4.5       | 5
+  tree         | "Tree"     | 3          | 9           | 0.5       | 0.6
+  pipe         | "Pipe"     | 5.6        | 5.6         | 0         | 0
 }
 
 // How hard an empty pipe lifts the ground over it, in the units of a load.

@@ -1,6 +1,7 @@
 // The record of the trials: a table of the damage, and a chart of the last two.
 import fields
 import extra/data_table { column }
+import ../figure { Figure }
 import ../trial { Trial, longest_trial_seconds, samples_per_second }
 import ./session
 
@@ -60,12 +61,11 @@ pub view Notebook() {
               {row.tank}
               if row.is_measuring { " " <em class="measuring">"still measuring"</em> }
             }
-            "actions" => <div class="row-buttons"><BringBackButton number={row.number}/>
-            </div>
-            "liquid" => if row.liquid == 0 and row.had_liquid { "<1%" } else { "{row.liquid}%" }
-            "sinking" => "{row.sinking.to_fixed(1)} cm"
-            "tilt" => "{row.tilt.to_fixed(0)}°"
-            "pipe_rise" => "{row.pipe_rise.to_fixed(1)} cm"
+            "actions" => <div class="row-buttons"><BringBackButton number={row.number}/></div>
+            "liquid" => "{Figure.liquid(row.liquid, row.had_liquid).text()}"
+            "sinking" => "{Figure.length(row.sinking).text()}"
+            "tilt" => "{Figure.angle(row.tilt).text()}"
+            "pipe_rise" => "{Figure.length(row.pipe_rise).text()}"
             else => "{@table.cell_text(row, field)}"
           }
         }

@@ -1,0 +1,122 @@
+// One trial beside another: which to start with, how they differ, and what each model suffered.
+import ./figure { Figure }
+import ./models { Kind }
+import ./trial { Changes, Damage, ModelDamage, Trial }
+
+// The number of the row that a trial starts beside, which is its control if the notebook has one.
+pub fn first_partner(trial: Trial, trials: [Trial]) -> Int? {
+  control = trials.last_where(row => row.number < trial.number and is_control(row, trial))?.number
+  if control is none {
+    trials.last_where(row => row.number < trial.number)?.number
+  } else {
+    control
+  }
+}
+
+// The row had the same quake, and its whole name is the trial's prepared tank, altered or not.
+fn is_control(row: Trial, trial: Trial) -> Bool {
+  (row.strength, row.scene) == (trial.strength, trial.scene)
+    and row.changes == Changes { is_altered: trial.changes.is_altered }
+    and not row.is_thumped
+    and row.progress != :cut_short
+}
+
+pub table Condition | title: Str {
+  quake             | "quake"
+  scene             | "prepared tank"
+  altered           | "altered"
+  drains            | "number of drains"
+  tamped            | "tamped"
+  shaken            | "already shaken"
+  thumped           | "thumped"
+  cut_short         | "cut short"
+}
+
+// This goes by names alone, so it can't tell how a tank was altered, or where its drains are.
+pub fn differences(trial: Trial, other: Trial) -> List<Condition> {
+  Condition.all.filter(condition => match condition {
+    :quake => trial.strength != other.strength
+    :scene => trial.scene != other.scene
+    :altered => trial.changes.is_altered != other.changes.is_altered
+    :drains => trial.changes.drains != other.changes.drains
+    :tamped => trial.changes.is_tamped != other.changes.is_tamped
+    :shaken => trial.changes.is_shaken != other.changes.is_shaken
+    :thumped => trial.is_thumped != other.is_thumped
+    :cut_short => (trial.progress == :cut_short) != (other.progress == :cut_short)
+  })
+}
+
+pub fn is_fair(trial: Trial, other: Trial) -> Bool { differences(trial, other).size <= 1 }
+
+data Name { across: Int, kind: Kind }
+
+fn name_of(model: ModelDamage) -> Name { Name { across: model.across, kind: model.kind } }
+
+fn named(name: Name, models: [ModelDamage]) -> List<ModelDamage> {
+  models.filter(model => name_of(model) == name)
+}
+
+// `turn` counts the models of this name that were put in the tank before these two.
+data Pair { name: Name, turn: Int, model: ModelDamage?, other: ModelDamage? }
+
+fn pairs(models: [ModelDamage], others: [ModelDamage]) -> List<Pair> {
+  var names = List<Name>()
+  for model in models + others {
+    if model.kind != :tree { names.push_unique(name_of(model)) }
+  }
+
+  names.sort_by(name => (name.across, Int(name.kind)))
+  names.flat_map(name => {
+    (ours, theirs) = (named(name, models), named(name, others))
+    List.filled_by(max(ours.size, theirs.size), turn => {
+      Pair { name, turn, model: ours.get(turn), other: theirs.get(turn) }
+    })
+  })
+}
+
+// A line of the comparison's table, in words. `id` tells apart two that have the same name.
+pub data Line { id: Text, name: Text, other: Text, trial: Text, difference: Text }
+
+pub fn lines(damage: Damage, other: Damage?) -> List<Line> {
+  var lines = pairs(damage.models, other?.models else []).map(pair => {
+    name = "{pair.name.kind.title} at {pair.name.across}"
+    Line {
+      ..line(name, pair.model.map(figures), pair.other.map(figures)),
+      id: "{name}/{pair.turn}",
+    }
+  })
+
+  lines.push(line("Liquid sand", liquid(damage), other.map(liquid)))
+  lines.push(line("Volcanoes", volcanoes(damage), other.map(volcanoes)))
+  lines
+}
+
+fn figures(model: ModelDamage) -> List<Figure> {
+  if model.kind == :pipe { return [Figure.length(F64(model.rise))] }
+  [Figure.length(F64(model.sinking)), Figure.angle(F64(model.tilt))]
+}
+
+fn liquid(damage: Damage) -> List<Figure> {
+  [Figure.liquid(damage.liquid_percent, damage.had_liquid)]
+}
+
+fn volcanoes(damage: Damage) -> List<Figure> {
+  [Figure { unit: :volcano, amount: damage.volcanoes }]
+}
+
+fn line(name: Str, ours: List<Figure>?, theirs: List<Figure>?) -> Line {
+  difference = difference(ours, theirs) else ""
+  Line { id: name, name, other: cell(theirs), trial: cell(ours), difference }
+}
+
+fn cell(figures: List<Figure>?) -> Text {
+  shown = figures else return "—"
+  shown.map(figure => figure.text()).join(", ")
+}
+
+// A building that sank and tilted just as much says "same" once.
+fn difference(ours: List<Figure>?, theirs: List<Figure>?) -> Text? {
+  var words = List<Text>()
+  for i, figure in try ours { words.push(try figure.difference_from((try theirs)[i])) }
+  if words.all(word => word == "same") { "same" } else { words.join(", ") }
+}
