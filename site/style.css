@@ -213,6 +213,35 @@ dialog h2 { font: 600 1.2rem var(--lettering); }
 dialog p { color: var(--faint-chalk); }
 dialog button:not(.danger) { background: var(--rule); }
 
+.comparison {
+  --border: var(--rule);
+  width: min(44rem, 100vw - 1rem);
+  max-width: none;
+  padding: 1rem clamp(0.6rem, 3vw, 1.25rem);
+}
+.comparison > * { margin-block: 0 0.6rem; }
+.comparison header { display: flex; align-items: center; justify-content: space-between; }
+.comparison :is(h2, dl, dd, .verdict p), .comparison > :last-child { margin: 0; }
+.comparison label { display: flex; align-items: center; gap: 0.6rem; }
+.comparison select { flex: 1; width: 0; background-color: var(--wall); text-overflow: ellipsis; }
+.comparison dl { display: block; }
+.comparison dl > div { display: flex; align-items: baseline; gap: 0.6rem; margin-bottom: 0.4rem; }
+.comparison dt { flex: none; font-weight: 600; color: var(--quick); }
+.comparison .other dt { color: var(--sand); }
+.comparison :is(th, td) {
+  height: auto;
+  padding: 0.3rem 0.35rem;
+  background: var(--board);
+  font-variant-numeric: tabular-nums;
+  white-space: normal;
+}
+.comparison > p { font-size: 0.8rem; }
+.overview { display: flex; flex-wrap: wrap; gap: 0.6rem 1rem; }
+.overview > div { flex: 1 1 16rem; }
+.overview .chart { flex: 0 1 15rem; padding: 0; }
+.verdict p { color: var(--chalk); }
+.verdict .unfair { margin-top: 0.3rem; font-weight: 600; color: #ff9d80; }
+
 /* In a small window, the magnifier's card has to fit beside the tank, and the notebook under it. */
 @media (54rem < width < 70rem), (width > 54rem) and (height < 45rem) {
   .magnifier p { display: none; }

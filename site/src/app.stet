@@ -6,9 +6,10 @@ import ./draw/shapes { stage }
 import ./experiment { Experiment }
 import ./ground/anchor { Anchor }
 import ./ground/profile { tank_width }
+import ./page/compare { Comparison }
 import ./page/controls { LessonButton, QuakeButtons, SceneButtons, ToolButtons }
 import ./page/magnifier { Magnifier }
-import ./page/notebook { BringBackButton, Chart, Notebook }
+import ./page/notebook { BringBackButton, LatestChart, Notebook }
 import ./page/question { Question, ThrowAwayButton }
 import ./page/screen
 import ./page/session
@@ -54,7 +55,8 @@ view Page() {
     <QuakeButtons/>
     <Magnifier/>
     <Notebook/>
-    <Chart/>
+    <LatestChart/>
+    <Comparison/>
     <Question/>
   </main>
 }

@@ -1,4 +1,5 @@
 // One trial beside another: which to start with, how they differ, and what each model suffered.
+import fields
 import ./figure { Figure }
 import ./models { Kind }
 import ./trial { Changes, Damage, ModelDamage, Trial }
@@ -76,6 +77,8 @@ fn pairs(models: [ModelDamage], others: [ModelDamage]) -> List<Pair> {
 
 // A line of the comparison's table, in words. `id` tells apart two that have the same name.
 pub data Line { id: Text, name: Text, other: Text, trial: Text, difference: Text }
+
+pub Line is fields.Fields
 
 pub fn lines(damage: Damage, other: Damage?) -> List<Line> {
   var lines = pairs(damage.models, other?.models else []).map(pair => {

@@ -2,7 +2,9 @@
 import fields
 import extra/data_table { column }
 import ../figure { Figure }
-import ../trial { Trial, longest_trial_seconds, samples_per_second }
+import ../trial { Trial }
+import ./chart { Chart }
+import ./compare { CompareButton }
 import ./session
 
 data Row {
@@ -61,7 +63,9 @@ pub view Notebook() {
               {row.tank}
               if row.is_measuring { " " <em class="measuring">"still measuring"</em> }
             }
-            "actions" => <div class="row-buttons"><BringBackButton number={row.number}/></div>
+            "actions" => <div class="row-buttons">
+              <CompareButton number={row.number}/><BringBackButton number={row.number}/>
+            </div>
             "liquid" => "{Figure.liquid(row.liquid, row.had_liquid).text()}"
             "sinking" => "{Figure.length(row.sinking).text()}"
             "tilt" => "{Figure.angle(row.tilt).text()}"
@@ -87,44 +91,13 @@ pub view BringBackButton(number: Int) {
   </button>
 }
 
-// The plot's size, in the units of its viewBox.
-const plot_width = 180
-const plot_height = 64
-
-pub view Chart() {
-  live traces = last_two(session.experiment.trials)
-
-  <figure class="chart">
-    <figcaption>"Sand's weight carried by water"</figcaption>
-    <svg
-      viewBox="-32 -6 216 86"
-      role="img"
-      aria-label="That share over time, in the last two trials."
-    >
-      <rect width={plot_width} height={plot_height}/>
-      <text x="-4" y="4" text-anchor="end">"100%"</text>
-      <text x="-4" y={plot_height} text-anchor="end">"0"</text>
-      <text x={plot_width} y="77" text-anchor="end">"{longest_trial_seconds} s"</text>
-      for i, (number, strains) in @traces key number {
-        <g class="trace" class.earlier={i > 0}>
-          <polyline points={points(strains)}/>
-          <text x={i * 50} y="77">"Trial {number}"</text>
-        </g>
-      }
-    </svg>
-  </figure>
+pub view LatestChart() {
+  <Chart
+    traces={last_two(session.experiment.trials)}
+    label="That share over time, in the last two trials."
+  />
 }
 
 fn last_two(trials: [Trial]) -> List<(Int, List<F32>)> {
   trials[max(trials.size - 2, 0)..].reversed().map(trial => (trial.number, trial.strains))
-}
-
-fn points(strains: [F32]) -> Text {
-  var text = ""
-  for sample, strain in strains {
-    x = F32(sample * plot_width) / F32(longest_trial_seconds * samples_per_second)
-    text.add("{x.to_fixed(1)},{((1 - strain) * F32(plot_height)).to_fixed(1)} ")
-  }
-
-  text
 }
