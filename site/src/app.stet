@@ -6,7 +6,7 @@ import ./draw/shapes { stage }
 import ./experiment { Experiment }
 import ./ground/anchor { Anchor }
 import ./ground/profile { tank_width }
-import ./page/compare { Comparison }
+import ./page/compare { CompareDialog }
 import ./page/controls { LessonButton, QuakeButtons, SceneButtons, ToolButtons }
 import ./page/magnifier { Magnifier }
 import ./page/notebook { BringBackButton, LatestChart, Notebook }
@@ -56,7 +56,7 @@ view Page() {
     <Magnifier/>
     <Notebook/>
     <LatestChart/>
-    <Comparison/>
+    <CompareDialog/>
     <Question/>
   </main>
 }

@@ -2,7 +2,53 @@
 import fields
 import ./figure { Figure }
 import ./models { Kind }
+import ./shaking { steps_per_second }
 import ./trial { Changes, Damage, ModelDamage, Trial }
+
+// This holds only what's shown. A view that was given whole trials would look through their tanks
+// for changes at every frame.
+pub data Comparison {
+  trial: Summary,
+  other: Summary?,
+  differences: List<Condition>,
+  lines: List<Line>,
+}
+
+// `seconds` is none while the trial is still measuring.
+pub data Summary { number: Int, tank: Text, quake: Text, seconds: Int?, strains: List<F32> }
+
+// This is none once either row has dropped out of the notebook.
+pub fn compare(trials: [Trial], number: Int, beside: Int?) -> Comparison? {
+  trial = try trials.first_where(row => row.number == number)
+  if beside is none {
+    return Comparison {
+      trial: summary(trial),
+      other: none,
+      differences: [],
+      lines: lines(trial.damage, none),
+    }
+  }
+
+  other = try trials.first_where(row => row.number == beside)
+  Comparison {
+    trial: summary(trial),
+    other: summary(other),
+    differences: differences(trial, other),
+    lines: lines(trial.damage, other.damage),
+  }
+}
+
+pub fn Comparison.is_unfair(self) -> Bool { @differences.size > 1 }
+
+fn summary(trial: Trial) -> Summary {
+  Summary {
+    number: trial.number,
+    tank: trial.description(),
+    quake: trial.strength.title,
+    seconds: if trial.progress == :running { none } else { trial.steps / steps_per_second },
+    strains: trial.strains,
+  }
+}
 
 // The number of the row that a trial starts beside, which is its control if the notebook has one.
 pub fn first_partner(trial: Trial, trials: [Trial]) -> Int? {
@@ -34,7 +80,7 @@ pub table Condition | title: Str {
 }
 
 // This goes by names alone, so it can't tell how a tank was altered, or where its drains are.
-pub fn differences(trial: Trial, other: Trial) -> List<Condition> {
+fn differences(trial: Trial, other: Trial) -> List<Condition> {
   Condition.all.filter(condition => match condition {
     :quake => trial.strength != other.strength
     :scene => trial.scene != other.scene
@@ -46,8 +92,6 @@ pub fn differences(trial: Trial, other: Trial) -> List<Condition> {
     :cut_short => (trial.progress == :cut_short) != (other.progress == :cut_short)
   })
 }
-
-pub fn is_fair(trial: Trial, other: Trial) -> Bool { differences(trial, other).size <= 1 }
 
 data Name { across: Int, kind: Kind }
 
@@ -80,7 +124,7 @@ pub data Line { id: Text, name: Text, other: Text, trial: Text, difference: Text
 
 pub Line is fields.Fields
 
-pub fn lines(damage: Damage, other: Damage?) -> List<Line> {
+fn lines(damage: Damage, other: read Damage?) -> List<Line> {
   var lines = pairs(damage.models, other?.models else []).map(pair => {
     name = "{pair.name.kind.title} at {pair.name.across}"
     Line {

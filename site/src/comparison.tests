@@ -10,6 +10,11 @@ fn texts(damage: Damage, other: Damage?) -> List<Text> {
   lines(damage, other).map(line => "{line.name} | {line.other} | {line.trial} | {line.difference}")
 }
 
+fn is_fair(trial: Trial, other: Trial) -> Bool {
+  comparison = compare([other, trial], trial.number, other.number) else panic("both are there")
+  not comparison.is_unfair()
+}
+
 fn run_trial(edit experiment: Experiment) -> Trial {
   experiment.obey(:shake)
   for _ in 0..31 * 60 { experiment.step() }

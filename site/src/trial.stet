@@ -182,9 +182,6 @@ fn ModelDamage.measure(edit self, start: Pose, pose: Pose) {
   }
 }
 
-// The whole seconds that it's been measured for.
-pub fn Trial.seconds(self) -> Int { @steps / steps_per_second }
-
 // The tank as it was for this trial, as in "Town, 2 drains, tamped".
 pub fn Trial.description(self) -> Text {
   var text: Text = @scene.title

@@ -1,8 +1,7 @@
 // The dialog that shows one trial beside another. It only reads the session, which goes on behind.
 import extra/data_table { Query, column }
 import widgets/dialog
-import ../comparison { Line, differences, first_partner, is_fair, lines }
-import ../trial { Trial }
+import ../comparison { Condition, Line, Summary, compare, first_partner }
 import ./chart { Chart }
 import ./session
 
@@ -21,44 +20,46 @@ pub view CompareButton(number: Int) {
   </button>
 }
 
-pub view Comparison() {
-  trial = session.experiment.trial(@compared else return) else return
-  other = if @beside is some(number) {
-    some(session.experiment.trial(number) else return)
+pub view CompareDialog() {
+  live comparison = if @compared is some(number) {
+    compare(session.experiment.trials, number, @beside)
   } else {
     none
   }
 
-  // Unlike a Dialog, this stays open at a click outside, such as the second of a double click.
-  <dialog.AlertDialog
-    role="dialog"
-    class="comparison"
-    aria-labelledby="compared"
-    on.close={@compared = none}
-  >
-    <header>
-      <h2 id="compared">"Compare trial {trial.number}"</h2>
-      <button on.click={@compared = none}>"Close"</button>
-    </header>
-    <Partners number={trial.number}/>
-    <div class="overview">
-      <div>
-        <dl>
-          if other is some(shown) { <Summary trial={shown} is_other={true}/> }
-          <Summary trial={trial} is_other={false}/>
-        </dl>
-        <div class="verdict" role="status">
-          if other is some(shown) { <Verdict trial={trial} other={shown}/> }
+  if @comparison is some(comparison) {
+    (trial, other) = (comparison.trial, comparison.other)
+
+    // Unlike a Dialog, this stays open at a click outside, such as the second of a double click.
+    <dialog.AlertDialog
+      role="dialog"
+      class="comparison"
+      aria-labelledby="compared"
+      on.close={@compared = none}
+    >
+      <header>
+        <h2 id="compared">"Compare trial {trial.number}"</h2>
+        <button on.click={@compared = none}>"Close"</button>
+      </header>
+      <Partners number={trial.number}/>
+      <div class="overview">
+        <div>
+          <dl>
+            if other is some(shown) { <Side trial={shown} is_other={true}/> }
+            <Side trial={trial} is_other={false}/>
+          </dl>
+          <div class="verdict" role="status">
+            if other is not none { <p>{verdict(comparison.differences)}</p> }
+            if comparison.is_unfair() {
+              <p class="unfair">"Not a fair test: change one thing at a time."</p>
+            }
+          </div>
         </div>
+        <Chart traces={traces(trial, other)} label="That share over time, in these trials."/>
       </div>
-      <Chart traces={traces(trial, other)} label="That share over time, in these trials."/>
-    </div>
-    <Figures
-      number={trial.number}
-      other={other?.number}
-      lines={lines(trial.damage, other.map(shown => shown.damage))}
-    />
-  </dialog.AlertDialog>
+      <Figures number={trial.number} other={other?.number} lines={comparison.lines}/>
+    </dialog.AlertDialog>
+  }
 }
 
 view Partners(number: Int) {
@@ -79,33 +80,27 @@ view Partners(number: Int) {
   }
 }
 
-view Summary(trial: Trial, is_other: Bool) {
+view Side(trial: Summary, is_other: Bool) {
   <div class.other={is_other}>
     <dt>"Trial {trial.number}"</dt>
     <dd>
-      "{trial.description()}. {trial.strength.title} quake, "
-      if trial.progress == :running {
-        <em class="measuring">"still measuring"</em>
+      "{trial.tank}. {trial.quake} quake, "
+      if trial.seconds is some(seconds) {
+        "measured for {seconds.with_noun("second", "seconds")}"
       } else {
-        "measured for {trial.seconds().with_noun("second", "seconds")}"
+        <em class="measuring">"still measuring"</em>
       }
       "."
     </dd>
   </div>
 }
 
-view Verdict(trial: Trial, other: Trial) {
-  live titles = differences(trial, other).map(condition => Text(condition.title))
-
-  <p>
-    if @titles.is_empty() { "Nothing differs." } else { "What differs: {@titles.join(", ")}." }
-  </p>
-  if not is_fair(trial, other) {
-    <p class="unfair">"Not a fair test: change one thing at a time."</p>
-  }
+fn verdict(differences: [Condition]) -> Text {
+  if differences.is_empty() { return "Nothing differs." }
+  "What differs: {differences.map(condition => Text(condition.title)).join(", ")}."
 }
 
-fn traces(trial: Trial, other: Trial?) -> List<(Int, List<F32>)> {
+fn traces(trial: Summary, other: Summary?) -> List<(Int, List<F32>)> {
   var traces: List<(Int, List<F32>)> = [(trial.number, trial.strains)]
   if other is some(shown) { traces.push((shown.number, shown.strains)) }
   traces
