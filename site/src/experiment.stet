@@ -22,6 +22,8 @@ pub type Command =
   | release
   | leave
 
+pub spec fn Command.swaps_tank(self) -> Bool { self is :choose(_) | :bring_back(_) | :rebuild }
+
 // A tank as it was when it was last built on, just before something shook it.
 data Blueprint { world: World, changes: Changes, is_in_notebook: Bool }
 
@@ -62,6 +64,20 @@ pub type Experiment {
   claim fits_name(@world, @scene, @changes)
   claim if @blueprint is some(kept) { fits_name(kept.world, @scene, kept.changes) }
 
+  // So does a row's tank, whose table is still.
+  claim every trial in @trials {
+    fits_name(trial.start.value, trial.scene, trial.changes) and not trial.start.is_quaking()
+  }
+
+  // What's said to be in the notebook is there, so Bring back can replace it without asking.
+  claim if @is_in_notebook { is_noted(@trials, @scene, @world, @changes) }
+  claim if @blueprint is some(kept) and kept.is_in_notebook {
+    is_noted(@trials, @scene, kept.world, kept.changes)
+  }
+
+  // No row waits on a tank that's held, and there's nothing to rebuild.
+  claim if @is_held { are_closed(@trials) and @blueprint is none }
+
   // The notebook has the last 20 trials, numbered in order, and only the newest can still be open.
   claim @trials.size <= 20
   claim every i in 1..@trials.size {
@@ -75,6 +91,15 @@ spec fn fits_name(world: World, scene: Scene, changes: Changes) -> Bool {
     or changes.is_tamped
     or changes.is_altered
     or is_conserved(scene.tank(), world.ground.tank)
+}
+
+// Some row's tank has just as much of everything, and the same building in its name.
+spec fn is_noted(trials: [Trial], scene: Scene, world: World, changes: Changes) -> Bool {
+  any trial in trials {
+    trial.scene == scene
+      and trial.changes.tells_of_same_building(changes)
+      and is_conserved(trial.start.ground.tank, world.ground.tank)
+  }
 }
 
 // A closed row is never changed. Only the oldest can be lost, when a full notebook gets a new one.
@@ -109,7 +134,7 @@ pub spec fn Experiment.keeps_tank(self, before: Experiment) -> Bool {
 
 // These ask about the commands that a function has given so far.
 pub spec fn has_swapped_tank() -> Bool {
-  any Experiment.obey(_, command) returned _ { command is :choose(_) | :rebuild }
+  any Experiment.obey(_, command) returned _ { command.swaps_tank() }
 }
 
 pub spec fn has_pressed() -> Bool {
@@ -135,12 +160,18 @@ spec fn Experiment.starts_quake(self, command: Command) -> Bool {
   command is :shake and not @world.is_quaking()
 }
 
+spec fn Experiment.brings_back(self, command: Command) -> Bool {
+  command is :bring_back(number) and @trial(number) is not none
+}
+
 spec fn Experiment.tool_used(self, command: Command) -> Tool? {
   if command is :press(at) and not @refuses(at) { @tool } else { none }
 }
 
 spec fn Experiment.row_after(self, row: Trial, command: Command) -> Trial {
-  swaps_tank = command is :choose(_) or (command is :rebuild and @blueprint is not none)
+  swaps_tank = command is :choose(_)
+    or @brings_back(command)
+    or (command is :rebuild and @blueprint is not none)
   is_pressed = @tool_used(command) is not none
   if @world.is_quaking() {
     Trial {
@@ -168,15 +199,15 @@ spec fn Experiment.is_prepared_as(self, scene: Scene) -> Bool {
     and @changes == Changes {}
     and @blueprint is none
     and @is_newly_built
+    and not @is_in_notebook
 }
 
 pub fn Experiment.obey(edit self, command: Command) {
-  spec is_building =
-    command is :choose(_) | :rebuild or (command is :press(_) and old @tool != :thump)
+  spec is_building = command.swaps_tank() or (command is :press(_) and old @tool != :thump)
   claim is_building or is_conserved(old @world.ground.tank, @world.ground.tank)
 
   // During a quake, the only way to other totals is to swap the whole tank.
-  claim if old @world.is_quaking() and command is not :choose(_) | :rebuild {
+  claim if old @world.is_quaking() and not command.swaps_tank() {
     is_conserved(old @world.ground.tank, @world.ground.tank)
   }
 
@@ -211,7 +242,8 @@ pub fn Experiment.obey(edit self, command: Command) {
   spec used = (old self).tool_used(command)
   spec shakes = starts_quake or used == :thump
   spec takes_hold = used is some(tool) and tool != :thump
-  spec swaps_tank = command is :choose(_) | :rebuild
+  spec brings_back = (old self).brings_back(command)
+  spec swaps_tank = command is :choose(_) | :rebuild or brings_back
 
   // The first thump or quake since the tank was built on keeps it, just as it was, for Rebuild.
   claim if shakes and old @is_newly_built {
@@ -221,7 +253,10 @@ pub fn Experiment.obey(edit self, command: Command) {
       is_in_notebook: old @is_in_notebook or starts_quake,
     }))
   } else {
-    swaps_tank or identical(@blueprint, old @blueprint)
+    swaps_tank or identical(@blueprint, (old @blueprint).map(kept => Blueprint {
+      ..kept,
+      is_in_notebook: kept.is_in_notebook or starts_quake,
+    }))
   }
 
   // A press only counts as building if it changes something.
@@ -230,11 +265,18 @@ pub fn Experiment.obey(edit self, command: Command) {
       == ((takes_hold and not @world.is_built_like(old @world))
         or (old @is_newly_built and not shakes))
 
+  // A quake puts the tank in the notebook, and only building takes it out.
+  claim swaps_tank
+    or @is_in_notebook
+      == (starts_quake
+        or (old @is_in_notebook and not (takes_hold and not @world.is_built_like(old @world))))
+
   // Rebuild gives back that very tank, under the name that it had, and with its table still.
   claim if command is :rebuild {
     if old @blueprint is some(kept) {
       identical(@world, kept.world.stilled())
         and @changes == kept.changes
+        and @is_in_notebook == kept.is_in_notebook
         and @blueprint is none
         and @is_newly_built
     } else {
@@ -242,14 +284,48 @@ pub fn Experiment.obey(edit self, command: Command) {
     }
   }
 
+  // Bring back gives the very tank that the row's quake began with, under the name that it had.
+  claim if command is :bring_back(number) {
+    if (old self).trial(number) is some(row) {
+      identical(@world, row.start.value)
+        and (@scene, @changes, @strength) == (row.scene, row.changes, row.strength)
+        and identical(@ghosts, row.poses)
+        and @hand is none
+        and @blueprint is none
+        and @is_in_notebook
+    } else {
+      identical(self, old self)
+    }
+  }
+
+  // It's held until it's thumped, built on or shaken, and nothing in it changes until then.
+  claim @is_held
+    == (brings_back
+      or (old @is_held
+        and not (command is :choose(_)
+          or shakes
+          or (takes_hold and not @world.is_built_like(old @world)))))
+  claim if @is_held and not brings_back { identical(@world, old @world) }
+
   // Unless it's one to ask about, no command loses an altered tank, and Rebuild undoes only
-  // shaking.
-  claim (old self).would_lose_work(command) or @changes.is_altered or not old @changes.is_altered
+  // shaking. Bring back may replace one that the notebook still holds.
+  claim if old @changes.is_altered and not (old self).would_lose_work(command) {
+    if brings_back {
+      is_noted(@trials, old @scene, old @world, old @changes)
+    } else {
+      @changes.is_altered
+    }
+  }
+
   claim if command is :rebuild and not (old self).would_lose_work(command) {
     @conserves(old self) and @changes.tells_of_same_building(old @changes)
   }
 
-  claim if command is :choose(scene) { @is_prepared_as(scene) } else { @scene == old @scene }
+  claim if command is :choose(scene) {
+    @is_prepared_as(scene)
+  } else {
+    brings_back or @scene == old @scene
+  }
 
   // Only swapping the tank stops a quake, and only a press sets a tool to work.
   claim @world.is_quaking() == (starts_quake or (old @world.is_quaking() and not swaps_tank))
@@ -330,7 +406,12 @@ pub fn Experiment.step(edit self) {
     trials: @trials,
     changes: if builds { (old @changes).after_building_with(@tool) } else { old @changes },
     is_newly_built: builds or old @is_newly_built,
+    is_held: old @is_held and not builds,
+    is_in_notebook: old @is_in_notebook and not builds,
   })
+
+  // Nothing moves in a tank that's held.
+  claim if @is_held { identical(self, old self) }
 
   // However long it's held, one press sinks one drain.
   claim @changes.drains == old @changes.drains
@@ -345,7 +426,10 @@ pub fn Experiment.step(edit self) {
   if @hand is some(hand) and hand.press is some(press) {
     before = @world
     @world.hold(@tool, hand.at, press)
-    if not @world.is_built_like(before) { @note_building() }
+    if not @world.is_built_like(before) {
+      @changes.add(@tool)
+      (@is_newly_built, @is_held, @is_in_notebook) = (true, false, false)
+    }
   }
 
   if @is_held { return }
@@ -360,6 +444,12 @@ pub fn Experiment.can_shake(self) -> Bool { not @world.is_quaking() }
 pub fn Experiment.can_rebuild(self) -> Bool { @blueprint is not none }
 
 pub fn Experiment.trial(self, number: Int) -> Trial? {
+  claim if result is some(found) {
+    found.number == number and any row in @trials { identical(row, found) }
+  } else {
+    every row in @trials { row.number != number }
+  }
+
   @trials.first_where(trial => trial.number == number)
 }
 
@@ -438,12 +528,10 @@ fn Experiment.press(edit self, at: Vec2) {
 
   before = @world
   @hand = Hand { at, press: @world.press(@tool, at) }
-  if not @world.is_built_like(before) { @note_building() }
-}
-
-fn Experiment.note_building(edit self) {
-  @changes.add(@tool)
-  (@is_newly_built, @is_held, @is_in_notebook) = (true, false, false)
+  if not @world.is_built_like(before) {
+    @changes.add(@tool)
+    (@is_newly_built, @is_held, @is_in_notebook) = (true, false, false)
+  }
 }
 
 fn Experiment.let_go(edit self) {

@@ -4,7 +4,7 @@ import ./ground/earthworks
 import ./ground/flow { flow }
 import ./ground/ground { Ground }
 import ./ground/ponds { Currents }
-import ./ground/profile { column_at, from_centimeters }
+import ./ground/profile { column_at, count_soil_rows, from_centimeters }
 import ./ground/seepage { seep }
 import ./ground/settling { settle }
 import ./ground/slopes { slide }
@@ -72,6 +72,18 @@ spec fn are_uncovered(volcanoes: [Volcano], before: Tank, after: Tank) -> Bool {
       }
     }
   }
+}
+
+// All the rest of the ground follows from its cells and its models.
+proof fn same_ground(before: World, after: World) {
+  require after.ground.tank.cells == before.ground.tank.cells
+  require identical(after.models, before.models)
+  claim identical(after.ground, before.ground)
+
+  (tank, was) = (after.ground.tank, before.ground.tank)
+  prove every column in 0..columns { tank.loads[column] == was.loads[column] }
+  prove identical(tank, was)
+  prove every at in 0..cell_count { after.ground.readings[at] == before.ground.readings[at] }
 }
 
 pub fn World.new(scene: Scene) -> World {
@@ -219,24 +231,44 @@ pub fn World.press(edit self, tool: Tool, at: Vec2) -> Press {
   }
 
   claim seals_only_with_clay(tool, old self, self)
+  claim if tool != :thump and @is_built_like(old self) { identical(self, old self) }
 
   press: Press = if at.y < @ground.profile.surface(column_at(at.x)) { :in_ground } else { :in_air }
   match tool {
     :thump => @thump(at)
-    :drain => @ground.change((edit tank, _, profile) => {
-      earthworks.sink_drain(edit tank, profile, at.x)
-      stand_models(edit tank, edit @models)
-    })
+    :drain => {
+      @ground.change((edit tank, _, profile) => {
+        earthworks.sink_drain(edit tank, profile, at.x)
+        stand_models(edit tank, edit @models)
+      })
+
+      prove if @is_built_like(old self) { identical(@models, old @models) } by {
+        prove every column in 0..columns {
+          count_soil_rows(@ground.tank, column) == count_soil_rows(old @ground.tank, column)
+        }
+
+        prove every i, was in old @models { identical(@models[i], was) }
+      }
+    }
     :dig => {
       @models.retain(model => not model.covers(at, @ground.profile))
+      prove if @models.size == old @models.size { identical(@models, old @models) }
       reload(edit @ground, @models)
+      spec cleared = self
       @hold(tool, at, press)
+      prove if @is_built_like(old self) { identical(self, cleared) }
     }
     :model(kind) => if @placed(kind, at) is some(model) {
       @models.push(model.dropped(@ground.tank))
       reload(edit @ground, @models)
     }
     :tamp | :soil(_) | :water => @hold(tool, at, press)
+  }
+
+  prove if tool is :drain | :dig and @is_built_like(old self) {
+    identical(@ground, old @ground)
+  } by {
+    same_ground(old self, self)
   }
 
   press
@@ -255,6 +287,9 @@ pub fn World.hold(edit self, tool: Tool, at: Vec2, press: Press) {
   claim every i, was in old @models { identical(@models[i], was.dropped(@ground.tank)) }
   claim if tool is :thump | :drain | :model(_) { @is_built_like(old self) }
   claim seals_only_with_clay(tool, old self, self)
+
+  // A tool that builds nothing leaves no trace at all.
+  claim if @is_built_like(old self) { identical(self, old self) }
 
   @ground.change((edit tank, _, profile) => {
     match (tool, press) {
@@ -275,6 +310,17 @@ pub fn World.hold(edit self, tool: Tool, at: Vec2, press: Press) {
 
     stand_models(edit tank, edit @models)
   })
+
+  prove if @is_built_like(old self) {
+    identical(@ground, old @ground) and identical(@models, old @models)
+  } by {
+    prove every column in 0..columns {
+      count_soil_rows(@ground.tank, column) == count_soil_rows(old @ground.tank, column)
+    }
+
+    prove every i, was in old @models { identical(@models[i], was) }
+    same_ground(old self, self)
+  }
 }
 
 pub spec fn World.held(self, tool: Tool, at: Vec2, press: Press) -> World {

@@ -28,7 +28,7 @@ pub spec fn any_experiment() -> Experiment { Experiment(:empty) }
 // Whatever a person does takes over from the lesson, except for looking around with the magnifier.
 pub fn send(command: Command) {
   claim @experiment.keeps_notebook(old @experiment)
-  claim @experiment.keeps_tank(old @experiment) or command is :choose(_) | :rebuild
+  claim @experiment.keeps_tank(old @experiment) or command.swaps_tank()
 
   // No command loses a person's work. If it would, all that happens is that they're asked.
   claim if old @experiment.would_lose_work(command) {
@@ -45,7 +45,7 @@ pub fn send(command: Command) {
 
   // Only swapping the tank changes its totals, or pressing a building tool while it's still.
   claim @experiment.conserves(old @experiment)
-    or command is :choose(_) | :rebuild
+    or command.swaps_tank()
     or (command is :press(_)
       and old @experiment.tool != :thump
       and not old @experiment.world.is_quaking())
