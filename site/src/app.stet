@@ -35,6 +35,14 @@ claim never uses session.send except [
 ]
 
 claim never uses session.start_lesson except [LessonButton, session.throw_tank_away]
+
+claim never uses session.stop_lesson except [
+  LessonButton,
+  session.send,
+  session.throw_tank_away,
+  session.advance,
+]
+
 claim never uses session.advance except [screen.play]
 
 // Only the person can say that their work may go.

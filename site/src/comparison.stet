@@ -19,6 +19,13 @@ pub data Summary { number: Int, tank: Text, quake: Text, seconds: Int?, strains:
 
 // This is none once either row has dropped out of the notebook.
 pub fn compare(trials: [Trial], number: Int, beside: Int?) -> Comparison? {
+  claim (result is not none)
+    == ((any row in trials { row.number == number })
+      and (beside is none or any row in trials { row.number == beside }))
+  claim if result is some(shown) {
+    shown.trial.number == number and shown.other?.number == beside
+  }
+
   trial = try trials.first_where(row => row.number == number)
   if beside is none {
     return Comparison {
@@ -52,6 +59,22 @@ fn summary(trial: Trial) -> Summary {
 
 // The number of the row that a trial starts beside, which is its control if the notebook has one.
 pub fn first_partner(trial: Trial, trials: [Trial]) -> Int? {
+  spec is_in_order = every later in 0..trials.size {
+    every i in 0..later { trials[i].number < trials[later].number }
+  }
+
+  spec has_control = any row in trials { row.number < trial.number and is_control(row, trial) }
+  claim (result is none) == every row in trials { row.number >= trial.number }
+  claim if is_in_order and result is some(partner) {
+    partner < trial.number
+      and (any row in trials {
+        row.number == partner and (is_control(row, trial) or not has_control)
+      })
+      and every row in trials {
+        if partner < row.number < trial.number { has_control and not is_control(row, trial) }
+      }
+  }
+
   control = trials.last_where(row => row.number < trial.number and is_control(row, trial))?.number
   if control is none {
     trials.last_where(row => row.number < trial.number)?.number
@@ -105,18 +128,57 @@ fn named(name: Name, models: [ModelDamage]) -> List<ModelDamage> {
 data Pair { name: Name, turn: Int, model: ModelDamage?, other: ModelDamage? }
 
 fn pairs(models: [ModelDamage], others: [ModelDamage]) -> List<Pair> {
+  // Each pair has the models of its name that were put in at its turn, and none is of trees.
+  claim every pair in result {
+    pair.name.kind != :tree
+      and (pair.model is not none or pair.other is not none)
+      and identical(pair.model, named(pair.name, models).get(pair.turn))
+      and identical(pair.other, named(pair.name, others).get(pair.turn))
+  }
+
+  // No house, tower or pipe is left out, and they go from left to right.
+  claim every model in models + others {
+    model.kind == :tree or lists_all(result, name_of(model), models, others)
+  }
+
+  claim every i in 1..result.size { result[i - 1].name.across <= result[i].name.across }
+
   var names = List<Name>()
-  for model in models + others {
+  all = models + others
+  for at, model in all {
+    invariant every seen in all[..at] { seen.kind == :tree or names.has(name_of(seen)) }
+    invariant every name in names { name.kind != :tree }
+
     if model.kind != :tree { names.push_unique(name_of(model)) }
   }
 
   names.sort_by(name => (name.across, Int(name.kind)))
-  names.flat_map(name => {
+  var pairs = List<Pair>()
+  for at, name in names {
+    invariant every pair in pairs { pair.name.kind != :tree }
+    invariant every done in names[..at] { lists_all(pairs, done, models, others) }
+    invariant every pair in pairs { at > 0 and pair.name.across <= names[at - 1].across }
+
     (ours, theirs) = (named(name, models), named(name, others))
-    List.filled_by(max(ours.size, theirs.size), turn => {
+    spec before = pairs
+    pairs.append(List.filled_by(max(ours.size, theirs.size), turn => {
       Pair { name, turn, model: ours.get(turn), other: theirs.get(turn) }
-    })
-  })
+    }))
+
+    prove every turn in 0..max(ours.size, theirs.size) {
+      pairs[before.size + turn].name == name and pairs[before.size + turn].turn == turn
+    }
+
+    prove every i in 0..before.size { identical(pairs[i], before[i]) }
+  }
+
+  pairs
+}
+
+spec fn lists_all(pairs: [Pair], name: Name, models: [ModelDamage], others: [ModelDamage]) -> Bool {
+  every turn in 0..max(named(name, models).size, named(name, others).size) {
+    any pair in pairs { pair.name == name and pair.turn == turn }
+  }
 }
 
 // A line of the comparison's table, in words. `id` tells apart two that have the same name.

@@ -338,6 +338,9 @@ pub fn Experiment.obey(edit self, command: Command) {
   // A quake or a thump starts on the ground as it stood.
   claim if shakes { @world.ground.tank.cells == old @world.ground.tank.cells }
 
+  // What a quake does depends on nothing but that tank and its strength, so it can be repeated.
+  claim if starts_quake { identical(@world, (old @world).shaken(old @strength)) }
+
   // The tank's name tells of all that's been done to it, and of nothing else.
   claim swaps_tank
     or @changes
@@ -420,6 +423,14 @@ pub fn Experiment.step(edit self) {
   claim @trials.size == old @trials.size
   claim every i, was in old @trials { was.progress == :running or identical(@trials[i], was) }
 
+  // While one is open, each step follows from the tank and that row alone, so it can be repeated.
+  claim every i, was in old @trials {
+    if was.progress == :running {
+      identical(@world, (old @world).stepped())
+        and identical(@trials[i], was.after_watching(@world))
+    }
+  }
+
   // One that's open keeps its name.
   claim every i, was in old @trials { @trials[i].is_named_like(was) }
 
@@ -434,9 +445,8 @@ pub fn Experiment.step(edit self) {
 
   if @is_held { return }
   @world.step()
-  for edit trial in @trials {
-    if trial.progress == :running { trial.watch(@world) }
-  }
+  prove are_closed(@trials) or identical(@world, (old @world).stepped())
+  if edit @trials.last() is some(trial) and trial.progress == :running { trial.watch(@world) }
 }
 
 pub fn Experiment.can_shake(self) -> Bool { not @world.is_quaking() }

@@ -68,13 +68,34 @@ fn Damage.new(world: World) -> Damage {
   }
 }
 
-pub fn Damage.sinking(self) -> F32 { greatest(@models.map(model => model.sinking)) }
+pub fn Damage.sinking(self) -> F32 {
+  claim is_greatest(result, @models.map(model => model.sinking))
 
-pub fn Damage.tilt(self) -> F32 { greatest(@models.map(model => model.tilt)) }
+  greatest(@models.map(model => model.sinking))
+}
 
-pub fn Damage.pipe_rise(self) -> F32 { greatest(@models.map(model => model.rise)) }
+pub fn Damage.tilt(self) -> F32 {
+  claim is_greatest(result, @models.map(model => model.tilt))
+
+  greatest(@models.map(model => model.tilt))
+}
+
+pub fn Damage.pipe_rise(self) -> F32 {
+  claim is_greatest(result, @models.map(model => model.rise))
+
+  greatest(@models.map(model => model.rise))
+}
+
+// A row that has no such models shows 0.
+spec fn is_greatest(most: F32, figures: [F32]) -> Bool {
+  most >= 0
+    and (most == 0 or any figure in figures { figure == most })
+    and every figure in figures { not (figure > most) }
+}
 
 fn greatest(figures: [F32]) -> F32 {
+  claim is_greatest(result, figures)
+
   var most: F32 = 0
   for figure in figures {
     if figure > most { most = figure }
@@ -156,6 +177,12 @@ pub fn Trial.watch(edit self, world: World) {
 
   @poses = world.poses()
   @steps += 1
+}
+
+pub spec fn Trial.after_watching(self, world: World) -> Trial {
+  var trial = self
+  trial.watch(world)
+  trial
 }
 
 // Nearly all the damage is done by the time that the table stops.

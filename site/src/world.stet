@@ -328,3 +328,15 @@ pub spec fn World.held(self, tool: Tool, at: Vec2, press: Press) -> World {
   world.hold(tool, at, press)
   world
 }
+
+pub spec fn World.shaken(self, strength: Strength) -> World {
+  var world = self
+  world.shake(strength)
+  world
+}
+
+pub spec fn World.stepped(self) -> World {
+  var world = self
+  world.step()
+  world
+}
