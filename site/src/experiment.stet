@@ -185,6 +185,23 @@ spec fn Experiment.row_after(self, row: Trial, command: Command) -> Trial {
   }
 }
 
+spec fn has_rows_after(trials: [Trial], before: Experiment, command: Command) -> Bool {
+  lost = if before.starts_quake(command) and before.trials.size == 20 { 1 } else { 0 }
+  every i in lost..before.trials.size {
+    was = before.trials[i]
+    identical(
+      trials[i - lost],
+      if was.progress == :running { before.row_after(was, command) } else { was },
+    )
+  }
+}
+
+spec fn Experiment.has_new_row(self, before: Experiment) -> Bool {
+  @trials.last() is some(row)
+    and row.number == (before.trials.last()?.number else 0) + 1
+    and row.is_blank_for(before.scene, before.strength, before.changes, before.world)
+}
+
 const most_trials = 20
 
 pub fn Experiment.new(scene: Scene) -> Experiment {
@@ -353,27 +370,11 @@ pub fn Experiment.obey(edit self, command: Command) {
   // Each quake gets a blank row, which is named for the tank as it stood just before.
   claim @trials.size == min(old @trials.size + if starts_quake { 1 } else { 0 }, 20)
   claim if starts_quake {
-    @world.shaking.quake?.strength == old @strength
-      and identical(
-        @trials.last(),
-        some(
-          Trial(
-            (old @trials.last()?.number else 0) + 1,
-            old @scene,
-            old @strength,
-            old @changes,
-            old @world,
-          )
-        ),
-      )
+    @world.shaking.quake?.strength == old @strength and @has_new_row(old self)
   }
 
   // All that a command can do to an open row is to mark it as thumped, or to close it.
-  spec lost = if starts_quake and old @trials.size == 20 { 1 } else { 0 }
-  claim every i in lost..old @trials.size {
-    was = (old @trials)[i]
-    was.progress != :running or identical(@trials[i - lost], (old self).row_after(was, command))
-  }
+  claim has_rows_after(@trials, old self, command)
 
   match command {
     :choose(scene) => @choose(scene)
@@ -474,12 +475,16 @@ pub fn Experiment.would_lose_work(self, command: Command) -> Bool {
 }
 
 fn Experiment.choose(edit self, scene: Scene) {
+  claim has_rows_after(@trials, old self, :choose(scene))
+
   @stop_trial()
   self = Experiment { ..Experiment(scene), strength: @strength, tool: @tool, trials: @trials }
 }
 
 // Fresh ground goes on seeping, so the tank is held, or a wait would change what its quake does.
 fn Experiment.bring_back(edit self, number: Int) {
+  claim has_rows_after(@trials, old self, :bring_back(number))
+
   trial = @trial(number) else return
   @stop_trial()
   self = Experiment {
@@ -496,6 +501,9 @@ fn Experiment.bring_back(edit self, number: Int) {
 }
 
 fn Experiment.shake(edit self) {
+  claim has_rows_after(@trials, old self, :shake)
+  claim if old @can_shake() { @has_new_row(old self) }
+
   if not @can_shake() { return }
   @was_made_to_wait = is_at_work(@tool, @hand)
   @let_go()
@@ -511,6 +519,8 @@ fn Experiment.shake(edit self) {
 }
 
 fn Experiment.rebuild(edit self) {
+  claim has_rows_after(@trials, old self, :rebuild)
+
   blueprint = @blueprint else return
   @let_go()
   @stop_trial()
@@ -522,6 +532,8 @@ fn Experiment.rebuild(edit self) {
 }
 
 fn Experiment.press(edit self, at: Vec2) {
+  claim has_rows_after(@trials, old self, :press(at))
+
   @hand = Hand { at }
   if @world.is_quaking() and @tool != :thump {
     @was_made_to_wait = true
@@ -562,13 +574,9 @@ fn Experiment.keep_blueprint(edit self) {
 fn Experiment.stop_trial(edit self) {
   claim are_closed(@trials)
 
-  for edit trial in @trials {
-    if trial.progress == :running { trial.stop(@world) }
-  }
+  if edit @trials.last() is some(trial) and trial.progress == :running { trial.stop(@world) }
 }
 
 fn Experiment.mark_trial_thumped(edit self) {
-  for edit trial in @trials {
-    if trial.progress == :running { trial.is_thumped = true }
-  }
+  if edit @trials.last() is some(trial) and trial.progress == :running { trial.is_thumped = true }
 }

@@ -142,6 +142,24 @@ pub fn Trial.new(
   }
 }
 
+pub spec fn Trial.is_blank_for(
+  self,
+  scene: Scene,
+  strength: Strength,
+  changes: Changes,
+  world: World,
+) -> Bool {
+  identical(self, Trial {
+    number: @number,
+    scene,
+    strength,
+    changes,
+    start: Frozen.of(world),
+    poses: world.poses(),
+    damage: Damage(world),
+  })
+}
+
 // Both rows have the same number, and the same words for their tank and their quake.
 pub spec fn Trial.is_named_like(self, other: Trial) -> Bool {
   (@number, @scene, @strength, @changes, @is_thumped)

@@ -97,7 +97,7 @@ pub fn World.new(scene: Scene) -> World {
 pub fn World.shake(edit self, strength: Strength) {
   claim is_conserved(old @ground.tank, @ground.tank)
   claim stand_alike(old @models, @models)
-  claim @is_quaking()
+  claim @shaking.quake?.strength == strength
 
   @shaking.quake = Quake { strength }
   for edit model in @models { model.start = model.pose(@ground.profile) }
