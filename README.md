@@ -69,9 +69,9 @@ These hold for any tank, and for every call that returns.
 
 **Sand and water**
 
-- **Sand and water are each conserved through every shake,** exactly, and so are clay and gravel. The totals can only change when someone presses or holds a building tool, rebuilds the tank, or chooses another.
+- **Sand and water are each conserved through every shake,** exactly, and so are clay and gravel. The totals can only change when someone presses or holds a building tool, rebuilds the tank, chooses another or brings one back.
 - **From the start of a quake until the table stops, nothing that's pressed or held on the tank changes those totals.** From a thump or a quake until it's next built on, the tank holds just as much as the one that's kept for Rebuild.
-- **That goes for the lesson and the page too.** Every command and every step of time goes through a function that claims it, and the compiler refuses a handler or a task that gives a command or takes a step in another way. The pointer, the keys on the tank and the tool buttons never send the command to rebuild the tank or choose one. These proofs rest on Stet's model of a page, which is experimental.
+- **That goes for the lesson and the page too.** Every command and every step of time goes through a function that claims it, and the compiler refuses a handler or a task that gives a command or takes a step in another way. The pointer, the keys on the tank and the tool buttons never send the command to rebuild the tank, choose one or bring one back. These proofs rest on Stet's model of a page, which is experimental.
 
 **Liquid ground**
 
@@ -97,18 +97,28 @@ These hold for any tank, and for every call that returns.
 
 **Rebuild and the notebook**
 
-- **Rebuild gives back the very tank that was kept,** with its models and its name, and with the table still. A tank is kept just before the first thump or quake since it was last built on, and nothing else replaces it. Only Rebuild and choosing a tank discard it.
-- **On the page, only Rebuild, a prepared tank's button and the lesson replace the tank, and nothing empties the notebook.** Anything else leaves it the same prepared tank, with all that its name recorded. Only page/session.stet can change the experiment or start a lesson, and each function that it offers claims this. The compiler refuses a task or a handler elsewhere that tries. A function that's added to that file needs the same claims.
-- **No button throws away an altered tank, and Rebuild undoes no unshaken building, until the person has said so.** Such a press changes nothing but to raise the question, and only the "Throw it away" button carries it out. A Rebuild that doesn't ask leaves as much of everything in the tank, and the same building in its name. No lesson starts on an altered tank. That none is altered while a lesson plays is only tested.
+- **Rebuild gives back the very tank that was kept,** with its models and its name, and with the table still. A tank is kept just before the first thump or quake since it was last built on, and nothing else replaces it. Only Rebuild, choosing a tank and bringing one back discard it.
+- **On the page, only Rebuild, Bring back, a prepared tank's button and the lesson replace the tank, and nothing empties the notebook.** Anything else leaves it the same prepared tank, with all that its name recorded. Only page/session.stet can change the experiment or start a lesson, and each function that it offers claims this. The compiler refuses a task or a handler elsewhere that tries. A function that's added to that file needs the same claims.
+- **No button throws away an altered tank, and Rebuild undoes no unshaken building, until the person has said so.** The exception is Bring back, when a row's tank has just as much of everything, and the same building in its name. Such a press changes nothing but to raise the question, and only the "Throw it away" button carries it out. A Rebuild that doesn't ask leaves as much of everything in the tank, and the same building in its name. No lesson starts on an altered tank. That none is altered while a lesson plays is only tested.
 - **"Keep my tank" changes nothing in the tank, the notebook, Rebuild or the lesson,** and neither time nor the teacher raises or answers the question.
 - **A lesson that was asked for never goes back to an earlier part.** It stops once it's over. That it gets that far, and that the opening one repeats, is only tested.
 - **Each quake gets one row, which is named for the tank as it stood just before.** The name records which prepared tank it was, how many drains were sunk, and whether it was tamped, otherwise altered or already shaken. A tank whose name tells of no building holds just as much of everything as the prepared one. Putting that record into words is only tested.
-- **A closed row never changes,** in its name, its figures or its line, whatever is done and however much time passes. The notebook has at most 20 rows, numbered in order, and only loses its oldest when it's full and a quake starts.
-- **All that a command can do to an open row is to mark it as thumped, or to close it.** It's marked just by a thump during its quake, and cut short just by Rebuild or choosing a tank during its quake.
+- **A closed row never changes,** in its name, its figures, its line or its tank, whatever is done and however much time passes. The notebook has at most 20 rows, numbered in order, and only loses its oldest when it's full and a quake starts.
+- **All that a command can do to an open row is to mark it as thumped, or to close it.** It's marked just by a thump during its quake, and cut short just by Rebuild, choosing a tank or bringing one back during its quake.
 - **No row goes on measuring a tank that a hand has changed,** unless that was during its quake, and then it's marked as thumped. A press leaves every row's figures and its line as they stood.
 - **Time doesn't close a row in its first 30 seconds while the table shakes or any sand is liquid.**
 - **A tool is noted as building, for the next row's name and for Rebuild, just when it changes a cell or the number of models, or seals a volcano.**
 - **A refused press leaves the tank, the notebook and Rebuild just as they were,** and the tool takes no hold. Any other press of a building tool does take hold.
+
+**Bringing back and comparing**
+
+- **Bring back gives the very tank that its row's quake began with,** with that row's name and strength, no tool in action and nothing to rebuild.
+- **That tank is held just until it's thumped, built on, shaken or replaced, and nothing in it changes until then,** whatever is pressed and however much time passes. That its picture stands still is only tested.
+- **A quake starts from nothing but its tank and its strength, and each step of an open row follows from that tank and that row alone.** Only a thump, which marks the row, can come between them. That's why a tank that's brought back repeats its row, though two whole rows are only set side by side in tests.
+- **A row's Sinking, Tilt and Pipe rise are the greatest of its models' figures,** or 0 if it has none. Measuring each model is only tested.
+- **Comparing changes nothing in the tank, the notebook, Rebuild or the lesson.** The compiler refuses a call from the comparison to any function that could.
+- **A comparison has something to show just while its rows are in the notebook.** It starts beside the latest earlier control, or else the row before, and alone just when there's no earlier row. Which rows count as controls is only tested.
+- **Every house, tower and pipe of either trial is in a pair, and no tree is.** The pairs go from left to right, and the first of a name in one trial is with the first in the other, and so on. That none is listed twice is only tested.
 
 ### Only tested
 
@@ -116,7 +126,8 @@ These hold for any tank, and for every call that returns.
 - What's in each prepared tank, and where a model is drawn, given the places of its feet.
 - That anything happens at all: water seeps, loose sand turns liquid, buildings sink, pipes float, volcanoes erupt and die down, and drains and tamping help.
 - That a quake lasts ten seconds, that its row stays open for all of them, and that it does then close by itself.
-- A row's sinking, tilt, pipe rise and volcanoes, its line on the chart, the words of its name, and what the board says.
+- Each model's sinking, tilt and rise, and where a trial left it. A row's volcanoes, its line on the chart, the words of its name, and what the board says.
+- A comparison's rounding, differences, seconds and warning, its focus and its keys, and that it and the notebook fit a phone and a laptop.
 - That the same quake does the same thing to the same tank, and that the lesson's trials show what the teacher says.
 - The question's words, its focus, Escape, that it shuts out the rest of the page, and that it fits a phone.
 - That each button gives the command on its label, that the pointer lands where it points, that the keyboard can work every tool, and that a tap works one.
@@ -136,6 +147,9 @@ Wherever it isn't proved, the page checks that an index is in range, that a whol
 - A drain stands wherever at least half of the soil from the floor up is gravel. So it still stands under a thin cover, gravel that has slid off it isn't one, and a new one can go where it was dug out. A row counts the drains that were sunk, and says "altered" too if one was dug out again.
 - Clay only seals a volcano where it's poured or swapped in. Clay that slides there from a heap beside it doesn't.
 - On a phone, "Keep my tank" is on the right, over Rebuild, so that a double tap can't throw the tank away.
+- A difference in liquid sand is in points, since going from 49% to 33% isn't 16% less. A building that sank and tilted alike says "same" once.
+- A comparison covers the page until it's shut, and a click outside doesn't shut it, so a double click on Compare leaves it open.
+- While a tank is held, the board says that in place of a tool's hint. If a thump was still spreading when its quake began, that's brought back and held too.
 - Tamping mops up the water that it presses out, and poured soil spills any water that it lifts too high.
 - Models weigh on the ground, but take up none of its room. The single grains, the spray and the magnifier's view are drawn from the cells, and aren't counted themselves.
 - The picture blends neighboring cells, and the magnifier's grains ease from one look to the next, so either can show liquid a little beyond where it is, or a moment after. The readout does neither.
@@ -150,8 +164,9 @@ It's all in site/src. The tank is 120 columns of cells, which hold whole numbers
 | rules/ | The cell, the tank, and the survey that says what's liquid. Start here. |
 | ground/ | Seeping, settling, flowing, sliding and sloshing, and what the tools do to the soil |
 | world.stet | One step of the ground, its models and its volcanoes |
-| experiment.stet | Commands, trials and rebuilding. The lesson gives the same commands that a person does. |
+| experiment.stet | Commands, trials, rebuilding and bringing back. The lesson gives the same commands that a person does. |
+| comparison.stet | One trial beside another. figure.stet rounds for it and for the notebook. |
 | draw/ | The shaders, beginning with painter.stet |
 | app.stet, page/ | The page. session.stet holds its experiment, and screen.stet runs and draws that. |
 
-The page uses Stet's look, its icons, widgets/dialog and extra/data_table. It leaves three parts that might have fitted. The prepared tanks aren't tabs, because choosing one discards the tank, which an arrow key shouldn't do. There are no tooltips, because each tool is labeled and the board explains the one in hand. It doesn't use widgets/shortcuts, because each command is a button in plain view, and the tank's own keys have to be held, which that doesn't report.
+The page uses Stet's look, its icons, widgets/dialog and extra/data_table. It leaves four parts that might have fitted. The other trial is picked with the browser's own select and not widgets/combobox, because there are at most 19 to choose from. The prepared tanks aren't tabs, because choosing one discards the tank, which an arrow key shouldn't do. There are no tooltips, because each tool is labeled and the board explains the one in hand. It doesn't use widgets/shortcuts, because each command is a button in plain view, and the tank's own keys have to be held, which that doesn't report.
