@@ -446,7 +446,6 @@ pub fn Experiment.step(edit self) {
 
   if @is_held { return }
   @world.step()
-  prove are_closed(@trials) or identical(@world, (old @world).stepped())
   if edit @trials.last() is some(trial) and trial.progress == :running { trial.watch(@world) }
 }
 

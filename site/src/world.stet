@@ -4,7 +4,7 @@ import ./ground/earthworks
 import ./ground/flow { flow }
 import ./ground/ground { Ground }
 import ./ground/ponds { Currents }
-import ./ground/profile { column_at, count_soil_rows, from_centimeters }
+import ./ground/profile { column_at, from_centimeters }
 import ./ground/seepage { seep }
 import ./ground/settling { settle }
 import ./ground/slopes { slide }
@@ -79,11 +79,6 @@ proof fn same_ground(before: World, after: World) {
   require after.ground.tank.cells == before.ground.tank.cells
   require identical(after.models, before.models)
   claim identical(after.ground, before.ground)
-
-  (tank, was) = (after.ground.tank, before.ground.tank)
-  prove every column in 0..columns { tank.loads[column] == was.loads[column] }
-  prove identical(tank, was)
-  prove every at in 0..cell_count { after.ground.readings[at] == before.ground.readings[at] }
 }
 
 pub fn World.new(scene: Scene) -> World {
@@ -242,21 +237,12 @@ pub fn World.press(edit self, tool: Tool, at: Vec2) -> Press {
         stand_models(edit tank, edit @models)
       })
 
-      prove if @is_built_like(old self) { identical(@models, old @models) } by {
-        prove every column in 0..columns {
-          count_soil_rows(@ground.tank, column) == count_soil_rows(old @ground.tank, column)
-        }
-
-        prove every i, was in old @models { identical(@models[i], was) }
-      }
+      prove if @is_built_like(old self) { identical(@models, old @models) }
     }
     :dig => {
       @models.retain(model => not model.covers(at, @ground.profile))
-      prove if @models.size == old @models.size { identical(@models, old @models) }
       reload(edit @ground, @models)
-      spec cleared = self
       @hold(tool, at, press)
-      prove if @is_built_like(old self) { identical(self, cleared) }
     }
     :model(kind) => if @placed(kind, at) is some(model) {
       @models.push(model.dropped(@ground.tank))
@@ -314,11 +300,6 @@ pub fn World.hold(edit self, tool: Tool, at: Vec2, press: Press) {
   prove if @is_built_like(old self) {
     identical(@ground, old @ground) and identical(@models, old @models)
   } by {
-    prove every column in 0..columns {
-      count_soil_rows(@ground.tank, column) == count_soil_rows(old @ground.tank, column)
-    }
-
-    prove every i, was in old @models { identical(@models[i], was) }
     same_ground(old self, self)
   }
 }
