@@ -91,3 +91,14 @@ test "a model is noted at the nearest centimeter across" {
   for x in [F32(60.6), 20.4] { _ = world.press(:model(:house), vec2(x, 0)) }
   expect Damage(world).models.map(model => model.across) == [61, 20]
 }
+
+test "a model that's halfway between two centimeters keeps its name from one quake to the next" {
+  kind = each(Kind.all)
+  for x in 0..120 {
+    var world = World(:empty)
+    _ = world.press(:model(kind), vec2(F32(x) + 0.5, 0))
+    first = Damage(world)
+    world.shake(:strong)
+    expect Damage(world) == first
+  }
+}
