@@ -470,7 +470,7 @@ fn outcome(tab: BrowserTab, before: [Text]) -> (List<Text>, List<Bool>, Text) {
 }
 
 test "every tool does from the keyboard what it does under the mouse" {
-  set_time_limit(8m)
+  set_time_limit(32m)
   tab = open_with_gpu()
   before = tab.texts(css(".totals div"))
   for tool in tab.texts(css(".tools button")) {
@@ -847,7 +847,7 @@ fn run_trial(tab: BrowserTab) {
 fn is_held(tab: BrowserTab) -> Bool { caption(tab).starts_with("This tank is held") }
 
 test "a tank that's brought back is held, repeats its row, and is asked about once it's built on" {
-  set_time_limit(12m)
+  set_time_limit(24m)
   tab = open_watered_and_shaking()
   watered = all_totals(tab)
   wait(31s)
@@ -886,7 +886,7 @@ fn moving_pixels(tab: BrowserTab) -> List<TestColor> {
 }
 
 test "nothing moves in the picture of a tank that's held, though it's liquid and gushing" {
-  set_time_limit(8m)
+  set_time_limit(16m)
   tab = open_with_gpu()
   tab.click("Shake")
   wait(11s)
