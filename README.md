@@ -8,7 +8,7 @@ Left alone, the page plays the teacher's lesson, over and over. Press the tank o
 - **Rebuild** the tank, sink **gravel drains** or **tamp** it, and repeat the same quake. Dashed outlines, a table and a chart compare the damage.
 - **Compare** any two of the notebook's trials model by model, or **bring back** the tank that one began with.
 - **Point** at any soil to see its grains magnified, with its water pressure and the weight above it.
-- **Build** your own ground from loose sand, packed sand, clay and water, and add houses, towers, trees and pipes.
+- **Build** your own ground from loose sand, packed sand, clay and water, and add houses, towers, trees and pipes. **Undo** takes back a slip of the hand.
 
 From the keyboard, Tab to the tank, move your hand with the arrow keys, and press or hold Space.
 
@@ -23,12 +23,14 @@ stet prove    # proves the claims
 - **A column has at most 47 layers.** After that it only takes more of its top soil, and says nothing.
 - **A reload starts afresh,** with a new town and an empty notebook.
 - **A row's tank is lost with the row,** at a 21st quake or a reload.
+- **Bring back doesn't ask when 20 aftershocks have pushed out the unshaken tank's row,** though the notebook then has only its wrecks.
+- **Undo goes back ten presses,** and there's no redo.
 
 ## Before work is thrown away
 
 - **Rebuild asks first if the tank has been built on since it was last thumped or shaken,** and the board doesn't suggest it then. Otherwise it works at once.
 - **A prepared tank's button and "Watch the lesson" ask first if the tank is altered,** which is when a soil, Water, Dig or a model has changed it, whether or not it's been shaken since. They don't ask for drains and tamping alone.
-- **Bring back asks only if the tank is altered, and has been built on since it was last in a quake or brought back.** Otherwise the notebook still holds that work. A thump doesn't put it there, and building that Rebuild has undone doesn't count.
+- **Bring back asks only if the tank is altered, and has been built on since it was last in a quake or brought back.** Otherwise the notebook still holds that work. A thump doesn't put it there, and building that Rebuild or Undo has undone doesn't count. It also asks about an altered tank that Undo has given back, if the row that held it has dropped out of the notebook since.
 - **The question says what would be lost.** "Keep my tank", which has the focus, and Escape both leave everything as if the button hadn't been pressed. "Throw it away" does the button's work at the moment of the answer.
 - **Until the answer, the tank and the other buttons can't be pressed,** but time and any quake go on. The teacher's own commands never raise the question.
 
@@ -43,6 +45,14 @@ stet prove    # proves the claims
 - **Clay that's poured or swapped in at a volcano's distance across, above its root, seals it,** whether it's spent or still gushing. That volcano is gone, and the clay there only cracks again as any clay does, over liquid sand. One that isn't sealed can still gush in a later quake. Sealing is building, even where clay was only swapped for clay.
 - **A refused press isn't building.** It changes nothing in the tank, in the notebook, or in what Rebuild brings back.
 - **Nor is a press that changes nothing,** such as Dig in the air, though it does close a row. A tool that's held counts as building from the moment that it changes the tank. Even the shortest tap does one step of its work.
+
+## Undo
+
+- **Undo takes back the latest press that built on the tank:** a drain, tamping, a soil, Water, Dig or a model. A hold or a drag is one press, until it's let go. Thumps, refused presses and presses that changed nothing don't count.
+- **The tank is put back just as it stood before that press,** with its models, its name and what Rebuild would have given. One that was held is held again. So the press leaves no trace in the next row's name, or in which buttons ask first.
+- **Pressing it again goes further back, through the last ten presses,** however long ago they were. Any thumps and quakes since are undone with them, but their rows stay. Presses are forgotten when Rebuild, Bring back, a prepared tank's button or the lesson replaces the tank.
+- **It's disabled when there's no press to take back, and while a quake shakes the table,** since sand and water are conserved through every shake. Once the table has stopped it works again, and closes an open row as a press does. It never asks the question.
+- **It lets go of a held tool and stops the lesson,** whose presses count like anyone's. The chosen strength stays, and so does a tool that the person picked.
 
 ## Comparing two trials
 
@@ -60,6 +70,7 @@ stet prove    # proves the claims
 - **Bring back gives the tank just as it stood when that row's quake began,** with its models and its name, and chooses that quake's strength. Dashed outlines show where that trial left its models. An open row's own tank can be brought back.
 - **The tank is then held, with nothing moving, until it's next thumped, built on or shaken,** and the board says so. So shaking it repeats its row exactly, however long the wait, for as long as both are measured and neither is thumped.
 - **Like a prepared tank's button,** it stops the lesson, lets go of a held tool, closes an open row or cuts it short, and leaves Rebuild nothing to undo.
+- **Once it has done its work, it scrolls the whole tank into view,** if it isn't already. The page stays where it is while the question is asked, and after "Keep my tank".
 
 ## Its rules
 
