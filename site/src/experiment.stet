@@ -25,13 +25,13 @@ pub type Command =
 pub spec fn Command.swaps_tank(self) -> Bool { self is :choose(_) | :bring_back(_) | :rebuild }
 
 // A tank as it was when it was last built on, just before something shook it.
-data Blueprint { world: World, changes: Changes, is_in_notebook: Bool }
+data Blueprint { world: World, changes: Changes, noted_in: Int? }
 
 // `probe` is where the magnifier looks, which is the last soil that the hand was over. `ghosts` are
 // where the models had ended up when the tank was last rebuilt, or in the trial that it was brought
 // back from. `was_made_to_wait` says that the latest quake has refused a press, or made the hand
-// let go of a building tool. Time stands still for a tank that `is_held`. One that
-// `is_in_notebook` hasn't been built on since it was last in a quake or brought back.
+// let go of a building tool. Time stands still for a tank that `is_held`. `noted_in` is the number
+// of the row that it was last shaken for or brought back from, unless it's been built on since.
 pub type Experiment {
   pub readonly scene: Scene,
   pub readonly world: World,
@@ -46,7 +46,7 @@ pub type Experiment {
   pub readonly is_held: Bool = false,
   blueprint: Blueprint? = none,
   is_newly_built: Bool = true,
-  is_in_notebook: Bool = false,
+  noted_in: Int? = none,
 }
   // No tool is at work during a quake, or while a trial is still being watched.
   claim if is_at_work(@tool, @hand) { not @world.is_quaking() and are_closed(@trials) }
@@ -70,9 +70,9 @@ pub type Experiment {
   }
 
   // What's said to be in the notebook is there, so Bring back can replace it without asking.
-  claim if @is_in_notebook { is_noted(@trials, @scene, @world, @changes) }
-  claim if @blueprint is some(kept) and kept.is_in_notebook {
-    is_noted(@trials, @scene, kept.world, kept.changes)
+  claim fits_row(@trials, @noted_in, @scene, @world, @changes)
+  claim if @blueprint is some(kept) {
+    fits_row(@trials, kept.noted_in, @scene, kept.world, kept.changes)
   }
 
   // No row waits on a tank that's held, and there's nothing to rebuild.
@@ -93,12 +93,29 @@ spec fn fits_name(world: World, scene: Scene, changes: Changes) -> Bool {
     or is_conserved(scene.tank(), world.ground.tank)
 }
 
-// Some row's tank has just as much of everything, and the same building in its name.
+// The row's tank has just as much of everything, and the same building in its name.
+spec fn notes(trial: Trial, scene: Scene, world: World, changes: Changes) -> Bool {
+  trial.scene == scene
+    and trial.changes.tells_of_same_building(changes)
+    and is_conserved(trial.start.ground.tank, world.ground.tank)
+}
+
 spec fn is_noted(trials: [Trial], scene: Scene, world: World, changes: Changes) -> Bool {
-  any trial in trials {
-    trial.scene == scene
-      and trial.changes.tells_of_same_building(changes)
-      and is_conserved(trial.start.ground.tank, world.ground.tank)
+  any trial in trials { notes(trial, scene, world, changes) }
+}
+
+// The row of that number notes this tank, unless it has dropped out. No later one gets its number.
+spec fn fits_row(
+  trials: [Trial],
+  noted_in: Int?,
+  scene: Scene,
+  world: World,
+  changes: Changes,
+) -> Bool {
+  if noted_in is some(number) {
+    number <= (trials.last()?.number else 0) and every trial in trials {
+      if trial.number == number { notes(trial, scene, world, changes) }
+    }
   }
 }
 
@@ -216,7 +233,7 @@ spec fn Experiment.is_prepared_as(self, scene: Scene) -> Bool {
     and @changes == Changes {}
     and @blueprint is none
     and @is_newly_built
-    and not @is_in_notebook
+    and @noted_in is none
 }
 
 pub fn Experiment.obey(edit self, command: Command) {
@@ -261,18 +278,19 @@ pub fn Experiment.obey(edit self, command: Command) {
   spec takes_hold = used is some(tool) and tool != :thump
   spec brings_back = (old self).brings_back(command)
   spec swaps_tank = command is :choose(_) | :rebuild or brings_back
+  spec new_row = ((old @trials).last()?.number else 0) + 1
 
   // The first thump or quake since the tank was built on keeps it, just as it was, for Rebuild.
   claim if shakes and old @is_newly_built {
     identical(@blueprint, some(Blueprint {
       world: old @world,
       changes: old @changes,
-      is_in_notebook: old @is_in_notebook or starts_quake,
+      noted_in: if starts_quake { new_row } else { old @noted_in },
     }))
   } else {
     swaps_tank or identical(@blueprint, (old @blueprint).map(kept => Blueprint {
       ..kept,
-      is_in_notebook: kept.is_in_notebook or starts_quake,
+      noted_in: if starts_quake { new_row } else { kept.noted_in },
     }))
   }
 
@@ -284,16 +302,21 @@ pub fn Experiment.obey(edit self, command: Command) {
 
   // A quake puts the tank in the notebook, and only building takes it out.
   claim swaps_tank
-    or @is_in_notebook
-      == (starts_quake
-        or (old @is_in_notebook and not (takes_hold and not @world.is_built_like(old @world))))
+    or @noted_in
+      == if takes_hold and not @world.is_built_like(old @world) {
+        none
+      } else if starts_quake {
+        new_row
+      } else {
+        old @noted_in
+      }
 
   // Rebuild gives back that very tank, under the name that it had, and with its table still.
   claim if command is :rebuild {
     if old @blueprint is some(kept) {
       identical(@world, kept.world.stilled())
         and @changes == kept.changes
-        and @is_in_notebook == kept.is_in_notebook
+        and @noted_in == kept.noted_in
         and @blueprint is none
         and @is_newly_built
     } else {
@@ -309,7 +332,7 @@ pub fn Experiment.obey(edit self, command: Command) {
         and identical(@ghosts, row.poses)
         and @hand is none
         and @blueprint is none
-        and @is_in_notebook
+        and @noted_in == number
     } else {
       identical(self, old self)
     }
@@ -411,7 +434,7 @@ pub fn Experiment.step(edit self) {
     changes: if builds { (old @changes).after_building_with(@tool) } else { old @changes },
     is_newly_built: builds or old @is_newly_built,
     is_held: old @is_held and not builds,
-    is_in_notebook: old @is_in_notebook and not builds,
+    noted_in: if builds { none } else { old @noted_in },
   })
 
   // Nothing moves in a tank that's held.
@@ -440,7 +463,7 @@ pub fn Experiment.step(edit self) {
     @world.hold(@tool, hand.at, press)
     if not @world.is_built_like(before) {
       @changes.add(@tool)
-      (@is_newly_built, @is_held, @is_in_notebook) = (true, false, false)
+      (@is_newly_built, @is_held, @noted_in) = (true, false, none)
     }
   }
 
@@ -468,9 +491,13 @@ pub fn Experiment.would_lose_work(self, command: Command) -> Bool {
   match command {
     :rebuild => @can_rebuild() and @is_newly_built
     :choose(_) => @changes.is_altered
-    :bring_back(_) => @changes.is_altered and not @is_in_notebook
+    :bring_back(_) => @changes.is_altered and not @is_in_notebook()
     else => false
   }
+}
+
+fn Experiment.is_in_notebook(self) -> Bool {
+  @noted_in is some(number) and @trials.any(trial => trial.number == number)
 }
 
 fn Experiment.choose(edit self, scene: Scene) {
@@ -495,7 +522,7 @@ fn Experiment.bring_back(edit self, number: Int) {
     trials: @trials,
     ghosts: trial.poses,
     is_held: true,
-    is_in_notebook: true,
+    noted_in: number,
   }
 }
 
@@ -511,8 +538,8 @@ fn Experiment.shake(edit self) {
   number = (@trials.last()?.number else 0) + 1
   @trials.push(Trial(number, @scene, @strength, @changes, @world))
   if @trials.size > most_trials { _ = @trials.remove(0) }
-  @is_in_notebook = true
-  if edit @blueprint is some(kept) { kept.is_in_notebook = true }
+  @noted_in = number
+  if edit @blueprint is some(kept) { kept.noted_in = number }
   @changes.is_shaken = true
   @world.shake(@strength)
 }
@@ -525,7 +552,7 @@ fn Experiment.rebuild(edit self) {
   @stop_trial()
   @ghosts = @world.poses()
   (@world, @changes, @is_newly_built) = (blueprint.world, blueprint.changes, true)
-  @is_in_notebook = blueprint.is_in_notebook
+  @noted_in = blueprint.noted_in
   @blueprint = none
   @world.stop_shaking()
 }
@@ -551,7 +578,7 @@ fn Experiment.press(edit self, at: Vec2) {
   @hand = Hand { at, press: @world.press(@tool, at) }
   if not @world.is_built_like(before) {
     @changes.add(@tool)
-    (@is_newly_built, @is_held, @is_in_notebook) = (true, false, false)
+    (@is_newly_built, @is_held, @noted_in) = (true, false, none)
   }
 }
 
@@ -564,7 +591,7 @@ fn Experiment.keep_blueprint(edit self) {
   proved require not is_at_work(@tool, @hand)
 
   if @is_newly_built {
-    @blueprint = Blueprint { world: @world, changes: @changes, is_in_notebook: @is_in_notebook }
+    @blueprint = Blueprint { world: @world, changes: @changes, noted_in: @noted_in }
   }
 
   (@is_newly_built, @is_held) = (false, false)
