@@ -1,6 +1,7 @@
 // A tank that can be shaken, put back as it was, changed and shaken again, with a record of each
 // try.
 import shading { Vec2, vec2 }
+import ./history { History }
 import ./models { Kind, Pose }
 import ./rules/tank { is_conserved }
 import ./scenes { Scene }
@@ -16,6 +17,7 @@ pub type Command =
   | set_strength(Strength)
   | shake
   | rebuild
+  | undo
   | pick(Tool)
   | move(Vec2)
   | press(Vec2)
@@ -26,6 +28,16 @@ pub spec fn Command.swaps_tank(self) -> Bool { self is :choose(_) | :bring_back(
 
 // A tank as it was when it was last built on, just before something shook it.
 data Blueprint { world: World, changes: Changes, noted_in: Int? }
+
+// All that a press can change by building, as that press found it.
+data Snapshot {
+  world: World,
+  changes: Changes,
+  is_held: Bool,
+  blueprint: Blueprint?,
+  is_newly_built: Bool,
+  noted_in: Int?,
+}
 
 // `probe` is where the magnifier looks, which is the last soil that the hand was over. `ghosts` are
 // where the models had ended up when the tank was last rebuilt, or in the trial that it was brought
@@ -47,6 +59,7 @@ pub type Experiment {
   blueprint: Blueprint? = none,
   is_newly_built: Bool = true,
   noted_in: Int? = none,
+  history: History<Frozen<Snapshot>> = History(),
 }
   // No tool is at work during a quake, or while a trial is still being watched.
   claim if is_at_work(@tool, @hand) { not @world.is_quaking() and are_closed(@trials) }
@@ -405,6 +418,7 @@ pub fn Experiment.obey(edit self, command: Command) {
     :set_strength(strength) => @strength = strength
     :shake => @shake()
     :rebuild => @rebuild()
+    :undo => @undo()
     :pick(tool) => (@tool, @hand) = (tool, @hand.map(hand => Hand { at: hand.at }))
     :move(at) => @hand = Hand { at, press: @hand?.press }
     :press(at) => @press(at)
@@ -464,6 +478,7 @@ pub fn Experiment.step(edit self) {
     if not @world.is_built_like(before) {
       @changes.add(@tool)
       (@is_newly_built, @is_held, @noted_in) = (true, false, none)
+      @history.count_press()
     }
   }
 
@@ -475,6 +490,11 @@ pub fn Experiment.step(edit self) {
 pub fn Experiment.can_shake(self) -> Bool { not @world.is_quaking() }
 
 pub fn Experiment.can_rebuild(self) -> Bool { @blueprint is not none }
+
+// Undo waits for the table to stop, so that sand and water are conserved through every shake.
+pub fn Experiment.can_undo(self) -> Bool {
+  not @history.presses.is_empty() and not @world.is_quaking()
+}
 
 pub fn Experiment.trial(self, number: Int) -> Trial? {
   claim if result is some(found) {
@@ -554,7 +574,28 @@ fn Experiment.rebuild(edit self) {
   (@world, @changes, @is_newly_built) = (blueprint.world, blueprint.changes, true)
   @noted_in = blueprint.noted_in
   @blueprint = none
+  @history = History()
   @world.stop_shaking()
+}
+
+fn Experiment.undo(edit self) {
+  if not @can_undo() { return }
+  @let_go()
+  @stop_trial()
+  found = @history.take_back() else panic("there's a press to take back")
+  (@world, @changes, @is_held) = (found.world, found.changes, found.is_held)
+  (@blueprint, @is_newly_built, @noted_in) = (found.blueprint, found.is_newly_built, found.noted_in)
+}
+
+fn Experiment.snapshot(self) -> Snapshot {
+  Snapshot {
+    world: @world,
+    changes: @changes,
+    is_held: @is_held,
+    blueprint: @blueprint,
+    is_newly_built: @is_newly_built,
+    noted_in: @noted_in,
+  }
 }
 
 fn Experiment.press(edit self, at: Vec2) {
@@ -572,6 +613,8 @@ fn Experiment.press(edit self, at: Vec2) {
   if @tool == :thump {
     @keep_blueprint()
     @changes.add(:thump)
+  } else {
+    @history.begin_press(Frozen.of(@snapshot()))
   }
 
   before = @world
@@ -579,6 +622,7 @@ fn Experiment.press(edit self, at: Vec2) {
   if not @world.is_built_like(before) {
     @changes.add(@tool)
     (@is_newly_built, @is_held, @noted_in) = (true, false, none)
+    @history.count_press()
   }
 }
 

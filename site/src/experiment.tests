@@ -691,6 +691,7 @@ fn after(deeds: Str) -> Experiment {
       'A' => experiment.give([:pick(:dig), :press(vec2(90, 54)), :release])
       'T' => experiment.give([:pick(:thump), :press(vec2(x, 20)), :release])
       'R' => experiment.obey(:rebuild)
+      'U' => experiment.obey(:undo)
       'B' => experiment.obey(:bring_back(experiment.trials.size))
       'S' => {
         experiment.obey(:shake)
@@ -703,7 +704,7 @@ fn after(deeds: Str) -> Experiment {
   experiment
 }
 
-// That's Water, a Drain, Dig in the Air, a Thump, Rebuild, Bring back and Shake.
+// That's Water, a Drain, Dig in the Air, a Thump, Rebuild, Undo, Bring back and Shake.
 test "Bring back is one to ask about just when no row has what was built in an altered tank" {
   set_time_limit(2m)
   for deeds in ["W", "WT", "WTR", "WSD", "WSDT", "WSDTR", "WSRD", "WSBD", "WTDR", "SW"] {
@@ -715,4 +716,145 @@ test "Bring back is one to ask about just when no row has what was built in an a
   }
 
   expect after("WSB").would_lose_work(:choose(:island))
+}
+
+test "Undo gives back what a drag found as it was pressed, though it began in the air" {
+  var experiment = Experiment(:town)
+  experiment.give([:pick(:water), :press(vec2(40, 45)), :release, :pick(:dig)])
+  found = experiment.world
+  experiment.obey(:press(vec2(90, 54)))
+  experiment.wait(20)
+  expect experiment.world != found
+
+  for x in [F32(90), 80, 70] {
+    experiment.obey(:move(vec2(x, 15)))
+    experiment.wait(5)
+  }
+
+  // The tool is still held, and has to let go.
+  experiment.give([:set_strength(:gentle), :undo, :move(vec2(30, 15))])
+  expect experiment.world == found and (experiment.tool, experiment.strength) == (:dig, :gentle)
+  experiment.wait(5)
+  expect contents(experiment.world) == contents(found)
+
+  experiment.obey(:undo)
+  expect experiment.world == World(:town) and not experiment.can_undo()
+}
+
+test "Undo goes back ten presses, and those that built nothing don't use up any of the ten" {
+  var experiment = Experiment(:town), found = List<World>()
+  for k in 0..11 {
+    found.push(experiment.world)
+    experiment.give([:pick(:drain), :press(vec2(5.5 + F32(k) * 10, 30))])
+    experiment.wait(2)
+  }
+
+  // The tower has no room, and Dig is in the air.
+  for (tool, y) in [(Tool.model(:tower), F32(30)), (Tool.dig, F32(54)), (Tool.thump, F32(20))] {
+    experiment.give([:pick(tool), :press(vec2(61, y))])
+    experiment.wait(2)
+  }
+
+  for k in reverse 1..11 {
+    experiment.obey(:undo)
+    expect experiment.world == found[k] and experiment.changes == Changes { drains: k }
+  }
+
+  before = copy experiment
+  experiment.obey(:undo)
+  expect not before.can_undo() and experiment == before
+}
+
+test "Undo waits for the table to stop, and then closes the row as it stood and undoes the quake" {
+  var experiment = Experiment(:town)
+  experiment.give([:pick(:drain), :press(vec2(54.5, 30)), :shake])
+  experiment.wait_seconds(9)
+  before = copy experiment
+  experiment.obey(:undo)
+  expect not before.can_undo() and experiment == before
+
+  experiment.wait_seconds(3)
+  open = experiment.trials[0]
+  experiment.obey(:undo)
+  expect experiment.world == World(:town) and not experiment.can_rebuild()
+  experiment.wait(30)
+  expect open.progress == :running and experiment.trials == [Trial { ..open, progress: :finished }]
+  experiment.obey(:shake)
+  expect experiment.names() == ["Town, 1 drain", "Town"]
+}
+
+test "presses are forgotten when the tank is replaced, but not by a button that does nothing" {
+  expect not after(each("WTR", "WB", "WTDUR")).can_undo() and after("WR").can_undo()
+
+  var experiment = after("W")
+  experiment.obey(:bring_back(7))
+  expect experiment.can_undo()
+  experiment.obey(:choose(:town))
+  expect not experiment.can_undo()
+}
+
+// Whether Rebuild works, whether each button asks first, and the next row's name.
+fn Experiment.outlook(self) -> (Bool, List<Bool>, Text?) {
+  var next = copy self
+  next.obey(:shake)
+  buttons = [Command.rebuild, :choose(:island), :bring_back(1), :undo]
+  (@can_rebuild(), buttons.map(button => @would_lose_work(button)), next.names().last())
+}
+
+test "a press that's undone leaves no trace in the next row's name, or in which buttons ask" {
+  set_time_limit(2m)
+  deeds = each("", "W", "T", "WT", "WS", "WSD", "WSB", "WSBT")
+  before = after(deeds)
+  for slip in ["WU", "DU", "DTU", "WSU", "WDUU"] {
+    undone = after("{deeds}{slip}")
+    expect undone.world == before.world and undone.is_held == before.is_held
+    expect undone.outlook() == before.outlook()
+  }
+}
+
+test "Bring back asks about a tank that Undo gave back, just if its row has dropped out since" {
+  quakes = each(19, 20)
+  var experiment = Experiment(:town)
+  experiment.give([:pick(:water), :press(vec2(40, 45))])
+  for _ in 0..quakes { experiment.give([:shake, :rebuild]) }
+  experiment.give([:bring_back(1), :pick(:drain), :press(vec2(54.5, 30)), :shake])
+  experiment.wait_seconds(11)
+  experiment.obey(:undo)
+  expect experiment.is_held and experiment.would_lose_work(:bring_back(2)) == (quakes == 20)
+}
+
+type Deed = stroke(Stroke) | undo | rebuild
+
+// The onlooker keeps a copy of everything from before each press that changed the soil or the
+// models.
+test "whatever is done, Undo gives back what an onlooker saw before the latest press that built" (
+  scene: Scene,
+  deeds: [Deed; 8],
+) {
+  set_time_limit(120s)
+  var experiment = Experiment(scene), seen = List<Experiment>()
+  for deed in deeds {
+    before = copy experiment
+    match deed {
+      :stroke(stroke) => {
+        experiment.give([:pick(stroke.tool), :press(stroke.at()), :release])
+        if stroke.tool != :thump and experiment.world != before.world { seen.push(before) }
+      }
+      :rebuild => {
+        experiment.obey(:rebuild)
+        if before.can_rebuild() { seen.clear() }
+      }
+      :undo => {
+        experiment.obey(:undo)
+        var expected = seen.pop() else before, undone = copy experiment
+        expect undone.world == expected.world and undone.outlook() == expected.outlook()
+        undone.obey(:rebuild)
+        expected.obey(:rebuild)
+        expect undone.world == expected.world and undone.changes == expected.changes
+      }
+    }
+
+    expect experiment.can_undo() == not seen.is_empty()
+    experiment.step()
+  }
 }
