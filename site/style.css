@@ -36,7 +36,7 @@ main > header {
 h1 { margin: 0 auto 0 0; font: 600 1.55rem/1.2 var(--lettering); color: var(--sand); }
 .lesson { width: 15rem; }
 
-.lesson, .quake > button:not(.primary) { background: var(--rule); }
+.lesson, .undo, .quake > button:not(.primary) { background: var(--rule); }
 .segmented { background: var(--board); }
 .segmented > [aria-pressed="true"] { background: var(--rule); }
 
@@ -74,15 +74,16 @@ h1 { margin: 0 auto 0 0; font: 600 1.55rem/1.2 var(--lettering); color: var(--sa
   pointer-events: none;
 }
 
+.toolbar { grid-area: tools; display: flex; gap: 0.35rem; }
 .tools {
-  grid-area: tools;
+  flex: auto;
   display: flex;
   gap: 2px;
   padding: 0.3rem;
   border-radius: 0.6rem;
   background: var(--board);
 }
-.tools button {
+.tools button, .undo {
   flex: auto;
   flex-direction: column;
   gap: 0.35rem;
@@ -94,7 +95,8 @@ h1 { margin: 0 auto 0 0; font: 600 1.55rem/1.2 var(--lettering); color: var(--sa
 }
 .tools button[aria-pressed="true"] { background: var(--rule); color: var(--sand); }
 .tools hr { height: auto; margin: 0.4rem 0.2rem; border: 0; border-left: 1px solid var(--rule); }
-.tools svg, .swatch { width: 1.4rem; height: 1.4rem; }
+.toolbar svg, .swatch { width: 1.4rem; height: 1.4rem; }
+.undo { flex: 0 0 3.5rem; border-radius: 0.6rem; }
 
 .swatch { border-radius: 0.35rem; }
 .swatch.loose { background: radial-gradient(#f0cf8a 55%, #8a7448 60%) 0 0 / 33.4% 33.4%; }
@@ -265,4 +267,6 @@ dialog button:not(.danger) { background: var(--rule); }
   .caption { position: static; min-height: 4em; font-size: 1rem; align-content: center; }
   .tools { display: grid; grid-template-columns: repeat(4, 1fr); }
   .tools hr { display: none; }
+  .toolbar { flex-direction: column; }
+  .undo { flex: none; flex-direction: row; font-size: inherit; }
 }

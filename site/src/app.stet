@@ -7,7 +7,7 @@ import ./experiment { Experiment }
 import ./ground/anchor { Anchor }
 import ./ground/profile { tank_width }
 import ./page/compare { CompareDialog }
-import ./page/controls { LessonButton, QuakeButtons, SceneButtons, ToolButtons }
+import ./page/controls { LessonButton, QuakeButtons, SceneButtons, ToolButtons, UndoButton }
 import ./page/magnifier { Magnifier }
 import ./page/notebook { BringBackButton, LatestChart, Notebook }
 import ./page/question { Question, ThrowAwayButton }
@@ -31,6 +31,7 @@ claim never uses session.send except [
   SceneButtons,
   QuakeButtons,
   ToolButtons,
+  UndoButton,
   BringBackButton,
 ]
 
@@ -59,7 +60,7 @@ view Page() {
       <LessonButton/>
     </header>
     <Stage/>
-    <ToolButtons/>
+    <div class="toolbar"><ToolButtons/><UndoButton/></div>
     <QuakeButtons/>
     <Magnifier/>
     <Notebook/>

@@ -88,3 +88,11 @@ view ToolButton(tool: Tool, children: view()) {
     children()
   </button>
 }
+
+pub view UndoButton() {
+  claim before session.send(command) { command is :undo }
+
+  <button class="undo" disabled={not session.experiment.can_undo()} on.click={session.send(:undo)}>
+    <Icon name={icons.undo_2}/>"Undo"
+  </button>
+}
