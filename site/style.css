@@ -48,6 +48,7 @@ h1 { margin: 0 auto 0 0; font: 600 1.55rem/1.2 var(--lettering); color: var(--sa
   border-radius: 0.6rem;
   cursor: crosshair;
   touch-action: none;
+  scroll-margin: 1px; /* A page scrolls by whole pixels, which could leave a sliver out of view. */
 }
 
 #keys {

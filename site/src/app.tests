@@ -1281,3 +1281,47 @@ test "Tab and Enter work Undo, which lets go of a tool that the mouse is holding
   tab.press("tab")
   expect tab.is_focused("Gentle")
 }
+
+fn tank_top(tab: BrowserTab) -> F64 { tab.bounding_box(css("#tank")).y }
+
+fn scroll_to_row(tab: BrowserTab) {
+  tab.scroll_by(css("html"), 0.0, 2000.0)
+  expect tank_top(tab) < -200.0 and is_in_view(tab, "Bring back trial 1", 360, 740)
+}
+
+test "on a phone, Bring back scrolls the whole tank into view once it has done its work" {
+  set_time_limit(12m)
+  tab = open_with_gpu()
+  tab.resize(360, 740)
+  run_trial(tab)
+  expect not tab.overflows_horizontally(css("html"))
+  scroll_to_row(tab)
+  tab.click("Bring back trial 1")
+  wait(200ms)
+  expect is_in_view(tab, css("#tank"), 360, 740)
+
+  tab.click("Water")
+  press(tab, 40.0, 45.0, time: 1s)
+  scroll_to_row(tab)
+  at_row = tank_top(tab)
+  for step in ["Bring back trial 1", "Keep my tank", "Bring back trial 1"] {
+    tab.click(step)
+    wait(200ms)
+    expect tank_top(tab) == at_row
+  }
+
+  tab.click("Throw it away")
+  wait(200ms)
+  expect is_held(tab) and is_in_view(tab, css("#tank"), 360, 740)
+}
+
+test "Bring back doesn't scroll a tank that's already in view" {
+  tab = open_tab("/")
+  tab.resize(1366, 600)
+  tab.click("Shake")
+  top = tank_top(tab) - 20.0
+  tab.scroll_by(css("html"), 0.0, 20.0)
+  tab.click("Bring back trial 1")
+  wait(200ms)
+  expect top > 0.0 and tank_top(tab) == top and tab.is_enabled("Shake")
+}

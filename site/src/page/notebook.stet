@@ -5,6 +5,7 @@ import ../figure { Figure }
 import ../trial { Trial }
 import ./chart { Chart }
 import ./compare { CompareButton }
+import ./screen
 import ./session
 
 data Row {
@@ -85,7 +86,10 @@ pub view BringBackButton(number: Int) {
   <button
     class="small"
     aria-label="Bring back trial {number}"
-    on.click={session.send(:bring_back(number))}
+    on.click={
+      session.send(:bring_back(number))
+      if session.pending is none { screen.scroll_to_tank() }
+    }
   >
     "Bring back"
   </button>

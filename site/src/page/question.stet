@@ -1,6 +1,7 @@
 // The question that's asked before a button throws away a person's work.
 import widgets/dialog
 import ../experiment { Command }
+import ./screen
 import ./session
 
 pub view Question() {
@@ -23,7 +24,16 @@ pub view Question() {
 
 // This is a view of its own so that app.stet can claim that nothing else gives this answer.
 pub view ThrowAwayButton() {
-  <button class="danger" on.click={session.throw_tank_away()}>"Throw it away"</button>
+  <button
+    class="danger"
+    on.click={
+      brings_back = session.pending?.command is some(:bring_back(_))
+      session.throw_tank_away()
+      if brings_back { screen.scroll_to_tank() }
+    }
+  >
+    "Throw it away"
+  </button>
 }
 
 table loss(command: Command) -> Str {

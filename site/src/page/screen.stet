@@ -18,6 +18,15 @@ pub fn draw_tank_on(canvas: HTMLCanvasElement) { @tank_canvas = canvas }
 
 pub fn draw_lens_on(canvas: HTMLCanvasElement) { @lens_canvas = canvas }
 
+// This waits for the page to be drawn, since a question that's closing takes the focus back to its
+// button, and the board above the tank may change its height.
+pub action scroll_to_tank() {
+  restart if running
+
+  await next_draw()
+  Window.scroll_into_view("tank")
+}
+
 // A browser may take its GPU away, as after a long sleep, and then have none for a while.
 task find_gpu {
   loop {
