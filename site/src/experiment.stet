@@ -91,6 +91,10 @@ pub type Experiment {
   // No row waits on a tank that's held, and there's nothing to rebuild.
   claim if @is_held { are_closed(@trials) and @blueprint is none }
 
+  // All of that also goes for any tank that Undo may give back, whose table is still.
+  claim every found in @history.presses { can_come_back(found.value, @scene, @trials) }
+  claim if @history.pending is some(found) { can_come_back(found.value, @scene, @trials) }
+
   // The notebook has the last 20 trials, numbered in order, and only the newest can still be open.
   claim @trials.size <= 20
   claim every i in 1..@trials.size {
@@ -130,6 +134,22 @@ spec fn fits_row(
       if trial.number == number { notes(trial, scene, world, changes) }
     }
   }
+}
+
+spec fn can_come_back(found: Snapshot, scene: Scene, trials: [Trial]) -> Bool {
+  not found.world.is_quaking()
+    and fits_name(found.world, scene, found.changes)
+    and fits_row(trials, found.noted_in, scene, found.world, found.changes)
+    and if found.blueprint is some(kept) {
+      not found.is_held
+        and fits_name(kept.world, scene, kept.changes)
+        and fits_row(trials, kept.noted_in, scene, kept.world, kept.changes)
+        and (found.is_newly_built
+          or (is_conserved(kept.world.ground.tank, found.world.ground.tank)
+            and found.changes.tells_of_same_building(kept.changes)))
+    } else {
+      found.is_newly_built
+    }
 }
 
 // A closed row is never changed. Only the oldest can be lost, when a full notebook gets a new one.
@@ -194,6 +214,10 @@ spec fn Experiment.brings_back(self, command: Command) -> Bool {
   command is :bring_back(number) and @trial(number) is not none
 }
 
+spec fn Experiment.undoes(self, command: Command) -> Bool {
+  command is :undo and @history.presses.size > 0 and not @world.is_quaking()
+}
+
 spec fn Experiment.tool_used(self, command: Command) -> Tool? {
   if command is :press(at) and not @refuses(at) { @tool } else { none }
 }
@@ -210,7 +234,7 @@ spec fn Experiment.row_after(self, row: Trial, command: Command) -> Trial {
       progress: if swaps_tank { :cut_short } else { :running },
     }
   } else {
-    is_closed = swaps_tank or is_pressed or command is :shake
+    is_closed = swaps_tank or is_pressed or command is :shake or @undoes(command)
     Trial { ..row, progress: if is_closed { :finished } else { :running } }
   }
 }
@@ -247,10 +271,13 @@ spec fn Experiment.is_prepared_as(self, scene: Scene) -> Bool {
     and @blueprint is none
     and @is_newly_built
     and @noted_in is none
+    and @history.presses.is_empty()
 }
 
 pub fn Experiment.obey(edit self, command: Command) {
-  spec is_building = command.swaps_tank() or (command is :press(_) and old @tool != :thump)
+  spec undoes = (old self).undoes(command)
+  spec is_building =
+    command.swaps_tank() or undoes or (command is :press(_) and old @tool != :thump)
   claim is_building or is_conserved(old @world.ground.tank, @world.ground.tank)
 
   // During a quake, the only way to other totals is to swap the whole tank.
@@ -266,8 +293,8 @@ pub fn Experiment.obey(edit self, command: Command) {
   // Once the table is still, no command changes the world and leaves a trial watching it.
   claim @world.is_quaking() or identical(@world, old @world) or are_closed(@trials)
 
-  // A press leaves each trial's figures and its line as they stood, and cuts none short.
-  claim if command is :press(_) {
+  // A press or Undo leaves each trial's figures and its line as they stood, and cuts none short.
+  claim if command is :press(_) | :undo {
     @trials.size == old @trials.size and every i, was in old @trials {
       identical(@trials[i].damage, was.damage)
         and identical(@trials[i].strains, was.strains)
@@ -301,7 +328,7 @@ pub fn Experiment.obey(edit self, command: Command) {
       noted_in: if starts_quake { new_row } else { old @noted_in },
     }))
   } else {
-    swaps_tank or identical(@blueprint, (old @blueprint).map(kept => Blueprint {
+    swaps_tank or undoes or identical(@blueprint, (old @blueprint).map(kept => Blueprint {
       ..kept,
       noted_in: if starts_quake { new_row } else { kept.noted_in },
     }))
@@ -309,12 +336,14 @@ pub fn Experiment.obey(edit self, command: Command) {
 
   // A press only counts as building if it changes something.
   claim swaps_tank
+    or undoes
     or @is_newly_built
       == ((takes_hold and not @world.is_built_like(old @world))
         or (old @is_newly_built and not shakes))
 
   // A quake puts the tank in the notebook, and only building takes it out.
   claim swaps_tank
+    or undoes
     or @noted_in
       == if takes_hold and not @world.is_built_like(old @world) {
         none
@@ -351,18 +380,46 @@ pub fn Experiment.obey(edit self, command: Command) {
     }
   }
 
-  // It's held until it's thumped, built on or shaken, and nothing in it changes until then.
-  claim @is_held
-    == (brings_back
-      or (old @is_held
-        and not (command is :choose(_)
-          or shakes
-          or (takes_hold and not @world.is_built_like(old @world)))))
-  claim if @is_held and not brings_back { identical(@world, old @world) }
+  // A press of a building tool keeps the very tank that it found, and counts once it changes that.
+  // Presses are forgotten just when the tank is replaced.
+  claim if takes_hold {
+    found = Frozen.of((old self).snapshot())
+    if @world.is_built_like(old @world) {
+      identical(@history.presses, old @history.presses) and identical(@history.pending, some(found))
+    } else {
+      @history.has_counted(found, old @history)
+    }
+  } else if command is :choose(_) or brings_back or (command is :rebuild and old @can_rebuild()) {
+    @history.presses.is_empty()
+  } else {
+    undoes or identical(@history, old @history)
+  }
+
+  // Undo gives back the latest of those, and lets go. The tool and the strength stay.
+  claim if undoes {
+    latest = old @history.presses.size - 1
+    identical(@snapshot(), (old @history.presses)[latest].value)
+      and identical(@history.presses[..], (old @history.presses)[..latest])
+      and @hand?.press is none
+      and (@tool, @strength) == (old @tool, old @strength)
+  } else if command is :undo {
+    identical(self, old self)
+  }
+
+  // A tank that's brought back is held until it's thumped, built on or shaken, and nothing in it
+  // changes until then.
+  claim undoes
+    or @is_held
+      == (brings_back
+        or (old @is_held
+          and not (command is :choose(_)
+            or shakes
+            or (takes_hold and not @world.is_built_like(old @world)))))
+  claim if @is_held and not brings_back and not undoes { identical(@world, old @world) }
 
   // Unless it's one to ask about, no command loses an altered tank, and Rebuild undoes only
-  // shaking. Bring back may replace one that the notebook still holds.
-  claim if old @changes.is_altered and not (old self).would_lose_work(command) {
+  // shaking. Bring back may replace one that the notebook still holds, and Undo takes back a press.
+  claim if old @changes.is_altered and not (old self).would_lose_work(command) and not undoes {
     if brings_back {
       is_noted(@trials, old @scene, old @world, old @changes)
     } else {
@@ -386,7 +443,7 @@ pub fn Experiment.obey(edit self, command: Command) {
   claim if takes_hold { @is_building() }
 
   // Nothing else touches the tank but a quake or a press that's accepted.
-  claim swaps_tank or shakes or takes_hold or identical(@world, old @world)
+  claim swaps_tank or undoes or shakes or takes_hold or identical(@world, old @world)
 
   // A quake or a thump starts on the ground as it stood.
   claim if shakes { @world.ground.tank.cells == old @world.ground.tank.cells }
@@ -396,6 +453,7 @@ pub fn Experiment.obey(edit self, command: Command) {
 
   // The tank's name tells of all that's been done to it, and of nothing else.
   claim swaps_tank
+    or undoes
     or @changes
       == if takes_hold and not @world.is_built_like(old @world) {
         (old @changes).after_building_with(old @tool)
@@ -429,6 +487,29 @@ pub fn Experiment.obey(edit self, command: Command) {
   if command is :move(at) | :press(at) { @look_at(at) }
 }
 
+// Whatever a press built, Undo leaves no trace of it in the tank, its name, Rebuild or the
+// question. Nothing calls this. It's here for its claim, which is about two commands in a row.
+pub fn undo_leaves_no_trace(before: Experiment, at: Vec2, button: Command) -> ProofOnly<Bool> {
+  claim result
+
+  var after = copy before
+  after.obey(:press(at))
+  has_built = not after.world.is_built_like(before.world)
+  after.obey(:undo)
+  proof_only(
+    if has_built {
+      after.would_lose_work(button) == before.would_lose_work(button)
+        and identical(after, Experiment {
+          ..before,
+          hand: after.hand,
+          probe: after.probe,
+          trials: after.trials,
+          history: after.history,
+        })
+    }
+  )
+}
+
 pub fn Experiment.look_at(edit self, point: Vec2) {
   if @world.ground.profile.cell_at(point) is not none { @probe = point }
 }
@@ -449,7 +530,15 @@ pub fn Experiment.step(edit self) {
     is_newly_built: builds or old @is_newly_built,
     is_held: old @is_held and not builds,
     noted_in: if builds { none } else { old @noted_in },
+    history: @history,
   })
+
+  // However long it's held, a press counts once for Undo, with the tank that it found.
+  claim if builds and old @history.pending is some(found) {
+    @history.has_counted(found, old @history)
+  } else {
+    identical(@history, old @history)
+  }
 
   // Nothing moves in a tank that's held.
   claim if @is_held { identical(self, old self) }
@@ -493,6 +582,8 @@ pub fn Experiment.can_rebuild(self) -> Bool { @blueprint is not none }
 
 // Undo waits for the table to stop, so that sand and water are conserved through every shake.
 pub fn Experiment.can_undo(self) -> Bool {
+  claim result == @undoes(:undo)
+
   not @history.presses.is_empty() and not @world.is_quaking()
 }
 
@@ -554,6 +645,10 @@ fn Experiment.shake(edit self) {
   @was_made_to_wait = is_at_work(@tool, @hand)
   @let_go()
   @stop_trial()
+  prove every i, was in old @trials {
+    @trials[i].progress == if was.progress == :running { :finished } else { was.progress }
+  }
+
   @keep_blueprint()
   number = (@trials.last()?.number else 0) + 1
   @trials.push(Trial(number, @scene, @strength, @changes, @world))
@@ -579,6 +674,8 @@ fn Experiment.rebuild(edit self) {
 }
 
 fn Experiment.undo(edit self) {
+  claim has_rows_after(@trials, old self, :undo)
+
   if not @can_undo() { return }
   @let_go()
   @stop_trial()

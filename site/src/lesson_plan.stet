@@ -2,8 +2,11 @@
 import shading { Vec2, vec2 }
 import ./experiment { Command }
 
+// The teacher's hand never slips.
+pub type TeachersCommand = Command where it is not :undo
+
 // A tap moves the hand to a point and presses there once. Times are in seconds.
-pub type Cue = say(Text) | give(Command) | wait(F32) | glide(Vec2, F32) | tap(Vec2)
+pub type Cue = say(Text) | give(TeachersCommand) | wait(F32) | glide(Vec2, F32) | tap(Vec2)
 
 pub const plan: List<Cue> = thump + quake + drains + tamping + dry_ground + riverbed + island
 

@@ -28,7 +28,7 @@ pub spec fn any_experiment() -> Experiment { Experiment(:empty) }
 // Whatever a person does takes over from the lesson, except for looking around with the magnifier.
 pub fn send(command: Command) {
   claim @experiment.keeps_notebook(old @experiment)
-  claim @experiment.keeps_tank(old @experiment) or command.swaps_tank()
+  claim @experiment.keeps_tank(old @experiment) or command.swaps_tank() or command is :undo
 
   // No command loses a person's work. If it would, all that happens is that they're asked.
   claim if old @experiment.would_lose_work(command) {
@@ -39,15 +39,17 @@ pub fn send(command: Command) {
     identical(@pending, old @pending)
   }
 
+  // Undo never asks, and always stops the lesson.
+  claim if command is :undo { identical(@pending, old @pending) and @lesson is none }
+
   // None starts a lesson, and none but looking around is carried out while one goes on playing.
   claim @lesson is none
     or (identical(@lesson, old @lesson) and identical(@experiment.world, old @experiment.world))
 
-  // Only swapping the tank changes its totals, or pressing a building tool while it's still.
+  // Only swapping the tank changes its totals, or else Undo or a building tool while it's still.
   claim @experiment.conserves(old @experiment)
     or command.swaps_tank()
-    or (command is :press(_)
-      and old @experiment.tool != :thump
+    or ((command is :undo or (command is :press(_) and old @experiment.tool != :thump))
       and not old @experiment.world.is_quaking())
 
   if @lesson is not none and command is :move(_) | :leave | :release {
