@@ -30,7 +30,7 @@ stet prove    # proves the claims
 
 - **Rebuild asks first if the tank has been built on since it was last thumped or shaken,** and the board doesn't suggest it then. Otherwise it works at once.
 - **A prepared tank's button and "Watch the lesson" ask first if the tank is altered,** which is when a soil, Water, Dig or a model has changed it, whether or not it's been shaken since. They don't ask for drains and tamping alone.
-- **Bring back asks only if the tank is altered, and has been built on since it was last in a quake or brought back.** Otherwise the notebook still holds that work. A thump doesn't put it there, and building that Rebuild or Undo has undone doesn't count. It also asks about an altered tank that Undo has given back, if the row that held it has dropped out of the notebook since.
+- **Bring back asks if the tank is altered, and has been built on since it was last in a quake or brought back.** Otherwise the notebook still holds that work. A thump doesn't put it there, and building that Rebuild or Undo has undone doesn't count. It also asks about an altered tank that Undo has given back, if the row that held it has dropped out of the notebook since.
 - **The question says what would be lost.** "Keep my tank", which has the focus, and Escape both leave everything as if the button hadn't been pressed. "Throw it away" does the button's work at the moment of the answer.
 - **Until the answer, the tank and the other buttons can't be pressed,** but time and any quake go on. The teacher's own commands never raise the question.
 
@@ -80,9 +80,9 @@ These hold for any tank, and for every call that returns.
 
 **Sand and water**
 
-- **Sand and water are each conserved through every shake,** exactly, and so are clay and gravel. The totals can only change when someone presses or holds a building tool, rebuilds the tank, chooses another or brings one back.
-- **From the start of a quake until the table stops, nothing that's pressed or held on the tank changes those totals.** From a thump or a quake until it's next built on, the tank holds just as much as the one that's kept for Rebuild.
-- **That goes for the lesson and the page too.** Every command and every step of time goes through a function that claims it, and the compiler refuses a handler or a task that gives a command or takes a step in another way. The pointer, the keys on the tank and the tool buttons never send the command to rebuild the tank, choose one or bring one back. These proofs rest on Stet's model of a page, which is experimental.
+- **Sand and water are each conserved through every shake,** exactly, and so are clay and gravel. The totals can only change when someone presses or holds a building tool, undoes a press, rebuilds the tank, chooses another or brings one back.
+- **From the start of a quake until the table stops, nothing that's pressed or held on the tank changes those totals,** and nor does Undo. From a thump or a quake until it's next built on or a press is undone, the tank holds just as much as the one that's kept for Rebuild.
+- **That goes for the lesson and the page too.** Every command and every step of time goes through a function that claims it, and the compiler refuses a handler or a task that gives a command or takes a step in another way. The pointer, the keys on the tank and the tool buttons never send the command to undo a press, rebuild the tank, choose one or bring one back. These proofs rest on Stet's model of a page, which is experimental.
 
 **Liquid ground**
 
@@ -108,18 +108,25 @@ These hold for any tank, and for every call that returns.
 
 **Rebuild and the notebook**
 
-- **Rebuild gives back the very tank that was kept,** with its models and its name, and with the table still. A tank is kept just before the first thump or quake since it was last built on, and nothing else replaces it. Only Rebuild, choosing a tank and bringing one back discard it.
-- **On the page, only Rebuild, Bring back, a prepared tank's button and the lesson replace the tank, and nothing empties the notebook.** Anything else leaves it the same prepared tank, with all that its name recorded. Only page/session.stet can change the experiment or start a lesson, and each function that it offers claims this. The compiler refuses a task or a handler elsewhere that tries. A function that's added to that file needs the same claims.
-- **No button throws away an altered tank, and Rebuild undoes no unshaken building, until the person has said so.** The exception is Bring back, when a row's tank has just as much of everything, and the same building in its name. Such a press changes nothing but to raise the question, and only the "Throw it away" button carries it out. A Rebuild that doesn't ask leaves as much of everything in the tank, and the same building in its name. No lesson starts on an altered tank. That none is altered while a lesson plays is only tested.
+- **Rebuild gives back the very tank that was kept,** with its models and its name, and with the table still. A tank is kept just before the first thump or quake since it was last built on, and only Rebuild, choosing a tank and bringing one back discard it. Nothing else replaces it but Undo, which puts back whatever was kept at the time of its press.
+- **On the page, only Rebuild, Undo, Bring back, a prepared tank's button and the lesson replace the tank, and nothing empties the notebook.** Anything else leaves it the same prepared tank, with all that its name recorded. Only page/session.stet can change the experiment or start a lesson, and each function that it offers claims this. The compiler refuses a task or a handler elsewhere that tries. A function that's added to that file needs the same claims.
+- **No button throws away an altered tank, and Rebuild undoes no unshaken building, until the person has said so.** The exceptions are Undo, which takes back one press, and Bring back, when a row's tank has just as much of everything, and the same building in its name. Any other such press changes nothing but to raise the question, and only the "Throw it away" button carries it out. A Rebuild that doesn't ask leaves as much of everything in the tank, and the same building in its name. No lesson starts on an altered tank. That none is altered while a lesson plays is only tested.
 - **"Keep my tank" changes nothing in the tank, the notebook, Rebuild or the lesson,** and neither time nor the teacher raises or answers the question.
 - **A lesson that was asked for never goes back to an earlier part.** It stops once it's over. That it gets that far, and that the opening one repeats, is only tested.
 - **Each quake gets one row, which is named for the tank as it stood just before.** The name records which prepared tank it was, how many drains were sunk, and whether it was tamped, otherwise altered or already shaken. A tank whose name tells of no building holds just as much of everything as the prepared one. Putting that record into words is only tested.
 - **A closed row never changes,** in its name, its figures, its line or its tank, whatever is done and however much time passes. The notebook has at most 20 rows, numbered in order, and only loses its oldest when it's full and a quake starts.
 - **All that a command can do to an open row is to mark it as thumped, or to close it.** It's marked just by a thump during its quake, and cut short just by Rebuild, choosing a tank or bringing one back during its quake.
-- **No row goes on measuring a tank that a hand has changed,** unless that was during its quake, and then it's marked as thumped. A press leaves every row's figures and its line as they stood.
+- **No row goes on measuring a tank that a hand has changed,** unless that was during its quake, and then it's marked as thumped. A press or Undo leaves every row's figures and its line as they stood.
 - **Time doesn't close a row in its first 30 seconds while the table shakes or any sand is liquid.**
 - **A tool is noted as building, for the next row's name and for Rebuild, just when it changes a cell or the number of models, or seals a volcano.**
 - **A refused press leaves the tank, the notebook and Rebuild just as they were,** and the tool takes no hold. Any other press of a building tool does take hold.
+
+**Undo**
+
+- **Undo gives back the very tank that its press found,** to the last grain and drop, with its models, its name, what Rebuild would have given, and whether it was held. That's the tank as the press began, even if it was held for a while before it changed anything.
+- **A press counts once, and just when it changes the tank.** The last ten are kept in order, through any time, thumps and quakes. They're all forgotten just when Rebuild, choosing a tank or bringing one back replaces it.
+- **A press that builds and is undone at once leaves no trace** in the tank, the record that names the next row, Rebuild, or which buttons ask first. After other things have come between, the tank, that record and Rebuild still come back exactly. That the same buttons then ask, unless the tank's row has dropped out, is only tested.
+- **Undo works just when there's a press to take back and the table is still,** and otherwise changes nothing in the tank or the notebook. It lets go, keeps the strength and a person's tool, stops the lesson, and never raises the question.
 
 **Bringing back and comparing**
 
@@ -141,6 +148,7 @@ These hold for any tank, and for every call that returns.
 - A comparison's rounding, differences, seconds and warning, its focus and its keys, and that it and the notebook fit a phone and a laptop.
 - That the same quake does the same thing to the same tank, and that the lesson's trials show what the teacher says.
 - The question's words, its focus, Escape, that it shuts out the rest of the page, and that it fits a phone.
+- That Undo's button is disabled when it can't work, and is in sight on a phone and a laptop, and that Bring back scrolls to the tank.
 - That each button gives the command on its label, that the pointer lands where it points, that the keyboard can work every tool, and that a tap works one.
 - The picture and the page's figures. Tests look on the canvas for the soils, the water, the pressure, the models, the volcanoes and the tools, compare its liquid with the magnifier's readout across a shaken tank, and read back the captions, the gauges and the notebook.
 - That nothing panics.
@@ -155,6 +163,9 @@ Wherever it isn't proved, the page checks that an index is in range, that a whol
 - Only sand turns liquid. Clay and gravel never do, whatever their pressure.
 - Rebuild goes back to just before the first thump or quake since the tank was last built on. So someone who builds on a wreck and shakes it gets that wreck back, and the notebook calls it "already shaken". A prepared tank's button always gives a fresh one.
 - A tool that's held lets go at Rebuild too, so that it doesn't go on to work on the rebuilt tank.
+- Undo is disabled during a quake, though Rebuild isn't. Working then would either change the totals in the middle of a shake, or be a new way to cut a row short.
+- Undo leaves the notebook's rows, the dashed outlines and the magnifier's place alone. If it stops the lesson, the teacher's tool is put down for Thump, as at any other button.
+- Bring back scrolls no further than it takes to show the tank, so on a phone the board above it can stay out of sight.
 - A drain stands wherever at least half of the soil from the floor up is gravel. So it still stands under a thin cover, gravel that has slid off it isn't one, and a new one can go where it was dug out. A row counts the drains that were sunk, and says "altered" too if one was dug out again.
 - Clay only seals a volcano where it's poured or swapped in. Clay that slides there from a heap beside it doesn't.
 - On a phone, "Keep my tank" is on the right, over Rebuild, so that a double tap can't throw the tank away.
@@ -175,7 +186,7 @@ It's all in site/src. The tank is 120 columns of cells, which hold whole numbers
 | rules/ | The cell, the tank, and the survey that says what's liquid. Start here. |
 | ground/ | Seeping, settling, flowing, sliding and sloshing, and what the tools do to the soil |
 | world.stet | One step of the ground, its models and its volcanoes |
-| experiment.stet | Commands, trials, rebuilding and bringing back. The lesson gives the same commands that a person does. |
+| experiment.stet | Commands, trials, undoing, rebuilding and bringing back. The lesson gives the same commands that a person does. history.stet keeps the presses for Undo. |
 | comparison.stet | One trial beside another. figure.stet rounds for it and for the notebook. |
 | draw/ | The shaders, beginning with painter.stet |
 | app.stet, page/ | The page. session.stet holds its experiment, and screen.stet runs and draws that. |
