@@ -78,11 +78,13 @@ stet prove    # proves the claims
 
 These hold for any tank, and for every call that returns.
 
+Most are about one step of time, or one command, such as a press on the tank or an Undo. That a click, a key or a drag gives the right command, just once and with no other, is only tested. The rules that do speak of the page rest on Stet's model of a page, which is experimental.
+
 **Sand and water**
 
 - **Sand and water are each conserved through every shake,** exactly, and so are clay and gravel. The totals can only change when someone presses or holds a building tool, undoes a press, rebuilds the tank, chooses another or brings one back.
 - **From the start of a quake until the table stops, nothing that's pressed or held on the tank changes those totals,** and nor does Undo. From a thump or a quake until it's next built on or a press is undone, the tank holds just as much as the one that's kept for Rebuild.
-- **That goes for the lesson and the page too.** Every command and every step of time goes through a function that claims it, and the compiler refuses a handler or a task that gives a command or takes a step in another way. The pointer, the keys on the tank and the tool buttons never send the command to undo a press, rebuild the tank, choose one or bring one back. These proofs rest on Stet's model of a page, which is experimental.
+- **That goes for the lesson and the page too.** The compiler refuses any code in them that gives a command, or moves time on, except through the functions that are proved to keep those totals. The pointer, the keys on the tank and the tool buttons never send the command to undo a press, rebuild the tank, choose one or bring one back.
 
 **Liquid ground**
 
@@ -110,23 +112,25 @@ These hold for any tank, and for every call that returns.
 
 - **Rebuild gives back the very tank that was kept,** with its models and its name, and with the table still. A tank is kept just before the first thump or quake since it was last built on, and only Rebuild, choosing a tank and bringing one back discard it. Nothing else replaces it but Undo, which puts back whatever was kept at the time of its press.
 - **On the page, only Rebuild, Undo, Bring back, a prepared tank's button and the lesson replace the tank, and nothing empties the notebook.** Anything else leaves it the same prepared tank, with all that its name recorded. Only page/session.stet can change the experiment or start a lesson, and each function that it offers claims this. The compiler refuses a task or a handler elsewhere that tries. A function that's added to that file needs the same claims.
-- **No button throws away an altered tank, and Rebuild undoes no unshaken building, until the person has said so.** The exceptions are Undo, which takes back one press, and Bring back, when a row's tank has just as much of everything, and the same building in its name. Any other such press changes nothing but to raise the question, and only the "Throw it away" button carries it out. A Rebuild that doesn't ask leaves as much of everything in the tank, and the same building in its name. No lesson starts on an altered tank. That none is altered while a lesson plays is only tested.
+- **No button but Undo throws away an altered tank without asking.** Until the answer, nothing is thrown away, and only the "Throw it away" button goes ahead. Bring back may skip the question if a row's tank has the same totals and the same name, apart from "already shaken".
+- **Rebuild asks before it undoes anything that's been built since the last thump or quake.** That's proved where the totals or the name would change, apart from "already shaken". For other building, such as one more house in an altered tank, it's only tested.
+- **No lesson starts on an altered tank.** That none is altered while a lesson plays is only tested.
 - **"Keep my tank" changes nothing in the tank, the notebook, Rebuild or the lesson,** and neither time nor the teacher raises or answers the question.
 - **A lesson that was asked for never goes back to an earlier part.** It stops once it's over. That it gets that far, and that the opening one repeats, is only tested.
 - **Each quake gets one row, which is named for the tank as it stood just before.** The name records which prepared tank it was, how many drains were sunk, and whether it was tamped, otherwise altered or already shaken. A tank whose name tells of no building holds just as much of everything as the prepared one. Putting that record into words is only tested.
 - **A closed row never changes,** in its name, its figures, its line or its tank, whatever is done and however much time passes. The notebook has at most 20 rows, numbered in order, and only loses its oldest when it's full and a quake starts.
 - **All that a command can do to an open row is to mark it as thumped, or to close it.** It's marked just by a thump during its quake, and cut short just by Rebuild, choosing a tank or bringing one back during its quake.
 - **No row goes on measuring a tank that a hand has changed,** unless that was during its quake, and then it's marked as thumped. A press or Undo leaves every row's figures and its line as they stood.
-- **Time doesn't close a row in its first 30 seconds while the table shakes or any sand is liquid.**
+- **Time doesn't close a row in its first 30 seconds while the table shakes or any sand is liquid.** Counting those seconds is only tested.
 - **A tool is noted as building, for the next row's name and for Rebuild, just when it changes a cell or the number of models, or seals a volcano.**
 - **A refused press leaves the tank, the notebook and Rebuild just as they were,** and the tool takes no hold. Any other press of a building tool does take hold.
 
 **Undo**
 
 - **Undo gives back the very tank that its press found,** to the last grain and drop, with its models, its name, what Rebuild would have given, and whether it was held. That's the tank as the press began, even if it was held for a while before it changed anything.
-- **A press counts once, and just when it changes the tank.** The last ten are kept in order, through any time, thumps and quakes. They're all forgotten just when Rebuild, choosing a tank or bringing one back replaces it.
-- **A press that builds and is undone at once leaves no trace** in the tank, the record that names the next row, Rebuild, or which buttons ask first. After other things have come between, the tank, that record and Rebuild still come back exactly. That the same buttons then ask, unless the tank's row has dropped out, is only tested.
-- **Undo works just when there's a press to take back and the table is still,** and otherwise changes nothing in the tank or the notebook. It lets go, keeps the strength and a person's tool, stops the lesson, and never raises the question.
+- **A press counts once, however long it's held, and only if it changes the tank.** Every such press of a building tool counts, and the last ten are kept in order, through any time, thumps and quakes. They're all forgotten just when Rebuild, choosing a tank or bringing one back replaces it.
+- **A press that's undone leaves no trace in the tank, in the next row's name or in Rebuild.** If it's undone at once, the same buttons ask first, too. That they do after a wait, a thump or a quake is only tested, and Bring back may ask anew if the tank's row has dropped out.
+- **Undo works just when there's a press to take back and the table is still,** and otherwise changes nothing in the tank or the notebook. It lets go of a held tool, stops the lesson, and never asks. That the page still has the same strength and a person's tool afterward is only tested.
 
 **Bringing back and comparing**
 
@@ -136,7 +140,7 @@ These hold for any tank, and for every call that returns.
 - **A row's Sinking, Tilt and Pipe rise are the greatest of its models' figures,** or 0 if it has none. Measuring each model is only tested.
 - **Comparing changes nothing in the tank, the notebook, Rebuild or the lesson.** The compiler refuses a call from the comparison to any function that could.
 - **A comparison has something to show just while its rows are in the notebook.** It starts beside the latest earlier control, or else the row before, and alone just when there's no earlier row. Which rows count as controls is only tested.
-- **Every house, tower and pipe of either trial is in a pair, and no tree is.** The pairs go from left to right, and the first of a name in one trial is with the first in the other, and so on. That none is listed twice is only tested.
+- **Every house, tower and pipe of either trial is in a pair, and no tree is.** The pairs go from left to right by their names, and the first of a name in one trial is with the first in the other, and so on. That each model has the right name and is listed once, and that each trial's figures are in its own column, is only tested.
 
 ### Only tested
 
@@ -149,7 +153,7 @@ These hold for any tank, and for every call that returns.
 - That the same quake does the same thing to the same tank, and that the lesson's trials show what the teacher says.
 - The question's words, its focus, Escape, that it shuts out the rest of the page, and that it fits a phone.
 - That Undo's button is disabled when it can't work, and is in sight on a phone and a laptop, and that Bring back scrolls to the tank.
-- That each button gives the command on its label, that the pointer lands where it points, that the keyboard can work every tool, and that a tap works one.
+- That the pointer lands where it points, that the keyboard can work every tool, and that a tap works one.
 - The picture and the page's figures. Tests look on the canvas for the soils, the water, the pressure, the models, the volcanoes and the tools, compare its liquid with the magnifier's readout across a shaken tank, and read back the captions, the gauges and the notebook.
 - That nothing panics.
 
