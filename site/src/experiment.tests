@@ -858,3 +858,65 @@ test "whatever is done, Undo gives back what an onlooker saw before the latest p
     experiment.step()
   }
 }
+
+// The water is still seeping a second later, and goes on for a long time.
+fn watered_dry_town() -> Experiment {
+  var experiment = Experiment(:dry_town)
+  experiment.give([:pick(:water), :press(vec2(0.5, 25))])
+  for step in 1..=180 {
+    experiment.obey(:move(vec2(0.5 + F32(step) * 119 / 180, 25)))
+    experiment.step()
+  }
+
+  experiment.obey(:release)
+  experiment.wait_seconds(1)
+  experiment
+}
+
+fn liquid_and_rise(trial: Trial) -> (Int, Text) {
+  (trial.damage.liquid_percent, trial.damage.pipe_rise().to_fixed(1))
+}
+
+test "a rebuilt tank repeats its row after a wait, even if it was watered and that was undone" {
+  set_time_limit(4m)
+  var experiment = watered_dry_town()
+  first = experiment.run_trial()
+  expect liquid_and_rise(first) == (24, "2.7")
+  experiment.give([:rebuild, :pick(:thump)])
+  expect commentary(experiment).starts_with("This tank is held")
+  experiment.wait_seconds(20)
+  expect repeats(experiment.run_trial(), first)
+
+  experiment.give([:rebuild, :pick(:water), :press(vec2(60, 45))])
+  experiment.wait(6)
+  experiment.give([:release, :pick(:thump)])
+  poured = experiment.world.ground.tank
+  experiment.step()
+  expect experiment.world.ground.tank != poured and not commentary(experiment).contains("held")
+
+  experiment.obey(:undo)
+  experiment.wait_seconds(20)
+  expect repeats(experiment.run_trial(), first)
+}
+
+test "a drain or tamping helps a seeping tank just as much, however long the pupil takes" {
+  set_time_limit(4m)
+  (tool, at, name, liquid, rise) = each(
+    (Tool.drain, vec2(110.5, 30), "Dry town, altered, 1 drain", 18, "2.2"),
+    (Tool.tamp, vec2(61, 30), "Dry town, altered, tamped", 20, "0.4"),
+  )
+
+  var experiment = watered_dry_town()
+  _ = experiment.run_trial()
+  for (button, seconds) in [(Command.rebuild, 20), (:bring_back(1), 0), (:bring_back(1), 20)] {
+    experiment.obey(button)
+    experiment.wait_seconds(seconds)
+    experiment.give([:pick(tool), :press(at)])
+    experiment.wait_seconds(1)
+    experiment.obey(:release)
+    experiment.wait_seconds(seconds)
+    trial = experiment.run_trial()
+    expect trial.description() == name and liquid_and_rise(trial) == (liquid, Text(rise))
+    expect repeats(trial, experiment.trials[1])
+  }
+}
