@@ -510,6 +510,37 @@ pub fn undo_leaves_no_trace(before: Experiment, at: Vec2, button: Command) -> Pr
   )
 }
 
+// After Rebuild or Bring back, a pupil may sink drains, tamp and undo, in any order and with any
+// steps of time between, which are none here. Time then changes nothing at all, unless the tamper
+// is down, so no wait can change the next row. Nothing calls this either.
+pub fn waiting_changes_nothing(
+  before: Experiment,
+  button: Command,
+  deeds: [Command?],
+) -> ProofOnly<Bool> {
+  proved require before.brings_back(button) or (button is :rebuild and before.can_rebuild())
+  claim result
+
+  var after = copy before
+  after.obey(button)
+  for deed in deeds {
+    invariant after.is_held and (after.tool is :drain | :tamp or not after.is_building())
+    invariant every found in after.history.presses { found.is_held }
+    invariant if after.history.pending is some(found) { found.is_held }
+
+    match deed {
+      none => after.step()
+      some(:choose(_) | :shake) => {}
+      some(:press(_)) if after.tool is not :drain | :tamp => {}
+      some(command) => after.obey(command)
+    }
+  }
+
+  var later = copy after
+  later.step()
+  proof_only((after.tool == :tamp and after.is_building()) or identical(later, after))
+}
+
 pub fn Experiment.look_at(edit self, point: Vec2) {
   if @world.ground.profile.cell_at(point) is not none { @probe = point }
 }

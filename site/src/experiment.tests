@@ -920,3 +920,43 @@ test "a drain or tamping helps a seeping tank just as much, however long the pup
     expect repeats(trial, experiment.trials[1])
   }
 }
+
+// The strokes leave the ground on the move, and the pupil may also take a remedy back.
+test "after Rebuild or Bring back, only the drains and tamping decide the next row, and no wait" (
+  scene: Scene,
+  strokes: [Stroke; 3],
+  is_rebuilt: Bool,
+  remedies: [(Bool, u8, Bool); 3],
+) {
+  set_time_limit(120s)
+  var prompt = Experiment(scene)
+  for stroke in strokes {
+    prompt.give([:pick(stroke.tool), :press(stroke.at())])
+    prompt.step()
+  }
+
+  prompt.give([:shake, if is_rebuilt { :rebuild } else { :bring_back(1) }])
+  var slow = copy prompt
+  for (is_drain, x, is_undone) in remedies {
+    stroke = Stroke { tool: if is_drain { :drain } else { :tamp }, x, y: 160 }
+    slow.wait(3)
+    prompt.apply(stroke, is_undone)
+    slow.apply(stroke, is_undone)
+  }
+
+  slow.wait(3)
+  expect slow.start_trial() == prompt.start_trial()
+}
+
+fn Experiment.apply(edit self, stroke: Stroke, is_undone: Bool) {
+  @give([:pick(stroke.tool), :press(stroke.at())])
+  @wait(2)
+  @obey(if is_undone { :undo } else { :release })
+}
+
+// The new row, as far as its second sample.
+fn Experiment.start_trial(edit self) -> Trial? {
+  @obey(:shake)
+  @wait(13)
+  @trials.last()
+}
