@@ -21,6 +21,7 @@ stet prove    # proves the claims
 ## Limits
 
 - **A column has at most 47 layers.** After that it only takes more of its top soil, and says nothing.
+- **A wait can still matter in a tank that isn't held,** since water that's been poured or squeezed goes on seeping. That's any tank before its first Rebuild or Bring back, and one that's been thumped, shaken or altered since.
 - **A reload starts afresh,** with a new town and an empty notebook.
 - **A row's tank is lost with the row,** at a 21st quake or a reload.
 - **Bring back doesn't ask when 20 aftershocks have pushed out the unshaken tank's row,** though the notebook then has only its wrecks.
@@ -68,9 +69,16 @@ stet prove    # proves the claims
 ## Bringing a tank back
 
 - **Bring back gives the tank just as it stood when that row's quake began,** with its models and its name, and chooses that quake's strength. Dashed outlines show where that trial left its models. An open row's own tank can be brought back.
-- **The tank is then held, with nothing moving, until it's next thumped, built on or shaken,** and the board says so. So shaking it repeats its row exactly, however long the wait, for as long as both are measured and neither is thumped.
+- **The tank is then held.** So shaking it repeats its row exactly, however long the wait, for as long as both are measured and neither is thumped.
 - **Like a prepared tank's button,** it stops the lesson, lets go of a held tool, closes an open row or cuts it short, and leaves Rebuild nothing to undo.
 - **Once it has done its work, it scrolls the whole tank into view,** if it isn't already. The page stays where it is while the question is asked, and after "Keep my tank".
+
+## A held tank
+
+- **Rebuild and Bring back both hold their tank, with nothing moving.**
+- **Drains and tamping work on it, show at once, and leave it held.** So with only those, no wait changes the next row.
+- **A thump, a quake or any other building ends the hold.** A press that's refused or changes nothing doesn't.
+- **The board says that the tank is held while Thump is in hand,** and otherwise explains the tool.
 
 ## Its rules
 
@@ -132,10 +140,14 @@ Most are about one step of time, or one command, such as a press on the tank or 
 - **A press that's undone leaves no trace in the tank, in the next row's name or in Rebuild.** If it's undone at once, the same buttons ask first, too. That they do after a wait, a thump or a quake is only tested, and Bring back may ask anew if the tank's row has dropped out.
 - **Undo works just when there's a press to take back and the table is still,** and otherwise changes nothing in the tank or the notebook. It lets go of a held tool, stops the lesson, and never asks. That the page still has the same strength and a person's tool afterward is only tested.
 
+**A held tank**
+
+- **A tank that's rebuilt or brought back is held just until it's thumped, shaken, altered or replaced.** Only a drain, the tamper or Undo changes anything in it until then, whatever is pressed and however much time passes. That its picture stands still, and shows the drains and tamping, is only tested.
+- **After Rebuild or Bring back, and any drains, tamping and Undo, time changes nothing at all unless the tamper is down.** That's why no wait changes the next row, though a slow pupil's row and a prompt one's are only set side by side in tests.
+
 **Bringing back and comparing**
 
 - **Bring back gives the very tank that its row's quake began with,** with that row's name and strength, no tool in action and nothing to rebuild.
-- **That tank is held just until it's thumped, built on, shaken or replaced, and nothing in it changes until then,** whatever is pressed and however much time passes. That its picture stands still is only tested.
 - **A quake starts from nothing but its tank and its strength, and each step of an open row follows from that tank and that row alone.** Only a thump, which marks the row, can come between them. That's why a tank that's brought back repeats its row, though two whole rows are only set side by side in tests.
 - **A row's Sinking, Tilt and Pipe rise are the greatest of its models' figures,** or 0 if it has none. Measuring each model is only tested.
 - **Comparing changes nothing in the tank, the notebook, Rebuild or the lesson.** The compiler refuses a call from the comparison to any function that could.
@@ -175,7 +187,8 @@ Wherever it isn't proved, the page checks that an index is in range, that a whol
 - On a phone, "Keep my tank" is on the right, over Rebuild, so that a double tap can't throw the tank away.
 - A difference in liquid sand is in points, since going from 49% to 33% isn't 16% less. A building that sank and tilted alike says "same" once.
 - A comparison covers the page until it's shut, and a click outside doesn't shut it, so a double click on Compare leaves it open.
-- While a tank is held, the board says that in place of a tool's hint. If a thump was still spreading when its quake began, that's brought back and held too.
+- If a thump was still spreading when a quake began, Bring back gives that too, and holds it.
+- The tamper goes on pounding in a held tank, since it's the hand that moves it.
 - Tamping mops up the water that it presses out, and poured soil spills any water that it lifts too high.
 - Models weigh on the ground, but take up none of its room. The single grains, the spray and the magnifier's view are drawn from the cells, and aren't counted themselves.
 - The picture blends neighboring cells, and the magnifier's grains ease from one look to the next, so either can show liquid a little beyond where it is, or a moment after. The readout does neither.

@@ -844,7 +844,11 @@ fn run_trial(tab: BrowserTab) {
   wait(31s)
 }
 
-fn is_held(tab: BrowserTab) -> Bool { caption(tab).starts_with("This tank is held") }
+// The board only says so while Thump is in hand, so this picks it up.
+fn is_held(tab: BrowserTab) -> Bool {
+  tab.click("Thump")
+  caption(tab).starts_with("This tank is held")
+}
 
 test "a tank that's brought back is held, repeats its row, and is asked about once it's built on" {
   set_time_limit(24m)
@@ -870,7 +874,7 @@ test "a tank that's brought back is held, repeats its row, and is asked about on
   drained = all_totals(tab)
   tab.click("Bring back trial 1")
   tab.click("Keep my tank")
-  expect all_totals(tab) == drained and drained != watered and not is_held(tab)
+  expect all_totals(tab) == drained and drained != watered and is_held(tab)
   tab.click("Bring back trial 1")
   tab.click("Throw it away")
   expect all_totals(tab) == watered and is_held(tab)
@@ -1089,7 +1093,7 @@ test "a comparison works from the keyboard, which ends up back on its row's butt
 
   tab.press("tab")
   tab.press("enter")
-  expect is_held(tab) and tab.is_focused("Bring back trial 2")
+  expect tab.is_focused("Bring back trial 2") and is_held(tab)
 }
 
 test "a comparison stays open if a double click's second half lands outside it" {
@@ -1208,11 +1212,12 @@ test "a tank that was brought back is held again after Undo, and still repeats i
   expect tab.is_disabled("Undo")
   tab.click("Gravel drain")
 
-  // The only way to see that Bring back wouldn't ask is to press it, so the drain is sunk twice.
+  // The only way to see that Bring back wouldn't ask is to press it, so there are two slips.
   press(tab, 54.5, 30.0)
   for step in ["Undo", "Bring back trial 1"] { tab.click(step) }
   expect not is_asking(tab)
-  press(tab, 54.5, 30.0)
+  tab.click("Water")
+  press(tab, 60.0, 45.0)
   wait(10s)
   expect not is_held(tab)
   tab.click("Undo")
@@ -1324,4 +1329,36 @@ test "Bring back doesn't scroll a tank that's already in view" {
   tab.click("Bring back trial 1")
   wait(200ms)
   expect top > 0.0 and tank_top(tab) == top and tab.is_enabled("Shake")
+}
+
+test "a drain and tamping show at once in a rebuilt tank, which stays held" {
+  set_time_limit(16m)
+  tab = open_watered_and_shaking()
+  tab.click("Rebuild")
+  expect is_held(tab)
+  tab.click("Gravel drain")
+  press(tab, 110.5, 30.0, time: 0ms)
+  draw(tab)
+  expect is_gray(color(tab, 110.5, 12.0)) and caption(tab).starts_with("Press to sink a shaft")
+
+  tab.click("Tamp")
+  point_at(tab, 82.0, 30.0)
+  tab.pointer_down()
+  wait(1s)
+  var tamper = List<List<Bool>>()
+  for pause in [0ms, 100ms, 1100ms] {
+    wait(pause)  // These are uneven, so that the pictures can't keep time with the tamper.
+    draw(tab)
+    tamper.push(List.filled_by(8, k => is_gray(color(tab, 86.0, 25.0 + F64(k) * 0.6))))
+  }
+
+  // The tamper goes on pounding, though nothing moves in the tank.
+  expect tamper.any(seen => seen != tamper[0])
+  tab.pointer_up()
+  expect is_packed_sand(color(tab, 86.0, 12.0)) and is_loose_sand(color(tab, 94.0, 12.0))
+
+  point_at(tab, 40.0, 15.0)
+  gauges = tab.texts(css(".gauges div"))
+  wait(5s)
+  expect tab.texts(css(".gauges div")) == gauges and is_held(tab)
 }

@@ -4,7 +4,8 @@ import ./tools { Tool }
 
 pub fn commentary(experiment: Experiment) -> Str {
   if experiment.is_held {
-    return "This tank is held just as its quake found it, until you thump it, build on it or shake it."
+    if experiment.tool != :thump { return hint(experiment.tool) }
+    return "This tank is held still while you add drains or tamp. A thump, a shake or other building lets it go."
   }
 
   world = experiment.world

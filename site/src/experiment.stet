@@ -42,8 +42,9 @@ data Snapshot {
 // `probe` is where the magnifier looks, which is the last soil that the hand was over. `ghosts` are
 // where the models had ended up when the tank was last rebuilt, or in the trial that it was brought
 // back from. `was_made_to_wait` says that the latest quake has refused a press, or made the hand
-// let go of a building tool. Time stands still for a tank that `is_held`. `noted_in` is the number
-// of the row that it was last shaken for or brought back from, unless it's been built on since.
+// let go of a building tool. Time stands still for a tank that `is_held`, since fresh ground goes
+// on seeping, and a wait would change what its quake does. `noted_in` is the number of the row that
+// it was last shaken for or brought back from, unless it's been built on since.
 pub type Experiment {
   pub readonly scene: Scene,
   pub readonly world: World,
@@ -163,6 +164,9 @@ spec fn keeps_closed_rows(before: [Trial], after: [Trial]) -> Bool {
 
 // Thump does all that it does as it's pressed.
 fn is_at_work(tool: Tool, hand: Hand?) -> Bool { tool != :thump and hand?.press is not none }
+
+// These are what a pupil tries between two trials, so they leave a tank held.
+fn is_remedy(tool: Tool) -> Bool { tool is :drain | :tamp }
 
 pub spec fn Experiment.is_building(self) -> Bool { is_at_work(@tool, @hand) }
 
@@ -406,16 +410,18 @@ pub fn Experiment.obey(edit self, command: Command) {
     identical(self, old self)
   }
 
-  // A tank that's brought back is held until it's thumped, built on or shaken, and nothing in it
-  // changes until then.
+  // A tank that's rebuilt or brought back is held until it's thumped, shaken or altered. Until
+  // then, only a drain or the tamper changes anything in it.
+  spec holds = brings_back or (command is :rebuild and old @can_rebuild())
+  spec drains_or_tamps = used is some(:drain | :tamp)
   claim undoes
     or @is_held
-      == (brings_back
+      == (holds
         or (old @is_held
           and not (command is :choose(_)
             or shakes
-            or (takes_hold and not @world.is_built_like(old @world)))))
-  claim if @is_held and not brings_back and not undoes { identical(@world, old @world) }
+            or (takes_hold and not drains_or_tamps and not @world.is_built_like(old @world)))))
+  claim if @is_held and not (holds or undoes or drains_or_tamps) { identical(@world, old @world) }
 
   // Unless it's one to ask about, no command loses an altered tank, and Rebuild undoes only
   // shaking. Bring back may replace one that the notebook still holds, and Undo takes back a press.
@@ -518,8 +524,11 @@ pub fn waiting_changes_nothing(
   button: Command,
   deeds: [Command?],
 ) -> ProofOnly<Bool> {
-  proved require before.brings_back(button) or (button is :rebuild and before.can_rebuild())
   claim result
+
+  is_bringing_back = button is :bring_back(number) and before.trial(number) is not none
+  is_rebuilding = button is :rebuild and before.can_rebuild()
+  if not (is_bringing_back or is_rebuilding) { return proof_only(true) }
 
   var after = copy before
   after.obey(button)
@@ -559,7 +568,7 @@ pub fn Experiment.step(edit self) {
     trials: @trials,
     changes: if builds { (old @changes).after_building_with(@tool) } else { old @changes },
     is_newly_built: builds or old @is_newly_built,
-    is_held: old @is_held and not builds,
+    is_held: old @is_held and (@tool == :tamp or not builds),
     noted_in: if builds { none } else { old @noted_in },
     history: @history,
   })
@@ -571,8 +580,11 @@ pub fn Experiment.step(edit self) {
     identical(@history, old @history)
   }
 
-  // Nothing moves in a tank that's held.
-  claim if @is_held { identical(self, old self) }
+  // Nothing moves in a tank that's held, except what the tamper packs.
+  claim if @is_held and not builds { identical(self, old self) }
+  claim if @is_held and @hand is some(hand) and hand.press is some(press) {
+    identical(@world, (old @world).held(@tool, hand.at, press))
+  }
 
   // However long it's held, one press sinks one drain.
   claim @changes.drains == old @changes.drains
@@ -597,7 +609,7 @@ pub fn Experiment.step(edit self) {
     @world.hold(@tool, hand.at, press)
     if not @world.is_built_like(before) {
       @changes.add(@tool)
-      (@is_newly_built, @is_held, @noted_in) = (true, false, none)
+      (@is_newly_built, @is_held, @noted_in) = (true, @is_held and is_remedy(@tool), none)
       @history.count_press()
     }
   }
@@ -649,7 +661,6 @@ fn Experiment.choose(edit self, scene: Scene) {
   self = Experiment { ..Experiment(scene), strength: @strength, tool: @tool, trials: @trials }
 }
 
-// Fresh ground goes on seeping, so the tank is held, or a wait would change what its quake does.
 fn Experiment.bring_back(edit self, number: Int) {
   claim has_rows_after(@trials, old self, :bring_back(number))
 
@@ -697,7 +708,8 @@ fn Experiment.rebuild(edit self) {
   @let_go()
   @stop_trial()
   @ghosts = @world.poses()
-  (@world, @changes, @is_newly_built) = (blueprint.world, blueprint.changes, true)
+  (@world, @changes) = (blueprint.world, blueprint.changes)
+  (@is_newly_built, @is_held) = (true, true)
   @noted_in = blueprint.noted_in
   @blueprint = none
   @history = History()
@@ -749,7 +761,7 @@ fn Experiment.press(edit self, at: Vec2) {
   @hand = Hand { at, press: @world.press(@tool, at) }
   if not @world.is_built_like(before) {
     @changes.add(@tool)
-    (@is_newly_built, @is_held, @noted_in) = (true, false, none)
+    (@is_newly_built, @is_held, @noted_in) = (true, @is_held and is_remedy(@tool), none)
     @history.count_press()
   }
 }

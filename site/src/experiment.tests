@@ -589,21 +589,24 @@ test "a wreck that's brought back repeats its row after a wait, and Rebuild then
   expect experiment.world == wreck
 }
 
-test "a tank that's brought back is held until it's thumped, built on or shaken" {
+test "a tank that's rebuilt or brought back is held until it's thumped, altered or shaken" {
   var experiment = Experiment(:town)
   experiment.give([:pick(:water), :press(vec2(40, 45))])
   experiment.wait_seconds(1)
   watered = experiment.world
-  experiment.give([:shake, :bring_back(1), :set_strength(:gentle), :rebuild])
+  experiment.give([:shake, each(Command.rebuild, Command.bring_back(1))])
+  experiment.give([:set_strength(:gentle), :rebuild, :pick(:thump)])
+  expect commentary(experiment).starts_with("This tank is held")
 
   // The house has no room, and Dig is held in the air.
   experiment.give([:pick(:model(:house)), :press(vec2(61, 30)), :pick(:dig), :press(vec2(90, 54))])
   experiment.wait_seconds(1)
-  expect experiment.world == watered and commentary(experiment).starts_with("This tank is held")
+  expect experiment.world == watered and commentary(experiment).starts_with("Drag to dig")
 
   ending: List<Command> = each(
     [Command.move(vec2(90, 25))],
-    [Command.pick(:drain), :press(vec2(30, 30))],
+    [Command.pick(:model(:tree)), :press(vec2(33, 30))],
+    [Command.pick(:soil(:clay)), :press(vec2(30, 12))],
     [Command.pick(:thump), :press(vec2(30, 20))],
     [Command.shake],
     [Command.choose(:town)],
@@ -611,7 +614,7 @@ test "a tank that's brought back is held until it's thumped, built on or shaken"
 
   experiment.give(ending)
   experiment.step()
-  experiment.obey(:release)
+  experiment.obey(:pick(:thump))
   before = experiment.world
   experiment.step()
   expect experiment.world != before and not commentary(experiment).contains("held")
@@ -959,4 +962,31 @@ fn Experiment.start_trial(edit self) -> Trial? {
   @obey(:shake)
   @wait(13)
   @trials.last()
+}
+
+test "the board explains the tool in hand while a tank is held, even one that's liquid and gushing" {
+  var experiment = Experiment(:town)
+  experiment.obey(:shake)
+  experiment.wait_seconds(11)
+  experiment.give([:shake, :bring_back(2), :pick(:drain)])
+  expect experiment.world.volcanoes.any(volcano => volcano.is_gushing())
+  expect commentary(experiment).starts_with("Press to sink a shaft of gravel")
+  experiment.tap(110.5, 30)
+  experiment.obey(:pick(:tamp))
+  expect commentary(experiment).starts_with("Hold and drag to pack the sand")
+  experiment.tap(10, 30)
+  experiment.obey(:pick(:thump))
+  expect commentary(experiment).starts_with("This tank is held")
+}
+
+test "two drains in a rebuilt town do as much after a wait as they do in a fresh one" {
+  set_time_limit(2m)
+  var experiment = Experiment(:town)
+  expect figures(experiment.run_trial()) == plain_figures
+  experiment.obey(:rebuild)
+  experiment.sink_two_drains()
+  expect experiment.totals() == (15_712, 13_272)
+  experiment.wait_seconds(20)
+  expect figures(experiment.run_trial()) == "33% 4.0 cm 8° 2.8 cm 2"
+  expect experiment.names() == ["Town", "Town, 2 drains"]
 }

@@ -17,21 +17,23 @@ import ./soil
 import ./vents
 
 // This holds all that's on the GPU, so a world outlives the loss of one. `magnified` eases toward
-// the cell under the magnifier, so that its grains don't jump.
+// the cell under the magnifier, so that its grains don't jump. `time` is the tank's clock.
 pub type Painter {
   section: Section,
   grains: gpu.Buffer<Grain>,
   magnified: Patch? = none,
   time: F32 = 0,
+  hand_time: F32 = 0,
 }
 
 pub fn Painter.new() -> Painter { Painter { section: Section(), grains: grains.scatter() } }
 
 // `seconds` is how long it's been since the last picture.
 pub fn Painter.catch_up(edit self, experiment: Experiment, seconds: F32) {
-  // The clock starts again each hour, before an F32 gets too coarse for it. It stops for a tank
-  // that's held, so that no liquid swirls and no volcano sprays.
+  // The clocks start again each hour, before an F32 gets too coarse for them. A held tank's stops,
+  // so that no liquid swirls and no volcano sprays, but the tamper still has to pound.
   if not experiment.is_held { @time = modulo(@time + seconds, 3600) }
+  @hand_time = modulo(@hand_time + seconds, 3600)
 
   ground = experiment.world.ground
   strains = ground.strains()
@@ -61,7 +63,7 @@ pub fn Painter.draw_tank(self, canvas: HTMLCanvasElement, experiment: Experiment
     @draw_ground(edit pass, look)
     vents.draw(edit pass, world, look)
     figures.draw(edit pass, experiment, @section, look)
-    marks.draw(edit pass, experiment, look)
+    marks.draw(edit pass, experiment, Look { ..look, time: @hand_time })
     pass.fill_with_alpha(:premultiplied, pixel => room.glass(pixel.position_2d(), look))
   })
 }
