@@ -1362,3 +1362,61 @@ test "a drain and tamping show at once in a rebuilt tank, which stays held" {
   wait(5s)
   expect tab.texts(css(".gauges div")) == gauges and is_held(tab)
 }
+
+fn open_device(has_touch_screen: Bool, has_gpu: Bool = false) -> BrowserTab {
+  tab = open_blank_tab()
+  if has_touch_screen { tab.add_touch_screen() }
+  if has_gpu {
+    tab.add_gpu()
+    tab.set_gpu_drawing(false)
+    tab.set_frame_rate(10)
+  }
+
+  tab.visit("/")
+  tab.click("Let me try")
+  tab
+}
+
+fn encloses(outer: BoundingBox, inner: BoundingBox) -> Bool {
+  inner.x >= outer.x
+    and inner.x + inner.width <= outer.x + outer.width
+    and inner.y >= outer.y
+    and inner.y + inner.height <= outer.y + outer.height
+}
+
+// Each figure of the top row, after the words that are in sight over it or beside it. A card's
+// label is drawn by a style sheet, where no test can see it, in the room that's left of its figure.
+fn labeled_figures(tab: BrowserTab) -> Text {
+  notebook = tab.bounding_box(css(".notebook > *"))
+  has_headings = tab.is_visible(css(".notebook th"))
+  figures = List.filled_by(6, k => {
+    cell = ".notebook tbody tr:first-child td:nth-child({k + 3})"
+    heading = ".notebook th:nth-child({k + 3})"
+    box = tab.bounding_box(css("{cell} span"))
+    label = if has_headings {
+      over = tab.bounding_box(css(heading))
+      is_over = encloses(BoundingBox { ..over, height: notebook.height }, box)
+      if is_over and encloses(notebook, over) { tab.texts(css(heading)).join("") } else { "" }
+    } else {
+      has_room = box.x - tab.bounding_box(css(cell)).x >= 80.0
+      if has_room { tab.attribute(css(cell), "data-label") else "" } else { "" }
+    }
+
+    figure = if encloses(notebook, box) { tab.texts(css(cell)).join("") } else { "" }
+    "{label}: {figure}"
+  })
+
+  figures.join(", ")
+}
+
+test "on a tablet, as on a phone and a laptop, each of a row's figures says what it is" {
+  set_time_limit(12m)
+  tab = open_device(each(false, true), has_gpu: true)
+  run_trial(tab)
+  labeled =
+    "Quake: Strong, Liquid sand: 49%, Sinking: 6.0 cm, Tilt: 14°, Pipe rise: 12.0 cm, Volcanoes: 4"
+  for width in [640, 641, 667, 768, 769, 1366] {
+    tab.resize(width, 1024)
+    expect (width, labeled_figures(tab)) == (width, Text(labeled))
+  }
+}

@@ -67,11 +67,11 @@ pub view Notebook() {
             "actions" => <div class="row-buttons">
               <CompareButton number={row.number}/><BringBackButton number={row.number}/>
             </div>
-            "liquid" => "{Figure.liquid(row.liquid, row.had_liquid).text()}"
-            "sinking" => "{Figure.length(row.sinking).text()}"
-            "tilt" => "{Figure.angle(row.tilt).text()}"
-            "pipe_rise" => "{Figure.length(row.pipe_rise).text()}"
-            else => "{@table.cell_text(row, field)}"
+            "liquid" => <span>{Figure.liquid(row.liquid, row.had_liquid).text()}</span>
+            "sinking" => <span>{Figure.length(row.sinking).text()}</span>
+            "tilt" => <span>{Figure.angle(row.tilt).text()}</span>
+            "pipe_rise" => <span>{Figure.length(row.pipe_rise).text()}</span>
+            else => <span>{@table.cell_text(row, field)}</span>
           }
         }
       </data_table.Table>
