@@ -1420,3 +1420,25 @@ test "on a tablet, as on a phone and a laptop, each of a row's figures says what
     expect (width, labeled_figures(tab)) == (width, Text(labeled))
   }
 }
+
+// Screens from 320 pixels wide up, both upright and sideways. The widths take in both sides of each
+// point where the layout changes.
+fn screens() -> List<(Int, Int)> {
+  widths = List.filled_by(28, k => 320 + k * 40) + [375, 641, 768, 769, 864, 865, 1119, 1920]
+  widths.flat_map(width => [(width, 320), (width, 430), (width, 1024)])
+}
+
+test "on every screen, by finger or mouse, a row's figures are all in sight with their labels" {
+  set_time_limit(8m)
+  tab = open_device(each(false, true))
+  tab.click("Shake")
+  labeled =
+    "Quake: Strong, Liquid sand: 0%, Sinking: 0.0 cm, Tilt: 0°, Pipe rise: 0.0 cm, Volcanoes: 0"
+  var unlabeled = List<(Int, Int)>()
+  for (width, height) in screens() {
+    tab.resize(width, height)
+    if labeled_figures(tab) != labeled { unlabeled.push((width, height)) }
+  }
+
+  expect unlabeled == []
+}
