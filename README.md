@@ -80,6 +80,12 @@ stet prove    # proves the claims
 - **A thump, a quake or any other building ends the hold.** A press that's refused or changes nothing doesn't.
 - **The board says that the tank is held while Thump is in hand,** and otherwise explains the tool.
 
+## On any screen
+
+These hold from 320 pixels wide up, upright or sideways, by finger or mouse.
+
+- **Each of the notebook's figures says what it is.** Up to 768 pixels wide a row is a card, with a label beside each figure. On a wider screen it's under headings.
+
 ## Its rules
 
 ### Proved

@@ -177,8 +177,15 @@ h1 { margin: 0 auto 0 0; font: 600 1.55rem/1.2 var(--lettering); color: var(--sa
 .row-buttons { display: flex; justify-content: end; gap: 0.3rem; }
 .row-buttons button { margin: 0; background: var(--rule); }
 
-/* Except on a phone, where rows are cards, a name wraps in whatever room the figures leave it. */
-@media (width > 40rem) {
+/* Up to this width data_table draws each row as a card, with a cell's label in that cell's padding.
+   However short the window is, there's room for a whole card. */
+@media (width <= 48rem) {
+  .notebook > * { max-height: max(26rem, 100dvh - 50vw - 2rem); }
+  .notebook td:first-child span::before { content: "Trial "; }
+}
+
+/* Beyond it there are headings, and a name wraps in whatever room the figures leave it. */
+@media (width > 48rem) {
   .notebook :is(th, td) { padding-inline: 0.35rem; }
   .notebook .name { width: 100%; }
 
