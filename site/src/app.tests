@@ -1442,3 +1442,56 @@ test "on every screen, by finger or mouse, a row's figures are all in sight with
 
   expect unlabeled == []
 }
+
+// A finger needs about this many pixels.
+const fingertip = 44.0
+
+// The middle of the widest strip of the screen that's clear of the tank, if a finger fits in it.
+fn clear_of_tank(tab: BrowserTab, width: Int, height: Int) -> (F64, F64)? {
+  (tank, across, down) = (tab.bounding_box(css("#tank")), F64(width), F64(height))
+  (above, below) = (min(tank.y, down), min(down - tank.y - tank.height, down))
+  if tank.x >= fingertip { return (tank.x / 2.0, down / 2.0) }
+  if above >= max(below, fingertip) { return (across / 2.0, above / 2.0) }
+  if below >= fingertip { (across / 2.0, down - below / 2.0) } else { none }
+}
+
+// Swipes toward a button until it's in view, each time from somewhere that's clear of the tank.
+fn swipe_to(tab: BrowserTab, button: Str, width: Int, height: Int) -> Bool {
+  for _ in 0..40 {
+    if is_in_view(tab, button, width, height) { return true }
+    (x, y) = clear_of_tank(tab, width, height) else return false
+    page = tab.bounding_box(css("body"))
+    way = if tab.bounding_box(button).y < 0.0 { 150.0 } else { -150.0 }
+    tab.finger_down(css("body"), x - page.x, y - page.y)
+    tab.finger_move(css("body"), x - page.x, y - page.y + way)
+    tab.finger_up()
+  }
+
+  false
+}
+
+test "on a sideways phone, Bring back shows the whole tank, and a finger can scroll on past it" {
+  set_time_limit(24m)
+  (width, height) = each((844, 390), (740, 360))
+  tab = open_device(true, has_gpu: true)
+  tab.resize(width, height)
+  run_trial(tab)
+  tab.tap("Dig")
+  expect swipe_to(tab, "Bring back trial 1", width, height)
+  tab.tap("Bring back trial 1")
+  wait(200ms)
+  expect is_in_view(tab, css("#tank"), width, height)
+  expect swipe_to(tab, "Shake", width, height) and swipe_to(tab, "Undo", width, height)
+  expect all_totals(tab) == town_totals
+  run_trial(tab)
+  expect rows(tab)[0][1..] == rows(tab)[1][1..]
+
+  tab.tap("Bring back trial 1")
+  wait(200ms)
+  (left, top) = to_pixels(tab, 40.0, 45.0)
+  tab.finger_down(css("#tank"), left, top)
+  tab.finger_move(css("#tank"), left, to_pixels(tab, 40.0, 15.0).1)
+  wait(200ms)
+  tab.finger_up()
+  expect sand(tab) < 16_544 and is_in_view(tab, css("#tank"), width, height)
+}
