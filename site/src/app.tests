@@ -1446,24 +1446,29 @@ test "on every screen, by finger or mouse, a row's figures are all in sight with
 // A finger needs about this many pixels.
 const fingertip = 44.0
 
-// The middle of the widest strip of the screen that's clear of the tank, if a finger fits in it.
-fn clear_of_tank(tab: BrowserTab, width: Int, height: Int) -> (F64, F64)? {
-  (tank, across, down) = (tab.bounding_box(css("#tank")), F64(width), F64(height))
+// The top and the bottom of the larger strip of the screen that's above the tank or below it, if
+// there's room for a finger there.
+fn clear_of_tank(tab: BrowserTab, height: Int) -> (F64, F64)? {
+  (tank, down) = (tab.bounding_box(css("#tank")), F64(height))
   (above, below) = (min(tank.y, down), min(down - tank.y - tank.height, down))
-  if tank.x >= fingertip { return (tank.x / 2.0, down / 2.0) }
-  if above >= max(below, fingertip) { return (across / 2.0, above / 2.0) }
-  if below >= fingertip { (across / 2.0, down - below / 2.0) } else { none }
+  if above >= max(below, fingertip) { return (0.0, above) }
+  if below >= fingertip { (down - below, down) } else { none }
 }
 
 // Swipes toward a button until it's in view, each time from somewhere that's clear of the tank.
 fn swipe_to(tab: BrowserTab, button: Str, width: Int, height: Int) -> Bool {
   for _ in 0..40 {
     if is_in_view(tab, button, width, height) { return true }
-    (x, y) = clear_of_tank(tab, width, height) else return false
-    page = tab.bounding_box(css("body"))
-    way = if tab.bounding_box(button).y < 0.0 { 150.0 } else { -150.0 }
-    tab.finger_down(css("body"), x - page.x, y - page.y)
-    tab.finger_move(css("body"), x - page.x, y - page.y + way)
+    (top, bottom) = clear_of_tank(tab, height) else return false
+    (from, way) = if tab.bounding_box(button).y < 0.0 {
+      (top + fingertip / 2.0, 150.0)
+    } else {
+      (bottom - fingertip / 2.0, -150.0)
+    }
+
+    (x, page) = (F64(width) / 2.0, tab.bounding_box(css("body")))
+    tab.finger_down(css("body"), x - page.x, from - page.y)
+    tab.finger_move(css("body"), x - page.x, (from + way).clamp(1.0, F64(height - 1)) - page.y)
     tab.finger_up()
   }
 
@@ -1494,4 +1499,32 @@ test "on a sideways phone, Bring back shows the whole tank, and a finger can scr
   wait(200ms)
   tab.finger_up()
   expect sand(tab) < 16_544 and is_in_view(tab, css("#tank"), width, height)
+}
+
+// There's least room above and below the tank when it's in the middle of the screen.
+test "on every screen, the whole picture fits, and leaves room for a finger wherever it's scrolled" {
+  set_time_limit(8m)
+  tab = open_device(each(false, true))
+  var traps = List<(Int, Int)>()
+  for (width, height) in screens() {
+    tab.resize(width, height)
+    tank = tab.bounding_box(css("#tank"))
+    is_whole = (tank.width - tank.height * 2.0).abs() < 1.0
+    if not is_whole or (F64(height) - tank.height) / 2.0 < fingertip { traps.push((width, height)) }
+  }
+
+  expect traps == []
+}
+
+test "sideways, a finger can get from the end of the notebook to every button, clear of the tank" {
+  set_time_limit(12m)
+  (width, height) = each((568, 320), (667, 375), (844, 390), (932, 430))
+  tab = open_device(true)
+  tab.resize(width, height)
+  for step in ["Shake", "Rebuild", "Shake", "Rebuild", "Dig"] { tab.click(step) }
+  tab.focus("Bring back trial 1")
+  others = tab.texts(css(":is(header, .quake, .toolbar) button"))
+  buttons = others + ["Compare trial 2"]
+  expect buttons.filter(button => not swipe_to(tab, button, width, height)) == []
+  expect others.size == 24 and all_totals(tab) == town_totals and tab.is_disabled("Undo")
 }
