@@ -40,7 +40,15 @@ h1 { margin: 0 auto 0 0; font: 600 1.55rem/1.2 var(--lettering); color: var(--sa
 .segmented { background: var(--board); }
 .segmented > [aria-pressed="true"] { background: var(--rule); }
 
-.stage { grid-area: stage; position: relative; container-type: inline-size; }
+/* A swipe on the tank works the tool, so it always leaves a finger room to scroll above or below. */
+.stage {
+  grid-area: stage;
+  position: relative;
+  container-type: inline-size;
+  width: 100%;
+  max-width: calc((100svh - 6rem) * 2);
+  margin-inline: auto;
+}
 #tank {
   display: block;
   width: 100%;
@@ -69,7 +77,7 @@ h1 { margin: 0 auto 0 0; font: 600 1.55rem/1.2 var(--lettering); color: var(--sa
   position: absolute;
   inset: 1.6cqw 7cqw auto;
   margin: 0;
-  font: italic 2.15cqw/1.3 var(--lettering);
+  font: italic max(2.15cqw, 0.8rem)/1.3 var(--lettering);
   text-align: center;
   text-wrap: balance;
   pointer-events: none;
