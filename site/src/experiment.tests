@@ -990,3 +990,45 @@ test "two drains in a rebuilt town do as much after a wait as they do in a fresh
   expect figures(experiment.run_trial()) == "33% 4.0 cm 8° 2.8 cm 2"
   expect experiment.names() == ["Town", "Town, 2 drains"]
 }
+
+fn watered_town() -> Experiment {
+  var experiment = Experiment(:town)
+  experiment.give([:pick(:water), :press(vec2(40, 45))])
+  experiment.wait_seconds(1)
+  experiment.give([:release, :pick(:thump)])
+  experiment
+}
+
+test "Bring back asks about a tank that was thumped before its quake, until a row has it as built" {
+  set_time_limit(2m)
+  var experiment = watered_town()
+  experiment.tap(60, 18)
+  _ = experiment.run_trial()
+  expect experiment.would_lose_work(:bring_back(1))
+  experiment.obey(:rebuild)
+  expect experiment.would_lose_work(:bring_back(1))
+
+  expect experiment.run_trial().description() == "Town, altered"
+  for number in [1, 2] {
+    expect not experiment.would_lose_work(:bring_back(number))
+    experiment.obey(:bring_back(number))
+  }
+
+  experiment.tap(60, 18)
+  _ = experiment.run_trial()
+  expect not experiment.would_lose_work(:bring_back(1))
+}
+
+test "Bring back asks once aftershocks have pushed out the row of the unshaken tank" {
+  set_time_limit(4m)
+  var experiment = watered_town()
+  watered = experiment.world
+  for quakes in 1..=21 {
+    experiment.obey(:shake)
+    while not experiment.can_shake() { experiment.step() }
+    expect experiment.would_lose_work(:bring_back(min(quakes, 2))) == (quakes == 21)
+  }
+
+  experiment.obey(:rebuild)
+  expect experiment.world == watered and experiment.would_lose_work(:bring_back(2))
+}
