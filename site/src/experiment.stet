@@ -118,8 +118,23 @@ spec fn notes(trial: Trial, scene: Scene, world: World, changes: Changes) -> Boo
     and is_conserved(trial.start.ground.tank, world.ground.tank)
 }
 
-spec fn is_noted(trials: [Trial], scene: Scene, world: World, changes: Changes) -> Bool {
-  any trial in trials { notes(trial, scene, world, changes) }
+// The tank as it was last built or brought back, before any thump or quake, and its name then.
+spec fn Experiment.as_built(self) -> (World, Changes) {
+  if @blueprint is some(kept) and not @is_newly_built {
+    (kept.world, kept.changes)
+  } else {
+    (@world, @changes)
+  }
+}
+
+// Bringing back one of these rows would give that tank and its name, to the last grain and drop.
+spec fn can_give_back(trials: [Trial], experiment: Experiment) -> Bool {
+  (world, changes) = experiment.as_built()
+  any trial in trials {
+    trial.scene == experiment.scene
+      and trial.changes == changes
+      and trial.start.stilled() == world.stilled()
+  }
 }
 
 // The row of that number notes this tank, unless it has dropped out. No later one gets its number.
@@ -424,13 +439,10 @@ pub fn Experiment.obey(edit self, command: Command) {
   claim if @is_held and not (holds or undoes or drains_or_tamps) { identical(@world, old @world) }
 
   // Unless it's one to ask about, no command loses an altered tank, and Rebuild undoes only
-  // shaking. Bring back may replace one that the notebook still holds, and Undo takes back a press.
+  // shaking. Bring back may replace one that the notebook has as built, and Undo takes back a
+  // press.
   claim if old @changes.is_altered and not (old self).would_lose_work(command) and not undoes {
-    if brings_back {
-      is_noted(@trials, old @scene, old @world, old @changes)
-    } else {
-      @changes.is_altered
-    }
+    if brings_back { can_give_back(@trials, old self) } else { @changes.is_altered }
   }
 
   claim if command is :rebuild and not (old self).would_lose_work(command) {

@@ -1032,3 +1032,44 @@ test "Bring back asks once aftershocks have pushed out the row of the unshaken t
   experiment.obey(:rebuild)
   expect experiment.world == watered and experiment.would_lose_work(:bring_back(2))
 }
+
+type Move = water(u8) | drain(u8) | thump(u8) | shake | rebuild | bring_back(u8)
+
+fn without_shaking(take world: World) -> World {
+  world.stop_shaking()
+  world
+}
+
+// The onlooker watches the tank until it's thumped or shaken, and again once it's been built on or
+// replaced, and then tries every row's Bring back.
+test "whatever is done, Bring back asks just when no row gives the tank as an onlooker saw it built" (
+  moves: [Move; 8],
+) {
+  set_time_limit(120s)
+  var experiment = Experiment(:town)
+  experiment.give([:pick(:water), :press(vec2(40, 45)), :release])
+  var built = copy experiment, is_watching = true
+  for move in moves {
+    before = copy experiment
+    experiment.give(match move {
+      :water(x) => [:pick(:water), :press(vec2(F32(x % 120), 45)), :release]
+      :drain(x) => [:pick(:drain), :press(vec2(F32(x % 120), 30)), :release]
+      :thump(x) => [:pick(:thump), :press(vec2(F32(x % 120), 15)), :release]
+      :shake => [:shake]
+      :rebuild => [:rebuild]
+      :bring_back(k) => [:bring_back(1 + Int(k) % max(before.trials.size, 1))]
+    })
+
+    if experiment.world != before.world { is_watching = move is not :thump(_) | :shake }
+    experiment.step()
+    if is_watching { built = copy experiment }
+
+    is_in_notebook = experiment.trials.any(trial => {
+      var back = copy experiment
+      back.obey(:bring_back(trial.number))
+      back.changes == built.changes and without_shaking(back.world) == without_shaking(built.world)
+    })
+
+    expect experiment.would_lose_work(:bring_back(1)) == not is_in_notebook
+  }
+}
