@@ -24,14 +24,13 @@ stet prove    # proves the claims
 - **A wait can still matter in a tank that isn't held,** since water that's been poured or squeezed goes on seeping. That's any tank before its first Rebuild or Bring back, and one that's been thumped, shaken or altered since.
 - **A reload starts afresh,** with a new town and an empty notebook.
 - **A row's tank is lost with the row,** at a 21st quake or a reload.
-- **Bring back doesn't ask when 20 aftershocks have pushed out the unshaken tank's row,** though the notebook then has only its wrecks.
 - **Undo goes back ten presses,** and there's no redo.
 
 ## Before work is thrown away
 
 - **Rebuild asks first if the tank has been built on since it was last thumped or shaken,** and the board doesn't suggest it then. Otherwise it works at once.
 - **A prepared tank's button and "Watch the lesson" ask first if the tank is altered,** which is when a soil, Water, Dig or a model has changed it, whether or not it's been shaken since. They don't ask for drains and tamping alone.
-- **Bring back asks if the tank is altered, and has been built on since it was last in a quake or brought back.** Otherwise the notebook still holds that work. A thump doesn't put it there, and building that Rebuild or Undo has undone doesn't count. It also asks about an altered tank that Undo has given back, if the row that held it has dropped out of the notebook since.
+- **Bring back asks about an altered tank, unless a row that's still in the notebook began with it as it was last built or brought back,** before any thump or quake. So it asks if the tank was thumped before its only trial, or once aftershocks have pushed that row out. Building that Rebuild or Undo has undone doesn't count.
 - **The question says what would be lost.** "Keep my tank", which has the focus, and Escape both leave everything as if the button hadn't been pressed. "Throw it away" does the button's work at the moment of the answer.
 - **Until the answer, the tank and the other buttons can't be pressed,** but time and any quake go on. The teacher's own commands never raise the question.
 
@@ -127,7 +126,8 @@ Most are about one step of time, or one command, such as a press on the tank or 
 
 - **Rebuild gives back the very tank that was kept,** with its models and its name, and with the table still. A tank is kept just before the first thump or quake since it was last built on, and only Rebuild, choosing a tank and bringing one back discard it. Nothing else replaces it but Undo, which puts back whatever was kept at the time of its press.
 - **On the page, only Rebuild, Undo, Bring back, a prepared tank's button and the lesson replace the tank, and nothing empties the notebook.** Anything else leaves it the same prepared tank, with all that its name recorded. Only page/session.stet can change the experiment or start a lesson, and each function that it offers claims this. The compiler refuses a task or a handler elsewhere that tries. A function that's added to that file needs the same claims.
-- **No button but Undo throws away an altered tank without asking.** Until the answer, nothing is thrown away, and only the "Throw it away" button goes ahead. Bring back may skip the question if a row's tank has the same totals and the same name, apart from "already shaken".
+- **No button but Undo throws away an altered tank without asking.** Until the answer, nothing is thrown away, and only the "Throw it away" button goes ahead. The one exception is the next rule's.
+- **Bring back only skips that question if a row began with the tank as it was built,** to the last grain and drop, with its models and its name. That's the tank that's kept for Rebuild, or the one that's there if it hasn't been thumped or shaken since it was built on or put back. The two may differ in a thump that was still spreading. It never asks if a row has exactly that tank.
 - **Rebuild asks before it undoes anything that's been built since the last thump or quake.** That's proved where the totals or the name would change, apart from "already shaken". For other building, such as one more house in an altered tank, it's only tested.
 - **No lesson starts on an altered tank.** That none is altered while a lesson plays is only tested.
 - **"Keep my tank" changes nothing in the tank, the notebook, Rebuild or the lesson,** and neither time nor the teacher raises or answers the question.
@@ -194,7 +194,8 @@ Wherever it isn't proved, the page checks that an index is in range, that a whol
 - On a phone, "Keep my tank" is on the right, over Rebuild, so that a double tap can't throw the tank away.
 - A difference in liquid sand is in points, since going from 49% to 33% isn't 16% less. A building that sank and tilted alike says "same" once.
 - A comparison covers the page until it's shut, and a click outside doesn't shut it, so a double click on Compare leaves it open.
-- If a thump was still spreading when a quake began, Bring back gives that too, and holds it.
+- If a thump was still spreading when a quake began, Bring back gives that too, and holds it. Rebuild stops it, and the row still counts as having that tank.
+- Bring back goes by the tanks themselves, so any row will do, even one whose tank was built separately and came out just the same.
 - The tamper goes on pounding in a held tank, since it's the hand that moves it.
 - Tamping mops up the water that it presses out, and poured soil spills any water that it lifts too high.
 - Models weigh on the ground, but take up none of its room. The single grains, the spray and the magnifier's view are drawn from the cells, and aren't counted themselves.

@@ -1528,3 +1528,22 @@ test "sideways, a finger can get from the end of the notebook to every button, c
   expect buttons.filter(button => not swipe_to(tab, button, width, height)) == []
   expect others.size == 24 and all_totals(tab) == town_totals and tab.is_disabled("Undo")
 }
+
+test "Bring back asks before it leaves only the thumped copy of a watered town" {
+  set_time_limit(12m)
+  tab = open_with_gpu()
+  tab.click("Water")
+  press(tab, 40.0, 45.0, time: 1s)
+  tab.click("Thump")
+  press(tab, 60.0, 18.0)
+  for step in ["Shake", "Bring back trial 1", "Keep my tank", "Rebuild", "Bring back trial 1"] {
+    tab.click(step)
+  }
+
+  for step in ["Keep my tank", "Shake"] { tab.click(step) }
+  expect rows(tab)[0].starts_with("2 Town, altered still measuring")
+  for step in ["Bring back trial 1", "Bring back trial 2"] {
+    tab.click(step)
+    expect not is_asking(tab) and is_held(tab)
+  }
+}

@@ -27,7 +27,7 @@ pub type Command =
 pub spec fn Command.swaps_tank(self) -> Bool { self is :choose(_) | :bring_back(_) | :rebuild }
 
 // A tank as it was when it was last built on, just before something shook it.
-data Blueprint { world: World, changes: Changes, noted_in: Int? }
+data Blueprint { world: World, changes: Changes }
 
 // All that a press can change by building, as that press found it.
 data Snapshot {
@@ -36,15 +36,13 @@ data Snapshot {
   is_held: Bool,
   blueprint: Blueprint?,
   is_newly_built: Bool,
-  noted_in: Int?,
 }
 
 // `probe` is where the magnifier looks, which is the last soil that the hand was over. `ghosts` are
 // where the models had ended up when the tank was last rebuilt, or in the trial that it was brought
 // back from. `was_made_to_wait` says that the latest quake has refused a press, or made the hand
 // let go of a building tool. Time stands still for a tank that `is_held`, since fresh ground goes
-// on seeping, and a wait would change what its quake does. `noted_in` is the number of the row that
-// it was last shaken for or brought back from, unless it's been built on since.
+// on seeping, and a wait would change what its quake does.
 pub type Experiment {
   pub readonly scene: Scene,
   pub readonly world: World,
@@ -59,7 +57,6 @@ pub type Experiment {
   pub readonly is_held: Bool = false,
   blueprint: Blueprint? = none,
   is_newly_built: Bool = true,
-  noted_in: Int? = none,
   history: History<Frozen<Snapshot>> = History(),
 }
   // No tool is at work during a quake, or while a trial is still being watched.
@@ -83,18 +80,12 @@ pub type Experiment {
     fits_name(trial.start.value, trial.scene, trial.changes) and not trial.start.is_quaking()
   }
 
-  // What's said to be in the notebook is there, so Bring back can replace it without asking.
-  claim fits_row(@trials, @noted_in, @scene, @world, @changes)
-  claim if @blueprint is some(kept) {
-    fits_row(@trials, kept.noted_in, @scene, kept.world, kept.changes)
-  }
-
   // No row waits on a tank that's held, and there's nothing to rebuild.
   claim if @is_held { are_closed(@trials) and @blueprint is none }
 
   // All of that also goes for any tank that Undo may give back, whose table is still.
-  claim every found in @history.presses { can_come_back(found.value, @scene, @trials) }
-  claim if @history.pending is some(found) { can_come_back(found.value, @scene, @trials) }
+  claim every found in @history.presses { can_come_back(found.value, @scene) }
+  claim if @history.pending is some(found) { can_come_back(found.value, @scene) }
 
   // The notebook has the last 20 trials, numbered in order, and only the newest can still be open.
   claim @trials.size <= 20
@@ -109,13 +100,6 @@ spec fn fits_name(world: World, scene: Scene, changes: Changes) -> Bool {
     or changes.is_tamped
     or changes.is_altered
     or is_conserved(scene.tank(), world.ground.tank)
-}
-
-// The row's tank has just as much of everything, and the same building in its name.
-spec fn notes(trial: Trial, scene: Scene, world: World, changes: Changes) -> Bool {
-  trial.scene == scene
-    and trial.changes.tells_of_same_building(changes)
-    and is_conserved(trial.start.ground.tank, world.ground.tank)
 }
 
 // The tank as it was last built or brought back, before any thump or quake, and its name then.
@@ -137,29 +121,12 @@ spec fn can_give_back(trials: [Trial], experiment: Experiment) -> Bool {
   }
 }
 
-// The row of that number notes this tank, unless it has dropped out. No later one gets its number.
-spec fn fits_row(
-  trials: [Trial],
-  noted_in: Int?,
-  scene: Scene,
-  world: World,
-  changes: Changes,
-) -> Bool {
-  if noted_in is some(number) {
-    number <= (trials.last()?.number else 0) and every trial in trials {
-      if trial.number == number { notes(trial, scene, world, changes) }
-    }
-  }
-}
-
-spec fn can_come_back(found: Snapshot, scene: Scene, trials: [Trial]) -> Bool {
+spec fn can_come_back(found: Snapshot, scene: Scene) -> Bool {
   not found.world.is_quaking()
     and fits_name(found.world, scene, found.changes)
-    and fits_row(trials, found.noted_in, scene, found.world, found.changes)
     and if found.blueprint is some(kept) {
       not found.is_held
         and fits_name(kept.world, scene, kept.changes)
-        and fits_row(trials, kept.noted_in, scene, kept.world, kept.changes)
         and (found.is_newly_built
           or (is_conserved(kept.world.ground.tank, found.world.ground.tank)
             and found.changes.tells_of_same_building(kept.changes)))
@@ -289,7 +256,6 @@ spec fn Experiment.is_prepared_as(self, scene: Scene) -> Bool {
     and @changes == Changes {}
     and @blueprint is none
     and @is_newly_built
-    and @noted_in is none
     and @history.presses.is_empty()
 }
 
@@ -337,20 +303,12 @@ pub fn Experiment.obey(edit self, command: Command) {
   spec takes_hold = used is some(tool) and tool != :thump
   spec brings_back = (old self).brings_back(command)
   spec swaps_tank = command is :choose(_) | :rebuild or brings_back
-  spec new_row = ((old @trials).last()?.number else 0) + 1
 
   // The first thump or quake since the tank was built on keeps it, just as it was, for Rebuild.
   claim if shakes and old @is_newly_built {
-    identical(@blueprint, some(Blueprint {
-      world: old @world,
-      changes: old @changes,
-      noted_in: if starts_quake { new_row } else { old @noted_in },
-    }))
+    identical(@blueprint, some(Blueprint { world: old @world, changes: old @changes }))
   } else {
-    swaps_tank or undoes or identical(@blueprint, (old @blueprint).map(kept => Blueprint {
-      ..kept,
-      noted_in: if starts_quake { new_row } else { kept.noted_in },
-    }))
+    swaps_tank or undoes or identical(@blueprint, old @blueprint)
   }
 
   // A press only counts as building if it changes something.
@@ -360,24 +318,11 @@ pub fn Experiment.obey(edit self, command: Command) {
       == ((takes_hold and not @world.is_built_like(old @world))
         or (old @is_newly_built and not shakes))
 
-  // A quake puts the tank in the notebook, and only building takes it out.
-  claim swaps_tank
-    or undoes
-    or @noted_in
-      == if takes_hold and not @world.is_built_like(old @world) {
-        none
-      } else if starts_quake {
-        new_row
-      } else {
-        old @noted_in
-      }
-
   // Rebuild gives back that very tank, under the name that it had, and with its table still.
   claim if command is :rebuild {
     if old @blueprint is some(kept) {
       identical(@world, kept.world.stilled())
         and @changes == kept.changes
-        and @noted_in == kept.noted_in
         and @blueprint is none
         and @is_newly_built
     } else {
@@ -393,7 +338,6 @@ pub fn Experiment.obey(edit self, command: Command) {
         and identical(@ghosts, row.poses)
         and @hand is none
         and @blueprint is none
-        and @noted_in == number
     } else {
       identical(self, old self)
     }
@@ -581,7 +525,6 @@ pub fn Experiment.step(edit self) {
     changes: if builds { (old @changes).after_building_with(@tool) } else { old @changes },
     is_newly_built: builds or old @is_newly_built,
     is_held: old @is_held and (@tool == :tamp or not builds),
-    noted_in: if builds { none } else { old @noted_in },
     history: @history,
   })
 
@@ -621,7 +564,7 @@ pub fn Experiment.step(edit self) {
     @world.hold(@tool, hand.at, press)
     if not @world.is_built_like(before) {
       @changes.add(@tool)
-      (@is_newly_built, @is_held, @noted_in) = (true, @is_held and is_remedy(@tool), none)
+      (@is_newly_built, @is_held) = (true, @is_held and is_remedy(@tool))
       @history.count_press()
     }
   }
@@ -654,6 +597,14 @@ pub fn Experiment.trial(self, number: Int) -> Trial? {
 
 // Drains and tamping are quickly done again, so a tank that has only those isn't worth a question.
 pub fn Experiment.would_lose_work(self, command: Command) -> Bool {
+  // Bring back doesn't ask if any row began with the tank as it was built.
+  spec built = @as_built()
+  claim if command is :bring_back(_) and result {
+    every trial in @trials {
+      trial.scene != @scene or trial.changes != built.1 or trial.start.value != built.0
+    }
+  }
+
   match command {
     :rebuild => @can_rebuild() and @is_newly_built
     :choose(_) => @changes.is_altered
@@ -662,8 +613,19 @@ pub fn Experiment.would_lose_work(self, command: Command) -> Bool {
   }
 }
 
+// Whether a row began with the tank as it was last built or brought back, before any thump or
+// quake.
 fn Experiment.is_in_notebook(self) -> Bool {
-  @noted_in is some(number) and @trials.any(trial => trial.number == number)
+  built = if @is_newly_built {
+    Blueprint { world: @world, changes: @changes }
+  } else {
+    @blueprint else panic("a thump or a quake keeps the tank that it finds")
+  }
+
+  @trials.any(
+    trial => (trial.scene, trial.changes) == (@scene, built.changes)
+      and trial.start.is_same_tank(built.world)
+  )
 }
 
 fn Experiment.choose(edit self, scene: Scene) {
@@ -687,7 +649,6 @@ fn Experiment.bring_back(edit self, number: Int) {
     trials: @trials,
     ghosts: trial.poses,
     is_held: true,
-    noted_in: number,
   }
 }
 
@@ -707,8 +668,6 @@ fn Experiment.shake(edit self) {
   number = (@trials.last()?.number else 0) + 1
   @trials.push(Trial(number, @scene, @strength, @changes, @world))
   if @trials.size > most_trials { _ = @trials.remove(0) }
-  @noted_in = number
-  if edit @blueprint is some(kept) { kept.noted_in = number }
   @changes.is_shaken = true
   @world.shake(@strength)
 }
@@ -722,7 +681,6 @@ fn Experiment.rebuild(edit self) {
   @ghosts = @world.poses()
   (@world, @changes) = (blueprint.world, blueprint.changes)
   (@is_newly_built, @is_held) = (true, true)
-  @noted_in = blueprint.noted_in
   @blueprint = none
   @history = History()
   @world.stop_shaking()
@@ -736,7 +694,7 @@ fn Experiment.undo(edit self) {
   @stop_trial()
   found = @history.take_back() else panic("there's a press to take back")
   (@world, @changes, @is_held) = (found.world, found.changes, found.is_held)
-  (@blueprint, @is_newly_built, @noted_in) = (found.blueprint, found.is_newly_built, found.noted_in)
+  (@blueprint, @is_newly_built) = (found.blueprint, found.is_newly_built)
 }
 
 fn Experiment.snapshot(self) -> Snapshot {
@@ -746,7 +704,6 @@ fn Experiment.snapshot(self) -> Snapshot {
     is_held: @is_held,
     blueprint: @blueprint,
     is_newly_built: @is_newly_built,
-    noted_in: @noted_in,
   }
 }
 
@@ -773,7 +730,7 @@ fn Experiment.press(edit self, at: Vec2) {
   @hand = Hand { at, press: @world.press(@tool, at) }
   if not @world.is_built_like(before) {
     @changes.add(@tool)
-    (@is_newly_built, @is_held, @noted_in) = (true, @is_held and is_remedy(@tool), none)
+    (@is_newly_built, @is_held) = (true, @is_held and is_remedy(@tool))
     @history.count_press()
   }
 }
@@ -786,9 +743,7 @@ fn Experiment.let_go(edit self) {
 fn Experiment.keep_blueprint(edit self) {
   proved require not is_at_work(@tool, @hand)
 
-  if @is_newly_built {
-    @blueprint = Blueprint { world: @world, changes: @changes, noted_in: @noted_in }
-  }
+  if @is_newly_built { @blueprint = Blueprint { world: @world, changes: @changes } }
 
   (@is_newly_built, @is_held) = (false, false)
 }

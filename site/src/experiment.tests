@@ -710,11 +710,16 @@ fn after(deeds: Str) -> Experiment {
 // That's Water, a Drain, Dig in the Air, a Thump, Rebuild, Undo, Bring back and Shake.
 test "Bring back is one to ask about just when no row has what was built in an altered tank" {
   set_time_limit(2m)
-  for deeds in ["W", "WT", "WTR", "WSD", "WSDT", "WSDTR", "WSRD", "WSBD", "WTDR", "SW"] {
+  for deeds in [
+    "W", "WT", "WTR", "WSD", "WSDT", "WSDTR", "WSRD", "WSBD", "WTDR", "SW", "WTS", "WTSR", "SWTS",
+  ] {
     expect (deeds, after(deeds).would_lose_work(:bring_back(1))) == (deeds, true)
   }
 
-  for deeds in ["", "D", "WS", "WSA", "WST", "WSR", "WTSR", "WSDR", "WSB", "WSBTR", "WSDS", "TWR"] {
+  for deeds in [
+    "", "D", "WS", "WSA", "WST", "WSR", "WSDR", "WSB", "WSBTR", "WSDS", "TWR", "WSS", "WTSB",
+    "WSBTS", "WTSRS",
+  ] {
     expect (deeds, after(deeds).would_lose_work(:bring_back(1))) == (deeds, false)
   }
 
@@ -815,15 +820,19 @@ test "a press that's undone leaves no trace in the next row's name, or in which 
   }
 }
 
-test "Bring back asks about a tank that Undo gave back, just if its row has dropped out since" {
-  quakes = each(19, 20)
+test "Bring back asks about a tank that Undo gave back, just if no row that has it is left" {
+  (quakes, has_twin) = each((19, false), (20, false), (20, true))
   var experiment = Experiment(:town)
   experiment.give([:pick(:water), :press(vec2(40, 45))])
-  for _ in 0..quakes { experiment.give([:shake, :rebuild]) }
+  for number in 1..=quakes {
+    experiment.give([:shake, if has_twin and number == 1 { :rebuild } else { :choose(:town) }])
+  }
+
   experiment.give([:bring_back(1), :pick(:drain), :press(vec2(54.5, 30)), :shake])
   experiment.wait_seconds(11)
   experiment.obey(:undo)
-  expect experiment.is_held and experiment.would_lose_work(:bring_back(2)) == (quakes == 20)
+  expect experiment.is_held
+  expect experiment.would_lose_work(:bring_back(2)) == (quakes == 20 and not has_twin)
 }
 
 type Deed = stroke(Stroke) | undo | rebuild
@@ -1072,4 +1081,13 @@ test "whatever is done, Bring back asks just when no row gives the tank as an on
 
     expect experiment.would_lose_work(:bring_back(1)) == not is_in_notebook
   }
+}
+
+test "Bring back doesn't ask about a tank whose spreading thump is all that Rebuild took from it" {
+  var experiment = watered_town()
+  experiment.tap(60, 18)
+  experiment.wait(6)
+  experiment.give([:shake, :bring_back(1), :shake, :rebuild])
+  expect experiment.trials.all(trial => trial.start.value != experiment.world)
+  expect not experiment.would_lose_work(:bring_back(1))
 }

@@ -41,6 +41,8 @@ pub fn Shaking.step(edit self) {
   @thumps.retain(thump => thump.age < thump_seconds)
 }
 
+pub fn Shaking.has_new_thump(self) -> Bool { @thumps.any(thump => thump.age == 0) }
+
 pub fn Shaking.quake_force(self) -> F32 { @quake?.force() else 0 }
 
 // How hard the grains at a point are being shaken. A strong quake reaches 1.0.

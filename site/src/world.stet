@@ -125,6 +125,16 @@ pub fn World.is_built_like(self, other: World) -> Bool {
 
 pub fn World.stop_shaking(edit self) { @shaking = Shaking {} }
 
+// They're alike in every way, except for the rest of a thump that's spreading, which Rebuild stops.
+// A thump that has only just landed does count, since it has left no other mark yet.
+pub fn World.is_same_tank(self, other: World) -> Bool {
+  claim if result { @stilled() == other.stilled() }
+  claim if self == other { result }
+
+  World { ..self, shaking: other.shaking } == other
+    and @shaking.has_new_thump() == other.shaking.has_new_thump()
+}
+
 pub fn World.step(edit self) {
   claim is_conserved(old @ground.tank, @ground.tank)
   claim if @is_quaking() { old @is_quaking() }
