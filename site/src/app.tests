@@ -1547,3 +1547,23 @@ test "Bring back asks before it leaves only the thumped copy of a watered town" 
     expect not is_asking(tab) and is_held(tab)
   }
 }
+
+test "on a small touch screen every prepared tank's button is whole, before a trial and after it" {
+  set_time_limit(12m)
+  tab = open_device(true, has_gpu: true)
+  for trials in 0..2 {
+    if trials > 0 { run_trial(tab) }
+    for width in [360, 320, 375] {
+      tab.resize(width, 740)
+      tab.focus("Town")
+      for button in ["Town", "Riverbed", "Island", "Dry town", "Empty tank"] {
+        expect is_in_view(tab, button, width, 740) and not tab.overflows_horizontally(button)
+      }
+
+      expect not tab.overflows_horizontally(css("html"))
+    }
+  }
+
+  tab.resize(1366, 768)
+  expect [css("#tank"), "Shake", "Undo"].all(target => is_in_view(tab, target, 1366, 768))
+}
