@@ -802,8 +802,9 @@ test "a tool that's held as the question comes up stops when it's let go" {
   expect all_totals(tab) == poured and not is_asking(tab)
 }
 
-fn open_with_longest_name() -> BrowserTab {
-  tab = open_with_gpu()
+fn open_with_longest_name(has_touch_screen: Bool = false) -> BrowserTab {
+  tab = open_device(has_touch_screen, has_gpu: true)
+  tab.resize(700, 1100)
   tab.click("Water")
   press(tab, 40.0, 45.0)
   sink_two_drains(tab)
@@ -1566,4 +1567,25 @@ test "on a small touch screen every prepared tank's button is whole, before a tr
 
   tab.resize(1366, 768)
   expect [css("#tank"), "Shake", "Undo"].all(target => is_in_view(tab, target, 1366, 768))
+}
+
+// Each of these has to be between the screen's edges, and has to hold all that's in it.
+fn spills(tab: BrowserTab, selector: Str) -> List<(Int, Int)> {
+  screens().filter(((width, height)) => {
+    tab.resize(width, height)
+    tab.overflows_horizontally(css(selector))
+      or tab.bounding_boxes(css(selector)).any(box => box.x < 0.0 or box.x + box.width > F64(width))
+  })
+}
+
+test "on every screen, by finger or mouse, nothing on the page or in a dialog spills out sideways" {
+  set_time_limit(20m)
+  tab = open_with_longest_name(has_touch_screen: each(true, false))
+  tab.click("Shake")
+  wait(12s)
+  expect spills(tab, "html, [role=group], .notebook > *, main button") == []
+  tab.click("Compare trial 2")
+  expect spills(tab, "dialog, dialog :is(div, td, button)") == []
+  for step in ["Close", "Island"] { tab.click(step) }
+  expect spills(tab, "dialog, dialog :is(div, button)") == []
 }
