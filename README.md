@@ -83,6 +83,7 @@ stet prove    # proves the claims
 
 These hold from 320 pixels wide up, upright or sideways, by finger or mouse.
 
+- **The page never scrolls sideways,** and every button is whole. A prepared tank's name takes two lines if it has to.
 - **Each of the notebook's figures says what it is.** Up to 768 pixels wide a row is a card, with a label beside each figure. On a wider screen it's under headings.
 - **The tank's whole picture fits on the screen, with room for a finger above or below it.** A drag that begins on the tank works the tool, and one that begins anywhere else scrolls, so every button can be reached without touching the tank.
 

@@ -197,13 +197,18 @@ h1 { margin: 0 auto 0 0; font: 600 1.55rem/1.2 var(--lettering); color: var(--sa
   .notebook :is(th, td) { padding-inline: 0.35rem; }
   .notebook .name { width: 100%; }
 
-  @container (width < 50rem) {
+  @container (width < 54rem) {
     .notebook :is(th, td), .notebook th button { font-size: 0.8rem; }
     .notebook :is(th, td) { padding-inline: 0.2rem; }
     .notebook th, .notebook th *, .measuring { white-space: normal; }
     .row-buttons { flex-direction: column; }
     .row-buttons button { padding-inline: 0.35rem; }
   }
+}
+
+/* The table is at its narrowest when the chart has only just moved beside it. */
+@media (54rem < width < 56rem) {
+  .notebook { padding-inline: 0.25rem; }
 }
 
 .chart {
@@ -279,7 +284,7 @@ dialog button:not(.danger) { background: var(--rule); }
 
 @media (max-width: 40rem) {
   header .segmented, .lesson { width: 100%; }
-  header .segmented button { padding-inline: 0.5rem; }
+  header .segmented button { flex: auto; padding-inline: 0.2rem; line-height: 1; white-space: normal; }
   .caption { position: static; min-height: 4em; font-size: 1rem; align-content: center; }
   .tools { display: grid; grid-template-columns: repeat(4, 1fr); }
   .tools hr { display: none; }

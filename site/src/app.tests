@@ -1425,7 +1425,8 @@ test "on a tablet, as on a phone and a laptop, each of a row's figures says what
 // Screens from 320 pixels wide up, both upright and sideways. The widths take in both sides of each
 // point where the layout changes.
 fn screens() -> List<(Int, Int)> {
-  widths = List.filled_by(28, k => 320 + k * 40) + [375, 641, 768, 769, 864, 865, 1119, 1920]
+  widths =
+    List.filled_by(28, k => 320 + k * 40) + [375, 641, 768, 769, 864, 865, 896, 1119, 1176, 1920]
   widths.flat_map(width => [(width, 320), (width, 430), (width, 1024)])
 }
 
