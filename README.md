@@ -21,7 +21,8 @@ stet prove    # proves the claims
 ## Limits
 
 - **A column has at most 47 layers.** After that it only takes more of its top soil, and says nothing.
-- **A wait can still matter in a tank that isn't held,** since water that's been poured or squeezed goes on seeping. That's any tank before its first Rebuild or Bring back, and one that's been thumped, shaken or altered since.
+- **A wait can still matter in a tank that isn't held,** since water that's been poured or squeezed goes on seeping. Only Rebuild and Bring back hold one, and only until it's thumped, shaken or altered.
+- **The second half of a double click or tap lands on whatever is then under it.** After Bring back or "Throw it away" that can be the tank, and it works the tool.
 - **A reload starts afresh,** with a new town and an empty notebook.
 - **A row's tank is lost with the row,** at a 21st quake or a reload.
 - **Undo goes back ten presses,** and there's no redo.
@@ -173,6 +174,7 @@ Most are about one step of time, or one command, such as a press on the tank or 
 - That the same quake does the same thing to the same tank, and that the lesson's trials show what the teacher says.
 - The question's words, its focus, Escape, that it shuts out the rest of the page, and that it fits a phone.
 - That Undo's button is disabled when it can't work, and is in sight on a phone and a laptop, and that Bring back scrolls to the tank.
+- All that's under "On any screen", in Chromium, on 114 screens from 320 to 1920 pixels wide. A test can't see a card's labels, so it checks their words and that they have room.
 - That the pointer lands where it points, that the keyboard can work every tool, and that a tap works one.
 - The picture and the page's figures. Tests look on the canvas for the soils, the water, the pressure, the models, the volcanoes and the tools, compare its liquid with the magnifier's readout across a shaken tank, and read back the captions, the gauges and the notebook.
 - That nothing panics.
@@ -189,6 +191,7 @@ Wherever it isn't proved, the page checks that an index is in range, that a whol
 - A tool that's held lets go at Rebuild too, so that it doesn't go on to work on the rebuilt tank.
 - Undo is disabled during a quake, though Rebuild isn't. Working then would either change the totals in the middle of a shake, or be a new way to cut a row short.
 - Undo leaves the notebook's rows, the dashed outlines and the magnifier's place alone. If it stops the lesson, the teacher's tool is put down for Thump, as at any other button.
+- On a short screen the tank's picture is narrower than the page, and the notebook's box is always high enough for one card.
 - Bring back scrolls no further than it takes to show the tank, so on a phone the board above it can stay out of sight.
 - A drain stands wherever at least half of the soil from the floor up is gravel. So it still stands under a thin cover, gravel that has slid off it isn't one, and a new one can go where it was dug out. A row counts the drains that were sunk, and says "altered" too if one was dug out again.
 - Clay only seals a volcano where it's poured or swapped in. Clay that slides there from a heap beside it doesn't.
