@@ -174,7 +174,7 @@ Most are about one step of time, or one command, such as a press on the tank or 
 - That the same quake does the same thing to the same tank, and that the lesson's trials show what the teacher says.
 - The question's words, its focus, Escape, that it shuts out the rest of the page, and that it fits a phone.
 - That Undo's button is disabled when it can't work, and is in sight on a phone and a laptop, and that Bring back scrolls to the tank.
-- All that's under "On any screen", in Chromium, on 114 screens from 320 to 1920 pixels wide. A test can't see a card's labels, so it checks their words and that they have room.
+- All that's under "On any screen", in Chromium. The layout is measured on 114 screens from 320 to 1920 pixels wide, and a finger swipes on five sideways phones. A test can't see a card's labels, so it checks their words and that they have room.
 - That the pointer lands where it points, that the keyboard can work every tool, and that a tap works one.
 - The picture and the page's figures. Tests look on the canvas for the soils, the water, the pressure, the models, the volcanoes and the tools, compare its liquid with the magnifier's readout across a shaken tank, and read back the captions, the gauges and the notebook.
 - That nothing panics.
