@@ -1,81 +1,19 @@
 import test_tabs { BoundingBox, BrowserTab, TestColor, css, open_blank_tab, open_tab, wait }
+import ./page_tests/helpers {
+  all_totals, caption, chosen, figure, is_asking, is_held, open_watered_and_shaking,
+  open_with_lesson_playing, open_with_lesson_stopped, open_with_longest_name, point_at, press,
+  press_over, rows, run_trial, sand, sink_two_drains, to_pixels, town_totals, water,
+}
+import ./page_tests/pixels {
+  bluest, color, count_in_lens, draw, is_air, is_clay, is_cream, is_gray, is_lamp, is_leaf,
+  is_liquid, is_loose_sand, is_packed_sand, is_pipe, is_roof, is_water,
+}
 
 with test_tabs
 
-// A software GPU is slow, so the page has few frames, and only draws when a test looks at it.
-fn open_lesson() -> BrowserTab {
-  tab = open_blank_tab()
-  tab.add_gpu()
-  tab.resize(700, 1100)
-  tab.set_gpu_drawing(false)
-  tab.set_frame_rate(10)
-  tab.visit("/")
-  tab
-}
-
-fn open_with_gpu() -> BrowserTab {
-  tab = open_lesson()
-  tab.click("Let me try")
-  tab
-}
-
-fn draw(tab: BrowserTab) {
-  tab.set_gpu_drawing(true)
-  wait(200ms)
-  tab.set_gpu_drawing(false)
-}
-
-// The canvas shows from -6 to 126 cm across the tank, and from 57 cm above its floor downward.
-fn to_pixels(tab: BrowserTab, x: F64, y: F64) -> (F64, F64) {
-  scale = tab.bounding_box(css("#tank")).width / 132.0
-  ((x + 6.0) * scale, (57.0 - y) * scale)
-}
-
-// The color at a place in the tank, averaged over a few pixels so that no one grain decides it.
-fn color(tab: BrowserTab, x: F64, y: F64) -> TestColor {
-  (left, top) = to_pixels(tab, x, y)
-  seen = [(-1.0, -1.0), (1.0, -1.0), (-1.0, 1.0), (1.0, 1.0)].map(
-    ((dx, dy)) => tab.color_at(css("#tank"), left + dx, top + dy)
-  )
-  TestColor { r: seen.sum(c => c.r) / 4, g: seen.sum(c => c.g) / 4, b: seen.sum(c => c.b) / 4 }
-}
-
-fn is_air(c: TestColor) -> Bool { c.r < 70 and c.r < c.g < 100 and c.b < 100 }
-fn is_loose_sand(c: TestColor) -> Bool { c.r > c.g > 135 and c.r > c.b + 35 }
-fn is_packed_sand(c: TestColor) -> Bool { 85 < c.g < 130 and c.r > c.g + 20 and c.g > c.b + 20 }
-fn is_clay(c: TestColor) -> Bool { c.r > c.g + 55 and 50 < c.g < 100 }
-fn is_water(c: TestColor) -> Bool { c.b > 130 and c.b > c.r + 50 }
-fn is_roof(c: TestColor) -> Bool { c.r > 150 and c.g < 70 and c.b < 60 }
-fn is_lamp(c: TestColor) -> Bool { c.r > 240 and c.g > 200 and c.b < 160 }
-fn is_cream(c: TestColor) -> Bool { c.r > 210 and c.g > 195 and 160 < c.b < 215 }
-fn is_leaf(c: TestColor) -> Bool { c.g > c.r + 45 and c.g > c.b + 60 }
-fn is_pipe(c: TestColor) -> Bool { c.r > 200 and 70 < c.g < 130 and c.b < 60 }
-fn is_gray(c: TestColor) -> Bool { c.g > 85 and c.r <= c.g <= c.b < c.r + 50 }
-fn is_liquid(c: TestColor) -> Bool { c.g > 140 and c.b > 130 and c.g > c.r + 15 }
-
-fn caption(tab: BrowserTab) -> Text { tab.texts(css(".caption")).join("") }
-
-// The number in a line such as "Weight above 1,200 Pa".
-fn figure(tab: BrowserTab, selector: Str, label: Str, unit: Str) -> Int {
-  line = tab.texts(css(selector, showing: label)).join("")
-  line.replace(label, "").replace(unit, "").replace(",", "").trim().to_int() else panic("no number")
-}
-
-fn point_at(tab: BrowserTab, x: F64, y: F64) {
-  (left, top) = to_pixels(tab, x, y)
-  tab.point_at(css("#tank"), left, top)
-}
-
-fn press(tab: BrowserTab, x: F64, y: F64, time: Duration = 100ms) {
-  point_at(tab, x, y)
-  tab.pointer_down()
-  wait(time)
-  tab.pointer_up()
-}
-
 test "the layers are drawn in their order, and come back after the GPU is lost" {
   set_time_limit(8m)
-  tab = open_with_gpu()
+  tab = open_with_lesson_stopped()
   for _ in 0..2 {
     draw(tab)
     expect is_packed_sand(color(tab, 8.0, 4.0))
@@ -89,7 +27,7 @@ test "the layers are drawn in their order, and come back after the GPU is lost" 
 
 test "the island has water round it" {
   set_time_limit(8m)
-  tab = open_with_gpu()
+  tab = open_with_lesson_stopped()
   tab.click("Island")
   draw(tab)
   expect is_water(color(tab, 5.0, 20.0))
@@ -103,7 +41,7 @@ test "a browser that has no GPU is told so" {
 
 test "a thump turns the sand liquid under the pointer, and not across the tank" {
   set_time_limit(8m)
-  tab = open_with_gpu()
+  tab = open_with_lesson_stopped()
   press(tab, 110.0, 18.0, time: 400ms)
   draw(tab)
   expect is_liquid(color(tab, 114.0, 21.0))
@@ -113,7 +51,7 @@ test "a thump turns the sand liquid under the pointer, and not across the tank" 
 
 test "each kind of model is drawn where it stands" {
   set_time_limit(8m)
-  tab = open_with_gpu()
+  tab = open_with_lesson_stopped()
   draw(tab)
   expect is_leaf(color(tab, 6.0, 33.5))
   expect is_roof(color(tab, 20.0, 35.0))
@@ -124,7 +62,7 @@ test "each kind of model is drawn where it stands" {
 
 test "a quake sinks the tower, floats a pipe and sets off volcanoes, until it's rebuilt" {
   set_time_limit(8m)
-  tab = open_with_gpu()
+  tab = open_with_lesson_stopped()
   tab.click("Shake")
   wait(14s)
   draw(tab)
@@ -149,7 +87,7 @@ test "a quake sinks the tower, floats a pipe and sets off volcanoes, until it's 
 
 test "a person can layer a tank, pour water on it and build on it" {
   set_time_limit(8m)
-  tab = open_with_gpu()
+  tab = open_with_lesson_stopped()
   tab.click("Empty tank")
   for (tool, y) in [("Packed sand", 5.0), ("Loose sand", 9.5), ("Clay", 14.0)] {
     tab.click(tool)
@@ -172,7 +110,7 @@ test "a person can layer a tank, pour water on it and build on it" {
 
 test "a drain, the tamper, a stream of sand and a model's preview show at the pointer" {
   set_time_limit(8m)
-  tab = open_with_gpu()
+  tab = open_with_lesson_stopped()
   tab.click("Gravel drain")
   press(tab, 30.5, 35.0)
   tab.click("Tamp")
@@ -194,17 +132,10 @@ test "a drain, the tamper, a stream of sand and a model's preview show at the po
   expect is_loose_sand(color(tab, 40.5, 49.0))
 }
 
-// How many of a row of points across the magnifier pass a test.
-fn count_in_lens(tab: BrowserTab, passes: fn(TestColor) -> Bool) -> Int {
-  List
-    .filled_by(20, k => tab.color_at(css("#lens"), 25.0 + F64(k) * 4.0, 25.0 + F64(k) * 3.5))
-    .count(passes)
-}
-
 test "the magnifier shows the cell that's pointed at, and the totals stay as they are in a thump" {
   set_time_limit(8m)
-  tab = open_with_gpu()
-  totals = tab.texts(css(".totals div"))
+  tab = open_with_lesson_stopped()
+  totals = all_totals(tab)
   point_at(tab, 70.0, 25.5)
   wait(500ms)
   draw(tab)
@@ -222,15 +153,15 @@ test "the magnifier shows the cell that's pointed at, and the totals stay as the
   draw(tab)
   expect tab.texts(css("h2")) == ["Loose sand: liquid"]
   expect count_in_lens(tab, is_loose_sand) > 3 and count_in_lens(tab, is_liquid) > 3
-  expect tab.texts(css(".totals div")) == totals
+  expect all_totals(tab) == totals
 
   tab.click("Dry town")
-  expect tab.texts(css(".totals div")) == [totals[0], "All the water 0 mL"]
+  expect all_totals(tab) == [totals[0], "All the water 0 mL"]
 }
 
 test "the notebook lists the newest trial first, and charts the last two" {
   set_time_limit(8m)
-  tab = open_with_gpu()
+  tab = open_with_lesson_stopped()
   expect tab.is_visible("Each shake's worst damage is noted here, to compare with the next.")
   for step in ["Shake", "Dry town", "Gentle", "Shake", "Town", "Violent", "Shake"] {
     tab.click(step)
@@ -251,7 +182,7 @@ test "the notebook lists the newest trial first, and charts the last two" {
 
 test "the lesson runs by itself, until a person presses something" {
   set_time_limit(8m)
-  tab = open_lesson()
+  tab = open_with_lesson_playing()
   wait(3s)
   point_at(tab, 100.0, 3.0)
   draw(tab)
@@ -281,17 +212,9 @@ test "the page fits a phone" {
   expect not tab.overflows_horizontally(css("html"))
 }
 
-// The bluest of the pixels along a short upright line, for finding something thin, such as the
-// water between two grains.
-fn bluest(tab: BrowserTab, x: F64, y: F64) -> TestColor {
-  (left, top) = to_pixels(tab, x, y)
-  List.filled_by(9, k => tab.color_at(css("#tank"), left, top + F64(k - 4))).max_by(c => c.b)
-    else panic("there are nine")
-}
-
 test "a quake slides the table and turns the deep sand blue, and rebuilding leaves outlines" {
   set_time_limit(8m)
-  tab = open_with_gpu()
+  tab = open_with_lesson_stopped()
   draw(tab)
   expect is_gray(color(tab, -0.4, 38.0))
   expect not is_water(bluest(tab, 8.0, 4.0))
@@ -313,14 +236,14 @@ test "a quake slides the table and turns the deep sand blue, and rebuilding leav
 
 test "in a quake the board says to wait, no gravel appears, and a thump is written down" {
   set_time_limit(8m)
-  tab = open_with_gpu()
+  tab = open_with_lesson_stopped()
   tab.click("Gravel drain")
   tab.click("Shake")
   press(tab, 30.5, 4.0)
   draw(tab)
   expect caption(tab) == "Wait until the table stops. Only Thump works during a quake."
   expect is_clay(color(tab, 30.5, 25.8)) and tab.texts(css("h2")) == ["Packed sand: firm"]
-  expect tab.texts(css(".totals div")) == ["All the sand 16,544 mL", "All the water 13,357 mL"]
+  expect all_totals(tab) == town_totals
 
   tab.click("Thump")
   press(tab, 61.0, 18.0)
@@ -330,7 +253,7 @@ test "in a quake the board says to wait, no gravel appears, and a thump is writt
 
 test "digging after a quake leaves its row and its line on the chart as they stood" {
   set_time_limit(8m)
-  tab = open_with_gpu()
+  tab = open_with_lesson_stopped()
   tab.click("Dig")
   tab.click("Shake")
   wait(12s)
@@ -339,14 +262,14 @@ test "digging after a quake leaves its row and its line on the chart as they sto
   expect noted == ["1 Town still measuring Strong 49% 5.6 cm 14° 12.0 cm 4"] and line is not none
 
   press(tab, 26.0, 8.0, time: 1s)
-  expect figure(tab, ".totals div", "All the sand", "mL") < 16_000
+  expect sand(tab) < 16_000
   expect rows(tab) == ["1 Town Strong 49% 5.6 cm 14° 12.0 cm 4"]
     and tab.attribute(css("polyline"), "points") == line
 }
 
 test "a drain is outlined only where it has room" {
   set_time_limit(8m)
-  tab = open_with_gpu()
+  tab = open_with_lesson_stopped()
   tab.click("Gravel drain")
   for (x, is_outlined) in [(0.5, true), (-3.0, false)] {
     point_at(tab, x, 40.0)
@@ -368,8 +291,8 @@ test "the notebook shows the last 20 trials" {
 
 test "no tool that's dragged through the tank in a quake changes the totals on the page" {
   set_time_limit(8m)
-  tab = open_with_gpu()
-  totals = tab.texts(css(".totals div"))
+  tab = open_with_lesson_stopped()
+  totals = all_totals(tab)
   tab.click("Shake")
   tools = tab.texts(css(".tools button"))
   for tool in tools {
@@ -380,7 +303,7 @@ test "no tool that's dragged through the tank in a quake changes the totals on t
     point_at(tab, 48.0, 12.0)
     wait(100ms)
     tab.pointer_up()
-    expect tab.texts(css(".totals div")) == totals
+    expect all_totals(tab) == totals
   }
 
   expect tools.size == 12 and tab.is_disabled("Shake")
@@ -398,7 +321,7 @@ fn is_read_as_liquid(tab: BrowserTab, x: F64, y: F64) -> Bool? {
 
 test "across the tank, the picture is liquid just where the magnifier says so" {
   set_time_limit(8m)
-  tab = open_with_gpu()
+  tab = open_with_lesson_stopped()
   tab.click("Riverbed")
   tab.click("Shake")
   wait(4s)
@@ -424,7 +347,7 @@ test "across the tank, the picture is liquid just where the magnifier says so" {
 
 test "a tap on a trackpad, which is over before the next frame, still works the tool" {
   set_time_limit(8m)
-  tab = open_with_gpu()
+  tab = open_with_lesson_stopped()
   tab.click("Clay")
   press(tab, 30.0, 12.0, time: 0ms)
   wait(200ms)
@@ -433,7 +356,7 @@ test "a tap on a trackpad, which is over before the next frame, still works the 
 
 test "a row doesn't say 0% if a little of the sand was liquid" {
   set_time_limit(8m)
-  tab = open_with_gpu()
+  tab = open_with_lesson_stopped()
   for step in ["Island", "Gentle", "Shake"] { tab.click(step) }
   wait(10s)
   expect rows(tab) == ["1 Island still measuring Gentle <1% 0.1 cm 0° 0.0 cm 0"]
@@ -446,7 +369,7 @@ fn nudge(tab: BrowserTab, key: Str, times: Int) {
 
 test "someone with only a keyboard can reach the tank, read the magnifier and thump" {
   set_time_limit(8m)
-  tab = open_with_gpu()
+  tab = open_with_lesson_stopped()
   tab.press("tab")
   expect tab.is_focused(css("#tank"))
   nudge(tab, "up", 7)
@@ -461,7 +384,7 @@ test "someone with only a keyboard can reach the tank, read the magnifier and th
 
 // The magnifier's title, whether each total differs from `before`, and the next row's name.
 fn outcome(tab: BrowserTab, before: [Text]) -> (List<Text>, List<Bool>, Text) {
-  (title, totals) = (tab.texts(css("h2")), tab.texts(css(".totals div")))
+  (title, totals) = (tab.texts(css("h2")), all_totals(tab))
   tab.click("Shake")
   name = tab.texts(css("tbody tr:first-child td:nth-child(2)")).join("")
   tab.click("Town")
@@ -471,8 +394,8 @@ fn outcome(tab: BrowserTab, before: [Text]) -> (List<Text>, List<Bool>, Text) {
 
 test "every tool does from the keyboard what it does under the mouse" {
   set_time_limit(32m)
-  tab = open_with_gpu()
-  before = tab.texts(css(".totals div"))
+  tab = open_with_lesson_stopped()
+  before = all_totals(tab)
   for tool in tab.texts(css(".tools button")) {
     tab.click(tool)
     press(tab, 33.0, 26.0, time: 200ms)
@@ -491,7 +414,7 @@ test "every tool does from the keyboard what it does under the mouse" {
 
 test "Space pours until it comes up or the focus leaves, and doesn't start again after a quake" {
   set_time_limit(8m)
-  tab = open_with_gpu()
+  tab = open_with_lesson_stopped()
   tab.click("Water")
   for ending in ["key", "focus", "quake"] {
     tab.click("Town")
@@ -505,7 +428,7 @@ test "Space pours until it comes up or the focus leaves, and doesn't start again
     nudge(tab, "up", 20)
     tab.key_down("space")
     wait(200ms)
-    poured = figure(tab, ".totals div", "All the water", "mL")
+    poured = water(tab)
     expect (poured > 13_357) == (ending != "quake")
     match ending {
       "key" => tab.key_up("space")
@@ -517,23 +440,15 @@ test "Space pours until it comes up or the focus leaves, and doesn't start again
     }
 
     wait(300ms)
-    expect figure(tab, ".totals div", "All the water", "mL") == poured
+    expect water(tab) == poured
     if ending != "key" { tab.key_up("space") }
   }
 }
 
-// The notebook's rows, without their buttons.
-fn rows(tab: BrowserTab) -> List<Text> {
-  tab.texts(css(".notebook tbody td:not(:last-child)")).chunks(8).map(cells => cells.join(" "))
-}
-
-fn chosen(tab: BrowserTab) -> List<Text> { tab.texts(css("button[aria-pressed=true]")) }
-
 test "a lesson that's asked for plays once, and leaves the pupil's row in the notebook" {
   set_time_limit(20m)
-  tab = open_with_gpu()
-  tab.click("Shake")
-  wait(31s)
+  tab = open_with_lesson_stopped()
+  run_trial(tab)
   tab.click("Watch the lesson")
   wait(139s)
   expect tab.is_visible("Let me try")
@@ -549,26 +464,17 @@ test "a lesson that's asked for plays once, and leaves the pupil's row in the no
 
 test "the lesson that starts by itself goes round again" {
   set_time_limit(20m)
-  tab = open_lesson()
+  tab = open_with_lesson_playing()
   wait(150s)
   expect tab.is_visible("Let me try") and chosen(tab) == ["Town", "Thump", "Strong"]
   expect rows(tab).size == 6
 }
 
-fn all_totals(tab: BrowserTab) -> List<Text> { tab.texts(css(".totals div")) }
-
-// These are the middles of two columns, since a pixel at a column's edge may be in its neighbor.
-fn sink_two_drains(tab: BrowserTab) {
-  tab.click("Gravel drain")
-  for x in [54.5, 68.5] { press(tab, x, 30.0) }
-}
-
 test "the tank, the notebook and Rebuild all outlive the loss of the GPU" {
   set_time_limit(8m)
-  tab = open_with_gpu()
+  tab = open_with_lesson_stopped()
   sink_two_drains(tab)
-  tab.click("Shake")
-  wait(31s)
+  run_trial(tab)
   (noted, counted) = (rows(tab), all_totals(tab))
   expect noted.size == 1 and noted[0].starts_with("1 Town, 2 drains Strong")
 
@@ -584,11 +490,9 @@ test "the tank, the notebook and Rebuild all outlive the loss of the GPU" {
     and all_totals(tab) == counted
 }
 
-fn is_asking(tab: BrowserTab) -> Bool { tab.is_visible("Keep my tank") }
-
 test "Rebuild asks before it empties a tank that was built after a thump" {
   set_time_limit(8m)
-  tab = open_with_gpu()
+  tab = open_with_lesson_stopped()
   tab.click("Empty tank")
   press(tab, 60.0, 10.0)
   expect caption(tab).starts_with("Press Rebuild")
@@ -597,14 +501,14 @@ test "Rebuild asks before it empties a tank that was built after a thump" {
   tab.click("House")
   press(tab, 40.0, 30.0)
   tab.click("Thump")
-  sand = figure(tab, ".totals div", "All the sand", "mL")
-  expect 1350 < sand < 1390
+  poured = sand(tab)
+  expect 1350 < poured < 1390
   expect caption(tab).starts_with("Thump the sand")
 
   tab.click("Rebuild")
   tab.click("Keep my tank")
   draw(tab)
-  expect figure(tab, ".totals div", "All the sand", "mL") == sand
+  expect sand(tab) == poured
   expect [19.0, 20.0, 21.0, 22.0].any(y => is_roof(color(tab, 40.0, y)))
 
   tab.click("Rebuild")
@@ -616,9 +520,8 @@ test "Rebuild asks before it empties a tank that was built after a thump" {
 
 test "Rebuild asks about drains in a wreck, but not once they've been shaken" {
   set_time_limit(12m)
-  tab = open_with_gpu()
-  tab.click("Shake")
-  wait(31s)
+  tab = open_with_lesson_stopped()
+  run_trial(tab)
   sink_two_drains(tab)
   tab.click("Rebuild")
   expect is_asking(tab)
@@ -631,8 +534,7 @@ test "Rebuild asks about drains in a wreck, but not once they've been shaken" {
 
   sink_two_drains(tab)
   drained = all_totals(tab)
-  tab.click("Shake")
-  wait(31s)
+  run_trial(tab)
   tab.click("Rebuild")
   expect not is_asking(tab) and tab.is_disabled("Rebuild") and all_totals(tab) == drained
   tab.click("Shake")
@@ -640,14 +542,6 @@ test "Rebuild asks about drains in a wreck, but not once they've been shaken" {
 
   tab.click("Island")
   expect not is_asking(tab) and chosen(tab)[0] == "Island"
-}
-
-fn open_watered_and_shaking() -> BrowserTab {
-  tab = open_with_gpu()
-  tab.click("Water")
-  press(tab, 40.0, 45.0, time: 1s)
-  tab.click("Shake")
-  tab
 }
 
 test "a prepared tank's button and the lesson's ask before they replace an altered tank" {
@@ -709,17 +603,9 @@ test "a tank that's thrown away in a quake is cut short at the moment of the ans
   expect line.words().list().size == 20
 }
 
-// The pointer is put where the target is, whatever may be in front of it.
-fn press_over(tab: BrowserTab, box: BoundingBox) {
-  page = tab.bounding_box(css("dialog"))
-  tab.point_at(css("dialog"), box.x + box.width / 2.0 - page.x, box.y + box.height / 2.0 - page.y)
-  tab.pointer_down()
-  tab.pointer_up()
-}
-
 test "the question says what would be lost, starts on Keep, and shuts out the rest of the page" {
   set_time_limit(8m)
-  tab = open_with_gpu()
+  tab = open_with_lesson_stopped()
   press(tab, 40.0, 15.0)
   tab.click("Dig")
   press(tab, 40.0, 15.0)
@@ -774,13 +660,7 @@ test "on a phone, a double tap on Rebuild doesn't answer the question with Throw
 test "a tool that's held as the question comes up stops when it's let go" {
   set_time_limit(8m)
   is_by_finger = each(false, true)
-  tab = open_blank_tab()
-  if is_by_finger { tab.add_touch_screen() }
-  tab.add_gpu()
-  tab.resize(700, 1100)
-  tab.set_gpu_drawing(false)
-  tab.set_frame_rate(10)
-  tab.visit("/")
+  tab = open_with_lesson_playing(has_touch_screen: is_by_finger)
   tab.click("Water")
   (left, top) = to_pixels(tab, 40.0, 45.0)
   if is_by_finger {
@@ -800,22 +680,6 @@ test "a tool that's held as the question comes up stops when it's let go" {
   tab.press("escape")
   wait(500ms)
   expect all_totals(tab) == poured and not is_asking(tab)
-}
-
-fn open_with_longest_name(has_touch_screen: Bool = false) -> BrowserTab {
-  tab = open_device(has_touch_screen, has_gpu: true)
-  tab.resize(700, 1100)
-  tab.click("Water")
-  press(tab, 40.0, 45.0)
-  sink_two_drains(tab)
-  tab.click("Tamp")
-  press(tab, 20.0, 30.0)
-  tab.click("Thump")
-  press(tab, 100.0, 15.0)
-  tab.click("Shake")
-  press(tab, 100.0, 15.0, time: 2s)
-  tab.click("Rebuild")
-  tab
 }
 
 test "the longest name wraps, and leaves its figures and its buttons in sight" {
@@ -838,17 +702,6 @@ test "the longest name wraps, and leaves its figures and its buttons in sight" {
       expect width < 1366 or box.y + box.height <= F64(height)
     }
   }
-}
-
-fn run_trial(tab: BrowserTab) {
-  tab.click("Shake")
-  wait(31s)
-}
-
-// The board only says so while Thump is in hand, so this picks it up.
-fn is_held(tab: BrowserTab) -> Bool {
-  tab.click("Thump")
-  caption(tab).starts_with("This tank is held")
 }
 
 test "a tank that's brought back is held, repeats its row, and is asked about once it's built on" {
@@ -892,7 +745,7 @@ fn moving_pixels(tab: BrowserTab) -> List<TestColor> {
 
 test "nothing moves in the picture of a tank that's held, though it's liquid and gushing" {
   set_time_limit(16m)
-  tab = open_with_gpu()
+  tab = open_with_lesson_stopped()
   tab.click("Shake")
   wait(11s)
   tab.click("Shake")
@@ -944,7 +797,7 @@ fn has_leaning_outline(tab: BrowserTab) -> Bool {
 
 test "Compare shows what two drains did for each model, and Bring back gives either tank again" {
   set_time_limit(30m)
-  tab = open_with_gpu()
+  tab = open_with_lesson_stopped()
   run_trial(tab)
   tab.click("Rebuild")
   sink_two_drains(tab)
@@ -1009,7 +862,7 @@ test "Compare shows what two drains did for each model, and Bring back gives eit
 
 test "a row that's cut short by its own Bring back stays as it was, and is a fair one to compare" {
   set_time_limit(12m)
-  tab = open_with_gpu()
+  tab = open_with_lesson_stopped()
   sink_two_drains(tab)
   drained = all_totals(tab)
   tab.click("Shake")
@@ -1034,7 +887,7 @@ test "a row that's cut short by its own Bring back stays as it was, and is a fai
 test "the lesson goes on behind a comparison, which shuts when either of its rows drops out" {
   set_time_limit(12m)
   is_oldest_compared = each(false, true)
-  tab = open_with_gpu()
+  tab = open_with_lesson_stopped()
   for _ in 0..20 {
     for step in ["Shake", "Rebuild"] { tab.click(step) }
   }
@@ -1108,13 +961,9 @@ test "a comparison stays open if a double click's second half lands outside it" 
   expect is_comparing(tab)
 }
 
-const town_totals: List<Text> = ["All the sand 16,544 mL", "All the water 13,357 mL"]
-
-fn sand(tab: BrowserTab) -> Int { figure(tab, ".totals div", "All the sand", "mL") }
-
 test "Undo takes back a third drain, however long ago it was sunk, and the row counts two" {
   set_time_limit(16m)
-  tab = open_with_gpu()
+  tab = open_with_lesson_stopped()
   expect tab.is_disabled("Undo")
   sink_two_drains(tab)
   press(tab, 28.5, 30.0)
@@ -1134,7 +983,7 @@ test "Undo takes back a third drain, however long ago it was sunk, and the row c
 
 test "one Undo takes back a whole drag of Dig, and the town is no longer altered" {
   set_time_limit(16m)
-  tab = open_with_gpu()
+  tab = open_with_lesson_stopped()
   tab.click("Dig")
   point_at(tab, 10.0, 15.0)
   tab.pointer_down()
@@ -1157,7 +1006,7 @@ test "one Undo takes back a whole drag of Dig, and the town is no longer altered
 
 test "Undo stands a house back up, past a press that missed and one that was refused" {
   set_time_limit(8m)
-  tab = open_with_gpu()
+  tab = open_with_lesson_stopped()
   tab.click("Dig")
   press(tab, 101.0, 33.0)
   press(tab, 90.0, 54.0)
@@ -1173,7 +1022,7 @@ test "Undo stands a house back up, past a press that missed and one that was ref
 
 test "ten Undos leave the first of 11 drains, and Town forgets the next" {
   set_time_limit(8m)
-  tab = open_with_gpu()
+  tab = open_with_lesson_stopped()
   tab.click("Gravel drain")
   for k in 0..11 { press(tab, 5.5 + F64(k) * 10.0, 30.0) }
   expect sand(tab) == 11_995
@@ -1190,7 +1039,7 @@ test "ten Undos leave the first of 11 drains, and Town forgets the next" {
 
 test "after Undo of a drain in a wreck, Rebuild doesn't ask, and gives the whole town" {
   set_time_limit(12m)
-  tab = open_with_gpu()
+  tab = open_with_lesson_stopped()
   run_trial(tab)
   tab.click("Gravel drain")
   press(tab, 54.5, 30.0)
@@ -1232,7 +1081,7 @@ test "a tank that was brought back is held again after Undo, and still repeats i
 
 test "Undo stops the lesson, and takes back the teacher's drains one at a time" {
   set_time_limit(12m)
-  tab = open_with_gpu()
+  tab = open_with_lesson_stopped()
   tab.click("Watch the lesson")
   wait(42_600ms)
   expect sand(tab) == 15_304
@@ -1264,7 +1113,7 @@ test "Undo is in sight with the tank on a laptop and on a phone, and pushes noth
 
 test "Tab and Enter work Undo, which lets go of a tool that the mouse is holding" {
   set_time_limit(8m)
-  tab = open_with_gpu()
+  tab = open_with_lesson_stopped()
   tab.resize(1366, 768)
   tab.click("Water")
   press(tab, 40.0, 45.0)
@@ -1297,7 +1146,7 @@ fn scroll_to_row(tab: BrowserTab) {
 
 test "on a phone, Bring back scrolls the whole tank into view once it has done its work" {
   set_time_limit(12m)
-  tab = open_with_gpu()
+  tab = open_with_lesson_stopped()
   tab.resize(360, 740)
   run_trial(tab)
   expect not tab.overflows_horizontally(css("html"))
@@ -1364,20 +1213,6 @@ test "a drain and tamping show at once in a rebuilt tank, which stays held" {
   expect tab.texts(css(".gauges div")) == gauges and is_held(tab)
 }
 
-fn open_device(has_touch_screen: Bool, has_gpu: Bool = false) -> BrowserTab {
-  tab = open_blank_tab()
-  if has_touch_screen { tab.add_touch_screen() }
-  if has_gpu {
-    tab.add_gpu()
-    tab.set_gpu_drawing(false)
-    tab.set_frame_rate(10)
-  }
-
-  tab.visit("/")
-  tab.click("Let me try")
-  tab
-}
-
 fn encloses(outer: BoundingBox, inner: BoundingBox) -> Bool {
   inner.x >= outer.x
     and inner.x + inner.width <= outer.x + outer.width
@@ -1412,7 +1247,7 @@ fn labeled_figures(tab: BrowserTab) -> Text {
 
 test "on a tablet, as on a phone and a laptop, each of a row's figures says what it is" {
   set_time_limit(12m)
-  tab = open_device(each(false, true), has_gpu: true)
+  tab = open_with_lesson_stopped(has_touch_screen: each(false, true))
   run_trial(tab)
   labeled =
     "Quake: Strong, Liquid sand: 49%, Sinking: 6.0 cm, Tilt: 14°, Pipe rise: 12.0 cm, Volcanoes: 4"
@@ -1432,7 +1267,7 @@ fn screens() -> List<(Int, Int)> {
 
 test "on every screen, by finger or mouse, a row's figures are all in sight with their labels" {
   set_time_limit(8m)
-  tab = open_device(each(false, true))
+  tab = open_with_lesson_stopped(has_touch_screen: each(false, true), has_gpu: false)
   tab.click("Shake")
   labeled =
     "Quake: Strong, Liquid sand: 0%, Sinking: 0.0 cm, Tilt: 0°, Pipe rise: 0.0 cm, Volcanoes: 0"
@@ -1480,7 +1315,7 @@ fn swipe_to(tab: BrowserTab, button: Str, width: Int, height: Int) -> Bool {
 test "on a sideways phone, Bring back shows the whole tank, and a finger can scroll on past it" {
   set_time_limit(24m)
   (width, height) = each((844, 390), (740, 360))
-  tab = open_device(true, has_gpu: true)
+  tab = open_with_lesson_stopped(has_touch_screen: true)
   tab.resize(width, height)
   run_trial(tab)
   tab.tap("Dig")
@@ -1506,7 +1341,7 @@ test "on a sideways phone, Bring back shows the whole tank, and a finger can scr
 // There's least room above and below the tank when it's in the middle of the screen.
 test "on every screen, the whole picture fits, and leaves room for a finger wherever it's scrolled" {
   set_time_limit(8m)
-  tab = open_device(each(false, true))
+  tab = open_with_lesson_stopped(has_touch_screen: each(false, true), has_gpu: false)
   var traps = List<(Int, Int)>()
   for (width, height) in screens() {
     tab.resize(width, height)
@@ -1521,7 +1356,7 @@ test "on every screen, the whole picture fits, and leaves room for a finger wher
 test "sideways, a finger can get from the end of the notebook to every button, clear of the tank" {
   set_time_limit(12m)
   (width, height) = each((568, 320), (667, 375), (844, 390), (932, 430))
-  tab = open_device(true)
+  tab = open_with_lesson_stopped(has_touch_screen: true, has_gpu: false)
   tab.resize(width, height)
   for step in ["Shake", "Rebuild", "Shake", "Rebuild", "Dig"] { tab.click(step) }
   tab.focus("Bring back trial 1")
@@ -1533,7 +1368,7 @@ test "sideways, a finger can get from the end of the notebook to every button, c
 
 test "Bring back asks before it leaves only the thumped copy of a watered town" {
   set_time_limit(12m)
-  tab = open_with_gpu()
+  tab = open_with_lesson_stopped()
   tab.click("Water")
   press(tab, 40.0, 45.0, time: 1s)
   tab.click("Thump")
@@ -1552,7 +1387,7 @@ test "Bring back asks before it leaves only the thumped copy of a watered town" 
 
 test "on a small touch screen every prepared tank's button is whole, before a trial and after it" {
   set_time_limit(12m)
-  tab = open_device(true, has_gpu: true)
+  tab = open_with_lesson_stopped(has_touch_screen: true)
   for trials in 0..2 {
     if trials > 0 { run_trial(tab) }
     for width in [360, 320, 375] {
