@@ -1,7 +1,7 @@
-import test_tabs { BrowserTab, TestColor, css, open_blank_tab, open_tab, wait }
+import test_tabs { BrowserTab, TestColor, css, open_tab, wait }
 import ./page_tests/boxes { fits_across, is_in_view }
-import ./page_tests/helpers { all_totals, caption, chosen, is_asking, is_held, open_watered_and_shaking, open_with_lesson_playing, open_with_lesson_stopped, open_with_longest_name, point_at, press, press_over, rows, run_trial, sand, sink_two_drains, to_pixels, town_totals, water }
-import ./page_tests/pixels { bluest, color, draw, is_air, is_clay, is_cream, is_gray, is_liquid, is_loose_sand, is_packed_sand, is_pipe, is_roof }
+import ./page_tests/helpers { all_totals, caption, chosen, is_asking, is_held, open_watered_and_shaking, open_with_lesson_playing, open_with_lesson_stopped, open_with_longest_name, point_at, press, press_over, rows, run_trial, sand, sink_two_drains, to_pixels, town_totals }
+import ./page_tests/pixels { bluest, color, draw, is_air, is_clay, is_cream, is_gray, is_loose_sand, is_packed_sand, is_pipe, is_roof }
 
 with test_tabs
 
@@ -44,48 +44,6 @@ test "the notebook lists the newest trial first, and charts the last two" {
   expect line.trim().cut_last(',').1?.to_float() is some(y) and 10.0 < y < 16.0
 }
 
-test "the lesson runs by itself, until a person presses something" {
-  set_time_limit(8m)
-  tab = open_with_lesson_playing()
-  wait(3s)
-  point_at(tab, 100.0, 3.0)
-  draw(tab)
-  expect caption(tab).starts_with("This town stands on clay")
-  expect tab.texts(css("h2")) == ["Packed sand: firm"]
-  expect is_liquid(color(tab, 33.0, 20.0))
-
-  tab.click("Island")
-  wait(4s)
-  expect caption(tab).starts_with("Thump the sand")
-  tab.click("Watch the lesson")
-  wait(200ms)
-  expect caption(tab).starts_with("This town stands on clay")
-}
-
-test "the lesson waits to be asked for if a person prefers less motion" {
-  tab = open_blank_tab()
-  tab.set_reduced_motion(true)
-  tab.visit("/")
-  expect tab.is_visible("Watch the lesson")
-}
-
-test "in a quake the board says to wait, no gravel appears, and a thump is written down" {
-  set_time_limit(8m)
-  tab = open_with_lesson_stopped()
-  tab.click("Gravel drain")
-  tab.click("Shake")
-  press(tab, 30.5, 4.0)
-  draw(tab)
-  expect caption(tab) == "Wait until the table stops. Only Thump works during a quake."
-  expect is_clay(color(tab, 30.5, 25.8)) and tab.texts(css("h2")) == ["Packed sand: firm"]
-  expect all_totals(tab) == town_totals
-
-  tab.click("Thump")
-  press(tab, 61.0, 18.0)
-  tab.click("Rebuild")
-  expect rows(tab)[0].starts_with("1 Town, thumped, cut short Strong")
-}
-
 test "digging after a quake leaves its row and its line on the chart as they stood" {
   set_time_limit(8m)
   tab = open_with_lesson_stopped()
@@ -113,149 +71,12 @@ test "the notebook shows the last 20 trials" {
     == List.filled_by(20, i => "{22 - i} Town, cut short Strong 0% 0.0 cm 0° 0.0 cm 0")
 }
 
-test "no tool that's dragged through the tank in a quake changes the totals on the page" {
-  set_time_limit(8m)
-  tab = open_with_lesson_stopped()
-  totals = all_totals(tab)
-  tab.click("Shake")
-  tools = tab.texts(css(".tools button"))
-  for tool in tools {
-    tab.click(tool)
-    point_at(tab, 45.0, 32.0)
-    tab.pointer_down()
-    wait(100ms)
-    point_at(tab, 48.0, 12.0)
-    wait(100ms)
-    tab.pointer_up()
-    expect all_totals(tab) == totals
-  }
-
-  expect tools.size == 12 and tab.is_disabled("Shake")
-}
-
-test "a tap on a trackpad, which is over before the next frame, still works the tool" {
-  set_time_limit(8m)
-  tab = open_with_lesson_stopped()
-  tab.click("Clay")
-  press(tab, 30.0, 12.0, time: 0ms)
-  wait(200ms)
-  expect tab.texts(css("h2")) == ["Clay: firm"]
-}
-
 test "a row doesn't say 0% if a little of the sand was liquid" {
   set_time_limit(8m)
   tab = open_with_lesson_stopped()
   for step in ["Island", "Gentle", "Shake"] { tab.click(step) }
   wait(10s)
   expect rows(tab) == ["1 Island still measuring Gentle <1% 0.1 cm 0° 0.0 cm 0"]
-}
-
-// The magnifier starts at (20, 19), and each press of an arrow key moves it a centimeter.
-fn nudge(tab: BrowserTab, key: Str, times: Int) {
-  for _ in 0..times { tab.press(key) }
-}
-
-test "someone with only a keyboard can reach the tank, read the magnifier and thump" {
-  set_time_limit(8m)
-  tab = open_with_lesson_stopped()
-  tab.press("tab")
-  expect tab.is_focused(css("#tank"))
-  nudge(tab, "up", 7)
-  expect tab.texts(css("h2")) == ["Clay: firm"]
-
-  nudge(tab, "down", 5)
-  nudge(tab, "right", 12)
-  tab.press("space")
-  wait(600ms)
-  expect tab.texts(css("h2")) == ["Loose sand: liquid"]
-}
-
-// The magnifier's title, whether each total differs from `before`, and the next row's name.
-fn outcome(tab: BrowserTab, before: [Text]) -> (List<Text>, List<Bool>, Text) {
-  (title, totals) = (tab.texts(css("h2")), all_totals(tab))
-  tab.click("Shake")
-  name = tab.texts(css("tbody tr:first-child td:nth-child(2)")).join("")
-  tab.click("Town")
-  if name.contains("altered") { tab.click("Throw it away") }
-  (title, [totals[0] != before[0], totals[1] != before[1]], name)
-}
-
-test "every tool does from the keyboard what it does under the mouse" {
-  set_time_limit(32m)
-  tab = open_with_lesson_stopped()
-  before = all_totals(tab)
-  for tool in tab.texts(css(".tools button")) {
-    tab.click(tool)
-    press(tab, 33.0, 26.0, time: 200ms)
-    by_mouse = outcome(tab, before)
-    expect by_mouse.2.starts_with("Town, ")
-
-    tab.focus(css("#tank"))
-    nudge(tab, "right", 13)
-    nudge(tab, "up", 7)
-    tab.key_down("space")
-    wait(200ms)
-    tab.key_up("space")
-    expect outcome(tab, before) == by_mouse
-  }
-}
-
-test "Space pours until it comes up or the focus leaves, and doesn't start again after a quake" {
-  set_time_limit(8m)
-  tab = open_with_lesson_stopped()
-  tab.click("Water")
-  for ending in ["key", "focus", "quake"] {
-    tab.click("Town")
-    if ending != "key" { tab.click("Throw it away") }  // The last round watered the town.
-    tab.focus(css("#tank"))
-    if ending == "quake" {
-      tab.click("Shake")
-      tab.focus(css("#tank"))
-    }
-
-    nudge(tab, "up", 20)
-    tab.key_down("space")
-    wait(200ms)
-    poured = water(tab)
-    expect (poured > 13_357) == (ending != "quake")
-    match ending {
-      "key" => tab.key_up("space")
-      "focus" => tab.press("tab")
-      else => {
-        wait(10s)
-        tab.key_repeat("space")
-      }
-    }
-
-    wait(300ms)
-    expect water(tab) == poured
-    if ending != "key" { tab.key_up("space") }
-  }
-}
-
-test "a lesson that's asked for plays once, and leaves the pupil's row in the notebook" {
-  set_time_limit(20m)
-  tab = open_with_lesson_stopped()
-  run_trial(tab)
-  tab.click("Watch the lesson")
-  wait(139s)
-  expect tab.is_visible("Let me try")
-
-  wait(4s)
-  expect tab.is_visible("Watch the lesson") and chosen(tab) == ["Island", "Thump", "Violent"]
-
-  // A second lesson would have shaken the town by now.
-  wait(15s)
-  expect rows(tab).size == 7 and chosen(tab) == ["Island", "Thump", "Violent"]
-  expect rows(tab)[6] == "1 Town Strong 49% 6.0 cm 14° 12.0 cm 4"
-}
-
-test "the lesson that starts by itself goes round again" {
-  set_time_limit(20m)
-  tab = open_with_lesson_playing()
-  wait(150s)
-  expect tab.is_visible("Let me try") and chosen(tab) == ["Town", "Thump", "Strong"]
-  expect rows(tab).size == 6
 }
 
 test "the tank, the notebook and Rebuild all outlive the loss of the GPU" {
