@@ -1,10 +1,7 @@
 // One trial beside another.
 import test_tabs { BrowserTab, css, open_tab, wait }
 import ./boxes { fits_across }
-import ./helpers {
-  all_totals, chosen, is_asking, is_held, open_with_lesson_stopped, open_with_longest_name, press,
-  press_over, rows, run_trial, sink_two_drains,
-}
+import ./helpers { all_totals, chosen, is_asking, is_held, open_with_lesson_stopped, open_with_longest_name, press, press_over, rows, run_trial, sink_two_drains }
 import ./pixels { bluest, draw }
 
 with test_tabs
