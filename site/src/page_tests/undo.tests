@@ -1,9 +1,6 @@
 // Taking back a press.
 import test_tabs { wait }
-import ./helpers {
-  all_totals, chosen, is_asking, is_held, open_watered_and_shaking, open_with_lesson_stopped,
-  point_at, press, rows, run_trial, sand, sink_two_drains, town_totals,
-}
+import ./helpers { all_totals, chosen, is_asking, is_held, open_watered_and_shaking, open_with_lesson_stopped, point_at, press, rows, run_trial, sand, sink_two_drains, town_totals }
 import ./pixels { color, draw, is_air, is_cream, is_gray, is_loose_sand, is_pipe, is_roof }
 
 with test_tabs
