@@ -1,20 +1,13 @@
 // One trial beside another.
 import test_tabs { BrowserTab, css, open_tab, wait }
 import ./boxes { fits_across }
-import ./helpers { all_totals, chosen, is_asking, is_held, open_with_lesson_stopped, open_with_longest_name, press, press_over, rows, run_trial, sink_two_drains }
+import ./helpers {
+  all_totals, chosen, compared, is_asking, is_held, open_with_lesson_stopped,
+  open_with_longest_name, press, press_over, rows, run_trial, sink_two_drains, summaries, verdict,
+}
 import ./pixels { bluest, draw }
 
 with test_tabs
-
-// The comparison's table, beginning with its header.
-fn compared(tab: BrowserTab) -> List<Text> {
-  cells = tab.texts(css("dialog :is(th, td)"))
-  cells.chunks(tab.count(css("dialog th"))).map(line => line.join(" | "))
-}
-
-fn summaries(tab: BrowserTab) -> List<Text> { tab.texts(css("dialog dl > div")) }
-
-fn verdict(tab: BrowserTab) -> List<Text> { tab.texts(css(".verdict p")) }
 
 fn is_comparing(tab: BrowserTab) -> Bool { tab.is_visible("Close") }
 

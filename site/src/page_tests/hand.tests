@@ -1,6 +1,8 @@
 // Working the tools, by pointer or keyboard.
 import test_tabs { BrowserTab, css, wait }
-import ./helpers { all_totals, caption, open_with_lesson_stopped, point_at, press, rows, town_totals, water }
+import ./helpers {
+  all_totals, caption, open_with_lesson_stopped, point_at, press, rows, town_totals, water,
+}
 import ./pixels { color, draw, is_clay }
 
 with test_tabs

@@ -121,3 +121,13 @@ pub fn is_held(tab: BrowserTab) -> Bool {
   tab.click("Thump")
   caption(tab).starts_with("This tank is held")
 }
+
+// The comparison's table, beginning with its header.
+pub fn compared(tab: BrowserTab) -> List<Text> {
+  cells = tab.texts(css("dialog :is(th, td)"))
+  cells.chunks(tab.count(css("dialog th"))).map(line => line.join(" | "))
+}
+
+pub fn summaries(tab: BrowserTab) -> List<Text> { tab.texts(css("dialog dl > div")) }
+
+pub fn verdict(tab: BrowserTab) -> List<Text> { tab.texts(css(".verdict p")) }

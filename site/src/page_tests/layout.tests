@@ -1,7 +1,10 @@
 // The page on screens of every size, by finger or mouse.
 import test_tabs { BoundingBox, BrowserTab, css, open_tab, wait }
 import ./boxes { encloses, fits_across, is_in_view, screen }
-import ./helpers { all_totals, open_with_lesson_stopped, open_with_longest_name, press, rows, run_trial, sand, to_pixels, town_totals }
+import ./helpers {
+  all_totals, open_with_lesson_stopped, open_with_longest_name, press, rows, run_trial, sand,
+  to_pixels, town_totals,
+}
 
 with test_tabs
 

@@ -1,6 +1,8 @@
 // Starting and stopping the teacher's lesson.
 import test_tabs { css, open_blank_tab, wait }
-import ./helpers { caption, chosen, open_with_lesson_playing, open_with_lesson_stopped, point_at, rows, run_trial }
+import ./helpers {
+  caption, chosen, open_with_lesson_playing, open_with_lesson_stopped, point_at, rows, run_trial,
+}
 import ./pixels { color, draw, is_liquid }
 
 with test_tabs

@@ -1,7 +1,12 @@
 // What the picture shows of the soil, the water, the models and the tools.
 import test_tabs { BrowserTab, css, wait }
-import ./helpers { all_totals, caption, figure, open_with_lesson_stopped, point_at, press, rows, to_pixels }
-import ./pixels { bluest, color, count_in_lens, draw, is_air, is_clay, is_cream, is_gray, is_lamp, is_leaf, is_liquid, is_loose_sand, is_packed_sand, is_pipe, is_roof, is_water }
+import ./helpers {
+  all_totals, caption, figure, open_with_lesson_stopped, point_at, press, rows, to_pixels,
+}
+import ./pixels {
+  bluest, color, count_in_lens, draw, is_air, is_clay, is_cream, is_gray, is_lamp, is_leaf,
+  is_liquid, is_loose_sand, is_packed_sand, is_pipe, is_roof, is_water,
+}
 
 with test_tabs
 

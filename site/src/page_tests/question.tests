@@ -1,7 +1,11 @@
 // The question that's asked before a button throws away a person's work.
 import test_tabs { css, open_tab, wait }
 import ./boxes { is_left_of }
-import ./helpers { all_totals, caption, chosen, is_asking, is_held, open_watered_and_shaking, open_with_lesson_playing, open_with_lesson_stopped, press, press_over, rows, run_trial, sand, sink_two_drains, to_pixels }
+import ./helpers {
+  all_totals, caption, chosen, is_asking, is_held, open_watered_and_shaking,
+  open_with_lesson_playing, open_with_lesson_stopped, press, press_over, rows, run_trial, sand,
+  sink_two_drains, to_pixels,
+}
 import ./pixels { color, draw, is_air, is_roof }
 
 with test_tabs

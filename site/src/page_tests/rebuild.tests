@@ -3,7 +3,7 @@ import test_tabs { BrowserTab, TestColor, css, open_tab, wait }
 import ./boxes { is_in_view }
 import ./helpers {
   all_totals, caption, is_asking, is_held, open_watered_and_shaking, open_with_lesson_stopped,
-  point_at, press, rows, run_trial, sink_two_drains,
+  point_at, press, rows, run_trial, sink_two_drains, town_totals,
 }
 import ./pixels { color, draw, is_gray, is_loose_sand, is_packed_sand }
 
@@ -138,4 +138,19 @@ test "Bring back doesn't scroll a tank that's already in view" {
   tab.click("Bring back trial 1")
   wait(200ms)
   expect top > 0.0 and tank_top(tab) == top and tab.is_enabled("Shake")
+}
+
+test "aftershocks do less and less, and one Rebuild undoes them all" {
+  set_time_limit(24m)
+  tab = open_with_lesson_stopped()
+  for _ in 0..3 { run_trial(tab) }
+  expect all_totals(tab) == town_totals
+  tab.click("Rebuild")
+  run_trial(tab)
+  expect rows(tab) == [
+    "4 Town Strong 49% 6.0 cm 14° 12.0 cm 4",
+    "3 Town, already shaken Strong 4% 0.3 cm 0° 0.0 cm 4",
+    "2 Town, already shaken Strong 11% 1.2 cm 2° 0.0 cm 4",
+    "1 Town Strong 49% 6.0 cm 14° 12.0 cm 4",
+  ]
 }

@@ -1,6 +1,10 @@
 // Taking back a press.
 import test_tabs { wait }
-import ./helpers { all_totals, chosen, is_asking, is_held, open_watered_and_shaking, open_with_lesson_stopped, point_at, press, rows, run_trial, sand, sink_two_drains, town_totals }
+import ./helpers {
+  all_totals, caption, chosen, is_asking, is_held, open_watered_and_shaking,
+  open_with_lesson_stopped, point_at, press, rows, run_trial, sand, sink_two_drains, town_totals,
+  water,
+}
 import ./pixels { color, draw, is_air, is_cream, is_gray, is_loose_sand, is_pipe, is_roof }
 
 with test_tabs
@@ -162,4 +166,57 @@ test "Tab and Enter work Undo, which lets go of a tool that the mouse is holding
   expect all_totals(tab) == town_totals and tab.is_disabled("Undo")
   tab.press("tab")
   expect tab.is_focused("Gentle")
+}
+
+test "Undo goes back through two trials, a remedy at a time, to the rebuilt town that was held" {
+  set_time_limit(24m)
+  tab = open_with_lesson_stopped()
+  run_trial(tab)
+  for step in ["Rebuild", "Gravel drain"] { tab.click(step) }
+  press(tab, 54.5, 30.0)
+  tab.click("Tamp")
+  press(tab, 20.0, 30.0, time: 1s)
+  run_trial(tab)
+
+  tab.click("Undo")
+  expect is_held(tab) and (sand(tab), water(tab)) == (16_130, 13_314)
+  wait(20s)
+  run_trial(tab)
+
+  tab.click("Undo")
+  expect is_held(tab) and all_totals(tab) == town_totals
+  expect tab.is_disabled("Undo") and tab.is_disabled("Rebuild")
+  run_trial(tab)
+  expect rows(tab) == [
+    "4 Town Strong 49% 6.0 cm 14° 12.0 cm 4",
+    "3 Town, 1 drain Strong 37% 4.1 cm 20° 10.5 cm 3",
+    "2 Town, 1 drain, tamped Strong 31% 4.1 cm 19° 10.5 cm 2",
+    "1 Town Strong 49% 6.0 cm 14° 12.0 cm 4",
+  ]
+}
+
+test "a tree ends a rebuilt town's hold and makes Bring back ask, until it's undone" {
+  set_time_limit(12m)
+  tab = open_with_lesson_stopped()
+  run_trial(tab)
+  tab.click("Rebuild")
+  for (tool, hint) in [
+    ("Pipe", "Press in the ground to bury a pipe."),
+    ("Clay", "Drag above the ground to pour a layer"),
+    ("Tree", "Press to stand it on the ground"),
+  ] {
+    tab.click(tool)
+    expect caption(tab).starts_with(hint)
+  }
+
+  press(tab, 33.0, 30.0)
+  tab.click("Thump")
+  expect caption(tab).starts_with("Thump the sand") and all_totals(tab) == town_totals
+  tab.click("Bring back trial 1")
+  expect is_asking(tab)
+
+  for step in ["Keep my tank", "Undo"] { tab.click(step) }
+  expect is_held(tab)
+  tab.click("Bring back trial 1")
+  expect not is_asking(tab)
 }
