@@ -188,7 +188,7 @@ spec fn Experiment.refuses(self, at: Vec2) -> Bool {
 spec fn Experiment.would_build(self) -> Bool {
   @hand is some(hand)
     and hand.press is some(press)
-    and not @world.held(@tool, hand.at, press).is_built_like(@world)
+    and @world.after_applying(@tool, hand.at, press).is_built_on_since(@world)
 }
 
 // These say what a command would do to the tank, if it were given now.
@@ -287,7 +287,7 @@ pub fn Experiment.obey(edit self, command: Command) {
     }
   }
 
-  // A refused press leaves the tank, the notebook and Rebuild as they were, and takes no hold.
+  // A refused press leaves the tank, the notebook and Rebuild as they were, and works no tool.
   claim if command is :press(at) and (old self).refuses(at) {
     identical(self, Experiment {
       ..old self,
@@ -300,7 +300,7 @@ pub fn Experiment.obey(edit self, command: Command) {
   spec starts_quake = (old self).starts_quake(command)
   spec used = (old self).tool_used(command)
   spec shakes = starts_quake or used == :thump
-  spec takes_hold = used is some(tool) and tool != :thump
+  spec sets_to_work = used is some(tool) and tool != :thump
   spec brings_back = (old self).brings_back(command)
   spec swaps_tank = command is :choose(_) | :rebuild or brings_back
 
@@ -315,7 +315,7 @@ pub fn Experiment.obey(edit self, command: Command) {
   claim swaps_tank
     or undoes
     or @is_newly_built
-      == ((takes_hold and not @world.is_built_like(old @world))
+      == ((sets_to_work and @world.is_built_on_since(old @world))
         or (old @is_newly_built and not shakes))
 
   // Rebuild gives back that very tank, under the name that it had, and with its table still.
@@ -345,9 +345,9 @@ pub fn Experiment.obey(edit self, command: Command) {
 
   // A press of a building tool keeps the very tank that it found, and counts once it changes that.
   // Presses are forgotten just when the tank is replaced.
-  claim if takes_hold {
+  claim if sets_to_work {
     found = Frozen.of((old self).snapshot())
-    if @world.is_built_like(old @world) {
+    if not @world.is_built_on_since(old @world) {
       identical(@history.presses, old @history.presses) and identical(@history.pending, some(found))
     } else {
       @history.has_counted(found, old @history)
@@ -379,7 +379,7 @@ pub fn Experiment.obey(edit self, command: Command) {
         or (old @is_held
           and not (command is :choose(_)
             or shakes
-            or (takes_hold and not drains_or_tamps and not @world.is_built_like(old @world)))))
+            or (sets_to_work and not drains_or_tamps and @world.is_built_on_since(old @world)))))
   claim if @is_held and not (holds or undoes or drains_or_tamps) { identical(@world, old @world) }
 
   // Unless it's one to ask about, no command loses an altered tank, and Rebuild undoes only
@@ -401,11 +401,11 @@ pub fn Experiment.obey(edit self, command: Command) {
 
   // Only swapping the tank stops a quake, and only a press sets a tool to work.
   claim @world.is_quaking() == (starts_quake or (old @world.is_quaking() and not swaps_tank))
-  claim if @is_building() { takes_hold or old @is_building() }
-  claim if takes_hold { @is_building() }
+  claim if @is_building() { sets_to_work or old @is_building() }
+  claim if sets_to_work { @is_building() }
 
   // Nothing else touches the tank but a quake or a press that's accepted.
-  claim swaps_tank or undoes or shakes or takes_hold or identical(@world, old @world)
+  claim swaps_tank or undoes or shakes or sets_to_work or identical(@world, old @world)
 
   // A quake or a thump starts on the ground as it stood.
   claim if shakes { @world.ground.tank.cells == old @world.ground.tank.cells }
@@ -417,7 +417,7 @@ pub fn Experiment.obey(edit self, command: Command) {
   claim swaps_tank
     or undoes
     or @changes
-      == if takes_hold and not @world.is_built_like(old @world) {
+      == if sets_to_work and @world.is_built_on_since(old @world) {
         (old @changes).after_building_with(old @tool)
       } else {
         Changes { ..old @changes, is_shaken: old @changes.is_shaken or shakes }
@@ -456,7 +456,7 @@ pub fn undo_leaves_no_trace(before: Experiment, at: Vec2, button: Command) -> Pr
 
   var after = copy before
   after.obey(:press(at))
-  has_built = not after.world.is_built_like(before.world)
+  has_built = after.world.is_built_on_since(before.world)
   after.obey(:undo)
   proof_only(
     if has_built {
@@ -515,7 +515,7 @@ pub fn Experiment.step(edit self) {
   claim is_building or is_conserved(old @world.ground.tank, @world.ground.tank)
   claim if old @world.is_quaking() { is_conserved(old @world.ground.tank, @world.ground.tank) }
 
-  // Time doesn't change what Rebuild brings back. A tool that's held is noted, both for the next
+  // Time doesn't change what Rebuild brings back. A tool that's down is noted, both for the next
   // row's name and for Rebuild, just when it changes the tank.
   spec builds = (old self).would_build()
   claim identical(self, Experiment {
@@ -528,7 +528,7 @@ pub fn Experiment.step(edit self) {
     history: @history,
   })
 
-  // However long it's held, a press counts once for Undo, with the tank that it found.
+  // However long it lasts, a press counts once for Undo, with the tank that it found.
   claim if builds and old @history.pending is some(found) {
     @history.has_counted(found, old @history)
   } else {
@@ -538,10 +538,10 @@ pub fn Experiment.step(edit self) {
   // Nothing moves in a tank that's held, except what the tamper packs.
   claim if @is_held and not builds { identical(self, old self) }
   claim if @is_held and @hand is some(hand) and hand.press is some(press) {
-    identical(@world, (old @world).held(@tool, hand.at, press))
+    identical(@world, (old @world).after_applying(@tool, hand.at, press))
   }
 
-  // However long it's held, one press sinks one drain.
+  // However long it lasts, one press sinks one drain.
   claim @changes.drains == old @changes.drains
 
   // A trial that's closed stays as it is.
@@ -561,8 +561,8 @@ pub fn Experiment.step(edit self) {
 
   if @hand is some(hand) and hand.press is some(press) {
     before = @world
-    @world.hold(@tool, hand.at, press)
-    if not @world.is_built_like(before) {
+    @world.apply(@tool, hand.at, press)
+    if @world.is_built_on_since(before) {
       @changes.add(@tool)
       (@is_newly_built, @is_held) = (true, @is_held and is_remedy(@tool))
       @history.count_press()
@@ -624,14 +624,14 @@ fn Experiment.is_in_notebook(self) -> Bool {
 
   @trials.any(
     trial => (trial.scene, trial.changes) == (@scene, built.changes)
-      and trial.start.is_same_tank(built.world)
+      and trial.start.is_same_but_for_old_thumps(built.world)
   )
 }
 
 fn Experiment.choose(edit self, scene: Scene) {
   claim has_rows_after(@trials, old self, :choose(scene))
 
-  @stop_trial()
+  @close_trial()
   self = Experiment { ..Experiment(scene), strength: @strength, tool: @tool, trials: @trials }
 }
 
@@ -639,7 +639,7 @@ fn Experiment.bring_back(edit self, number: Int) {
   claim has_rows_after(@trials, old self, :bring_back(number))
 
   trial = @trial(number) else return
-  @stop_trial()
+  @close_trial()
   self = Experiment {
     scene: trial.scene,
     world: trial.start.value,
@@ -659,7 +659,7 @@ fn Experiment.shake(edit self) {
   if not @can_shake() { return }
   @was_made_to_wait = is_at_work(@tool, @hand)
   @let_go()
-  @stop_trial()
+  @close_trial()
   prove every i, was in old @trials {
     @trials[i].progress == if was.progress == :running { :finished } else { was.progress }
   }
@@ -677,7 +677,7 @@ fn Experiment.rebuild(edit self) {
 
   blueprint = @blueprint else return
   @let_go()
-  @stop_trial()
+  @close_trial()
   @ghosts = @world.poses()
   (@world, @changes) = (blueprint.world, blueprint.changes)
   (@is_newly_built, @is_held) = (true, true)
@@ -691,7 +691,7 @@ fn Experiment.undo(edit self) {
 
   if not @can_undo() { return }
   @let_go()
-  @stop_trial()
+  @close_trial()
   found = @history.take_back() else panic("there's a press to take back")
   (@world, @changes, @is_held) = (found.world, found.changes, found.is_held)
   (@blueprint, @is_newly_built) = (found.blueprint, found.is_newly_built)
@@ -718,7 +718,7 @@ fn Experiment.press(edit self, at: Vec2) {
 
   if not @world.has_room_for(@tool, at) { return }
 
-  if @world.is_quaking() { @mark_trial_thumped() } else { @stop_trial() }
+  if @world.is_quaking() { @mark_trial_thumped() } else { @close_trial() }
   if @tool == :thump {
     @keep_blueprint()
     @changes.add(:thump)
@@ -728,7 +728,7 @@ fn Experiment.press(edit self, at: Vec2) {
 
   before = @world
   @hand = Hand { at, press: @world.press(@tool, at) }
-  if not @world.is_built_like(before) {
+  if @world.is_built_on_since(before) {
     @changes.add(@tool)
     (@is_newly_built, @is_held) = (true, @is_held and is_remedy(@tool))
     @history.count_press()
@@ -748,10 +748,10 @@ fn Experiment.keep_blueprint(edit self) {
   (@is_newly_built, @is_held) = (false, false)
 }
 
-fn Experiment.stop_trial(edit self) {
+fn Experiment.close_trial(edit self) {
   claim are_closed(@trials)
 
-  if edit @trials.last() is some(trial) and trial.progress == :running { trial.stop(@world) }
+  if edit @trials.last() is some(trial) and trial.progress == :running { trial.close(@world) }
 }
 
 fn Experiment.mark_trial_thumped(edit self) {

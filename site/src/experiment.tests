@@ -326,7 +326,7 @@ test "a drain or a model counts as building just when it appears, and only once 
   }
 }
 
-test "a tool that's held through Rebuild doesn't go on to work on the rebuilt tank" {
+test "a tool that's down through Rebuild doesn't go on to work on the rebuilt tank" {
   var experiment = Experiment(:town)
   experiment.tap(61, 18)
   experiment.give([:pick(each(Tool.dig, Tool.tamp)), :press(vec2(26, 8)), :rebuild])
@@ -393,7 +393,7 @@ test "the notebook keeps its last 20 rows, as they stood, and goes on counting" 
   expect experiment.trials.map(trial => trial.number) == List.filled_by(20, i => i + 4)
 }
 
-test "wherever holding a tool would change the ground, so does the shortest tap" (
+test "wherever keeping a tool down would change the ground, so does the shortest tap" (
   scene: Scene,
   strokes: [Stroke; 8],
 ) {
@@ -402,13 +402,13 @@ test "wherever holding a tool would change the ground, so does the shortest tap"
   prepared = copy idle
   idle.step()
   for stroke in strokes {
-    var held = copy prepared, tapped = copy prepared
-    held.give([:pick(stroke.tool), :press(stroke.at())])
+    var kept_down = copy prepared, tapped = copy prepared
+    kept_down.give([:pick(stroke.tool), :press(stroke.at())])
     tapped.give([:pick(stroke.tool), :press(stroke.at()), :release])
-    held.step()
+    kept_down.step()
     tapped.step()
     expect (tapped.world.ground.tank == idle.world.ground.tank)
-      == (held.world.ground.tank == idle.world.ground.tank)
+      == (kept_down.world.ground.tank == idle.world.ground.tank)
   }
 }
 
@@ -598,7 +598,7 @@ test "a tank that's rebuilt or brought back is held until it's thumped, altered 
   experiment.give([:set_strength(:gentle), :rebuild, :pick(:thump)])
   expect commentary(experiment).starts_with("This tank is held")
 
-  // The house has no room, and Dig is held in the air.
+  // The house has no room, and Dig is down in the air.
   experiment.give([:pick(:model(:house)), :press(vec2(61, 30)), :pick(:dig), :press(vec2(90, 54))])
   experiment.wait_seconds(1)
   expect experiment.world == watered and commentary(experiment).starts_with("Drag to dig")
@@ -639,7 +639,7 @@ test "an open row's own tank can be brought back, which closes the row or cuts i
   expect experiment.trials[0] == closed
 }
 
-test "a tool that's held through Bring back doesn't go on to work on that tank" {
+test "a tool that's down through Bring back doesn't go on to work on that tank" {
   var experiment = Experiment(:town)
   experiment.give([:shake, :rebuild, :pick(:dig), :press(vec2(90, 54)), :bring_back(1)])
   experiment.obey(:move(vec2(26, 8)))
@@ -656,7 +656,7 @@ test "a row that has dropped out of the notebook can't be brought back" {
   expect experiment == before
 }
 
-// The quake may begin while a thump is still spreading, or while a tool is held.
+// The quake may begin while a thump is still spreading, or while a tool is down.
 test "whatever was done to a tank, it repeats its row when it's brought back, after any wait" (
   scene: Scene,
   strength: Strength,
@@ -739,7 +739,7 @@ test "Undo gives back what a drag found as it was pressed, though it began in th
     experiment.wait(5)
   }
 
-  // The tool is still held, and has to let go.
+  // The tool is still down, and has to let go.
   experiment.give([:set_strength(:gentle), :undo, :move(vec2(30, 15))])
   expect experiment.world == found and (experiment.tool, experiment.strength) == (:dig, :gentle)
   experiment.wait(5)

@@ -28,10 +28,10 @@ pub fn contents(world: World) -> List<Int> {
   totals
 }
 
-pub fn hold(edit world: World, tool: Tool, at: Vec2, steps: Int = 1) {
+pub fn use_tool(edit world: World, tool: Tool, at: Vec2, steps: Int = 1) {
   press = world.press(tool, at)
   for _ in 0..steps {
-    world.hold(tool, at, press)
+    world.apply(tool, at, press)
     world.step()
   }
 }
@@ -40,7 +40,7 @@ pub fn hold(edit world: World, tool: Tool, at: Vec2, steps: Int = 1) {
 pub fn sweep(edit world: World, tool: Tool, y: F32) {
   press = world.press(tool, vec2(0, y))
   for step in 0..600 {
-    world.hold(tool, vec2(F32(step) / 5, y), press)
+    world.apply(tool, vec2(F32(step) / 5, y), press)
     world.step()
   }
 }

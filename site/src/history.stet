@@ -2,7 +2,7 @@
 
 const most_presses = 10
 
-// `presses` has the oldest first. A tool can be held for a while before it changes anything, and
+// `presses` has the oldest first. A tool can be down for a while before it changes anything, and
 // may never, so until then what its press found is only `pending`.
 pub type History<T> { pub readonly presses: List<T> = [], pub readonly pending: T? = none }
   claim @presses.size <= 10

@@ -93,11 +93,11 @@ test "models on the riverbed's firm bank keep their places, while the channel's 
   }
 }
 
-// The claims on where a model is held share `dropped` with the code.
+// The claims on where a model is anchored share `dropped` with the code.
 test "a foot drops just as far as the ground that's been dug from under it" (x: u8, y: u8) {
   var world = World(:dry_town)
   (before, profile) = (world.models, world.ground.profile)
-  for _ in 0..30 { world.hold(:dig, vec2(F32(x) / 2, F32(y) / 8), :in_ground) }
+  for _ in 0..30 { world.apply(:dig, vec2(F32(x) / 2, F32(y) / 8), :in_ground) }
   after = world.ground.profile
   for i, model in world.models {
     for (was, foot) in [(before[i].left, model.left), (before[i].right, model.right)] {

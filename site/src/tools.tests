@@ -2,7 +2,7 @@ import shading { vec2 }
 import ./ground/earthworks { has_room_for_drain }
 import ./ground/material { looseness, wetness }
 import ./ground/ponds { water_level }
-import ./helpers { contents, hold, run, sweep }
+import ./helpers { contents, run, sweep, use_tool }
 import ./rules/cell { Cell }
 import ./rules/tank { Tank, place }
 import ./scenes { Scene }
@@ -18,8 +18,8 @@ fn tower_sinking(take world: World) -> F32 {
 
 test "drains beside the tower, or tamping under it, save it from the same quake" {
   var drained = World(:town), tamped = World(:town)
-  hold(edit drained, :drain, vec2(54, 30))
-  hold(edit drained, :drain, vec2(68, 30))
+  use_tool(edit drained, :drain, vec2(54, 30))
+  use_tool(edit drained, :drain, vec2(68, 30))
   sweep(edit tamped, :tamp, 30)
   expect tower_sinking(World(:town)) > 4
   expect tower_sinking(drained) < 2
@@ -48,7 +48,7 @@ test "a tank that's layered and wetted by hand turns liquid, but not before it's
 test "water that's poured on sand soaks down to the floor" {
   var world = World(:empty)
   sweep(edit world, :soil(:loose_sand), 8)
-  hold(edit world, :water, vec2(60, 30), steps: 120)
+  use_tool(edit world, :water, vec2(60, 30), steps: 120)
   run(edit world, 10)
   expect wetness(world.ground.tank.cells[place(60, 0)]) == 1.0
   expect wetness(world.ground.tank.cells[place(60, 5)]) < 0.05
@@ -56,7 +56,7 @@ test "water that's poured on sand soaks down to the floor" {
 
 test "a press in the ground swaps the soil there, and leaves it as wet" {
   var world = World(:town)
-  hold(edit world, :soil(:clay), vec2(30, 12))
+  use_tool(edit world, :soil(:clay), vec2(30, 12))
   expect world.ground.tank.cells[place(30, 12)].has(:clay)
   expect world.ground.tank.cells[place(30, 17)].has(:sand)
   expect wetness(world.ground.tank.cells[place(30, 12)]) == 1.0
@@ -64,7 +64,7 @@ test "a press in the ground swaps the soil there, and leaves it as wet" {
 
 test "digging takes away a model that it starts on, and can empty the tank" {
   var world = World(:island)
-  hold(edit world, :dig, vec2(64, 40))
+  use_tool(edit world, :dig, vec2(64, 40))
   expect world.models.map(model => model.kind.name).join(" ") == "house pipe tree house"
   for _ in 0..2 { sweep(edit world, :dig, -1) }
   expect contents(world)[1..] == [0, 0, 0]
@@ -72,11 +72,11 @@ test "digging takes away a model that it starts on, and can empty the tank" {
 
 test "a model can't be put where another is" {
   var world = World(:town)
-  hold(edit world, :model(:house), vec2(66, 30))
-  hold(edit world, :model(:pipe), vec2(42, 16))
+  use_tool(edit world, :model(:house), vec2(66, 30))
+  use_tool(edit world, :model(:pipe), vec2(42, 16))
   expect world.models.size == 7
-  hold(edit world, :model(:house), vec2(40, 30))
-  hold(edit world, :model(:pipe), vec2(61, 16))
+  use_tool(edit world, :model(:house), vec2(40, 30))
+  use_tool(edit world, :model(:pipe), vec2(61, 16))
   expect world.models.size == 9
 }
 
@@ -102,23 +102,23 @@ test "digging leaves a level floor at the pointer's height" {
 
 test "a drain still stands under a thin cover, but not once it's been dug out and filled in" {
   var world = World(:dry_town)
-  hold(edit world, :drain, vec2(30.5, 30))
+  use_tool(edit world, :drain, vec2(30.5, 30))
   expect [28.5, 29.5, 31.5, 32.5].map(x => world.has_room_for(:drain, vec2(F32(x), 30)))
     == [true, false, false, true]
 
-  hold(edit world, :soil(:clay), vec2(30.5, 30), steps: 30)
+  use_tool(edit world, :soil(:clay), vec2(30.5, 30), steps: 30)
   expect world.ground.profile.surface(30) > 29 and not world.has_room_for(:drain, vec2(30.5, 30))
 
-  hold(edit world, :dig, vec2(30.5, 3), steps: 60)
-  hold(edit world, :soil(:loose_sand), vec2(30.5, 30), steps: 90)
+  use_tool(edit world, :dig, vec2(30.5, 3), steps: 60)
+  use_tool(edit world, :soil(:loose_sand), vec2(30.5, 30), steps: 90)
   expect world.ground.tank.cells[place(30, 0)].has(:gravel)
   expect world.has_room_for(:drain, vec2(30.5, 30))
 }
 
 test "gravel that has slid off a drain isn't another drain" {
   var world = World(:dry_town)
-  hold(edit world, :drain, vec2(30.5, 30))
-  hold(edit world, :dig, vec2(35.5, 22), steps: 10)
+  use_tool(edit world, :drain, vec2(30.5, 30))
+  use_tool(edit world, :dig, vec2(35.5, 22), steps: 10)
   run(edit world, 1)
   expect world.ground.tank.cells[place(33, 0)..place(34, 0)].any(cell => cell.has(:gravel))
   expect [32.5, 33.5].all(x => world.has_room_for(:drain, vec2(F32(x), 30)))
@@ -146,7 +146,7 @@ test "tamping, watering and putting down a model neither add soil nor take any a
   at = vec2(F32(x) * 0.6 - 15, F32(y) * 0.25 - 10)
   for tool in [Tool.tamp, :water, :model(kind)] {
     before = contents(world)
-    hold(edit world, tool, at, steps: 2)
+    use_tool(edit world, tool, at, steps: 2)
     after = contents(world)
     expect after[1..] == before[1..]
     expect match tool {

@@ -203,8 +203,9 @@ pub spec fn Trial.after_watching(self, world: World) -> Trial {
   trial
 }
 
-// Nearly all the damage is done by the time that the table stops.
-pub fn Trial.stop(edit self, world: World) {
+// Ends a trial's measuring before it has finished by itself. It's only cut short if the table is
+// still shaking, since nearly all the damage is done by the time that the table stops.
+pub fn Trial.close(edit self, world: World) {
   @progress = if world.is_quaking() { :cut_short } else { :finished }
 }
 

@@ -1,7 +1,7 @@
 import shading { vec2 }
 import ./ground/material { Material }
 import ./ground/slopes { top_of }
-import ./helpers { hold, run, shaken }
+import ./helpers { run, shaken, use_tool }
 import ./scenes { Scene }
 
 test "volcanoes break through the town's clay, heap sand on it, and die down" {
@@ -63,7 +63,7 @@ test "no other soil seals a volcano that it's poured on" {
   wreck = shaken(:town, 10)
   for material in [Material.loose_sand, :packed_sand] {
     var world = copy wreck
-    hold(edit world, :soil(material), vec2(49.5, 34), steps: 30)
+    use_tool(edit world, :soil(material), vec2(49.5, 34), steps: 30)
     expect world.ground.profile.surface(49) > 31 and world.volcanoes.size == 4
   }
 }

@@ -46,7 +46,7 @@ spec fn stand_alike(before: [Model], after: [Model]) -> Bool {
 }
 
 // Each has kept its place in the soil, or has dropped onto the ground because that soil has gone.
-spec fn are_held(before: [Model], after: [Model], tank: Tank) -> Bool {
+spec fn are_anchored(before: [Model], after: [Model], tank: Tank) -> Bool {
   after.size == before.size and every i, was in before {
     after[i].kind == was.kind
       and identical(after[i].left, was.left.dropped(tank))
@@ -115,19 +115,20 @@ pub fn World.poses(self) -> List<(Kind, Pose)> {
 // The same world in every way, except that nothing is shaking it.
 pub spec fn World.stilled(self) -> World { World { ..self, shaking: Shaking {} } }
 
-// No soil or water has been touched, no model has been added or taken away, and no volcano has been
-// sealed. Clay that's swapped for clay can seal one, and leave every cell as it was.
-pub fn World.is_built_like(self, other: World) -> Bool {
-  @ground.tank.cells == other.ground.tank.cells
-    and @models.size == other.models.size
-    and @volcanoes.size == other.volcanoes.size
+// Whether a tool has touched any soil or water, added or taken away a model, or sealed a volcano.
+// Clay that's swapped for clay can seal one, and leave every cell as it was. Time changes cells
+// too, so `before` has to be from the same step.
+pub fn World.is_built_on_since(self, before: World) -> Bool {
+  @ground.tank.cells != before.ground.tank.cells
+    or @models.size != before.models.size
+    or @volcanoes.size != before.volcanoes.size
 }
 
 pub fn World.stop_shaking(edit self) { @shaking = Shaking {} }
 
 // They're alike in every way, except for the rest of a thump that's spreading, which Rebuild stops.
 // A thump that has only just landed does count, since it has left no other mark yet.
-pub fn World.is_same_tank(self, other: World) -> Bool {
+pub fn World.is_same_but_for_old_thumps(self, other: World) -> Bool {
   claim if result { @stilled() == other.stilled() }
   claim if self == other { result }
 
@@ -149,7 +150,7 @@ pub fn World.step(edit self) {
   }
 
   // However hard it's shaken, a tank with no liquid in it holds every model fast.
-  claim old @ground.has_liquid() or are_held(old @models, @models, @ground.tank)
+  claim old @ground.has_liquid() or are_anchored(old @models, @models, @ground.tank)
 
   // A volcano stays where it began, and only begins in liquid sand that's under clay.
   claim every volcano in @volcanoes {
@@ -180,7 +181,7 @@ pub fn World.step(edit self) {
     stand_models(edit tank, edit @models)
   })
 
-  prove are_held(stepped, @models, @ground.tank)
+  prove are_anchored(stepped, @models, @ground.tank)
 }
 
 fn reload(edit ground: Ground, models: [Model]) {
@@ -192,7 +193,7 @@ fn stand_models(edit tank: Tank, edit models: List<Model>) {
   claim tank.cells == old tank.cells
   claim models.size == old models.size
   claim every i, was in old models { identical(models[i], was.dropped(tank)) }
-  claim are_held(old models, models, tank)
+  claim are_anchored(old models, models, tank)
 
   for edit model in models { model = model.dropped(tank) }
   set_loads(edit tank, models)
@@ -220,8 +221,8 @@ pub fn World.has_room_for(self, tool: Tool, at: Vec2) -> Bool {
   }
 }
 
-// Does what a tool does as it's pressed. One that's meant to be held starts work at once, since a
-// tap can be over before the next step.
+// Does what a tool does as it's pressed. One that's meant to be kept down starts work at once,
+// since a tap can be over before the next step.
 pub fn World.press(edit self, tool: Tool, at: Vec2) -> Press {
   claim @is_quaking() == old @is_quaking()
   claim if tool == :thump {
@@ -236,7 +237,7 @@ pub fn World.press(edit self, tool: Tool, at: Vec2) -> Press {
   }
 
   claim seals_only_with_clay(tool, old self, self)
-  claim if tool != :thump and @is_built_like(old self) { identical(self, old self) }
+  claim if tool != :thump and not @is_built_on_since(old self) { identical(self, old self) }
 
   press: Press = if at.y < @ground.profile.surface(column_at(at.x)) { :in_ground } else { :in_air }
   match tool {
@@ -247,21 +248,21 @@ pub fn World.press(edit self, tool: Tool, at: Vec2) -> Press {
         stand_models(edit tank, edit @models)
       })
 
-      prove if @is_built_like(old self) { identical(@models, old @models) }
+      prove if not @is_built_on_since(old self) { identical(@models, old @models) }
     }
     :dig => {
       @models.retain(model => not model.covers(at, @ground.profile))
       reload(edit @ground, @models)
-      @hold(tool, at, press)
+      @apply(tool, at, press)
     }
     :model(kind) => if @placed(kind, at) is some(model) {
       @models.push(model.dropped(@ground.tank))
       reload(edit @ground, @models)
     }
-    :tamp | :soil(_) | :water => @hold(tool, at, press)
+    :tamp | :soil(_) | :water => @apply(tool, at, press)
   }
 
-  prove if tool is :drain | :dig and @is_built_like(old self) {
+  prove if tool is :drain | :dig and not @is_built_on_since(old self) {
     identical(@ground, old @ground)
   } by {
     same_ground(old self, self)
@@ -276,16 +277,16 @@ pub fn World.placed(self, kind: Kind, at: Vec2) -> Model? {
   if @models.any(other => other.overlaps(model, @ground.profile)) { none } else { model }
 }
 
-// Does what a tool does at each step while it's held down.
-pub fn World.hold(edit self, tool: Tool, at: Vec2, press: Press) {
+// Does what a tool does at each step while it's down.
+pub fn World.apply(edit self, tool: Tool, at: Vec2, press: Press) {
   claim @is_quaking() == old @is_quaking()
   claim @models.size == old @models.size
   claim every i, was in old @models { identical(@models[i], was.dropped(@ground.tank)) }
-  claim if tool is :thump | :drain | :model(_) { @is_built_like(old self) }
+  claim if tool is :thump | :drain | :model(_) { not @is_built_on_since(old self) }
   claim seals_only_with_clay(tool, old self, self)
 
   // A tool that builds nothing leaves no trace at all.
-  claim if @is_built_like(old self) { identical(self, old self) }
+  claim if not @is_built_on_since(old self) { identical(self, old self) }
 
   @ground.change((edit tank, _, profile) => {
     match (tool, press) {
@@ -307,16 +308,16 @@ pub fn World.hold(edit self, tool: Tool, at: Vec2, press: Press) {
     stand_models(edit tank, edit @models)
   })
 
-  prove if @is_built_like(old self) {
+  prove if not @is_built_on_since(old self) {
     identical(@ground, old @ground) and identical(@models, old @models)
   } by {
     same_ground(old self, self)
   }
 }
 
-pub spec fn World.held(self, tool: Tool, at: Vec2, press: Press) -> World {
+pub spec fn World.after_applying(self, tool: Tool, at: Vec2, press: Press) -> World {
   var world = self
-  world.hold(tool, at, press)
+  world.apply(tool, at, press)
   world
 }
 

@@ -6,7 +6,7 @@ import shading { Quad, black, exp, modulo, vec2 }
 import ../experiment { Experiment }
 import ../ground/profile { tank_width }
 import ../shaking { Thump, thump_seconds }
-import ./figures
+import ./cutouts
 import ./grains { Grain }
 import ./lens
 import ./marks
@@ -62,7 +62,7 @@ pub fn Painter.draw_tank(self, canvas: HTMLCanvasElement, experiment: Experiment
     pass.camera.top_left.x -= sway
     @draw_ground(edit pass, look)
     vents.draw(edit pass, world, look)
-    figures.draw(edit pass, experiment, @section, look)
+    cutouts.draw(edit pass, experiment, @section, look)
     marks.draw(edit pass, experiment, Look { ..look, time: @hand_time })
     pass.fill_with_alpha(:premultiplied, pixel => room.glass(pixel.position_2d(), look))
   })

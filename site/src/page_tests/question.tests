@@ -167,7 +167,7 @@ test "a tank that's thrown away in a quake is cut short at the moment of the ans
   expect line.words().list().size == 20
 }
 
-test "a tool that's held as the question comes up stops when it's let go" {
+test "a tool that's down as the question comes up stops when it's let go" {
   set_time_limit(8m)
   is_by_finger = each(false, true)
   tab = open_with_lesson_playing(has_touch_screen: is_by_finger)

@@ -142,7 +142,7 @@ test "Undo stops the lesson, and takes back the teacher's drains one at a time" 
   expect sand(tab) == 16_544 and tab.is_disabled("Undo")
 }
 
-test "Tab and Enter work Undo, which lets go of a tool that the mouse is holding" {
+test "Tab and Enter work Undo, which lets go of a tool that the mouse is keeping down" {
   set_time_limit(8m)
   tab = open_with_lesson_stopped()
   tab.resize(1366, 768)

@@ -26,52 +26,52 @@ const flood = srgb(0x2a8fc7)
 // is a chalk outline of where a model ended up last time.
 type Style = lit | dark | preview | ghost
 
-data Figure { kind: Kind, pose: Pose, style: Style, size: Vec2, paint: Rgb }
+data Cutout { kind: Kind, pose: Pose, style: Style, size: Vec2, paint: Rgb }
 
-fn Figure.new(kind: Kind, pose: Pose, style: Style) -> Figure {
+fn Cutout.new(kind: Kind, pose: Pose, style: Style) -> Cutout {
   paint = paints[(pose.at.x / 8).to_int_clamped(0, 99) % paints.size]
-  Figure { kind, pose, style, size: vec2(kind.width, kind.height), paint }
+  Cutout { kind, pose, style, size: vec2(kind.width, kind.height), paint }
 }
 
 pub fn draw(edit pass: RenderPass, experiment: Experiment, section: Section, look: Look) {
   pass.draw_quads(
-    gpu.Buffer.of(figures_in(experiment)),
+    gpu.Buffer.of(cutouts_in(experiment)),
     :premultiplied,
-    figure => figure.quad(),
-    (pixel, figure) => figure.color_at(pixel.position_2d(), section, look),
+    cutout => cutout.quad(),
+    (pixel, cutout) => cutout.color_at(pixel.position_2d(), section, look),
   )
 }
 
-fn figures_in(experiment: Experiment) -> List<Figure> {
+fn cutouts_in(experiment: Experiment) -> List<Cutout> {
   (world, profile) = (experiment.world, experiment.world.ground.profile)
-  var figures = world.models.map(model => {
+  var cutouts = world.models.map(model => {
     // Trees and towers whip a little as the table sways.
     pose = model.pose(profile)
     whip = world.shaking.sway() * 0.007 * (model.kind.height / model.kind.width).powi(2)
-    Figure(
+    Cutout(
       model.kind,
       Pose { ..pose, tilt: pose.tilt - whip },
       if model.is_wrecked { :dark } else { :lit },
     )
   })
 
-  for (kind, pose) in experiment.ghosts { figures.push(Figure(kind, pose, :ghost)) }
+  for (kind, pose) in experiment.ghosts { cutouts.push(Cutout(kind, pose, :ghost)) }
   if experiment.tool is :model(kind)
       and experiment.hand is some(hand)
       and world.placed(kind, hand.at) is some(model) {
-    figures.push(Figure(kind, model.pose(profile), :preview))
+    cutouts.push(Cutout(kind, model.pose(profile), :preview))
   }
 
-  figures
+  cutouts
 }
 
-fn Figure.quad(self) -> Quad {
+fn Cutout.quad(self) -> Quad {
   middle = vec2(0, if @kind == :pipe { 0 } else { @size.y / 2 })
   Quad.rectangle(@pose.at + middle.rotate(direction(@pose.tilt)), @size + 5, @pose.tilt)
 }
 
 // What's under the ground or under water still shows, but dimly.
-fn Figure.color_at(self, point: Vec2, section: Section, look: Look) -> Rgba {
+fn Cutout.color_at(self, point: Vec2, section: Section, look: Look) -> Rgba {
   at = (point - @pose.at).rotate(direction(-@pose.tilt))
   if @style == :ghost { return trim.opaque() * @outline(at, look) }
   color = match @kind {
@@ -89,7 +89,7 @@ fn Figure.color_at(self, point: Vec2, section: Section, look: Look) -> Rgba {
   drowned.mix(buried, look.cover(point.y - section.surface(point.x)))
 }
 
-fn Figure.outline(self, at: Vec2, look: Look) -> F32 {
+fn Cutout.outline(self, at: Vec2, look: Look) -> F32 {
   outside = match @kind {
     :house => max(box(at - vec2(0, 5), 5.5, 5), gable(at))
     :tower => box(at - vec2(0, 8.6), 5, 9)
@@ -103,7 +103,7 @@ fn Figure.outline(self, at: Vec2, look: Look) -> F32 {
 
 fn gable(at: Vec2) -> F32 { (abs(at.x) * 0.64 + at.y - 10) * 0.84 }
 
-fn Figure.house(self, at: Vec2, look: Look) -> Rgba {
+fn Cutout.house(self, at: Vec2, look: Look) -> Rgba {
   boards = 0.92 + 0.08 * fract(at.y * 1.4) - smoothstep(4.8, 6, at.y) * 0.35
   roof = max(gable(at), 5.8 - at.y)
   courses = 0.7 + 0.3 * fract(-at.y * 1.3) - at.x * 0.025
@@ -118,7 +118,7 @@ fn Figure.house(self, at: Vec2, look: Look) -> Rgba {
     .mix(timber.opaque(), look.cover(box(at - vec2(0, 1.85), 0.92, 1.85)))
 }
 
-fn Figure.tower(self, at: Vec2, look: Look) -> Rgba {
+fn Cutout.tower(self, at: Vec2, look: Look) -> Rgba {
   bay = vec2(floor(at.x / 3 + 1.5), floor(at.y / 3.4))
   window = vec2(modulo(at.x + 1.5, 3) - 1.5, modulo(at.y, 3.4) - 1.9)
   front = box(at - vec2(0, 8.5), 4.4, 8.5)
@@ -134,7 +134,7 @@ fn Figure.tower(self, at: Vec2, look: Look) -> Rgba {
 }
 
 // `room` is a random number from 0.0 to 1.0, since not everyone is at home.
-fn Figure.window_color(self, room: F32) -> Rgb {
+fn Cutout.window_color(self, room: F32) -> Rgb {
   if @style != :dark and room < 0.75 { lamplight } else { unlit }
 }
 
