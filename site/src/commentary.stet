@@ -3,8 +3,22 @@ import ./experiment { Experiment }
 import ./tools { Tool }
 
 pub fn commentary(experiment: Experiment) -> Str {
+  latest = if is_preparing(experiment) { none } else { news(experiment) }
+  latest else hint(experiment.tool)
+}
+
+// Someone who's getting the tank ready needs to know how their tool works, more than any news.
+fn is_preparing(experiment: Experiment) -> Bool {
   if experiment.is_held {
-    if experiment.tool != :thump { return hint(experiment.tool) }
+    experiment.tool != :thump
+  } else {
+    experiment.tool.alters() and not experiment.world.is_quaking()
+  }
+}
+
+// The most pressing thing that there is to say about the tank.
+fn news(experiment: Experiment) -> Str? {
+  if experiment.is_held {
     return "This tank is held still while you add drains or tamp. A thump, a shake or other building lets it go."
   }
 
@@ -12,9 +26,6 @@ pub fn commentary(experiment: Experiment) -> Str {
   if world.is_quaking() and experiment.was_made_to_wait and experiment.tool != :thump {
     return "Wait until the table stops. Only Thump works during a quake."
   }
-
-  is_building = experiment.tool is not :thump | :drain | :tamp
-  if is_building and not world.is_quaking() { return hint(experiment.tool) }
 
   if world.volcanoes.any(volcano => volcano.is_gushing()) {
     return "The water has cracked the clay, and is carrying sand out with it. Sand volcanoes!"
@@ -32,7 +43,7 @@ pub fn commentary(experiment: Experiment) -> Str {
     return "Press Rebuild to put everything back. Then add drains or tamp, and try the same shake."
   }
 
-  hint(experiment.tool)
+  none
 }
 
 table hint(tool: Tool) -> Str {

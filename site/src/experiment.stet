@@ -1,6 +1,7 @@
 // A tank that can be shaken, put back as it was, changed and shaken again, with a record of each
 // try.
 import shading { Vec2, vec2 }
+
 import ./history { History }
 import ./models { Kind, Pose }
 import ./rules/tank { is_conserved }
@@ -146,9 +147,6 @@ spec fn keeps_closed_rows(before: [Trial], after: [Trial]) -> Bool {
 
 // Thump does all that it does as it's pressed.
 fn is_at_work(tool: Tool, hand: Hand?) -> Bool { tool != :thump and hand?.press is not none }
-
-// These are what a pupil tries between two trials, so they leave a tank held.
-fn is_remedy(tool: Tool) -> Bool { tool is :drain | :tamp }
 
 pub spec fn Experiment.is_building(self) -> Bool { is_at_work(@tool, @hand) }
 
@@ -564,7 +562,7 @@ pub fn Experiment.step(edit self) {
     @world.apply(@tool, hand.at, press)
     if @world.is_built_on_since(before) {
       @changes.add(@tool)
-      (@is_newly_built, @is_held) = (true, @is_held and is_remedy(@tool))
+      (@is_newly_built, @is_held) = (true, @is_held and not @tool.alters())
       @history.count_press()
     }
   }
@@ -730,7 +728,7 @@ fn Experiment.press(edit self, at: Vec2) {
   @hand = Hand { at, press: @world.press(@tool, at) }
   if @world.is_built_on_since(before) {
     @changes.add(@tool)
-    (@is_newly_built, @is_held) = (true, @is_held and is_remedy(@tool))
+    (@is_newly_built, @is_held) = (true, @is_held and not @tool.alters())
     @history.count_press()
   }
 }

@@ -44,6 +44,8 @@ pub fn follow(
   is_held: Bool,
 ) {
   grains.each((_, edit grain) => {
+    // Nothing may move in a held tank, so each grain is drawn at its home. Otherwise it would go on
+    // swirling in liquid, or sliding back from where it had drifted in the tank that was replaced.
     if is_held { grain.drift = Vec2.zero() }
     spot =
       (grain.home + grain.drift).max(vec2(0.1, 0.1)).min(vec2(F32(columns), F32(pond_row)) - 0.1)

@@ -88,7 +88,7 @@ pub view BringBackButton(number: Int) {
     aria-label="Bring back trial {number}"
     on.click={
       session.send(:bring_back(number))
-      if session.pending is none { screen.scroll_to_tank() }
+      screen.show_outcome(:bring_back(number))
     }
   >
     "Bring back"

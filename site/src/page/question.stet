@@ -27,9 +27,9 @@ pub view ThrowAwayButton() {
   <button
     class="danger"
     on.click={
-      brings_back = session.pending?.command is some(:bring_back(_))
+      command = session.pending?.command else return
       session.throw_tank_away()
-      if brings_back { screen.scroll_to_tank() }
+      screen.show_outcome(command)
     }
   >
     "Throw it away"

@@ -3,6 +3,7 @@ import browser
 import gpu
 import graphics
 import ../draw/painter { Painter }
+import ../experiment { Command }
 import ../shaking { step_seconds }
 import ./session
 
@@ -18,9 +19,15 @@ pub fn draw_tank_on(canvas: HTMLCanvasElement) { @tank_canvas = canvas }
 
 pub fn draw_lens_on(canvas: HTMLCanvasElement) { @lens_canvas = canvas }
 
+// A tank that's been brought back is scrolled into view, since its row may be far below it. A
+// command that's waiting for the person's answer hasn't done anything yet.
+pub fn show_outcome(command: Command) {
+  if command is :bring_back(_) and session.pending is none { scroll_to_tank() }
+}
+
 // This waits for the page to be drawn, since a question that's closing takes the focus back to its
 // button, and the board above the tank may change its height.
-pub action scroll_to_tank() {
+action scroll_to_tank() {
   restart if running
 
   await next_draw()
