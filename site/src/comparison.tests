@@ -1,61 +1,15 @@
-import shading { vec2 }
-import ./experiment { Experiment }
 import ./scenes { Scene }
 import ./shaking { Strength }
-import ./tools { Tool }
 import ./trial { Progress }
 import ./world { World }
 
-fn texts(damage: Damage, other: Damage?) -> List<Text> {
+pub fn texts(damage: Damage, other: Damage?) -> List<Text> {
   lines(damage, other).map(line => "{line.name} | {line.other} | {line.trial} | {line.difference}")
 }
 
 fn is_fair(trial: Trial, other: Trial) -> Bool {
   comparison = compare([other, trial], trial.number, other.number) else panic("both are there")
   not comparison.is_unfair()
-}
-
-fn run_trial(edit experiment: Experiment) -> Trial {
-  experiment.obey(:shake)
-  for _ in 0..31 * 60 { experiment.step() }
-  experiment.trials.last() else panic("it was just shaken")
-}
-
-fn press(edit experiment: Experiment, tool: Tool, x: F32, y: F32) {
-  experiment.obey(:pick(tool))
-  experiment.obey(:press(vec2(x, y)))
-  for _ in 0..6 { experiment.step() }
-  experiment.obey(:release)
-}
-
-test "drains in a wreck aren't a fair test" {
-  set_time_limit(2m)
-  var experiment = Experiment(:town)
-  first = run_trial(edit experiment)
-  for x in [F32(54.5), 68.5] { press(edit experiment, :drain, x, 30) }
-  second = run_trial(edit experiment)
-  expect first_partner(second, experiment.trials) == 1
-  expect differences(second, first) == [:drains, :shaken] and not is_fair(second, first)
-  expect texts(second.damage, first.damage)[2].starts_with("Tower at 61 | 6.0 cm, 14° | 0.5 cm")
-}
-
-test "a second pipe at 40 and a house that was taken away have no partners" {
-  set_time_limit(2m)
-  var experiment = Experiment(:town)
-  first = run_trial(edit experiment)
-  experiment.obey(:rebuild)
-  press(edit experiment, :model(:pipe), 40, 8)
-  press(edit experiment, :dig, 101, 33)
-  second = run_trial(edit experiment)
-  expect first_partner(second, experiment.trials) == 1
-  expect first_partner(first, experiment.trials) is none
-  expect differences(second, first) == [:altered] and is_fair(second, first)
-
-  shown = texts(second.damage, first.damage)
-  expect shown.size == 8
-  expect shown[1] == "Pipe at 40 | 11.9 cm | 11.7 cm | 0.2 cm less"
-  expect shown[2] == "Pipe at 40 | — | 0.3 cm | "
-  expect shown[5] == "House at 101 | 4.1 cm, 4° | — | "
 }
 
 test "models are listed from left to right, with no trees, and a little liquid has no difference" {

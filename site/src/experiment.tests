@@ -1,11 +1,9 @@
 import ./commentary { commentary }
+import ./comparison { Comparison, compare, first_partner, texts }
 import ./helpers { contents }
 import ./readout { sand_milliliters, water_milliliters }
 import ./rules/tank { place }
 import ./shaking { steps_per_second }
-
-// What a strong quake does to the town if nobody touches it.
-const plain_figures = "49% 6.0 cm 14° 12.0 cm 4"
 
 fn Experiment.wait(edit self, steps: Int) {
   for _ in 0..steps { @step() }
@@ -13,11 +11,95 @@ fn Experiment.wait(edit self, steps: Int) {
 
 fn Experiment.wait_seconds(edit self, seconds: Int) { @wait(seconds * steps_per_second) }
 
+fn Experiment.wait_for_table(edit self) {
+  while not @can_shake() { @step() }
+}
+
 fn Experiment.give(edit self, commands: [Command]) {
   for command in commands { @obey(command) }
 }
 
 fn Experiment.tap(edit self, x: F32, y: F32) { @give([:press(vec2(x, y)), :release]) }
+
+// Drags the tool sideways at a steady speed.
+fn Experiment.drag(edit self, from: Vec2, to_x: F32, seconds: Int) {
+  steps = seconds * steps_per_second
+  @obey(:press(from))
+  for step in 1..=steps {
+    @obey(:move(vec2(from.x + F32(step) * (to_x - from.x) / F32(steps), from.y)))
+    @step()
+  }
+
+  @obey(:release)
+}
+
+// Each press takes a tenth of a second, in which water starts to fill the gravel.
+fn Experiment.sink_two_drains(edit self) {
+  @obey(:pick(:drain))
+  for x in [F32(54.5), 68.5] {
+    @tap(x, 30)
+    @wait(6)
+  }
+}
+
+// Shakes the tank, and waits for the row to close.
+fn Experiment.run_trial(edit self) -> Trial {
+  @obey(:shake)
+  while @trials[@trials.size - 1].progress == :running { @step() }
+  @trials[@trials.size - 1]
+}
+
+// The places run from well outside the tank on one side to well outside it on the other.
+data Stroke { tool: Tool, x: u8, y: u8 }
+
+fn Stroke.at(self) -> Vec2 { vec2(F32(@x) * 0.6 - 15, F32(@y) * 0.25 - 10) }
+
+// Something that a pupil does. Water, a drain and a thump are this many centimeters across, and
+// `bring_back` has a trial's number. Both wrap around, so that any that's generated will do. Only
+// a `whole_quake` takes any time, since it waits for the table to stop.
+type Move =
+  | stroke(Stroke)
+  | water(u8)
+  | drain(u8)
+  | thump(u8)
+  | dig_in_air
+  | shake
+  | whole_quake
+  | rebuild
+  | undo
+  | bring_back(u8)
+
+fn Experiment.make(edit self, move: Move) {
+  @give(match move {
+    :stroke(stroke) => [:pick(stroke.tool), :press(stroke.at()), :release]
+    :water(x) => [:pick(:water), :press(vec2(F32(x % 120), 45)), :release]
+    :drain(x) => [:pick(:drain), :press(vec2(F32(x % 120), 30)), :release]
+    :thump(x) => [:pick(:thump), :press(vec2(F32(x % 120), 15)), :release]
+    :dig_in_air => [:pick(:dig), :press(vec2(90, 54)), :release]
+    :shake | :whole_quake => [:shake]
+    :rebuild => [:rebuild]
+    :undo => [:undo]
+    :bring_back(number) => [:bring_back((Int(number) - 1).floor_mod(max(@trials.size, 1)) + 1)]
+  })
+
+  if move == :whole_quake { @wait_for_table() }
+}
+
+// This begins with a rebuilt town, whose row is trial 1.
+fn town_after(moves: [Move]) -> Experiment {
+  var experiment = Experiment(:town)
+  experiment.give([:shake, :rebuild])
+  for move in moves { experiment.make(move) }
+  experiment
+}
+
+// Water has been poured on it for a second, and is still being poured.
+fn watered_town() -> Experiment {
+  var experiment = Experiment(:town)
+  experiment.give([:pick(:water), :press(vec2(40, 45))])
+  experiment.wait_seconds(1)
+  experiment
+}
 
 // The milliliters of sand and of water.
 fn Experiment.totals(self) -> (Int, Int) {
@@ -26,20 +108,20 @@ fn Experiment.totals(self) -> (Int, Int) {
 
 fn Experiment.names(self) -> List<Text> { @trials.map(trial => trial.description()) }
 
-fn Experiment.says_to_wait(self) -> Bool {
-  commentary(self).starts_with("Wait until the table stops")
-}
-
 fn figures(trial: Trial) -> Text {
   damage = trial.damage
   "{damage.liquid_percent}% {damage.sinking().to_fixed(1)} cm {damage.tilt().to_fixed(0)}° "
     + "{damage.pipe_rise().to_fixed(1)} cm {damage.volcanoes}"
 }
 
-fn Experiment.run_trial(edit self) -> Trial {
-  @obey(:shake)
-  while @trials[@trials.size - 1].progress == :running { @step() }
-  @trials[@trials.size - 1]
+// What a strong quake does to the town if nobody touches it.
+const plain_figures = "49% 6.0 cm 14° 12.0 cm 4"
+
+// Both rows measured the same, in every figure and at every point of their lines.
+fn repeats(trial: Trial, first: Trial) -> Bool { trial == Trial { ..first, number: trial.number } }
+
+fn Experiment.says_to_wait(self) -> Bool {
+  commentary(self).starts_with("Wait until the table stops")
 }
 
 test "a rebuilt tank suffers the same damage from the same quake, and less once it has drains" {
@@ -104,11 +186,6 @@ test "an empty tank can be shaken" {
   expect experiment.run_trial().strains.all(strain => strain == 0)
 }
 
-// The places run from well outside the tank on one side to well outside it on the other.
-data Stroke { tool: Tool, x: u8, y: u8 }
-
-fn Stroke.at(self) -> Vec2 { vec2(F32(@x) * 0.6 - 15, F32(@y) * 0.25 - 10) }
-
 test "whatever is built, a quake conserves it and leaves no gap in any column" (
   scene: Scene,
   strokes: [Stroke; 5],
@@ -169,9 +246,7 @@ test "a tamper that's pressed in a quake does nothing until it's pressed again" 
 }
 
 test "water that's being poured stops when a quake starts, and doesn't start again" {
-  var experiment = Experiment(:town)
-  experiment.give([:pick(:water), :press(vec2(40, 45))])
-  experiment.wait_seconds(1)
+  var experiment = watered_town()
   poured = experiment.totals()
   expect poured.1 > 13_357
 
@@ -221,7 +296,7 @@ test "the first press after the table stops closes the row as it stood, and then
 test "a row that's closed at the very moment that the table stops isn't cut short" {
   var experiment = Experiment(:town)
   experiment.give([:pick(:dig), :shake])
-  while not experiment.can_shake() { experiment.step() }
+  experiment.wait_for_table()
   experiment.tap(26, 8)
   expect experiment.trials[0].progress == :finished
 }
@@ -404,7 +479,7 @@ test "wherever keeping a tool down would change the ground, so does the shortest
   for stroke in strokes {
     var kept_down = copy prepared, tapped = copy prepared
     kept_down.give([:pick(stroke.tool), :press(stroke.at())])
-    tapped.give([:pick(stroke.tool), :press(stroke.at()), :release])
+    tapped.make(:stroke(stroke))
     kept_down.step()
     tapped.step()
     expect (tapped.world.ground.tank == idle.world.ground.tank)
@@ -461,17 +536,6 @@ test "the riverbed's row has all of its sinking, though little of its sand stays
   expect figures(experiment.run_trial()) == "23% 5.5 cm 16° 11.6 cm 2"
 }
 
-// Drags the tool from the left wall at a steady 12 cm a second.
-fn Experiment.drag_across(edit self, y: F32, seconds: Int) {
-  @obey(:press(vec2(0, y)))
-  for step in 1..=seconds * steps_per_second {
-    @obey(:move(vec2(F32(step) / 5, y)))
-    @step()
-  }
-
-  @obey(:release)
-}
-
 fn Experiment.volcano_columns(self) -> List<Int> {
   @world.volcanoes.map(volcano => volcano.column).sorted()
 }
@@ -484,11 +548,11 @@ test "clay that's poured over a wreck seals the volcanoes under it, and the rest
   expect wreck.volcano_columns() == [32, 49, 72, 89]
 
   var capped = copy wreck, half_capped = copy wreck
-  capped.drag_across(34, 10)
+  capped.drag(vec2(0, 34), 120, 10)
   damage = capped.run_trial().damage
   expect damage.liquid_percent == 0 and not damage.had_liquid and damage.volcanoes == 0
 
-  half_capped.drag_across(34, 5)
+  half_capped.drag(vec2(0, 34), 60, 5)
   expect half_capped.volcano_columns() == [72, 89]
   expect half_capped.run_trial().damage.volcanoes == 2
   expect half_capped.volcano_columns() == [72, 89]
@@ -500,7 +564,7 @@ test "clay that's swapped for clay seals a volcano, which is building though no 
   set_time_limit(2m)
   var experiment = Experiment(:town)
   experiment.give([:pick(:soil(:clay)), :set_strength(:violent)])
-  for y in [F32(32), 28] { experiment.drag_across(y, 10) }
+  for y in [F32(32), 28] { experiment.drag(vec2(0, y), 120, 10) }
   experiment.obey(:shake)
   experiment.wait_seconds(11)
   wreck = experiment.world
@@ -522,7 +586,8 @@ test "a command is one to ask about just when it would lose work, which the boar
   var is_altered = false, is_shaken = false, is_built_since = false
   for stroke in strokes {
     before = experiment.world
-    experiment.give([:pick(stroke.tool), :press(stroke.at()), :release, :pick(:thump)])
+    experiment.make(:stroke(stroke))
+    experiment.obey(:pick(:thump))
     if stroke.tool == :thump {
       (is_shaken, is_built_since) = (true, false)
     } else if experiment.world != before {
@@ -537,18 +602,6 @@ test "a command is one to ask about just when it would lose work, which the boar
     is_firm = experiment.world.ground.liquid_percent() == 0
     expect commentary(experiment).contains("Rebuild")
       == (is_firm and is_shaken and not is_built_since)
-  }
-}
-
-// Both rows measured the same, in every figure and at every point of their lines.
-fn repeats(trial: Trial, first: Trial) -> Bool { trial == Trial { ..first, number: trial.number } }
-
-// Each press takes a tenth of a second, in which water starts to fill the gravel.
-fn Experiment.sink_two_drains(edit self) {
-  @obey(:pick(:drain))
-  for x in [F32(54.5), 68.5] {
-    @tap(x, 30)
-    @wait(6)
   }
 }
 
@@ -590,9 +643,7 @@ test "a wreck that's brought back repeats its row after a wait, and Rebuild then
 }
 
 test "a tank that's rebuilt or brought back is held until it's thumped, altered or shaken" {
-  var experiment = Experiment(:town)
-  experiment.give([:pick(:water), :press(vec2(40, 45))])
-  experiment.wait_seconds(1)
+  var experiment = watered_town()
   watered = experiment.world
   experiment.give([:shake, each(Command.rebuild, Command.bring_back(1))])
   experiment.give([:set_strength(:gentle), :rebuild, :pick(:thump)])
@@ -682,53 +733,51 @@ test "whatever was done to a tank, it repeats its row when it's brought back, af
   expect repeats(experiment.trials[1], experiment.trials[0])
 }
 
-// Each letter is something that a pupil does, beginning with a town that has a row of its own.
-fn after(deeds: Str) -> Experiment {
-  var experiment = Experiment(:town), x: F32 = 10
-  experiment.give([:shake, :rebuild])
-  for deed in deeds.chars {
-    x += 10
-    match deed {
-      'W' => experiment.give([:pick(:water), :press(vec2(x, 45)), :release])
-      'D' => experiment.give([:pick(:drain), :press(vec2(x, 30)), :release])
-      'A' => experiment.give([:pick(:dig), :press(vec2(90, 54)), :release])
-      'T' => experiment.give([:pick(:thump), :press(vec2(x, 20)), :release])
-      'R' => experiment.obey(:rebuild)
-      'U' => experiment.obey(:undo)
-      'B' => experiment.obey(:bring_back(experiment.trials.size))
-      'S' => {
-        experiment.obey(:shake)
-        while not experiment.can_shake() { experiment.step() }
-      }
-      else => panic("there's no such deed")
-    }
-  }
-
-  experiment
-}
-
-// That's Water, a Drain, Dig in the Air, a Thump, Rebuild, Undo, Bring back and Shake.
 test "Bring back is one to ask about just when no row has what was built in an altered tank" {
   set_time_limit(2m)
-  for deeds in [
-    "W", "WT", "WTR", "WSD", "WSDT", "WSDTR", "WSRD", "WSBD", "WTDR", "SW", "WTS", "WTSR", "SWTS",
-  ] {
-    expect (deeds, after(deeds).would_lose_work(:bring_back(1))) == (deeds, true)
-  }
+  asked: List<List<Move>> = [
+    [:water(20)],
+    [:water(20), :thump(30)],
+    [:water(20), :thump(30), :rebuild],
+    [:water(20), :whole_quake, :drain(40)],
+    [:water(20), :whole_quake, :drain(40), :thump(50)],
+    [:water(20), :whole_quake, :drain(40), :thump(50), :rebuild],
+    [:water(20), :whole_quake, :rebuild, :drain(50)],
+    [:water(20), :whole_quake, :bring_back(2), :drain(50)],
+    [:water(20), :thump(30), :drain(40), :rebuild],
+    [:whole_quake, :water(30)],
+    [:water(20), :thump(30), :whole_quake],
+    [:water(20), :thump(30), :whole_quake, :rebuild],
+    [:whole_quake, :water(30), :thump(40), :whole_quake],
+  ]
 
-  for deeds in [
-    "", "D", "WS", "WSA", "WST", "WSR", "WSDR", "WSB", "WSBTR", "WSDS", "TWR", "WSS", "WTSB",
-    "WSBTS", "WTSRS",
-  ] {
-    expect (deeds, after(deeds).would_lose_work(:bring_back(1))) == (deeds, false)
-  }
+  spared: List<List<Move>> = [
+    [],
+    [:drain(20)],
+    [:water(20), :whole_quake],
+    [:water(20), :whole_quake, :dig_in_air],
+    [:water(20), :whole_quake, :thump(40)],
+    [:water(20), :whole_quake, :rebuild],
+    [:water(20), :whole_quake, :drain(40), :rebuild],
+    [:water(20), :whole_quake, :bring_back(2)],
+    [:water(20), :whole_quake, :bring_back(2), :thump(50), :rebuild],
+    [:water(20), :whole_quake, :drain(40), :whole_quake],
+    [:thump(20), :water(30), :rebuild],
+    [:water(20), :whole_quake, :whole_quake],
+    [:water(20), :thump(30), :whole_quake, :bring_back(2)],
+    [:water(20), :whole_quake, :bring_back(2), :thump(50), :whole_quake],
+    [:water(20), :thump(30), :whole_quake, :rebuild, :whole_quake],
+  ]
 
-  expect after("WSB").would_lose_work(:choose(:island))
+  expect asked.filter(moves => not town_after(moves).would_lose_work(:bring_back(1))) == []
+  expect spared.filter(moves => town_after(moves).would_lose_work(:bring_back(1))) == []
+  expect town_after([:water(20), :whole_quake, :bring_back(2)]).would_lose_work(:choose(:island))
 }
 
 test "Undo gives back what a drag found as it was pressed, though it began in the air" {
   var experiment = Experiment(:town)
-  experiment.give([:pick(:water), :press(vec2(40, 45)), :release, :pick(:dig)])
+  experiment.make(:water(40))
+  experiment.obey(:pick(:dig))
   found = experiment.world
   experiment.obey(:press(vec2(90, 54)))
   experiment.wait(20)
@@ -792,9 +841,16 @@ test "Undo waits for the table to stop, and then closes the row as it stood and 
 }
 
 test "presses are forgotten when the tank is replaced, but not by a button that does nothing" {
-  expect not after(each("WTR", "WB", "WTDUR")).can_undo() and after("WR").can_undo()
+  replacing: List<List<Move>> = [
+    [:water(20), :thump(30), :rebuild],
+    [:water(20), :bring_back(1)],
+    [:water(20), :thump(30), :drain(40), :undo, :rebuild],
+  ]
 
-  var experiment = after("W")
+  expect replacing.filter(moves => town_after(moves).can_undo()) == []
+  expect town_after([:water(20), :rebuild]).can_undo()
+
+  var experiment = town_after([:water(20)])
   experiment.obey(:bring_back(7))
   expect experiment.can_undo()
   experiment.obey(:choose(:town))
@@ -811,10 +867,29 @@ fn Experiment.outlook(self) -> (Bool, List<Bool>, Text?) {
 
 test "a press that's undone leaves no trace in the next row's name, or in which buttons ask" {
   set_time_limit(2m)
-  deeds = each("", "W", "T", "WT", "WS", "WSD", "WSB", "WSBT")
-  before = after(deeds)
-  for slip in ["WU", "DU", "DTU", "WSU", "WDUU"] {
-    undone = after("{deeds}{slip}")
+  starts: List<List<Move>> = [
+    [],
+    [:water(20)],
+    [:thump(20)],
+    [:water(20), :thump(30)],
+    [:water(20), :whole_quake],
+    [:water(20), :whole_quake, :drain(40)],
+    [:water(20), :whole_quake, :bring_back(2)],
+    [:water(20), :whole_quake, :bring_back(2), :thump(50)],
+  ]
+
+  slips: List<List<Move>> = [
+    [:water(60), :undo],
+    [:drain(60), :undo],
+    [:drain(60), :thump(70), :undo],
+    [:water(60), :whole_quake, :undo],
+    [:water(60), :drain(70), :undo, :undo],
+  ]
+
+  before = town_after(each(starts))
+  for slip in slips {
+    var undone = copy before
+    for move in slip { undone.make(move) }
     expect undone.world == before.world and undone.is_held == before.is_held
     expect undone.outlook() == before.outlook()
   }
@@ -835,35 +910,29 @@ test "Bring back asks about a tank that Undo gave back, just if no row that has 
   expect experiment.would_lose_work(:bring_back(2)) == (quakes == 20 and not has_twin)
 }
 
-type Deed = stroke(Stroke) | undo | rebuild
+type MoveOnHistory = Move where it is :stroke(_) | :undo | :rebuild
 
 // The onlooker keeps a copy of everything from before each press that changed the soil or the
 // models.
 test "whatever is done, Undo gives back what an onlooker saw before the latest press that built" (
   scene: Scene,
-  deeds: [Deed; 8],
+  moves: [MoveOnHistory; 8],
 ) {
   set_time_limit(120s)
   var experiment = Experiment(scene), seen = List<Experiment>()
-  for deed in deeds {
+  for move in moves {
     before = copy experiment
-    match deed {
-      :stroke(stroke) => {
-        experiment.give([:pick(stroke.tool), :press(stroke.at()), :release])
-        if stroke.tool != :thump and experiment.world != before.world { seen.push(before) }
-      }
-      :rebuild => {
-        experiment.obey(:rebuild)
-        if before.can_rebuild() { seen.clear() }
-      }
-      :undo => {
-        experiment.obey(:undo)
-        var expected = seen.pop() else before, undone = copy experiment
-        expect undone.world == expected.world and undone.outlook() == expected.outlook()
-        undone.obey(:rebuild)
-        expected.obey(:rebuild)
-        expect undone.world == expected.world and undone.changes == expected.changes
-      }
+    experiment.make(move)
+    if move is :stroke(stroke) {
+      if stroke.tool != :thump and experiment.world != before.world { seen.push(before) }
+    } else if move == :rebuild {
+      if before.can_rebuild() { seen.clear() }
+    } else {
+      var expected = seen.pop() else before, undone = copy experiment
+      expect undone.world == expected.world and undone.outlook() == expected.outlook()
+      undone.obey(:rebuild)
+      expected.obey(:rebuild)
+      expect undone.world == expected.world and undone.changes == expected.changes
     }
 
     expect experiment.can_undo() == not seen.is_empty()
@@ -874,13 +943,8 @@ test "whatever is done, Undo gives back what an onlooker saw before the latest p
 // The water is still seeping a second later, and goes on for a long time.
 fn watered_dry_town() -> Experiment {
   var experiment = Experiment(:dry_town)
-  experiment.give([:pick(:water), :press(vec2(0.5, 25))])
-  for step in 1..=180 {
-    experiment.obey(:move(vec2(0.5 + F32(step) * 119 / 180, 25)))
-    experiment.step()
-  }
-
-  experiment.obey(:release)
+  experiment.obey(:pick(:water))
+  experiment.drag(vec2(0.5, 25), 119.5, 3)
   experiment.wait_seconds(1)
   experiment
 }
@@ -952,15 +1016,15 @@ test "after Rebuild or Bring back, only the drains and tamping decide the next r
   for (is_drain, x, is_undone) in remedies {
     stroke = Stroke { tool: if is_drain { :drain } else { :tamp }, x, y: 160 }
     slow.wait(3)
-    prompt.apply(stroke, is_undone)
-    slow.apply(stroke, is_undone)
+    prompt.try_remedy(stroke, is_undone)
+    slow.try_remedy(stroke, is_undone)
   }
 
   slow.wait(3)
   expect slow.start_trial() == prompt.start_trial()
 }
 
-fn Experiment.apply(edit self, stroke: Stroke, is_undone: Bool) {
+fn Experiment.try_remedy(edit self, stroke: Stroke, is_undone: Bool) {
   @give([:pick(stroke.tool), :press(stroke.at())])
   @wait(2)
   @obey(if is_undone { :undo } else { :release })
@@ -1000,17 +1064,10 @@ test "two drains in a rebuilt town do as much after a wait as they do in a fresh
   expect experiment.names() == ["Town", "Town, 2 drains"]
 }
 
-fn watered_town() -> Experiment {
-  var experiment = Experiment(:town)
-  experiment.give([:pick(:water), :press(vec2(40, 45))])
-  experiment.wait_seconds(1)
-  experiment.give([:release, :pick(:thump)])
-  experiment
-}
-
 test "Bring back asks about a tank that was thumped before its quake, until a row has it as built" {
   set_time_limit(2m)
   var experiment = watered_town()
+  experiment.obey(:pick(:thump))
   experiment.tap(60, 18)
   _ = experiment.run_trial()
   expect experiment.would_lose_work(:bring_back(1))
@@ -1033,8 +1090,7 @@ test "Bring back asks once aftershocks have pushed out the row of the unshaken t
   var experiment = watered_town()
   watered = experiment.world
   for quakes in 1..=21 {
-    experiment.obey(:shake)
-    while not experiment.can_shake() { experiment.step() }
+    experiment.make(:whole_quake)
     expect experiment.would_lose_work(:bring_back(min(quakes, 2))) == (quakes == 21)
   }
 
@@ -1042,7 +1098,7 @@ test "Bring back asks once aftershocks have pushed out the row of the unshaken t
   expect experiment.world == watered and experiment.would_lose_work(:bring_back(2))
 }
 
-type Move = water(u8) | drain(u8) | thump(u8) | shake | rebuild | bring_back(u8)
+type MoveOnNotebook = Move where it is not :stroke(_) | :dig_in_air | :whole_quake | :undo
 
 fn without_shaking(take world: World) -> World {
   world.stop_shaking()
@@ -1052,23 +1108,15 @@ fn without_shaking(take world: World) -> World {
 // The onlooker watches the tank until it's thumped or shaken, and again once it's been built on or
 // replaced, and then tries every row's Bring back.
 test "whatever is done, Bring back asks just when no row gives the tank as an onlooker saw it built" (
-  moves: [Move; 8],
+  moves: [MoveOnNotebook; 8],
 ) {
   set_time_limit(120s)
   var experiment = Experiment(:town)
-  experiment.give([:pick(:water), :press(vec2(40, 45)), :release])
+  experiment.make(:water(40))
   var built = copy experiment, is_watching = true
   for move in moves {
     before = copy experiment
-    experiment.give(match move {
-      :water(x) => [:pick(:water), :press(vec2(F32(x % 120), 45)), :release]
-      :drain(x) => [:pick(:drain), :press(vec2(F32(x % 120), 30)), :release]
-      :thump(x) => [:pick(:thump), :press(vec2(F32(x % 120), 15)), :release]
-      :shake => [:shake]
-      :rebuild => [:rebuild]
-      :bring_back(k) => [:bring_back(1 + Int(k) % max(before.trials.size, 1))]
-    })
-
+    experiment.make(move)
     if experiment.world != before.world { is_watching = move is not :thump(_) | :shake }
     experiment.step()
     if is_watching { built = copy experiment }
@@ -1085,9 +1133,50 @@ test "whatever is done, Bring back asks just when no row gives the tank as an on
 
 test "Bring back doesn't ask about a tank whose spreading thump is all that Rebuild took from it" {
   var experiment = watered_town()
+  experiment.obey(:pick(:thump))
   experiment.tap(60, 18)
   experiment.wait(6)
   experiment.give([:shake, :bring_back(1), :shake, :rebuild])
   expect experiment.trials.all(trial => trial.start.value != experiment.world)
   expect not experiment.would_lose_work(:bring_back(1))
+}
+
+fn Experiment.second_beside_first(self) -> Comparison {
+  compare(@trials, 2, 1) else panic("there are two trials")
+}
+
+test "drains in a wreck aren't a fair test" {
+  set_time_limit(2m)
+  var experiment = Experiment(:town)
+  first = experiment.run_trial()
+  experiment.wait_seconds(1)
+  experiment.sink_two_drains()
+  second = experiment.run_trial()
+  expect first_partner(second, experiment.trials) == 1
+  comparison = experiment.second_beside_first()
+  expect comparison.differences == [:drains, :shaken] and comparison.is_unfair()
+  expect texts(second.damage, first.damage)[2].starts_with("Tower at 61 | 6.0 cm, 14° | 0.5 cm")
+}
+
+test "a second pipe at 40 and a house that was taken away have no partners" {
+  set_time_limit(2m)
+  var experiment = Experiment(:town)
+  first = experiment.run_trial()
+  experiment.obey(:rebuild)
+  for (tool, at) in [(Tool.model(:pipe), vec2(40, 8)), (Tool.dig, vec2(101, 33))] {
+    experiment.give([:pick(tool), :press(at)])
+    experiment.wait(6)
+  }
+
+  second = experiment.run_trial()
+  expect first_partner(second, experiment.trials) == 1
+  expect first_partner(first, experiment.trials) is none
+  comparison = experiment.second_beside_first()
+  expect comparison.differences == [:altered] and not comparison.is_unfair()
+
+  shown = texts(second.damage, first.damage)
+  expect shown.size == 8
+  expect shown[1] == "Pipe at 40 | 11.9 cm | 11.7 cm | 0.2 cm less"
+  expect shown[2] == "Pipe at 40 | — | 0.3 cm | "
+  expect shown[5] == "House at 101 | 4.1 cm, 4° | — | "
 }
