@@ -9,20 +9,20 @@ pub fn commentary(experiment: Experiment) -> Str {
 
 // Someone who's getting the tank ready needs to know how their tool works, more than any news.
 fn is_preparing(experiment: Experiment) -> Bool {
-  if experiment.is_held {
+  if experiment.state.is_held() {
     experiment.tool != :thump
   } else {
-    experiment.tool.alters() and not experiment.world.is_quaking()
+    experiment.tool.alters() and not experiment.state.world.is_quaking()
   }
 }
 
 // The most pressing thing that there is to say about the tank.
 fn news(experiment: Experiment) -> Str? {
-  if experiment.is_held {
+  if experiment.state.is_held() {
     return "This tank is held still while you add drains or tamp. A thump, a shake or other building lets it go."
   }
 
-  world = experiment.world
+  world = experiment.state.world
   if world.is_quaking() and experiment.was_made_to_wait and experiment.tool != :thump {
     return "Wait until the table stops. Only Thump works during a quake."
   }

@@ -7,6 +7,7 @@ import ./models { Kind, Pose }
 import ./rules/tank { is_conserved }
 import ./scenes { Scene }
 import ./shaking { Strength }
+import ./tank_state { Blueprint, TankState, fits_name }
 import ./tools { Hand, Tool }
 import ./trial { Changes, Trial }
 import ./world { World }
@@ -27,66 +28,35 @@ pub type Command =
 
 pub spec fn Command.swaps_tank(self) -> Bool { self is :choose(_) | :bring_back(_) | :rebuild }
 
-// A tank as it was when it was last built on, just before something shook it.
-data Blueprint { world: World, changes: Changes }
-
-// All that a press can change by building, as that press found it.
-data Snapshot {
-  world: World,
-  changes: Changes,
-  is_held: Bool,
-  blueprint: Blueprint?,
-  is_newly_built: Bool,
-}
-
 // `probe` is where the magnifier looks, which is the last soil that the hand was over. `ghosts` are
 // where the models had ended up when the tank was last rebuilt, or in the trial that it was brought
 // back from. `was_made_to_wait` says that the latest quake has refused a press, or made the hand
-// let go of a building tool. Time stands still for a tank that `is_held`, since fresh ground goes
-// on seeping, and a wait would change what its quake does.
+// let go of a building tool.
 pub type Experiment {
-  pub readonly scene: Scene,
-  pub readonly world: World,
+  pub readonly state: TankState,
   pub readonly strength: Strength = :strong,
   pub readonly tool: Tool = :thump,
   pub readonly hand: Hand? = none,
   pub readonly probe: Vec2 = vec2(20, 19),
-  pub readonly changes: Changes = Changes {},
   pub readonly trials: List<Trial> = [],
   pub readonly ghosts: List<(Kind, Pose)> = [],
   pub readonly was_made_to_wait: Bool = false,
-  pub readonly is_held: Bool = false,
-  blueprint: Blueprint? = none,
-  is_newly_built: Bool = true,
-  history: History<Frozen<Snapshot>> = History(),
+  history: History<Frozen<TankState>> = History(),
 }
   // No tool is at work during a quake, or while a trial is still being watched.
-  claim if is_at_work(@tool, @hand) { not @world.is_quaking() and are_closed(@trials) }
+  claim if is_at_work(@tool, @hand) { not @state.world.is_quaking() and are_closed(@trials) }
 
-  // From a thump or a quake until it's next built on, the tank holds just what it held before.
-  claim if @world.is_quaking() { not @is_newly_built }
-  claim @is_newly_built
-    or (@blueprint is some(kept) and is_conserved(kept.world.ground.tank, @world.ground.tank))
-
-  // Until then, its name only differs from the kept tank's in whether it's been shaken.
-  claim @is_newly_built
-    or (@blueprint is some(kept) and @changes.tells_of_same_building(kept.changes))
-
-  // A tank whose name tells of no building holds just what the teacher put in it.
-  claim fits_name(@world, @scene, @changes)
-  claim if @blueprint is some(kept) { fits_name(kept.world, @scene, kept.changes) }
-
-  // So does a row's tank, whose table is still.
+  // A row's tank fits its name, as the one on the table does, and its table is still.
   claim every trial in @trials {
     fits_name(trial.start.value, trial.scene, trial.changes) and not trial.start.is_quaking()
   }
 
-  // No row waits on a tank that's held, and there's nothing to rebuild.
-  claim if @is_held { are_closed(@trials) and @blueprint is none }
+  // No row waits on a tank that's held.
+  claim if @state.is_held() { are_closed(@trials) }
 
-  // All of that also goes for any tank that Undo may give back, whose table is still.
-  claim every found in @history.presses { can_come_back(found.value, @scene) }
-  claim if @history.pending is some(found) { can_come_back(found.value, @scene) }
+  // Undo never gives back another prepared tank, or a table that's shaking.
+  claim every found in @history.presses { can_come_back(found.value, @state.scene) }
+  claim if @history.pending is some(found) { can_come_back(found.value, @state.scene) }
 
   // The notebook has the last 20 trials, numbered in order, and only the newest can still be open.
   claim @trials.size <= 20
@@ -96,19 +66,12 @@ pub type Experiment {
 
   claim every pub method { keeps_closed_rows(old @trials, @trials) }
 
-spec fn fits_name(world: World, scene: Scene, changes: Changes) -> Bool {
-  changes.drains > 0
-    or changes.is_tamped
-    or changes.is_altered
-    or is_conserved(scene.tank(), world.ground.tank)
-}
-
 // The tank as it was last built or brought back, before any thump or quake, and its name then.
 spec fn Experiment.as_built(self) -> (World, Changes) {
-  if @blueprint is some(kept) and not @is_newly_built {
+  if @state.phase is :disturbed(kept) {
     (kept.world, kept.changes)
   } else {
-    (@world, @changes)
+    (@state.world, @state.changes)
   }
 }
 
@@ -116,24 +79,14 @@ spec fn Experiment.as_built(self) -> (World, Changes) {
 spec fn can_give_back(trials: [Trial], experiment: Experiment) -> Bool {
   (world, changes) = experiment.as_built()
   any trial in trials {
-    trial.scene == experiment.scene
+    trial.scene == experiment.state.scene
       and trial.changes == changes
       and trial.start.stilled() == world.stilled()
   }
 }
 
-spec fn can_come_back(found: Snapshot, scene: Scene) -> Bool {
-  not found.world.is_quaking()
-    and fits_name(found.world, scene, found.changes)
-    and if found.blueprint is some(kept) {
-      not found.is_held
-        and fits_name(kept.world, scene, kept.changes)
-        and (found.is_newly_built
-          or (is_conserved(kept.world.ground.tank, found.world.ground.tank)
-            and found.changes.tells_of_same_building(kept.changes)))
-    } else {
-      found.is_newly_built
-    }
+spec fn can_come_back(found: TankState, scene: Scene) -> Bool {
+  found.scene == scene and not found.world.is_quaking()
 }
 
 // A closed row is never changed. Only the oldest can be lost, when a full notebook gets a new one.
@@ -152,7 +105,7 @@ pub spec fn Experiment.is_building(self) -> Bool { is_at_work(@tool, @hand) }
 
 // Both tanks have just as much water, sand, clay and gravel.
 pub spec fn Experiment.conserves(self, before: Experiment) -> Bool {
-  is_conserved(before.world.ground.tank, @world.ground.tank)
+  is_conserved(before.state.world.ground.tank, @state.world.ground.tank)
 }
 
 // The notebook has no fewer rows, and its numbers haven't started again.
@@ -163,7 +116,7 @@ pub spec fn Experiment.keeps_notebook(self, before: Experiment) -> Bool {
 
 // It's the same prepared tank, and its name still tells of all that had been done to it.
 pub spec fn Experiment.keeps_tank(self, before: Experiment) -> Bool {
-  @scene == before.scene and @changes.includes(before.changes)
+  @state.scene == before.state.scene and @state.changes.includes(before.state.changes)
 }
 
 // These ask about the commands that a function has given so far.
@@ -180,18 +133,18 @@ spec fn are_closed(trials: [Trial]) -> Bool {
 }
 
 spec fn Experiment.refuses(self, at: Vec2) -> Bool {
-  (@world.is_quaking() and @tool != :thump) or not @world.has_room_for(@tool, at)
+  (@state.world.is_quaking() and @tool != :thump) or not @state.world.has_room_for(@tool, at)
 }
 
 spec fn Experiment.would_build(self) -> Bool {
   @hand is some(hand)
     and hand.press is some(press)
-    and @world.after_applying(@tool, hand.at, press).is_built_on_since(@world)
+    and @state.world.after_applying(@tool, hand.at, press).is_built_on_since(@state.world)
 }
 
 // These say what a command would do to the tank, if it were given now.
 spec fn Experiment.starts_quake(self, command: Command) -> Bool {
-  command is :shake and not @world.is_quaking()
+  command is :shake and not @state.world.is_quaking()
 }
 
 spec fn Experiment.brings_back(self, command: Command) -> Bool {
@@ -199,7 +152,7 @@ spec fn Experiment.brings_back(self, command: Command) -> Bool {
 }
 
 spec fn Experiment.undoes(self, command: Command) -> Bool {
-  command is :undo and @history.presses.size > 0 and not @world.is_quaking()
+  command is :undo and @history.presses.size > 0 and not @state.world.is_quaking()
 }
 
 spec fn Experiment.tool_used(self, command: Command) -> Tool? {
@@ -209,9 +162,9 @@ spec fn Experiment.tool_used(self, command: Command) -> Tool? {
 spec fn Experiment.row_after(self, row: Trial, command: Command) -> Trial {
   swaps_tank = command is :choose(_)
     or @brings_back(command)
-    or (command is :rebuild and @blueprint is not none)
+    or (command is :rebuild and @state.blueprint() is not none)
   is_pressed = @tool_used(command) is not none
-  if @world.is_quaking() {
+  if @state.world.is_quaking() {
     Trial {
       ..row,
       is_thumped: row.is_thumped or is_pressed,
@@ -237,7 +190,9 @@ spec fn has_rows_after(trials: [Trial], before: Experiment, command: Command) ->
 spec fn Experiment.has_new_row(self, before: Experiment) -> Bool {
   @trials.last() is some(row)
     and row.number == (before.trials.last()?.number else 0) + 1
-    and row.is_blank_for(before.scene, before.strength, before.changes, before.world)
+    and row.is_blank_for(
+      before.state.scene, before.strength, before.state.changes, before.state.world,
+    )
 }
 
 const most_trials = 20
@@ -245,15 +200,14 @@ const most_trials = 20
 pub fn Experiment.new(scene: Scene) -> Experiment {
   claim result.is_prepared_as(scene)
 
-  Experiment { scene, world: World(scene) }
+  Experiment { state: TankState(scene) }
 }
 
 spec fn Experiment.is_prepared_as(self, scene: Scene) -> Bool {
-  @scene == scene
-    and identical(@world, World(scene))
-    and @changes == Changes {}
-    and @blueprint is none
-    and @is_newly_built
+  @state.scene == scene
+    and identical(@state.world, World(scene))
+    and @state.changes == Changes {}
+    and @state.phase is :undisturbed
     and @history.presses.is_empty()
 }
 
@@ -261,20 +215,22 @@ pub fn Experiment.obey(edit self, command: Command) {
   spec undoes = (old self).undoes(command)
   spec is_building =
     command.swaps_tank() or undoes or (command is :press(_) and old @tool != :thump)
-  claim is_building or is_conserved(old @world.ground.tank, @world.ground.tank)
+  claim is_building or is_conserved(old @state.world.ground.tank, @state.world.ground.tank)
 
   // During a quake, the only way to other totals is to swap the whole tank.
-  claim if old @world.is_quaking() and not command.swaps_tank() {
-    is_conserved(old @world.ground.tank, @world.ground.tank)
+  claim if old @state.world.is_quaking() and not command.swaps_tank() {
+    is_conserved(old @state.world.ground.tank, @state.world.ground.tank)
   }
 
   // During a quake, a trial that goes on watching a world that a command changed is marked thumped.
-  claim if old @world.is_quaking() and not identical(@world, old @world) {
+  claim if old @state.world.is_quaking() and not identical(@state.world, old @state.world) {
     every trial in @trials { trial.progress != :running or trial.is_thumped }
   }
 
   // Once the table is still, no command changes the world and leaves a trial watching it.
-  claim @world.is_quaking() or identical(@world, old @world) or are_closed(@trials)
+  claim @state.world.is_quaking()
+    or identical(@state.world, old @state.world)
+    or are_closed(@trials)
 
   // A press or Undo leaves each trial's figures and its line as they stood, and cuts none short.
   claim if command is :press(_) | :undo {
@@ -303,26 +259,29 @@ pub fn Experiment.obey(edit self, command: Command) {
   spec swaps_tank = command is :choose(_) | :rebuild or brings_back
 
   // The first thump or quake since the tank was built on keeps it, just as it was, for Rebuild.
-  claim if shakes and old @is_newly_built {
-    identical(@blueprint, some(Blueprint { world: old @world, changes: old @changes }))
+  claim if shakes and not old @state.is_disturbed() {
+    identical(
+      @state.blueprint(),
+      some(Blueprint { world: old @state.world, changes: old @state.changes }),
+    )
   } else {
-    swaps_tank or undoes or identical(@blueprint, old @blueprint)
+    swaps_tank or undoes or identical(@state.blueprint(), old @state.blueprint())
   }
 
   // A press only counts as building if it changes something.
   claim swaps_tank
     or undoes
-    or @is_newly_built
-      == ((sets_to_work and @world.is_built_on_since(old @world))
-        or (old @is_newly_built and not shakes))
+    or @state.is_disturbed()
+      == (shakes
+        or (old @state.is_disturbed()
+          and not (sets_to_work and @state.world.is_built_on_since(old @state.world))))
 
   // Rebuild gives back that very tank, under the name that it had, and with its table still.
   claim if command is :rebuild {
-    if old @blueprint is some(kept) {
-      identical(@world, kept.world.stilled())
-        and @changes == kept.changes
-        and @blueprint is none
-        and @is_newly_built
+    if old @state.blueprint() is some(kept) {
+      identical(@state.world, kept.world.stilled())
+        and @state.changes == kept.changes
+        and @state.blueprint() is none
     } else {
       identical(self, old self)
     }
@@ -331,11 +290,11 @@ pub fn Experiment.obey(edit self, command: Command) {
   // Bring back gives the very tank that the row's quake began with, under the name that it had.
   claim if command is :bring_back(number) {
     if (old self).trial(number) is some(row) {
-      identical(@world, row.start.value)
-        and (@scene, @changes, @strength) == (row.scene, row.changes, row.strength)
+      identical(@state.world, row.start.value)
+        and (@state.scene, @state.changes, @strength) == (row.scene, row.changes, row.strength)
         and identical(@ghosts, row.poses)
         and @hand is none
-        and @blueprint is none
+        and @state.blueprint() is none
     } else {
       identical(self, old self)
     }
@@ -344,8 +303,8 @@ pub fn Experiment.obey(edit self, command: Command) {
   // A press of a building tool keeps the very tank that it found, and counts once it changes that.
   // Presses are forgotten just when the tank is replaced.
   claim if sets_to_work {
-    found = Frozen.of((old self).snapshot())
-    if not @world.is_built_on_since(old @world) {
+    found = Frozen.of(old @state)
+    if not @state.world.is_built_on_since(old @state.world) {
       identical(@history.presses, old @history.presses) and identical(@history.pending, some(found))
     } else {
       @history.has_counted(found, old @history)
@@ -359,7 +318,7 @@ pub fn Experiment.obey(edit self, command: Command) {
   // Undo gives back the latest of those, and lets go. The tool and the strength stay.
   claim if undoes {
     latest = old @history.presses.size - 1
-    identical(@snapshot(), (old @history.presses)[latest].value)
+    identical(@state, (old @history.presses)[latest].value)
       and identical(@history.presses[..], (old @history.presses)[..latest])
       and @hand?.press is none
       and (@tool, @strength) == (old @tool, old @strength)
@@ -372,59 +331,70 @@ pub fn Experiment.obey(edit self, command: Command) {
   spec holds = brings_back or (command is :rebuild and old @can_rebuild())
   spec drains_or_tamps = used is some(:drain | :tamp)
   claim undoes
-    or @is_held
+    or @state.is_held()
       == (holds
-        or (old @is_held
+        or (old @state.is_held()
           and not (command is :choose(_)
             or shakes
-            or (sets_to_work and not drains_or_tamps and @world.is_built_on_since(old @world)))))
-  claim if @is_held and not (holds or undoes or drains_or_tamps) { identical(@world, old @world) }
+            or (sets_to_work
+              and not drains_or_tamps
+              and @state.world.is_built_on_since(old @state.world)))))
+  claim if @state.is_held() and not (holds or undoes or drains_or_tamps) {
+    identical(@state.world, old @state.world)
+  }
 
   // Unless it's one to ask about, no command loses an altered tank, and Rebuild undoes only
   // shaking. Bring back may replace one that the notebook has as built, and Undo takes back a
   // press.
-  claim if old @changes.is_altered and not (old self).would_lose_work(command) and not undoes {
-    if brings_back { can_give_back(@trials, old self) } else { @changes.is_altered }
+  claim if old @state.changes.is_altered
+      and not (old self).would_lose_work(command)
+      and not undoes {
+    if brings_back { can_give_back(@trials, old self) } else { @state.changes.is_altered }
   }
 
   claim if command is :rebuild and not (old self).would_lose_work(command) {
-    @conserves(old self) and @changes.tells_of_same_building(old @changes)
+    @conserves(old self) and @state.changes.tells_of_same_building(old @state.changes)
   }
 
   claim if command is :choose(scene) {
     @is_prepared_as(scene)
   } else {
-    brings_back or @scene == old @scene
+    brings_back or @state.scene == old @state.scene
   }
 
   // Only swapping the tank stops a quake, and only a press sets a tool to work.
-  claim @world.is_quaking() == (starts_quake or (old @world.is_quaking() and not swaps_tank))
+  claim @state.world.is_quaking()
+    == (starts_quake or (old @state.world.is_quaking() and not swaps_tank))
   claim if @is_building() { sets_to_work or old @is_building() }
   claim if sets_to_work { @is_building() }
 
   // Nothing else touches the tank but a quake or a press that's accepted.
-  claim swaps_tank or undoes or shakes or sets_to_work or identical(@world, old @world)
+  claim swaps_tank or undoes or shakes or sets_to_work or identical(@state.world, old @state.world)
 
   // A quake or a thump starts on the ground as it stood.
-  claim if shakes { @world.ground.tank.cells == old @world.ground.tank.cells }
+  claim if shakes {
+    @state.world.ground.tank.cells == old @state.world.ground.tank.cells
+  }
 
   // What a quake does depends on nothing but that tank and its strength, so it can be repeated.
-  claim if starts_quake { identical(@world, (old @world).shaken(old @strength)) }
+  claim if starts_quake {
+    identical(@state.world, (old @state.world).shaken(old @strength))
+  }
 
   // The tank's name tells of all that's been done to it, and of nothing else.
   claim swaps_tank
     or undoes
-    or @changes
-      == if sets_to_work and @world.is_built_on_since(old @world) {
-        (old @changes).after_building_with(old @tool)
+    or @state.changes
+      == if sets_to_work and @state.world.is_built_on_since(old @state.world) {
+        (old @state.changes).after_building_with(old @tool)
       } else {
-        Changes { ..old @changes, is_shaken: old @changes.is_shaken or shakes }
+        Changes { ..old @state.changes, is_shaken: old @state.changes.is_shaken or shakes }
       }
 
   // Each quake gets a blank row, which is named for the tank as it stood just before.
   claim @trials.size == min(old @trials.size + if starts_quake { 1 } else { 0 }, 20)
   claim if starts_quake {
-    @world.shaking.quake?.strength == old @strength and @has_new_row(old self)
+    @state.world.shaking.quake?.strength == old @strength and @has_new_row(old self)
   }
 
   // All that a command can do to an open row is to mark it as thumped, or to close it.
@@ -454,7 +424,7 @@ pub fn undo_leaves_no_trace(before: Experiment, at: Vec2, button: Command) -> Pr
 
   var after = copy before
   after.obey(:press(at))
-  has_built = after.world.is_built_on_since(before.world)
+  has_built = after.state.world.is_built_on_since(before.state.world)
   after.obey(:undo)
   proof_only(
     if has_built {
@@ -487,9 +457,9 @@ pub fn waiting_changes_nothing(
   var after = copy before
   after.obey(button)
   for deed in deeds {
-    invariant after.is_held and (after.tool is :drain | :tamp or not after.is_building())
-    invariant every found in after.history.presses { found.is_held }
-    invariant if after.history.pending is some(found) { found.is_held }
+    invariant after.state.is_held() and (after.tool is :drain | :tamp or not after.is_building())
+    invariant every found in after.history.presses { found.is_held() }
+    invariant if after.history.pending is some(found) { found.is_held() }
 
     match deed {
       none => after.step()
@@ -505,26 +475,31 @@ pub fn waiting_changes_nothing(
 }
 
 pub fn Experiment.look_at(edit self, point: Vec2) {
-  if @world.ground.profile.cell_at(point) is not none { @probe = point }
+  if @state.world.ground.profile.cell_at(point) is not none { @probe = point }
 }
 
 pub fn Experiment.step(edit self) {
   spec is_building = old @tool != :thump and old @hand is some(hand) and hand.press is not none
-  claim is_building or is_conserved(old @world.ground.tank, @world.ground.tank)
-  claim if old @world.is_quaking() { is_conserved(old @world.ground.tank, @world.ground.tank) }
+  claim is_building or is_conserved(old @state.world.ground.tank, @state.world.ground.tank)
+  claim if old @state.world.is_quaking() {
+    is_conserved(old @state.world.ground.tank, @state.world.ground.tank)
+  }
 
   // Time doesn't change what Rebuild brings back. A tool that's down is noted, both for the next
   // row's name and for Rebuild, just when it changes the tank.
   spec builds = (old self).would_build()
   claim identical(self, Experiment {
     ..old self,
-    world: @world,
+    state: @state,
     trials: @trials,
-    changes: if builds { (old @changes).after_building_with(@tool) } else { old @changes },
-    is_newly_built: builds or old @is_newly_built,
-    is_held: old @is_held and (@tool == :tamp or not builds),
     history: @history,
   })
+
+  claim @state.scene == old @state.scene and identical(@state.blueprint(), old @state.blueprint())
+  claim @state.changes
+    == if builds { (old @state.changes).after_building_with(@tool) } else { old @state.changes }
+  claim @state.is_disturbed() == (old @state.is_disturbed() and not builds)
+  claim @state.is_held() == (old @state.is_held() and (@tool == :tamp or not builds))
 
   // However long it lasts, a press counts once for Undo, with the tank that it found.
   claim if builds and old @history.pending is some(found) {
@@ -534,13 +509,13 @@ pub fn Experiment.step(edit self) {
   }
 
   // Nothing moves in a tank that's held, except what the tamper packs.
-  claim if @is_held and not builds { identical(self, old self) }
-  claim if @is_held and @hand is some(hand) and hand.press is some(press) {
-    identical(@world, (old @world).after_applying(@tool, hand.at, press))
+  claim if @state.is_held() and not builds { identical(self, old self) }
+  claim if @state.is_held() and @hand is some(hand) and hand.press is some(press) {
+    identical(@state.world, (old @state.world).after_applying(@tool, hand.at, press))
   }
 
   // However long it lasts, one press sinks one drain.
-  claim @changes.drains == old @changes.drains
+  claim @state.changes.drains == old @state.changes.drains
 
   // A trial that's closed stays as it is.
   claim @trials.size == old @trials.size
@@ -549,38 +524,28 @@ pub fn Experiment.step(edit self) {
   // While one is open, each step follows from the tank and that row alone, so it can be repeated.
   claim every i, was in old @trials {
     if was.progress == :running {
-      identical(@world, (old @world).stepped())
-        and identical(@trials[i], was.after_watching(@world))
+      identical(@state.world, (old @state.world).stepped())
+        and identical(@trials[i], was.after_watching(@state.world))
     }
   }
 
   // One that's open keeps its name.
   claim every i, was in old @trials { @trials[i].is_named_like(was) }
 
-  if @hand is some(hand) and hand.press is some(press) {
-    before = @world
-    @world.apply(@tool, hand.at, press)
-    if @world.is_built_on_since(before) {
-      @changes.add(@tool)
-      (@is_newly_built, @is_held) = (true, @is_held and not @tool.alters())
-      @history.count_press()
-    }
-  }
-
-  if @is_held { return }
-  @world.step()
-  if edit @trials.last() is some(trial) and trial.progress == :running { trial.watch(@world) }
+  if @hand?.press is not none { @use_tool() }
+  @state.step()
+  if edit @trials.last() is some(trial) and trial.progress == :running { trial.watch(@state.world) }
 }
 
-pub fn Experiment.can_shake(self) -> Bool { not @world.is_quaking() }
+pub fn Experiment.can_shake(self) -> Bool { not @state.world.is_quaking() }
 
-pub fn Experiment.can_rebuild(self) -> Bool { @blueprint is not none }
+pub fn Experiment.can_rebuild(self) -> Bool { @state.can_rebuild() }
 
 // Undo waits for the table to stop, so that sand and water are conserved through every shake.
 pub fn Experiment.can_undo(self) -> Bool {
   claim result == @undoes(:undo)
 
-  not @history.presses.is_empty() and not @world.is_quaking()
+  not @history.presses.is_empty() and not @state.world.is_quaking()
 }
 
 pub fn Experiment.trial(self, number: Int) -> Trial? {
@@ -599,14 +564,14 @@ pub fn Experiment.would_lose_work(self, command: Command) -> Bool {
   spec built = @as_built()
   claim if command is :bring_back(_) and result {
     every trial in @trials {
-      trial.scene != @scene or trial.changes != built.1 or trial.start.value != built.0
+      trial.scene != @state.scene or trial.changes != built.1 or trial.start.value != built.0
     }
   }
 
   match command {
-    :rebuild => @can_rebuild() and @is_newly_built
-    :choose(_) => @changes.is_altered
-    :bring_back(_) => @changes.is_altered and not @is_in_notebook()
+    :rebuild => @state.phase is :built_on(_)
+    :choose(_) => @state.changes.is_altered
+    :bring_back(_) => @state.changes.is_altered and not @is_in_notebook()
     else => false
   }
 }
@@ -614,14 +579,14 @@ pub fn Experiment.would_lose_work(self, command: Command) -> Bool {
 // Whether a row began with the tank as it was last built or brought back, before any thump or
 // quake.
 fn Experiment.is_in_notebook(self) -> Bool {
-  built = if @is_newly_built {
-    Blueprint { world: @world, changes: @changes }
+  built = if @state.phase is :disturbed(kept) {
+    kept
   } else {
-    @blueprint else panic("a thump or a quake keeps the tank that it finds")
+    Blueprint { world: @state.world, changes: @state.changes }
   }
 
   @trials.any(
-    trial => (trial.scene, trial.changes) == (@scene, built.changes)
+    trial => (trial.scene, trial.changes) == (@state.scene, built.changes)
       and trial.start.is_same_but_for_old_thumps(built.world)
   )
 }
@@ -639,14 +604,11 @@ fn Experiment.bring_back(edit self, number: Int) {
   trial = @trial(number) else return
   @close_trial()
   self = Experiment {
-    scene: trial.scene,
-    world: trial.start.value,
+    state: TankState.brought_back(trial),
     strength: trial.strength,
     tool: @tool,
-    changes: trial.changes,
     trials: @trials,
     ghosts: trial.poses,
-    is_held: true,
   }
 }
 
@@ -662,26 +624,21 @@ fn Experiment.shake(edit self) {
     @trials[i].progress == if was.progress == :running { :finished } else { was.progress }
   }
 
-  @keep_blueprint()
   number = (@trials.last()?.number else 0) + 1
-  @trials.push(Trial(number, @scene, @strength, @changes, @world))
+  @trials.push(Trial(number, @state.scene, @strength, @state.changes, @state.world))
   if @trials.size > most_trials { _ = @trials.remove(0) }
-  @changes.is_shaken = true
-  @world.shake(@strength)
+  @state.shake(@strength)
 }
 
 fn Experiment.rebuild(edit self) {
   claim has_rows_after(@trials, old self, :rebuild)
 
-  blueprint = @blueprint else return
+  if not @can_rebuild() { return }
   @let_go()
   @close_trial()
-  @ghosts = @world.poses()
-  (@world, @changes) = (blueprint.world, blueprint.changes)
-  (@is_newly_built, @is_held) = (true, true)
-  @blueprint = none
+  @ghosts = @state.world.poses()
   @history = History()
-  @world.stop_shaking()
+  @state.rebuild()
 }
 
 fn Experiment.undo(edit self) {
@@ -691,65 +648,39 @@ fn Experiment.undo(edit self) {
   @let_go()
   @close_trial()
   found = @history.take_back() else panic("there's a press to take back")
-  (@world, @changes, @is_held) = (found.world, found.changes, found.is_held)
-  (@blueprint, @is_newly_built) = (found.blueprint, found.is_newly_built)
-}
-
-fn Experiment.snapshot(self) -> Snapshot {
-  Snapshot {
-    world: @world,
-    changes: @changes,
-    is_held: @is_held,
-    blueprint: @blueprint,
-    is_newly_built: @is_newly_built,
-  }
+  @state = found.value
 }
 
 fn Experiment.press(edit self, at: Vec2) {
   claim has_rows_after(@trials, old self, :press(at))
 
   @hand = Hand { at }
-  if @world.is_quaking() and @tool != :thump {
+  if @state.world.is_quaking() and @tool != :thump {
     @was_made_to_wait = true
     return
   }
 
-  if not @world.has_room_for(@tool, at) { return }
+  if not @state.world.has_room_for(@tool, at) { return }
 
-  if @world.is_quaking() { @mark_trial_thumped() } else { @close_trial() }
-  if @tool == :thump {
-    @keep_blueprint()
-    @changes.add(:thump)
-  } else {
-    @history.begin_press(Frozen.of(@snapshot()))
-  }
+  if @state.world.is_quaking() { @mark_trial_thumped() } else { @close_trial() }
+  if @tool != :thump { @history.begin_press(Frozen.of(@state)) }
+  @use_tool()
+}
 
-  before = @world
-  @hand = Hand { at, press: @world.press(@tool, at) }
-  if @world.is_built_on_since(before) {
-    @changes.add(@tool)
-    (@is_newly_built, @is_held) = (true, @is_held and not @tool.alters())
-    @history.count_press()
-  }
+fn Experiment.use_tool(edit self) {
+  proved require @tool == :thump or (not @state.world.is_quaking() and are_closed(@trials))
+
+  if edit @hand is some(hand) and @state.use_tool(@tool, edit hand) { @history.count_press() }
 }
 
 fn Experiment.let_go(edit self) {
   if edit @hand is some(hand) { hand.press = none }
 }
 
-// An aftershock doesn't replace the blueprint, so one rebuilding undoes any number of shakes.
-fn Experiment.keep_blueprint(edit self) {
-  proved require not is_at_work(@tool, @hand)
-
-  if @is_newly_built { @blueprint = Blueprint { world: @world, changes: @changes } }
-
-  (@is_newly_built, @is_held) = (false, false)
-}
-
 fn Experiment.close_trial(edit self) {
   claim are_closed(@trials)
 
-  if edit @trials.last() is some(trial) and trial.progress == :running { trial.close(@world) }
+  if edit @trials.last() is some(trial) and trial.progress == :running { trial.close(@state.world) }
 }
 
 fn Experiment.mark_trial_thumped(edit self) {

@@ -103,7 +103,7 @@ fn watered_town() -> Experiment {
 
 // The milliliters of sand and of water.
 fn Experiment.totals(self) -> (Int, Int) {
-  (sand_milliliters(@world.ground), water_milliliters(@world.ground))
+  (sand_milliliters(@state.world.ground), water_milliliters(@state.world.ground))
 }
 
 fn Experiment.names(self) -> List<Text> { @trials.map(trial => trial.description()) }
@@ -147,13 +147,13 @@ test "one rebuilding undoes a thump and a quake, and keeps what was built before
     experiment.obey(command)
   }
 
-  built = experiment.world.ground.tank
+  built = experiment.state.world.ground.tank
   experiment.obey(:press(vec2(80, 20)))
   experiment.wait(60)
   experiment.obey(:shake)
   experiment.wait(60)
   experiment.obey(:rebuild)
-  expect experiment.world.ground.tank == built
+  expect experiment.state.world.ground.tank == built
   expect experiment.trials[0].description() == "Town, tamped, already shaken, cut short"
   expect experiment.can_shake() and not experiment.can_rebuild()
 }
@@ -166,8 +166,8 @@ test "a tank that was built on in the middle of a thump is rebuilt without any s
   }
 
   experiment.give([:shake, :rebuild])
-  expect experiment.world.ground.tank.cells[place(30, 5)].has(:gravel)
-  expect experiment.world.shaking.thumps.is_empty()
+  expect experiment.state.world.ground.tank.cells[place(30, 5)].has(:gravel)
+  expect experiment.state.world.shaking.thumps.is_empty()
   expect experiment.can_shake() and not experiment.can_rebuild()
 }
 
@@ -199,15 +199,15 @@ test "whatever is built, a quake conserves it and leaves no gap in any column" (
   }
 
   experiment.obey(:release)
-  before = contents(experiment.world)
+  before = contents(experiment.state.world)
   for command in [Command.set_strength(:violent), :shake, :pick(:thump), :press(vec2(60, 20))] {
     experiment.obey(command)
   }
 
   experiment.wait(30)
-  expect contents(experiment.world) == before
-  for column, count in experiment.world.ground.profile.soil_rows {
-    expect experiment.world.ground.tank.cells[place(column, 0)..place(column, count)].all(
+  expect contents(experiment.state.world) == before
+  for column, count in experiment.state.world.ground.profile.soil_rows {
+    expect experiment.state.world.ground.tank.cells[place(column, 0)..place(column, count)].all(
       cell => cell.grains > 0
     )
   }
@@ -220,7 +220,7 @@ test "a drain that's pressed in a quake only moves the magnifier" {
   experiment.tap(54, 20)
   experiment.tap(68, 20)
   expect experiment.totals() == (16_544, 13_357)
-  expect not experiment.world.ground.tank.cells.any(cell => cell.has(:gravel))
+  expect not experiment.state.world.ground.tank.cells.any(cell => cell.has(:gravel))
   expect experiment.says_to_wait() and experiment.probe == vec2(68, 20)
 
   experiment.wait_seconds(30)
@@ -284,8 +284,8 @@ test "the first press after the table stops closes the row as it stood, and then
   experiment.give([:pick(tool), :press(at)])
   experiment.wait_seconds(1)
   untouched.wait_seconds(1)
-  expect experiment.world.ground.tank != untouched.world.ground.tank
-  expect (experiment.world.ground.profile.surface(26) < 15) == (tool == :dig)
+  expect experiment.state.world.ground.tank != untouched.state.world.ground.tank
+  expect (experiment.state.world.ground.profile.surface(26) < 15) == (tool == :dig)
 
   experiment.obey(:release)
   experiment.wait_seconds(18)
@@ -330,10 +330,10 @@ test "a drain is refused where one already stands" {
   var experiment = Experiment(:town)
   experiment.obey(:pick(:drain))
   experiment.tap(54.5, 30)
-  with_one = experiment.world
+  with_one = experiment.state.world
   experiment.tap(54.5, 30)
   experiment.tap(55.2, 12)
-  expect experiment.world == with_one
+  expect experiment.state.world == with_one
 
   experiment.tap(68.5, 30)
   experiment.obey(:shake)
@@ -371,7 +371,7 @@ test "a house that has no room isn't building, so Rebuild still gives back the t
   expect experiment.names() == ["Town", "Town, already shaken"]
   expect figures(experiment.trials[0]) == plain_figures
   experiment.obey(:rebuild)
-  expect experiment.world == World(:town)
+  expect experiment.state.world == World(:town)
 }
 
 test "a drain or a model counts as building just when it appears, and only once in a place" (
@@ -387,13 +387,13 @@ test "a drain or a model counts as building just when it appears, and only once 
       experiment.obey(:press(stroke.at()))
       if stroke.tool is not :drain | :model(_) { continue }
 
-      if experiment.world == before.world {
-        expect experiment.changes == before.changes
-        expect experiment.is_newly_built == before.is_newly_built
+      if experiment.state.world == before.state.world {
+        expect experiment.state.changes == before.state.changes
+        expect experiment.state.phase == before.state.phase
       } else if stroke.tool == :drain {
-        expect click == 0 and experiment.changes.drains == before.changes.drains + 1
+        expect click == 0 and experiment.state.changes.drains == before.state.changes.drains + 1
       } else {
-        expect click == 0 and experiment.changes.is_altered
+        expect click == 0 and experiment.state.changes.is_altered
       }
     }
 
@@ -425,7 +425,7 @@ test "Rebuild gives back whatever was built, however it was thumped and shaken a
   }
 
   experiment.obey(:pick(:thump))
-  (built, changes) = (experiment.world, experiment.changes)
+  (built, changes) = (experiment.state.world, experiment.state.changes)
   for (x, y) in thumps {
     if not is_thumped_first { experiment.obey(:shake) }
     experiment.obey(:press(Stroke { tool: :thump, x, y }.at()))
@@ -434,7 +434,7 @@ test "Rebuild gives back whatever was built, however it was thumped and shaken a
   }
 
   experiment.obey(:rebuild)
-  expect experiment.world == built and experiment.changes == changes
+  expect experiment.state.world == built and experiment.state.changes == changes
 }
 
 test "Rebuild undoes building on a wreck, unless the wreck has been shaken again since" {
@@ -444,11 +444,11 @@ test "Rebuild undoes building on a wreck, unless the wreck has been shaken again
   experiment.wait_seconds(11)
   experiment.obey(:pick(:drain))
   experiment.tap(30, 30)
-  wreck = experiment.world
+  wreck = experiment.state.world
   if is_shaken_again { experiment.obey(:shake) }
   experiment.wait(5)
   experiment.obey(:rebuild)
-  expect experiment.world == if is_shaken_again { wreck } else { World(:town) }
+  expect experiment.state.world == if is_shaken_again { wreck } else { World(:town) }
 
   experiment.obey(:shake)
   expect experiment.names().last()
@@ -482,8 +482,8 @@ test "wherever keeping a tool down would change the ground, so does the shortest
     tapped.make(:stroke(stroke))
     kept_down.step()
     tapped.step()
-    expect (tapped.world.ground.tank == idle.world.ground.tank)
-      == (kept_down.world.ground.tank == idle.world.ground.tank)
+    expect (tapped.state.world.ground.tank == idle.state.world.ground.tank)
+      == (kept_down.state.world.ground.tank == idle.state.world.ground.tank)
   }
 }
 
@@ -495,7 +495,7 @@ test "a press of Dig that misses isn't building, so Rebuild still gives back the
   experiment.wait(6)
   experiment.give([:release, :shake, :rebuild])
   expect experiment.names() == ["Town", "Town, already shaken, cut short"]
-  expect experiment.world == World(:town)
+  expect experiment.state.world == World(:town)
 }
 
 test "a tool that's dragged from the air into the ground is building once it gets there" {
@@ -503,10 +503,10 @@ test "a tool that's dragged from the air into the ground is building once it get
   experiment.tap(61, 18)
   experiment.give([:pick(:dig), :press(vec2(40, 50)), :move(vec2(40, 25))])
   experiment.wait(6)
-  dug = experiment.world.ground.tank
+  dug = experiment.state.world.ground.tank
   experiment.give([:release, :shake, :rebuild])
   expect experiment.names() == ["Town, altered, already shaken, cut short"]
-  expect experiment.world.ground.tank == dug
+  expect experiment.state.world.ground.tank == dug
 }
 
 test "a press of any tool gets into the tank's name just when it changes the tank" (
@@ -520,7 +520,8 @@ test "a press of any tool gets into the tank's name just when it changes the tan
   for stroke in strokes[..] + [Stroke { tool: :dig, x: 127, y: 200 }] {
     var experiment = copy prepared
     experiment.give([:pick(stroke.tool), :press(stroke.at())])
-    expect (experiment.changes == Changes {}) == (experiment.world == prepared.world)
+    expect (experiment.state.changes == Changes {})
+      == (experiment.state.world == prepared.state.world)
   }
 }
 
@@ -537,7 +538,7 @@ test "the riverbed's row has all of its sinking, though little of its sand stays
 }
 
 fn Experiment.volcano_columns(self) -> List<Int> {
-  @world.volcanoes.map(volcano => volcano.column).sorted()
+  @state.world.volcanoes.map(volcano => volcano.column).sorted()
 }
 
 test "clay that's poured over a wreck seals the volcanoes under it, and the rest gush again" {
@@ -567,9 +568,9 @@ test "clay that's swapped for clay seals a volcano, which is building though no 
   for y in [F32(32), 28] { experiment.drag(vec2(0, y), 120, 10) }
   experiment.obey(:shake)
   experiment.wait_seconds(11)
-  wreck = experiment.world
+  wreck = experiment.state.world
   experiment.tap(89.5, 27)  // The clay is thicker than the brush here.
-  expect experiment.world.ground.tank.cells == wreck.ground.tank.cells
+  expect experiment.state.world.ground.tank.cells == wreck.ground.tank.cells
   expect experiment.volcano_columns() == [32, 49, 72] and wreck.volcanoes.size == 4
 
   experiment.give([:shake, :rebuild])
@@ -585,12 +586,12 @@ test "a command is one to ask about just when it would lose work, which the boar
   var experiment = Experiment(scene)
   var is_altered = false, is_shaken = false, is_built_since = false
   for stroke in strokes {
-    before = experiment.world
+    before = experiment.state.world
     experiment.make(:stroke(stroke))
     experiment.obey(:pick(:thump))
     if stroke.tool == :thump {
       (is_shaken, is_built_since) = (true, false)
-    } else if experiment.world != before {
+    } else if experiment.state.world != before {
       is_built_since = true
       is_altered = is_altered or stroke.tool is not :drain | :tamp
     }
@@ -599,7 +600,7 @@ test "a command is one to ask about just when it would lose work, which the boar
     expect experiment.would_lose_work(:rebuild) == (is_shaken and is_built_since)
 
     // The board speaks of liquid sand before anything else, and digging can leave some.
-    is_firm = experiment.world.ground.liquid_percent() == 0
+    is_firm = experiment.state.world.ground.liquid_percent() == 0
     expect commentary(experiment).contains("Rebuild")
       == (is_firm and is_shaken and not is_built_since)
   }
@@ -609,14 +610,14 @@ test "Bring back gives a row's tank, its name, its quake and its outlines, and n
   set_time_limit(2m)
   var experiment = Experiment(:town)
   experiment.sink_two_drains()
-  built = experiment.world
+  built = experiment.state.world
   first = experiment.run_trial()
-  left = experiment.world.poses()
+  left = experiment.state.world.poses()
   experiment.wait_seconds(1)
 
   experiment.give([:choose(:island), :set_strength(:violent), :shake, :bring_back(1)])
-  expect experiment.world == built and experiment.ghosts == left and left != built.poses()
-  expect (experiment.scene, experiment.strength) == (:town, :strong)
+  expect experiment.state.world == built and experiment.ghosts == left and left != built.poses()
+  expect (experiment.state.scene, experiment.strength) == (:town, :strong)
   expect experiment.can_shake() and not experiment.can_rebuild()
   expect repeats(experiment.run_trial(), first)
   expect experiment.names() == ["Town, 2 drains", "Island, cut short", "Town, 2 drains"]
@@ -628,7 +629,7 @@ test "a wreck that's brought back repeats its row after a wait, and Rebuild then
   experiment.obey(:shake)
   experiment.wait_seconds(31)
   experiment.sink_two_drains()
-  wreck = experiment.world
+  wreck = experiment.state.world
   second = experiment.run_trial()
   expect second.damage.models[3].sinking.to_fixed(1) == "0.5"
 
@@ -639,12 +640,12 @@ test "a wreck that's brought back repeats its row after a wait, and Rebuild then
   expect experiment.names()[2] == "Town, 2 drains, already shaken"
 
   experiment.obey(:rebuild)
-  expect experiment.world == wreck
+  expect experiment.state.world == wreck
 }
 
 test "a tank that's rebuilt or brought back is held until it's thumped, altered or shaken" {
   var experiment = watered_town()
-  watered = experiment.world
+  watered = experiment.state.world
   experiment.give([:shake, each(Command.rebuild, Command.bring_back(1))])
   experiment.give([:set_strength(:gentle), :rebuild, :pick(:thump)])
   expect commentary(experiment).starts_with("This tank is held")
@@ -652,7 +653,7 @@ test "a tank that's rebuilt or brought back is held until it's thumped, altered 
   // The house has no room, and Dig is down in the air.
   experiment.give([:pick(:model(:house)), :press(vec2(61, 30)), :pick(:dig), :press(vec2(90, 54))])
   experiment.wait_seconds(1)
-  expect experiment.world == watered and commentary(experiment).starts_with("Drag to dig")
+  expect experiment.state.world == watered and commentary(experiment).starts_with("Drag to dig")
 
   ending: List<Command> = each(
     [Command.move(vec2(90, 25))],
@@ -666,22 +667,22 @@ test "a tank that's rebuilt or brought back is held until it's thumped, altered 
   experiment.give(ending)
   experiment.step()
   experiment.obey(:pick(:thump))
-  before = experiment.world
+  before = experiment.state.world
   experiment.step()
-  expect experiment.world != before and not commentary(experiment).contains("held")
+  expect experiment.state.world != before and not commentary(experiment).contains("held")
 }
 
 test "an open row's own tank can be brought back, which closes the row or cuts it short" {
   (seconds, name) = each((4, "Town, 2 drains, cut short"), (12, "Town, 2 drains"))
   var experiment = Experiment(:town)
   experiment.sink_two_drains()
-  built = experiment.world
+  built = experiment.state.world
   experiment.obey(:shake)
   experiment.wait_seconds(seconds)
-  (open, left) = (experiment.trials[0], experiment.world.poses())
+  (open, left) = (experiment.trials[0], experiment.state.world.poses())
   experiment.obey(:bring_back(1))
   expect open.progress == :running and experiment.names() == [name]
-  expect experiment.world == built and experiment.ghosts == left
+  expect experiment.state.world == built and experiment.ghosts == left
 
   closed = experiment.trials[0]
   expect closed.progress != :running and closed.damage == open.damage
@@ -695,7 +696,7 @@ test "a tool that's down through Bring back doesn't go on to work on that tank" 
   experiment.give([:shake, :rebuild, :pick(:dig), :press(vec2(90, 54)), :bring_back(1)])
   experiment.obey(:move(vec2(26, 8)))
   experiment.wait(5)
-  expect experiment.world == World(:town) and experiment.is_held
+  expect experiment.state.world == World(:town) and experiment.state.is_held()
 }
 
 test "a row that has dropped out of the notebook can't be brought back" {
@@ -723,12 +724,12 @@ test "whatever was done to a tank, it repeats its row when it's brought back, af
 
   experiment.give([:set_strength(strength), :shake])
   experiment.wait(13)
-  shaken = experiment.world
+  shaken = experiment.state.world
   experiment.give([:choose(:island), :set_strength(:gentle), :bring_back(1)])
   experiment.wait(waits)
   experiment.obey(:shake)
   experiment.wait(13)
-  expect experiment.world == shaken
+  expect experiment.state.world == shaken
   experiment.obey(:rebuild)
   expect repeats(experiment.trials[1], experiment.trials[0])
 }
@@ -778,10 +779,10 @@ test "Undo gives back what a drag found as it was pressed, though it began in th
   var experiment = Experiment(:town)
   experiment.make(:water(40))
   experiment.obey(:pick(:dig))
-  found = experiment.world
+  found = experiment.state.world
   experiment.obey(:press(vec2(90, 54)))
   experiment.wait(20)
-  expect experiment.world != found
+  expect experiment.state.world != found
 
   for x in [F32(90), 80, 70] {
     experiment.obey(:move(vec2(x, 15)))
@@ -790,18 +791,19 @@ test "Undo gives back what a drag found as it was pressed, though it began in th
 
   // The tool is still down, and has to let go.
   experiment.give([:set_strength(:gentle), :undo, :move(vec2(30, 15))])
-  expect experiment.world == found and (experiment.tool, experiment.strength) == (:dig, :gentle)
+  expect experiment.state.world == found
+    and (experiment.tool, experiment.strength) == (:dig, :gentle)
   experiment.wait(5)
-  expect contents(experiment.world) == contents(found)
+  expect contents(experiment.state.world) == contents(found)
 
   experiment.obey(:undo)
-  expect experiment.world == World(:town) and not experiment.can_undo()
+  expect experiment.state.world == World(:town) and not experiment.can_undo()
 }
 
 test "Undo goes back ten presses, and those that built nothing don't use up any of the ten" {
   var experiment = Experiment(:town), found = List<World>()
   for k in 0..11 {
-    found.push(experiment.world)
+    found.push(experiment.state.world)
     experiment.give([:pick(:drain), :press(vec2(5.5 + F32(k) * 10, 30))])
     experiment.wait(2)
   }
@@ -814,7 +816,7 @@ test "Undo goes back ten presses, and those that built nothing don't use up any 
 
   for k in reverse 1..11 {
     experiment.obey(:undo)
-    expect experiment.world == found[k] and experiment.changes == Changes { drains: k }
+    expect experiment.state.world == found[k] and experiment.state.changes == Changes { drains: k }
   }
 
   before = copy experiment
@@ -833,7 +835,7 @@ test "Undo waits for the table to stop, and then closes the row as it stood and 
   experiment.wait_seconds(3)
   open = experiment.trials[0]
   experiment.obey(:undo)
-  expect experiment.world == World(:town) and not experiment.can_rebuild()
+  expect experiment.state.world == World(:town) and not experiment.can_rebuild()
   experiment.wait(30)
   expect open.progress == :running and experiment.trials == [Trial { ..open, progress: :finished }]
   experiment.obey(:shake)
@@ -890,7 +892,8 @@ test "a press that's undone leaves no trace in the next row's name, or in which 
   for slip in slips {
     var undone = copy before
     for move in slip { undone.make(move) }
-    expect undone.world == before.world and undone.is_held == before.is_held
+    expect undone.state.world == before.state.world
+      and undone.state.is_held() == before.state.is_held()
     expect undone.outlook() == before.outlook()
   }
 }
@@ -906,7 +909,7 @@ test "Bring back asks about a tank that Undo gave back, just if no row that has 
   experiment.give([:bring_back(1), :pick(:drain), :press(vec2(54.5, 30)), :shake])
   experiment.wait_seconds(11)
   experiment.obey(:undo)
-  expect experiment.is_held
+  expect experiment.state.is_held()
   expect experiment.would_lose_work(:bring_back(2)) == (quakes == 20 and not has_twin)
 }
 
@@ -924,15 +927,18 @@ test "whatever is done, Undo gives back what an onlooker saw before the latest p
     before = copy experiment
     experiment.make(move)
     if move is :stroke(stroke) {
-      if stroke.tool != :thump and experiment.world != before.world { seen.push(before) }
+      if stroke.tool != :thump and experiment.state.world != before.state.world {
+        seen.push(before)
+      }
     } else if move == :rebuild {
       if before.can_rebuild() { seen.clear() }
     } else {
       var expected = seen.pop() else before, undone = copy experiment
-      expect undone.world == expected.world and undone.outlook() == expected.outlook()
+      expect undone.state.world == expected.state.world and undone.outlook() == expected.outlook()
       undone.obey(:rebuild)
       expected.obey(:rebuild)
-      expect undone.world == expected.world and undone.changes == expected.changes
+      expect undone.state.world == expected.state.world
+        and undone.state.changes == expected.state.changes
     }
 
     expect experiment.can_undo() == not seen.is_empty()
@@ -966,9 +972,10 @@ test "a rebuilt tank repeats its row after a wait, even if it was watered and th
   experiment.give([:rebuild, :pick(:water), :press(vec2(60, 45))])
   experiment.wait(6)
   experiment.give([:release, :pick(:thump)])
-  poured = experiment.world.ground.tank
+  poured = experiment.state.world.ground.tank
   experiment.step()
-  expect experiment.world.ground.tank != poured and not commentary(experiment).contains("held")
+  expect experiment.state.world.ground.tank != poured
+    and not commentary(experiment).contains("held")
 
   experiment.obey(:undo)
   experiment.wait_seconds(20)
@@ -1042,7 +1049,7 @@ test "the board explains the tool in hand while a tank is held, even one that's 
   experiment.obey(:shake)
   experiment.wait_seconds(11)
   experiment.give([:shake, :bring_back(2), :pick(:drain)])
-  expect experiment.world.volcanoes.any(volcano => volcano.is_gushing())
+  expect experiment.state.world.volcanoes.any(volcano => volcano.is_gushing())
   expect commentary(experiment).starts_with("Press to sink a shaft of gravel")
   experiment.tap(110.5, 30)
   experiment.obey(:pick(:tamp))
@@ -1088,14 +1095,14 @@ test "Bring back asks about a tank that was thumped before its quake, until a ro
 test "Bring back asks once aftershocks have pushed out the row of the unshaken tank" {
   set_time_limit(4m)
   var experiment = watered_town()
-  watered = experiment.world
+  watered = experiment.state.world
   for quakes in 1..=21 {
     experiment.make(:whole_quake)
     expect experiment.would_lose_work(:bring_back(min(quakes, 2))) == (quakes == 21)
   }
 
   experiment.obey(:rebuild)
-  expect experiment.world == watered and experiment.would_lose_work(:bring_back(2))
+  expect experiment.state.world == watered and experiment.would_lose_work(:bring_back(2))
 }
 
 type MoveOnNotebook = Move where it is not :stroke(_) | :dig_in_air | :whole_quake | :undo
@@ -1117,14 +1124,15 @@ test "whatever is done, Bring back asks just when no row gives the tank as an on
   for move in moves {
     before = copy experiment
     experiment.make(move)
-    if experiment.world != before.world { is_watching = move is not :thump(_) | :shake }
+    if experiment.state.world != before.state.world { is_watching = move is not :thump(_) | :shake }
     experiment.step()
     if is_watching { built = copy experiment }
 
     is_in_notebook = experiment.trials.any(trial => {
       var back = copy experiment
       back.obey(:bring_back(trial.number))
-      back.changes == built.changes and without_shaking(back.world) == without_shaking(built.world)
+      back.state.changes == built.state.changes
+        and without_shaking(back.state.world) == without_shaking(built.state.world)
     })
 
     expect experiment.would_lose_work(:bring_back(1)) == not is_in_notebook
@@ -1137,7 +1145,7 @@ test "Bring back doesn't ask about a tank whose spreading thump is all that Rebu
   experiment.tap(60, 18)
   experiment.wait(6)
   experiment.give([:shake, :bring_back(1), :shake, :rebuild])
-  expect experiment.trials.all(trial => trial.start.value != experiment.world)
+  expect experiment.trials.all(trial => trial.start.value != experiment.state.world)
   expect not experiment.would_lose_work(:bring_back(1))
 }
 

@@ -52,8 +52,8 @@ pub fn Lesson.step(edit self, edit experiment: Experiment) {
 // At any other time, it takes a press to change them or to set a tool to work.
 spec fn keeps_totals(before: Experiment, after: Experiment) -> Bool {
   has_swapped_tank()
-    or if before.world.is_quaking() {
-      after.world.is_quaking() and after.conserves(before)
+    or if before.state.world.is_quaking() {
+      after.state.world.is_quaking() and after.conserves(before)
     } else {
       has_pressed()
         or (after.conserves(before) and (before.is_building() or not after.is_building()))

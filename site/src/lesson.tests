@@ -4,13 +4,16 @@ test "each of the lesson's trials shows what the teacher says that it does" {
   set_time_limit(8m)
   var lesson = Lesson(repeats: true), experiment = Experiment(:empty), before = List<Int>()
   while experiment.trials.size < 7 {
-    was_quaking = experiment.world.is_quaking()
+    was_quaking = experiment.state.world.is_quaking()
     lesson.step(edit experiment)
-    if experiment.world.is_quaking() and not was_quaking { before = contents(experiment.world) }
+    if experiment.state.world.is_quaking() and not was_quaking {
+      before = contents(experiment.state.world)
+    }
+
     experiment.step()
 
     // Not a grain or a drop is lost.
-    if was_quaking and experiment.can_shake() { expect contents(experiment.world) == before }
+    if was_quaking and experiment.can_shake() { expect contents(experiment.state.world) == before }
   }
 
   expect experiment.trials.map(trial => trial.description()).join("; ")

@@ -43,7 +43,7 @@ pub fn draw(edit pass: RenderPass, experiment: Experiment, section: Section, loo
 }
 
 fn cutouts_in(experiment: Experiment) -> List<Cutout> {
-  (world, profile) = (experiment.world, experiment.world.ground.profile)
+  (world, profile) = (experiment.state.world, experiment.state.world.ground.profile)
   var cutouts = world.models.map(model => {
     // Trees and towers whip a little as the table sways.
     pose = model.pose(profile)

@@ -16,15 +16,16 @@ import ./stream { stream }
 data Mark { center: Vec2, reach: Vec2, color: Rgba, rounding: F32 = 0.4, is_outline: Bool = false }
 
 pub fn draw(edit pass: RenderPass, experiment: Experiment, look: Look) {
-  var marks = experiment.world.shaking.thumps.map(
+  var marks = experiment.state.world.shaking.thumps.map(
     thump => ring(thump.at, thump.radius(), (1 - thump.age / thump_seconds).powi(3))
   )
   marks.append(reticle(experiment.probe))
-  if experiment.hand is some(hand) and experiment.world.has_room_for(experiment.tool, hand.at) {
+  if experiment.hand is some(hand)
+      and experiment.state.world.has_room_for(experiment.tool, hand.at) {
     column = column_at(hand.at.x)
-    ground = vec2(F32(column) + 0.5, experiment.world.ground.profile.surface(column))
+    ground = vec2(F32(column) + 0.5, experiment.state.world.ground.profile.surface(column))
     marks.append(tool_marks(experiment.tool, hand, ground, look.time))
-    spray.draw(edit pass, stream(experiment.tool, hand, experiment.world.ground, look.time))
+    spray.draw(edit pass, stream(experiment.tool, hand, experiment.state.world.ground, look.time))
   }
 
   pass.draw_quads(

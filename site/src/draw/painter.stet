@@ -32,25 +32,26 @@ pub fn Painter.new() -> Painter { Painter { section: Section(), grains: grains.s
 pub fn Painter.catch_up(edit self, experiment: Experiment, seconds: F32) {
   // The clocks start again each hour, before an F32 gets too coarse for them. A held tank's stops,
   // so that no liquid swirls and no volcano sprays, but the tamper still has to pound.
-  if not experiment.is_held { @time = modulo(@time + seconds, 3600) }
+  if not experiment.state.is_held() { @time = modulo(@time + seconds, 3600) }
   @hand_time = modulo(@hand_time + seconds, 3600)
 
-  ground = experiment.world.ground
+  ground = experiment.state.world.ground
   strains = ground.strains()
   @section.show(ground, strains)
-  thump = experiment.world.shaking.thumps.last() else Thump { at: vec2(0, 0), age: thump_seconds }
-  grains.follow(edit @grains, @section, thump, @time, seconds, experiment.is_held)
+  thump = experiment.state.world.shaking.thumps.last()
+    else Thump { at: vec2(0, 0), age: thump_seconds }
+  grains.follow(edit @grains, @section, thump, @time, seconds, experiment.state.is_held())
 
   probed = ground.profile.cell_at(experiment.probe).map(at => patch_of(ground, strains, at))
   @magnified = probed.map(goal => goal + ((@magnified else goal) - goal) * exp(-seconds * 12))
 }
 
 pub fn Painter.draw_lens(self, canvas: HTMLCanvasElement, experiment: Experiment) {
-  lens.draw(canvas, @magnified, experiment.world.shaking.force_at(experiment.probe), @time)
+  lens.draw(canvas, @magnified, experiment.state.world.shaking.force_at(experiment.probe), @time)
 }
 
 pub fn Painter.draw_tank(self, canvas: HTMLCanvasElement, experiment: Experiment) {
-  world = experiment.world
+  world = experiment.state.world
   frame = Frame.new(canvas)
   look = Look { pixel: stage.size.x / F32(frame.width), time: @time }
   sway = world.shaking.sway()

@@ -9,7 +9,7 @@ pub view SceneButtons() {
   <div class="segmented" role="group" aria-label="Prepared tanks">
     for scene in Scene.all {
       <button
-        aria-pressed={session.experiment.scene == scene}
+        aria-pressed={session.experiment.state.scene == scene}
         on.click={session.send(:choose(scene))}
       >
         {scene.title}

@@ -5,10 +5,10 @@ import ./screen
 import ./session
 
 pub view Magnifier() {
-  live readout = Readout.at(session.experiment.probe, session.experiment.world.ground)
+  live readout = Readout.at(session.experiment.probe, session.experiment.state.world.ground)
   live scale = max(max(@readout.pressure, @readout.weight), 1)
-  live sand = sand_milliliters(session.experiment.world.ground)
-  live water = water_milliliters(session.experiment.world.ground)
+  live sand = sand_milliliters(session.experiment.state.world.ground)
+  live water = water_milliliters(session.experiment.state.world.ground)
 
   <aside class="magnifier" class.liquid={@readout.is_liquid}>
     <canvas

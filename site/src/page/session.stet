@@ -18,7 +18,7 @@ pub var lesson: Lesson? = if Window.matches_media("(prefers-reduced-motion: redu
 }
 
 // So the teacher never has a person's own tank to throw away.
-tested claim @lesson is none or not @experiment.changes.is_altered
+tested claim @lesson is none or not @experiment.state.changes.is_altered
 
 fn first_experiment() -> Experiment { Experiment(:town) }
 
@@ -44,13 +44,14 @@ pub fn send(command: Command) {
 
   // None starts a lesson, and none but looking around is carried out while one goes on playing.
   claim @lesson is none
-    or (identical(@lesson, old @lesson) and identical(@experiment.world, old @experiment.world))
+    or (identical(@lesson, old @lesson)
+      and identical(@experiment.state.world, old @experiment.state.world))
 
   // Only swapping the tank changes its totals, or else Undo or a building tool while it's still.
   claim @experiment.conserves(old @experiment)
     or command.swaps_tank()
     or ((command is :undo or (command is :press(_) and old @experiment.tool != :thump))
-      and not old @experiment.world.is_quaking())
+      and not old @experiment.state.world.is_quaking())
 
   if @lesson is not none and command is :move(_) | :leave | :release {
     if command is :move(at) { @experiment.look_at(at) }
@@ -83,7 +84,9 @@ pub fn throw_tank_away() {
   claim if old @pending is some(pressed) {
     any Experiment.obey(_, command) returned _ { identical(command, pressed.command) }
       and (@lesson is not none) == pressed.starts_lesson
-      and (if @lesson is some(lesson) { not lesson.repeats and not @experiment.changes.is_altered })
+      and (if @lesson is some(lesson) {
+        not lesson.repeats and not @experiment.state.changes.is_altered
+      })
   } else {
     identical(@experiment, old @experiment) and identical(@lesson, old @lesson)
   }
@@ -103,7 +106,7 @@ pub live aim = if @lesson is none and @experiment.hand is some(hand) {
 // The lesson begins with a fresh town, so it asks whenever the town's button would.
 pub fn start_lesson() {
   claim identical(@experiment, old @experiment)
-  claim if @experiment.changes.is_altered {
+  claim if @experiment.state.changes.is_altered {
     identical(@lesson, old @lesson) and @pending is some(pressed) and pressed.starts_lesson
   } else {
     identical(@pending, old @pending) and @lesson is some(lesson) and not lesson.repeats
@@ -118,7 +121,7 @@ pub fn start_lesson() {
 
 // The teacher puts down whatever tool was in use.
 pub fn stop_lesson() {
-  claim @lesson is none and identical(@experiment.world, old @experiment.world)
+  claim @lesson is none and identical(@experiment.state.world, old @experiment.state.world)
   claim @experiment.keeps_notebook(old @experiment) and @experiment.keeps_tank(old @experiment)
   claim identical(@pending, old @pending)
   claim old @lesson is none or (@experiment.tool == :thump and @experiment.hand is none)
@@ -136,7 +139,8 @@ pub fn advance() {
   // Unless the teacher swaps the tank, its totals only change between quakes, under a tool.
   claim @experiment.conserves(old @experiment)
     or has_swapped_tank()
-    or (not old @experiment.world.is_quaking() and (old @experiment.is_building() or has_pressed()))
+    or (not old @experiment.state.world.is_quaking()
+      and (old @experiment.is_building() or has_pressed()))
 
   // The teacher's commands raise no question, and time answers none.
   claim identical(@pending, old @pending)
