@@ -74,7 +74,7 @@ view Page() {
 var is_space_down = false
 
 view Stage() {
-  // The pointer and the keys can't swap the tank, so nothing they do in a quake changes the totals.
+  // The pointer and the keys can't replace the tank, so they can't change the totals in a quake.
   claim before session.send(command) { command is :press(_) | :move(_) | :release | :leave }
 
   <div class="stage">

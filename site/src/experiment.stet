@@ -26,7 +26,10 @@ pub type Command =
   | release
   | leave
 
-pub spec fn Command.swaps_tank(self) -> Bool { self is :choose(_) | :bring_back(_) | :rebuild }
+// Whether it does so depends on the experiment, as `replaces_tank` says.
+pub spec fn Command.may_replace_tank(self) -> Bool {
+  self is :choose(_) | :bring_back(_) | :rebuild
+}
 
 // `probe` is where the magnifier looks, which is the last soil that the hand was over. `ghosts` are
 // where the models had ended up when the tank was last rebuilt, or in the trial that it was brought
@@ -44,7 +47,7 @@ pub type Experiment {
   history: History<Frozen<TankState>> = History(),
 }
   // No tool is at work during a quake, or while a trial is still being watched.
-  claim if is_at_work(@tool, @hand) { not @state.world.is_quaking() and are_closed(@trials) }
+  claim if @is_tool_at_work() { not @state.world.is_quaking() and are_closed(@trials) }
 
   // A row's tank fits its name, as the one on the table does, and its table is still.
   claim every trial in @trials {
@@ -99,9 +102,7 @@ spec fn keeps_closed_rows(before: [Trial], after: [Trial]) -> Bool {
 }
 
 // Thump does all that it does as it's pressed.
-fn is_at_work(tool: Tool, hand: Hand?) -> Bool { tool != :thump and hand?.press is not none }
-
-pub spec fn Experiment.is_building(self) -> Bool { is_at_work(@tool, @hand) }
+pub fn Experiment.is_tool_at_work(self) -> Bool { @tool != :thump and @hand?.press is not none }
 
 // Both tanks have just as much water, sand, clay and gravel.
 pub spec fn Experiment.conserves(self, before: Experiment) -> Bool {
@@ -120,8 +121,8 @@ pub spec fn Experiment.keeps_tank(self, before: Experiment) -> Bool {
 }
 
 // These ask about the commands that a function has given so far.
-pub spec fn has_swapped_tank() -> Bool {
-  any Experiment.obey(_, command) returned _ { command.swaps_tank() }
+pub spec fn may_have_replaced_tank() -> Bool {
+  any Experiment.obey(_, command) returned _ { command.may_replace_tank() }
 }
 
 pub spec fn has_pressed() -> Bool {
@@ -151,6 +152,14 @@ spec fn Experiment.brings_back(self, command: Command) -> Bool {
   command is :bring_back(number) and @trial(number) is not none
 }
 
+spec fn Experiment.rebuilds(self, command: Command) -> Bool {
+  command is :rebuild and @state.blueprint() is not none
+}
+
+spec fn Experiment.replaces_tank(self, command: Command) -> Bool {
+  command is :choose(_) or @brings_back(command) or @rebuilds(command)
+}
+
 spec fn Experiment.undoes(self, command: Command) -> Bool {
   command is :undo and @history.presses.size > 0 and not @state.world.is_quaking()
 }
@@ -159,19 +168,30 @@ spec fn Experiment.tool_used(self, command: Command) -> Tool? {
   if command is :press(at) and not @refuses(at) { @tool } else { none }
 }
 
+spec fn Experiment.disturbs(self, command: Command) -> Bool {
+  @starts_quake(command) or @tool_used(command) == :thump
+}
+
+spec fn Experiment.sets_tool_to_work(self, command: Command) -> Bool {
+  @tool_used(command) is some(tool) and tool != :thump
+}
+
+// A press only counts as building if it changes something.
+spec fn Experiment.builds(self, command: Command, after: Experiment) -> Bool {
+  @sets_tool_to_work(command) and after.state.world.is_built_on_since(@state.world)
+}
+
 spec fn Experiment.row_after(self, row: Trial, command: Command) -> Trial {
-  swaps_tank = command is :choose(_)
-    or @brings_back(command)
-    or (command is :rebuild and @state.blueprint() is not none)
+  replaces_tank = @replaces_tank(command)
   is_pressed = @tool_used(command) is not none
   if @state.world.is_quaking() {
     Trial {
       ..row,
       is_thumped: row.is_thumped or is_pressed,
-      progress: if swaps_tank { :cut_short } else { :running },
+      progress: if replaces_tank { :cut_short } else { :running },
     }
   } else {
-    is_closed = swaps_tank or is_pressed or command is :shake or @undoes(command)
+    is_closed = replaces_tank or is_pressed or command is :shake or @undoes(command)
     Trial { ..row, progress: if is_closed { :finished } else { :running } }
   }
 }
@@ -213,14 +233,17 @@ spec fn Experiment.is_prepared_as(self, scene: Scene) -> Bool {
 
 pub fn Experiment.obey(edit self, command: Command) {
   spec undoes = (old self).undoes(command)
-  spec is_building =
-    command.swaps_tank() or undoes or (command is :press(_) and old @tool != :thump)
-  claim is_building or is_conserved(old @state.world.ground.tank, @state.world.ground.tank)
+  spec replaces_tank = (old self).replaces_tank(command)
 
-  // During a quake, the only way to other totals is to swap the whole tank.
-  claim if old @state.world.is_quaking() and not command.swaps_tank() {
-    is_conserved(old @state.world.ground.tank, @state.world.ground.tank)
-  }
+  // Sand and water are conserved, unless the tank is replaced, or a building tool is pressed or its
+  // press is undone.
+  claim @conserves(old self)
+    or replaces_tank
+    or undoes
+    or (command is :press(_) and old @tool != :thump)
+
+  // During a quake, the only way to other totals is to replace the whole tank.
+  claim if old @state.world.is_quaking() and not replaces_tank { @conserves(old self) }
 
   // During a quake, a trial that goes on watching a world that a command changed is marked thumped.
   claim if old @state.world.is_quaking() and not identical(@state.world, old @state.world) {
@@ -253,28 +276,25 @@ pub fn Experiment.obey(edit self, command: Command) {
 
   spec starts_quake = (old self).starts_quake(command)
   spec used = (old self).tool_used(command)
-  spec shakes = starts_quake or used == :thump
-  spec sets_to_work = used is some(tool) and tool != :thump
+  spec disturbs = (old self).disturbs(command)
+  spec sets_to_work = (old self).sets_tool_to_work(command)
   spec brings_back = (old self).brings_back(command)
-  spec swaps_tank = command is :choose(_) | :rebuild or brings_back
 
   // The first thump or quake since the tank was built on keeps it, just as it was, for Rebuild.
-  claim if shakes and not old @state.is_disturbed() {
+  claim if disturbs and not old @state.is_disturbed() {
     identical(
       @state.blueprint(),
       some(Blueprint { world: old @state.world, changes: old @state.changes }),
     )
   } else {
-    swaps_tank or undoes or identical(@state.blueprint(), old @state.blueprint())
+    replaces_tank or undoes or identical(@state.blueprint(), old @state.blueprint())
   }
 
   // A press only counts as building if it changes something.
-  claim swaps_tank
+  claim replaces_tank
     or undoes
     or @state.is_disturbed()
-      == (shakes
-        or (old @state.is_disturbed()
-          and not (sets_to_work and @state.world.is_built_on_since(old @state.world))))
+      == (disturbs or (old @state.is_disturbed() and not (old self).builds(command, self)))
 
   // Rebuild gives back that very tank, under the name that it had, and with its table still.
   claim if command is :rebuild {
@@ -304,12 +324,12 @@ pub fn Experiment.obey(edit self, command: Command) {
   // Presses are forgotten just when the tank is replaced.
   claim if sets_to_work {
     found = Frozen.of(old @state)
-    if not @state.world.is_built_on_since(old @state.world) {
+    if not (old self).builds(command, self) {
       identical(@history.presses, old @history.presses) and identical(@history.pending, some(found))
     } else {
       @history.has_counted(found, old @history)
     }
-  } else if command is :choose(_) or brings_back or (command is :rebuild and old @can_rebuild()) {
+  } else if replaces_tank {
     @history.presses.is_empty()
   } else {
     undoes or identical(@history, old @history)
@@ -328,17 +348,15 @@ pub fn Experiment.obey(edit self, command: Command) {
 
   // A tank that's rebuilt or brought back is held until it's thumped, shaken or altered. Until
   // then, only a drain or the tamper changes anything in it.
-  spec holds = brings_back or (command is :rebuild and old @can_rebuild())
+  spec holds = brings_back or (old self).rebuilds(command)
   spec drains_or_tamps = used is some(:drain | :tamp)
   claim undoes
     or @state.is_held()
       == (holds
         or (old @state.is_held()
           and not (command is :choose(_)
-            or shakes
-            or (sets_to_work
-              and not drains_or_tamps
-              and @state.world.is_built_on_since(old @state.world)))))
+            or disturbs
+            or ((old self).builds(command, self) and not drains_or_tamps))))
   claim if @state.is_held() and not (holds or undoes or drains_or_tamps) {
     identical(@state.world, old @state.world)
   }
@@ -362,17 +380,21 @@ pub fn Experiment.obey(edit self, command: Command) {
     brings_back or @state.scene == old @state.scene
   }
 
-  // Only swapping the tank stops a quake, and only a press sets a tool to work.
+  // Only replacing the tank stops a quake, and only a press sets a tool to work.
   claim @state.world.is_quaking()
-    == (starts_quake or (old @state.world.is_quaking() and not swaps_tank))
-  claim if @is_building() { sets_to_work or old @is_building() }
-  claim if sets_to_work { @is_building() }
+    == (starts_quake or (old @state.world.is_quaking() and not replaces_tank))
+  claim if @is_tool_at_work() { sets_to_work or old @is_tool_at_work() }
+  claim if sets_to_work { @is_tool_at_work() }
 
   // Nothing else touches the tank but a quake or a press that's accepted.
-  claim swaps_tank or undoes or shakes or sets_to_work or identical(@state.world, old @state.world)
+  claim replaces_tank
+    or undoes
+    or disturbs
+    or sets_to_work
+    or identical(@state.world, old @state.world)
 
   // A quake or a thump starts on the ground as it stood.
-  claim if shakes {
+  claim if disturbs {
     @state.world.ground.tank.cells == old @state.world.ground.tank.cells
   }
 
@@ -382,13 +404,13 @@ pub fn Experiment.obey(edit self, command: Command) {
   }
 
   // The tank's name tells of all that's been done to it, and of nothing else.
-  claim swaps_tank
+  claim replaces_tank
     or undoes
     or @state.changes
-      == if sets_to_work and @state.world.is_built_on_since(old @state.world) {
+      == if (old self).builds(command, self) {
         (old @state.changes).after_building_with(old @tool)
       } else {
-        Changes { ..old @state.changes, is_shaken: old @state.changes.is_shaken or shakes }
+        Changes { ..old @state.changes, is_shaken: old @state.changes.is_shaken or disturbs }
       }
 
   // Each quake gets a blank row, which is named for the tank as it stood just before.
@@ -457,7 +479,8 @@ pub fn waiting_changes_nothing(
   var after = copy before
   after.obey(button)
   for deed in deeds {
-    invariant after.state.is_held() and (after.tool is :drain | :tamp or not after.is_building())
+    invariant after.state.is_held()
+      and (after.tool is :drain | :tamp or not after.is_tool_at_work())
     invariant every found in after.history.presses { found.is_held() }
     invariant if after.history.pending is some(found) { found.is_held() }
 
@@ -471,7 +494,7 @@ pub fn waiting_changes_nothing(
 
   var later = copy after
   later.step()
-  proof_only((after.tool == :tamp and after.is_building()) or identical(later, after))
+  proof_only((after.tool == :tamp and after.is_tool_at_work()) or identical(later, after))
 }
 
 pub fn Experiment.look_at(edit self, point: Vec2) {
@@ -479,11 +502,9 @@ pub fn Experiment.look_at(edit self, point: Vec2) {
 }
 
 pub fn Experiment.step(edit self) {
-  spec is_building = old @tool != :thump and old @hand is some(hand) and hand.press is not none
-  claim is_building or is_conserved(old @state.world.ground.tank, @state.world.ground.tank)
-  claim if old @state.world.is_quaking() {
-    is_conserved(old @state.world.ground.tank, @state.world.ground.tank)
-  }
+  // Sand and water are conserved unless a tool is at work, and always through a quake.
+  claim @conserves(old self) or old @is_tool_at_work()
+  claim if old @state.world.is_quaking() { @conserves(old self) }
 
   // Time doesn't change what Rebuild brings back. A tool that's down is noted, both for the next
   // row's name and for Rebuild, just when it changes the tank.
@@ -617,7 +638,7 @@ fn Experiment.shake(edit self) {
   claim if old @can_shake() { @has_new_row(old self) }
 
   if not @can_shake() { return }
-  @was_made_to_wait = is_at_work(@tool, @hand)
+  @was_made_to_wait = @is_tool_at_work()
   @let_go()
   @close_trial()
   prove every i, was in old @trials {

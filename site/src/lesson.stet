@@ -1,7 +1,7 @@
 // The teacher's demonstration. It gives the same commands that a person can. When it gets to the
 // end it's over, unless it's one that repeats.
 import shading { Vec2, vec2 }
-import ./experiment { Experiment, has_pressed, has_swapped_tank }
+import ./experiment { Experiment, has_pressed, may_have_replaced_tank }
 import ./lesson_plan { plan }
 import ./shaking { step_seconds }
 
@@ -48,15 +48,15 @@ pub fn Lesson.step(edit self, edit experiment: Experiment) {
   }
 }
 
-// Unless the teacher swaps the tank, a quake goes on with the same totals, whatever is pressed.
+// Unless the teacher replaces the tank, a quake goes on with the same totals, whatever is pressed.
 // At any other time, it takes a press to change them or to set a tool to work.
 spec fn keeps_totals(before: Experiment, after: Experiment) -> Bool {
-  has_swapped_tank()
+  may_have_replaced_tank()
     or if before.state.world.is_quaking() {
       after.state.world.is_quaking() and after.conserves(before)
     } else {
       has_pressed()
-        or (after.conserves(before) and (before.is_building() or not after.is_building()))
+        or (after.conserves(before) and (before.is_tool_at_work() or not after.is_tool_at_work()))
     }
 }
 

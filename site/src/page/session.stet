@@ -1,7 +1,7 @@
 // The class's work, and the lesson that may be playing on it. Only this file can change them, so it
 // has no tasks or handlers, and each function that it offers claims what it keeps.
 import browser
-import ../experiment { Command, Experiment, has_pressed, has_swapped_tank }
+import ../experiment { Command, Experiment, has_pressed, may_have_replaced_tank }
 import ../lesson { Lesson }
 
 // A button's press that's waiting for the person's answer.
@@ -28,7 +28,7 @@ pub spec fn any_experiment() -> Experiment { Experiment(:empty) }
 // Whatever a person does takes over from the lesson, except for looking around with the magnifier.
 pub fn send(command: Command) {
   claim @experiment.keeps_notebook(old @experiment)
-  claim @experiment.keeps_tank(old @experiment) or command.swaps_tank() or command is :undo
+  claim @experiment.keeps_tank(old @experiment) or command.may_replace_tank() or command is :undo
 
   // No command loses a person's work. If it would, all that happens is that they're asked.
   claim if old @experiment.would_lose_work(command) {
@@ -47,9 +47,9 @@ pub fn send(command: Command) {
     or (identical(@lesson, old @lesson)
       and identical(@experiment.state.world, old @experiment.state.world))
 
-  // Only swapping the tank changes its totals, or else Undo or a building tool while it's still.
+  // Only replacing the tank changes its totals, or else Undo or a building tool while it's still.
   claim @experiment.conserves(old @experiment)
-    or command.swaps_tank()
+    or command.may_replace_tank()
     or ((command is :undo or (command is :press(_) and old @experiment.tool != :thump))
       and not old @experiment.state.world.is_quaking())
 
@@ -136,11 +136,11 @@ pub fn advance() {
   claim @experiment.keeps_notebook(old @experiment)
   claim @experiment.keeps_tank(old @experiment) or old @lesson is not none
 
-  // Unless the teacher swaps the tank, its totals only change between quakes, under a tool.
+  // Unless the teacher replaces the tank, its totals only change between quakes, under a tool.
   claim @experiment.conserves(old @experiment)
-    or has_swapped_tank()
+    or may_have_replaced_tank()
     or (not old @experiment.state.world.is_quaking()
-      and (old @experiment.is_building() or has_pressed()))
+      and (old @experiment.is_tool_at_work() or has_pressed()))
 
   // The teacher's commands raise no question, and time answers none.
   claim identical(@pending, old @pending)
