@@ -12,6 +12,8 @@ import ./tools { Hand, Tool }
 import ./trial { Changes, Trial }
 import ./world { World }
 
+part experiment/undo
+
 // `bring_back` has a trial's number.
 pub type Command =
   | choose(Scene)
@@ -88,10 +90,6 @@ spec fn can_give_back(trials: [Trial], experiment: Experiment) -> Bool {
   }
 }
 
-spec fn can_come_back(found: TankState, scene: Scene) -> Bool {
-  found.scene == scene and not found.world.is_quaking()
-}
-
 // A closed row is never changed. Only the oldest can be lost, when a full notebook gets a new one.
 spec fn keeps_closed_rows(before: [Trial], after: [Trial]) -> Bool {
   is_oldest_lost = before.size == 20 and after.size == 20 and after[19].number > before[19].number
@@ -137,7 +135,7 @@ spec fn Experiment.refuses(self, at: Vec2) -> Bool {
   (@state.world.is_quaking() and @tool != :thump) or not @state.world.has_room_for(@tool, at)
 }
 
-spec fn Experiment.would_build(self) -> Bool {
+spec fn Experiment.builds_in_next_step(self) -> Bool {
   @hand is some(hand)
     and hand.press is some(press)
     and @state.world.after_applying(@tool, hand.at, press).is_built_on_since(@state.world)
@@ -320,32 +318,6 @@ pub fn Experiment.obey(edit self, command: Command) {
     }
   }
 
-  // A press of a building tool keeps the very tank that it found, and counts once it changes that.
-  // Presses are forgotten just when the tank is replaced.
-  claim if sets_to_work {
-    found = Frozen.of(old @state)
-    if not (old self).builds(command, self) {
-      identical(@history.presses, old @history.presses) and identical(@history.pending, some(found))
-    } else {
-      @history.has_counted(found, old @history)
-    }
-  } else if replaces_tank {
-    @history.presses.is_empty()
-  } else {
-    undoes or identical(@history, old @history)
-  }
-
-  // Undo gives back the latest of those, and lets go. The tool and the strength stay.
-  claim if undoes {
-    latest = old @history.presses.size - 1
-    identical(@state, (old @history.presses)[latest].value)
-      and identical(@history.presses[..], (old @history.presses)[..latest])
-      and @hand?.press is none
-      and (@tool, @strength) == (old @tool, old @strength)
-  } else if command is :undo {
-    identical(self, old self)
-  }
-
   // A tank that's rebuilt or brought back is held until it's thumped, shaken or altered. Until
   // then, only a drain or the tamper changes anything in it.
   spec holds = brings_back or (old self).rebuilds(command)
@@ -422,6 +394,9 @@ pub fn Experiment.obey(edit self, command: Command) {
   // All that a command can do to an open row is to mark it as thumped, or to close it.
   claim has_rows_after(@trials, old self, command)
 
+  // Each subject's rules are in its own part.
+  claim command_keeps_undo_rules(old self, command, self)
+
   match command {
     :choose(scene) => @choose(scene)
     :bring_back(number) => @bring_back(number)
@@ -437,29 +412,6 @@ pub fn Experiment.obey(edit self, command: Command) {
   }
 
   if command is :move(at) | :press(at) { @look_at(at) }
-}
-
-// Whatever a press built, Undo leaves no trace of it in the tank, its name, Rebuild or the
-// question. Nothing calls this. It's here for its claim, which is about two commands in a row.
-pub fn undo_leaves_no_trace(before: Experiment, at: Vec2, button: Command) -> ProofOnly<Bool> {
-  claim result
-
-  var after = copy before
-  after.obey(:press(at))
-  has_built = after.state.world.is_built_on_since(before.state.world)
-  after.obey(:undo)
-  proof_only(
-    if has_built {
-      after.would_lose_work(button) == before.would_lose_work(button)
-        and identical(after, Experiment {
-          ..before,
-          hand: after.hand,
-          probe: after.probe,
-          trials: after.trials,
-          history: after.history,
-        })
-    }
-  )
 }
 
 // After Rebuild or Bring back, a pupil may sink drains, tamp and undo, in any order and with any
@@ -508,7 +460,7 @@ pub fn Experiment.step(edit self) {
 
   // Time doesn't change what Rebuild brings back. A tool that's down is noted, both for the next
   // row's name and for Rebuild, just when it changes the tank.
-  spec builds = (old self).would_build()
+  spec builds = (old self).builds_in_next_step()
   claim identical(self, Experiment {
     ..old self,
     state: @state,
@@ -521,13 +473,6 @@ pub fn Experiment.step(edit self) {
     == if builds { (old @state.changes).after_building_with(@tool) } else { old @state.changes }
   claim @state.is_disturbed() == (old @state.is_disturbed() and not builds)
   claim @state.is_held() == (old @state.is_held() and (@tool == :tamp or not builds))
-
-  // However long it lasts, a press counts once for Undo, with the tank that it found.
-  claim if builds and old @history.pending is some(found) {
-    @history.has_counted(found, old @history)
-  } else {
-    identical(@history, old @history)
-  }
 
   // Nothing moves in a tank that's held, except what the tamper packs.
   claim if @state.is_held() and not builds { identical(self, old self) }
@@ -553,6 +498,9 @@ pub fn Experiment.step(edit self) {
   // One that's open keeps its name.
   claim every i, was in old @trials { @trials[i].is_named_like(was) }
 
+  // Each subject's rules are in its own part.
+  claim step_keeps_undo_rules(old self, self)
+
   if @hand?.press is not none { @use_tool() }
   @state.step()
   if edit @trials.last() is some(trial) and trial.progress == :running { trial.watch(@state.world) }
@@ -561,13 +509,6 @@ pub fn Experiment.step(edit self) {
 pub fn Experiment.can_shake(self) -> Bool { not @state.world.is_quaking() }
 
 pub fn Experiment.can_rebuild(self) -> Bool { @state.can_rebuild() }
-
-// Undo waits for the table to stop, so that sand and water are conserved through every shake.
-pub fn Experiment.can_undo(self) -> Bool {
-  claim result == @undoes(:undo)
-
-  not @history.presses.is_empty() and not @state.world.is_quaking()
-}
 
 pub fn Experiment.trial(self, number: Int) -> Trial? {
   claim if result is some(found) {
@@ -660,16 +601,6 @@ fn Experiment.rebuild(edit self) {
   @ghosts = @state.world.poses()
   @history = History()
   @state.rebuild()
-}
-
-fn Experiment.undo(edit self) {
-  claim has_rows_after(@trials, old self, :undo)
-
-  if not @can_undo() { return }
-  @let_go()
-  @close_trial()
-  found = @history.take_back() else panic("there's a press to take back")
-  @state = found.value
 }
 
 fn Experiment.press(edit self, at: Vec2) {
