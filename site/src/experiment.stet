@@ -12,7 +12,7 @@ import ./tools { Hand, Tool }
 import ./trial { Changes, Trial }
 import ./world { World }
 
-part experiment/undo
+part experiment/question, experiment/undo
 
 // `bring_back` has a trial's number.
 pub type Command =
@@ -70,25 +70,6 @@ pub type Experiment {
   }
 
   claim every pub method { keeps_closed_rows(old @trials, @trials) }
-
-// The tank as it was last built or brought back, before any thump or quake, and its name then.
-spec fn Experiment.as_built(self) -> (World, Changes) {
-  if @state.phase is :disturbed(kept) {
-    (kept.world, kept.changes)
-  } else {
-    (@state.world, @state.changes)
-  }
-}
-
-// Bringing back one of these rows would give that tank and its name, to the last grain and drop.
-spec fn can_give_back(trials: [Trial], experiment: Experiment) -> Bool {
-  (world, changes) = experiment.as_built()
-  any trial in trials {
-    trial.scene == experiment.state.scene
-      and trial.changes == changes
-      and trial.start.stilled() == world.stilled()
-  }
-}
 
 // A closed row is never changed. Only the oldest can be lost, when a full notebook gets a new one.
 spec fn keeps_closed_rows(before: [Trial], after: [Trial]) -> Bool {
@@ -333,19 +314,6 @@ pub fn Experiment.obey(edit self, command: Command) {
     identical(@state.world, old @state.world)
   }
 
-  // Unless it's one to ask about, no command loses an altered tank, and Rebuild undoes only
-  // shaking. Bring back may replace one that the notebook has as built, and Undo takes back a
-  // press.
-  claim if old @state.changes.is_altered
-      and not (old self).would_lose_work(command)
-      and not undoes {
-    if brings_back { can_give_back(@trials, old self) } else { @state.changes.is_altered }
-  }
-
-  claim if command is :rebuild and not (old self).would_lose_work(command) {
-    @conserves(old self) and @state.changes.tells_of_same_building(old @state.changes)
-  }
-
   claim if command is :choose(scene) {
     @is_prepared_as(scene)
   } else {
@@ -396,6 +364,7 @@ pub fn Experiment.obey(edit self, command: Command) {
 
   // Each subject's rules are in its own part.
   claim command_keeps_undo_rules(old self, command, self)
+  claim command_keeps_question_rules(old self, command, self)
 
   match command {
     :choose(scene) => @choose(scene)
@@ -518,39 +487,6 @@ pub fn Experiment.trial(self, number: Int) -> Trial? {
   }
 
   @trials.first_where(trial => trial.number == number)
-}
-
-// Drains and tamping are quickly done again, so a tank that has only those isn't worth a question.
-pub fn Experiment.would_lose_work(self, command: Command) -> Bool {
-  // Bring back doesn't ask if any row began with the tank as it was built.
-  spec built = @as_built()
-  claim if command is :bring_back(_) and result {
-    every trial in @trials {
-      trial.scene != @state.scene or trial.changes != built.1 or trial.start.value != built.0
-    }
-  }
-
-  match command {
-    :rebuild => @state.phase is :built_on(_)
-    :choose(_) => @state.changes.is_altered
-    :bring_back(_) => @state.changes.is_altered and not @is_in_notebook()
-    else => false
-  }
-}
-
-// Whether a row began with the tank as it was last built or brought back, before any thump or
-// quake.
-fn Experiment.is_in_notebook(self) -> Bool {
-  built = if @state.phase is :disturbed(kept) {
-    kept
-  } else {
-    Blueprint { world: @state.world, changes: @state.changes }
-  }
-
-  @trials.any(
-    trial => (trial.scene, trial.changes) == (@state.scene, built.changes)
-      and trial.start.is_same_but_for_old_thumps(built.world)
-  )
 }
 
 fn Experiment.choose(edit self, scene: Scene) {
