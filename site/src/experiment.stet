@@ -12,7 +12,7 @@ import ./tools { Hand, Tool }
 import ./trial { Changes, Trial }
 import ./world { World }
 
-part experiment/question, experiment/undo
+part experiment/hold, experiment/question, experiment/undo
 
 // `bring_back` has a trial's number.
 pub type Command =
@@ -299,21 +299,6 @@ pub fn Experiment.obey(edit self, command: Command) {
     }
   }
 
-  // A tank that's rebuilt or brought back is held until it's thumped, shaken or altered. Until
-  // then, only a drain or the tamper changes anything in it.
-  spec holds = brings_back or (old self).rebuilds(command)
-  spec drains_or_tamps = used is some(:drain | :tamp)
-  claim undoes
-    or @state.is_held()
-      == (holds
-        or (old @state.is_held()
-          and not (command is :choose(_)
-            or disturbs
-            or ((old self).builds(command, self) and not drains_or_tamps))))
-  claim if @state.is_held() and not (holds or undoes or drains_or_tamps) {
-    identical(@state.world, old @state.world)
-  }
-
   claim if command is :choose(scene) {
     @is_prepared_as(scene)
   } else {
@@ -365,6 +350,7 @@ pub fn Experiment.obey(edit self, command: Command) {
   // Each subject's rules are in its own part.
   claim command_keeps_undo_rules(old self, command, self)
   claim command_keeps_question_rules(old self, command, self)
+  claim command_keeps_hold_rules(old self, command, self)
 
   match command {
     :choose(scene) => @choose(scene)
@@ -381,41 +367,6 @@ pub fn Experiment.obey(edit self, command: Command) {
   }
 
   if command is :move(at) | :press(at) { @look_at(at) }
-}
-
-// After Rebuild or Bring back, a pupil may sink drains, tamp and undo, in any order and with any
-// steps of time between, which are none here. Time then changes nothing at all, unless the tamper
-// is down, so no wait can change the next row. Nothing calls this either.
-pub fn waiting_changes_nothing(
-  before: Experiment,
-  button: Command,
-  deeds: [Command?],
-) -> ProofOnly<Bool> {
-  claim result
-
-  is_bringing_back = button is :bring_back(number) and before.trial(number) is not none
-  is_rebuilding = button is :rebuild and before.can_rebuild()
-  if not (is_bringing_back or is_rebuilding) { return proof_only(true) }
-
-  var after = copy before
-  after.obey(button)
-  for deed in deeds {
-    invariant after.state.is_held()
-      and (after.tool is :drain | :tamp or not after.is_tool_at_work())
-    invariant every found in after.history.presses { found.is_held() }
-    invariant if after.history.pending is some(found) { found.is_held() }
-
-    match deed {
-      none => after.step()
-      some(:choose(_) | :shake) => {}
-      some(:press(_)) if after.tool is not :drain | :tamp => {}
-      some(command) => after.obey(command)
-    }
-  }
-
-  var later = copy after
-  later.step()
-  proof_only((after.tool == :tamp and after.is_tool_at_work()) or identical(later, after))
 }
 
 pub fn Experiment.look_at(edit self, point: Vec2) {
@@ -441,13 +392,6 @@ pub fn Experiment.step(edit self) {
   claim @state.changes
     == if builds { (old @state.changes).after_building_with(@tool) } else { old @state.changes }
   claim @state.is_disturbed() == (old @state.is_disturbed() and not builds)
-  claim @state.is_held() == (old @state.is_held() and (@tool == :tamp or not builds))
-
-  // Nothing moves in a tank that's held, except what the tamper packs.
-  claim if @state.is_held() and not builds { identical(self, old self) }
-  claim if @state.is_held() and @hand is some(hand) and hand.press is some(press) {
-    identical(@state.world, (old @state.world).after_applying(@tool, hand.at, press))
-  }
 
   // However long it lasts, one press sinks one drain.
   claim @state.changes.drains == old @state.changes.drains
@@ -469,6 +413,7 @@ pub fn Experiment.step(edit self) {
 
   // Each subject's rules are in its own part.
   claim step_keeps_undo_rules(old self, self)
+  claim step_keeps_hold_rules(old self, self)
 
   if @hand?.press is not none { @use_tool() }
   @state.step()
