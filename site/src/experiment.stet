@@ -12,7 +12,7 @@ import ./tools { Hand, Tool }
 import ./trial { Changes, Trial }
 import ./world { World }
 
-part experiment/hold, experiment/question, experiment/undo
+part experiment/hold, experiment/question, experiment/rebuild, experiment/undo
 
 // `bring_back` has a trial's number.
 pub type Command =
@@ -202,14 +202,6 @@ pub fn Experiment.new(scene: Scene) -> Experiment {
   Experiment { state: TankState(scene) }
 }
 
-spec fn Experiment.is_prepared_as(self, scene: Scene) -> Bool {
-  @state.scene == scene
-    and identical(@state.world, World(scene))
-    and @state.changes == Changes {}
-    and @state.phase is :undisturbed
-    and @history.presses.is_empty()
-}
-
 pub fn Experiment.obey(edit self, command: Command) {
   spec undoes = (old self).undoes(command)
   spec replaces_tank = (old self).replaces_tank(command)
@@ -259,52 +251,6 @@ pub fn Experiment.obey(edit self, command: Command) {
   spec sets_to_work = (old self).sets_tool_to_work(command)
   spec brings_back = (old self).brings_back(command)
 
-  // The first thump or quake since the tank was built on keeps it, just as it was, for Rebuild.
-  claim if disturbs and not old @state.is_disturbed() {
-    identical(
-      @state.blueprint(),
-      some(Blueprint { world: old @state.world, changes: old @state.changes }),
-    )
-  } else {
-    replaces_tank or undoes or identical(@state.blueprint(), old @state.blueprint())
-  }
-
-  // A press only counts as building if it changes something.
-  claim replaces_tank
-    or undoes
-    or @state.is_disturbed()
-      == (disturbs or (old @state.is_disturbed() and not (old self).builds(command, self)))
-
-  // Rebuild gives back that very tank, under the name that it had, and with its table still.
-  claim if command is :rebuild {
-    if old @state.blueprint() is some(kept) {
-      identical(@state.world, kept.world.stilled())
-        and @state.changes == kept.changes
-        and @state.blueprint() is none
-    } else {
-      identical(self, old self)
-    }
-  }
-
-  // Bring back gives the very tank that the row's quake began with, under the name that it had.
-  claim if command is :bring_back(number) {
-    if (old self).trial(number) is some(row) {
-      identical(@state.world, row.start.value)
-        and (@state.scene, @state.changes, @strength) == (row.scene, row.changes, row.strength)
-        and identical(@ghosts, row.poses)
-        and @hand is none
-        and @state.blueprint() is none
-    } else {
-      identical(self, old self)
-    }
-  }
-
-  claim if command is :choose(scene) {
-    @is_prepared_as(scene)
-  } else {
-    brings_back or @state.scene == old @state.scene
-  }
-
   // Only replacing the tank stops a quake, and only a press sets a tool to work.
   claim @state.world.is_quaking()
     == (starts_quake or (old @state.world.is_quaking() and not replaces_tank))
@@ -351,6 +297,7 @@ pub fn Experiment.obey(edit self, command: Command) {
   claim command_keeps_undo_rules(old self, command, self)
   claim command_keeps_question_rules(old self, command, self)
   claim command_keeps_hold_rules(old self, command, self)
+  claim command_keeps_rebuild_rules(old self, command, self)
 
   match command {
     :choose(scene) => @choose(scene)
@@ -388,10 +335,8 @@ pub fn Experiment.step(edit self) {
     history: @history,
   })
 
-  claim @state.scene == old @state.scene and identical(@state.blueprint(), old @state.blueprint())
   claim @state.changes
     == if builds { (old @state.changes).after_building_with(@tool) } else { old @state.changes }
-  claim @state.is_disturbed() == (old @state.is_disturbed() and not builds)
 
   // However long it lasts, one press sinks one drain.
   claim @state.changes.drains == old @state.changes.drains
@@ -414,6 +359,7 @@ pub fn Experiment.step(edit self) {
   // Each subject's rules are in its own part.
   claim step_keeps_undo_rules(old self, self)
   claim step_keeps_hold_rules(old self, self)
+  claim step_keeps_rebuild_rules(old self, self)
 
   if @hand?.press is not none { @use_tool() }
   @state.step()
@@ -421,8 +367,6 @@ pub fn Experiment.step(edit self) {
 }
 
 pub fn Experiment.can_shake(self) -> Bool { not @state.world.is_quaking() }
-
-pub fn Experiment.can_rebuild(self) -> Bool { @state.can_rebuild() }
 
 pub fn Experiment.trial(self, number: Int) -> Trial? {
   claim if result is some(found) {
@@ -432,27 +376,6 @@ pub fn Experiment.trial(self, number: Int) -> Trial? {
   }
 
   @trials.first_where(trial => trial.number == number)
-}
-
-fn Experiment.choose(edit self, scene: Scene) {
-  claim has_rows_after(@trials, old self, :choose(scene))
-
-  @close_trial()
-  self = Experiment { ..Experiment(scene), strength: @strength, tool: @tool, trials: @trials }
-}
-
-fn Experiment.bring_back(edit self, number: Int) {
-  claim has_rows_after(@trials, old self, :bring_back(number))
-
-  trial = @trial(number) else return
-  @close_trial()
-  self = Experiment {
-    state: TankState.brought_back(trial),
-    strength: trial.strength,
-    tool: @tool,
-    trials: @trials,
-    ghosts: trial.poses,
-  }
 }
 
 fn Experiment.shake(edit self) {
@@ -471,17 +394,6 @@ fn Experiment.shake(edit self) {
   @trials.push(Trial(number, @state.scene, @strength, @state.changes, @state.world))
   if @trials.size > most_trials { _ = @trials.remove(0) }
   @state.shake(@strength)
-}
-
-fn Experiment.rebuild(edit self) {
-  claim has_rows_after(@trials, old self, :rebuild)
-
-  if not @can_rebuild() { return }
-  @let_go()
-  @close_trial()
-  @ghosts = @state.world.poses()
-  @history = History()
-  @state.rebuild()
 }
 
 fn Experiment.press(edit self, at: Vec2) {
