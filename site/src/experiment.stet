@@ -12,7 +12,7 @@ import ./tools { Hand, Tool }
 import ./trial { Changes, Trial }
 import ./world { World }
 
-part experiment/hold, experiment/question, experiment/rebuild, experiment/undo
+part experiment/hold, experiment/notebook, experiment/question, experiment/rebuild, experiment/undo
 
 // `bring_back` has a trial's number.
 pub type Command =
@@ -71,15 +71,6 @@ pub type Experiment {
 
   claim every pub method { keeps_closed_rows(old @trials, @trials) }
 
-// A closed row is never changed. Only the oldest can be lost, when a full notebook gets a new one.
-spec fn keeps_closed_rows(before: [Trial], after: [Trial]) -> Bool {
-  is_oldest_lost = before.size == 20 and after.size == 20 and after[19].number > before[19].number
-  lost = if is_oldest_lost { 1 } else { 0 }
-  after.size >= before.size and every i in lost..before.size {
-    before[i].progress == :running or identical(after[i - lost], before[i])
-  }
-}
-
 // Thump does all that it does as it's pressed.
 pub fn Experiment.is_tool_at_work(self) -> Bool { @tool != :thump and @hand?.press is not none }
 
@@ -106,10 +97,6 @@ pub spec fn may_have_replaced_tank() -> Bool {
 
 pub spec fn has_pressed() -> Bool {
   any Experiment.obey(_, command) returned _ { command is :press(_) }
-}
-
-spec fn are_closed(trials: [Trial]) -> Bool {
-  every trial in trials { trial.progress != :running }
 }
 
 spec fn Experiment.refuses(self, at: Vec2) -> Bool {
@@ -160,42 +147,6 @@ spec fn Experiment.builds(self, command: Command, after: Experiment) -> Bool {
   @sets_tool_to_work(command) and after.state.world.is_built_on_since(@state.world)
 }
 
-spec fn Experiment.row_after(self, row: Trial, command: Command) -> Trial {
-  replaces_tank = @replaces_tank(command)
-  is_pressed = @tool_used(command) is not none
-  if @state.world.is_quaking() {
-    Trial {
-      ..row,
-      is_thumped: row.is_thumped or is_pressed,
-      progress: if replaces_tank { :cut_short } else { :running },
-    }
-  } else {
-    is_closed = replaces_tank or is_pressed or command is :shake or @undoes(command)
-    Trial { ..row, progress: if is_closed { :finished } else { :running } }
-  }
-}
-
-spec fn has_rows_after(trials: [Trial], before: Experiment, command: Command) -> Bool {
-  lost = if before.starts_quake(command) and before.trials.size == 20 { 1 } else { 0 }
-  every i in lost..before.trials.size {
-    was = before.trials[i]
-    identical(
-      trials[i - lost],
-      if was.progress == :running { before.row_after(was, command) } else { was },
-    )
-  }
-}
-
-spec fn Experiment.has_new_row(self, before: Experiment) -> Bool {
-  @trials.last() is some(row)
-    and row.number == (before.trials.last()?.number else 0) + 1
-    and row.is_blank_for(
-      before.state.scene, before.strength, before.state.changes, before.state.world,
-    )
-}
-
-const most_trials = 20
-
 pub fn Experiment.new(scene: Scene) -> Experiment {
   claim result.is_prepared_as(scene)
 
@@ -215,25 +166,6 @@ pub fn Experiment.obey(edit self, command: Command) {
 
   // During a quake, the only way to other totals is to replace the whole tank.
   claim if old @state.world.is_quaking() and not replaces_tank { @conserves(old self) }
-
-  // During a quake, a trial that goes on watching a world that a command changed is marked thumped.
-  claim if old @state.world.is_quaking() and not identical(@state.world, old @state.world) {
-    every trial in @trials { trial.progress != :running or trial.is_thumped }
-  }
-
-  // Once the table is still, no command changes the world and leaves a trial watching it.
-  claim @state.world.is_quaking()
-    or identical(@state.world, old @state.world)
-    or are_closed(@trials)
-
-  // A press or Undo leaves each trial's figures and its line as they stood, and cuts none short.
-  claim if command is :press(_) | :undo {
-    @trials.size == old @trials.size and every i, was in old @trials {
-      identical(@trials[i].damage, was.damage)
-        and identical(@trials[i].strains, was.strains)
-        and (@trials[i].progress == :cut_short) == (was.progress == :cut_short)
-    }
-  }
 
   // A refused press leaves the tank, the notebook and Rebuild as they were, and works no tool.
   claim if command is :press(at) and (old self).refuses(at) {
@@ -269,6 +201,8 @@ pub fn Experiment.obey(edit self, command: Command) {
     @state.world.ground.tank.cells == old @state.world.ground.tank.cells
   }
 
+  claim if starts_quake { @state.world.shaking.quake?.strength == old @strength }
+
   // What a quake does depends on nothing but that tank and its strength, so it can be repeated.
   claim if starts_quake {
     identical(@state.world, (old @state.world).shaken(old @strength))
@@ -284,20 +218,12 @@ pub fn Experiment.obey(edit self, command: Command) {
         Changes { ..old @state.changes, is_shaken: old @state.changes.is_shaken or disturbs }
       }
 
-  // Each quake gets a blank row, which is named for the tank as it stood just before.
-  claim @trials.size == min(old @trials.size + if starts_quake { 1 } else { 0 }, 20)
-  claim if starts_quake {
-    @state.world.shaking.quake?.strength == old @strength and @has_new_row(old self)
-  }
-
-  // All that a command can do to an open row is to mark it as thumped, or to close it.
-  claim has_rows_after(@trials, old self, command)
-
   // Each subject's rules are in its own part.
   claim command_keeps_undo_rules(old self, command, self)
   claim command_keeps_question_rules(old self, command, self)
   claim command_keeps_hold_rules(old self, command, self)
   claim command_keeps_rebuild_rules(old self, command, self)
+  claim command_keeps_notebook_rules(old self, command, self)
 
   match command {
     :choose(scene) => @choose(scene)
@@ -341,25 +267,11 @@ pub fn Experiment.step(edit self) {
   // However long it lasts, one press sinks one drain.
   claim @state.changes.drains == old @state.changes.drains
 
-  // A trial that's closed stays as it is.
-  claim @trials.size == old @trials.size
-  claim every i, was in old @trials { was.progress == :running or identical(@trials[i], was) }
-
-  // While one is open, each step follows from the tank and that row alone, so it can be repeated.
-  claim every i, was in old @trials {
-    if was.progress == :running {
-      identical(@state.world, (old @state.world).stepped())
-        and identical(@trials[i], was.after_watching(@state.world))
-    }
-  }
-
-  // One that's open keeps its name.
-  claim every i, was in old @trials { @trials[i].is_named_like(was) }
-
   // Each subject's rules are in its own part.
   claim step_keeps_undo_rules(old self, self)
   claim step_keeps_hold_rules(old self, self)
   claim step_keeps_rebuild_rules(old self, self)
+  claim step_keeps_notebook_rules(old self, self)
 
   if @hand?.press is not none { @use_tool() }
   @state.step()
@@ -367,16 +279,6 @@ pub fn Experiment.step(edit self) {
 }
 
 pub fn Experiment.can_shake(self) -> Bool { not @state.world.is_quaking() }
-
-pub fn Experiment.trial(self, number: Int) -> Trial? {
-  claim if result is some(found) {
-    found.number == number and any row in @trials { identical(row, found) }
-  } else {
-    every row in @trials { row.number != number }
-  }
-
-  @trials.first_where(trial => trial.number == number)
-}
 
 fn Experiment.shake(edit self) {
   claim has_rows_after(@trials, old self, :shake)
@@ -420,14 +322,4 @@ fn Experiment.use_tool(edit self) {
 
 fn Experiment.let_go(edit self) {
   if edit @hand is some(hand) { hand.press = none }
-}
-
-fn Experiment.close_trial(edit self) {
-  claim are_closed(@trials)
-
-  if edit @trials.last() is some(trial) and trial.progress == :running { trial.close(@state.world) }
-}
-
-fn Experiment.mark_trial_thumped(edit self) {
-  if edit @trials.last() is some(trial) and trial.progress == :running { trial.is_thumped = true }
 }
