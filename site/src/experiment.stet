@@ -12,7 +12,13 @@ import ./tools { Hand, Tool }
 import ./trial { Changes, Trial }
 import ./world { World }
 
-part experiment/hold, experiment/notebook, experiment/question, experiment/rebuild, experiment/undo
+part experiment/hand
+part experiment/hold
+part experiment/notebook
+part experiment/quake
+part experiment/question
+part experiment/rebuild
+part experiment/undo
 
 // `bring_back` has a trial's number.
 pub type Command =
@@ -71,9 +77,6 @@ pub type Experiment {
 
   claim every pub method { keeps_closed_rows(old @trials, @trials) }
 
-// Thump does all that it does as it's pressed.
-pub fn Experiment.is_tool_at_work(self) -> Bool { @tool != :thump and @hand?.press is not none }
-
 // Both tanks have just as much water, sand, clay and gravel.
 pub spec fn Experiment.conserves(self, before: Experiment) -> Bool {
   is_conserved(before.state.world.ground.tank, @state.world.ground.tank)
@@ -97,10 +100,6 @@ pub spec fn may_have_replaced_tank() -> Bool {
 
 pub spec fn has_pressed() -> Bool {
   any Experiment.obey(_, command) returned _ { command is :press(_) }
-}
-
-spec fn Experiment.refuses(self, at: Vec2) -> Bool {
-  (@state.world.is_quaking() and @tool != :thump) or not @state.world.has_room_for(@tool, at)
 }
 
 spec fn Experiment.builds_in_next_step(self) -> Bool {
@@ -167,63 +166,14 @@ pub fn Experiment.obey(edit self, command: Command) {
   // During a quake, the only way to other totals is to replace the whole tank.
   claim if old @state.world.is_quaking() and not replaces_tank { @conserves(old self) }
 
-  // A refused press leaves the tank, the notebook and Rebuild as they were, and works no tool.
-  claim if command is :press(at) and (old self).refuses(at) {
-    identical(self, Experiment {
-      ..old self,
-      hand: Hand { at },
-      probe: @probe,
-      was_made_to_wait: @was_made_to_wait,
-    })
-  }
-
-  spec starts_quake = (old self).starts_quake(command)
-  spec used = (old self).tool_used(command)
-  spec disturbs = (old self).disturbs(command)
-  spec sets_to_work = (old self).sets_tool_to_work(command)
-  spec brings_back = (old self).brings_back(command)
-
-  // Only replacing the tank stops a quake, and only a press sets a tool to work.
-  claim @state.world.is_quaking()
-    == (starts_quake or (old @state.world.is_quaking() and not replaces_tank))
-  claim if @is_tool_at_work() { sets_to_work or old @is_tool_at_work() }
-  claim if sets_to_work { @is_tool_at_work() }
-
-  // Nothing else touches the tank but a quake or a press that's accepted.
-  claim replaces_tank
-    or undoes
-    or disturbs
-    or sets_to_work
-    or identical(@state.world, old @state.world)
-
-  // A quake or a thump starts on the ground as it stood.
-  claim if disturbs {
-    @state.world.ground.tank.cells == old @state.world.ground.tank.cells
-  }
-
-  claim if starts_quake { @state.world.shaking.quake?.strength == old @strength }
-
-  // What a quake does depends on nothing but that tank and its strength, so it can be repeated.
-  claim if starts_quake {
-    identical(@state.world, (old @state.world).shaken(old @strength))
-  }
-
-  // The tank's name tells of all that's been done to it, and of nothing else.
-  claim replaces_tank
-    or undoes
-    or @state.changes
-      == if (old self).builds(command, self) {
-        (old @state.changes).after_building_with(old @tool)
-      } else {
-        Changes { ..old @state.changes, is_shaken: old @state.changes.is_shaken or disturbs }
-      }
-
   // Each subject's rules are in its own part.
   claim command_keeps_undo_rules(old self, command, self)
   claim command_keeps_question_rules(old self, command, self)
   claim command_keeps_hold_rules(old self, command, self)
   claim command_keeps_rebuild_rules(old self, command, self)
   claim command_keeps_notebook_rules(old self, command, self)
+  claim command_keeps_quake_rules(old self, command, self)
+  claim command_keeps_hand_rules(old self, command, self)
 
   match command {
     :choose(scene) => @choose(scene)
@@ -242,18 +192,12 @@ pub fn Experiment.obey(edit self, command: Command) {
   if command is :move(at) | :press(at) { @look_at(at) }
 }
 
-pub fn Experiment.look_at(edit self, point: Vec2) {
-  if @state.world.ground.profile.cell_at(point) is not none { @probe = point }
-}
-
 pub fn Experiment.step(edit self) {
   // Sand and water are conserved unless a tool is at work, and always through a quake.
   claim @conserves(old self) or old @is_tool_at_work()
   claim if old @state.world.is_quaking() { @conserves(old self) }
 
-  // Time doesn't change what Rebuild brings back. A tool that's down is noted, both for the next
-  // row's name and for Rebuild, just when it changes the tank.
-  spec builds = (old self).builds_in_next_step()
+  // Time changes nothing but the tank, the notebook and the presses that Undo can take back.
   claim identical(self, Experiment {
     ..old self,
     state: @state,
@@ -261,65 +205,14 @@ pub fn Experiment.step(edit self) {
     history: @history,
   })
 
-  claim @state.changes
-    == if builds { (old @state.changes).after_building_with(@tool) } else { old @state.changes }
-
-  // However long it lasts, one press sinks one drain.
-  claim @state.changes.drains == old @state.changes.drains
-
   // Each subject's rules are in its own part.
   claim step_keeps_undo_rules(old self, self)
   claim step_keeps_hold_rules(old self, self)
   claim step_keeps_rebuild_rules(old self, self)
   claim step_keeps_notebook_rules(old self, self)
+  claim step_keeps_hand_rules(old self, self)
 
   if @hand?.press is not none { @use_tool() }
   @state.step()
   if edit @trials.last() is some(trial) and trial.progress == :running { trial.watch(@state.world) }
-}
-
-pub fn Experiment.can_shake(self) -> Bool { not @state.world.is_quaking() }
-
-fn Experiment.shake(edit self) {
-  claim has_rows_after(@trials, old self, :shake)
-  claim if old @can_shake() { @has_new_row(old self) }
-
-  if not @can_shake() { return }
-  @was_made_to_wait = @is_tool_at_work()
-  @let_go()
-  @close_trial()
-  prove every i, was in old @trials {
-    @trials[i].progress == if was.progress == :running { :finished } else { was.progress }
-  }
-
-  number = (@trials.last()?.number else 0) + 1
-  @trials.push(Trial(number, @state.scene, @strength, @state.changes, @state.world))
-  if @trials.size > most_trials { _ = @trials.remove(0) }
-  @state.shake(@strength)
-}
-
-fn Experiment.press(edit self, at: Vec2) {
-  claim has_rows_after(@trials, old self, :press(at))
-
-  @hand = Hand { at }
-  if @state.world.is_quaking() and @tool != :thump {
-    @was_made_to_wait = true
-    return
-  }
-
-  if not @state.world.has_room_for(@tool, at) { return }
-
-  if @state.world.is_quaking() { @mark_trial_thumped() } else { @close_trial() }
-  if @tool != :thump { @history.begin_press(Frozen.of(@state)) }
-  @use_tool()
-}
-
-fn Experiment.use_tool(edit self) {
-  proved require @tool == :thump or (not @state.world.is_quaking() and are_closed(@trials))
-
-  if edit @hand is some(hand) and @state.use_tool(@tool, edit hand) { @history.count_press() }
-}
-
-fn Experiment.let_go(edit self) {
-  if edit @hand is some(hand) { hand.press = none }
 }
