@@ -1,7 +1,7 @@
 // A tank that can be shaken, put back as it was, changed and shaken again, with a record of each
-// try.
+// try. This file has the commands, and the words that the rules use for them. Each part has one
+// subject's code, and its rules for a command and for a step of time.
 import shading { Vec2, vec2 }
-
 import ./history { History }
 import ./models { Kind, Pose }
 import ./rules/tank { is_conserved }
@@ -34,7 +34,7 @@ pub type Command =
   | release
   | leave
 
-// Whether it does so depends on the experiment, as `replaces_tank` says.
+// Rebuild and Bring back may have nothing to give, so `Experiment.replaces_tank` says if one does.
 pub spec fn Command.may_replace_tank(self) -> Bool {
   self is :choose(_) | :bring_back(_) | :rebuild
 }
@@ -102,6 +102,7 @@ pub spec fn has_pressed() -> Bool {
   any Experiment.obey(_, command) returned _ { command is :press(_) }
 }
 
+// A tool is down, and will change the tank if it's left there.
 spec fn Experiment.builds_in_next_step(self) -> Bool {
   @hand is some(hand)
     and hand.press is some(press)
@@ -153,27 +154,26 @@ pub fn Experiment.new(scene: Scene) -> Experiment {
 }
 
 pub fn Experiment.obey(edit self, command: Command) {
-  spec undoes = (old self).undoes(command)
   spec replaces_tank = (old self).replaces_tank(command)
 
   // Sand and water are conserved, unless the tank is replaced, or a building tool is pressed or its
   // press is undone.
   claim @conserves(old self)
     or replaces_tank
-    or undoes
+    or (old self).undoes(command)
     or (command is :press(_) and old @tool != :thump)
 
   // During a quake, the only way to other totals is to replace the whole tank.
   claim if old @state.world.is_quaking() and not replaces_tank { @conserves(old self) }
 
   // Each subject's rules are in its own part.
-  claim command_keeps_undo_rules(old self, command, self)
-  claim command_keeps_question_rules(old self, command, self)
+  claim command_keeps_hand_rules(old self, command, self)
   claim command_keeps_hold_rules(old self, command, self)
-  claim command_keeps_rebuild_rules(old self, command, self)
   claim command_keeps_notebook_rules(old self, command, self)
   claim command_keeps_quake_rules(old self, command, self)
-  claim command_keeps_hand_rules(old self, command, self)
+  claim command_keeps_question_rules(old self, command, self)
+  claim command_keeps_rebuild_rules(old self, command, self)
+  claim command_keeps_undo_rules(old self, command, self)
 
   match command {
     :choose(scene) => @choose(scene)
@@ -206,11 +206,11 @@ pub fn Experiment.step(edit self) {
   })
 
   // Each subject's rules are in its own part.
-  claim step_keeps_undo_rules(old self, self)
-  claim step_keeps_hold_rules(old self, self)
-  claim step_keeps_rebuild_rules(old self, self)
-  claim step_keeps_notebook_rules(old self, self)
   claim step_keeps_hand_rules(old self, self)
+  claim step_keeps_hold_rules(old self, self)
+  claim step_keeps_notebook_rules(old self, self)
+  claim step_keeps_rebuild_rules(old self, self)
+  claim step_keeps_undo_rules(old self, self)
 
   if @hand?.press is not none { @use_tool() }
   @state.step()

@@ -1,3 +1,4 @@
+// What the tests of the experiment's parts share. Those are in experiment/, by subject.
 import ./readout { sand_milliliters, water_milliliters }
 import ./shaking { steps_per_second }
 
