@@ -1,7 +1,8 @@
 // The page as a whole. page_tests/ has the tests of each subject, and their helpers.
 import test_tabs { open_tab, wait }
 import ./page_tests/helpers {
-  all_totals, open_with_lesson_stopped, rows, run_trial, sink_two_drains,
+  all_totals, compared, open_with_lesson_playing, open_with_lesson_stopped, rows, run_trial,
+  sink_two_drains, two_drains_compared, verdict,
 }
 import ./page_tests/pixels { color, draw, is_air, is_clay, is_gray, is_loose_sand, is_packed_sand }
 
@@ -43,4 +44,18 @@ test "the tank, the notebook and Rebuild all outlive the loss of the GPU" {
   tab.click("Shake")
   expect rows(tab)[0].starts_with("2 Town, 2 drains still measuring Strong")
     and all_totals(tab) == counted
+}
+
+test "README.md's example runs as shown, from the middle of the opening lesson" {
+  set_time_limit(16m)
+  tab = open_with_lesson_playing()
+  wait(3s)
+  for step in ["Town", "Strong"] { tab.click(step) }
+  run_trial(tab)
+  tab.click("Rebuild")
+  sink_two_drains(tab)
+  run_trial(tab)
+  tab.click("Compare trial 2")
+  expect verdict(tab) == ["What differs: number of drains."]
+    and compared(tab) == two_drains_compared
 }

@@ -3,7 +3,8 @@ import test_tabs { BrowserTab, css, open_tab, wait }
 import ./boxes { fits_across }
 import ./helpers {
   all_totals, chosen, compared, is_asking, is_held, open_with_lesson_stopped,
-  open_with_longest_name, press, press_over, rows, run_trial, sink_two_drains, summaries, verdict,
+  open_with_longest_name, press, press_over, rows, run_trial, sink_two_drains, summaries,
+  two_drains_compared, verdict,
 }
 import ./pixels { bluest, draw }
 
@@ -33,16 +34,7 @@ test "Compare shows what two drains did for each model, and Bring back gives eit
     "Trial 2 Town, 2 drains. Strong quake, measured for 30 seconds.",
   ]
 
-  expect compared(tab) == [
-    "Damage | Trial 1 | Trial 2 | Difference",
-    "House at 20 | 4.1 cm, 9° | 4.0 cm, 8° | 0.1 cm less, 1° less",
-    "Pipe at 40 | 11.9 cm | 1.6 cm | 10.3 cm less",
-    "Tower at 61 | 6.0 cm, 14° | 1.1 cm, 0° | 4.9 cm less, 14° less",
-    "Pipe at 82 | 12.0 cm | 2.8 cm | 9.2 cm less",
-    "House at 101 | 4.1 cm, 4° | 4.0 cm, 4° | 0.1 cm less, same",
-    "Liquid sand | 49% | 33% | 16 points less",
-    "Volcanoes | 4 | 2 | 2 less",
-  ]
+  expect compared(tab) == two_drains_compared
 
   expect tab.texts(css("dialog .trace text")) == ["Trial 2", "Trial 1"]
   for line in [".earlier polyline", ".trace:not(.earlier) polyline"] {

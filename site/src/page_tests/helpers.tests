@@ -131,3 +131,15 @@ pub fn compared(tab: BrowserTab) -> List<Text> {
 pub fn summaries(tab: BrowserTab) -> List<Text> { tab.texts(css("dialog dl > div")) }
 
 pub fn verdict(tab: BrowserTab) -> List<Text> { tab.texts(css(".verdict p")) }
+
+// What Compare shows for the town with and without `sink_two_drains`, as README.md does.
+pub const two_drains_compared: List<Text> = [
+  "Damage | Trial 1 | Trial 2 | Difference",
+  "House at 20 | 4.1 cm, 9° | 4.0 cm, 8° | 0.1 cm less, 1° less",
+  "Pipe at 40 | 11.9 cm | 1.6 cm | 10.3 cm less",
+  "Tower at 61 | 6.0 cm, 14° | 1.1 cm, 0° | 4.9 cm less, 14° less",
+  "Pipe at 82 | 12.0 cm | 2.8 cm | 9.2 cm less",
+  "House at 101 | 4.1 cm, 4° | 4.0 cm, 4° | 0.1 cm less, same",
+  "Liquid sand | 49% | 33% | 16 points less",
+  "Volcanoes | 4 | 2 | 2 less",
+]
