@@ -17,6 +17,7 @@ fn Experiment.press(edit self, at: Vec2) {
   @use_tool()
 }
 
+// A press and each step of time that it lasts both work the tool through this.
 fn Experiment.use_tool(edit self) {
   proved require @tool == :thump or (not @state.world.is_quaking() and are_closed(@trials))
 

@@ -39,7 +39,7 @@ spec fn step_keeps_hold_rules(before: Experiment, after: Experiment) -> Bool {
 
 // After Rebuild or Bring back, a pupil may sink drains, tamp and undo, in any order and with any
 // steps of time between, which are none here. Time then changes nothing at all, unless the tamper
-// is down, so no wait can change the next row. Nothing calls this either.
+// is down, so no wait can change the next row. Nothing calls this. It's here for its claim.
 pub fn waiting_changes_nothing(
   before: Experiment,
   button: Command,
